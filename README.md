@@ -1,0 +1,3 @@
+# copyfit
+
+Finds the best wordings of an advertisement that fit its space. SPEC.md has the brief.

@@ -1,0 +1,3 @@
+// Finds the best wordings of an advertisement that fit its space.
+
+pub module

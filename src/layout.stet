@@ -1,0 +1,49 @@
+// Breaks words into lines. A line is all in one type size, so filling each line before starting the
+// next always takes the least room, and line breaks needn't be choices.
+import ./font { UnitsPerEm }
+
+// Lengths are in any one unit that the caller likes, such as hundredths of a point. The limit keeps
+// their products with a font's units exact.
+pub type Length = Int where 0 <= it <= 1_000_000_000
+pub type PositiveLength = Length where it >= 1
+
+// The box that an advertisement has to fit.
+pub data Space { width: Length, height: Length }
+
+// `em` is the font size, and `line_height` is all the height that one line takes.
+pub data TypeSize { em: PositiveLength, line_height: PositiveLength }
+
+// A space as it looks to one type size. The widths are in the font's units.
+pub data Grid { line_width: Size, gap_width: Size, line_height: PositiveLength, height: Length }
+
+pub fn Grid.new(space: Space, size: TypeSize, units_per_em: UnitsPerEm, gap_width: Size) -> Grid {
+  // Rounding neither lets a line overflow nor refuses one that fits.
+  claim every width: Size {
+    (width <= result.line_width) == (width * size.em <= space.width * units_per_em)
+  }
+
+  line_width = space.width * units_per_em / size.em
+  Grid { line_width, gap_width, line_height: size.line_height, height: space.height }
+}
+
+// The width of a line that has been ended, which leaves no room for a word on any grid.
+const ended = 1 << 57
+
+// How far a branch has got: `bottom` is the foot of its last line, and `width` is that line's.
+pub data Pen { bottom: Length = 0, width: Int = ended } where 0 <= width <= ended
+
+pub fn Pen.end_line(self) -> Pen { Pen { bottom: @bottom, width: ended } }
+
+// Returns the pen after one more word, or none if the word doesn't fit.
+pub fn Pen.after(self, word_width: Size, grid: Grid) -> Pen? {
+  claim if result is some(pen) {
+    word_width <= pen.width <= grid.line_width and pen.bottom <= max(@bottom, grid.height)
+  }
+
+  width = @width + grid.gap_width + word_width
+  if width <= grid.line_width { return Pen { bottom: @bottom, width } }
+
+  bottom = @bottom + grid.line_height
+  if word_width > grid.line_width or bottom > grid.height { return none }
+  Pen { bottom, width: word_width }
+}

@@ -1,0 +1,15 @@
+// What a search returns.
+import ./layout { TypeSize }
+
+// The words of a line have one space between them, and none at either end.
+pub data Line { text: Text, size: TypeSize }
+
+pub data Version { penalty: Int, lines: List<Line> }
+
+pub type Outcome =
+  // The best versions, best first. There's at least one, and if there are fewer than were asked
+  // for, no others fit.
+  | found(List<Version>)
+  | nothing_fits
+  // The search wasn't finished. Any versions that it had found are still the best, best first.
+  | out_of_budget(List<Version>)

@@ -1,3 +1,73 @@
 // Finds the best wordings of an advertisement that fit its space.
+//
+// Head office builds the copy from parts, with a penalty for each compromise, and compiles it once
+// as an Advert. A local coordinator then fits that to a space.
 
 pub module
+
+import ./src/bytecode { Program }
+import ./src/compiler
+import ./src/font as fonts
+import ./src/layout
+import ./src/machine as machines { Machine }
+import ./src/part as parts
+import ./src/version as versions
+
+pub type PositiveLength = layout.PositiveLength
+
+pub type UnitsPerEm = fonts.UnitsPerEm
+
+pub type Part = parts.Part
+pub type Penalty = parts.Penalty
+
+pub type Font = fonts.Font
+pub type Length = layout.Length
+pub type Space = layout.Space
+pub type TypeSize = layout.TypeSize
+
+pub type Budget = machines.Budget
+pub type Count = machines.Count
+pub type Outcome = versions.Outcome
+pub type Version = versions.Version
+pub type Line = versions.Line
+
+pub type EmptyChoice = compiler.EmptyChoice
+pub type MissingGlyph = fonts.MissingGlyph
+
+// Wording, which may wrap at its spaces. No space is added between parts, so put in those you need.
+pub fn text(wording: Str) -> Part { :text(wording) }
+
+// Ends the line, unless it's empty.
+pub fn line_break() -> Part { :line_break }
+
+// Each of these parts in turn.
+pub fn sequence(take items: List<Part>) -> Part { :sequence(items) }
+
+// One of these parts, at its penalty. Between versions with the same total, the first choice where
+// they differ decides, in favor of the alternative that's listed first.
+pub fn choose(take alternatives: List<(Part, Penalty)>) -> Part { :choice(alternatives) }
+
+// The full wording, or the short one at a penalty.
+pub fn abbreviated(full: Str, short: Str, penalty: Penalty) -> Part {
+  choose([(text(full), 0), (text(short), penalty)])
+}
+
+// The part, or nothing at a penalty.
+pub fn optional(take part: Part, penalty: Penalty) -> Part {
+  choose([(part, 0), (sequence([]), penalty)])
+}
+
+// Compiled copy, which can be fitted any number of times.
+pub type Advert { program: Program }
+
+// Compiles copy that's to be set in this font and size.
+pub fn Advert.new(part: Part, font: Font, size: TypeSize) -> Advert
+    fails EmptyChoice | MissingGlyph {
+  Advert { program: compiler.compile(part, font, size) }
+}
+
+// Finds the best `count` versions that fit the space, in at most `budget` of the machine's steps.
+pub fn Advert.fit(self, space: Space, count: Count = 3, budget: Budget = 10_000_000) -> Outcome {
+  var machine = Machine.new(@program, space, count, budget)
+  machine.run()
+}

@@ -1,6 +1,7 @@
 // The machine's instructions, and a program of them.
 import ./font { Font, MissingGlyph }
 import ./layout { TypeSize }
+import ./part { Penalty }
 import ./words { Word, Words }
 
 pub type Address = u32
@@ -38,4 +39,37 @@ pub fn Program.write(edit self, text: Str) fails MissingGlyph {
   }
 
   if text.bytes.last() is some(last) and last.is_space() { @code.push(:space) }
+}
+
+// Adds the instructions that fork at a choice. The first alternative follows them. Returns the
+// address of each other alternative's fork, which has to be aimed at its code.
+pub fn Program.begin_choice(edit self, penalties: [Penalty]) -> List<Address> {
+  require not penalties.is_empty()
+
+  // A fork wins ties against those that its branch made earlier, so the last goes first.
+  var forks = List<Address>()
+  for penalty in reverse penalties[1..] {
+    forks.push(@here())
+    @code.push(:fork(0, u32(penalty)))
+  }
+
+  if penalties[0] > 0 { @code.push(:pay(u32(penalties[0]))) }
+  forks.reverse()
+  forks
+}
+
+// Adds a jump that has yet to be aimed, and returns its address.
+pub fn Program.jump_forward(edit self) -> Address {
+  at = @here()
+  @code.push(:jump(0))
+  at
+}
+
+// Sets where the fork or the jump at an address leads.
+pub fn Program.aim(edit self, at: Address, target: Address) {
+  @code[at] = match @code[at] {
+    :fork(_, penalty) => :fork(target, penalty)
+    :jump(_) => :jump(target)
+    else => panic("only a fork or a jump is aimed")
+  }
 }

@@ -1,0 +1,52 @@
+// Turns copy into bytecode.
+import ./bytecode { Program }
+import ./font { Font, MissingGlyph }
+import ./layout { TypeSize }
+import ./part { Part, Penalty }
+
+// A choice with no alternatives would be reported as copy that doesn't fit.
+pub data EmptyChoice {}
+
+EmptyChoice is Shown {
+  fn text(self) -> Text { "a choice needs at least one alternative" }
+}
+
+pub fn compile(part: Part, font: Font, size: TypeSize) -> Program {
+  var program = Program.new(font, size)
+  emit(edit program, part)
+  program.code.push(:accept)
+  program
+}
+
+fn emit(edit program: Program, part: Part) fails MissingGlyph | EmptyChoice {
+  match part {
+    :text(text) => program.write(text)
+    :line_break => program.code.push(:line_break)
+    :sequence(parts) => for inner in parts { emit(edit program, inner) }
+    :choice(alternatives) => {
+      penalties = alternatives.map(alternative => alternative.1)
+      emit_choice(edit program, penalties, (edit target, i) => emit(edit target, alternatives[i].0))
+    }
+  }
+}
+
+// Adds a choice whose alternatives all carry on at the instruction after it.
+fn emit_choice(
+  edit program: Program,
+  penalties: [Penalty],
+  emit_alternative: fn(edit Program, Int) fails MissingGlyph | EmptyChoice,
+) fails MissingGlyph | EmptyChoice {
+  if penalties.is_empty() { fail EmptyChoice {} }
+
+  forks = program.begin_choice(penalties)
+  emit_alternative(edit program, 0)
+
+  var exits = List<u32>()
+  for i, fork in forks {
+    exits.push(program.jump_forward())
+    program.aim(fork, program.here())
+    emit_alternative(edit program, i + 1)
+  }
+
+  for exit in exits { program.aim(exit, program.here()) }
+}

@@ -1,0 +1,44 @@
+import copyfit { EmptyChoice, Space, abbreviated, choose, line_break, optional, sequence, text }
+import ./helpers { advert, best, shown }
+
+test "text wraps at its spaces, and any run of white space is one" {
+  expect best(text("  Fresh \t bread\nevery day "), 11, 2) == ["0: Fresh bread/every day"]
+}
+
+test "parts with no space between them make one word" {
+  part = sequence([text("Open "), abbreviated("Monday", "Mon", 2), text("-Friday")])
+  expect best(part, 10, 2) == ["2: Open/Mon-Friday"]
+}
+
+test "a no-break space holds words together" {
+  expect best(text("Call 0161\u{a0}496"), 9, 2) == ["0: Call/0161\u{a0}496"]
+}
+
+test "a line break never leaves a blank line" {
+  part = sequence([line_break(), text("a"), line_break(), line_break(), text("b"), line_break()])
+  expect best(part, 9, 2) == ["0: a/b"]
+}
+
+test "versions come in order of total penalty" {
+  part = sequence([abbreviated("Saint", "St", 3), text(" Ives"), optional(text(" today"), 2)])
+  expect best(part, 20, 1)
+    == ["0: Saint Ives today", "2: Saint Ives", "3: St Ives today", "5: St Ives"]
+  expect shown(advert(part).fit(Space { width: 13, height: 1 }, count: 2))
+    == ["2: Saint Ives", "3: St Ives today"]
+}
+
+test "a tie goes to the earlier alternative of the first choice that differs" {
+  first = choose([(text("a"), 2), (text("b"), 0), (text("c"), 2)])
+  second = choose([(text("x"), 2), (text("y"), 0)])
+  expect best(sequence([first, second]), 2, 1)
+    == ["0: by", "2: ay", "2: bx", "2: cy", "4: ax", "4: cx"]
+}
+
+test "the result says whether nothing fits or the budget ran out" {
+  ad = advert(abbreviated("Monday", "Mon", 2))
+  expect ad.fit(Space { width: 2, height: 1 }) == :nothing_fits
+  expect ad.fit(Space { width: 9, height: 0 }) == :nothing_fits
+  expect ad.fit(Space { width: 2, height: 1 }, budget: 0) == :out_of_budget([])
+}
+
+test "a choice needs an alternative" { expect advert(optional(choose([]), 1)) fails EmptyChoice {} }

@@ -16,6 +16,7 @@ pub type Op =
   | fork(Address, u32)  // Starts a branch there at this extra penalty. It loses ties to this one.
   | pay(u32)            // Adds to this branch's penalty, and lets any that's now cheaper go first.
   | jump(Address)
+  | merge   // Drops this branch if better ones have been here.
   | accept  // What this branch has set is a version.
 
 // A program starts at address 0, in the first of its type sizes.
@@ -45,6 +46,8 @@ pub fn Program.write(edit self, text: Str) fails MissingGlyph {
 // address of each other alternative's fork, which has to be aimed at its code.
 pub fn Program.begin_choice(edit self, penalties: [Penalty]) -> List<Address> {
   require not penalties.is_empty()
+
+  @code.push(:merge)
 
   // A fork wins ties against those that its branch made earlier, so the last goes first.
   var forks = List<Address>()

@@ -47,3 +47,14 @@ pub fn Pen.after(self, word_width: Size, grid: Grid) -> Pen? {
   if word_width > grid.line_width or bottom > grid.height { return none }
   Pen { bottom, width: word_width }
 }
+
+// Pens that are part of a line apart can't be ranked, since the higher may have the fuller line. So
+// only those with the same phase are compared. All the pens whose lines have ended share one.
+pub fn Pen.phase(self, grid: Grid) -> u32 {
+  u32(if @width == ended { grid.line_height } else { @bottom % grid.line_height })
+}
+
+// Whether this pen leaves at least as much room as another that has the same phase.
+pub fn Pen.is_no_further_than(self, other: Pen) -> Bool {
+  @bottom < other.bottom or (@bottom == other.bottom and @width <= other.width)
+}

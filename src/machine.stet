@@ -3,6 +3,7 @@ import ./bytecode { Address, Program }
 import ./layout { Grid, Pen, Space }
 import ./output { Output, Outputs, SetWord, no_output }
 import ./queue { Queue }
+import ./seen { Seen, State }
 import ./version { Line, Outcome, Version }
 import ./words { Word, no_word }
 
@@ -29,13 +30,14 @@ pub type Machine {
   grids: List<Grid>,  // There's one for each of the program's type sizes.
   queue: Queue<Branch> = Queue.new(),
   outputs: Outputs = Outputs.new(),
+  seen: Seen,
   pub readonly steps: Int = 0,
 }
 
 pub fn Machine.new(take program: Program, space: Space, count: Count, budget: Budget) -> Machine {
   units_per_em = program.font.units_per_em
   grids = program.sizes.map(size => Grid.new(space, size, units_per_em, program.gap_width))
-  var machine = Machine { program, count, budget, grids }
+  var machine = Machine { program, count, budget, grids, seen: Seen.new(count) }
   machine.queue.push(0, Branch {})
   machine
 }
@@ -45,7 +47,8 @@ pub fn Machine.run(edit self) -> Outcome {
   while versions.size < @count {
     branch = @queue.pop() else break
     match @advance(branch) {
-      :waiting | :dead => {}
+      :waiting => {}
+      :dead => @outputs.drop_unshared()
       :accepted(output) => versions.push(Version { penalty: @queue.penalty, lines: @lines(output) })
       :out_of_budget => return :out_of_budget(versions)
     }
@@ -73,17 +76,39 @@ fn Machine.advance(edit self, start: Branch) -> Stop {
         if not @end_word(edit branch) { return :dead }
         branch.pen = branch.pen.end_line()
       }
-      :fork(target, penalty) => @queue.push(penalty, Branch { ..branch, next: target })
+      :fork(target, penalty) => @suspend(Branch { ..branch, next: target }, penalty)
       :pay(penalty) => {
-        @queue.push(penalty, branch)
+        @suspend(branch, penalty)
         return :waiting
       }
       :jump(target) => branch.next = target
-      :accept => return if @end_word(edit branch) { :accepted(branch.output) } else { :dead }
+      :merge => if not @admit(branch) { return :dead }
+      :accept => {
+        if not @end_word(edit branch) { return :dead }
+
+        // The room that's left no longer matters, so this drops just the repeated wordings.
+        branch.pen = Pen {}
+        return if @admit(branch) { :accepted(branch.output) } else { :dead }
+      }
     }
   }
 
   :out_of_budget
+}
+
+fn Machine.suspend(edit self, branch: Branch, penalty: u32) {
+  @outputs.share()
+  @queue.push(penalty, branch)
+}
+
+// Returns whether a branch could still lead to one of the best versions, given those before it.
+fn Machine.admit(edit self, branch: Branch) -> Bool {
+  phase = branch.pen.phase(@grids[0])
+  state = State { next: branch.next, open_word: branch.open_word, phase }
+  if not @seen.admit(state, branch.pen, branch.output, @outputs, edit @steps) { return false }
+
+  @outputs.share()
+  true
 }
 
 // Sets the branch's open word, if it has one. Returns false if the word doesn't fit.

@@ -13,7 +13,8 @@ pub data SetWord { word: Word, size: u32, starts_line: Bool }
 // The hash covers the words and their sizes, from the first up to this one.
 type Node { before: Output, hash: u32, set: SetWord }
 
-pub type Outputs { nodes: List<Node> }
+// Only the running branch can refer to the nodes from `shared` on.
+pub type Outputs { nodes: List<Node>, shared: Size = 1 }
 
 pub fn Outputs.new() -> Outputs {
   blank = SetWord { word: no_word, size: 0, starts_line: false }
@@ -25,6 +26,12 @@ pub fn Outputs.append(edit self, before: Output, set: SetWord) -> Output {
   @nodes.push(Node { before, hash: mixed, set })
   u32(@nodes.size - 1)
 }
+
+// Keeps all that's been written, because something other than the running branch now refers to it.
+pub fn Outputs.share(edit self) { @shared = @nodes.size }
+
+// Frees what a branch that has died wrote since it last shared its output.
+pub fn Outputs.drop_unshared(edit self) { @nodes.truncate(@shared) }
 
 // Outputs that have the same wording have the same hash.
 pub fn Outputs.hash(self, output: Output) -> u32 { @nodes[output].hash }

@@ -35,3 +35,13 @@ test "wording is the same if the words and their sizes are" {
   expect not outputs.same_wording(one, other, edit steps)
   expect not outputs.same_wording(other, one, edit steps)
 }
+
+test "what a dead branch wrote is freed, but not what it had shared" {
+  var outputs = Outputs.new()
+  shared = outputs.write(no_output, [1, 2])
+  outputs.share()
+  _ = outputs.write(shared, [3, 4])
+  outputs.drop_unshared()
+  expect outputs.nodes.size == 1 + 2
+  expect outputs.list(shared).map(set => set.word) == [1, 2]
+}

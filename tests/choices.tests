@@ -42,3 +42,24 @@ test "the result says whether nothing fits or the budget ran out" {
 }
 
 test "a choice needs an alternative" { expect advert(optional(choose([]), 1)) fails EmptyChoice {} }
+
+test "wording that several choices lead to is one version, at its least penalty" {
+  pieces = sequence([text("Mon"), text("day")])
+  part = choose([(text("Monday"), 3), (pieces, 1), (text(" Monday "), 2), (text("Mon"), 4)])
+  expect best(part, 9, 1) == ["1: Monday", "4: Mon"]
+}
+
+test "a dearer way to break the same words is used only if the cheaper doesn't fit" {
+  stacked = sequence([text("Open"), line_break(), text("daily")])
+  part =
+    sequence([choose([(stacked, 0), (text("Open daily"), 1)]), optional(text(" until six"), 5)])
+  expect best(part, 10, 3) == ["0: Open/daily/until six", "5: Open/daily"]
+  expect best(part, 10, 2) == ["1: Open daily/until six", "5: Open/daily"]
+}
+
+test "a search among 2^60 wordings ends within a small budget" {
+  ad = advert(sequence(List.filled(60, abbreviated("Street ", "St ", 1))))
+  expect shown(ad.fit(Space { width: 179, height: 1 }, budget: 200_000))
+    == ["60: {List.filled(60, "St").join(" ")}"]
+  expect ad.fit(Space { width: 178, height: 1 }, budget: 200_000) == :nothing_fits
+}

@@ -1,0 +1,153 @@
+// Compares the machine with a plain version, which writes out every way to make the choices, sets
+// each one, and sorts those that fit. It uses the package's types, but none of its code.
+import copyfit { Advert, Font, Line, Outcome, Part, Penalty, Space, TypeSize, Version }
+import random
+
+const units_per_em = 3
+const base_size = TypeSize { em: 3, line_height: 4 }
+const advances: List<(Char, u16)> = [(' ', 1), ('a', 1), ('b', 2), ('c', 3), (',', 0)]
+
+// One way to make the choices. Each paragraph starts on a new line.
+data Draft { penalty: Int = 0, paragraphs: List<Line> }
+
+fn draft(text: Str, size: TypeSize) -> Draft { Draft { paragraphs: [Line { text, size }] } }
+
+// The second draft's first paragraph runs on from the first draft's last.
+fn followed_by(first: Draft, second: Draft) -> Draft {
+  var paragraphs = first.paragraphs
+  paragraphs[paragraphs.size - 1].text.add(second.paragraphs[0].text)
+  paragraphs.extend(second.paragraphs[1..])
+  Draft { penalty: first.penalty + second.penalty, paragraphs }
+}
+
+fn at_penalty(all: [Draft], penalty: Int) -> List<Draft> {
+  all.map(one => Draft { ..one, penalty: one.penalty + penalty })
+}
+
+// Returns every draft, in the order of the choices.
+fn drafts(part: Part, size: TypeSize) -> List<Draft> {
+  blank = Line { text: "", size }
+  match part {
+    :text(text) => [draft(text, size)]
+    :line_break => [Draft { paragraphs: [blank, blank] }]
+    :choice(options) => options.flat_map(((inner, cost)) => at_penalty(drafts(inner, size), cost))
+    :sequence(parts) => {
+      var all: List<Draft> = [draft("", size)]
+      for inner in parts {
+        endings = drafts(inner, size)
+        all = all.flat_map(start => endings.map(ending => followed_by(start, ending)))
+      }
+
+      all
+    }
+  }
+}
+
+fn is_too_wide(text: Str, size: TypeSize, space: Space) -> Bool {
+  var units = 0
+  for (char, advance) in advances { units += text.count("{char}") * advance }
+  units * size.em > space.width * units_per_em
+}
+
+fn typeset(one: Draft, space: Space) -> Version? {
+  var lines = List<Line>()
+  for Line { text, size } in one.paragraphs {
+    for i, word in text.words().list() {
+      if is_too_wide(word, size, space) { return none }
+      if i == 0 or is_too_wide("{lines[lines.size - 1].text} {word}", size, space) {
+        lines.push(Line { text: word, size })
+      } else {
+        lines[lines.size - 1].text.add(" {word}")
+      }
+    }
+  }
+
+  if lines.sum(line => line.size.line_height) > space.height { return none }
+  Version { penalty: one.penalty, lines }
+}
+
+fn wording(version: Version) -> List<Line> {
+  version.lines.flat_map(line => line.text.words().map(text => Line { text, size: line.size }))
+}
+
+// Returns every version that fits, best first.
+fn plain_fit(all: [Draft], space: Space) -> List<Version> {
+  var versions = List<Version>(), wordings = Set<List<Line>>()
+  for version in all.filter_map(one => typeset(one, space)).sorted_by(version => version.penalty) {
+    if wordings.add(wording(version)) { versions.push(version) }
+  }
+
+  versions
+}
+
+// Makes random copy. Few letters and small penalties make duplicates and ties common.
+type Writer { rng: random.Rng, choices_left: Int = 6 }
+
+fn Writer.text(edit self) -> Text {
+  var text = ""
+  for _ in 0..@rng.below(5) {
+    text.add(["a", "b", "c", ",", " ", " ", " a "][@rng.below(7)])
+  }
+
+  text
+}
+
+fn Writer.penalty(edit self) -> Penalty { [0, 0, 1, 1, 2, 5][@rng.below(6)] }
+
+// Returns how many alternatives the next choice may have, so that all the drafts can be listed.
+fn Writer.alternatives(edit self) -> Int {
+  if @choices_left == 0 { return 1 }
+  @choices_left -= 1
+  2 + @rng.below(2)
+}
+
+fn Writer.part(edit self, depth: Int) -> Part {
+  match if depth == 0 { 0 } else { @rng.below(10) } {
+    0..=1 => :text(@text())
+    2 => :line_break
+    3..=4 => :sequence(List.filled_by(@rng.below(4), _ => @part(depth - 1)))
+    else => :choice(List.filled_by(@alternatives(), _ => (@part(@rng.below(depth)), @penalty())))
+  }
+}
+
+fn Writer.whole(edit self) -> Part { :sequence(List.filled_by(7, _ => @part(2))) }
+
+fn Writer.space(edit self) -> Space { Space { width: @rng.below(20), height: @rng.below(30) } }
+
+fn compiled(part: Part) -> Advert {
+  Advert.new(part, Font.proportional(units_per_em, Map.of_pairs(advances)), base_size)
+}
+
+fn finished(versions: [Version]) -> Outcome {
+  if versions.is_empty() { :nothing_fits } else { :found(copy versions) }
+}
+
+test "the machine finds what trying every draft finds" (seed: u64) {
+  var writer = Writer { rng: random.new(seed) }
+  part = writer.whole()
+  ad = compiled(part)
+  all = drafts(part, base_size)
+  for _ in 0..6 {
+    space = writer.space()
+    versions = plain_fit(all, space)
+    for count in [1, 2, 3, 7, 1000] {
+      expect ad.fit(space, count) == finished(versions.first_items(count))
+    }
+  }
+}
+
+test "with any budget, it has the best versions so far, and doesn't guess at the rest" (seed: u64) {
+  var writer = Writer { rng: random.new(seed) }
+  part = writer.whole()
+  ad = compiled(part)
+  space = writer.space()
+  versions = plain_fit(drafts(part, base_size), space)
+
+  var budget = 0
+  while ad.fit(space, 3, budget) is :out_of_budget(so_far) {
+    expect so_far.size < 3 and so_far == versions.first_items(so_far.size)
+    budget += 1 + budget / 8
+  }
+
+  expect ad.fit(space, 3, budget) == finished(versions.first_items(3))
+}

@@ -57,10 +57,14 @@ pub fn optional(take part: Part, penalty: Penalty) -> Part {
   choose([(part, 0), (sequence([]), penalty)])
 }
 
+// Sets the part on lines of its own, all in one of these sizes, at its penalty. The size is a
+// choice that comes before any in the part. A `sized` part inside this one has its own size.
+pub fn sized(take sizes: List<(TypeSize, Penalty)>, take part: Part) -> Part { :sized(sizes, part) }
+
 // Compiled copy, which can be fitted any number of times.
 pub type Advert { program: Program }
 
-// Compiles copy that's to be set in this font and size.
+// Compiles copy that's to be set in this font. `size` is for what's outside any `sized` part.
 pub fn Advert.new(part: Part, font: Font, size: TypeSize) -> Advert
     fails EmptyChoice | MissingGlyph {
   Advert { program: compiler.compile(part, font, size) }

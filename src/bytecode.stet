@@ -15,9 +15,11 @@ pub type Op =
   | line_break          // Ends the open word and the line.
   | fork(Address, u32)  // Starts a branch there at this extra penalty. It loses ties to this one.
   | pay(u32)            // Adds to this branch's penalty, and lets any that's now cheaper go first.
-  | jump(Address)
-  | merge   // Drops this branch if better ones have been here.
-  | accept  // What this branch has set is a version.
+  | jump(Address)       // Carries on there.
+  | enter(u32)          // Pushes a frame with this type size. The line has to have been ended.
+  | leave               // Pops that frame. The line has to have been ended again.
+  | merge               // Drops this branch if better ones have been here.
+  | accept              // What this branch has set is a version.
 
 // A program starts at address 0, in the first of its type sizes.
 pub data Program { code: List<Op>, words: Words, sizes: Set<TypeSize>, font: Font, gap_width: Size }
@@ -40,6 +42,12 @@ pub fn Program.write(edit self, text: Str) fails MissingGlyph {
   }
 
   if text.bytes.last() is some(last) and last.is_space() { @code.push(:space) }
+}
+
+// Adds the instruction that enters a type size.
+pub fn Program.enter(edit self, size: TypeSize) {
+  @sizes.add(size)
+  @code.push(:enter(u32(@sizes.position(size) else panic("the size was just added"))))
 }
 
 // Adds the instructions that fork at a choice. The first alternative follows them. Returns the

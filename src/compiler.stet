@@ -27,6 +27,15 @@ fn emit(edit program: Program, part: Part) fails MissingGlyph | EmptyChoice {
       penalties = alternatives.map(alternative => alternative.1)
       emit_choice(edit program, penalties, (edit target, i) => emit(edit target, alternatives[i].0))
     }
+    :sized(sizes, inner) => {
+      program.code.push(:line_break)
+      penalties = sizes.map(size => size.1)
+      emit_choice(edit program, penalties, (edit target, i) => target.enter(sizes[i].0))
+
+      // Every size runs the same code, each with its own frame.
+      emit(edit program, inner)
+      program.code.extend([:line_break, :leave, :merge])
+    }
   }
 }
 

@@ -1,5 +1,6 @@
 // Runs a program, always advancing the branch that has paid the least.
 import ./bytecode { Address, Program }
+import ./frames { Frame, Frames, Stack, first_stack }
 import ./layout { Grid, Pen, Space }
 import ./output { Output, Outputs, SetWord, no_output }
 import ./queue { Queue }
@@ -15,6 +16,7 @@ pub type Count = Int where it >= 1
 // All that a fork has to copy. The queue keeps its penalty.
 type Branch {
   next: Address = 0,
+  stack: Stack = first_stack,
   output: Output = no_output,
   open_word: Word = no_word,
   pen: Pen = Pen {},
@@ -29,6 +31,7 @@ pub type Machine {
   budget: Budget,
   grids: List<Grid>,  // There's one for each of the program's type sizes.
   queue: Queue<Branch> = Queue.new(),
+  frames: Frames = Frames.new(),
   outputs: Outputs = Outputs.new(),
   seen: Seen,
   pub readonly steps: Int = 0,
@@ -82,6 +85,8 @@ fn Machine.advance(edit self, start: Branch) -> Stop {
         return :waiting
       }
       :jump(target) => branch.next = target
+      :enter(size) => branch.stack = @frames.push(Frame { below: branch.stack, size })
+      :leave => branch.stack = @frames.top(branch.stack).below
       :merge => if not @admit(branch) { return :dead }
       :accept => {
         if not @end_word(edit branch) { return :dead }
@@ -103,8 +108,8 @@ fn Machine.suspend(edit self, branch: Branch, penalty: u32) {
 
 // Returns whether a branch could still lead to one of the best versions, given those before it.
 fn Machine.admit(edit self, branch: Branch) -> Bool {
-  phase = branch.pen.phase(@grids[0])
-  state = State { next: branch.next, open_word: branch.open_word, phase }
+  phase = branch.pen.phase(@grids[@frames.top(branch.stack).size])
+  state = State { next: branch.next, stack: branch.stack, open_word: branch.open_word, phase }
   if not @seen.admit(state, branch.pen, branch.output, @outputs, edit @steps) { return false }
 
   @outputs.share()
@@ -116,8 +121,9 @@ inline fn Machine.end_word(edit self, edit branch: Branch) -> Bool {
   word = branch.open_word
   if word == no_word { return true }
 
-  pen = branch.pen.after(@program.words.width(word), @grids[0]) else return false
-  set = SetWord { word, size: 0, starts_line: pen.bottom != branch.pen.bottom }
+  size = @frames.top(branch.stack).size
+  pen = branch.pen.after(@program.words.width(word), @grids[size]) else return false
+  set = SetWord { word, size, starts_line: pen.bottom != branch.pen.bottom }
   branch = Branch { ..branch, output: @outputs.append(branch.output, set), open_word: no_word, pen }
   true
 }

@@ -1,6 +1,12 @@
 // An advertisement's copy as head office describes it, before it's compiled.
+import ./layout { TypeSize }
 
 // The limit keeps a branch's total within an Int, whatever the budget.
 pub type Penalty = Int where 0 <= it <= 1_000_000_000
 
-pub type Part = text(Text) | line_break | sequence(List<Part>) | choice(List<(Part, Penalty)>)
+pub type Part =
+  | text(Text)
+  | line_break
+  | sequence(List<Part>)
+  | choice(List<(Part, Penalty)>)
+  | sized(List<(TypeSize, Penalty)>, Part)

@@ -4,12 +4,13 @@
 // first. So a branch is of no use if earlier ones have left at least as much room, and either one
 // of them has its wording, or they have as many different wordings as there are versions to find.
 import ./bytecode { Address }
+import ./frames { Stack }
 import ./layout { Pen }
 import ./output { Output, Outputs }
 import ./words { Word }
 
 // Pens with the same phase can be put in order of the room that they leave.
-pub data State { next: Address, open_word: Word, phase: u32 }
+pub data State { next: Address, stack: Stack, open_word: Word, phase: u32 }
 
 type Arrival { pen: Pen, output: Output, hash: u32 }
 

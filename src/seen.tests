@@ -1,6 +1,6 @@
 import ./output { SetWord, no_output }
 
-const here = State { next: 7, open_word: 0, phase: 0 }
+const here = State { next: 7, stack: 0, open_word: 0, phase: 0 }
 
 // Has branches arrive in turn, each with one word and a line of some width.
 fn admitted(count: Int, branches: [(Word, Int)]) -> List<Bool> {

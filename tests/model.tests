@@ -31,6 +31,11 @@ fn drafts(part: Part, size: TypeSize) -> List<Draft> {
     :text(text) => [draft(text, size)]
     :line_break => [Draft { paragraphs: [blank, blank] }]
     :choice(options) => options.flat_map(((inner, cost)) => at_penalty(drafts(inner, size), cost))
+    :sized(sizes, inner) => sizes.flat_map(((inner_size, cost)) => {
+      at_penalty(drafts(inner, inner_size), cost).map(one => {
+        Draft { ..one, paragraphs: [blank] + one.paragraphs + [blank] }
+      })
+    })
     :sequence(parts) => {
       var all: List<Draft> = [draft("", size)]
       for inner in parts {
@@ -94,6 +99,10 @@ fn Writer.text(edit self) -> Text {
 
 fn Writer.penalty(edit self) -> Penalty { [0, 0, 1, 1, 2, 5][@rng.below(6)] }
 
+fn Writer.type_size(edit self) -> TypeSize {
+  TypeSize { em: 2 + @rng.below(3), line_height: 3 + @rng.below(2) }
+}
+
 // Returns how many alternatives the next choice may have, so that all the drafts can be listed.
 fn Writer.alternatives(edit self) -> Int {
   if @choices_left == 0 { return 1 }
@@ -102,15 +111,17 @@ fn Writer.alternatives(edit self) -> Int {
 }
 
 fn Writer.part(edit self, depth: Int) -> Part {
-  match if depth == 0 { 0 } else { @rng.below(10) } {
+  match if depth == 0 { 0 } else { @rng.below(12) } {
     0..=1 => :text(@text())
     2 => :line_break
     3..=4 => :sequence(List.filled_by(@rng.below(4), _ => @part(depth - 1)))
+    5..=6 =>
+      :sized(List.filled_by(@alternatives(), _ => (@type_size(), @penalty())), @part(depth - 1))
     else => :choice(List.filled_by(@alternatives(), _ => (@part(@rng.below(depth)), @penalty())))
   }
 }
 
-fn Writer.whole(edit self) -> Part { :sequence(List.filled_by(7, _ => @part(2))) }
+fn Writer.whole(edit self) -> Part { :sequence(List.filled_by(7, _ => @part(3))) }
 
 fn Writer.space(edit self) -> Space { Space { width: @rng.below(20), height: @rng.below(30) } }
 

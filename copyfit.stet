@@ -11,6 +11,7 @@ import ./src/font as fonts
 import ./src/layout
 import ./src/machine as machines { Machine }
 import ./src/part as parts
+import ./src/required as requiring
 import ./src/version as versions
 
 pub type PositiveLength = layout.PositiveLength
@@ -31,11 +32,16 @@ pub type Outcome = versions.Outcome
 pub type Version = versions.Version
 pub type Line = versions.Line
 
+pub type CanBeLeftOut = requiring.CanBeLeftOut
 pub type EmptyChoice = compiler.EmptyChoice
 pub type MissingGlyph = fonts.MissingGlyph
 
 // Wording, which may wrap at its spaces. No space is added between parts, so put in those you need.
 pub fn text(wording: Str) -> Part { :text(wording) }
+
+// Wording that every version has to have. If it's in one alternative of a choice, it has to be
+// marked as required in the others too, or somewhere outside the choice.
+pub fn required(wording: Str) -> Part { :required(wording) }
 
 // Ends the line, unless it's empty.
 pub fn line_break() -> Part { :line_break }
@@ -62,12 +68,13 @@ pub fn optional(take part: Part, penalty: Penalty) -> Part {
 pub fn sized(take sizes: List<(TypeSize, Penalty)>, take part: Part) -> Part { :sized(sizes, part) }
 
 // Compiled copy, which can be fitted any number of times.
-pub type Advert { program: Program }
+pub type Advert { program: Program, requirements: List<Text> }
 
 // Compiles copy that's to be set in this font. `size` is for what's outside any `sized` part.
 pub fn Advert.new(part: Part, font: Font, size: TypeSize) -> Advert
-    fails EmptyChoice | MissingGlyph {
-  Advert { program: compiler.compile(part, font, size) }
+    fails CanBeLeftOut | EmptyChoice | MissingGlyph {
+  program = compiler.compile(part, font, size)
+  Advert { program, requirements: requiring.requirements(part) }
 }
 
 // Finds the best `count` versions that fit the space, in at most `budget` of the machine's steps.

@@ -32,3 +32,6 @@ pub fn Words.join(edit self, first: Word, second: Word, edit steps: Int) -> Word
   @joins[(first, second)] = word
   word
 }
+
+// Returns the text as it would be set on one line: its words, with one space between them.
+pub fn single_spaced(text: Str) -> Text { text.words().list().join(" ") }

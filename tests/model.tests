@@ -28,7 +28,7 @@ fn at_penalty(all: [Draft], penalty: Int) -> List<Draft> {
 fn drafts(part: Part, size: TypeSize) -> List<Draft> {
   blank = Line { text: "", size }
   match part {
-    :text(text) => [draft(text, size)]
+    :text(text) | :required(text) => [draft(text, size)]
     :line_break => [Draft { paragraphs: [blank, blank] }]
     :choice(options) => options.flat_map(((inner, cost)) => at_penalty(drafts(inner, size), cost))
     :sized(sizes, inner) => sizes.flat_map(((inner_size, cost)) => {

@@ -7,6 +7,7 @@ pub module
 
 import ./src/bytecode { Program }
 import ./src/compiler
+import ./src/details as filling
 import ./src/font as fonts
 import ./src/layout
 import ./src/machine as machines { Machine }
@@ -26,6 +27,7 @@ pub type Length = layout.Length
 pub type Space = layout.Space
 pub type TypeSize = layout.TypeSize
 
+pub type Details = filling.Details
 pub type Budget = machines.Budget
 pub type Count = machines.Count
 pub type Outcome = versions.Outcome
@@ -34,7 +36,9 @@ pub type Line = versions.Line
 
 pub type CanBeLeftOut = requiring.CanBeLeftOut
 pub type EmptyChoice = compiler.EmptyChoice
+pub type MissingDetail = filling.MissingDetail
 pub type MissingGlyph = fonts.MissingGlyph
+pub type Wording = requiring.Wording
 
 // Wording, which may wrap at its spaces. No space is added between parts, so put in those you need.
 pub fn text(wording: Str) -> Part { :text(wording) }
@@ -42,6 +46,12 @@ pub fn text(wording: Str) -> Part { :text(wording) }
 // Wording that every version has to have. If it's in one alternative of a choice, it has to be
 // marked as required in the others too, or somewhere outside the choice.
 pub fn required(wording: Str) -> Part { :required(wording) }
+
+// A detail that each coordinator gives, such as an offer.
+pub fn field(name: Str) -> Part { :field(name) }
+
+// A detail that can't be blank, and that every version has to have, as for `required`.
+pub fn required_field(name: Str) -> Part { :required_field(name) }
 
 // Ends the line, unless it's empty.
 pub fn line_break() -> Part { :line_break }
@@ -68,7 +78,7 @@ pub fn optional(take part: Part, penalty: Penalty) -> Part {
 pub fn sized(take sizes: List<(TypeSize, Penalty)>, take part: Part) -> Part { :sized(sizes, part) }
 
 // Compiled copy, which can be fitted any number of times.
-pub type Advert { program: Program, requirements: List<Text> }
+pub type Advert { program: Program, requirements: List<Wording> }
 
 // Compiles copy that's to be set in this font. `size` is for what's outside any `sized` part.
 pub fn Advert.new(part: Part, font: Font, size: TypeSize) -> Advert
@@ -78,7 +88,16 @@ pub fn Advert.new(part: Part, font: Font, size: TypeSize) -> Advert
 }
 
 // Finds the best `count` versions that fit the space, in at most `budget` of the machine's steps.
-pub fn Advert.fit(self, space: Space, count: Count = 3, budget: Budget = 10_000_000) -> Outcome {
-  var machine = Machine.new(@program, space, count, budget)
+pub fn Advert.fit(
+  self,
+  space: Space,
+  details: Details = Map(),
+  count: Count = 3,
+  budget: Budget = 10_000_000,
+) -> Outcome fails MissingDetail | MissingGlyph {
+  _ = requiring.spelled_out(@requirements, details)
+  var program = @program
+  filling.fill_in(edit program, details)
+  var machine = Machine.new(program, space, count, budget)
   machine.run()
 }

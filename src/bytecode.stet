@@ -18,11 +18,21 @@ pub type Op =
   | jump(Address)       // Carries on there.
   | enter(u32)          // Pushes a frame with this type size. The line has to have been ended.
   | leave               // Pops that frame. The line has to have been ended again.
+  | call(u32)           // Pushes a frame, and runs the routine for the field at this position.
+  | finish              // Pops that frame, and carries on after the call.
   | merge               // Drops this branch if better ones have been here.
   | accept              // What this branch has set is a version.
 
 // A program starts at address 0, in the first of its type sizes.
-pub data Program { code: List<Op>, words: Words, sizes: Set<TypeSize>, font: Font, gap_width: Size }
+pub data Program {
+  code: List<Op>,
+  words: Words,
+  sizes: Set<TypeSize>,
+  font: Font,
+  gap_width: Size,
+  fields: Set<Text> = Set(),
+  routines: List<Address> = [],  // There's one for each field, once they've been filled in.
+}
 
 pub fn Program.new(take font: Font, size: TypeSize) -> Program fails MissingGlyph {
   gap_width = font.measure(" ")
@@ -48,6 +58,12 @@ pub fn Program.write(edit self, text: Str) fails MissingGlyph {
 pub fn Program.enter(edit self, size: TypeSize) {
   @sizes.add(size)
   @code.push(:enter(u32(@sizes.position(size) else panic("the size was just added"))))
+}
+
+// Adds the instruction that writes a field.
+pub fn Program.call(edit self, field: Str) {
+  @fields.add(field)
+  @code.push(:call(u32(@fields.position(field) else panic("the field was just added"))))
 }
 
 // Adds the instructions that fork at a choice. The first alternative follows them. Returns the

@@ -21,6 +21,7 @@ pub fn compile(part: Part, font: Font, size: TypeSize) -> Program {
 fn emit(edit program: Program, part: Part) fails MissingGlyph | EmptyChoice {
   match part {
     :text(text) | :required(text) => program.write(text)
+    :field(name) | :required_field(name) => program.call(name)
     :line_break => program.code.push(:line_break)
     :sequence(parts) => for inner in parts { emit(edit program, inner) }
     :choice(alternatives) => {

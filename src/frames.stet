@@ -1,5 +1,6 @@
 // The branches' stacks. A frame is never changed, and equal stacks are stored once. So forks share
 // them, and two branches have the same stack exactly when they have the same number.
+import ./bytecode { Address }
 
 // The top frame of a stack, which stands for all of it.
 pub type Stack = u32
@@ -7,8 +8,8 @@ pub type Stack = u32
 // It has no frame below it, so no push gives it again.
 pub const first_stack: Stack = 0
 
-// `size` is a position in the program's type sizes.
-pub data Frame { below: Stack, size: u32 }
+// `size` is a position in the program's type sizes. Only a call's frame has a return address.
+pub data Frame { below: Stack, size: u32, return_to: Address = 0 }
 
 pub type Frames { frames: Set<Frame> }
 

@@ -87,6 +87,16 @@ fn Machine.advance(edit self, start: Branch) -> Stop {
       :jump(target) => branch.next = target
       :enter(size) => branch.stack = @frames.push(Frame { below: branch.stack, size })
       :leave => branch.stack = @frames.top(branch.stack).below
+      :call(field) => {
+        size = @frames.top(branch.stack).size
+        branch.stack = @frames.push(Frame { below: branch.stack, size, return_to: branch.next })
+        branch.next = @program.routines[field]
+      }
+      :finish => {
+        frame = @frames.top(branch.stack)
+        branch.stack = frame.below
+        branch.next = frame.return_to
+      }
       :merge => if not @admit(branch) { return :dead }
       :accept => {
         if not @end_word(edit branch) { return :dead }

@@ -7,6 +7,8 @@ pub type Penalty = Int where 0 <= it <= 1_000_000_000
 pub type Part =
   | text(Text)
   | required(Text)
+  | field(Text)
+  | required_field(Text)
   | line_break
   | sequence(List<Part>)
   | choice(List<(Part, Penalty)>)

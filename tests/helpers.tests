@@ -11,6 +11,6 @@ pub fn shown(outcome: Outcome) -> List<Text> {
   versions.map(version => "{version.penalty}: {version.lines.map(line => line.text).join("/")}")
 }
 
-pub fn best(part: Part, width: Int, height: Int) -> List<Text> {
-  shown(advert(part).fit(Space { width, height }, count: 10))
+pub fn best(part: Part, width: Int, height: Int, details: List<(Text, Text)> = []) -> List<Text> {
+  shown(advert(part).fit(Space { width, height }, Map.of_pairs(details), count: 10))
 }

@@ -1,6 +1,6 @@
 // Compares the machine with a plain version, which writes out every way to make the choices, sets
 // each one, and sorts those that fit. It uses the package's types, but none of its code.
-import copyfit { Advert, Font, Line, Outcome, Part, Penalty, Space, TypeSize, Version }
+import copyfit { Advert, Details, Font, Line, Outcome, Part, Penalty, Space, TypeSize, Version }
 import random
 
 const units_per_em = 3
@@ -25,21 +25,23 @@ fn at_penalty(all: [Draft], penalty: Int) -> List<Draft> {
 }
 
 // Returns every draft, in the order of the choices.
-fn drafts(part: Part, size: TypeSize) -> List<Draft> {
+fn drafts(part: Part, size: TypeSize, details: Details) -> List<Draft> {
   blank = Line { text: "", size }
   match part {
     :text(text) | :required(text) => [draft(text, size)]
+    :field(name) | :required_field(name) => [draft(details[name].trim(), size)]
     :line_break => [Draft { paragraphs: [blank, blank] }]
-    :choice(options) => options.flat_map(((inner, cost)) => at_penalty(drafts(inner, size), cost))
+    :choice(options) =>
+      options.flat_map(((inner, cost)) => at_penalty(drafts(inner, size, details), cost))
     :sized(sizes, inner) => sizes.flat_map(((inner_size, cost)) => {
-      at_penalty(drafts(inner, inner_size), cost).map(one => {
+      at_penalty(drafts(inner, inner_size, details), cost).map(one => {
         Draft { ..one, paragraphs: [blank] + one.paragraphs + [blank] }
       })
     })
     :sequence(parts) => {
       var all: List<Draft> = [draft("", size)]
       for inner in parts {
-        endings = drafts(inner, size)
+        endings = drafts(inner, size, details)
         all = all.flat_map(start => endings.map(ending => followed_by(start, ending)))
       }
 
@@ -86,7 +88,7 @@ fn plain_fit(all: [Draft], space: Space) -> List<Version> {
 }
 
 // Makes random copy. Few letters and small penalties make duplicates and ties common.
-type Writer { rng: random.Rng, choices_left: Int = 6 }
+type Writer { rng: random.Rng, choices_left: Int = 6, details: Details = Map() }
 
 fn Writer.text(edit self) -> Text {
   var text = ""
@@ -111,17 +113,21 @@ fn Writer.alternatives(edit self) -> Int {
 }
 
 fn Writer.part(edit self, depth: Int) -> Part {
-  match if depth == 0 { 0 } else { @rng.below(12) } {
+  match if depth == 0 { @rng.below(3) } else { @rng.below(14) } {
     0..=1 => :text(@text())
-    2 => :line_break
-    3..=4 => :sequence(List.filled_by(@rng.below(4), _ => @part(depth - 1)))
-    5..=6 =>
+    2 => :field(["town", "offer"][@rng.below(2)])
+    3 => :line_break
+    4..=5 => :sequence(List.filled_by(@rng.below(4), _ => @part(depth - 1)))
+    6..=7 =>
       :sized(List.filled_by(@alternatives(), _ => (@type_size(), @penalty())), @part(depth - 1))
     else => :choice(List.filled_by(@alternatives(), _ => (@part(@rng.below(depth)), @penalty())))
   }
 }
 
-fn Writer.whole(edit self) -> Part { :sequence(List.filled_by(7, _ => @part(3))) }
+fn Writer.whole(edit self) -> Part {
+  for name in ["town", "offer"] { @details[name] = @text() }
+  :sequence(List.filled_by(7, _ => @part(3)))
+}
 
 fn Writer.space(edit self) -> Space { Space { width: @rng.below(20), height: @rng.below(30) } }
 
@@ -137,12 +143,12 @@ test "the machine finds what trying every draft finds" (seed: u64) {
   var writer = Writer { rng: random.new(seed) }
   part = writer.whole()
   ad = compiled(part)
-  all = drafts(part, base_size)
+  all = drafts(part, base_size, writer.details)
   for _ in 0..6 {
     space = writer.space()
     versions = plain_fit(all, space)
     for count in [1, 2, 3, 7, 1000] {
-      expect ad.fit(space, count) == finished(versions.first_items(count))
+      expect ad.fit(space, writer.details, count) == finished(versions.first_items(count))
     }
   }
 }
@@ -152,13 +158,13 @@ test "with any budget, it has the best versions so far, and doesn't guess at the
   part = writer.whole()
   ad = compiled(part)
   space = writer.space()
-  versions = plain_fit(drafts(part, base_size), space)
+  versions = plain_fit(drafts(part, base_size, writer.details), space)
 
   var budget = 0
-  while ad.fit(space, 3, budget) is :out_of_budget(so_far) {
+  while ad.fit(space, writer.details, 3, budget) is :out_of_budget(so_far) {
     expect so_far.size < 3 and so_far == versions.first_items(so_far.size)
     budget += 1 + budget / 8
   }
 
-  expect ad.fit(space, 3, budget) == finished(versions.first_items(3))
+  expect ad.fit(space, writer.details, 3, budget) == finished(versions.first_items(3))
 }

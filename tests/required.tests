@@ -17,7 +17,7 @@ test "copy that could leave out or change required wording is refused" {
     else => sized([(plain, 0)], sequence([text("Sale "), optional(sequence([terms]), 1)]))
   }
 
-  expect advert(part) fails CanBeLeftOut { wording: "Terms apply." }
+  expect advert(part) fails CanBeLeftOut { wording: :text("Terms apply.") }
 }
 
 test "alternatives may put required wording in different places" {

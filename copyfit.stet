@@ -5,6 +5,7 @@
 
 pub module
 
+import ./src/abbreviation
 import ./src/bytecode { Program }
 import ./src/compiler
 import ./src/details as filling
@@ -19,6 +20,7 @@ pub type PositiveLength = layout.PositiveLength
 
 pub type UnitsPerEm = fonts.UnitsPerEm
 
+pub type Abbreviation = abbreviation.Abbreviation
 pub type Part = parts.Part
 pub type Penalty = parts.Penalty
 
@@ -34,6 +36,7 @@ pub type Outcome = versions.Outcome
 pub type Version = versions.Version
 pub type Line = versions.Line
 
+pub type BlankAbbreviation = abbreviation.BlankAbbreviation
 pub type CanBeLeftOut = requiring.CanBeLeftOut
 pub type EmptyChoice = compiler.EmptyChoice
 pub type MissingDetail = filling.MissingDetail
@@ -47,10 +50,13 @@ pub fn text(wording: Str) -> Part { :text(wording) }
 // marked as required in the others too, or somewhere outside the choice.
 pub fn required(wording: Str) -> Part { :required(wording) }
 
-// A detail that each coordinator gives, such as an offer.
-pub fn field(name: Str) -> Part { :field(name) }
+// A detail that each coordinator gives, such as an address. Wherever some of the abbreviations
+// match it, there's a choice of the words in full, or each of those abbreviations in turn.
+pub fn field(name: Str, take abbreviations: List<Abbreviation> = []) -> Part {
+  :field(name, abbreviations)
+}
 
-// A detail that can't be blank, and that every version has to have, as for `required`.
+// A detail that can't be blank or shortened, and that every version has to have, as for `required`.
 pub fn required_field(name: Str) -> Part { :required_field(name) }
 
 // Ends the line, unless it's empty.
@@ -82,7 +88,7 @@ pub type Advert { program: Program, requirements: List<Wording> }
 
 // Compiles copy that's to be set in this font. `size` is for what's outside any `sized` part.
 pub fn Advert.new(part: Part, font: Font, size: TypeSize) -> Advert
-    fails CanBeLeftOut | EmptyChoice | MissingGlyph {
+    fails BlankAbbreviation | CanBeLeftOut | EmptyChoice | MissingGlyph {
   program = compiler.compile(part, font, size)
   Advert { program, requirements: requiring.requirements(part) }
 }

@@ -1,4 +1,5 @@
 // The machine's instructions, and a program of them.
+import ./abbreviation { Abbreviation }
 import ./font { Font, MissingGlyph }
 import ./layout { TypeSize }
 import ./part { Penalty }
@@ -23,6 +24,8 @@ pub type Op =
   | merge               // Drops this branch if better ones have been here.
   | accept              // What this branch has set is a version.
 
+pub data Field { name: Text, abbreviations: List<Abbreviation> = [] }
+
 // A program starts at address 0, in the first of its type sizes.
 pub data Program {
   code: List<Op>,
@@ -30,7 +33,7 @@ pub data Program {
   sizes: Set<TypeSize>,
   font: Font,
   gap_width: Size,
-  fields: Set<Text> = Set(),
+  fields: Set<Field> = Set(),
   routines: List<Address> = [],  // There's one for each field, once they've been filled in.
 }
 
@@ -61,7 +64,7 @@ pub fn Program.enter(edit self, size: TypeSize) {
 }
 
 // Adds the instruction that writes a field.
-pub fn Program.call(edit self, field: Str) {
+pub fn Program.call(edit self, field: Field) {
   @fields.add(field)
   @code.push(:call(u32(@fields.position(field) else panic("the field was just added"))))
 }

@@ -1,5 +1,6 @@
 // Turns copy into bytecode.
-import ./bytecode { Program }
+import ./abbreviation { BlankAbbreviation, tidied }
+import ./bytecode { Field, Program }
 import ./font { Font, MissingGlyph }
 import ./layout { TypeSize }
 import ./part { Part, Penalty }
@@ -18,10 +19,17 @@ pub fn compile(part: Part, font: Font, size: TypeSize) -> Program {
   program
 }
 
-fn emit(edit program: Program, part: Part) fails MissingGlyph | EmptyChoice {
+fn emit(edit program: Program, part: Part) fails BlankAbbreviation | EmptyChoice | MissingGlyph {
   match part {
     :text(text) | :required(text) => program.write(text)
-    :field(name) | :required_field(name) => program.call(name)
+    :required_field(name) => program.call(Field { name })
+    :field(name, approved) => {
+      abbreviations = approved.map(abbreviation => tidied(abbreviation))
+
+      // Head office should hear of a missing glyph now, and not a coordinator later.
+      for abbreviation in abbreviations { _ = program.font.measure(abbreviation.short) }
+      program.call(Field { name, abbreviations })
+    }
     :line_break => program.code.push(:line_break)
     :sequence(parts) => for inner in parts { emit(edit program, inner) }
     :choice(alternatives) => {
@@ -44,8 +52,8 @@ fn emit(edit program: Program, part: Part) fails MissingGlyph | EmptyChoice {
 fn emit_choice(
   edit program: Program,
   penalties: [Penalty],
-  emit_alternative: fn(edit Program, Int) fails MissingGlyph | EmptyChoice,
-) fails MissingGlyph | EmptyChoice {
+  emit_alternative: fn(edit Program, Int) fails BlankAbbreviation | EmptyChoice | MissingGlyph,
+) fails BlankAbbreviation | EmptyChoice | MissingGlyph {
   if penalties.is_empty() { fail EmptyChoice {} }
 
   forks = program.begin_choice(penalties)

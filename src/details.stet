@@ -1,7 +1,9 @@
 // Fills in an advertisement's fields with one coordinator's details. Each field is a routine that
 // the compiled copy calls, and which is added to the program just before a search.
-import ./bytecode { Program }
+import ./abbreviation { Abbreviation, Shortening, shorten }
+import ./bytecode { Address, Program }
 import ./font { MissingGlyph }
+import ./part { Penalty }
 import ./words { single_spaced }
 
 // Each field's value, by its name.
@@ -21,10 +23,43 @@ pub fn value_of(details: Details, name: Str) -> Text fails MissingDetail {
 }
 
 pub fn fill_in(edit program: Program, details: Details) fails MissingDetail | MissingGlyph {
-  for i in 0..program.fields.size {
-    value = value_of(details, program.fields.key_at(i))
+  for field in program.fields.keys() {
     program.routines.push(program.here())
-    program.write(value)
-    program.code.push(:finish)
+    emit_routine(edit program, value_of(details, field.name), field.abbreviations)
+  }
+}
+
+// A fork that writes a shortening in place of the words from `start` on.
+type Detour { fork: Address, start: Size, shortening: Shortening }
+
+// Writes the value in full, with a choice at each word where abbreviations start. Their code comes
+// afterward, and each jumps back to the first word that it doesn't replace, so they may overlap.
+fn emit_routine(edit program: Program, value: Str, abbreviations: [Abbreviation])
+    fails MissingGlyph {
+  var starts = List<Address>(), detours = List<Detour>(), offset = 0
+  for start, word in value.words().list() {
+    starts.push(program.here())
+    if start > 0 { program.code.push(:space) }
+
+    shortenings = abbreviations.filter_map(abbreviation => shorten(value[offset..], abbreviation))
+    if not shortenings.is_empty() {
+      var penalties: List<Penalty> = [0]
+      for shortening in shortenings { penalties.push(shortening.penalty) }
+      for i, fork in program.begin_choice(penalties) {
+        detours.push(Detour { fork, start, shortening: shortenings[i] })
+      }
+    }
+
+    program.write(word)
+    offset += word.size + 1
+  }
+
+  starts.push(program.here())
+  program.code.push(:finish)
+
+  for Detour { fork, start, shortening } in detours {
+    program.aim(fork, program.here())
+    program.write(shortening.text)
+    program.code.push(:jump(starts[start + shortening.word_count]))
   }
 }

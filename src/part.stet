@@ -1,4 +1,5 @@
 // An advertisement's copy as head office describes it, before it's compiled.
+import ./abbreviation { Abbreviation }
 import ./layout { TypeSize }
 
 // The limit keeps a branch's total within an Int, whatever the budget.
@@ -7,7 +8,7 @@ pub type Penalty = Int where 0 <= it <= 1_000_000_000
 pub type Part =
   | text(Text)
   | required(Text)
-  | field(Text)
+  | field(Text, List<Abbreviation>)
   | required_field(Text)
   | line_break
   | sequence(List<Part>)

@@ -44,7 +44,7 @@ pub fn spelled_out(required: [Wording], details: Details) -> List<Text> fails Mi
 // to `marked`.
 fn on_every_path(part: Part, edit marked: Set<Wording>) -> Set<Wording> {
   match part {
-    :text(_) | :field(_) | :line_break => Set()
+    :text(_) | :field(_, _) | :line_break => Set()
     :required(text) => mark(:text(single_spaced(text)), edit marked)
     :required_field(name) => mark(:field(name), edit marked)
     :sized(_, inner) => on_every_path(inner, edit marked)

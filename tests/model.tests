@@ -1,6 +1,8 @@
 // Compares the machine with a plain version, which writes out every way to make the choices, sets
 // each one, and sorts those that fit. It uses the package's types, but none of its code.
-import copyfit { Advert, Details, Font, Line, Outcome, Part, Penalty, Space, TypeSize, Version }
+import copyfit {
+  Abbreviation, Advert, Details, Font, Line, Outcome, Part, Penalty, Space, TypeSize, Version,
+}
 import random
 
 const units_per_em = 3
@@ -24,12 +26,34 @@ fn at_penalty(all: [Draft], penalty: Int) -> List<Draft> {
   all.map(one => Draft { ..one, penalty: one.penalty + penalty })
 }
 
+// Returns every way to write these words, with its penalty.
+fn spellings(words: [Str], abbreviations: [Abbreviation]) -> List<(List<Text>, Int)> {
+  if words.is_empty() { return [([], 0)] }
+
+  var starts: List<(Text, Int, Int)> = [(words[0], 1, 0)]
+  for Abbreviation { full, short, penalty } in abbreviations {
+    for count in 1..=words.size {
+      for commas in 0..5 {
+        if words[..count].join(" ") == full + ",".repeat(commas) {
+          starts.push((short + ",".repeat(commas), count, penalty))
+        }
+      }
+    }
+  }
+
+  starts.flat_map(((start, count, penalty)) => {
+    spellings(words[count..], abbreviations).map(((rest, more)) => ([start] + rest, penalty + more))
+  })
+}
+
 // Returns every draft, in the order of the choices.
 fn drafts(part: Part, size: TypeSize, details: Details) -> List<Draft> {
   blank = Line { text: "", size }
   match part {
     :text(text) | :required(text) => [draft(text, size)]
-    :field(name) | :required_field(name) => [draft(details[name].trim(), size)]
+    :required_field(name) => [draft(details[name].trim(), size)]
+    :field(name, abbreviations) => spellings(details[name].words().list(), abbreviations)
+      .map(((words, penalty)) => Draft { ..draft(words.join(" "), size), penalty })
     :line_break => [Draft { paragraphs: [blank, blank] }]
     :choice(options) =>
       options.flat_map(((inner, cost)) => at_penalty(drafts(inner, size, details), cost))
@@ -112,10 +136,21 @@ fn Writer.alternatives(edit self) -> Int {
   2 + @rng.below(2)
 }
 
+fn Writer.abbreviations(edit self) -> List<Abbreviation> {
+  List.filled_by(@alternatives() - 1, _ => {
+    full = ["a", "cc", "a cc", "cc a"][@rng.below(4)]
+    Abbreviation { full, short: ["a", "b", "a a"][@rng.below(3)], penalty: @penalty() }
+  })
+}
+
+fn Writer.value(edit self) -> Text {
+  List.filled_by(@rng.below(4), _ => ["a", "cc", "cc,", "acc "][@rng.below(4)]).join(" ")
+}
+
 fn Writer.part(edit self, depth: Int) -> Part {
   match if depth == 0 { @rng.below(3) } else { @rng.below(14) } {
     0..=1 => :text(@text())
-    2 => :field(["town", "offer"][@rng.below(2)])
+    2 => :field(["town", "offer"][@rng.below(2)], @abbreviations())
     3 => :line_break
     4..=5 => :sequence(List.filled_by(@rng.below(4), _ => @part(depth - 1)))
     6..=7 =>
@@ -125,7 +160,7 @@ fn Writer.part(edit self, depth: Int) -> Part {
 }
 
 fn Writer.whole(edit self) -> Part {
-  for name in ["town", "offer"] { @details[name] = @text() }
+  for name in ["town", "offer"] { @details[name] = @value() }
   :sequence(List.filled_by(7, _ => @part(3)))
 }
 

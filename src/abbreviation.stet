@@ -1,0 +1,38 @@
+// The ways in which head office lets a coordinator's details be shortened.
+import ./part { Penalty }
+import ./words { single_spaced }
+
+// `full` is one or more whole words, and its case has to match.
+pub data Abbreviation { full: Text, short: Text, penalty: Penalty }
+
+// An abbreviation has no words on one side. It would match everywhere, or strand the punctuation
+// around it. To leave words out, keep a neighbor, as in "Newcastle upon Tyne" to "Newcastle".
+pub data BlankAbbreviation { abbreviation: Abbreviation }
+
+BlankAbbreviation is Shown {
+  fn text(self) -> Text {
+    "can't abbreviate \"{@abbreviation.full}\" as \"{@abbreviation.short}\", since one is blank"
+  }
+}
+
+// Returns the abbreviation with its spaces as they are in a field's value.
+pub fn tidied(abbreviation: Abbreviation) -> Abbreviation fails BlankAbbreviation {
+  full = single_spaced(abbreviation.full)
+  short = single_spaced(abbreviation.short)
+  if full.is_empty() or short.is_empty() { fail BlankAbbreviation { abbreviation } }
+  Abbreviation { full, short, penalty: abbreviation.penalty }
+}
+
+// Another way to write the next few words of a value.
+pub data Shortening { word_count: Size, text: Text, penalty: Penalty }
+
+const closing_marks = ascii_set(",.;:!?)")
+
+// Applies the abbreviation to the start of a text, and keeps any punctuation that closes its last
+// word.
+pub fn shorten(text: Str, abbreviation: Abbreviation) -> Shortening? {
+  Abbreviation { full, short, penalty } = abbreviation
+  (marks, _) = (try text.strip_prefix(full)).cut(' ')
+  if not marks.bytes.all(byte => closing_marks.has(byte)) { return none }
+  Shortening { word_count: full.words().count(), text: "{short}{marks}", penalty }
+}

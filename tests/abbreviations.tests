@@ -1,0 +1,44 @@
+import copyfit {
+  Abbreviation, BlankAbbreviation, MissingGlyph, field, required_field, sequence, text,
+}
+import ./helpers { advert, best }
+
+const approved: List<Abbreviation> = [
+  Abbreviation { full: "Saint", short: "St", penalty: 1 },
+  Abbreviation { full: "Road", short: "Rd", penalty: 2 },
+  Abbreviation { full: "Newcastle  upon Tyne", short: "Newcastle", penalty: 4 },
+  Abbreviation { full: "upon", short: "on", penalty: 4 },
+]
+
+fn addresses(value: Str, width: Int = 99) -> List<Text> {
+  best(sequence([field("address", approved), text("!")]), width, 1, [("address", copy value)])
+}
+
+test "an address is shortened only as far as it has to be" {
+  expect addresses("1 Saint Ann Road", 15)
+    == ["1: 1 St Ann Road!", "2: 1 Saint Ann Rd!", "3: 1 St Ann Rd!"]
+}
+
+test "an abbreviation matches whole words, and keeps their punctuation" {
+  expect addresses("Roadside Road, Saint's Toll-Road road")
+    == ["0: Roadside Road, Saint's Toll-Road road!", "2: Roadside Rd, Saint's Toll-Road road!"]
+}
+
+test "abbreviations may overlap, and a tie goes to the one that keeps the earlier word" {
+  expect addresses("Newcastle upon Tyne")
+    == ["0: Newcastle upon Tyne!", "4: Newcastle on Tyne!", "4: Newcastle!"]
+}
+
+test "a detail is left whole where it's required, even if it's shortened elsewhere" {
+  part = sequence([required_field("town"), text(" - "), field("town", approved)])
+  expect best(part, 20, 1, [("town", "Saint Ives")]) == ["1: Saint Ives - St Ives"]
+}
+
+test "an abbreviation that can't be used is refused when the copy is compiled" {
+  (full, short) = each((" ", "Rd"), ("Road", ""))
+  abbreviation = Abbreviation { full, short, penalty: 1 }
+  expect advert(field("address", [abbreviation])) fails BlankAbbreviation { .. }
+
+  unprintable = Abbreviation { full: "Road", short: "\u{7}", penalty: 1 }
+  expect advert(field("address", [unprintable])) fails MissingGlyph { .. }
+}

@@ -7,6 +7,7 @@ pub module
 
 import ./src/abbreviation
 import ./src/bytecode { Program }
+import ./src/check { are_sound }
 import ./src/compiler
 import ./src/details as filling
 import ./src/font as fonts
@@ -101,9 +102,25 @@ pub fn Advert.fit(
   count: Count = 3,
   budget: Budget = 10_000_000,
 ) -> Outcome fails MissingDetail | MissingGlyph {
-  _ = requiring.spelled_out(@requirements, details)
+  claim if succeeds {
+    are_sound(
+      result.versions(),
+      space,
+      @program.font,
+      requiring.spelled_out(@requirements, details),
+    )
+  }
+
+  wordings = requiring.spelled_out(@requirements, details)
   var program = @program
   filling.fill_in(edit program, details)
   var machine = Machine.new(program, space, count, budget)
-  machine.run()
+  outcome = machine.run()
+
+  // A bug in the machine mustn't reach print.
+  if not are_sound(outcome.versions(), space, @program.font, wordings) {
+    panic("a version is out of order, doesn't fit or lacks required wording")
+  }
+
+  outcome
 }

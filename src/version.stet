@@ -13,3 +13,11 @@ pub type Outcome =
   | nothing_fits
   // The search wasn't finished. Any versions that it had found are still the best, best first.
   | out_of_budget(List<Version>)
+
+// Returns the versions that were found, whether or not the search was finished.
+pub fn Outcome.versions(self) -> [Version] {
+  match self {
+    :found(versions) | :out_of_budget(versions) => versions
+    :nothing_fits => []
+  }
+}

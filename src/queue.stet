@@ -40,7 +40,10 @@ pub fn Queue.new() -> Queue<T> {
 // was, ahead of any that have been pushed since.
 pub fn Queue.push(edit self, extra: u32, item: T) {
   link = @slots.add(item)
-  if @pages.items[@path[0].page].size == page_capacity { @split(0) }
+  var full = 0
+  while full < @path.size and @pages.items[@path[full].page].size == page_capacity { full += 1 }
+  for level in reverse 0..full { @split(level) }
+
   cursor = @path[0]
   @pages.items[cursor.page].insert(cursor.at, @penalty + extra, link)
 }
@@ -113,14 +116,12 @@ fn Queue.leave(edit self, level: Int) {
   @pages.vacant.push(@pages.items[parent].remove(at))
 }
 
-// Splits the cursor's full page at this level in two.
+// Splits the cursor's full page at this level in two. Its parent has to have room.
 fn Queue.split(edit self, level: Int) {
   if level + 1 == @path.size {
     var root = Page {}
     root.insert(0, @penalty, @path[level].page)
     @path.push(Position { page: @pages.add(root), at: 0 })
-  } else if @pages.items[@path[level + 1].page].size == page_capacity {
-    @split(level + 1)
   }
 
   half = page_capacity / 2

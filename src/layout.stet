@@ -40,6 +40,10 @@ pub fn Pen.after(self, word_width: Size, grid: Grid) -> Pen? {
     word_width <= pen.width <= grid.line_width and pen.bottom <= max(@bottom, grid.height)
   }
 
+  claim if word_width <= grid.line_width and @bottom + grid.line_height <= grid.height {
+    result is not none
+  }
+
   width = @width + grid.gap_width + word_width
   if width <= grid.line_width { return Pen { bottom: @bottom, width } }
 
@@ -57,4 +61,33 @@ pub fn Pen.phase(self, grid: Grid) -> u32 {
 // Whether this pen leaves at least as much room as another that has the same phase.
 pub fn Pen.is_no_further_than(self, other: Pen) -> Bool {
   @bottom < other.bottom or (@bottom == other.bottom and @width <= other.width)
+}
+
+// The rest is only for proofs. It shows why a pen that's no further on can stand in for another.
+
+// Whether `a` is a whole line higher than `b`, or else is no lower and no fuller.
+pub spec fn has_as_much_room(a: Pen, b: Pen, grid: Grid) -> Bool {
+  a.bottom + grid.line_height <= b.bottom or (a.bottom <= b.bottom and a.width <= b.width)
+}
+
+pub proof fn order_within_a_phase_is_by_room(a: Pen, b: Pen, grid: Grid) {
+  require a.phase(grid) == b.phase(grid), a.is_no_further_than(b)
+
+  claim has_as_much_room(a, b, grid)
+}
+
+// A word that fits after `b` also fits after `a`, which then still has as much room.
+pub proof fn a_word_keeps_the_lead(a: Pen, b: Pen, word_width: Size, grid: Grid) {
+  require has_as_much_room(a, b, grid), b.bottom <= grid.height
+
+  claim if b.after(word_width, grid) is some(next_b) {
+    a.after(word_width, grid) is some(next_a) and has_as_much_room(next_a, next_b, grid)
+  }
+}
+
+// So does the end of a line, even if the type size then changes.
+pub proof fn a_line_break_keeps_the_lead(a: Pen, b: Pen, grid: Grid, next_grid: Grid) {
+  require has_as_much_room(a, b, grid)
+
+  claim has_as_much_room(a.end_line(), b.end_line(), next_grid)
 }

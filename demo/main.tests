@@ -1,0 +1,15 @@
+import system { FakeLog, FakeStdout }
+
+test "the demo fits two towns, and says that the third doesn't fit" {
+  var stdout = FakeStdout.new()
+  code = with Console = edit stdout, Log = FakeLog.new() { main() }
+  expect code == 0
+
+  printed = stdout.out.utf8_lossy()
+  expect printed.starts_with("Ely\n  Penalty 4\n    20 pt  Rosa's Pizza is now\n")
+  expect printed.contains(
+    "Newcastle upon Tyne\n  Penalty 11\n    14 pt  Rosa's Pizza is now open in\n"
+  )
+  expect printed.count("6 pt  Terms apply. Not valid with any other offer.\n") == 4
+  expect printed.ends_with("gogogoch\n  Nothing fits. Book a larger space.\n")
+}

@@ -1,0 +1,60 @@
+import copyfit {
+  Advert, Font, Part, Space, TypeSize, abbreviated, choose, line_break, optional, required,
+  sequence, text,
+}
+import random
+import ./helpers { advert, best, shown }
+
+const largest = 1_000_000_000
+
+test "the largest lengths and font units are exact" {
+  font = Font.proportional(65_535, Map.of_pairs([(' ', u16(1)), ('M', u16(65_535))]))
+  ad = Advert.new(text("M"), font, TypeSize { em: largest, line_height: largest })
+  expect shown(ad.fit(Space { width: largest, height: largest }, budget: 4_000_000_000)) == ["0: M"]
+  expect ad.fit(Space { width: largest - 1, height: largest }) == :nothing_fits
+  expect ad.fit(Space { width: largest, height: largest - 1 }) == :nothing_fits
+}
+
+test "the largest penalties add up" {
+  part = sequence(List.filled(10, abbreviated("ab", "c", largest)))
+  expect best(part, 10, 1) == ["10000000000: cccccccccc"]
+}
+
+test "copy that can all be left out fits an empty space, with no lines" {
+  expect best(optional(text("Sale"), 3), 0, 0) == ["3: "]
+}
+
+test "copy can be built up a part at a time, a thousand deep" {
+  var part = required("Menu:")
+  for _ in 0..1000 { part = sequence([part, optional(text(" pizza"), 1)]) }
+  expect best(part, 11, 1) == ["999: Menu: pizza", "1000: Menu:"]
+}
+
+test "a word of forty choices ends at the budget" {
+  ad = advert(sequence(List.filled(40, abbreviated("ab", "c", 1))))
+  expect ad.fit(Space { width: 39, height: 1 }, budget: 100_000) == :out_of_budget([])
+}
+
+// On one line, choosing what to leave out is a knapsack problem. That gives the penalties of copy
+// with far more choices than tests/model.tests can list.
+test "with eighty choices, the best five penalties are a knapsack's" (seed: u64) {
+  width = 200
+  var rng = random.new(seed), parts: List<Part> = [text("-")]
+
+  // For each number of columns, the five least penalties of the wordings that take just that many.
+  var least = List.filled_by(width + 1, columns => List.filled(Int(columns == 1), 0))
+  for i in 0..80 {
+    word = " {i}{"x".repeat(rng.below(5))}"
+    penalty = rng.below(20)
+    parts.push(optional(text(word), penalty))
+    for columns in reverse 0..=width {
+      var penalties = least[columns].map(total => total + penalty)
+      if columns >= word.size { penalties.extend(least[columns - word.size]) }
+      least[columns] = copy penalties.sorted().first_items(5)
+    }
+  }
+
+  outcome = advert(sequence(parts)).fit(Space { width, height: 1 }, count: 5)
+  expected = least.flat_map(penalties => penalties).sorted()
+  expect outcome is :found(versions) and versions.map(v => v.penalty) == expected[..5]
+}

@@ -11,3 +11,15 @@
 3. I get the best versions: in order of total penalty, with ties going to the earlier choice, and with none skipped.
 4. I never get the same version twice, or wording that head office didn't approve.
 5. I'm told that nothing fits only if nothing does. If the budget ran out, I'm told that instead.
+
+## Other rules
+- Lines break only at ASCII white space, and never at a hyphen or a no-break space. A word that's wider than the box doesn't fit.
+- Any run of ASCII white space, including a newline, is set as one space, in required wording too. A detail's leading and trailing white space is dropped.
+- A part that has no space before it joins the word before it, even if that word is required.
+- Each line takes as many words as fit, and no line is blank.
+- A line is as tall as its `line_height`, even if that's less than its `em`.
+- If all the copy may be left out, a version with no lines fits any box.
+- Required wording that's in one alternative has to be marked as required in the others too, or outside the choice. The same words as plain `text` don't count.
+- Every field needs a value, even if the best version leaves it out. Only a required one can't be blank. Details that no field uses are ignored.
+- An abbreviation matches whole words in the same case, which may be followed by any of `, . ; : ! ? )`. In a tie, the words in full come first, and then the abbreviations in the order given.
+- No font has control characters, line separators or marks that change the direction of text.

@@ -1,3 +1,94 @@
 # copyfit
 
-Finds the best wordings of an advertisement that fit its space. SPEC.md has the brief.
+Finds the best wordings of an advertisement that fit its space. Head office writes the copy once, with a penalty for each abbreviation, omission or smaller type size. A local coordinator gives a town, an address and a box, and gets the least penalized few versions, with their line breaks.
+
+Add it to your project with `stet add PATH/TO/THIS/FOLDER ads/copyfit`.
+
+```stet
+import ads/copyfit {
+  Abbreviation, Advert, Details, Font, Space, TypeSize, abbreviated, field, optional, required,
+  sequence, text,
+}
+
+fn main() {
+  // Head office. With this font and size, a space is measured in columns and lines.
+  wording = sequence([
+    required("Rosa's Pizza"),
+    optional(text(" is now open"), 4),
+    text(" at "),
+    field("address", [Abbreviation { full: "Street", short: "St", penalty: 1 }]),
+    text(", "),
+    abbreviated("Monday to Saturday", "Mon-Sat", 2),
+    text("."),
+  ])
+  advert = Advert.new(wording, Font.monospaced(), TypeSize { em: 1, line_height: 1 })
+
+  // A coordinator.
+  details: Details = Map.of_pairs([("address", "4 Market Street")])
+  match advert.fit(Space { width: 28, height: 2 }, details, count: 2) {
+    :found(versions) => for version in versions {
+      Console.print("{version.penalty}: {version.lines.map(line => line.text).join(" / ")}")
+    }
+    :nothing_fits => Console.print("Nothing fits.")
+    :out_of_budget(_) => Console.print("The budget ran out.")
+  }
+}
+```
+```text
+2: Rosa's Pizza is now open at / 4 Market Street, Mon-Sat.
+3: Rosa's Pizza is now open at / 4 Market St, Mon-Sat.
+```
+
+demo/ has a fuller advertisement, in a proportional font and several sizes. Build it with `stet build demo/main.stet -o tmp/demo`, and run `tmp/demo`.
+
+## Building the copy
+
+| Call | What it writes |
+|-|-|
+| `text(wording)` | Wording, which wraps at its spaces. No space is added between parts. |
+| `required(wording)` | Wording that every version has to have. |
+| `field(name, abbreviations)` | A coordinator's detail, which the abbreviations, if you give any, may shorten. |
+| `required_field(name)` | A detail that every version has to have in full. |
+| `line_break()` | The end of a line. |
+| `sequence([a, b])` | Each part in turn. |
+| `choose([(a, 0), (b, 3)])` | One of the parts, at its penalty. |
+| `abbreviated(full, short, penalty)` | The full wording, or the short one at a penalty. |
+| `optional(part, penalty)` | The part, or nothing at a penalty. |
+| `sized([(large, 0), (small, 5)], part)` | The part on lines of its own, in one of the sizes. |
+
+`Advert.new(part, font, size)` compiles it. It fails if some choices would leave out required wording, a choice is empty, an abbreviation is blank or the font lacks a character.
+
+Lengths are whole numbers in a unit of your choice, such as hundredths of a point. Lengths and penalties go up to 1,000,000,000. An advertisement has one font, and a line's width is the sum of its characters' advances, so set the result without kerning or ligatures.
+
+## Fitting it
+
+`advert.fit(space, details, count = 3, budget = 10_000_000)` returns one of these:
+
+| Outcome | Meaning |
+|-|-|
+| `:found(versions)` | The best `count` versions, or all of them if fewer fit. |
+| `:nothing_fits` | No version fits. |
+| `:out_of_budget(versions)` | The search wasn't finished. Any versions that it had found are still the best. |
+
+Versions are in order of total penalty. A tie is settled at the first choice where two versions differ, in favor of the alternative that's listed first. `fit` fails if a detail is missing or has a character that the font lacks.
+
+The budget counts the machine's steps, up to 4,000,000,000. In trials, searches that used all of the default took up to half a second and 660 MB. These times are from bench/main.stet, for the best five versions on one core:
+
+| Copy | Time |
+|-|-|
+| The demo | 0.03 ms |
+| 50 choices | 1 ms |
+| 200 choices | 14 to 35 ms |
+| 1,000 choices, with a larger budget | 0.4 to 0.7 s, in 150 MB |
+
+## How it works
+
+The copy is compiled to bytecode (src/bytecode.stet), and each field becomes a routine. The machine (src/machine.stet) forks at each choice. A fork copies a few numbers, and shares its parent's frames and output. Waiting branches stay in the order of their choices, in a tree that finds the first of the cheapest (src/queue.stet).
+
+Before each choice, a branch is dropped if it repeats a better one, or if `count` better ones got there with at least as much room left (src/seen.stet). That's what keeps the search small. Branches are compared only if their last, unfinished word is the same, so dozens of choices inside one word will use up the budget.
+
+## What's proved, checked and tested
+
+- **Checked on every call:** the versions are in order of penalty, fit the box and contain the required wording. The check reads the finished lines, and panics if they're wrong. It's proved that `fit` returns nothing that hasn't passed it. The check itself, and the font's measuring, are only tested.
+- **Proved, about setting one word (src/layout.stet):** converting the box's width to font units loses nothing. A word is never set past the box's right edge or foot, and is never refused if it would fit on a new line. If one branch is ranked as having at least as much room as another, a word that fits after the other fits after it too, and it keeps its lead after that word or a line break.
+- **Only tested:** that the versions are the best ones, ties go to the earlier choice, none is repeated, the wording is all approved, and "nothing fits" is true. The tests compare the machine with a plain version that tries every combination of choices, on random copy and at many budgets. Refusing copy that could leave out required wording is tested by examples.

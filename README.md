@@ -90,5 +90,5 @@ Before each choice, a branch is dropped if it repeats a better one, or if `count
 ## What's proved, checked and tested
 
 - **Checked on every call:** the versions are in order of penalty, fit the box and contain the required wording. The check reads the finished lines, and panics if they're wrong. It's proved that `fit` returns nothing that hasn't passed it. The check itself, and the font's measuring, are only tested.
-- **Proved, about setting one word (src/layout.stet):** converting the box's width to font units loses nothing. A word is never set past the box's right edge or foot, and is never refused if it would fit on a new line. If one branch is ranked as having at least as much room as another, a word that fits after the other fits after it too, and it keeps its lead after that word or a line break.
+- **Proved, about setting one word (src/layout.stet):** converting the box's width to font units loses nothing. A word is never set past the box's right edge or foot, or over the word before it, and is never refused if it would fit on a new line. If one branch is ranked as having at least as much room as another, a word that fits after the other fits after it too, and it keeps its lead after that word or a line break.
 - **Only tested:** that the versions are the best ones, ties go to the earlier choice, none is repeated, the wording is all approved, and "nothing fits" is true. The tests compare the machine with a plain version that tries every combination of choices, on random copy and at many budgets. Refusing copy that could leave out required wording is tested by examples.

@@ -40,6 +40,12 @@ pub fn Pen.after(self, word_width: Size, grid: Grid) -> Pen? {
     word_width <= pen.width <= grid.line_width and pen.bottom <= max(@bottom, grid.height)
   }
 
+  // Words never overlap.
+  claim if result is some(pen) {
+    pen.bottom >= @bottom + grid.line_height
+      or (pen.bottom == @bottom and pen.width >= @width + grid.gap_width + word_width)
+  }
+
   claim if word_width <= grid.line_width and @bottom + grid.line_height <= grid.height {
     result is not none
   }

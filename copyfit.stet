@@ -17,16 +17,14 @@ import ./src/part as parts
 import ./src/required as requiring
 import ./src/version as versions
 
-pub type PositiveLength = layout.PositiveLength
-
-pub type UnitsPerEm = fonts.UnitsPerEm
-
 pub type Abbreviation = abbreviation.Abbreviation
 pub type Part = parts.Part
 pub type Penalty = parts.Penalty
 
 pub type Font = fonts.Font
+pub type UnitsPerEm = fonts.UnitsPerEm
 pub type Length = layout.Length
+pub type PositiveLength = layout.PositiveLength
 pub type Space = layout.Space
 pub type TypeSize = layout.TypeSize
 

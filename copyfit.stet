@@ -100,7 +100,7 @@ pub fn Advert.fit(
   count: Count = 3,
   budget: Budget = 10_000_000,
 ) -> Outcome fails MissingDetail | MissingGlyph {
-  claim if succeeds {
+  tested claim if succeeds {
     are_sound(
       result.versions(),
       space,
@@ -110,9 +110,7 @@ pub fn Advert.fit(
   }
 
   wordings = requiring.spelled_out(@requirements, details)
-  var program = @program
-  filling.fill_in(edit program, details)
-  var machine = Machine.new(program, space, count, budget)
+  var machine = Machine.new(@program, filling.filled_in(@program, details), space, count, budget)
   outcome = machine.run()
 
   // A bug in the machine mustn't reach print.

@@ -1,9 +1,10 @@
 // Turns copy into bytecode.
-import ./abbreviation { BlankAbbreviation, tidied }
-import ./bytecode { Field, Program }
+import ./abbreviation { Abbreviation, BlankAbbreviation, tidied }
+import ./bytecode { Address, Code, Edge, Field, Op, Program }
 import ./font { Font, MissingGlyph }
 import ./layout { TypeSize }
-import ./part { Part, Penalty }
+import ./part { Part }
+import ./words { Run, Words }
 
 // A choice with no alternatives would be reported as copy that doesn't fit.
 pub data EmptyChoice {}
@@ -13,58 +14,140 @@ EmptyChoice is Shown {
 }
 
 pub fn compile(part: Part, font: Font, size: TypeSize) -> Program {
-  var program = Program.new(font, size)
-  emit(edit program, part)
-  program.code.push(:accept)
-  program
+  code = Code { words: Words.new(font) }
+  var fields = Set<Field>()
+  validate(part, font, edit fields)
+
+  program = Program { code, sizes: Set.of([size]), font, fields }
+  var compiler = Compiler { program, op: Op { ends_line: true, action: :accept } }
+  penalty = compiler.emit(part)
+  compiler.program.code.start = Edge { to: compiler.seal(), penalty }
+  drop_idle_joins(edit compiler.program.code)
+  take compiler.program
 }
 
-fn emit(edit program: Program, part: Part) fails BlankAbbreviation | EmptyChoice | MissingGlyph {
+// Reports the first fault in the copy, and lists its fields in order.
+fn validate(part: Part, font: Font, edit fields: Set<Field>)
+    fails BlankAbbreviation | EmptyChoice | MissingGlyph {
   match part {
-    :text(text) | :required(text) => program.write(text)
-    :required_field(name) => program.call(Field { name })
+    :text(text) | :required(text) => for word in text.words() { _ = font.measure(word) }
+    :required_field(name) => fields.add(Field { name })
     :field(name, approved) => {
-      abbreviations = approved.map(abbreviation => tidied(abbreviation))
+      field = tidy_field(name, approved)
 
       // Head office should hear of a missing glyph now, and not a coordinator later.
-      for abbreviation in abbreviations { _ = program.font.measure(abbreviation.short) }
-      program.call(Field { name, abbreviations })
+      for abbreviation in field.abbreviations { _ = font.measure(abbreviation.short) }
+      fields.add(field)
     }
-    :line_break => program.code.push(:line_break)
-    :sequence(parts) => for inner in parts { emit(edit program, inner) }
+    :line_break => {}
+    :sequence(parts) => for inner in parts { validate(inner, font, edit fields) }
     :choice(alternatives) => {
-      penalties = alternatives.map(alternative => alternative.1)
-      emit_choice(edit program, penalties, (edit target, i) => emit(edit target, alternatives[i].0))
+      if alternatives.is_empty() { fail EmptyChoice {} }
+      for (inner, _) in alternatives { validate(inner, font, edit fields) }
     }
     :sized(sizes, inner) => {
-      program.code.push(:line_break)
-      penalties = sizes.map(size => size.1)
-      emit_choice(edit program, penalties, (edit target, i) => target.enter(sizes[i].0))
-
-      // Every size runs the same code, each with its own frame.
-      emit(edit program, inner)
-      program.code.extend([:line_break, :leave, :merge])
+      if sizes.is_empty() { fail EmptyChoice {} }
+      validate(inner, font, edit fields)
     }
   }
 }
 
-// Adds a choice whose alternatives all carry on at the instruction after it.
-fn emit_choice(
-  edit program: Program,
-  penalties: [Penalty],
-  emit_alternative: fn(edit Program, Int) fails BlankAbbreviation | EmptyChoice | MissingGlyph,
-) fails BlankAbbreviation | EmptyChoice | MissingGlyph {
-  if penalties.is_empty() { fail EmptyChoice {} }
+fn tidy_field(name: Str, approved: [Abbreviation]) -> Field fails BlankAbbreviation {
+  Field { name, abbreviations: approved.map(abbreviation => tidied(abbreviation)) }
+}
 
-  forks = program.begin_choice(penalties)
-  emit_alternative(edit program, 0)
+// The copy is compiled from its end. `op` is the earliest instruction so far, and it isn't added to
+// the code while it can still take more text. It's to set `texts`, which has the last one first.
+type Compiler { program: Program, op: Op, texts: List<Text> = [] }
 
-  var exits = List<u32>()
-  for i, fork in forks {
-    exits.push(program.jump_forward())
-    program.aim(fork, program.here())
-    emit_alternative(edit program, i + 1)
+// Puts a part ahead of what's been compiled. Returns the penalty that it has whatever is chosen,
+// which the edge that leads to it has to charge.
+fn Compiler.emit(edit self, part: Part) -> Int fails BlankAbbreviation | MissingGlyph {
+  match part {
+    :text(text) | :required(text) => @texts.push(text)
+    :required_field(name) => @call(Field { name })
+    :field(name, approved) => @call(tidy_field(name, approved))
+    :line_break => @end_line()
+    :sequence(parts) => {
+      var penalty = 0
+      for inner in reverse parts { penalty += @emit(inner) }
+      return penalty
+    }
+    :choice(alternatives) => {
+      after = @seal()
+      return @choose(alternatives.map(((inner, penalty)) => {
+        @op = Op.jump_to(after)
+        inner_penalty = @emit(inner)
+        Edge { to: @seal(), penalty: penalty + inner_penalty }
+      }))
+    }
+    :sized(sizes, inner) => {
+      after = @seal()
+      @op = Op { ends_line: true, action: :leave, next: Edge { to: after } }
+      inner_penalty = @emit(inner)
+
+      // Every size runs the same code, each with its own frame.
+      body = @seal()
+      size_penalty =
+        @choose(sizes.map(((size, penalty)) => Edge { to: @enter(size, body), penalty }))
+      @end_line()
+      return size_penalty + inner_penalty
+    }
   }
 
-  for exit in exits { program.aim(exit, program.here()) }
+  0
+}
+
+// Adds the instruction that's in hand, and returns its address. What comes before it jumps there.
+fn Compiler.seal(edit self) -> Address fails MissingGlyph {
+  @texts.reverse()
+  @op.run = @program.code.words.add(@texts.join(""), @program.font)
+  @texts.clear()
+  address = @program.code.add(@op)
+  @op = Op.jump_to(address)
+  address
+}
+
+fn Compiler.end_line(edit self) fails MissingGlyph {
+  if not @texts.is_empty() { _ = @seal() }
+  @op.ends_line = true
+}
+
+fn Compiler.choose(edit self, alternatives: [Edge]) -> Int {
+  (op, penalty) = @program.code.choice(alternatives)
+  @op = op
+  penalty
+}
+
+fn Compiler.enter(edit self, size: TypeSize, body: Address) -> Address {
+  @program.sizes.add(size)
+  operand = u32(@program.sizes.position(size) else panic("the size was just added"))
+  @program.code.add(Op { action: :enter, operand, next: Edge { to: body } })
+}
+
+// A call sets no words of its own, and its run only says whether the field's first word is joined.
+fn Compiler.call(edit self, field: Field) fails MissingGlyph {
+  operand = u32(@program.fields.position(field) else panic("every field has been listed"))
+  next = Edge { to: @seal() }
+  @op = Op.jump_to(@program.code.add(Op {
+    run: Run { is_joined: true },
+    action: :call,
+    operand,
+    next,
+  }))
+}
+
+// Marks a run as starting a new word if no branch can reach it in the middle of one.
+fn drop_idle_joins(edit code: Code) {
+  var may_be_in_word = List.filled(code.ops.size, false)
+  for address in reverse 0..code.ops.size {
+    edit op = code.ops[address]
+    if not may_be_in_word[address] { op.run.is_joined = false }
+
+    has_word = may_be_in_word[address] or not op.run.is_empty() or op.action is :call
+    if has_word and not op.run.ends_word and not op.ends_line {
+      may_be_in_word[op.next.to] = true
+      if op.action is :fork { may_be_in_word[op.other.to] = true }
+    }
+  }
 }

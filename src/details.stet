@@ -1,10 +1,9 @@
-// Fills in an advertisement's fields with one coordinator's details. Each field is a routine that
-// the compiled copy calls, and which is added to the program just before a search.
-import ./abbreviation { Abbreviation, Shortening, shorten }
-import ./bytecode { Address, Program }
-import ./font { MissingGlyph }
-import ./part { Penalty }
-import ./words { single_spaced }
+// Fills in an advertisement's fields with one coordinator's details. Just before a search, the code
+// is copied, with each call replaced by the instructions that set its field.
+import ./abbreviation { Abbreviation, shorten }
+import ./bytecode { Address, Code, Edge, Op, Program }
+import ./font { Font, MissingGlyph }
+import ./words { Run, single_spaced }
 
 // Each field's value, by its name.
 pub type Details = Map<Text, Text>
@@ -22,44 +21,102 @@ pub fn value_of(details: Details, name: Str) -> Text fails MissingDetail {
   single_spaced(details.get(name) else fail MissingDetail { name })
 }
 
-pub fn fill_in(edit program: Program, details: Details) fails MissingDetail | MissingGlyph {
-  for field in program.fields.keys() {
-    program.routines.push(program.here())
-    emit_routine(edit program, value_of(details, field.name), field.abbreviations)
+pub fn filled_in(program: Program, details: Details) -> Code fails MissingDetail | MissingGlyph {
+  var code = Code { words: program.code.words }
+  code.ops.reserve(program.code.ops.size + 16)
+  values = program.fields.map(field => {
+    value = details.get(field.name) else fail MissingDetail { name: field.name }
+    code.words.add(value, program.font)
+  })
+
+  // Where each of the program's instructions has gone.
+  var moved = List.filled(program.code.ops.size, Address(0))
+  for address, op in program.code.ops {
+    next = moved[op.next.to]
+    if op.action is :call {
+      value = Run { ..values[op.operand], is_joined: op.run.is_joined, ends_word: false }
+      abbreviations = program.fields.key_at(op.operand).abbreviations
+      moved[address] = add_value(edit code, value, abbreviations, program.font, next)
+    } else {
+      moved[address] = u32(code.ops.size)
+      other = Edge { ..op.other, to: moved[op.other.to] }
+      code.ops.push(Op { ..op, next: Edge { ..op.next, to: next }, other })
+    }
   }
+
+  code.start = Edge { ..program.code.start, to: moved[program.code.start.to] }
+  code
 }
 
-// A fork that writes a shortening in place of the words from `start` on.
-type Detour { fork: Address, start: Size, shortening: Shortening }
+// A shorter way to write a value's words from `first` up to `end`.
+type Detour { first: Int, end: Int, run: Run, penalty: Int }
 
-// Writes the value in full, with a choice at each word where abbreviations start. Their code comes
-// afterward, and each jumps back to the first word that it doesn't replace, so they may overlap.
-fn emit_routine(edit program: Program, value: Str, abbreviations: [Abbreviation])
-    fails MissingGlyph {
-  var starts = List<Address>(), detours = List<Detour>(), offset = 0
-  for start, word in value.words().list() {
-    starts.push(program.here())
-    if start > 0 { program.code.push(:space) }
+// Adds the instructions that set a value and then go to `after`, and returns where they start.
+// There's a choice at each word where abbreviations start. Each of those goes on to the first word
+// that it doesn't replace, so they may overlap.
+fn add_value(
+  edit code: Code,
+  value: Run,
+  abbreviations: [Abbreviation],
+  font: Font,
+  after: Address,
+) -> Address fails MissingGlyph {
+  detours = find_detours(edit code, value, abbreviations, font)
+  if detours.is_empty() { return code.add(Op { ..Op.jump_to(after), run: value }) }
 
-    shortenings = abbreviations.filter_map(abbreviation => shorten(value[offset..], abbreviation))
-    if not shortenings.is_empty() {
-      var penalties: List<Penalty> = [0]
-      for shortening in shortenings { penalties.push(shortening.penalty) }
-      for i, fork in program.begin_choice(penalties) {
-        detours.push(Detour { fork, start, shortening: shortenings[i] })
+  // An instruction starts at each word that a detour goes on to. These count from the value's
+  // first.
+  start = Int(value.first)
+  var entries = List<Address?>.filled(Int(value.end) - start + 1, none)
+  for detour in detours { entries[detour.end - start] = after }
+
+  // `op` is to set the words up to `end`, and then act.
+  var op = Op.jump_to(after), end = Int(value.end), detours_left = detours.size
+  for word in reverse start..Int(value.end) {
+    is_joined = word == start and value.is_joined
+    first_detour = detours[..detours_left].partition_point(detour => detour.first < word)
+    if first_detour < detours_left {
+      full = code.add(Op { ..op, run: Run { ..code.words.run(word, end), is_joined } })
+      var alternatives: List<Edge> = [Edge { to: full }]
+      for detour in detours[first_detour..detours_left] {
+        next = entries[detour.end - start] else panic("the word was marked as an entry")
+        short = code.add(Op { ..Op.jump_to(next), run: Run { ..detour.run, is_joined } })
+        alternatives.push(Edge { to: short, penalty: detour.penalty })
       }
+
+      (op, end, detours_left) = (code.choice(alternatives).0, word, first_detour)
     }
 
-    program.write(word)
-    offset += word.size + 1
+    if word == start or entries[word - start] is not none {
+      entry = code.add(Op { ..op, run: Run { ..code.words.run(word, end), is_joined } })
+      entries[word - start] = entry
+      (op, end) = (Op.jump_to(entry), word)
+    }
   }
 
-  starts.push(program.here())
-  program.code.push(:finish)
+  op.next.to
+}
 
-  for Detour { fork, start, shortening } in detours {
-    program.aim(fork, program.here())
-    program.write(shortening.text)
-    program.code.push(:jump(starts[start + shortening.word_count]))
+// Returns each way to shorten the value, in the order of its words and then of the abbreviations.
+fn find_detours(
+  edit code: Code,
+  value: Run,
+  abbreviations: [Abbreviation],
+  font: Font,
+) -> List<Detour> fails MissingGlyph {
+  var detours = List<Detour>()
+  for first in Int(value.first)..Int(value.end) {
+    for abbreviation in abbreviations {
+      shortening = shorten(code.words.spelling(first, value.end), abbreviation) else continue
+      run = code.words.add(shortening.text, font)
+      detours.push(Detour {
+        first,
+        end: first + shortening.word_count,
+        run,
+        penalty: shortening.penalty,
+      })
+    }
   }
+
+  detours
 }

@@ -34,6 +34,12 @@ pub data Pen { bottom: Length = 0, width: Int = ended } where 0 <= width <= ende
 
 pub fn Pen.end_line(self) -> Pen { Pen { bottom: @bottom, width: ended } }
 
+// Returns the pen after more words, if there's room for them all on its line.
+pub fn Pen.on_same_line(self, words_width: Size, grid: Grid) -> Pen? {
+  width = @width + grid.gap_width + words_width
+  if width <= grid.line_width { Pen { bottom: @bottom, width } } else { none }
+}
+
 // Returns the pen after one more word, or none if the word doesn't fit.
 pub fn Pen.after(self, word_width: Size, grid: Grid) -> Pen? {
   claim if result is some(pen) {
@@ -50,12 +56,20 @@ pub fn Pen.after(self, word_width: Size, grid: Grid) -> Pen? {
     result is not none
   }
 
-  width = @width + grid.gap_width + word_width
-  if width <= grid.line_width { return Pen { bottom: @bottom, width } }
+  if @on_same_line(word_width, grid) is some(pen) { return pen }
 
   bottom = @bottom + grid.line_height
   if word_width > grid.line_width or bottom > grid.height { return none }
   Pen { bottom, width: word_width }
+}
+
+// Returns the pen after a piece is added to its last word, which may send that word down to the
+// next line. Returns none if the word no longer fits.
+pub fn Pen.after_piece(self, word_width: Size, piece_width: Size, grid: Grid) -> Pen? {
+  width = @width + piece_width
+  if width <= grid.line_width { return Pen { bottom: @bottom, width } }
+
+  @end_line().after(word_width + piece_width, grid)
 }
 
 // Pens that are part of a line apart can't be ranked, since the higher may have the fuller line. So

@@ -17,6 +17,13 @@ test "a word doesn't fit if it's wider than a line, or below the last" {
   expect after_words([10, 10, 0]) is none
 }
 
+test "a piece that makes a word too long for its line takes the whole word down" {
+  pen = Pen { bottom: 3, width: 9 }
+  expect pen.after_piece(4, 1, grid) == Pen { bottom: 3, width: 10 }
+  expect pen.after_piece(4, 2, grid) == Pen { bottom: 6, width: 6 }
+  expect pen.after_piece(9, 2, grid) is none
+}
+
 test "ending a line sends the next word down, and ending it twice leaves no blank line" {
   pen = Pen { bottom: 3, width: 1 }
   expect pen.end_line().end_line().after(1, grid) == Pen { bottom: 6, width: 1 }

@@ -1,32 +1,38 @@
 // Runs a program, always advancing the branch that has paid the least.
-import ./bytecode { Address, Program }
-import ./frames { Frame, Frames, Stack, first_stack }
-import ./layout { Grid, Pen, Space }
-import ./output { Output, Outputs, SetWord, no_output }
+import ./bytecode { Address, Code, Edge, Program }
+import ./frames { Frame, Frames, Stack, empty_stack }
+import ./layout { Grid, Pen, Space, TypeSize }
+import ./output { Output, Outputs }
 import ./queue { Queue }
 import ./seen { Seen, State }
-import ./version { Line, Outcome, Version }
-import ./words { Word, no_word }
+import ./version { Outcome, Version }
+import ./words { Run }
 
 // A step adds at most one entry to each of the machine's tables, which have 32-bit indexes.
 pub type Budget = Int where 0 <= it <= 4_000_000_000
 
 pub type Count = Int where it >= 1
 
+const no_word = -1
+
 // All that a fork has to copy. The queue keeps its penalty.
 type Branch {
-  next: Address = 0,
-  stack: Stack = first_stack,
-  output: Output = no_output,
-  open_word: Word = no_word,
+  at: Address,
+  size: u32 = 0,  // This is a position in the program's type sizes.
+  stack: Stack = empty_stack,
+  output: Output = Output {},
   pen: Pen = Pen {},
+  // The last word is open if the next run could add to it. It starts at this byte of the output.
+  open_width: Int = no_word,
+  open_start: u32 = 0,
 }
 
 // Why a branch stopped running.
 type Stop = waiting | dead | accepted(Output) | out_of_budget
 
 pub type Machine {
-  program: Program,
+  code: Code,
+  sizes: read Set<TypeSize>,
   count: Count,
   budget: Budget,
   grids: List<Grid>,  // There's one for each of the program's type sizes.
@@ -37,11 +43,18 @@ pub type Machine {
   pub readonly steps: Int = 0,
 }
 
-pub fn Machine.new(take program: Program, space: Space, count: Count, budget: Budget) -> Machine {
+// `code` is the program's, with its fields filled in.
+pub fn Machine.new(
+  program: Program,
+  take code: Code,
+  space: Space,
+  count: Count,
+  budget: Budget,
+) -> Machine {
   units_per_em = program.font.units_per_em
-  grids = program.sizes.map(size => Grid.new(space, size, units_per_em, program.gap_width))
-  var machine = Machine { program, count, budget, grids, seen: Seen.new(count) }
-  machine.queue.push(0, Branch {})
+  grids = program.sizes.map(size => Grid.new(space, size, units_per_em, code.words.gap_width))
+  var machine = Machine { code, sizes: program.sizes, count, budget, grids, seen: Seen.new(count) }
+  machine.suspend(Branch { at: 0 }, machine.code.start)
   machine
 }
 
@@ -50,9 +63,9 @@ pub fn Machine.run(edit self) -> Outcome {
   while versions.size < @count {
     branch = @queue.pop() else break
     match @advance(branch) {
-      :waiting => {}
-      :dead => @outputs.drop_unshared()
-      :accepted(output) => versions.push(Version { penalty: @queue.penalty, lines: @lines(output) })
+      :waiting | :dead => {}
+      :accepted(output) =>
+        versions.push(Version { penalty: @queue.penalty, lines: @outputs.lines(output, @sizes) })
       :out_of_budget => return :out_of_budget(versions)
     }
   }
@@ -63,91 +76,98 @@ pub fn Machine.run(edit self) -> Outcome {
 // Runs the cheapest branch for as long as it stays the cheapest.
 fn Machine.advance(edit self, start: Branch) -> Stop {
   var branch = start
+  @outputs.resume(edit branch.output)
   while @steps < @budget {
     @steps += 1
-    op = @program.code[branch.next]
-    branch.next += 1
+    op = @code.ops[branch.at]
+    if not op.run.is_empty() and not @set(edit branch, op.run) { return :dead }
+    if op.run.ends_word or op.ends_line { branch.open_width = no_word }
+    if op.ends_line { branch.pen = branch.pen.end_line() }
 
-    match op {
-      :word(word) => {
-        if not @end_word(edit branch) { return :dead }
-        branch.open_word = word
+    match op.action {
+      :jump => {}
+      :fork => {
+        if not @admit(branch) { return :dead }
+
+        // A fork wins ties against those that its branch made earlier, so the last goes first.
+        @suspend(branch, op.other)
+        if op.next.penalty > 0 {
+          @suspend(branch, op.next)
+          return :waiting
+        }
       }
-      :join(word) => branch.open_word = @program.words.join(branch.open_word, word, edit @steps)
-      :space => if not @end_word(edit branch) { return :dead }
-      :line_break => {
-        if not @end_word(edit branch) { return :dead }
-        branch.pen = branch.pen.end_line()
+      :enter => {
+        branch.stack = @frames.push(Frame { below: branch.stack, size: branch.size })
+        branch.size = op.operand
       }
-      :fork(target, penalty) => @suspend(Branch { ..branch, next: target }, penalty)
-      :pay(penalty) => {
-        @suspend(branch, penalty)
-        return :waiting
-      }
-      :jump(target) => branch.next = target
-      :enter(size) => branch.stack = @frames.push(Frame { below: branch.stack, size })
-      :leave => branch.stack = @frames.top(branch.stack).below
-      :call(field) => {
-        size = @frames.top(branch.stack).size
-        branch.stack = @frames.push(Frame { below: branch.stack, size, return_to: branch.next })
-        branch.next = @program.routines[field]
-      }
-      :finish => {
+      :leave => {
         frame = @frames.top(branch.stack)
-        branch.stack = frame.below
-        branch.next = frame.return_to
+        (branch.stack, branch.size) = (frame.below, frame.size)
       }
-      :merge => if not @admit(branch) { return :dead }
+      :call => panic("the fields have been filled in")
       :accept => {
-        if not @end_word(edit branch) { return :dead }
-
         // The room that's left no longer matters, so this drops just the repeated wordings.
         branch.pen = Pen {}
         return if @admit(branch) { :accepted(branch.output) } else { :dead }
       }
     }
+
+    branch.at = op.next.to
   }
 
   :out_of_budget
 }
 
-fn Machine.suspend(edit self, branch: Branch, penalty: u32) {
-  @outputs.share()
-  @queue.push(penalty, branch)
+fn Machine.suspend(edit self, branch: Branch, edge: Edge) {
+  @steps += 1
+  @queue.push(edge.penalty, Branch { ..branch, at: edge.to })
 }
 
 // Returns whether a branch could still lead to one of the best versions, given those before it.
 fn Machine.admit(edit self, branch: Branch) -> Bool {
-  phase = branch.pen.phase(@grids[@frames.top(branch.stack).size])
-  state = State { next: branch.next, stack: branch.stack, open_word: branch.open_word, phase }
-  if not @seen.admit(state, branch.pen, branch.output, @outputs, edit @steps) { return false }
-
-  @outputs.share()
-  true
+  Branch { at, size, stack, pen, open_width, .. } = branch
+  state = State { at, size, stack, phase: pen.phase(@grids[size]), open_width }
+  @seen.admit(state, pen, branch.output, @outputs, edit @steps)
 }
 
-// Sets the branch's open word, if it has one. Returns false if the word doesn't fit.
-inline fn Machine.end_word(edit self, edit branch: Branch) -> Bool {
-  word = branch.open_word
-  if word == no_word { return true }
+// Sets a run that isn't empty. Returns false if it doesn't fit.
+inline fn Machine.set(edit self, edit branch: Branch, run: Run) -> Bool {
+  grid = @grids[branch.size]
+  (first, last) = (@code.words.list[run.first], @code.words.list[run.end - 1])
+  is_joined = run.is_joined and branch.open_width != no_word
 
-  size = @frames.top(branch.stack).size
-  pen = branch.pen.after(@program.words.width(word), @grids[size]) else return false
-  set = SetWord { word, size, starts_line: pen.bottom != branch.pen.bottom }
-  branch = Branch { ..branch, output: @outputs.append(branch.output, set), open_word: no_word, pen }
-  true
-}
+  // This takes a place in the words' text to the same place in the output.
+  shift = Int(branch.output.size) - Int(first.start) - Int(is_joined)
 
-fn Machine.lines(self, output: Output) -> List<Line> {
-  var lines = List<Line>()
-  for set in @outputs.list(output) {
-    spelling = @program.words.spelling(set.word)
-    if set.starts_line {
-      lines.push(Line { text: spelling, size: @program.sizes.key_at(set.size) })
-    } else {
-      lines[lines.size - 1].text.add(" {spelling}")
-    }
+  var word = Int(run.first)
+  if is_joined {
+    pen = branch.pen.after_piece(branch.open_width, first.width, grid) else return false
+    branch.move(pen, edit @outputs, branch.open_start)
+    branch.open_width += first.width
+    word += 1
   }
 
-  lines
+  if word < run.end {
+    width = if is_joined { run.width - first.width - grid.gap_width } else { run.width }
+    if branch.pen.on_same_line(width, grid) is some(pen) {
+      branch.pen = pen
+    } else {
+      for next in @code.words.list[word..run.end] {
+        pen = branch.pen.after(next.width, grid) else return false
+        branch.move(pen, edit @outputs, u32(next.start + shift))
+      }
+    }
+
+    (branch.open_width, branch.open_start) = (last.width, u32(last.start + shift))
+  }
+
+  @steps += max(Int(run.end - run.first) - 1, Int(last.end - first.start) / 64)
+  @outputs.write(edit branch.output, @code.words, run, is_joined, branch.size)
+  true
+}
+
+// Moves the pen past the word that starts at this byte of the output.
+inline fn Branch.move(edit self, pen: Pen, edit outputs: Outputs, start: u32) {
+  if pen.bottom != @pen.bottom { outputs.start_line(edit @output, start, @size) }
+  @pen = pen
 }

@@ -1,21 +1,20 @@
+import ./bytecode { Op }
+import ./compiler { compile }
 import ./font { Font }
-import ./layout { TypeSize }
+import ./part { Part }
+import ./version { Line }
 
 const one = TypeSize { em: 1, line_height: 1 }
 
+fn compiled(part: Part) -> Program { compile(part, Font.monospaced(), one) }
+
 // Writes "Open Monday", or "Open Mon" for a penalty of 2, and then "!".
 fn opening_day() -> Program {
-  var program = Program.new(Font.monospaced(), one)
-  program.write("Open Mon")
-  program.code.push(:fork(4, 2))
-  program.write("day")
-  program.write("!")
-  program.code.push(:accept)
-  program
+  compiled(:sequence([:text("Open Mon"), :choice([(:text("day"), 0), (:text(""), 2)]), :text("!")]))
 }
 
-fn run(take program: Program, width: Int, height: Int, budget: Budget = 100) -> Outcome {
-  var machine = Machine.new(program, Space { width, height }, 5, budget)
+fn run(program: Program, width: Int, height: Int, budget: Budget = 100) -> Outcome {
+  var machine = Machine.new(program, program.code, Space { width, height }, 5, budget)
   machine.run()
 }
 
@@ -31,17 +30,12 @@ test "each branch that fits is a version, cheapest first" {
 }
 
 test "a branch that pays waits for the cheaper ones" {
-  var program = Program.new(Font.monospaced(), one)
-  program.code.extend([:fork(4, 1), :pay(3)])
-  program.write("dear")
-  program.code.push(:jump(5))
-  program.write("cheap")
-  program.code.push(:accept)
+  program = compiled(:choice([(:text("dear"), 3), (:text("cheap"), 1)]))
   expect run(program, 9, 1) == :found([version(1, ["cheap"]), version(3, ["dear"])])
 }
 
 test "a program that never ends runs out of budget" {
-  var program = Program.new(Font.monospaced(), one)
-  program.code.push(:jump(0))
+  var program = compiled(:text(""))
+  program.code.ops[0] = Op.jump_to(0)
   expect run(program, 9, 1) == :out_of_budget([])
 }

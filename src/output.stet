@@ -1,65 +1,127 @@
-// What the branches have written. It's a tree in which each word points to the one before it, so a
-// fork shares all of its parent's output by copying one number.
-import ./words { Word, no_word }
+// What the branches have written. Each turn that a branch runs for adds a segment to one tape, and
+// a segment points to the one that it carries on from. So a fork shares all of its parent's output
+// by copying a few numbers. Every word has a space before it, even at the start of a line.
+import ./layout { TypeSize }
+import ./version { Line }
+import ./words { Run, Words, hash_base }
 
-// The last word that a branch wrote, which stands for all that it has written.
-pub type Output = u32
+// All that a branch has written, which is `size` bytes that end in `segment`. `line` is where it
+// last started a line. The hash covers the words and their type sizes, but not the line breaks.
+pub data Output { segment: u32 = 0, size: u32 = 0, line: u32 = 0, hash: u32 = 0 }
 
-pub const no_output: Output = 0
+// An output's bytes from `start` on are at `at` on the tape, and those before are in `before`.
+type Segment { before: u32, start: u32, at: Size }
 
-// `size` is a position in the program's type sizes.
-pub data SetWord { word: Word, size: u32, starts_line: Bool }
+// A line that begins at this byte of an output. `size` is a position in the program's type sizes.
+type LineStart { before: u32, start: u32, size: u32 }
 
-// The hash covers the words and their sizes, from the first up to this one.
-type Node { before: Output, hash: u32, set: SetWord }
-
-// Only the running branch can refer to the nodes from `shared` on.
-pub type Outputs { nodes: List<Node>, shared: Size = 1 }
+// The first segment and the first line start stand for nothing.
+pub type Outputs { tape: List<u8>, segments: List<Segment>, starts: List<LineStart> }
 
 pub fn Outputs.new() -> Outputs {
-  blank = SetWord { word: no_word, size: 0, starts_line: false }
-  Outputs { nodes: [Node { before: no_output, hash: 0, set: blank }] }
+  Outputs {
+    tape: [],
+    segments: [Segment { before: 0, start: 0, at: 0 }],
+    starts: [LineStart { before: 0, start: 0, size: 0 }],
+  }
 }
 
-pub fn Outputs.append(edit self, before: Output, set: SetWord) -> Output {
-  mixed = (@hash(before).rotate_left(13) ^ set.word ^ set.size.rotate_left(24)) *% 0x9e37_79b1
-  @nodes.push(Node { before, hash: mixed, set })
-  u32(@nodes.size - 1)
+// Makes this the output that's being written.
+pub fn Outputs.resume(edit self, edit output: Output) {
+  last = @segments[output.segment]
+  before = if last.start == output.size { last.before } else { output.segment }
+  output.segment = u32(@segments.size)
+  @segments.push(Segment { before, start: output.size, at: @tape.size })
 }
 
-// Keeps all that's been written, because something other than the running branch now refers to it.
-pub fn Outputs.share(edit self) { @shared = @nodes.size }
+// Adds a run that isn't empty to the output that's being written.
+pub inline fn Outputs.write(
+  edit self,
+  edit output: Output,
+  words: Words,
+  run: Run,
+  is_joined: Bool,
+  size: u32,
+) {
+  start = words.list[run.first].start + u32(is_joined)
+  end = words.list[run.end - 1].end
+  @tape.extend(words.text.bytes[start..end])
+  output.size += end - start
 
-// Frees what a branch that has died wrote since it last shared its output.
-pub fn Outputs.drop_unshared(edit self) { @nodes.truncate(@shared) }
+  scale = if is_joined { run.hash.scale } else { run.hash.scale *% hash_base }
+  output.hash = output.hash *% scale +% run.hash.sum *% (size *% 2 +% 1)
+}
 
-// Outputs that have the same wording have the same hash.
-pub fn Outputs.hash(self, output: Output) -> u32 { @nodes[output].hash }
+// Begins a line with the word whose space is at this byte of the output.
+pub inline fn Outputs.start_line(edit self, edit output: Output, start: u32, size: u32) {
+  @starts.push(LineStart { before: output.line, start, size })
+  output.line = u32(@starts.size - 1)
+}
 
 // Whether two outputs have the same words in the same sizes, wherever their lines break. It reads
-// back only as far as the fork that parted them, and each word costs a step.
+// back only as far as the fork that parted them, and that costs steps.
 pub fn Outputs.same_wording(self, first: Output, second: Output, edit steps: Int) -> Bool {
-  var a = first, b = second
-  while a != b {
-    steps += 1
-    if @nodes[a].set.word != @nodes[b].set.word or @nodes[a].set.size != @nodes[b].set.size {
-      return false
-    }
+  first.hash == second.hash
+    and first.size == second.size
+    and @same_text(first, second, edit steps)
+    and @same_sizes(first, second, edit steps)
+}
 
-    (a, b) = (@nodes[a].before, @nodes[b].before)
+fn Outputs.same_text(self, first: Output, second: Output, edit steps: Int) -> Bool {
+  var a = first.segment, b = second.segment, end = first.size
+  while a != b and end > 0 {
+    start = max(@segments[a].start, @segments[b].start)
+    steps += 1 + Int(end - start) / 64
+    if @bytes(a, start, end) != @bytes(b, start, end) { return false }
+
+    if @segments[a].start == start { a = @segments[a].before } else { b = @segments[b].before }
+    end = start
   }
 
   true
 }
 
-// Returns an output's words, from the first to the last.
-pub fn Outputs.list(self, output: Output) -> List<SetWord> {
-  var words = List<SetWord>(), at = output
-  while at != no_output {
-    words.push(@nodes[at].set)
-    at = @nodes[at].before
+// The two outputs have the same text, so each line is compared with those that it overlaps.
+fn Outputs.same_sizes(self, first: Output, second: Output, edit steps: Int) -> Bool {
+  var a = first.line, b = second.line
+  while a != b {
+    steps += 1
+    (line_a, line_b) = (@starts[a], @starts[b])
+    if line_a.size != line_b.size { return false }
+
+    if line_a.start >= line_b.start { a = line_a.before }
+    if line_b.start >= line_a.start { b = line_b.before }
   }
 
-  words.reverse()
-  words
+  true
+}
+
+// Returns the bytes from `start` to `end` of an output, which all have to be in this segment.
+fn Outputs.bytes(self, segment: u32, start: u32, end: u32) -> [u8] {
+  at = @segments[segment].at + Int(start - @segments[segment].start)
+  @tape[at..at + Int(end - start)]
+}
+
+pub fn Outputs.lines(self, output: Output, sizes: Set<TypeSize>) -> List<Line> {
+  text = @text(output)
+  var lines = List<Line>(), line = output.line, end = Int(output.size)
+  while line != 0 {
+    LineStart { before, start, size } = @starts[line]
+    lines.push(Line { text: text[Int(start) + 1..end], size: sizes.key_at(size) })
+    (line, end) = (before, Int(start))
+  }
+
+  lines.reverse()
+  lines
+}
+
+fn Outputs.text(self, output: Output) -> Text {
+  var bytes = List.filled(Int(output.size), u8(0)), segment = output.segment, end = output.size
+  while end > 0 {
+    Segment { before, start, .. } = @segments[segment]
+    bytes[start..end].copy_from(@bytes(segment, start, end))
+    (segment, end) = (before, start)
+  }
+
+  bytes.into_text() else panic("whole words were written")
 }

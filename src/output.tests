@@ -1,47 +1,55 @@
-fn Outputs.write(edit self, start: Output, words: [Word], size: u32 = 0) -> Output {
-  var output = start
-  for word in words {
-    output = @append(output, SetWord { word, size, starts_line: false })
-  }
+import ./font { Font }
 
+const sizes: List<TypeSize> = [
+  TypeSize { em: 1, line_height: 1 },
+  TypeSize { em: 2, line_height: 2 },
+]
+
+// Gives a branch a turn, in which it writes a text. A "/" first stands for a space that starts a
+// line.
+fn Outputs.turn(edit self, start: Output, text: Str, size: u32 = 0) -> Output {
+  font = Font.monospaced()
+  var words = Words.new(font), output = start
+  run = words.add(text.replace("/", " "), font)
+  @resume(edit output)
+  if text.starts_with("/") { @start_line(edit output, output.size, size) }
+  if not run.is_empty() { @write(edit output, words, run, run.is_joined, size) }
   output
+}
+
+fn Outputs.shown(self, output: Output) -> Text {
+  @lines(output, Set.of(sizes)).map(line => "{line.size.em} {line.text}").join("/")
 }
 
 test "forks share what was written before them" {
   var outputs = Outputs.new()
-  shared = outputs.write(no_output, [1, 2, 3])
-  left = outputs.write(shared, [4])
-  right = outputs.write(shared, [5])
-  expect outputs.list(left).map(set => set.word) == [1, 2, 3, 4]
-  expect outputs.list(right).map(set => set.word) == [1, 2, 3, 5]
-  expect outputs.nodes.size == 1 + 5
+  shared = outputs.turn(Output {}, "/Open Mon")
+  left = outputs.turn(outputs.turn(shared, ""), "day")
+  right = outputs.turn(shared, "/only", size: 1)
+  expect outputs.shown(left) == "1 Open Monday"
+  expect outputs.shown(right) == "1 Open Mon/2 only"
+  expect outputs.tape == " Open Monday only".bytes
 }
 
-test "wording is the same if the words and their sizes are" {
+test "wording is the same if the words and their sizes are, however it was put together" {
   var outputs = Outputs.new(), steps = 0
-  one = outputs.write(no_output, [1, 2])
-  start = outputs.write(no_output, [1])
-  rebroken = outputs.append(start, SetWord { word: 2, size: 0, starts_line: true })
+  one = outputs.turn(Output {}, "/Open Monday")
+  start = outputs.turn(Output {}, "/Open")
+  rebroken = outputs.turn(outputs.turn(start, "/Mon"), "day")
   expect outputs.same_wording(one, rebroken, edit steps)
-  expect outputs.hash(one) == outputs.hash(rebroken)
+  expect outputs.same_wording(rebroken, one, edit steps)
 
-  other = match each(0..4) {
-    0 => outputs.write(no_output, [3, 2])
-    1 => outputs.write(no_output, [2])
-    2 => outputs.write(no_output, [1, 2], size: 1)
-    else => no_output
+  other = match each(0..5) {
+    0 => outputs.turn(Output {}, "/Shut Monday")
+    1 => outputs.turn(Output {}, "/Monday")
+    2 => outputs.turn(Output {}, "/Open Monday", size: 1)
+    3 => outputs.turn(start, "/Monday", size: 1)
+    else => Output {}
   }
 
-  expect not outputs.same_wording(one, other, edit steps)
-  expect not outputs.same_wording(other, one, edit steps)
-}
-
-test "what a dead branch wrote is freed, but not what it had shared" {
-  var outputs = Outputs.new()
-  shared = outputs.write(no_output, [1, 2])
-  outputs.share()
-  _ = outputs.write(shared, [3, 4])
-  outputs.drop_unshared()
-  expect outputs.nodes.size == 1 + 2
-  expect outputs.list(shared).map(set => set.word) == [1, 2]
+  // They differ even if their hashes happen to be the same.
+  colliding = Output { ..other, hash: one.hash }
+  expect other.hash != one.hash
+  expect not outputs.same_wording(one, colliding, edit steps)
+  expect not outputs.same_wording(colliding, one, edit steps)
 }

@@ -38,7 +38,7 @@ pub fn Queue.new() -> Queue<T> {
 
 // Adds an item that costs `extra` more than the last one that was popped. It goes where that one
 // was, ahead of any that have been pushed since.
-pub fn Queue.push(edit self, extra: u32, item: T) {
+pub fn Queue.push(edit self, extra: Int, item: T) {
   link = @slots.add(item)
   var full = 0
   while full < @path.size and @pages.items[@path[full].page].size == page_capacity { full += 1 }

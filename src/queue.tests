@@ -3,7 +3,7 @@ import random
 // The same queue as a plain list, which is searched from the start.
 type PlainQueue { entries: List<(Int, Int)> = [], cursor: Int = 0, penalty: Int = 0 }
 
-fn PlainQueue.push(edit self, extra: u32, item: Int) {
+fn PlainQueue.push(edit self, extra: Int, item: Int) {
   @entries.insert(@cursor, (@penalty + extra, item))
 }
 
@@ -33,7 +33,7 @@ test "it agrees with a plain list as it grows and shrinks" (seed: u64, spread: u
     for turn in 0..1000 {
       forks = if turn < 300 { rng.below(6) } else if turn < 500 { rng.below(2) } else { 0 }
       for _ in 0..forks {
-        extra = u32(rng.below(Int(spread) + 1))
+        extra = rng.below(Int(spread) + 1)
         queue.push(extra, next)
         plain.push(extra, next)
         next += 1
@@ -47,10 +47,10 @@ test "it agrees with a plain list as it grows and shrinks" (seed: u64, spread: u
 
 test "a steady turnover needs no more memory" {
   var queue = Queue<Int>.new()
-  for item in 0..100 { queue.push(u32(item), item) }
+  for item in 0..100 { queue.push(item, item) }
   for item in 0..10_000 {
     _ = queue.pop()
-    queue.push(u32(item % 7), item)
+    queue.push(item % 7, item)
   }
 
   expect queue.slots.items.size == 100

@@ -7,12 +7,11 @@ import ./bytecode { Address }
 import ./frames { Stack }
 import ./layout { Pen }
 import ./output { Output, Outputs }
-import ./words { Word }
 
 // Pens with the same phase can be put in order of the room that they leave.
-pub data State { next: Address, stack: Stack, open_word: Word, phase: u32 }
+pub data State { at: Address, size: u32, stack: Stack, phase: u32, open_width: Int }
 
-type Arrival { pen: Pen, output: Output, hash: u32 }
+type Arrival { pen: Pen, output: Output }
 
 // Each state has the `count` wordings that have left the most room, roomiest first.
 pub type Seen { count: Int, arrivals: Map<State, List<Arrival>> } where count >= 1
@@ -39,10 +38,7 @@ pub fn Seen.admit(
   // The budget has to limit the time even if very many versions are wanted.
   steps += arrivals.size / 16
 
-  hash = outputs.hash(output)
-  twin = arrivals.find_where(arrival => {
-    arrival.hash == hash and outputs.same_wording(arrival.output, output, edit steps)
-  })
+  twin = arrivals.find_where(arrival => outputs.same_wording(arrival.output, output, edit steps))
 
   if twin is some(at) {
     if arrivals[at].pen.is_no_further_than(pen) { return false }
@@ -52,6 +48,6 @@ pub fn Seen.admit(
   }
 
   place = arrivals.partition_point(arrival => arrival.pen.is_no_further_than(pen))
-  arrivals.insert(place, Arrival { pen, output, hash })
+  arrivals.insert(place, Arrival { pen, output })
   true
 }

@@ -1,12 +1,23 @@
-import ./output { SetWord, no_output }
+import ./font { Font }
+import ./words { Words }
 
-const here = State { next: 7, stack: 0, open_word: 0, phase: 0 }
+const here = State { at: 7, size: 0, stack: 0, phase: 0, open_width: 1 }
+
+fn written(edit outputs: Outputs, word: Int) -> Output {
+  font = Font.monospaced()
+  var words = Words.new(font), output = Output {}
+  run = words.add("{word}", font)
+  outputs.resume(edit output)
+  outputs.start_line(edit output, 0, 0)
+  outputs.write(edit output, words, run, false, 0)
+  output
+}
 
 // Has branches arrive in turn, each with one word and a line of some width.
-fn admitted(count: Int, branches: [(Word, Int)]) -> List<Bool> {
+fn admitted(count: Int, branches: [(Int, Int)]) -> List<Bool> {
   var seen = Seen.new(count), outputs = Outputs.new(), steps = 0
   branches.map(((word, width)) => {
-    output = outputs.append(no_output, SetWord { word, size: 0, starts_line: true })
+    output = written(edit outputs, word)
     seen.admit(here, Pen { bottom: 1, width }, output, outputs, edit steps)
   })
 }
@@ -25,9 +36,8 @@ test "a wording counts once, however often it's admitted" {
 
 test "different wordings with the same hash are both admitted" {
   var seen = Seen.new(2), outputs = Outputs.new(), steps = 0
-  first = outputs.append(no_output, SetWord { word: 1 << 24, size: 0, starts_line: true })
-  second = outputs.append(no_output, SetWord { word: 0, size: 1, starts_line: true })
-  expect outputs.hash(first) == outputs.hash(second)
+  first = written(edit outputs, 1)
+  second = Output { ..written(edit outputs, 2), hash: first.hash }
   expect seen.admit(here, Pen {}, first, outputs, edit steps)
   expect seen.admit(here, Pen {}, second, outputs, edit steps)
 }

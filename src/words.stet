@@ -1,36 +1,71 @@
-// Gives each distinct word, or piece of a word, a number. The machine handles only those, so it
-// never copies, compares or measures a text twice.
+// The words of the copy, measured once. The machine handles them a run at a time.
 import ./font { Font, MissingGlyph }
 
-pub type Word = u32
+// `start` is where the space before the word is in the text, and the width is in the font's units.
+pub data Word { width: Size, start: u32, end: u32 }
 
-// The empty text.
-pub const no_word: Word = 0
-
-pub type Words { widths: Map<Text, Size>, joins: Map<(Word, Word), Word> }
-
-pub fn Words.new() -> Words { Words { widths: Map.of_pairs([("", 0)]), joins: Map() } }
-
-pub fn Words.add(edit self, text: Str, font: Font) -> Word fails MissingGlyph {
-  u32(@widths.position_or_insert(text, font.measure(text)))
+// Words that follow one another, with no choice between them.
+pub data Run {
+  first: u32 = 0,
+  end: u32 = 0,
+  width: Size = 0,  // This is as they'd be set on one line.
+  hash: Hash = Hash {},
+  is_joined: Bool = false,  // The first word adds to the one before it, if that hasn't been ended.
+  ends_word: Bool = false,  // Nothing adds to the last word.
 }
 
-pub fn Words.spelling(self, word: Word) -> Str { @widths.key_at(word) }
+pub fn Run.is_empty(self) -> Bool { @first == @end }
 
-// Returns the word's width in the font's units.
-pub fn Words.width(self, word: Word) -> Size { @widths.value_at(word) }
+// A polynomial in a text's bytes, so a text has the same hash however it was put together. A space
+// counts as 0. Adding the text to another multiplies that one's `sum` by `scale`.
+pub data Hash { sum: u32 = 0, scale: u32 = 1 }
 
-// Returns the word that two pieces make, such as a town and a comma. Spelling out a new one costs a
-// step for each byte, so that the budget limits the memory that long words take.
-pub fn Words.join(edit self, first: Word, second: Word, edit steps: Int) -> Word {
-  if first == no_word { return second }
-  if @joins.get((first, second)) is some(word) { return word }
+pub const hash_base: u32 = 0x9e37_79b1
 
-  text = "{@spelling(first)}{@spelling(second)}"
-  steps += text.size
-  word = u32(@widths.position_or_insert(text, @width(first) + @width(second)))
-  @joins[(first, second)] = word
-  word
+// Each word in `text` has one space before it.
+pub type Words {
+  pub readonly text: Text,
+  pub readonly list: List<Word>,
+  pub readonly gap_width: Size,
+}
+
+pub fn Words.new(font: Font) -> Words fails MissingGlyph {
+  Words { text: "", list: [], gap_width: font.measure(" ") }
+}
+
+// Returns a text as a run. Any run of ASCII white space is one gap between words.
+pub fn Words.add(edit self, text: Str, font: Font) -> Run fails MissingGlyph {
+  first = @list.size
+  for spelling in text.words() {
+    start = u32(@text.size)
+    @text.push(' ')
+    @text.add(spelling)
+    @list.push(Word { width: font.measure(spelling), start, end: u32(@text.size) })
+  }
+
+  Run {
+    ..@run(first, @list.size),
+    is_joined: text.bytes.first() is some(byte) and not byte.is_space(),
+    ends_word: text.bytes.last() is some(byte) and byte.is_space(),
+  }
+}
+
+// Returns a run of words that have already been added.
+pub fn Words.run(self, first: Int, end: Int) -> Run {
+  if first == end { return Run {} }
+
+  var hash = Hash {}
+  for byte in @spelling(first, end).bytes {
+    hash = Hash { sum: hash.sum *% hash_base +% u32(byte ^ ' '), scale: hash.scale *% hash_base }
+  }
+
+  width = @list[first..end].sum(word => word.width) + (end - first - 1) * @gap_width
+  Run { first: u32(first), end: u32(end), width, hash }
+}
+
+// Returns one or more words, with a space between them.
+pub fn Words.spelling(self, first: Int, end: Int) -> Str {
+  @text[Int(@list[first].start) + 1..Int(@list[end - 1].end)]
 }
 
 // Returns the text as it would be set on one line: its words, with one space between them.

@@ -1,20 +1,18 @@
-test "a word has one number, however it was put together" {
-  var words = Words.new(), steps = 0
+test "a run has its words' width on one line, and knows whether spaces surround it" {
   font = Font.monospaced()
-  whole = words.add("Monday", font)
-  start = words.add("Mon", font)
-  end = words.add("day", font)
-  expect words.join(start, end, edit steps) == whole
-  expect words.join(no_word, whole, edit steps) == whole
-  expect words.add("", font) == no_word
+  var words = Words.new(font)
+  run = words.add("Open \t daily ", font)
+  expect words.spelling(run.first, run.end) == "Open daily" and run.width == 10
+  expect run.is_joined and run.ends_word
+
+  next = words.add("\nin Ely", font)
+  expect words.list[next.first..next.end].map(word => word.width) == [2, 3]
+  expect not next.is_joined and not next.ends_word
 }
 
-test "a joined word is as wide as its pieces, and is paid for once" {
-  var words = Words.new(), steps = 0
-  town = words.add("Ely", Font.monospaced())
-  comma = words.add(",", Font.monospaced())
-  joined = words.join(town, comma, edit steps)
-  expect words.spelling(joined) == "Ely," and words.width(joined) == 4
-  expect words.join(town, comma, edit steps) == joined
-  expect steps == 4
+test "a blank text has no words, and ends the word before it unless it's empty" {
+  font = Font.monospaced()
+  var words = Words.new(font)
+  expect words.add("", font) == Run {}
+  expect words.add(" ", font) == Run { ends_word: true }
 }

@@ -30,9 +30,13 @@ test "copy can be built up a part at a time, a thousand deep" {
   expect best(part, 11, 1) == ["999: Menu: pizza", "1000: Menu:"]
 }
 
-test "a word of forty choices ends at the budget" {
+test "a word of forty choices is settled, but listing all of its spellings ends at the budget" {
   ad = advert(sequence(List.filled(40, abbreviated("ab", "c", 1))))
-  expect ad.fit(Space { width: 39, height: 1 }, budget: 100_000) == :out_of_budget([])
+  expect ad.fit(Space { width: 39, height: 1 }, budget: 100_000) == :nothing_fits
+  expect shown(ad.fit(Space { width: 40, height: 1 }, budget: 100_000)) == ["40: {"c".repeat(40)}"]
+
+  outcome = ad.fit(Space { width: 80, height: 1 }, count: 1 << 40, budget: 100_000)
+  expect outcome is :out_of_budget([first, ..]) and first.lines[0].text == "ab".repeat(40)
 }
 
 // On one line, choosing what to leave out is a knapsack problem. That gives the penalties of copy

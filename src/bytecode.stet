@@ -9,10 +9,15 @@ pub type Address = u32
 // A way on from an instruction, and what it costs.
 pub data Edge { to: Address = 0, penalty: Int = 0 }
 
+// Each size that a `sized` part may be set in is a setting, and a part's settings are in a row. The
+// copy outside any such part has setting 0.
+pub type Setting = u32
+pub data Scope { first: Setting = 0, count: u32 = 1 }
+
 pub type Action =
   | jump    // Carries on at `next`.
   | fork    // Carries on at both `next` and `other`, which loses ties.
-  | enter   // Pushes a frame, and changes to the type size `operand`. The line has been ended.
+  | enter   // Pushes a frame, and changes to the setting `operand`. The line has been ended.
   | leave   // Pops that frame. The line has been ended again.
   | call    // Stands for the field `operand`, until that's been filled in.
   | accept  // What this branch has set is a version.
@@ -24,6 +29,7 @@ pub data Op {
   ends_line: Bool = false,
   action: Action = :jump,
   operand: u32 = 0,
+  scope: Scope = Scope {},  // This is where an `enter` or a `leave` comes from.
   next: Edge = Edge {},
   other: Edge = Edge {},
 }
@@ -31,12 +37,18 @@ pub data Op {
 pub fn Op.jump_to(to: Address) -> Op { Op { next: Edge { to } } }
 
 // Code is written from its end back to its start, so every edge leads to a lower address. A branch
-// starts at `start`, in the first of the program's type sizes.
+// starts at `start`, in setting 0.
 pub data Code { ops: List<Op> = [], words: Words, start: Edge = Edge {} }
 
 pub data Field { name: Text, abbreviations: List<Abbreviation> = [] }
 
-pub data Program { code: Code, sizes: Set<TypeSize>, font: Font, fields: Set<Field> }
+pub data Program {
+  code: Code,
+  sizes: Set<TypeSize>,
+  settings: List<u32>,  // Each is a position in `sizes`.
+  font: Font,
+  fields: Set<Field>,
+}
 
 // Adds an instruction, unless it's only a jump, and returns the address that has its effect.
 pub fn Code.add(edit self, op: Op) -> Address {

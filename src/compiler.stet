@@ -1,9 +1,9 @@
 // Turns copy into bytecode.
 import ./abbreviation { Abbreviation, BlankAbbreviation, tidied }
-import ./bytecode { Address, Code, Edge, Field, Op, Program }
+import ./bytecode { Address, Code, Edge, Field, Op, Program, Scope, Setting }
 import ./font { Font, MissingGlyph }
 import ./layout { TypeSize }
-import ./part { Part }
+import ./part { Part, Penalty }
 import ./words { Run, Words }
 
 // A choice with no alternatives would be reported as copy that doesn't fit.
@@ -18,7 +18,7 @@ pub fn compile(part: Part, font: Font, size: TypeSize) -> Program {
   var fields = Set<Field>()
   validate(part, font, edit fields)
 
-  program = Program { code, sizes: Set.of([size]), font, fields }
+  program = Program { code, sizes: Set.of([size]), settings: [0], font, fields }
   var compiler = Compiler { program, op: Op { ends_line: true, action: :accept } }
   penalty = compiler.emit(part)
   compiler.program.code.start = Edge { to: compiler.seal(), penalty }
@@ -58,7 +58,7 @@ fn tidy_field(name: Str, approved: [Abbreviation]) -> Field fails BlankAbbreviat
 
 // The copy is compiled from its end. `op` is the earliest instruction so far, and it isn't added to
 // the code while it can still take more text. It's to set `texts`, which has the last one first.
-type Compiler { program: Program, op: Op, texts: List<Text> = [] }
+type Compiler { program: Program, op: Op, texts: List<Text> = [], scope: Scope = Scope {} }
 
 // Puts a part ahead of what's been compiled. Returns the penalty that it has whatever is chosen,
 // which the edge that leads to it has to charge.
@@ -83,13 +83,16 @@ fn Compiler.emit(edit self, part: Part) -> Int fails BlankAbbreviation | Missing
     }
     :sized(sizes, inner) => {
       after = @seal()
-      @op = Op { ends_line: true, action: :leave, next: Edge { to: after } }
+      (outer, scope) = (@scope, @add_settings(sizes))
+      @op = Op { ends_line: true, action: :leave, scope, next: Edge { to: after } }
+      @scope = scope
       inner_penalty = @emit(inner)
+      @scope = outer
 
       // Every size runs the same code, each with its own frame.
       body = @seal()
       size_penalty =
-        @choose(sizes.map(((size, penalty)) => Edge { to: @enter(size, body), penalty }))
+        @choose(sizes.map(((size, penalty)) => Edge { to: @enter(size, scope, body), penalty }))
       @end_line()
       return size_penalty + inner_penalty
     }
@@ -119,10 +122,26 @@ fn Compiler.choose(edit self, alternatives: [Edge]) -> Int {
   penalty
 }
 
-fn Compiler.enter(edit self, size: TypeSize, body: Address) -> Address {
-  @program.sizes.add(size)
-  operand = u32(@program.sizes.position(size) else panic("the size was just added"))
-  @program.code.add(Op { action: :enter, operand, next: Edge { to: body } })
+// A size that's listed twice has one setting, so that branches can be seen to be the same.
+fn Compiler.add_settings(edit self, sizes: [(TypeSize, Penalty)]) -> Scope {
+  first = @program.settings.size
+  for (size, _) in sizes {
+    @program.sizes.add(size)
+    position = @position(size)
+    if not @program.settings[first..].has(position) { @program.settings.push(position) }
+  }
+
+  Scope { first: Setting(first), count: u32(@program.settings.size - first) }
+}
+
+fn Compiler.position(self, size: TypeSize) -> u32 {
+  u32(@program.sizes.position(size) else panic("the size has been added"))
+}
+
+fn Compiler.enter(edit self, size: TypeSize, inner: Scope, body: Address) -> Address {
+  offset = @program.settings[inner.first..].find(@position(size)) else panic("it has a setting")
+  operand = inner.first + u32(offset)
+  @program.code.add(Op { action: :enter, operand, scope: @scope, next: Edge { to: body } })
 }
 
 // A call sets no words of its own, and its run only says whether the field's first word is joined.

@@ -1,17 +1,17 @@
-// The branches' stacks, which hold the type sizes that they're to go back to. A frame is never
+// The branches' stacks, which hold the settings that they're to go back to. A frame is never
 // changed, and equal stacks are stored once. So forks share them, and two branches have the same
 // stack exactly when they have the same number.
+import ./bytecode { Setting }
 
 // The top frame of a stack, which stands for all of it.
 pub type Stack = u32
 
 pub const empty_stack: Stack = 0
 
-// `size` is a position in the program's type sizes.
-pub data Frame { below: Stack, size: u32 }
+pub data Frame { below: Stack, setting: Setting }
 
 // Most copy only ever pushes this one, so it's stack 1 without being stored.
-const first_frame = Frame { below: empty_stack, size: 0 }
+const first_frame = Frame { below: empty_stack, setting: 0 }
 
 pub type Frames { frames: Set<Frame> }
 

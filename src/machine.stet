@@ -1,7 +1,7 @@
 // Runs a program, always advancing the branch that has paid the least.
-import ./bytecode { Address, Code, Edge, Program }
+import ./bytecode { Address, Code, Edge, Program, Setting }
 import ./frames { Frame, Frames, Stack, empty_stack }
-import ./layout { Grid, Pen, Space, TypeSize }
+import ./layout { Grid, Pen, Space }
 import ./output { Output, Outputs }
 import ./queue { Queue }
 import ./seen { Seen, State }
@@ -18,7 +18,7 @@ const no_word = -1
 // All that a fork has to copy. The queue keeps its penalty.
 type Branch {
   at: Address,
-  size: u32 = 0,  // This is a position in the program's type sizes.
+  setting: Setting = 0,
   stack: Stack = empty_stack,
   output: Output = Output {},
   pen: Pen = Pen {},
@@ -32,10 +32,10 @@ type Stop = waiting | dead | accepted(Output) | out_of_budget
 
 pub type Machine {
   code: Code,
-  sizes: read Set<TypeSize>,
+  program: read Program,
   count: Count,
   budget: Budget,
-  grids: List<Grid>,  // There's one for each of the program's type sizes.
+  grids: List<Grid>,  // There's one for each of the program's settings.
   queue: Queue<Branch> = Queue.new(),
   frames: Frames = Frames.new(),
   outputs: Outputs = Outputs.new(),
@@ -52,8 +52,11 @@ pub fn Machine.new(
   budget: Budget,
 ) -> Machine {
   units_per_em = program.font.units_per_em
-  grids = program.sizes.map(size => Grid.new(space, size, units_per_em, code.words.gap_width))
-  var machine = Machine { code, sizes: program.sizes, count, budget, grids, seen: Seen.new(count) }
+  grids = program.settings.map(size => {
+    Grid.new(space, program.sizes.key_at(size), units_per_em, code.words.gap_width)
+  })
+
+  var machine = Machine { code, program, count, budget, grids, seen: Seen.new(count) }
   machine.suspend(Branch { at: 0 }, machine.code.start)
   machine
 }
@@ -64,8 +67,10 @@ pub fn Machine.run(edit self) -> Outcome {
     branch = @queue.pop() else break
     match @advance(branch) {
       :waiting | :dead => {}
-      :accepted(output) =>
-        versions.push(Version { penalty: @queue.penalty, lines: @outputs.lines(output, @sizes) })
+      :accepted(output) => versions.push(Version {
+        penalty: @queue.penalty,
+        lines: @outputs.lines(output, @program.sizes),
+      })
       :out_of_budget => return :out_of_budget(versions)
     }
   }
@@ -97,12 +102,12 @@ fn Machine.advance(edit self, start: Branch) -> Stop {
         }
       }
       :enter => {
-        branch.stack = @frames.push(Frame { below: branch.stack, size: branch.size })
-        branch.size = op.operand
+        branch.stack = @frames.push(Frame { below: branch.stack, setting: branch.setting })
+        branch.setting = op.operand
       }
       :leave => {
         frame = @frames.top(branch.stack)
-        (branch.stack, branch.size) = (frame.below, frame.size)
+        (branch.stack, branch.setting) = (frame.below, frame.setting)
       }
       :call => panic("the fields have been filled in")
       :accept => {
@@ -125,14 +130,14 @@ fn Machine.suspend(edit self, branch: Branch, edge: Edge) {
 
 // Returns whether a branch could still lead to one of the best versions, given those before it.
 fn Machine.admit(edit self, branch: Branch) -> Bool {
-  Branch { at, size, stack, pen, open_width, .. } = branch
-  state = State { at, size, stack, phase: pen.phase(@grids[size]), open_width }
+  Branch { at, setting, stack, pen, open_width, .. } = branch
+  state = State { at, setting, stack, phase: pen.phase(@grids[setting]), open_width }
   @seen.admit(state, pen, branch.output, @outputs, edit @steps)
 }
 
 // Sets a run that isn't empty. Returns false if it doesn't fit.
 inline fn Machine.set(edit self, edit branch: Branch, run: Run) -> Bool {
-  grid = @grids[branch.size]
+  (grid, size) = (@grids[branch.setting], @program.settings[branch.setting])
   (first, last) = (@code.words.list[run.first], @code.words.list[run.end - 1])
   is_joined = run.is_joined and branch.open_width != no_word
 
@@ -142,7 +147,7 @@ inline fn Machine.set(edit self, edit branch: Branch, run: Run) -> Bool {
   var word = Int(run.first)
   if is_joined {
     pen = branch.pen.after_piece(branch.open_width, first.width, grid) else return false
-    branch.move(pen, edit @outputs, branch.open_start)
+    branch.move(pen, edit @outputs, branch.open_start, size)
     branch.open_width += first.width
     word += 1
   }
@@ -154,7 +159,7 @@ inline fn Machine.set(edit self, edit branch: Branch, run: Run) -> Bool {
     } else {
       for next in @code.words.list[word..run.end] {
         pen = branch.pen.after(next.width, grid) else return false
-        branch.move(pen, edit @outputs, u32(next.start + shift))
+        branch.move(pen, edit @outputs, u32(next.start + shift), size)
       }
     }
 
@@ -162,12 +167,12 @@ inline fn Machine.set(edit self, edit branch: Branch, run: Run) -> Bool {
   }
 
   @steps += max(Int(run.end - run.first) - 1, Int(last.end - first.start) / 64)
-  @outputs.write(edit branch.output, @code.words, run, is_joined, branch.size)
+  @outputs.write(edit branch.output, @code.words, run, is_joined, size)
   true
 }
 
 // Moves the pen past the word that starts at this byte of the output.
-inline fn Branch.move(edit self, pen: Pen, edit outputs: Outputs, start: u32) {
-  if pen.bottom != @pen.bottom { outputs.start_line(edit @output, start, @size) }
+inline fn Branch.move(edit self, pen: Pen, edit outputs: Outputs, start: u32, size: u32) {
+  if pen.bottom != @pen.bottom { outputs.start_line(edit @output, start, size) }
   @pen = pen
 }

@@ -1,6 +1,7 @@
 import ./bytecode { Op }
 import ./compiler { compile }
 import ./font { Font }
+import ./layout { TypeSize }
 import ./part { Part }
 import ./version { Line }
 

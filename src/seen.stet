@@ -3,13 +3,13 @@
 // Branches that reach the same state have the same choices ahead of them, and they arrive best
 // first. So a branch is of no use if earlier ones have left at least as much room, and either one
 // of them has its wording, or they have as many different wordings as there are versions to find.
-import ./bytecode { Address }
+import ./bytecode { Address, Setting }
 import ./frames { Stack }
 import ./layout { Pen }
 import ./output { Output, Outputs }
 
 // Pens with the same phase can be put in order of the room that they leave.
-pub data State { at: Address, size: u32, stack: Stack, phase: u32, open_width: Int }
+pub data State { at: Address, setting: Setting, stack: Stack, phase: u32, open_width: Int }
 
 type Arrival { pen: Pen, output: Output }
 

@@ -1,5 +1,7 @@
-// Runs a program, always advancing the branch that has paid the least.
+// Runs a program, always advancing the branch that costs the least. That counts what it has paid,
+// and what it's forecast to pay for the rest of the copy to fit.
 import ./bytecode { Address, Code, Edge, Program, Setting }
+import ./forecast { Forecast, hopeless }
 import ./frames { Frame, Frames, Stack, empty_stack }
 import ./layout { Grid, Pen, Space }
 import ./output { Output, Outputs }
@@ -15,9 +17,10 @@ pub type Count = Int where it >= 1
 
 const no_word = -1
 
-// All that a fork has to copy. The queue keeps its penalty.
+// All that a fork has to copy. The queue keeps its cost.
 type Branch {
   at: Address,
+  paid: Int = 0,
   setting: Setting = 0,
   stack: Stack = empty_stack,
   output: Output = Output {},
@@ -36,6 +39,8 @@ pub type Machine {
   count: Count,
   budget: Budget,
   grids: List<Grid>,  // There's one for each of the program's settings.
+  forecast: Forecast,
+  next_review: Int = 0,  // The forecast may be sharpened after this many steps.
   queue: Queue<Branch> = Queue.new(),
   frames: Frames = Frames.new(),
   outputs: Outputs = Outputs.new(),
@@ -56,8 +61,9 @@ pub fn Machine.new(
     Grid.new(space, program.sizes.key_at(size), units_per_em, code.words.gap_width)
   })
 
-  var machine = Machine { code, program, count, budget, grids, seen: Seen.new(count) }
-  machine.suspend(Branch { at: 0 }, machine.code.start)
+  forecast = Forecast.new(code, grids)
+  var machine = Machine { code, program, count, budget, grids, forecast, seen: Seen.new(count) }
+  machine.suspend(Branch { at: 0 }, machine.code.start, 0)
   machine
 }
 
@@ -65,6 +71,7 @@ pub fn Machine.run(edit self) -> Outcome {
   var versions = List<Version>()
   while versions.size < @count {
     branch = @queue.pop() else break
+    if @steps >= @next_review { @review_forecast() }
     match @advance(branch) {
       :waiting | :dead => {}
       :accepted(output) => versions.push(Version {
@@ -78,12 +85,32 @@ pub fn Machine.run(edit self) -> Outcome {
   if versions.is_empty() { :nothing_fits } else { :found(versions) }
 }
 
+// The first forecast takes time in proportion to the copy, which is enough to make it exact unless
+// the penalties add up to thousands. If the search drags on, sharper ones take about as long as it
+// has. They aren't counted as steps, but the budget limits them too.
+fn Machine.review_forecast(edit self) {
+  effort = max(@steps, 2 * (@code.ops.size + @code.words.list.size))
+  @forecast.sharpen(@code, min(16 * effort, @budget / 4))
+  @next_review = 4 * effort
+}
+
 // Runs the cheapest branch for as long as it stays the cheapest.
-fn Machine.advance(edit self, start: Branch) -> Stop {
-  var branch = start
-  @outputs.resume(edit branch.output)
+simd fn Machine.advance(edit self, start: Branch) -> Stop {
+  cost = @queue.penalty
+  var branch = start, is_first = true
   while @steps < @budget {
     @steps += 1
+    if is_first or @forecast.is_new_passage(branch.at) {
+      forecast = @forecast.aim(branch.at, branch.setting, branch.pen, branch.paid, edit @steps)
+      if forecast > cost {
+        @suspend(branch, Edge { to: branch.at }, forecast)
+        return :waiting
+      }
+
+      if is_first { @outputs.resume(edit branch.output) }
+      is_first = false
+    }
+
     op = @code.ops[branch.at]
     if not op.run.is_empty() and not @set(edit branch, op.run) { return :dead }
     if op.run.ends_word or op.ends_line { branch.open_width = no_word }
@@ -94,10 +121,18 @@ fn Machine.advance(edit self, start: Branch) -> Stop {
       :fork => {
         if not @admit(branch) { return :dead }
 
+        Branch { at, setting, pen, paid, .. } = branch
+        (next, other) = @forecast.weigh(at, op, setting, pen, paid, cost, edit @steps)
+        if next > cost and other == cost {
+          @suspend(branch, op.next, next, is_ahead: true)
+          branch.follow(op.other)
+          continue
+        }
+
         // A fork wins ties against those that its branch made earlier, so the last goes first.
-        @suspend(branch, op.other)
-        if op.next.penalty > 0 {
-          @suspend(branch, op.next)
+        @suspend(branch, op.other, other)
+        if next > cost {
+          @suspend(branch, op.next, next)
           return :waiting
         }
       }
@@ -117,21 +152,35 @@ fn Machine.advance(edit self, start: Branch) -> Stop {
       }
     }
 
-    branch.at = op.next.to
+    branch.follow(op.next)
   }
 
   :out_of_budget
 }
 
-fn Machine.suspend(edit self, branch: Branch, edge: Edge) {
+inline fn Branch.follow(edit self, edge: Edge) { (@at, @paid) = (edge.to, @paid + edge.penalty) }
+
+// Leaves a branch that takes this edge to wait for its turn, unless it can't fit.
+inline fn Machine.suspend(
+  edit self,
+  branch: Branch,
+  edge: Edge,
+  cost: Int,
+  is_ahead: Bool = false,
+) {
+  if cost == hopeless { return }
+
+  var fork = branch
+  fork.follow(edge)
   @steps += 1
-  @queue.push(edge.penalty, Branch { ..branch, at: edge.to })
+  @queue.push(cost - @queue.penalty, fork, is_ahead)
 }
 
 // Returns whether a branch could still lead to one of the best versions, given those before it.
 fn Machine.admit(edit self, branch: Branch) -> Bool {
   Branch { at, setting, stack, pen, open_width, .. } = branch
-  state = State { at, setting, stack, phase: pen.phase(@grids[setting]), open_width }
+  (phase, unpaid) = (pen.phase(@grids[setting]), @queue.penalty - branch.paid)
+  state = State { at, setting, stack, phase, open_width, unpaid }
   @seen.admit(state, pen, branch.output, @outputs, edit @steps)
 }
 

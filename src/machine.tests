@@ -1,4 +1,3 @@
-import ./bytecode { Op }
 import ./compiler { compile }
 import ./font { Font }
 import ./layout { TypeSize }
@@ -35,8 +34,29 @@ test "a branch that pays waits for the cheaper ones" {
   expect run(program, 9, 1) == :found([version(1, ["cheap"]), version(3, ["dear"])])
 }
 
-test "a program that never ends runs out of budget" {
-  var program = compiled(:text(""))
-  program.code.ops[0] = Op.jump_to(0)
-  expect run(program, 9, 1) == :out_of_budget([])
+test "a program that's longer than the budget runs out of it, even with no choices" {
+  program = compiled(:sequence(List.filled(200, Part.sequence([:text("a"), :line_break]))))
+  expect run(program, 9, 200) == :out_of_budget([])
+}
+
+// Sixty words, any of which may be left out.
+fn long_list(penalty: fn(Int) -> Int) -> Program {
+  compiled(:sequence(List.filled_by(60, i => {
+    Part.choice([(:text(" {"x".repeat(i % 7)}{i}"), 0), (:text(""), penalty(i))])
+  })))
+}
+
+fn steps_taken(program: Program, width: Int, height: Int) -> Int {
+  var machine = Machine.new(program, program.code, Space { width, height }, 5, 10_000_000)
+  _ = machine.run()
+  machine.steps
+}
+
+test "with an exact forecast, each version takes one pass through the code" {
+  program = long_list(i => 1 + i * 5 % 9)
+  expect steps_taken(program, 30, each(2, 5, 8, 20)) < 5 * 2 * program.code.ops.size
+}
+
+test "if the forecast shows that nothing fits, there's no search" {
+  expect steps_taken(compiled(:sequence([:text("Wolverhampton"), :text(" x")])), 9, 9) <= 2
 }

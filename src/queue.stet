@@ -37,8 +37,10 @@ pub fn Queue.new() -> Queue<T> {
 }
 
 // Adds an item that costs `extra` more than the last one that was popped. It goes where that one
-// was, ahead of any that have been pushed since.
-pub fn Queue.push(edit self, extra: Int, item: T) {
+// was, after any that have been pushed ahead of it since, and before the others.
+pub fn Queue.push(edit self, extra: Int, item: T, is_ahead: Bool = false) {
+  require extra >= Int(is_ahead)
+
   link = @slots.add(item)
   var full = 0
   while full < @path.size and @pages.items[@path[full].page].size == page_capacity { full += 1 }
@@ -46,6 +48,7 @@ pub fn Queue.push(edit self, extra: Int, item: T) {
 
   cursor = @path[0]
   @pages.items[cursor.page].insert(cursor.at, @penalty + extra, link)
+  @path[0].at += Int(is_ahead)
 }
 
 // Removes the first of the cheapest items.

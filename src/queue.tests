@@ -3,8 +3,9 @@ import random
 // The same queue as a plain list, which is searched from the start.
 type PlainQueue { entries: List<(Int, Int)> = [], cursor: Int = 0, penalty: Int = 0 }
 
-fn PlainQueue.push(edit self, extra: Int, item: Int) {
+fn PlainQueue.push(edit self, extra: Int, item: Int, is_ahead: Bool) {
   @entries.insert(@cursor, (@penalty + extra, item))
+  @cursor += Int(is_ahead)
 }
 
 fn PlainQueue.pop(edit self) -> Int? {
@@ -34,8 +35,9 @@ test "it agrees with a plain list as it grows and shrinks" (seed: u64, spread: u
       forks = if turn < 300 { rng.below(6) } else if turn < 500 { rng.below(2) } else { 0 }
       for _ in 0..forks {
         extra = rng.below(Int(spread) + 1)
-        queue.push(extra, next)
-        plain.push(extra, next)
+        is_ahead = extra > 0 and rng.below(3) == 0
+        queue.push(extra, next, is_ahead)
+        plain.push(extra, next, is_ahead)
         next += 1
       }
 

@@ -8,8 +8,17 @@ import ./frames { Stack }
 import ./layout { Pen }
 import ./output { Output, Outputs }
 
-// Pens with the same phase can be put in order of the room that they leave.
-pub data State { at: Address, setting: Setting, stack: Stack, phase: u32, open_width: Int }
+// Pens with the same phase can be put in order of the room that they leave. Branches run in order
+// of their cost, so it's those with as much of it still `unpaid` that arrive in order of their
+// penalty.
+pub data State {
+  at: Address,
+  setting: Setting,
+  stack: Stack,
+  phase: u32,
+  open_width: Int,
+  unpaid: Int,
+}
 
 type Arrival { pen: Pen, output: Output }
 

@@ -1,7 +1,7 @@
 import ./font { Font }
 import ./words { Words }
 
-const here = State { at: 7, setting: 0, stack: 0, phase: 0, open_width: 1 }
+const here = State { at: 7, setting: 0, stack: 0, phase: 0, open_width: 1, unpaid: 0 }
 
 fn written(edit outputs: Outputs, word: Int) -> Output {
   font = Font.monospaced()

@@ -112,7 +112,14 @@ fn plain_fit(all: [Draft], space: Space) -> List<Version> {
 }
 
 // Makes random copy. Few letters and small penalties make duplicates and ties common.
-type Writer { rng: random.Rng, choices_left: Int = 6, details: Details = Map() }
+// Those of some copy are far apart instead, so that the forecast can't have a lane for each.
+type Writer { rng: random.Rng, scale: Int, choices_left: Int = 6, details: Details = Map() }
+
+fn Writer.new(seed: u64) -> Writer {
+  var rng = random.new(seed)
+  scale = [1, 1, 1, 9, 1000, 199_999_999][rng.below(6)]
+  Writer { rng, scale }
+}
 
 fn Writer.text(edit self) -> Text {
   var text = ""
@@ -123,7 +130,9 @@ fn Writer.text(edit self) -> Text {
   text
 }
 
-fn Writer.penalty(edit self) -> Penalty { [0, 0, 1, 1, 2, 5][@rng.below(6)] }
+fn Writer.penalty(edit self) -> Penalty {
+  [0, 0, 1, 1, 2, 5][@rng.below(6)] * @scale + @rng.below(min(@scale, 2))
+}
 
 fn Writer.type_size(edit self) -> TypeSize {
   TypeSize { em: 2 + @rng.below(3), line_height: 3 + @rng.below(2) }
@@ -175,7 +184,7 @@ fn finished(versions: [Version]) -> Outcome {
 }
 
 test "the machine finds what trying every draft finds" (seed: u64) {
-  var writer = Writer { rng: random.new(seed) }
+  var writer = Writer.new(seed)
   part = writer.whole()
   ad = compiled(part)
   all = drafts(part, base_size, writer.details)
@@ -189,7 +198,7 @@ test "the machine finds what trying every draft finds" (seed: u64) {
 }
 
 test "with any budget, it has the best versions so far, and doesn't guess at the rest" (seed: u64) {
-  var writer = Writer { rng: random.new(seed) }
+  var writer = Writer.new(seed)
   part = writer.whole()
   ad = compiled(part)
   space = writer.space()
@@ -202,4 +211,17 @@ test "with any budget, it has the best versions so far, and doesn't guess at the
   }
 
   expect ad.fit(space, writer.details, 3, budget) == finished(versions.first_items(3))
+}
+
+// The forecast rounds widths if a line has more than 131,071 of the font's units.
+test "it finds the same with a font whose units are far finer" (seed: u64) {
+  var writer = Writer.new(seed)
+  part = writer.whole()
+  fine = Map.of_pairs(advances.map(((char, advance)) => (char, advance * 21_845)))
+  ad = Advert.new(part, Font.proportional(units_per_em * 21_845, fine), base_size)
+  all = drafts(part, base_size, writer.details)
+  for _ in 0..6 {
+    space = writer.space()
+    expect ad.fit(space, writer.details, 7) == finished(plain_fit(all, space).first_items(7))
+  }
 }

@@ -1,0 +1,156 @@
+// Tells the machine what a branch is certain to cost: what it has paid, and the least that it will
+// have to pay for the rest of the copy to fit. A forecast is never too high. It's nearly always
+// exact if the tables have a lane for every penalty, and then the machine takes no wrong turning.
+import masks
+import ./bytecode { Address, Code, Edge, Op, Setting }
+import ./layout { Grid, Pen }
+import ./tables { Tables, block, first_below, too_much, width_bits }
+
+// The cost of a branch that can't fit.
+pub const hopeless = Int.max_value()
+
+// Forks are forecast exactly if they cost up to this many lanes more than their branch. The others
+// get a lower figure for now, and a better one if their turn comes.
+const horizon = 8
+
+const no_station = Address.max_value()
+
+// A way to finish a passage: in so many more lines, which leaves `rest` to pay after it. `total`
+// adds what the passage would cost. These penalties are in lanes.
+type Target { lines: Int, rest: Int, total: Int }
+
+pub type Forecast {
+  tables: Tables,
+  // The rest is about the passage that the running branch is in, and is set by `aim`.
+  station: Address = no_station,
+  bottom: Int = 0,  // The targets' lines are counted from here.
+  targets: List<Target> = [],
+  overrun: Int = hopeless,  // Taking more lines than any target leaves this many lanes to pay.
+  beyond: Int = hopeless,   // No way that was left out costs less than this in all.
+}
+
+// Returns a forecast that knows only what has been paid. There's a grid for each setting.
+pub fn Forecast.new(code: Code, grids: [Grid]) -> Forecast {
+  Forecast { tables: Tables.new(code, grids) }
+}
+
+// Makes the forecast as sharp as it can be for about this many operations on blocks.
+pub fn Forecast.sharpen(edit self, code: Code, work: Int) {
+  shift = @tables.shift_within(work) else return
+  if shift < @tables.shift or not @tables.is_filled() { @tables.fill(code, shift) }
+}
+
+// Whether a branch has come to a new passage, and has to `aim` before it forks.
+pub inline fn Forecast.is_new_passage(self, at: Address) -> Bool {
+  station = @tables.station(at)
+  station != @station and station != at
+}
+
+// Returns the cost of a branch that's about to run `at`, and gets ready for its forks.
+pub fn Forecast.aim(
+  edit self,
+  at: Address,
+  setting: Setting,
+  pen: Pen,
+  paid: Int,
+  edit steps: Int,
+) -> Int {
+  (@station, @bottom, @overrun, @beyond) = (@tables.station(at), pen.bottom, hopeless, hopeless)
+  if not @tables.is_filled() { return paid }
+
+  (row, curve) = (@tables.row(at, setting), @tables.curve(@station))
+  (offset, line_height) = (@tables.offset(pen, setting), @tables.line_height(setting))
+  room = @tables.height - pen.bottom
+  @targets.clear()
+
+  // This is -1 if the passage may end on the pen's line, which then counts as the next one's.
+  var lines = ((Int(row[row.size - 1]) + offset) >> width_bits) - 1
+  var best = hopeless
+  var left_out = hopeless
+  while room - lines * line_height >= curve[curve.size - 1] {
+    rest = first_below(curve, room - lines * line_height + 1)
+    if rest - horizon > best {
+      left_out = rest
+      break
+    }
+
+    lines = (room + line_height - Int(curve[rest])) / line_height - 1
+    here = first_below(row, limit(lines, offset))
+    @targets.push(Target { lines, rest, total: here + rest })
+    best = min(best, here + rest)
+    if here == 0 {
+      if curve[rest] > curve[curve.size - 1] { @overrun = rest + 1 }
+      break
+    }
+
+    lines += 1
+  }
+
+  steps += @targets.size / 2
+  for target in @targets {
+    if target.total - horizon > best { left_out = min(left_out, target.total) }
+  }
+
+  @targets.retain(target => target.total < left_out)
+  @beyond = plus_lanes(paid, left_out, @tables.shift)
+  plus_lanes(paid, best, @tables.shift)
+}
+
+// A position has to be below this to be set in so many more lines.
+inline fn limit(lines: Int, offset: Int) -> Int { ((lines + 2) << width_bits) - offset }
+
+inline fn plus_lanes(paid: Int, lanes: Int, shift: Int) -> Int {
+  if lanes == hopeless { hopeless } else { paid + (lanes << shift) }
+}
+
+// Returns the cost of taking each edge of the fork at `at`, for a branch that costs `cost`.
+pub inline fn Forecast.weigh(
+  edit self,
+  at: Address,
+  op: Op,
+  setting: Setting,
+  pen: Pen,
+  paid: Int,
+  cost: Int,
+  edit steps: Int,
+) -> (Int, Int) {
+  if not @tables.is_filled() {
+    return (max(paid + op.next.penalty, cost), max(paid + op.other.penalty, cost))
+  }
+
+  if @tables.station(at) == at {
+    next = @aim(op.next.to, setting, pen, paid + op.next.penalty, edit steps)
+    other = @aim(op.other.to, setting, pen, paid + op.other.penalty, edit steps)
+    @station = no_station
+    return (max(next, cost), max(other, cost))
+  }
+
+  steps += @targets.size / 4
+  used = Int(u32(pen.bottom - @bottom) / u32(@tables.line_height(setting)))
+  offset = @tables.offset(pen, setting) + (used << width_bits)
+  (@by_edge(op.next, setting, offset, paid, cost), @by_edge(op.other, setting, offset, paid, cost))
+}
+
+// For each target, this reads one block of the row, from the lane that would keep the cost as it
+// is.
+inline fn Forecast.by_edge(
+  self,
+  edge: Edge,
+  setting: Setting,
+  offset: Int,
+  paid_before: Int,
+  cost: Int,
+) -> Int {
+  (row, paid) = (@tables.row(edge.to, setting), paid_before + edge.penalty)
+  spare = (cost - paid) >> @tables.shift
+  var best = @overrun
+  for target in @targets {
+    first = min(max(spare - target.rest, 0), row.size - block)
+    lanes = row[first..first + block]
+    most = i32(min(max(limit(target.lines, offset), 0), Int(too_much) + 1))
+    here = first + masks.bitmask_x16(k => lanes[k] >= most).count_ones()
+    best = min(best, if here < row.size { here + target.rest } else { hopeless })
+  }
+
+  max(min(plus_lanes(paid, best, @tables.shift), @beyond), max(paid, cost))
+}

@@ -4,7 +4,12 @@ import unicode
 
 pub type UnitsPerEm = Int where 1 <= it <= 65_535  // Font files keep this in 16 bits.
 
-pub type Font { pub readonly units_per_em: UnitsPerEm, advances: Advances }
+// `by_byte` has the advances of the ASCII characters again, and `look_up` for any other byte.
+pub type Font { pub readonly units_per_em: UnitsPerEm, advances: Advances, by_byte: [u32; 256] }
+
+// A text of up to `short` bytes has an advance of `look_up` just when its sum is that much.
+const short = 1 << 12
+const look_up: u32 = 1 << 28
 
 type Advances = per_column(u16) | per_char(Map<Char, u16>)
 
@@ -19,26 +24,49 @@ MissingGlyph is Shown {
 
 // A font that has just these characters, each with its advance width from the font's file.
 pub fn Font.proportional(units_per_em: UnitsPerEm, take advances: Map<Char, u16>) -> Font {
-  Font { units_per_em, advances: :per_char(advances) }
+  Font.new(units_per_em, :per_char(advances))
 }
 
 // A font whose characters take 0, 1 or 2 columns, as in a terminal. With the defaults, a type size
 // of 1 makes each column 1 wide.
 pub fn Font.monospaced(units_per_em: UnitsPerEm = 1, column_width: u16 = 1) -> Font {
-  Font { units_per_em, advances: :per_column(column_width) }
+  Font.new(units_per_em, :per_column(column_width))
+}
+
+fn Font.new(units_per_em: UnitsPerEm, take advances: Advances) -> Font {
+  var by_byte = [look_up; 256]
+  for byte in 0..128 {
+    if advances.of(Char(u8(byte))) is some(width) { by_byte[byte] = u32(width) }
+  }
+
+  Font { units_per_em, advances, by_byte }
 }
 
 // Returns the width of the text in the font's units.
 pub fn Font.measure(self, text: Str) -> Size fails MissingGlyph {
+  if text.size <= short {
+    var sum: u64 = 0
+    for byte in text.bytes { sum += u64(@by_byte[byte]) }
+    if sum < look_up { return Size(sum) }
+  }
+
   var width: Size = 0
-  for char in text.chars { width += @advance(char) else fail MissingGlyph { char } }
+  for char in text.chars {
+    quick = @by_byte[min(Int(char), 255)]
+    width += if quick < look_up {
+      Int(quick)
+    } else {
+      @advances.of(char) else fail MissingGlyph { char }
+    }
+  }
+
   width
 }
 
-fn Font.advance(self, char: Char) -> Size? {
+fn Advances.of(self, char: Char) -> Size? {
   if char.is_unsafe_to_print() { return none }
 
-  match @advances {
+  match self {
     :per_column(width) => unicode.char_width(char) * Int(width)
     :per_char(widths) => Int(try widths.get(char))
   }

@@ -22,3 +22,16 @@ test "no font has characters that would break a line or reverse it" {
   font = each(Font.monospaced(), Font.proportional(1, Map.of_pairs([(char, u16(0))])))
   expect font.measure("{char}") fails MissingGlyph { .. }
 }
+
+fn plain_width(font: Font, text: Str) -> Int? {
+  var width = 0
+  for char in text.chars { width += try font.advances.of(char) }
+  width
+}
+
+test "the table of bytes gives the widths that looking up each character does" (text: Text) {
+  widest = Map.of_pairs("ab £€".chars.map(char => (char, u16.max_value())))
+  font = each(Font.monospaced(1, 7), Font.proportional(1, widest))
+  sample = each(text, "ab ba", "a £€", "a".repeat(short), "a".repeat(short + 1), "ac")
+  expect (font.measure(sample) catch _ { none }) == plain_width(font, sample)
+}

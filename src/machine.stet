@@ -17,6 +17,10 @@ pub type Count = Int where it >= 1
 
 const no_word = -1
 
+// Branches that go straight to their versions have no duplicates to drop. So states are recorded
+// only once this many turns have ended without one.
+const patience = 12
+
 // All that a fork has to copy. The queue keeps its cost.
 type Branch {
   at: Address,
@@ -45,6 +49,7 @@ pub type Machine {
   frames: Frames = Frames.new(),
   outputs: Outputs = Outputs.new(),
   seen: Seen,
+  fruitless_turns: Int = 0,
   pub readonly steps: Int = 0,
 }
 
@@ -73,7 +78,7 @@ pub fn Machine.run(edit self) -> Outcome {
     branch = @queue.pop() else break
     if @steps >= @next_review { @review_forecast() }
     match @advance(branch) {
-      :waiting | :dead => {}
+      :waiting | :dead => @fruitless_turns += 1
       :accepted(output) => versions.push(Version {
         penalty: @queue.penalty,
         lines: @outputs.lines(output, @program.sizes),
@@ -119,7 +124,7 @@ simd fn Machine.advance(edit self, start: Branch) -> Stop {
     match op.action {
       :jump => {}
       :fork => {
-        if not @admit(branch) { return :dead }
+        if @fruitless_turns >= patience and not @admit(branch) { return :dead }
 
         Branch { at, setting, pen, paid, .. } = branch
         (next, other) = @forecast.weigh(at, op, setting, pen, paid, cost, edit @steps)

@@ -60,3 +60,9 @@ test "with an exact forecast, each version takes one pass through the code" {
 test "if the forecast shows that nothing fits, there's no search" {
   expect steps_taken(compiled(:sequence([:text("Wolverhampton"), :text(" x")])), 9, 9) <= 2
 }
+
+test "duplicate states are dropped, when there are a trillion ways to write a few wordings" {
+  program = compiled(:sequence(List.filled(40, Part.choice([(:text(" x"), 0), (:text(""), 0)]))))
+  expect run(program, 79, 1, budget: 10_000) is :found(versions)
+    and versions.map(version => version.lines[0].text.size) == [79, 77, 75, 73, 71]
+}

@@ -1,10 +1,9 @@
 // Tells the machine what a branch is certain to cost: what it has paid, and the least that it will
 // have to pay for the rest of the copy to fit. A forecast is never too high. It's nearly always
 // exact if the tables have a lane for every penalty, and then the machine takes no wrong turning.
-import masks
 import ./bytecode { Address, Code, Edge, Op, Setting }
 import ./layout { Grid, Pen }
-import ./tables { Tables, block, first_below, too_much, width_bits }
+import ./tables { Tables, Shift, block, count_from, first_below, width_bits }
 
 // The cost of a branch that can't fit.
 pub const hopeless = Int.max_value()
@@ -99,7 +98,7 @@ pub fn Forecast.aim(
 // A position has to be below this to be set in so many more lines.
 inline fn limit(lines: Int, offset: Int) -> Int { ((lines + 2) << width_bits) - offset }
 
-inline fn plus_lanes(paid: Int, lanes: Int, shift: Int) -> Int {
+inline fn plus_lanes(paid: Int, lanes: Int, shift: Shift) -> Int {
   if lanes == hopeless { hopeless } else { paid + (lanes << shift) }
 }
 
@@ -146,9 +145,7 @@ inline fn Forecast.by_edge(
   var best = @overrun
   for target in @targets {
     first = min(max(spare - target.rest, 0), row.size - block)
-    lanes = row[first..first + block]
-    most = i32(min(max(limit(target.lines, offset), 0), Int(too_much) + 1))
-    here = first + masks.bitmask_x16(k => lanes[k] >= most).count_ones()
+    here = first + count_from(row, first, limit(target.lines, offset))
     best = min(best, if here < row.size { here + target.rest } else { hopeless })
   }
 

@@ -6,7 +6,7 @@ import ./part { Part }
 const one = TypeSize { em: 1, line_height: 1 }
 
 // Returns the tables for a space ten columns wide, and where the code starts.
-fn filled(part: Part, shift: Int = 0) -> (Tables, Address) {
+fn filled(part: Part, shift: Shift = 0) -> (Tables, Address) {
   program = compile(part, Font.monospaced(), one)
   space = Space { width: 10, height: 20 }
   grids = program.settings.map(size => Grid.new(space, program.sizes.key_at(size), 1, 1))
@@ -15,7 +15,7 @@ fn filled(part: Part, shift: Int = 0) -> (Tables, Address) {
   (tables, program.code.start.to)
 }
 
-fn lines_by_lane(part: Part, shift: Int = 0) -> List<Int> {
+fn lines_by_lane(part: Part, shift: Shift = 0) -> List<Int> {
   (tables, start) = filled(part, shift)
   tables.row(start, 0).map(position => Int(position) >> width_bits)
 }

@@ -1,195 +1,105 @@
-// The branches that are waiting for their turn.
+// The branches that are waiting for their turn. `pop` takes the cheapest, and of those the first in
+// the order of their choices.
 //
-// They're kept in the order of their choices, and not of their penalties, so a tie never has to be
-// settled by comparing two branches' histories. `pop` takes the first of the cheapest and leaves a
-// cursor in its place, and `push` puts that branch's forks there.
-//
-// The sequence is a B-tree, in which each entry of an inner page has the least penalty below it.
-// Penalties never fall, so the cursor sweeps from left to right once for each total penalty, and
-// skips the pages that have nothing so cheap.
+// A branch forks many times in its turn, and few of those forks ever run. So a push only adds to a
+// list, and just the best of each group of a turn's forks goes into a heap. The turns form a tree,
+// and a tie is settled at the turn where two branches' histories part.
 
-const page_capacity = 16
-const unreachable = Int.max_value()
+const group_size = 64
 
-// An entry's link is a slot in a leaf, and another page in an inner page.
-type Page {
-  size: Int = 0,
-  penalties: [Int; page_capacity] = [0; page_capacity],
-  links: [u32; page_capacity] = [0; page_capacity],
-} where 0 <= size <= page_capacity
+// Where a fork stands among its turn's. Those that go ahead of the running branch count up from 0,
+// and those that go behind it count down from the top.
+type Rank = u32
 
-type Position { page: u32, at: Int }
+const last_rank = u32.max_value()
+
+// A key is how much more a fork costs than its turn, and then its rank.
+const max_extra = (1 << 32) - 2
+const popped = u64.max_value()
+
+// A turn that began with its parent's fork of this rank. Its own forks are listed from `first` on.
+// `skip` is an ancestor, spaced as in a skew-binary list so that any can be reached in few hops.
+type Turn { penalty: Int, first: u32, parent: u32, rank: Rank, depth: u32, skip: u32 }
+
+// The best fork that's left among those from `first` up to `end`.
+type Group { penalty: Int, turn: u32, rank: Rank, first: u32, end: u32 }
 
 pub type Queue<T: Plain> {
-  pages: Pool<Page>,
-  slots: Pool<T>,
-  // The cursor, from its leaf up to the root. The entries that lead to it may have stale penalties,
-  // which are brought up to date as it leaves them.
-  path: List<Position>,
-  // The penalty of the last item that was popped. Everything before the cursor costs more.
-  pub readonly penalty: Int,
+  items: List<T> = [],
+  keys: List<u64> = [],
+  turns: List<Turn> = [Turn { penalty: 0, first: 0, parent: 0, rank: 0, depth: 0, skip: 0 }],
+  groups: Heap<Group> = Heap(),
+  forks: u32 = 0,                 // The turn that's running has pushed this many.
+  pub readonly penalty: Int = 0,  // That of the last item that was popped.
 }
 
-pub fn Queue.new() -> Queue<T> {
-  var pages = Pool<Page> { items: [], vacant: [] }
-  path: List<Position> = [Position { page: pages.add(Page {}), at: 0 }]
-  Queue { pages, slots: Pool { items: [], vacant: [] }, path, penalty: 0 }
-}
+pub fn Queue.new() -> Queue<T> { Queue {} }
 
 // Adds an item that costs `extra` more than the last one that was popped. It goes where that one
-// was, after any that have been pushed ahead of it since, and before the others.
-pub fn Queue.push(edit self, extra: Int, item: T, is_ahead: Bool = false) {
-  require extra >= Int(is_ahead)
-
-  link = @slots.add(item)
-  var full = 0
-  while full < @path.size and @pages.items[@path[full].page].size == page_capacity { full += 1 }
-  for level in reverse 0..full { @split(level) }
-
-  cursor = @path[0]
-  @pages.items[cursor.page].insert(cursor.at, @penalty + extra, link)
-  @path[0].at += Int(is_ahead)
-}
-
-// Removes the first of the cheapest items.
-pub fn Queue.pop(edit self) -> T? {
-  var level = 0
-  while not @seek(level) {
-    if level + 1 < @path.size {
-      @leave(level)
-      level += 1
-    } else {
-      edit root = @path[level]
-      if @pages.items[root.page].size == 0 {
-        @path = [Position { page: root.page, at: 0 }]
-        return none
-      }
-
-      @penalty = @pages.items[root.page].least()
-      root.at = 0
-    }
-  }
-
-  for below in reverse 0..level {
-    above = @path[below + 1]
-    @path[below] = Position { page: @pages.items[above.page].links[above.at], at: 0 }
-    if not @seek(below) { panic("an entry has the least penalty of its page") }
-  }
-
-  cursor = @path[0]
-  slot = @pages.items[cursor.page].remove(cursor.at)
-  @slots.vacant.push(slot)
-  @slots.items[slot]
-}
-
-// Moves the cursor on to its page's next entry that has the current penalty, if there is one.
-fn Queue.seek(edit self, level: Int) -> Bool {
-  edit cursor = @path[level]
-  page = @pages.items[cursor.page]
-  for at in cursor.at..page.size {
-    if page.penalties[at] == @penalty {
-      cursor.at = at
-      return true
-    }
-  }
-
-  false
-}
-
-// Moves the cursor out of a page, to the next entry of its parent. A page that's empty, or that
-// fits in its left neighbor with room to spare, is freed.
-fn Queue.leave(edit self, level: Int) {
-  id = @path[level].page
-  Position { page: parent, at } = @path[level + 1]
-  least = @pages.items[id].least()
-  size = @pages.items[id].size
-
-  if size > 0 {
-    left = @pages.items[parent].links[max(at - 1, 0)]
-    if at == 0 or @pages.items[left].size + size > page_capacity * 3 / 4 {
-      @pages.items[parent].penalties[at] = least
-      @path[level + 1].at = at + 1
-      return
-    }
-
-    @pages.items.edit_two(left, id, (to, from) => from.move_tail(0, edit to))
-    @pages.items[parent].penalties[at - 1] = min(@pages.items[parent].penalties[at - 1], least)
-  }
-
-  @pages.vacant.push(@pages.items[parent].remove(at))
-}
-
-// Splits the cursor's full page at this level in two. Its parent has to have room.
-fn Queue.split(edit self, level: Int) {
-  if level + 1 == @path.size {
-    var root = Page {}
-    root.insert(0, @penalty, @path[level].page)
-    @path.push(Position { page: @pages.add(root), at: 0 })
-  }
-
-  half = page_capacity / 2
-  Position { page: left, at } = @path[level]
-  var tail = Page {}
-  @pages.items[left].move_tail(half, edit tail)
-  right = @pages.add(tail)
-
-  above = @path[level + 1]
-  @pages.items[above.page].penalties[above.at] = @pages.items[left].least()
-  @pages.items[above.page].insert(above.at + 1, tail.least(), right)
-  if at >= half {
-    @path[level] = Position { page: right, at: at - half }
-    @path[level + 1].at += 1
-  }
-}
-
-fn Page.least(self) -> Int {
-  var least = unreachable
-  for penalty in @penalties[..@size] { least = min(least, penalty) }
-  least
-}
-
-fn Page.insert(edit self, at: Int, penalty: Int, link: u32) {
-  require 0 <= at <= @size < page_capacity
-
-  for i in reverse at..@size {
-    @penalties[i + 1] = @penalties[i]
-    @links[i + 1] = @links[i]
-  }
-
-  @penalties[at] = penalty
-  @links[at] = link
-  @size += 1
-}
-
-// Removes an entry, and returns its link.
-fn Page.remove(edit self, at: Int) -> u32 {
-  require 0 <= at < @size
-
-  link = @links[at]
-  for i in at + 1..@size {
-    @penalties[i - 1] = @penalties[i]
-    @links[i - 1] = @links[i]
-  }
-
-  @size -= 1
-  link
-}
-
-// Moves the entries from `start` on to the end of another page.
-fn Page.move_tail(edit self, start: Int, edit to: Page) {
-  for at in start..@size { to.insert(to.size, @penalties[at], @links[at]) }
-  @size = start
-}
-
-// A list that reuses the places of the items that are no longer needed.
-type Pool<T: Plain> { items: List<T>, vacant: List<u32> }
-
-fn Pool.add(edit self, item: T) -> u32 {
-  if @vacant.pop() is some(index) {
-    @items[index] = item
-    return index
-  }
-
+// was, between those that have been pushed ahead of it since and those pushed behind. If `extra` is
+// over four billion, the item comes out early, to be pushed again for the rest.
+pub inline fn Queue.push(edit self, extra: Int, item: T, is_ahead: Bool = false) {
+  rank = if is_ahead { @forks } else { last_rank - @forks }
+  @keys.push((u64(min(extra, max_extra)) << 32) | u64(rank))
   @items.push(item)
-  u32(@items.size - 1)
+  @forks += 1
+}
+
+// Removes the first of the cheapest items, and starts its turn.
+pub fn Queue.pop(edit self) -> T? {
+  for first in @keys.size - Int(@forks)..@keys.size by group_size {
+    @offer(u32(@turns.size - 1), u32(first), u32(min(first + group_size, @keys.size)))
+  }
+
+  @forks = 0
+  Group { penalty, turn, rank, first, end } = try @groups.pop((a, b) => is_before(a, b, @turns))
+  parent = @turns[turn]
+  index = parent.first + min(rank, last_rank - rank)
+  @keys[index] = popped
+  @offer(turn, first, end)
+
+  hop = @turns[parent.skip]
+  skip = if parent.depth - hop.depth == hop.depth - @turns[hop.skip].depth {
+    hop.skip
+  } else {
+    turn
+  }
+
+  depth = parent.depth + 1
+  @turns.push(Turn { penalty, first: u32(@keys.size), parent: turn, rank, depth, skip })
+  @penalty = penalty
+  @items[index]
+}
+
+// Puts a group in the heap, if any of its forks are left.
+fn Queue.offer(edit self, turn: u32, first: u32, end: u32) {
+  var best = popped
+  for key in @keys[first..end] { best = min(best, key) }
+  if best == popped { return }
+
+  penalty = @turns[turn].penalty + Int(best >> 32)
+  group = Group { penalty, turn, rank: u32.wrap(best), first, end }
+  @groups.push(group, (a, b) => is_before(a, b, @turns))
+}
+
+fn is_before(first: Group, second: Group, turns: [Turn]) -> Bool {
+  if first.penalty != second.penalty { return first.penalty < second.penalty }
+
+  // A skip never lands on the turn where the two part, so each rank is right by the time they meet.
+  var a = first.turn, rank_a = first.rank, b = second.turn, rank_b = second.rank
+  while a != b {
+    (turn_a, turn_b) = (turns[a], turns[b])
+    if turns[turn_a.skip].depth > turn_b.depth {
+      a = turn_a.skip
+    } else if turns[turn_b.skip].depth > turn_a.depth {
+      b = turn_b.skip
+    } else if turn_a.depth == turn_b.depth and turn_a.skip != turn_b.skip {
+      (a, b) = (turn_a.skip, turn_b.skip)
+    } else {
+      if turn_a.depth >= turn_b.depth { (a, rank_a) = (turn_a.parent, turn_a.rank) }
+      if turn_b.depth >= turn_a.depth { (b, rank_b) = (turn_b.parent, turn_b.rank) }
+    }
+  }
+
+  rank_a < rank_b
 }

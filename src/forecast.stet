@@ -10,19 +10,21 @@ pub const hopeless = Int.max_value()
 
 // Forks are forecast exactly if they cost up to this many lanes more than their branch. The others
 // get a lower figure for now, and a better one if their turn comes.
-const horizon = 8
+const horizon = 4
 
 const no_station = Address.max_value()
 
-// A way to finish a passage: in so many more lines, which leaves `rest` to pay after it. `total`
-// adds what the passage would cost. These penalties are in lanes.
+// A way to finish a passage: with so many lines in all, which leaves `rest` to pay after it.
+// `total` adds what the passage would cost. These penalties are in lanes.
 type Target { lines: Int, rest: Int, total: Int }
+
+// How far a branch has got.
+pub data Place { setting: Setting, pen: Pen, line_count: u32 }
 
 pub type Forecast {
   tables: Tables,
   // The rest is about the passage that the running branch is in, and is set by `aim`.
   station: Address = no_station,
-  bottom: Int = 0,  // The targets' lines are counted from here.
   targets: List<Target> = [],
   overrun: Int = hopeless,  // Taking more lines than any target leaves this many lanes to pay.
   beyond: Int = hopeless,   // No way that was left out costs less than this in all.
@@ -46,15 +48,9 @@ pub inline fn Forecast.is_new_passage(self, at: Address) -> Bool {
 }
 
 // Returns the cost of a branch that's about to run `at`, and gets ready for its forks.
-pub fn Forecast.aim(
-  edit self,
-  at: Address,
-  setting: Setting,
-  pen: Pen,
-  paid: Int,
-  edit steps: Int,
-) -> Int {
-  (@station, @bottom, @overrun, @beyond) = (@tables.station(at), pen.bottom, hopeless, hopeless)
+pub simd fn Forecast.aim(edit self, at: Address, place: Place, paid: Int, edit steps: Int) -> Int {
+  Place { setting, pen, line_count } = place
+  (@station, @overrun, @beyond) = (@tables.station(at), hopeless, hopeless)
   if not @tables.is_filled() { return paid }
 
   (row, curve) = (@tables.row(at, setting), @tables.curve(@station))
@@ -75,7 +71,7 @@ pub fn Forecast.aim(
 
     lines = (room + line_height - Int(curve[rest])) / line_height - 1
     here = first_below(row, limit(lines, offset))
-    @targets.push(Target { lines, rest, total: here + rest })
+    @targets.push(Target { lines: lines + line_count, rest, total: here + rest })
     best = min(best, here + rest)
     if here == 0 {
       if curve[rest] > curve[curve.size - 1] { @overrun = rest + 1 }
@@ -107,8 +103,7 @@ pub inline fn Forecast.weigh(
   edit self,
   at: Address,
   op: Op,
-  setting: Setting,
-  pen: Pen,
+  place: Place,
   paid: Int,
   cost: Int,
   edit steps: Int,
@@ -118,15 +113,15 @@ pub inline fn Forecast.weigh(
   }
 
   if @tables.station(at) == at {
-    next = @aim(op.next.to, setting, pen, paid + op.next.penalty, edit steps)
-    other = @aim(op.other.to, setting, pen, paid + op.other.penalty, edit steps)
+    next = @aim(op.next.to, place, paid + op.next.penalty, edit steps)
+    other = @aim(op.other.to, place, paid + op.other.penalty, edit steps)
     @station = no_station
     return (max(next, cost), max(other, cost))
   }
 
   steps += @targets.size / 4
-  used = Int(u32(pen.bottom - @bottom) / u32(@tables.line_height(setting)))
-  offset = @tables.offset(pen, setting) + (used << width_bits)
+  Place { setting, pen, line_count } = place
+  offset = @tables.offset(pen, setting) + (Int(line_count) << width_bits)
   (@by_edge(op.next, setting, offset, paid, cost), @by_edge(op.other, setting, offset, paid, cost))
 }
 

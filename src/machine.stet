@@ -1,7 +1,7 @@
 // Runs a program, always advancing the branch that costs the least. That counts what it has paid,
 // and what it's forecast to pay for the rest of the copy to fit.
 import ./bytecode { Address, Code, Edge, Program, Setting }
-import ./forecast { Forecast, hopeless }
+import ./forecast { Forecast, Place, hopeless }
 import ./frames { Frame, Frames, Stack, empty_stack }
 import ./layout { Grid, Pen, Space }
 import ./output { Output, Outputs }
@@ -45,9 +45,9 @@ pub type Machine {
   grids: List<Grid>,  // There's one for each of the program's settings.
   forecast: Forecast,
   next_review: Int = 0,  // The forecast may be sharpened after this many steps.
-  queue: Queue<Branch> = Queue.new(),
+  queue: Queue<Branch>,
   frames: Frames = Frames.new(),
-  outputs: Outputs = Outputs.new(),
+  outputs: Outputs,
   seen: Seen,
   fruitless_turns: Int = 0,
   pub readonly steps: Int = 0,
@@ -66,8 +66,19 @@ pub fn Machine.new(
     Grid.new(space, program.sizes.key_at(size), units_per_em, code.words.gap_width)
   })
 
-  forecast = Forecast.new(code, grids)
-  var machine = Machine { code, program, count, budget, grids, forecast, seen: Seen.new(count) }
+  (forecast, outputs) = (Forecast.new(code, grids), Outputs.new(code.words))
+  var machine = Machine {
+    code,
+    program,
+    count,
+    budget,
+    grids,
+    forecast,
+    outputs,
+    queue: Queue.new(code.ops.size),
+    seen: Seen.new(count),
+  }
+
   machine.suspend(Branch { at: 0 }, machine.code.start, 0)
   machine
 }
@@ -106,7 +117,7 @@ simd fn Machine.advance(edit self, start: Branch) -> Stop {
   while @steps < @budget {
     @steps += 1
     if is_first or @forecast.is_new_passage(branch.at) {
-      forecast = @forecast.aim(branch.at, branch.setting, branch.pen, branch.paid, edit @steps)
+      forecast = @forecast.aim(branch.at, branch.place(), branch.paid, edit @steps)
       if forecast > cost {
         @suspend(branch, Edge { to: branch.at }, forecast)
         return :waiting
@@ -126,8 +137,8 @@ simd fn Machine.advance(edit self, start: Branch) -> Stop {
       :fork => {
         if @fruitless_turns >= patience and not @admit(branch) { return :dead }
 
-        Branch { at, setting, pen, paid, .. } = branch
-        (next, other) = @forecast.weigh(at, op, setting, pen, paid, cost, edit @steps)
+        (next, other) =
+          @forecast.weigh(branch.at, op, branch.place(), branch.paid, cost, edit @steps)
         if next > cost and other == cost {
           @suspend(branch, op.next, next, is_ahead: true)
           branch.follow(op.other)
@@ -161,6 +172,10 @@ simd fn Machine.advance(edit self, start: Branch) -> Stop {
   }
 
   :out_of_budget
+}
+
+inline fn Branch.place(self) -> Place {
+  Place { setting: @setting, pen: @pen, line_count: @output.line_count }
 }
 
 inline fn Branch.follow(edit self, edge: Edge) { (@at, @paid) = (edge.to, @paid + edge.penalty) }

@@ -6,8 +6,15 @@ import ./version { Line }
 import ./words { Run, Words, hash_base }
 
 // All that a branch has written, which is `size` bytes that end in `segment`. `line` is where it
-// last started a line. The hash covers the words and their type sizes, but not the line breaks.
-pub data Output { segment: u32 = 0, size: u32 = 0, line: u32 = 0, hash: u32 = 0 }
+// started the last of its lines. The hash covers the words and their type sizes, but not the line
+// breaks.
+pub data Output {
+  segment: u32 = 0,
+  size: u32 = 0,
+  line: u32 = 0,
+  line_count: u32 = 0,
+  hash: u32 = 0,
+}
 
 // An output's bytes from `start` on are at `at` on the tape, and those before are in `before`.
 type Segment { before: u32, start: u32, at: Size }
@@ -16,14 +23,25 @@ type Segment { before: u32, start: u32, at: Size }
 type LineStart { before: u32, start: u32, size: u32 }
 
 // The first segment and the first line start stand for nothing.
-pub type Outputs { tape: List<u8>, segments: List<Segment>, starts: List<LineStart> }
+// The tape begins with the words' text, which is copied from there a whole chunk at a time. It's
+// been written up to `end`.
+pub type Outputs { tape: List<u8>, end: Size, segments: List<Segment>, starts: List<LineStart> }
 
-pub fn Outputs.new() -> Outputs {
-  Outputs {
-    tape: [],
-    segments: [Segment { before: 0, start: 0, at: 0 }],
-    starts: [LineStart { before: 0, start: 0, size: 0 }],
-  }
+const chunk = 32
+
+pub fn Outputs.new(words: Words) -> Outputs {
+  var outputs = Outputs { tape: [], end: words.text.size, segments: [], starts: [] }
+
+  // A few versions usually fit in this much.
+  outputs.tape.reserve(4 * words.text.size + chunk)
+  outputs.segments.reserve(8)
+  outputs.starts.reserve(words.list.size / 2 + 1)
+
+  outputs.tape.extend(words.text.bytes)
+  outputs.tape.grow_by(3 * words.text.size + chunk, 0)
+  outputs.segments.push(Segment { before: 0, start: 0, at: 0 })
+  outputs.starts.push(LineStart { before: 0, start: 0, size: 0 })
+  outputs
 }
 
 // Makes this the output that's being written.
@@ -31,7 +49,7 @@ pub fn Outputs.resume(edit self, edit output: Output) {
   last = @segments[output.segment]
   before = if last.start == output.size { last.before } else { output.segment }
   output.segment = u32(@segments.size)
-  @segments.push(Segment { before, start: output.size, at: @tape.size })
+  @segments.push(Segment { before, start: output.size, at: @end })
 }
 
 // Adds a run that isn't empty to the output that's being written.
@@ -45,7 +63,11 @@ pub inline fn Outputs.write(
 ) {
   start = words.list[run.first].start + u32(is_joined)
   end = words.list[run.end - 1].end
-  @tape.extend(words.text.bytes[start..end])
+  length = Int(end - start)
+  if @end + length + chunk > @tape.size { @tape.grow_by(@tape.size / 2 + length + chunk, 0) }
+  @tape.copy32(start, @end)
+  for done in chunk..length by chunk { @tape.copy32(Int(start) + done, @end + done) }
+  @end += length
   output.size += end - start
 
   scale = if is_joined { run.hash.scale } else { run.hash.scale *% hash_base }
@@ -56,6 +78,7 @@ pub inline fn Outputs.write(
 pub inline fn Outputs.start_line(edit self, edit output: Output, start: u32, size: u32) {
   @starts.push(LineStart { before: output.line, start, size })
   output.line = u32(@starts.size - 1)
+  output.line_count += 1
 }
 
 // Whether two outputs have the same words in the same sizes, wherever their lines break. It reads
@@ -105,6 +128,7 @@ fn Outputs.bytes(self, segment: u32, start: u32, end: u32) -> [u8] {
 pub fn Outputs.lines(self, output: Output, sizes: Set<TypeSize>) -> List<Line> {
   text = @text(output)
   var lines = List<Line>(), line = output.line, end = Int(output.size)
+  lines.reserve(output.line_count)
   while line != 0 {
     LineStart { before, start, size } = @starts[line]
     lines.push(Line { text: text[Int(start) + 1..end], size: sizes.key_at(size) })

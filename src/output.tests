@@ -5,12 +5,34 @@ const sizes: List<TypeSize> = [
   TypeSize { em: 2, line_height: 2 },
 ]
 
+const long = "from the first thing in the morning until the last thing at night on Mon"
+
+const vocabulary: List<Text> = [
+  "",
+  " Open Mon",
+  "day",
+  " only",
+  " Open Monday",
+  " Open",
+  " Mon",
+  " Shut Monday",
+  " Monday",
+  " " + long,
+]
+
+// Returns all the words that these tests write, and this text's run of them.
+fn from_vocabulary(text: Str) -> (Words, Run) {
+  font = Font.monospaced()
+  var words = Words.new(font)
+  runs = vocabulary.map(phrase => words.add(phrase, font))
+  (words, runs[vocabulary.find(text) else panic("add it to the vocabulary")])
+}
+
 // Gives a branch a turn, in which it writes a text. A "/" first stands for a space that starts a
 // line.
 fn Outputs.turn(edit self, start: Output, text: Str, size: u32 = 0) -> Output {
-  font = Font.monospaced()
-  var words = Words.new(font), output = start
-  run = words.add(text.replace("/", " "), font)
+  var output = start
+  (words, run) = from_vocabulary(text.replace("/", " "))
   @resume(edit output)
   if text.starts_with("/") { @start_line(edit output, output.size, size) }
   if not run.is_empty() { @write(edit output, words, run, run.is_joined, size) }
@@ -22,17 +44,26 @@ fn Outputs.shown(self, output: Output) -> Text {
 }
 
 test "forks share what was written before them" {
-  var outputs = Outputs.new()
+  var outputs = Outputs.new(from_vocabulary("").0)
   shared = outputs.turn(Output {}, "/Open Mon")
   left = outputs.turn(outputs.turn(shared, ""), "day")
   right = outputs.turn(shared, "/only", size: 1)
   expect outputs.shown(left) == "1 Open Monday"
   expect outputs.shown(right) == "1 Open Mon/2 only"
-  expect outputs.tape == " Open Monday only".bytes
+  expect outputs.tape[..outputs.end].ends_with(" Open Monday only".bytes)
+}
+
+test "runs of any length are written whole, and the tape grows to hold them" {
+  var outputs = Outputs.new(from_vocabulary("").0), output = Output {}
+  for _ in 0..20 {
+    output = outputs.turn(outputs.turn(output, "/{long}"), "day")
+  }
+
+  expect outputs.shown(output) == List.filled(20, "1 {long}day").join("/")
 }
 
 test "wording is the same if the words and their sizes are, however it was put together" {
-  var outputs = Outputs.new(), steps = 0
+  var outputs = Outputs.new(from_vocabulary("").0), steps = 0
   one = outputs.turn(Output {}, "/Open Monday")
   start = outputs.turn(Output {}, "/Open")
   rebroken = outputs.turn(outputs.turn(start, "/Mon"), "day")

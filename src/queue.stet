@@ -27,13 +27,22 @@ type Group { penalty: Int, turn: u32, rank: Rank, first: u32, end: u32 }
 pub type Queue<T: Plain> {
   items: List<T> = [],
   keys: List<u64> = [],
-  turns: List<Turn> = [Turn { penalty: 0, first: 0, parent: 0, rank: 0, depth: 0, skip: 0 }],
+  turns: List<Turn> = [],
   groups: Heap<Group> = Heap(),
   forks: u32 = 0,                 // The turn that's running has pushed this many.
   pub readonly penalty: Int = 0,  // That of the last item that was popped.
 }
 
-pub fn Queue.new() -> Queue<T> { Queue {} }
+// Returns an empty queue, with room for this many items to start with.
+pub fn Queue.new(capacity: Size = 0) -> Queue<T> {
+  var queue = Queue<T> {}
+  queue.items.reserve(capacity)
+  queue.keys.reserve(capacity)
+  queue.turns.reserve(8)
+  queue.groups.reserve(8)
+  queue.turns.push(Turn { penalty: 0, first: 0, parent: 0, rank: 0, depth: 0, skip: 0 })
+  queue
+}
 
 // Adds an item that costs `extra` more than the last one that was popped. It goes where that one
 // was, between those that have been pushed ahead of it since and those pushed behind. If `extra` is

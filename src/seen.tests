@@ -3,19 +3,24 @@ import ./words { Words }
 
 const here = State { at: 7, setting: 0, stack: 0, phase: 0, open_width: 1, unpaid: 0 }
 
-fn written(edit outputs: Outputs, word: Int) -> Output {
+fn digits() -> Words {
   font = Font.monospaced()
-  var words = Words.new(font), output = Output {}
-  run = words.add("{word}", font)
+  var words = Words.new(font)
+  _ = words.add("0 1 2 3 4 5", font)
+  words
+}
+
+fn written(edit outputs: Outputs, digit: Int) -> Output {
+  var output = Output {}
   outputs.resume(edit output)
   outputs.start_line(edit output, 0, 0)
-  outputs.write(edit output, words, run, false, 0)
+  outputs.write(edit output, digits(), digits().run(digit, digit + 1), false, 0)
   output
 }
 
 // Has branches arrive in turn, each with one word and a line of some width.
 fn admitted(count: Int, branches: [(Int, Int)]) -> List<Bool> {
-  var seen = Seen.new(count), outputs = Outputs.new(), steps = 0
+  var seen = Seen.new(count), outputs = Outputs.new(digits()), steps = 0
   branches.map(((word, width)) => {
     output = written(edit outputs, word)
     seen.admit(here, Pen { bottom: 1, width }, output, outputs, edit steps)
@@ -35,7 +40,7 @@ test "a wording counts once, however often it's admitted" {
 }
 
 test "different wordings with the same hash are both admitted" {
-  var seen = Seen.new(2), outputs = Outputs.new(), steps = 0
+  var seen = Seen.new(2), outputs = Outputs.new(digits()), steps = 0
   first = written(edit outputs, 1)
   second = Output { ..written(edit outputs, 2), hash: first.hash }
   expect seen.admit(here, Pen {}, first, outputs, edit steps)

@@ -332,7 +332,7 @@ pub inline fn first_below(table: [i32], limit: Int) -> Int {
 
 // Returns how many lanes are at or above the limit, in the block that starts at this one.
 pub inline fn count_from(table: [i32], start: Int, limit: Int) -> Int {
-  lanes = table[start..start + block]
+  lanes = load(table, start)
   narrow = i32(min(max(limit, 0), Int(too_much) + 1))
   masks.bitmask_x16(k => lanes[k] >= narrow).count_ones()
 }

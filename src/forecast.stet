@@ -54,8 +54,8 @@ pub simd fn Forecast.aim(edit self, at: Address, place: Place, paid: Int, edit s
   if not @tables.is_filled() { return paid }
 
   (row, curve) = (@tables.row(at, setting), @tables.curve(@station))
-  (offset, line_height) = (@tables.offset(pen, setting), @tables.line_height(setting))
-  room = @tables.height - pen.bottom
+  (offset, line_height) = (@tables.offset(pen), @tables.line_height(setting))
+  room = @tables.height() - pen.bottom
   @targets.clear()
 
   // This is -1 if the passage may end on the pen's line, which then counts as the next one's.
@@ -121,7 +121,7 @@ pub inline fn Forecast.weigh(
 
   steps += @targets.size / 4
   Place { setting, pen, line_count } = place
-  offset = @tables.offset(pen, setting) + (Int(line_count) << width_bits)
+  offset = @tables.offset(pen) + (Int(line_count) << width_bits)
   (@by_edge(op.next, setting, offset, paid, cost), @by_edge(op.other, setting, offset, paid, cost))
 }
 

@@ -9,8 +9,7 @@
 // So neither ever rises from one lane to the next. A lane stands for `1 << shift` of penalty.
 import masks
 import ./bytecode { Address, Code, Edge, Op, Scope, Setting }
-import ./layout { Grid, Pen, PositiveLength }
-import ./words { Word }
+import ./layout { Grid, Length, Pen, PositiveLength }
 
 // Tables are worked on, and sized, in blocks of this many lanes.
 pub const block = 16
@@ -22,24 +21,39 @@ pub const width_bits = 17
 const full_line: i32 = (1 << width_bits) - 1
 
 // This is taller than any space. As a position it's 8,192 lines, and stands for that many or more.
-pub const too_much: i32 = 1 << 30
+const too_much: i32 = 1 << 30
+
+pub type Cell = i32 where 0 <= it <= too_much
 
 const max_shift = 56
 pub type Shift = Int where 0 <= it <= max_shift
 
-// A grid, with its widths shifted right until they fit in a position.
-type Gauge { shift: Shift, capacity: Int, gap_width: Size, line_height: PositiveLength }
+// A width that's been shifted to fit in a position. The greatest is wider than any line.
+type Narrow = i32 where 0 <= it <= 1 << width_bits
 
-fn Gauge.new(grid: Grid) -> Gauge {
-  // Each word is counted with a gap, so a line has room for one more.
-  capacity = grid.line_width + grid.gap_width
-  shift = max(capacity.bit_width() - width_bits, 0)
-  Gauge {
-    shift,
-    capacity: capacity >> shift,
-    gap_width: grid.gap_width,
+// The grids, as positions measure them. There's a ruler for each setting.
+type Gauge { shift: Shift, gap_width: Size, height: Length, rulers: List<Ruler> }
+type Ruler { empty_line: Narrow, line_height: PositiveLength }
+
+// Each word is counted with a gap, so a line has room for one more.
+fn Gauge.new(grids: [Grid]) -> Gauge {
+  Grid { gap_width, height, .. } = grids[0]
+  var widest = 0
+  for grid in grids { widest = max(widest, grid.line_width + gap_width) }
+
+  shift = max(widest.bit_width() - width_bits, 0)
+  rulers = grids.map(grid => Ruler {
+    empty_line: full_line - i32((grid.line_width + gap_width) >> shift),
     line_height: grid.line_height,
-  }
+  })
+
+  Gauge { shift, gap_width, height, rulers }
+}
+
+inline fn Gauge.narrowed(self, width: Int) -> Narrow {
+  require width >= 0
+
+  i32(min(width >> @shift, 1 << width_bits))
 }
 
 // Where some tables are, in blocks, and the greatest penalty that they have to cover.
@@ -53,14 +67,12 @@ type Plan {
   // Whatever is chosen, this much is added to the word before the instruction, and to its last.
   lead: Size = 0,
   trail: Size = 0,
-  widest: Size = 0,  // Some word is at least this wide.
 }
 
 pub type Tables {
   plans: List<Plan> = [],
-  gauges: List<Gauge>,
-  pub readonly height: Int,
-  cells: List<i32> = [],
+  gauge: Gauge,
+  cells: List<Cell> = [],
   pub readonly shift: Shift = 0,
   // The blocks that filling them works on, at any shift and for the penalties at shift 0.
   fixed_work: F64 = 0.0,
@@ -69,7 +81,7 @@ pub type Tables {
 
 // Returns tables that are planned, and still to be filled. There's a grid for each setting.
 pub fn Tables.new(code: Code, grids: [Grid]) -> Tables {
-  var tables = Tables { gauges: grids.map(grid => Gauge.new(grid)), height: grids[0].height }
+  var tables = Tables { gauge: Gauge.new(grids) }
   tables.plans.reserve(code.ops.size)
   for at, op in code.ops { tables.add_plan(Address(at), op, code) }
   tables
@@ -97,9 +109,8 @@ inline fn Tables.add_plan(edit self, at: Address, op: Op, code: Code) {
 
   if op.run.is_empty() {
     plan.lead = plan.trail
-  } else {
-    if op.run.is_joined { plan.lead = code.words.list[op.run.first].width }
-    plan.widest = max(op.run.widest, code.words.list[op.run.end - 1].width + plan.trail)
+  } else if op.run.is_joined {
+    plan.lead = code.words.list[op.run.first].width
   }
 
   @add_work(Int(plan.scope.count) * (Int(op.run.end - op.run.first) + 1), plan.rows.most)
@@ -140,7 +151,7 @@ pub fn Tables.fill(edit self, code: Code, shift: Shift) {
   @shift = shift
   @cells = []
   @cells.grow_by((Int(end) + 1) * block, too_much)
-  fill_cells(edit @cells, code, @plans, @gauges, shift, @height)
+  fill_cells(edit @cells, code, @plans, @gauge, shift)
 }
 
 inline fn Shelf.place(edit self, start: u32, shift: Shift) -> u32 {
@@ -149,7 +160,8 @@ inline fn Shelf.place(edit self, start: u32, shift: Shift) -> u32 {
 }
 
 // Where one table is among the cells.
-type Span { start: Int, size: Int }
+type Span { start: Index, size: Index }
+type Index = Int where 0 <= it < 1 << 40
 
 inline fn Shelf.span(self, index: u32 = 0) -> Span {
   Span { start: Int(@start + index * @blocks) * block, size: Int(@blocks) * block }
@@ -157,70 +169,107 @@ inline fn Shelf.span(self, index: u32 = 0) -> Span {
 
 inline fn Plan.row(self, setting: Setting) -> Span { @rows.span(setting - @scope.first) }
 
-type Block = [i32; block]
+type Block = [Cell; block]
 
-inline fn load(cells: [i32], start: Int) -> Block {
+inline fn load(cells: [Cell], start: Int) -> Block {
   source = cells[start..start + block]
-  var lanes = [i32(0); block]
+  var lanes: Block = [0; block]
   for k in 0..block { lanes[k] = source[k] }
   lanes
 }
 
-inline fn store(edit cells: [i32], start: Int, lanes: Block) {
+inline fn store(edit cells: [Cell], start: Int, lanes: Block) {
   cells[start..start + block].copy_from(lanes)
 }
 
-simd fn fill_cells(
-  edit cells: [i32],
-  code: Code,
-  plans: [Plan],
-  gauges: [Gauge],
-  shift: Shift,
-  height: Int,
-) {
+simd fn fill_cells(edit cells: [Cell], code: Code, plans: [Plan], gauge: Gauge, shift: Shift) {
   for at, op in code.ops {
+    // Settings are taken three at a time, since they share the work of reading the words.
     plan = plans[at]
-    words = code.words.list[op.run.first..op.run.end]
-    (next, other) = (plans[op.next.to].rows, plans[op.other.to].rows)
-    for index in 0..plan.scope.count {
-      gauge = gauges[plan.scope.first + index]
-      if ((plan.widest + gauge.gap_width) >> gauge.shift) > gauge.capacity { continue }
-
-      row = plan.rows.span(index)
-      if plan.station == at {
-        store(edit cells, row.start, set_before([0; block], op, words, plan.trail, gauge))
-      } else if op.action is :jump {
-        source = next.span(index).start
-        for lane in 0..row.size by block {
-          after = load(cells, source + lane)
-          store(edit cells, row.start + lane, set_before(after, op, words, plan.trail, gauge))
-        }
-      } else {
-        (first, second) = (next.span(index), other.span(index))
-        (first_lanes, second_lanes) = (op.next.penalty >> shift, op.other.penalty >> shift)
-        for lane in 0..row.size by block {
-          var after = shifted(cells, first, lane - first_lanes)
-          rival = shifted(cells, second, lane - second_lanes)
-          for k in 0..block { after[k] = min(after[k], rival[k]) }
-          store(edit cells, row.start + lane, set_before(after, op, words, plan.trail, gauge))
-        }
+    var index: u32 = 0
+    while index < plan.scope.count {
+      is_station = plan.station == at
+      match plan.scope.count - index {
+        1 => fill_rows<1>(edit cells, op, plan, is_station, index, code, plans, gauge, shift)
+        2 => fill_rows<2>(edit cells, op, plan, is_station, index, code, plans, gauge, shift)
+        else => fill_rows<3>(edit cells, op, plan, is_station, index, code, plans, gauge, shift)
       }
+
+      index += 3
     }
 
     if plan.station == at {
-      fill_curve(edit cells, op, plan.curve.span(), plans, gauges, shift, height)
+      fill_curve(edit cells, op, plan.curve.span(), plans, gauge, shift)
     }
   }
 }
 
-// Returns a block of a row, from any lane. There's no way to pay less than nothing, and paying more
-// than the last lane gains nothing.
-inline fn shifted(cells: [i32], row: Span, lane: Int) -> Block {
-  first = min(max(lane, -block), row.size)
-  last = cells[row.start + row.size - 1]
-  (before, within) = (i32(-first), i32(min(row.size - first, block)))
+// Fills an instruction's rows for `n` of its settings, from the one at `index` on.
+inline fn fill_rows<n>(
+  edit cells: [Cell],
+  op: Op,
+  plan: Plan,
+  is_station: Bool,
+  index: u32,
+  code: Code,
+  plans: [Plan],
+  gauge: Gauge,
+  shift: Shift,
+) {
+  row = plan.rows.span(index)
+  (next, other) = (plans[op.next.to].rows.span(index), plans[op.other.to].rows.span(index))
+  (next_lanes, other_lanes) = (Index(op.next.penalty >> shift), Index(op.other.penalty >> shift))
+  words = code.words.list[op.run.first..op.run.end]
+  rulers = gauge.rulers[plan.scope.first + index..][..n]
 
-  var lanes = load(cells, row.start + first)
+  for number in 0..row.size / block {
+    lane = number * block
+    var positions: [Block; n] = [[0; block]; n]
+    if op.action is :jump {
+      for i in 0..n {
+        positions[i] = load(cells, next.start + i * next.size + lane)
+      }
+    } else if not is_station {
+      for i in 0..n {
+        first = shifted(cells, next, i, lane - next_lanes)
+        second = shifted(cells, other, i, lane - other_lanes)
+        for k in 0..block { positions[i][k] = min(first[k], second[k]) }
+      }
+    }
+
+    if op.ends_line {
+      for i in 0..n {
+        for k in 0..block { positions[i][k] = min(positions[i][k] | full_line, too_much) }
+      }
+    }
+
+    // A word that's in pieces may be broken between them, but it takes its trail to a new line.
+    var trail = gauge.narrowed(plan.trail)
+    for word in reverse 0..words.size {
+      gap = if (word == 0) & op.run.is_joined { 0 } else { gauge.gap_width }
+      width = gauge.narrowed(words[word].width + gap)
+      for i in 0..n {
+        set_before(edit positions[i], width, rulers[i].empty_line + width + trail)
+      }
+
+      trail = 0
+    }
+
+    for i in 0..n {
+      store(edit cells, row.start + i * row.size + lane, positions[i])
+    }
+  }
+}
+
+// Returns a block of one of some rows, from any lane. There's no way to pay less than nothing, and
+// paying more than the last lane gains nothing.
+inline fn shifted(cells: [Cell], rows: Span, i: Int, lane: Int) -> Block {
+  start = rows.start + i * rows.size
+  first = min(max(lane, -block), rows.size)
+  last = cells[start + rows.size - 1]
+  (before, within) = (i32(-min(first, 0)), i32(min(rows.size - first, block)))
+
+  var lanes = load(cells, start + first)
   for k in 0..block {
     lanes[k] = if i32(k) < within { lanes[k] } else { last }
   }
@@ -232,38 +281,22 @@ inline fn shifted(cells: [i32], row: Span, lane: Int) -> Block {
   lanes
 }
 
-// Puts an instruction's words ahead of each position. A word that's in pieces may be broken between
-// them, but it takes `trail` with it to a new line. No word is wider than a line, so no sum wraps.
-inline fn set_before(after: Block, op: Op, words: [Word], trail: Size, gauge: Gauge) -> Block {
-  var positions = after
-  if op.ends_line {
-    for k in 0..block { positions[k] = min(positions[k] | full_line, too_much) }
+// Puts a word ahead of each position. `alone` is the field for a line that has only that word.
+inline fn set_before(edit positions: Block, width: Narrow, alone: i32) {
+  for k in 0..block {
+    moved = positions[k] + width
+    wrapped = min(max(moved, (moved & ~full_line) | alone), too_much)
+    positions[k] = if alone > full_line { too_much } else { wrapped }
   }
-
-  empty_line = full_line -% i32.wrap(gauge.capacity)
-  var new_line = empty_line +% i32.wrap(trail >> gauge.shift)
-  for i in reverse 0..words.size {
-    gap = if (i == 0) & op.run.is_joined { 0 } else { gauge.gap_width }
-    width = i32.wrap((words[i].width +% gap) >> gauge.shift)
-    for k in 0..block {
-      moved = positions[k] +% width
-      positions[k] = min(max(moved, (moved & ~full_line) | (new_line +% width)), too_much)
-    }
-
-    new_line = empty_line
-  }
-
-  positions
 }
 
 inline fn fill_curve(
-  edit cells: [i32],
+  edit cells: [Cell],
   op: Op,
   curve: Span,
   plans: [Plan],
-  gauges: [Gauge],
+  gauge: Gauge,
   shift: Shift,
-  height: Int,
 ) {
   if op.action is :accept {
     store(edit cells, curve.start, [0; block])
@@ -273,8 +306,8 @@ inline fn fill_curve(
       rest = plans[after.station].curve.span()
       scope = if op.action is :enter { Scope { first: op.operand } } else { after.scope }
       for setting in scope.first..scope.first + scope.count {
-        (row, line_height) = (after.row(setting), gauges[setting].line_height)
-        lower_curve(edit cells, curve, edge.penalty >> shift, row, rest, line_height, height)
+        (row, line_height) = (after.row(setting), gauge.rulers[setting].line_height)
+        lower_curve(edit cells, curve, edge.penalty >> shift, row, rest, line_height, gauge.height)
       }
     }
   }
@@ -285,13 +318,13 @@ inline fn fill_curve(
 
 // Lowers a curve to allow for paying `penalty`, setting a passage by its row, and then the rest.
 inline fn lower_curve(
-  edit cells: [i32],
+  edit cells: [Cell],
   curve: Span,
   penalty: Int,
   row: Span,
   rest: Span,
-  line_height: Int,
-  height: Int,
+  line_height: PositiveLength,
+  height: Length,
 ) {
   fewest = Int(cells[row.start + row.size - 1]) >> width_bits
   var paid = 0
@@ -300,13 +333,13 @@ inline fn lower_curve(
     var lines = Int(cells[row.start + paid]) >> width_bits
     lines -= (lines - fewest) >> 6
     if lines * line_height <= height {
-      passage = i32(lines * line_height)
+      passage = i32(Length(lines * line_height))
       skipped = (penalty + paid) & -block
       var source = rest.start + skipped - penalty - paid
       for start in curve.start + skipped..curve.start + curve.size by block {
         var heights = load(cells, source)
         lowest = load(cells, start)
-        for k in 0..block { heights[k] = min(heights[k] +% passage, lowest[k]) }
+        for k in 0..block { heights[k] = min(heights[k] + passage, lowest[k]) }
         store(edit cells, start, heights)
         source = min(source + block, rest.start + rest.size)
       }
@@ -318,7 +351,7 @@ inline fn lower_curve(
 }
 
 // Returns a table's first lane that's below the limit, or its size if none is.
-pub inline fn first_below(table: [i32], limit: Int) -> Int {
+pub inline fn first_below(table: [Cell], limit: Int) -> Int {
   var first = 0, end = table.size
   while end - first > 16 * block {
     middle = ((first + end) / 2) & -block
@@ -331,7 +364,7 @@ pub inline fn first_below(table: [i32], limit: Int) -> Int {
 }
 
 // Returns how many lanes are at or above the limit, in the block that starts at this one.
-pub inline fn count_from(table: [i32], start: Int, limit: Int) -> Int {
+pub inline fn count_from(table: [Cell], start: Int, limit: Int) -> Int {
   lanes = load(table, start)
   narrow = i32(min(max(limit, 0), Int(too_much) + 1))
   masks.bitmask_x16(k => lanes[k] >= narrow).count_ones()
@@ -339,19 +372,23 @@ pub inline fn count_from(table: [i32], start: Int, limit: Int) -> Int {
 
 pub inline fn Tables.station(self, at: Address) -> Address { @plans[at].station }
 
-pub inline fn Tables.row(self, at: Address, setting: Setting) -> [i32] {
+pub inline fn Tables.row(self, at: Address, setting: Setting) -> [Cell] {
   Span { start, size } = @plans[at].row(setting)
   @cells[start..start + size]
 }
 
-pub inline fn Tables.curve(self, station: Address) -> [i32] {
+pub inline fn Tables.curve(self, station: Address) -> [Cell] {
   Span { start, size } = @plans[station].curve.span()
   @cells[start..start + size]
 }
 
-pub inline fn Tables.line_height(self, setting: Setting) -> Int { @gauges[setting].line_height }
+pub inline fn Tables.line_height(self, setting: Setting) -> Int {
+  @gauge.rulers[setting].line_height
+}
+
+pub inline fn Tables.height(self) -> Length { @gauge.height }
 
 // If this and a position add up to `n + 1` lines and a bit, what's left needs `n` more lines.
-pub inline fn Tables.offset(self, pen: Pen, setting: Setting) -> Int {
-  min((pen.width + @gauges[setting].gap_width) >> @gauges[setting].shift, 1 << width_bits)
+pub inline fn Tables.offset(self, pen: Pen) -> Int {
+  Int(@gauge.narrowed(pen.width + @gauge.gap_width))
 }

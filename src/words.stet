@@ -9,7 +9,6 @@ pub data Run {
   first: u32 = 0,
   end: u32 = 0,
   width: Size = 0,  // This is as they'd be set on one line.
-  widest: Size = 0,
   hash: Hash = Hash {},
   is_joined: Bool = false,  // The first word adds to the one before it, if that hasn't been ended.
   ends_word: Bool = false,  // Nothing adds to the last word.
@@ -60,12 +59,8 @@ pub fn Words.run(self, first: Int, end: Int) -> Run {
     hash = Hash { sum: hash.sum *% hash_base +% u32(byte ^ ' '), scale: hash.scale *% hash_base }
   }
 
-  var width = (end - first - 1) * @gap_width, widest = 0
-  for word in @list[first..end] {
-    (width, widest) = (width + word.width, max(widest, word.width))
-  }
-
-  Run { first: u32(first), end: u32(end), width, widest, hash }
+  width = @list[first..end].sum(word => word.width) + (end - first - 1) * @gap_width
+  Run { first: u32(first), end: u32(end), width, hash }
 }
 
 // Returns one or more words, with a space between them.

@@ -2,8 +2,10 @@
 // have to pay for the rest of the copy to fit. A forecast is never too high. It's nearly always
 // exact if the tables have a lane for every penalty, and then the machine takes no wrong turning.
 import ./bytecode { Address, Code, Edge, Op, Setting }
+import ./cells { Shift, block, count_from, first_below, width_bits }
 import ./layout { Grid, Pen }
-import ./tables { Tables, Shift, block, count_from, first_below, width_bits }
+import ./plan { Plans }
+import ./tables { Tables }
 
 // The cost of a branch that can't fit.
 pub const hopeless = Int.max_value()
@@ -30,16 +32,19 @@ pub type Forecast {
   beyond: Int = hopeless,   // No way that was left out costs less than this in all.
 }
 
-// Returns a forecast that knows only what has been paid. There's a grid for each setting.
-pub fn Forecast.new(code: Code, grids: [Grid]) -> Forecast {
-  Forecast { tables: Tables.new(code, grids) }
+// Returns the sharpest forecast that takes about this many operations on blocks, unless there's
+// none that has a shift below `coarse`. There's a grid for each setting.
+pub fn Forecast.new(code: Code, grids: [Grid], work: Int, coarse: Int) -> Forecast? {
+  plans = Plans.new(code)
+  shift = try plans.shift_within(work)
+  if shift >= coarse { return none }
+
+  var forecast = Forecast { tables: Tables.new(code, grids, plans, shift) }
+  forecast.targets.reserve(8)
+  forecast
 }
 
-// Makes the forecast as sharp as it can be for about this many operations on blocks.
-pub fn Forecast.sharpen(edit self, code: Code, work: Int) {
-  shift = @tables.shift_within(work) else return
-  if shift < @tables.shift or not @tables.is_filled() { @tables.fill(code, shift) }
-}
+pub fn Forecast.shift(self) -> Shift { @tables.shift }
 
 // Whether a branch has come to a new passage, and has to `aim` before it forks.
 pub inline fn Forecast.is_new_passage(self, at: Address) -> Bool {
@@ -51,8 +56,6 @@ pub inline fn Forecast.is_new_passage(self, at: Address) -> Bool {
 pub simd fn Forecast.aim(edit self, at: Address, place: Place, paid: Int, edit steps: Int) -> Int {
   Place { setting, pen, line_count } = place
   (@station, @overrun, @beyond) = (@tables.station(at), hopeless, hopeless)
-  if not @tables.is_filled() { return paid }
-
   (row, curve) = (@tables.row(at, setting), @tables.curve(@station))
   (offset, line_height) = (@tables.offset(pen), @tables.line_height(setting))
   room = @tables.height() - pen.bottom
@@ -108,10 +111,6 @@ pub inline fn Forecast.weigh(
   cost: Int,
   edit steps: Int,
 ) -> (Int, Int) {
-  if not @tables.is_filled() {
-    return (max(paid + op.next.penalty, cost), max(paid + op.other.penalty, cost))
-  }
-
   if @tables.station(at) == at {
     next = @aim(op.next.to, place, paid + op.next.penalty, edit steps)
     other = @aim(op.other.to, place, paid + op.other.penalty, edit steps)

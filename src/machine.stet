@@ -1,6 +1,6 @@
 // Runs a program, always advancing the branch that costs the least. That counts what it has paid,
 // and what it's forecast to pay for the rest of the copy to fit.
-import ./bytecode { Address, Code, Edge, Program, Setting }
+import ./bytecode { Address, Code, Edge, Op, Program, Setting }
 import ./forecast { Forecast, Place, hopeless }
 import ./frames { Frame, Frames, Stack, empty_stack }
 import ./layout { Grid, Pen, Space }
@@ -42,9 +42,9 @@ pub type Machine {
   program: read Program,
   count: Count,
   budget: Budget,
-  grids: List<Grid>,  // There's one for each of the program's settings.
-  forecast: Forecast,
-  next_review: Int = 0,  // The forecast may be sharpened after this many steps.
+  grids: List<Grid>,           // There's one for each of the program's settings.
+  forecast: Forecast? = none,  // Without one, a branch costs just what it has paid.
+  next_review: Int = 0,        // The forecast may be sharpened after this many steps.
   queue: Queue<Branch>,
   frames: Frames = Frames.new(),
   outputs: Outputs,
@@ -66,15 +66,13 @@ pub fn Machine.new(
     Grid.new(space, program.sizes.key_at(size), units_per_em, code.words.gap_width)
   })
 
-  (forecast, outputs) = (Forecast.new(code, grids), Outputs.new(code.words))
   var machine = Machine {
     code,
     program,
     count,
     budget,
     grids,
-    forecast,
-    outputs,
+    outputs: Outputs.new(code.words),
     queue: Queue.new(code.ops.size),
     seen: Seen.new(count),
   }
@@ -106,7 +104,11 @@ pub fn Machine.run(edit self) -> Outcome {
 // has. They aren't counted as steps, but the budget limits them too.
 fn Machine.review_forecast(edit self) {
   effort = max(@steps, 2 * (@code.ops.size + @code.words.list.size))
-  @forecast.sharpen(@code, min(16 * effort, @budget / 4))
+  coarse = if @forecast is some(forecast) { forecast.shift() } else { Int.max_value() }
+  if Forecast.new(@code, @grids, min(16 * effort, @budget / 4), coarse) is some(sharper) {
+    @forecast = take sharper
+  }
+
   @next_review = 4 * effort
 }
 
@@ -116,10 +118,10 @@ simd fn Machine.advance(edit self, start: Branch) -> Stop {
   var branch = start, is_first = true
   while @steps < @budget {
     @steps += 1
-    if is_first or @forecast.is_new_passage(branch.at) {
-      forecast = @forecast.aim(branch.at, branch.place(), branch.paid, edit @steps)
-      if forecast > cost {
-        @suspend(branch, Edge { to: branch.at }, forecast)
+    if is_first or (@forecast is some(forecast) and forecast.is_new_passage(branch.at)) {
+      least = @aim(branch)
+      if least > cost {
+        @suspend(branch, Edge { to: branch.at }, least)
         return :waiting
       }
 
@@ -137,8 +139,7 @@ simd fn Machine.advance(edit self, start: Branch) -> Stop {
       :fork => {
         if @fruitless_turns >= patience and not @admit(branch) { return :dead }
 
-        (next, other) =
-          @forecast.weigh(branch.at, op, branch.place(), branch.paid, cost, edit @steps)
+        (next, other) = @weigh(branch, op, cost)
         if next > cost and other == cost {
           @suspend(branch, op.next, next, is_ahead: true)
           branch.follow(op.other)
@@ -172,6 +173,24 @@ simd fn Machine.advance(edit self, start: Branch) -> Stop {
   }
 
   :out_of_budget
+}
+
+// Returns the least that a branch will cost.
+inline fn Machine.aim(edit self, branch: Branch) -> Int {
+  if edit @forecast is some(forecast) {
+    return forecast.aim(branch.at, branch.place(), branch.paid, edit @steps)
+  }
+
+  branch.paid
+}
+
+// Returns what a branch costs by each edge of its fork, which is no less than it does now.
+inline fn Machine.weigh(edit self, branch: Branch, op: Op, cost: Int) -> (Int, Int) {
+  if edit @forecast is some(forecast) {
+    return forecast.weigh(branch.at, op, branch.place(), branch.paid, cost, edit @steps)
+  }
+
+  (max(branch.paid + op.next.penalty, cost), max(branch.paid + op.other.penalty, cost))
 }
 
 inline fn Branch.place(self) -> Place {

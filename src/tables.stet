@@ -1,185 +1,25 @@
 // Works out, from the end of the code back to its start, how much room the rest of the copy needs
 // at each penalty. A table never says that more is needed than really is.
-//
-// The code falls into passages, each of which is set in one size and leads to one station. A
-// station is an `enter`, a `leave`, the `accept`, or a fork whose edges lead to different stations.
-// - Every instruction has a row for each of its settings. Lane p is the least position to which its
-//   passage can be set backwards, from the station up to here, for a penalty of at most p.
-// - Every station has a curve. Lane p is the least height of all that follows it, likewise.
-// So neither ever rises from one lane to the next. A lane stands for `1 << shift` of penalty.
-import masks
-import ./bytecode { Address, Code, Edge, Op, Scope, Setting }
+// - Lane p of an instruction's row is the least position to which its passage can be set backwards,
+//   from the station up to here, for a penalty of at most p.
+// - Lane p of a station's curve is the least height of all that follows it, likewise.
+// So neither ever rises from one lane to the next.
+import ./bytecode { Address, Code, Op, Scope, Setting }
+import ./cells {
+  Block, Cell, Gauge, Shift, block, first_below, full_line, load, set_before, store, too_much,
+  width_bits,
+}
 import ./layout { Grid, Length, Pen, PositiveLength }
+import ./plan { Index, Plan, Plans, Span }
 
-// Tables are worked on, and sized, in blocks of this many lanes.
-pub const block = 16
+pub type Tables { plans: Plans, gauge: Gauge, cells: List<Cell>, pub readonly shift: Shift }
 
-// A position has a count of lines, above a field for the width of the first of them. That width is
-// offset so that it carries into the count just when the line overflows. A passage starts out at 0,
-// on a line that isn't counted, because the next passage may carry on along it.
-pub const width_bits = 17
-const full_line: i32 = (1 << width_bits) - 1
-
-// This is taller than any space. As a position it's 8,192 lines, and stands for that many or more.
-const too_much: i32 = 1 << 30
-
-pub type Cell = i32 where 0 <= it <= too_much
-
-const max_shift = 56
-pub type Shift = Int where 0 <= it <= max_shift
-
-// A width that's been shifted to fit in a position. The greatest is wider than any line.
-type Narrow = i32 where 0 <= it <= 1 << width_bits
-
-// The grids, as positions measure them. There's a ruler for each setting.
-type Gauge { shift: Shift, gap_width: Size, height: Length, rulers: List<Ruler> }
-type Ruler { empty_line: Narrow, line_height: PositiveLength }
-
-// Each word is counted with a gap, so a line has room for one more.
-fn Gauge.new(grids: [Grid]) -> Gauge {
-  Grid { gap_width, height, .. } = grids[0]
-  var widest = 0
-  for grid in grids { widest = max(widest, grid.line_width + gap_width) }
-
-  shift = max(widest.bit_width() - width_bits, 0)
-  rulers = grids.map(grid => Ruler {
-    empty_line: full_line - i32((grid.line_width + gap_width) >> shift),
-    line_height: grid.line_height,
-  })
-
-  Gauge { shift, gap_width, height, rulers }
-}
-
-inline fn Gauge.narrowed(self, width: Int) -> Narrow {
-  require width >= 0
-
-  i32(min(width >> @shift, 1 << width_bits))
-}
-
-// Where some tables are, in blocks, and the greatest penalty that they have to cover.
-type Shelf { start: u32 = 0, blocks: u32 = 0, most: Int = 0 }
-
-type Plan {
-  station: Address,
-  scope: Scope,
-  rows: Shelf = Shelf {},
-  curve: Shelf = Shelf {},
-  // Whatever is chosen, this much is added to the word before the instruction, and to its last.
-  lead: Size = 0,
-  trail: Size = 0,
-}
-
-pub type Tables {
-  plans: List<Plan> = [],
-  gauge: Gauge,
-  cells: List<Cell> = [],
-  pub readonly shift: Shift = 0,
-  // The blocks that filling them works on, at any shift and for the penalties at shift 0.
-  fixed_work: F64 = 0.0,
-  penalty_work: F64 = 0.0,
-}
-
-// Returns tables that are planned, and still to be filled. There's a grid for each setting.
-pub fn Tables.new(code: Code, grids: [Grid]) -> Tables {
-  var tables = Tables { gauge: Gauge.new(grids) }
-  tables.plans.reserve(code.ops.size)
-  for at, op in code.ops { tables.add_plan(Address(at), op, code) }
+// There's a grid for each setting.
+pub fn Tables.new(code: Code, grids: [Grid], take plans: Plans, shift: Shift) -> Tables {
+  var tables = Tables { plans, gauge: Gauge.new(grids), cells: [], shift }
+  tables.cells.grow_by(tables.plans.place(shift), too_much)
+  fill_cells(edit tables.cells, code, tables.plans.list, tables.gauge, shift)
   tables
-}
-
-inline fn Tables.add_plan(edit self, at: Address, op: Op, code: Code) {
-  var plan = Plan { station: at, scope: op.scope }
-  if op.action is not :accept {
-    other = if op.action is :fork { op.other } else { op.next }
-    (first, second) = (@plans[op.next.to], @plans[other.to])
-    if op.action is :jump or op.action is :fork { plan.scope = first.scope }
-
-    if op.action is :enter or op.action is :leave or first.station != second.station {
-      plan.curve.most = max(@most_after(op.next), @most_after(other))
-
-      // A passage is reckoned to vary by eight lines at most.
-      ways = if op.action is :enter { 1 } else { Int(first.scope.count) * 2 }
-      @add_work(ways * min(max(first.rows.most, second.rows.most) + 1, 8), plan.curve.most)
-    } else {
-      plan.station = first.station
-      plan.rows.most = max(op.next.penalty + first.rows.most, other.penalty + second.rows.most)
-      if not op.run.ends_word and not op.ends_line { plan.trail = min(first.lead, second.lead) }
-    }
-  }
-
-  if op.run.is_empty() {
-    plan.lead = plan.trail
-  } else if op.run.is_joined {
-    plan.lead = code.words.list[op.run.first].width
-  }
-
-  @add_work(Int(plan.scope.count) * (Int(op.run.end - op.run.first) + 1), plan.rows.most)
-  @plans.push(plan)
-}
-
-// The greatest penalty from an edge to the end of the code.
-inline fn Tables.most_after(self, edge: Edge) -> Int {
-  edge.penalty + @plans[edge.to].rows.most + @plans[@plans[edge.to].station].curve.most
-}
-
-inline fn Tables.add_work(edit self, passes: Int, most: Int) {
-  @fixed_work += F64(passes)
-  @penalty_work += F64(passes) * F64(most / block)
-}
-
-// Returns the least shift at which filling the tables takes about this many operations on blocks.
-pub fn Tables.shift_within(self, work: Int) -> Shift? {
-  for shift in 0..=max_shift {
-    if @fixed_work + @penalty_work / F64(1 << shift) <= F64(work) { return shift }
-  }
-
-  none
-}
-
-pub fn Tables.is_filled(self) -> Bool { not @cells.is_empty() }
-
-pub fn Tables.fill(edit self, code: Code, shift: Shift) {
-  // A table may be read from a block before its start to one after its end. A curve has those
-  // blocks to itself, and they carry on from its first and last lanes.
-  var end: u32 = 1
-  for at in 0..@plans.size {
-    edit plan = @plans[at]
-    end += plan.rows.place(end, shift) * plan.scope.count
-    if plan.station == at { end += plan.curve.place(end + 1, shift) + 2 }
-  }
-
-  @shift = shift
-  @cells = []
-  @cells.grow_by((Int(end) + 1) * block, too_much)
-  fill_cells(edit @cells, code, @plans, @gauge, shift)
-}
-
-inline fn Shelf.place(edit self, start: u32, shift: Shift) -> u32 {
-  (@start, @blocks) = (start, u32((@most >> shift) / block + 1))
-  @blocks
-}
-
-// Where one table is among the cells.
-type Span { start: Index, size: Index }
-type Index = Int where 0 <= it < 1 << 40
-
-inline fn Shelf.span(self, index: u32 = 0) -> Span {
-  Span { start: Int(@start + index * @blocks) * block, size: Int(@blocks) * block }
-}
-
-inline fn Plan.row(self, setting: Setting) -> Span { @rows.span(setting - @scope.first) }
-
-type Block = [Cell; block]
-
-inline fn load(cells: [Cell], start: Int) -> Block {
-  source = cells[start..start + block]
-  var lanes: Block = [0; block]
-  for k in 0..block { lanes[k] = source[k] }
-  lanes
-}
-
-inline fn store(edit cells: [Cell], start: Int, lanes: Block) {
-  cells[start..start + block].copy_from(lanes)
 }
 
 simd fn fill_cells(edit cells: [Cell], code: Code, plans: [Plan], gauge: Gauge, shift: Shift) {
@@ -281,15 +121,6 @@ inline fn shifted(cells: [Cell], rows: Span, i: Int, lane: Int) -> Block {
   lanes
 }
 
-// Puts a word ahead of each position. `alone` is the field for a line that has only that word.
-inline fn set_before(edit positions: Block, width: Narrow, alone: i32) {
-  for k in 0..block {
-    moved = positions[k] + width
-    wrapped = min(max(moved, (moved & ~full_line) | alone), too_much)
-    positions[k] = if alone > full_line { too_much } else { wrapped }
-  }
-}
-
 inline fn fill_curve(
   edit cells: [Cell],
   op: Op,
@@ -312,6 +143,7 @@ inline fn fill_curve(
     }
   }
 
+  // The block before the curve is still too much, and the one after it repeats its last lane.
   end = curve.start + curve.size
   store(edit cells, end, [cells[end - 1]; block])
 }
@@ -350,35 +182,15 @@ inline fn lower_curve(
   }
 }
 
-// Returns a table's first lane that's below the limit, or its size if none is.
-pub inline fn first_below(table: [Cell], limit: Int) -> Int {
-  var first = 0, end = table.size
-  while end - first > 16 * block {
-    middle = ((first + end) / 2) & -block
-    if table[middle] >= limit { first = middle } else { end = middle }
-  }
-
-  var count = first
-  for start in first..end by block { count += count_from(table, start, limit) }
-  count
-}
-
-// Returns how many lanes are at or above the limit, in the block that starts at this one.
-pub inline fn count_from(table: [Cell], start: Int, limit: Int) -> Int {
-  lanes = load(table, start)
-  narrow = i32(min(max(limit, 0), Int(too_much) + 1))
-  masks.bitmask_x16(k => lanes[k] >= narrow).count_ones()
-}
-
-pub inline fn Tables.station(self, at: Address) -> Address { @plans[at].station }
+pub inline fn Tables.station(self, at: Address) -> Address { @plans.list[at].station }
 
 pub inline fn Tables.row(self, at: Address, setting: Setting) -> [Cell] {
-  Span { start, size } = @plans[at].row(setting)
+  Span { start, size } = @plans.list[at].row(setting)
   @cells[start..start + size]
 }
 
 pub inline fn Tables.curve(self, station: Address) -> [Cell] {
-  Span { start, size } = @plans[station].curve.span()
+  Span { start, size } = @plans.list[station].curve.span()
   @cells[start..start + size]
 }
 

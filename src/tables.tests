@@ -10,9 +10,7 @@ fn filled(part: Part, shift: Shift = 0) -> (Tables, Address) {
   program = compile(part, Font.monospaced(), one)
   space = Space { width: 10, height: 20 }
   grids = program.settings.map(size => Grid.new(space, program.sizes.key_at(size), 1, 1))
-  var tables = Tables.new(program.code, grids)
-  tables.fill(program.code, shift)
-  (tables, program.code.start.to)
+  (Tables.new(program.code, grids, Plans.new(program.code), shift), program.code.start.to)
 }
 
 fn lines_by_lane(part: Part, shift: Shift = 0) -> List<Int> {
@@ -50,8 +48,9 @@ test "a curve has the least height for each penalty, in any size" {
 }
 
 test "the less work is allowed, the greater the shift" {
-  (tables, _) = filled(:sequence(List.filled(4, optional("a", 1000))))
-  shifts = [10, 30, 300, 3000].map(work => tables.shift_within(work))
+  plans =
+    Plans.new(compile(:sequence(List.filled(4, optional("a", 1000))), Font.monospaced(), one).code)
+  shifts = [10, 30, 300, 3000].map(work => plans.shift_within(work))
   expect shifts[0] is none and shifts[3] == 0
   expect shifts[1] is some(coarse) and shifts[2] is some(fine) and coarse > fine > 0
 }

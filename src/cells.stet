@@ -1,0 +1,90 @@
+// The cells of the forecast's tables, which are worked on a block at a time. A cell is a height, or
+// a position in a passage.
+import masks
+import ./layout { Grid, Length, PositiveLength }
+
+pub const block = 16
+
+// A position has a count of lines, above a field for the width of the first of them. That width is
+// offset so that it carries into the count just when the line overflows. A passage starts out at 0,
+// on a line that isn't counted, because the next passage may carry on along it.
+pub const width_bits = 17
+pub const full_line: i32 = (1 << width_bits) - 1
+
+// This is taller than any space. As a position it's 8,192 lines, and stands for that many or more.
+pub const too_much: i32 = 1 << 30
+
+pub type Cell = i32 where 0 <= it <= too_much
+
+pub const max_shift = 56
+pub type Shift = Int where 0 <= it <= max_shift
+
+// A width that's been shifted to fit in a position. The greatest is wider than any line.
+pub type Narrow = i32 where 0 <= it <= 1 << width_bits
+
+// The grids, as positions measure them. There's a ruler for each setting.
+pub data Gauge { shift: Shift, gap_width: Size, height: Length, rulers: List<Ruler> }
+pub data Ruler { empty_line: Narrow, line_height: PositiveLength }
+
+// Each word is counted with a gap, so a line has room for one more.
+pub fn Gauge.new(grids: [Grid]) -> Gauge {
+  Grid { gap_width, height, .. } = grids[0]
+  var widest = 0
+  for grid in grids { widest = max(widest, grid.line_width + gap_width) }
+
+  shift = max(widest.bit_width() - width_bits, 0)
+  rulers = grids.map(grid => Ruler {
+    empty_line: full_line - i32((grid.line_width + gap_width) >> shift),
+    line_height: grid.line_height,
+  })
+
+  Gauge { shift, gap_width, height, rulers }
+}
+
+pub inline fn Gauge.narrowed(self, width: Int) -> Narrow {
+  require width >= 0
+
+  i32(min(width >> @shift, 1 << width_bits))
+}
+
+pub type Block = [Cell; block]
+
+pub inline fn load(cells: [Cell], start: Int) -> Block {
+  source = cells[start..start + block]
+  var lanes: Block = [0; block]
+  for k in 0..block { lanes[k] = source[k] }
+  lanes
+}
+
+pub inline fn store(edit cells: [Cell], start: Int, lanes: Block) {
+  cells[start..start + block].copy_from(lanes)
+}
+
+// Puts a word ahead of each position. `alone` is the field for a line that has only that word.
+pub inline fn set_before(edit positions: Block, width: Narrow, alone: i32) {
+  for k in 0..block {
+    moved = positions[k] + width
+    wrapped = min(max(moved, (moved & ~full_line) | alone), too_much)
+    positions[k] = if alone > full_line { too_much } else { wrapped }
+  }
+}
+
+// Returns a table's first lane that's below the limit, or its size if none is.
+pub inline fn first_below(table: [Cell], limit: Int) -> Int {
+  var first = 0, end = table.size
+  while end - first > 16 * block {
+    middle = ((first + end) / 2) & -block
+    if table[middle] >= limit { first = middle } else { end = middle }
+  }
+
+  var count = first
+  for start in first..end by block { count += count_from(table, start, limit) }
+  count
+}
+
+// Returns how many lanes are at or above the limit, in the block that starts at this one.
+pub inline fn count_from(table: [Cell], start: Int, limit: Int) -> Int {
+  lanes = load(table, start)
+  narrow = i32(min(max(limit, 0), Int(too_much) + 1))
+  masks.bitmask_x16(k => lanes[k] >= narrow).count_ones()
+}

@@ -1,5 +1,6 @@
 // The machine's instructions, and a program of them.
 import ./abbreviation { Abbreviation }
+import ./area { Area }
 import ./font { Font }
 import ./layout { TypeSize }
 import ./words { Run, Words }
@@ -48,6 +49,7 @@ pub data Program {
   settings: List<u32>,  // Each is a position in `sizes`.
   font: Font,
   fields: Set<Field>,
+  area: Area,
 }
 
 // Adds an instruction, unless it's only a jump, and returns the address that has its effect.

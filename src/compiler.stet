@@ -1,5 +1,6 @@
 // Turns copy into bytecode.
 import ./abbreviation { Abbreviation, BlankAbbreviation, tidied }
+import ./area { Area }
 import ./bytecode { Address, Code, Edge, Field, Op, Program, Scope, Setting }
 import ./font { Font, MissingGlyph }
 import ./layout { TypeSize }
@@ -18,7 +19,15 @@ pub fn compile(part: Part, font: Font, size: TypeSize) -> Program {
   var fields = Set<Field>()
   validate(part, font, edit fields)
 
-  program = Program { code, sizes: Set.of([size]), settings: [0], font, fields }
+  program = Program {
+    code,
+    sizes: Set.of([size]),
+    settings: [0],
+    font,
+    fields,
+    area: Area.new(part, font, size),
+  }
+
   var compiler = Compiler { program, op: Op { ends_line: true, action: :accept } }
   penalty = compiler.emit(part)
   compiler.program.code.start = Edge { to: compiler.seal(), penalty }

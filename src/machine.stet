@@ -1,5 +1,6 @@
 // Runs a program, always advancing the branch that costs the least. That counts what it has paid,
 // and what it's forecast to pay for the rest of the copy to fit.
+import ./area { Room }
 import ./bytecode { Address, Code, Edge, Op, Program, Setting }
 import ./forecast { Forecast, Place, hopeless }
 import ./frames { Frame, Frames, Stack, empty_stack }
@@ -42,6 +43,7 @@ pub type Machine {
   program: read Program,
   count: Count,
   budget: Budget,
+  room: Room,
   grids: List<Grid>,           // There's one for each of the program's settings.
   forecast: Forecast? = none,  // Without one, a branch costs just what it has paid.
   next_review: Int = 0,        // The forecast may be sharpened after this many steps.
@@ -71,6 +73,7 @@ pub fn Machine.new(
     program,
     count,
     budget,
+    room: program.area.room_in(space, program.font),
     grids,
     outputs: Outputs.new(code.words),
     queue: Queue.new(code.ops.size),
@@ -82,10 +85,15 @@ pub fn Machine.new(
 }
 
 pub fn Machine.run(edit self) -> Outcome {
+  if @room is :too_little and @budget > 0 { return :nothing_fits }
+
   var versions = List<Version>()
   while versions.size < @count {
     branch = @queue.pop() else break
-    if @steps >= @next_review { @review_forecast() }
+
+    // With plenty of room, the cheapest branches fit, so there's no need for a forecast unless they
+    // fail.
+    if @steps >= @next_review and (@room is :tight or @fruitless_turns > 1) { @review_forecast() }
     match @advance(branch) {
       :waiting | :dead => @fruitless_turns += 1
       :accepted(output) => versions.push(Version {

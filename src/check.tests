@@ -1,3 +1,4 @@
+import random
 import ./layout { TypeSize }
 
 const space = Space { width: 10, height: 6 }
@@ -25,4 +26,36 @@ test "a version that's too wide, too tall, reworded, unprintable or out of order
   }
 
   expect not passes([version(1, ["T&Cs", "apply"]), wrong])
+}
+
+// Checks each version by itself.
+fn plainly_sound(versions: [Version], font: Font, required: [Text]) -> Bool {
+  versions.map(one => one.penalty).is_sorted() and versions.all(one => {
+    whole = one.lines.map(line => line.text).join(" ")
+    one.lines.all(line => font.measure(line.text) * line.size.em <= space.width)
+      and one.lines.sum(line => line.size.line_height) <= space.height
+      and required.all(wording => whole.contains(wording))
+  })
+}
+
+test "it agrees with a plain check, when each version is a small change to the last" (seed: u64) {
+  var rng = random.new(seed), lines = List<Line>(), versions = List<Version>()
+  required = each<List<Text>>([], ["a"], ["a a", "b"])
+  for penalty in 0..40 {
+    line = Line {
+      text: ["a", "a a", "b a", "bbb a", "a bbbb"][rng.below(5)],
+      size: TypeSize { em: 1 + rng.below(2), line_height: 1 },
+    }
+
+    // A version that's wrong is dropped, so that later ones are reached.
+    var changed = lines
+    if rng.below(2) == 0 and not changed.is_empty() { _ = changed.remove(rng.below(changed.size)) }
+    if rng.below(4) > 0 { changed.insert(rng.below(changed.size + 1), line) }
+    versions.push(Version { penalty: penalty - 2 * Int(rng.below(9) == 0), lines: changed })
+
+    is_sound = plainly_sound(versions, Font.monospaced(), required)
+    expect are_sound(versions, space, Font.monospaced(), required) == is_sound
+    if is_sound or versions.size == 1 { lines = changed }
+    if not is_sound { _ = versions.pop() }
+  }
 }

@@ -39,8 +39,9 @@ pub fn filled_in(program: Program, details: Details) -> Code fails MissingDetail
       moved[address] = add_value(edit code, value, abbreviations, program.font, next)
     } else {
       moved[address] = u32(code.ops.size)
-      other = Edge { ..op.other, to: moved[op.other.to] }
-      code.ops.push(Op { ..op, next: Edge { ..op.next, to: next }, other })
+      code.ops.push(op)
+      edit added = code.ops[code.ops.size - 1]
+      (added.next.to, added.other.to) = (next, moved[op.other.to])
     }
   }
 

@@ -2,7 +2,7 @@
 // have to pay for the rest of the copy to fit. A forecast is never too high. It's nearly always
 // exact if the tables have a lane for every penalty, and then the machine takes no wrong turning.
 import ./bytecode { Address, Code, Edge, Op, Setting }
-import ./cells { Shift, block, count_from, first_below, width_bits }
+import ./cells { Cell, Shift, block, count_from, first_below, width_bits }
 import ./layout { Grid, Pen }
 import ./plan { Plans }
 import ./tables { Tables }
@@ -61,8 +61,7 @@ pub simd fn Forecast.aim(edit self, at: Address, place: Place, paid: Int, edit s
   room = @tables.height() - pen.bottom
   @targets.clear()
 
-  // This is -1 if the passage may end on the pen's line, which then counts as the next one's.
-  var lines = ((Int(row[row.size - 1]) + offset) >> width_bits) - 1
+  var lines = lines_for(row[row.size - 1], offset)
   var best = hopeless
   var left_out = hopeless
   while room - lines * line_height >= curve[curve.size - 1] {
@@ -94,6 +93,12 @@ pub simd fn Forecast.aim(edit self, at: Address, place: Place, paid: Int, edit s
   plus_lanes(paid, best, @tables.shift)
 }
 
+// How many more lines a position needs. It's -1 if the passage may end on the pen's line, which
+// then counts as the next passage's.
+inline fn lines_for(position: Cell, offset: Int) -> Int {
+  ((Int(position) + offset) >> width_bits) - 1
+}
+
 // A position has to be below this to be set in so many more lines.
 inline fn limit(lines: Int, offset: Int) -> Int { ((lines + 2) << width_bits) - offset }
 
@@ -112,8 +117,8 @@ pub inline fn Forecast.weigh(
   edit steps: Int,
 ) -> (Int, Int) {
   if @tables.station(at) == at {
-    next = @aim(op.next.to, place, paid + op.next.penalty, edit steps)
-    other = @aim(op.other.to, place, paid + op.other.penalty, edit steps)
+    next = @out_of_station(op.next, place, paid, cost, edit steps)
+    other = @out_of_station(op.other, place, paid, cost, edit steps)
     @station = no_station
     return (max(next, cost), max(other, cost))
   }
@@ -124,8 +129,32 @@ pub inline fn Forecast.weigh(
   (@by_edge(op.next, setting, offset, paid, cost), @by_edge(op.other, setting, offset, paid, cost))
 }
 
-// For each target, this reads one block of the row, from the lane that would keep the cost as it
-// is.
+// An edge that leads straight to another station needs just one block of that one's curve.
+inline fn Forecast.out_of_station(
+  edit self,
+  edge: Edge,
+  place: Place,
+  paid_before: Int,
+  cost: Int,
+  edit steps: Int,
+) -> Int {
+  paid = paid_before + edge.penalty
+  if @tables.station(edge.to) != edge.to { return @aim(edge.to, place, paid, edit steps) }
+
+  lines = lines_for(@tables.row(edge.to, place.setting)[0], @tables.offset(place.pen))
+  room = @tables.height() - place.pen.bottom - lines * @tables.line_height(place.setting)
+  rest = first_below_near(@tables.curve(edge.to), room + 1, (cost - paid) >> @tables.shift)
+  plus_lanes(paid, rest, @tables.shift)
+}
+
+// Looks for a table's first lane that's below the limit, in the block from the lane that would keep
+// a branch's cost as it is. If it's not in that block, this returns the nearer end.
+inline fn first_below_near(table: [Cell], limit: Int, lane: Int) -> Int {
+  first = min(max(lane, 0), table.size - block)
+  found = first + count_from(table, first, limit)
+  if found < table.size { found } else { hopeless }
+}
+
 inline fn Forecast.by_edge(
   self,
   edge: Edge,
@@ -138,9 +167,8 @@ inline fn Forecast.by_edge(
   spare = (cost - paid) >> @tables.shift
   var best = @overrun
   for target in @targets {
-    first = min(max(spare - target.rest, 0), row.size - block)
-    here = first + count_from(row, first, limit(target.lines, offset))
-    best = min(best, if here < row.size { here + target.rest } else { hopeless })
+    here = first_below_near(row, limit(target.lines, offset), spare - target.rest)
+    best = min(best, if here == hopeless { hopeless } else { here + target.rest })
   }
 
   max(min(plus_lanes(paid, best, @tables.shift), @beyond), max(paid, cost))

@@ -217,8 +217,7 @@ inline fn Machine.suspend(
 ) {
   if cost == hopeless { return }
 
-  var fork = branch
-  fork.follow(edge)
+  fork = Branch { ..branch, at: edge.to, paid: branch.paid + edge.penalty }
   @steps += 1
   @queue.push(cost - @queue.penalty, fork, is_ahead)
 }

@@ -1,4 +1,4 @@
-// Times the demo's advertisement, and then much larger ones than a head office would write.
+// Times the demo's advertisement, and then tiny, huge and odd ones that no head office would write.
 import copyfit {
   Advert, Details, Part, Space, TypeSize, abbreviated, optional, sequence, sized, text,
 }
@@ -12,12 +12,12 @@ fn word(edit rng: random.Rng) -> Text {
 }
 
 // Copy in three sizes, with an abbreviation or an omission after every second word.
-fn long_advert(choices: Int, max_penalty: Int) -> Advert {
+fn long_advert(choices: Int, max_penalty: Int, unit: Int = 1) -> Advert {
   var rng = random.new(1), parts = List<Part>()
   for _ in 0..choices {
     parts.push(text(word(edit rng)))
     full = word(edit rng)
-    penalty = 1 + rng.below(max_penalty)
+    penalty = (1 + rng.below(max_penalty)) * unit
     parts.push(
       if rng.below(2) == 0 {
         abbreviated(full, full[..4], penalty)
@@ -30,17 +30,41 @@ fn long_advert(choices: Int, max_penalty: Int) -> Advert {
   size = TypeSize { em: 10, line_height: 12 }
   small = TypeSize { em: 9, line_height: 11 }
   Advert.new(
-    sized([(size, 0), (small, choices * max_penalty / 16)], sequence(parts)),
+    sized([(size, 0), (small, choices * max_penalty / 16 * unit)], sequence(parts)),
     pizza.sans_serif(),
     size,
   )
 }
 
-fn time(name: Str, advert: Advert, space: Space, details: Details, rounds: Int) {
+// The forecast is weakest where words are in pieces, and where a `sized` part may be left out.
+fn awkward_advert(choices: Int) -> Advert {
+  var rng = random.new(1), parts = List<Part>()
+  size = TypeSize { em: 10, line_height: 12 }
+  for i in 0..choices {
+    piece = word(edit rng)
+    parts.push(text(word(edit rng)))
+    parts.push(optional(text(piece[1..]), 1 + rng.below(9)))
+    if i % 5 == 4 {
+      parts.push(optional(sized([(TypeSize { em: 8, line_height: 9 }, 0)], text(piece)), 3))
+    }
+  }
+
+  Advert.new(sequence(parts), pizza.sans_serif(), size)
+}
+
+fn time(
+  name: Str,
+  advert: Advert,
+  space: Space,
+  rounds: Int,
+  details: Details = Map(),
+  count: Int = 5,
+  budget: Int = 4_000_000_000,
+) {
   start = Clock.monotonic()
   var answer = ""
   for _ in 0..rounds {
-    answer = match advert.fit(space, details, count: 5, budget: 4_000_000_000) {
+    answer = match advert.fit(space, details, count, budget) {
       :found(versions) => "penalty {versions[0].penalty}"
       :nothing_fits => "nothing fits"
       :out_of_budget(_) => "out of budget"
@@ -57,7 +81,7 @@ fn main() {
     ("offer", "Any two large pizzas for £19.99"),
   ])
 
-  time("the demo", pizza.advert(), Space { width: 180, height: 100 }, details, 2000)
+  time("the demo", pizza.advert(), Space { width: 180, height: 100 }, 2000, details)
   for (choices, max_penalty, rounds) in [
     (50, 10, 50),
     (200, 10, 3),
@@ -66,7 +90,21 @@ fn main() {
   ] {
     advert = long_advert(choices, max_penalty)
     name = "{choices} choices of up to {max_penalty}"
-    time(name, advert, Space { width: 200, height: choices * 7 / 2 }, Map(), rounds)
-    time(name, advert, Space { width: 200, height: choices * 5 / 2 }, Map(), rounds)
+    time(name, advert, Space { width: 200, height: choices * 7 / 2 }, rounds)
+    time(name, advert, Space { width: 200, height: choices * 5 / 2 }, rounds)
   }
+
+  tiny = Advert.new(text("Pizza"), pizza.sans_serif(), TypeSize { em: 10, line_height: 12 })
+  time("one word", tiny, Space { width: 200, height: 20 }, 100_000)
+  time("one word, tightly", tiny, Space { width: 25, height: 12 }, 100_000)
+
+  tight = Space { width: 200, height: 175 }
+  time("50 choices, in hundreds", long_advert(50, 10, unit: 100), tight, 50)
+  time("50 choices, for 1,000 versions", long_advert(50, 10), tight, 3, count: 1000)
+  time("1,000 choices, with room", long_advert(1000, 10), Space { width: 200, height: 99_999 }, 3)
+  time("100 awkward choices", awkward_advert(100), Space { width: 200, height: 500 }, 3)
+  time("500 awkward choices", awkward_advert(500), Space { width: 200, height: 2500 }, 1)
+
+  vast = Space { width: 200, height: 17_500 }
+  time("5,000 choices, to the budget", long_advert(5000, 1_000_000), vast, 1, budget: 10_000_000)
 }

@@ -47,3 +47,11 @@ test "a character that the font lacks is refused, in the copy or in a detail" {
     char: 'Ł',
   }
 }
+
+test "a detail is refused even if the space is too small to need a search" {
+  ad = advert(sequence([text("Rosa's Pizza in "), field("town")]))
+  space = Space { width: 1, height: 1 }
+  expect ad.fit(space) fails MissingDetail { name: "town" }
+  expect ad.fit(space, Map.of_pairs([("town", "Le\u{7}eds")])) fails MissingGlyph { char: '\u{7}' }
+  expect ad.fit(space, Map.of_pairs([("town", " Leeds\n")])) == :nothing_fits
+}

@@ -219,7 +219,7 @@ inline fn Machine.suspend(
 
   fork = Branch { ..branch, at: edge.to, paid: branch.paid + edge.penalty }
   @steps += 1
-  @queue.push(cost - @queue.penalty, fork, is_ahead)
+  @queue.push(cost, fork, is_ahead)
 }
 
 // Returns whether a branch could still lead to one of the best versions, given those before it.

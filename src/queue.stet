@@ -1,114 +1,99 @@
-// The branches that are waiting for their turn. `pop` takes the cheapest, and of those the first in
-// the order of their choices.
+// The branches that are waiting for their turn.
 //
-// A branch forks many times in its turn, and few of those forks ever run. So a push only adds to a
-// list, and just the best of each group of a turn's forks goes into a heap. The turns form a tree,
-// and a tie is settled at the turn where two branches' histories part.
+// They're kept in the order of their choices, and not of their penalties, so a tie never has to be
+// settled by comparing two branches' histories. `pop` takes the first of the cheapest and leaves a
+// cursor in its place, and `push` puts that branch's forks there.
+//
+// Most searches fork many times in a few turns. So the queue starts as two plain lists that meet at
+// the cursor, which are quick to add to and slow to search. If it's popped often, it becomes a
+// tree.
+import ./pool { Pool }
+import ./sweep { Sweep }
 
-const group_size = 64
+const plain_pops = 16
 
-// Where a fork stands among its turn's. Those that go ahead of the running branch count up from 0,
-// and those that go behind it count down from the top.
-type Rank = u32
-
-const last_rank = u32.max_value()
-
-// A key is how much more a fork costs than its turn, and then its rank.
-const max_extra = (1 << 32) - 2
-const popped = u64.max_value()
-
-// A turn that began with its parent's fork of this rank. Its own forks are listed from `first` on.
-// `skip` is an ancestor, spaced as in a skew-binary list so that any can be reached in few hops.
-type Turn { penalty: Int, first: u32, parent: u32, rank: Rank, depth: u32, skip: u32 }
-
-// The best fork that's left among those from `first` up to `end`.
-type Group { penalty: Int, turn: u32, rank: Rank, first: u32, end: u32 }
+type Entry { penalty: Int, slot: u32 }
 
 pub type Queue<T: Plain> {
-  items: List<T> = [],
-  keys: List<u64> = [],
-  turns: List<Turn> = [],
-  groups: Heap<Group> = Heap(),
-  forks: u32 = 0,                 // The turn that's running has pushed this many.
-  pub readonly penalty: Int = 0,  // That of the last item that was popped.
+  slots: Pool<T> = Pool {},
+  // Each of these ends with the entry that's next to the cursor.
+  ahead: List<Entry> = [],
+  behind: List<Entry> = [],
+  pops: Int = 0,
+  sweep: Sweep? = none,
+  pub readonly penalty: Int = 0,  // This is that of the last item that was popped.
 }
 
 // Returns an empty queue, with room for this many items to start with.
 pub fn Queue.new(capacity: Size = 0) -> Queue<T> {
   var queue = Queue<T> {}
-  queue.items.reserve(capacity)
-  queue.keys.reserve(capacity)
-  queue.turns.reserve(8)
-  queue.groups.reserve(8)
-  queue.turns.push(Turn { penalty: 0, first: 0, parent: 0, rank: 0, depth: 0, skip: 0 })
+  queue.slots.items.reserve(capacity)
+  queue.ahead.reserve(capacity)
+  queue.behind.reserve(capacity)
   queue
 }
 
-// Adds an item that costs `extra` more than the last one that was popped. It goes where that one
-// was, between those that have been pushed ahead of it since and those pushed behind. If `extra` is
-// over four billion, the item comes out early, to be pushed again for the rest.
-pub inline fn Queue.push(edit self, extra: Int, item: T, is_ahead: Bool = false) {
-  rank = if is_ahead { @forks } else { last_rank - @forks }
-  @keys.push((u64(min(extra, max_extra)) << 32) | u64(rank))
-  @items.push(item)
-  @forks += 1
-}
-
-// Removes the first of the cheapest items, and starts its turn.
-pub fn Queue.pop(edit self) -> T? {
-  for first in @keys.size - Int(@forks)..@keys.size by group_size {
-    @offer(u32(@turns.size - 1), u32(first), u32(min(first + group_size, @keys.size)))
-  }
-
-  @forks = 0
-  Group { penalty, turn, rank, first, end } = try @groups.pop((a, b) => is_before(a, b, @turns))
-  parent = @turns[turn]
-  index = parent.first + min(rank, last_rank - rank)
-  @keys[index] = popped
-  @offer(turn, first, end)
-
-  hop = @turns[parent.skip]
-  skip = if parent.depth - hop.depth == hop.depth - @turns[hop.skip].depth {
-    hop.skip
+// Adds an item where the last one that was popped was, after any that have been pushed ahead of
+// that one since, and before the others. It can't be cheaper than that one, or go ahead of it in a
+// tie.
+pub inline fn Queue.push(edit self, penalty: Int, item: T, is_ahead: Bool = false) {
+  slot = @slots.add(item)
+  if edit @sweep is some(sweep) {
+    sweep.push(penalty, slot, is_ahead)
+  } else if is_ahead {
+    @ahead.push(Entry { penalty, slot })
   } else {
-    turn
+    @behind.push(Entry { penalty, slot })
+  }
+}
+
+// Removes the first of the cheapest items.
+pub fn Queue.pop(edit self) -> T? {
+  @pops += 1
+  if @pops == plain_pops {
+    var sweep = Sweep.new(@penalty)
+    for entry in @ahead { sweep.push(entry.penalty, entry.slot, is_ahead: true) }
+    for entry in @behind { sweep.push(entry.penalty, entry.slot, is_ahead: false) }
+    (@ahead, @behind, @sweep) = ([], [], sweep)
   }
 
-  depth = parent.depth + 1
-  @turns.push(Turn { penalty, first: u32(@keys.size), parent: turn, rank, depth, skip })
+  var first: (Int, u32)? = none
+  if edit @sweep is some(sweep) {
+    first = sweep.pop()
+    if first is some((_, slot)) { @slots.vacant.push(slot) }
+  } else {
+    first = pop_plainly(edit @ahead, edit @behind)
+  }
+
+  (penalty, slot) = try first
   @penalty = penalty
-  @items[index]
+  @slots.items[slot]
 }
 
-// Puts a group in the heap, if any of its forks are left.
-fn Queue.offer(edit self, turn: u32, first: u32, end: u32) {
-  var best = popped
-  for key in @keys[first..end] { best = min(best, key) }
-  if best == popped { return }
-
-  penalty = @turns[turn].penalty + Int(best >> 32)
-  group = Group { penalty, turn, rank: u32.wrap(best), first, end }
-  @groups.push(group, (a, b) => is_before(a, b, @turns))
-}
-
-fn is_before(first: Group, second: Group, turns: [Turn]) -> Bool {
-  if first.penalty != second.penalty { return first.penalty < second.penalty }
-
-  // A skip never lands on the turn where the two part, so each rank is right by the time they meet.
-  var a = first.turn, rank_a = first.rank, b = second.turn, rank_b = second.rank
-  while a != b {
-    (turn_a, turn_b) = (turns[a], turns[b])
-    if turns[turn_a.skip].depth > turn_b.depth {
-      a = turn_a.skip
-    } else if turns[turn_b.skip].depth > turn_a.depth {
-      b = turn_b.skip
-    } else if turn_a.depth == turn_b.depth and turn_a.skip != turn_b.skip {
-      (a, b) = (turn_a.skip, turn_b.skip)
-    } else {
-      if turn_a.depth >= turn_b.depth { (a, rank_a) = (turn_a.parent, turn_a.rank) }
-      if turn_b.depth >= turn_a.depth { (b, rank_b) = (turn_b.parent, turn_b.rank) }
-    }
+fn pop_plainly(edit ahead: List<Entry>, edit behind: List<Entry>) -> (Int, u32)? {
+  (least_ahead, least_behind) = (least(ahead), least(behind))
+  if least_behind < least_ahead {
+    return pop_up_to(
+      edit behind,
+      edit ahead,
+      behind.find_last_where(entry => entry.penalty == least_behind),
+    )
   }
 
-  rank_a < rank_b
+  pop_up_to(edit ahead, edit behind, ahead.find_where(entry => entry.penalty == least_ahead))
+}
+
+// Moves the cursor to an entry of one list, and removes that entry.
+inline fn pop_up_to(edit from: List<Entry>, edit to: List<Entry>, found: Int?) -> (Int, u32)? {
+  at = try found
+  for passed in reverse from[at + 1..] { to.push(passed) }
+  Entry { penalty, slot } = from[at]
+  from.truncate(at)
+  (penalty, slot)
+}
+
+fn least(entries: [Entry]) -> Int {
+  var penalty = Int.max_value()
+  for entry in entries { penalty = min(penalty, entry.penalty) }
+  penalty
 }

@@ -22,7 +22,7 @@ test "the cheapest comes first, and a fork takes its parent's place among equals
   queue.push(2, 'a')
   expect queue.pop() == 'b' and queue.penalty == 1
 
-  queue.push(1, 'B')
+  queue.push(2, 'B')
   expect [queue.pop(), queue.pop(), queue.pop()] == ['a', 'B', 'c']
   expect queue.pop() is none
 }
@@ -36,23 +36,16 @@ test "a fork may go ahead of those that its turn makes later" {
   expect [queue.pop(), queue.pop(), queue.pop(), queue.pop()] == ['a', 'b', 'c', 'd']
 }
 
-test "an item that costs billions more comes out early, and never late" {
-  var queue = Queue<Char>.new()
-  queue.push(1 << 40, 'b')
-  queue.push(4_000_000_000, 'a')
-  expect queue.pop() == 'a' and queue.penalty == 4_000_000_000
-  expect queue.pop() == 'b' and 4_000_000_000 < queue.penalty <= 1 << 40
-}
-
-// Each round grows a deep tree of turns, some with several groups of forks, and then empties it.
+// Each round grows the tree to three levels, and then empties it.
 test "it agrees with a plain list as it grows and shrinks" (seed: u64, spread: u8) {
   var rng = random.new(seed), queue = Queue<Int>.new(), plain = PlainQueue {}, next = 0
   for _ in 0..2 {
     for turn in 0..1200 {
       most = if turn == 20 { 200 } else if turn < 300 { 6 } else if turn < 500 { 2 } else { 1 }
       for _ in 0..rng.below(most) {
-        (extra, is_ahead) = (rng.below(Int(spread) + 1), rng.below(3) == 0)
-        queue.push(extra, next, is_ahead)
+        extra = rng.below(Int(spread) + 1)
+        is_ahead = extra > 0 and rng.below(3) == 0
+        queue.push(queue.penalty + extra, next, is_ahead)
         plain.push(extra, next, is_ahead)
         next += 1
       }
@@ -61,4 +54,15 @@ test "it agrees with a plain list as it grows and shrinks" (seed: u64, spread: u
       expect queue.penalty == plain.penalty
     }
   }
+}
+
+test "a steady turnover needs no more memory" {
+  var queue = Queue<Int>.new()
+  for item in 0..100 { queue.push(item, item) }
+  for item in 0..10_000 {
+    _ = queue.pop()
+    queue.push(queue.penalty + item % 7, item)
+  }
+
+  expect queue.slots.items.size < 100 + plain_pops
 }

@@ -71,7 +71,9 @@ fn time(
     }
   }
 
-  Console.print("{name}: {answer}, in {(Clock.monotonic() - start) / rounds}")
+  nanoseconds = (Clock.monotonic() - start).micros() * 1000 / rounds
+  took = if nanoseconds < 10_000 { "{nanoseconds}ns" } else { "{nanoseconds / 1000 * 1us}" }
+  Console.print("{name}: {answer}, in {took}")
 }
 
 fn main() {

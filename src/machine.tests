@@ -1,7 +1,8 @@
+import random
 import ./compiler { compile }
 import ./font { Font }
 import ./layout { TypeSize }
-import ./part { Part }
+import ./part { Part, Penalty }
 import ./version { Line }
 
 const one = TypeSize { em: 1, line_height: 1 }
@@ -65,4 +66,70 @@ test "duplicate states are dropped, when there are a trillion ways to write a fe
   program = compiled(:sequence(List.filled(40, Part.choice([(:text(" x"), 0), (:text(""), 0)]))))
   expect run(program, 79, 1, budget: 10_000) is :found(versions)
     and versions.map(version => version.lines[0].text.size) == [79, 77, 75, 73, 71]
+}
+
+// Runs the machine with one forecast throughout, or none if that much work isn't enough for one.
+fn with_forecast(program: Program, space: Space, work: Int) -> Outcome {
+  var machine = Machine.new(program, program.code, space, 5, 10_000_000)
+  machine.forecast = Forecast.new(program.code, machine.grids, work, Int.max_value())
+  machine.next_review = Int.max_value()
+  machine.run()
+}
+
+fn random_sizes(edit rng: random.Rng) -> List<(TypeSize, Penalty)> {
+  List.filled_by(1 + rng.below(5), _ => {
+    (TypeSize { em: 1 + rng.below(3), line_height: 2 + rng.below(3) }, rng.below(20))
+  })
+}
+
+fn random_part(edit rng: random.Rng, depth: Int) -> Part {
+  match if depth == 0 { 0 } else { rng.below(20) } {
+    0..=3 => :text([" a", " bb cc", " dddd ", "e", " ff g hhhhhhh", ""][rng.below(6)])
+    4 => :line_break
+    5 => :sized(random_sizes(edit rng), random_part(edit rng, depth - 1))
+    6..=8 => :sequence(List.filled_by(3, _ => random_part(edit rng, depth - 1)))
+    else => :choice(List.filled_by(2, _ => (random_part(edit rng, depth - 1), rng.below(40))))
+  }
+}
+
+// This copy has far too many choices for tests/model.tests, and its tables have many blocks.
+test "no forecast, however sharp or coarse, changes what's found" (seed: u64) {
+  var rng = random.new(seed)
+  program = compiled(:sequence(List.filled_by(3, _ => {
+    parts = List.filled_by(rng.below(14), _ => random_part(edit rng, 2))
+    Part.sized(random_sizes(edit rng), :sequence(parts))
+  })))
+
+  space = Space { width: 8 + rng.below(40), height: rng.below(70) }
+  expected = with_forecast(program, space, 0)
+  for work in [700, 1500, 3000, 1_000_000] {
+    expect with_forecast(program, space, work) == expected
+  }
+
+  expect run(program, space.width, space.height, 10_000_000) == expected
+}
+
+test "a search that drags on gets a sharper forecast" {
+  program = long_list(i => 1_000_000 + i * i * 7919 % 100_003)
+  space = Space { width: 30, height: 5 }
+  var brief = Machine.new(program, program.code, space, 5, 10_000_000)
+  brief.review_forecast()
+
+  var machine = Machine.new(program, program.code, space, 5, 10_000_000)
+  expect machine.run() == with_forecast(program, space, 0)
+  expect brief.forecast is some(first)
+    and machine.forecast is some(last)
+    and last.shift() < first.shift()
+}
+
+test "a forecast allows for passages that vary by hundreds of lines, or have thousands" {
+  lines = each(300, 9000)
+  long: Part =
+    :choice(List.filled_by(4, i => (Part.text(" word".repeat(lines - i * 99)), Penalty(i))))
+  program =
+    compiled(:sequence([:choice([(:text("a"), 0), (:text(""), 1)]), :sized([(one, 0)], long)]))
+  for height in [lines - 298, lines - 297, lines - 99, lines, lines + 1] {
+    space = Space { width: 5, height }
+    expect with_forecast(program, space, 1_000_000) == with_forecast(program, space, 0)
+  }
 }

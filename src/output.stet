@@ -22,9 +22,8 @@ type Segment { before: u32, start: u32, at: Size }
 // A line that begins at this byte of an output. `size` is a position in the program's type sizes.
 type LineStart { before: u32, start: u32, size: u32 }
 
-// The first segment and the first line start stand for nothing.
 // The tape begins with the words' text, which is copied from there a whole chunk at a time. It's
-// been written up to `end`.
+// been written up to `end`. The first segment and the first line start stand for nothing.
 pub type Outputs { tape: List<u8>, end: Size, segments: List<Segment>, starts: List<LineStart> }
 
 const chunk = 32

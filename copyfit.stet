@@ -100,7 +100,7 @@ pub fn Advert.fit(
   count: Count = 3,
   budget: Budget = 10_000_000,
 ) -> Outcome fails MissingDetail | MissingGlyph {
-  tested claim if succeeds {
+  claim if succeeds {
     are_sound(
       result.versions(),
       space,

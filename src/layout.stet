@@ -83,7 +83,39 @@ pub fn Pen.is_no_further_than(self, other: Pen) -> Bool {
   @bottom < other.bottom or (@bottom == other.bottom and @width <= other.width)
 }
 
-// The rest is only for proofs. It shows why a pen that's no further on can stand in for another.
+// The rest is only for proofs. It shows that words may be set in runs and in pieces, and why a pen
+// that's no further on can stand in for another.
+
+// If two words have room on the line together, that's where they'd be set one at a time.
+pub proof fn a_run_is_set_as_its_words_are(
+  pen: Pen,
+  first: Size,
+  second: Size,
+  both: Size,
+  grid: Grid,
+) {
+  require both == first + grid.gap_width + second
+
+  claim if pen.on_same_line(both, grid) is some(end) {
+    pen.after(first, grid) is some(middle) and middle.after(second, grid) == end
+  }
+}
+
+// A word ends up in the same place whether it's set whole or a piece at a time.
+pub proof fn pieces_are_set_as_their_word_is(
+  pen: Pen,
+  first: Size,
+  second: Size,
+  both: Size,
+  grid: Grid,
+) {
+  require both == first + second
+
+  claim pen.after(both, grid) == match pen.after(first, grid) {
+    some(middle) => middle.after_piece(first, second, grid)
+    none => none
+  }
+}
 
 // Whether `a` is a whole line higher than `b`, or else is no lower and no fuller.
 pub spec fn has_as_much_room(a: Pen, b: Pen, grid: Grid) -> Bool {
@@ -102,6 +134,25 @@ pub proof fn a_word_keeps_the_lead(a: Pen, b: Pen, word_width: Size, grid: Grid)
 
   claim if b.after(word_width, grid) is some(next_b) {
     a.after(word_width, grid) is some(next_a) and has_as_much_room(next_a, next_b, grid)
+  }
+}
+
+// So does a piece that's added to their last words, if those are equally wide.
+pub proof fn a_piece_keeps_the_lead(
+  a: Pen,
+  b: Pen,
+  word_width: Size,
+  piece_width: Size,
+  grid: Grid,
+) {
+  require has_as_much_room(a, b, grid), b.bottom <= grid.height
+  require word_width <= b.width <= grid.line_width,
+    a.width <= grid.line_width,
+    word_width + piece_width < 1 << 56
+
+  claim if b.after_piece(word_width, piece_width, grid) is some(next_b) {
+    a.after_piece(word_width, piece_width, grid) is some(next_a)
+      and has_as_much_room(next_a, next_b, grid)
   }
 }
 

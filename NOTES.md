@@ -2,7 +2,9 @@
 
 ## Open questions about the spec
 - **What is a version?** Here it's a run of words, each in a type size. Two sets of choices that give the same words in the same sizes are one version, even if they break the lines differently, and it comes with the penalty and the lines of the first that fits.
-- **What does the budget count?** Here it's the machine's steps, which bound both time and memory, and give the same result on every computer.
+- **What does a branch cost?** Here it's the penalty that it has paid, and what it's certain to pay for the rest of the copy to fit. Counting only what's been paid gives the same versions, hundreds of times more slowly.
+- **Must every duplicate state be dropped?** Here they're dropped once a dozen turns have ended without a version. Most searches end sooner, and recording their states would only take memory. A repeated version is always dropped.
+- **What does the budget count?** Here it's the machine's steps, which bound both time and memory, and give the same result on every computer. Making the forecast isn't counted, but a small budget allows only a coarse one. The steps that a search takes may change from one release to the next.
 - **May required wording be wrapped?** Here it may, at its spaces, and it may be set in any size that head office allows.
 
 ## Rules that must always hold

@@ -1,16 +1,19 @@
 // Compares the machine with a plain version, which writes out every way to make the choices, sets
 // each one, and sorts those that fit. It uses the package's types, but none of its code.
 import copyfit {
-  Abbreviation, Advert, Details, Font, Line, Outcome, Part, Penalty, Space, TypeSize, Version,
+  Abbreviation, Advert, CanBeLeftOut, Details, Font, Line, Outcome, Part, Penalty, Space, TypeSize,
+  Version, Wording,
 }
 import random
 
 const units_per_em = 3
 const base_size = TypeSize { em: 3, line_height: 4 }
-const advances: List<(Char, u16)> = [(' ', 1), ('a', 1), ('b', 2), ('c', 3), (',', 0)]
+
+const advances: List<(Char, u16)> = [(' ', 1), ('a', 1), ('b', 2), ('c', 3), ('é', 2)]
+  + ",.;:!?)(-'".chars.map(mark => (mark, u16(Int(mark) % 2)))
 
 // One way to make the choices. Each paragraph starts on a new line.
-data Draft { penalty: Int = 0, paragraphs: List<Line> }
+data Draft { penalty: Int = 0, paragraphs: List<Line>, required: List<Wording> = [] }
 
 fn draft(text: Str, size: TypeSize) -> Draft { Draft { paragraphs: [Line { text, size }] } }
 
@@ -19,7 +22,8 @@ fn followed_by(first: Draft, second: Draft) -> Draft {
   var paragraphs = first.paragraphs
   paragraphs[paragraphs.size - 1].text.add(second.paragraphs[0].text)
   paragraphs.extend(second.paragraphs[1..])
-  Draft { penalty: first.penalty + second.penalty, paragraphs }
+  required = first.required + second.required
+  Draft { penalty: first.penalty + second.penalty, paragraphs, required }
 }
 
 fn at_penalty(all: [Draft], penalty: Int) -> List<Draft> {
@@ -33,10 +37,9 @@ fn spellings(words: [Str], abbreviations: [Abbreviation]) -> List<(List<Text>, I
   var starts: List<(Text, Int, Int)> = [(words[0], 1, 0)]
   for Abbreviation { full, short, penalty } in abbreviations {
     for count in 1..=words.size {
-      for commas in 0..5 {
-        if words[..count].join(" ") == full + ",".repeat(commas) {
-          starts.push((short + ",".repeat(commas), count, penalty))
-        }
+      marks = copy words[..count].join(" ").strip_prefix(full) else continue
+      if marks.chars.all(mark => mark is ',' | '.' | ';' | ':' | '!' | '?' | ')') {
+        starts.push((short + marks, count, penalty))
       }
     }
   }
@@ -50,8 +53,13 @@ fn spellings(words: [Str], abbreviations: [Abbreviation]) -> List<(List<Text>, I
 fn drafts(part: Part, size: TypeSize, details: Details) -> List<Draft> {
   blank = Line { text: "", size }
   match part {
-    :text(text) | :required(text) => [draft(text, size)]
-    :required_field(name) => [draft(details[name].trim(), size)]
+    :text(text) => [draft(text, size)]
+    :required(text) => [
+      Draft { ..draft(text, size), required: [:text(text.words().list().join(" "))] },
+    ]
+    :required_field(name) => [
+      Draft { ..draft(details[name].trim(), size), required: [:field(name)] },
+    ]
     :field(name, abbreviations) => spellings(details[name].words().list(), abbreviations)
       .map(((words, penalty)) => Draft { ..draft(words.join(" "), size), penalty })
     :line_break => [Draft { paragraphs: [blank, blank] }]
@@ -72,6 +80,12 @@ fn drafts(part: Part, size: TypeSize, details: Details) -> List<Draft> {
       all
     }
   }
+}
+
+// Returns the required wording that some drafts have and others lack.
+fn uncertain(all: [Draft]) -> List<Wording> {
+  marked = Set.of(all.flat_map(one => one.required))
+  marked.filter(wording => all.any(one => not one.required.has(wording))).keys()
 }
 
 fn is_too_wide(text: Str, size: TypeSize, space: Space) -> Bool {
@@ -124,7 +138,7 @@ fn Writer.new(seed: u64) -> Writer {
 fn Writer.text(edit self) -> Text {
   var text = ""
   for _ in 0..@rng.below(5) {
-    text.add(["a", "b", "c", ",", " ", " ", " a "][@rng.below(7)])
+    text.add(["a", "b", "c", "é", ",", " ", " ", " a ", "\t\r\n"][@rng.below(9)])
   }
 
   text
@@ -152,11 +166,29 @@ fn Writer.abbreviations(edit self) -> List<Abbreviation> {
   })
 }
 
+// The last three marks aren't closing ones, so they stop an abbreviation from matching.
+fn Writer.marks(edit self) -> Text {
+  marks = [",", ".", ";", ":", "!", "?", ")", "(", "-", "'"]
+  List.filled_by([0, 0, 1, 1, 2][@rng.below(5)], _ => marks[@rng.below(marks.size)]).join("")
+}
+
 fn Writer.value(edit self) -> Text {
-  List.filled_by(@rng.below(4), _ => ["a", "cc", "cc,", "acc "][@rng.below(4)]).join(" ")
+  List.filled_by(@rng.below(4), _ => ["a", "cc", "cc", "\nacc"][@rng.below(4)] + @marks()).join(" ")
+}
+
+fn Writer.required(edit self) -> Part {
+  match @rng.below(5) {
+    0 => :required_field("shop")
+    1 => :required_field("town")
+    2 => :required("b a")
+    3 => :required(" b\n a ")
+    else => :required("c")
+  }
 }
 
 fn Writer.part(edit self, depth: Int) -> Part {
+  if @rng.below(12) == 0 { return @required() }
+
   match if depth == 0 { @rng.below(3) } else { @rng.below(14) } {
     0..=1 => :text(@text())
     2 => :field(["town", "offer"][@rng.below(2)], @abbreviations())
@@ -168,9 +200,25 @@ fn Writer.part(edit self, depth: Int) -> Part {
   }
 }
 
-fn Writer.whole(edit self) -> Part {
-  for name in ["town", "offer"] { @details[name] = @value() }
+// This copy may be such as to leave out required wording.
+fn Writer.careless(edit self) -> Part {
+  @details["shop"] = " {@value()} b "
+  @details["town"] = "cc{@marks()} {@value()}"
+  @details["offer"] = @value()
   :sequence(List.filled_by(7, _ => @part(3)))
+}
+
+// Adds any required wording that could be left out, where it can't be.
+fn Writer.whole(edit self) -> Part {
+  var parts: List<Part> = [@careless()]
+  for wording in uncertain(drafts(parts[0], base_size, @details)) {
+    parts.insert(@rng.below(parts.size + 1), match wording {
+      :text(text) => :required(text)
+      :field(name) => :required_field(name)
+    })
+  }
+
+  :sequence(parts)
 }
 
 fn Writer.space(edit self) -> Space { Space { width: @rng.below(20), height: @rng.below(30) } }
@@ -195,6 +243,39 @@ test "the machine finds what trying every draft finds" (seed: u64) {
       expect ad.fit(space, writer.details, count) == finished(versions.first_items(count))
     }
   }
+}
+
+test "copy is refused just when one of its drafts lacks required wording" (seed: u64) {
+  var writer = Writer.new(seed)
+  for _ in 0..10 {
+    writer.choices_left = 4
+    part = writer.careless()
+    left_out = uncertain(drafts(part, base_size, writer.details))
+    _ = compiled(part) catch CanBeLeftOut { wording } {
+      expect left_out.has(wording)
+      continue
+    }
+
+    expect left_out.is_empty()
+  }
+}
+
+// Each alternative has the same required wording, so none is needed outside the choice.
+test "it finds the same when the required wording is all inside a choice" (seed: u64) {
+  var writer = Writer.new(seed)
+  terms = [writer.required(), writer.required()]
+  _ = writer.careless()
+  writer.choices_left = 4
+  part: Part = :choice(List.filled_by(3, _ => {
+    var parts: List<Part> = [:text(writer.text()), :field("offer", writer.abbreviations())]
+    parts.extend(terms)
+    writer.rng.shuffle(edit parts)
+    (Part.sequence(parts), writer.penalty())
+  }))
+
+  space = writer.space()
+  versions = plain_fit(drafts(part, base_size, writer.details), space)
+  expect compiled(part).fit(space, writer.details, 7) == finished(versions.first_items(7))
 }
 
 test "with any budget, it has the best versions so far, and doesn't guess at the rest" (seed: u64) {

@@ -6,11 +6,18 @@ import copyfit {
 }
 import random
 
-const units_per_em = 3
+const largest = 1_000_000_000
 const base_size = TypeSize { em: 3, line_height: 4 }
 
-const advances: List<(Char, u16)> = [(' ', 1), ('a', 1), ('b', 2), ('c', 3), ('é', 2)]
-  + ",.;:!?)(-'".chars.map(mark => (mark, u16(Int(mark) % 2)))
+// What a font is made from.
+data Face { units_per_em: Int, advances: List<(Char, u16)> }
+
+const letters: List<(Char, u16)> = [(' ', 1), ('a', 1), ('b', 2), ('c', 3), ('é', 2)]
+
+const usual = Face {
+  units_per_em: 3,
+  advances: letters + ",.;:!?)(-'".chars.map(mark => (mark, u16(Int(mark) % 2))),
+}
 
 // One way to make the choices. Each paragraph starts on a new line.
 data Draft { penalty: Int = 0, paragraphs: List<Line>, required: List<Wording> = [] }
@@ -88,18 +95,18 @@ fn uncertain(all: [Draft]) -> List<Wording> {
   marked.filter(wording => all.any(one => not one.required.has(wording))).keys()
 }
 
-fn is_too_wide(text: Str, size: TypeSize, space: Space) -> Bool {
+fn is_too_wide(text: Str, size: TypeSize, space: Space, face: Face) -> Bool {
   var units = 0
-  for (char, advance) in advances { units += text.count("{char}") * advance }
-  units * size.em > space.width * units_per_em
+  for (char, advance) in face.advances { units += text.count("{char}") * advance }
+  units * size.em > space.width * face.units_per_em
 }
 
-fn typeset(one: Draft, space: Space) -> Version? {
+fn typeset(one: Draft, space: Space, face: Face) -> Version? {
   var lines = List<Line>()
   for Line { text, size } in one.paragraphs {
     for i, word in text.words().list() {
-      if is_too_wide(word, size, space) { return none }
-      if i == 0 or is_too_wide("{lines[lines.size - 1].text} {word}", size, space) {
+      if is_too_wide(word, size, space, face) { return none }
+      if i == 0 or is_too_wide("{lines[lines.size - 1].text} {word}", size, space, face) {
         lines.push(Line { text: word, size })
       } else {
         lines[lines.size - 1].text.add(" {word}")
@@ -116,9 +123,11 @@ fn wording(version: Version) -> List<Line> {
 }
 
 // Returns every version that fits, best first.
-fn plain_fit(all: [Draft], space: Space) -> List<Version> {
+fn plain_fit(all: [Draft], space: Space, face: Face = usual) -> List<Version> {
   var versions = List<Version>(), wordings = Set<List<Line>>()
-  for version in all.filter_map(one => typeset(one, space)).sorted_by(version => version.penalty) {
+  for version in all
+      .filter_map(one => typeset(one, space, face))
+      .sorted_by(version => version.penalty) {
     if wordings.add(wording(version)) { versions.push(version) }
   }
 
@@ -127,7 +136,13 @@ fn plain_fit(all: [Draft], space: Space) -> List<Version> {
 
 // Makes random copy. Few letters and small penalties make duplicates and ties common.
 // Those of some copy are far apart instead, so that the forecast can't have a lane for each.
-type Writer { rng: random.Rng, scale: Int, choices_left: Int = 6, details: Details = Map() }
+type Writer {
+  rng: random.Rng,
+  scale: Int,
+  choices_left: Int = 6,
+  tallest: Int? = none,
+  details: Details = Map(),
+}
 
 fn Writer.new(seed: u64) -> Writer {
   var rng = random.new(seed)
@@ -149,7 +164,8 @@ fn Writer.penalty(edit self) -> Penalty {
 }
 
 fn Writer.type_size(edit self) -> TypeSize {
-  TypeSize { em: 2 + @rng.below(3), line_height: 3 + @rng.below(2) }
+  line_height = if @tallest is some(most) { 1 + @rng.below(most) } else { 3 + @rng.below(2) }
+  TypeSize { em: 2 + @rng.below(3), line_height }
 }
 
 // Returns how many alternatives the next choice may have, so that all the drafts can be listed.
@@ -224,7 +240,7 @@ fn Writer.whole(edit self) -> Part {
 fn Writer.space(edit self) -> Space { Space { width: @rng.below(20), height: @rng.below(30) } }
 
 fn compiled(part: Part) -> Advert {
-  Advert.new(part, Font.proportional(units_per_em, Map.of_pairs(advances)), base_size)
+  Advert.new(part, Font.proportional(usual.units_per_em, Map.of_pairs(usual.advances)), base_size)
 }
 
 fn finished(versions: [Version]) -> Outcome {
@@ -298,11 +314,67 @@ test "with any budget, it has the best versions so far, and doesn't guess at the
 test "it finds the same with a font whose units are far finer" (seed: u64) {
   var writer = Writer.new(seed)
   part = writer.whole()
-  fine = Map.of_pairs(advances.map(((char, advance)) => (char, advance * 21_845)))
-  ad = Advert.new(part, Font.proportional(units_per_em * 21_845, fine), base_size)
+  fine = Map.of_pairs(usual.advances.map(((char, advance)) => (char, advance * 21_845)))
+  ad = Advert.new(part, Font.proportional(usual.units_per_em * 21_845, fine), base_size)
   all = drafts(part, base_size, writer.details)
   for _ in 0..6 {
     space = writer.space()
     expect ad.fit(space, writer.details, 7) == finished(plain_fit(all, space).first_items(7))
   }
+}
+
+// Returns a space that's just tall enough for one of the drafts, or just too short. A forecast
+// that's too high by any amount shows up there.
+fn Writer.tight_space(edit self, all: [Draft], width: Int, face: Face) -> Space {
+  one = all[@rng.below(all.size)]
+  lines = typeset(one, Space { width, height: largest }, face)?.lines else []
+  Space { width, height: max(lines.sum(line => line.size.line_height) - @rng.below(2), 0) }
+}
+
+// Gives a font odd advances, which the forecast has to round. Any may be 0, even that of a space.
+fn Writer.face(edit self) -> Face {
+  most = [2, 4, 700, 65_536][@rng.below(4)]
+  advances = usual.advances.map(((char, _)) => {
+    (char, if @rng.below(6) == 0 { u16(0) } else { u16(@rng.below(most)) })
+  })
+
+  Face { units_per_em: 1 + @rng.below(most - 1), advances }
+}
+
+test "it finds the same in any font, with lines of any height, in a space that's tight" (
+  seed: u64,
+) {
+  var writer = Writer.new(seed)
+  face = writer.face()
+  writer.tallest = [1, 7, 1000, 300_000_000, largest][writer.rng.below(5)]
+  (size, part) = (writer.type_size(), writer.whole())
+  ad = Advert.new(part, Font.proportional(face.units_per_em, Map.of_pairs(face.advances)), size)
+  all = drafts(part, size, writer.details)
+  for _ in 0..6 {
+    space = writer.tight_space(all, writer.rng.below(40), face)
+    versions = plain_fit(all, space, face)
+    for count in [1, 7] {
+      expect ad.fit(space, writer.details, count) == finished(versions.first_items(count))
+    }
+  }
+}
+
+// The forecast rounds a passage's lines if they vary by 64 or more, and stops counting at 8,192.
+test "it finds the same when the copy takes thousands of lines" (seed: u64) {
+  var writer = Writer.new(seed)
+  writer.choices_left = 2
+  longest = [150, 150, 150, 600, 9000][writer.rng.below(5)]
+  long: Part = :choice(List.filled_by(3, _ => {
+    (Part.text(" ccc".repeat(longest - writer.rng.below(150))), writer.penalty())
+  }))
+
+  parts: List<Part> = [
+    writer.whole(),
+    :sized([(writer.type_size(), 0)], long),
+    :text(writer.text()),
+  ]
+  part: Part = :sequence(parts)
+  all = drafts(part, base_size, writer.details)
+  space = writer.tight_space(all, 18 + writer.rng.below(9), usual)
+  expect compiled(part).fit(space, writer.details) == finished(plain_fit(all, space).first_items(3))
 }

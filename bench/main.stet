@@ -52,6 +52,18 @@ fn awkward_advert(choices: Int) -> Advert {
   Advert.new(sequence(parts), pizza.sans_serif(), size)
 }
 
+// A lane for every penalty would take gigabytes here, and the search is long even with them.
+fn lopsided_advert() -> Advert {
+  var rng = random.new(1), parts: List<Part> = [optional(text("Keep this"), 1_000_000_000)]
+  for _ in 0..40 {
+    for _ in 0..4 { parts.push(optional(text(word(edit rng)), 1 + rng.below(9))) }
+    heading = sized([(TypeSize { em: 14, line_height: 17 }, 0)], text(word(edit rng)))
+    parts.push(optional(heading, 1 + rng.below(9)))
+  }
+
+  Advert.new(sequence(parts), pizza.sans_serif(), TypeSize { em: 10, line_height: 12 })
+}
+
 fn time(
   name: Str,
   advert: Advert,
@@ -106,6 +118,7 @@ fn main() {
   time("1,000 choices, with room", long_advert(1000, 10), Space { width: 200, height: 99_999 }, 3)
   time("100 awkward choices", awkward_advert(100), Space { width: 200, height: 500 }, 3)
   time("500 awkward choices", awkward_advert(500), Space { width: 200, height: 2500 }, 1)
+  time("200 choices, and a huge penalty", lopsided_advert(), Space { width: 200, height: 400 }, 1)
 
   vast = Space { width: 200, height: 17_500 }
   time("5,000 choices, to the budget", long_advert(5000, 1_000_000), vast, 1, budget: 10_000_000)

@@ -15,6 +15,7 @@ pub const full_line: i32 = (1 << width_bits) - 1
 pub const too_much: i32 = 1 << 30
 
 pub type Cell = i32 where 0 <= it <= too_much
+pub const cell_bytes = 4
 
 pub const max_shift = 56
 pub type Shift = Int where 0 <= it <= max_shift

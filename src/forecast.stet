@@ -2,7 +2,7 @@
 // have to pay for the rest of the copy to fit. A forecast is never too high. It's nearly always
 // exact if the tables have a lane for every penalty, and then the machine takes no wrong turning.
 import ./bytecode { Address, Code, Edge, Op, Setting }
-import ./cells { Cell, Shift, block, count_from, first_below, width_bits }
+import ./cells { Cell, Shift, block, cell_bytes, count_from, first_below, max_shift, width_bits }
 import ./layout { Grid, Pen }
 import ./plan { Plans }
 import ./tables { Tables }
@@ -32,17 +32,34 @@ pub type Forecast {
   beyond: Int = hopeless,   // No way that was left out costs less than this in all.
 }
 
-// Returns the sharpest forecast that takes about this many operations on blocks, unless there's
-// none that has a shift below `coarse`. There's a grid for each setting.
-pub fn Forecast.new(code: Code, grids: [Grid], work: Int, coarse: Int) -> Forecast? {
-  plans = Plans.new(code)
-  shift = try plans.shift_within(work)
-  if shift >= coarse { return none }
+// Returns the sharpest forecast that takes about this many operations on blocks, and no more than
+// `max_bytes`, unless there's none that has a shift below `coarse`. There's a grid for each
+// setting.
+pub fn Forecast.new(
+  code: Code,
+  grids: [Grid],
+  work: Int,
+  max_bytes: Int,
+  coarse: Int,
+) -> Forecast? {
+  claim if result is some(forecast) { forecast.bytes() <= max_bytes }
 
-  var forecast = Forecast { tables: Tables.new(code, grids, plans, shift) }
-  forecast.targets.reserve(8)
-  forecast
+  var plans = Plans.new(code)
+  finest = try plans.shift_within(work)
+  for shift in finest..min(coarse, max_shift + 1) {
+    cell_count = plans.place(shift)
+    if cell_count * cell_bytes > max_bytes { continue }
+
+    var forecast = Forecast { tables: Tables.new(code, grids, plans, shift, cell_count) }
+    forecast.targets.reserve(8)
+    return forecast
+  }
+
+  none
 }
+
+// The memory that the tables' cells take.
+pub fn Forecast.bytes(self) -> Int { @tables.cell_count() * cell_bytes }
 
 pub fn Forecast.shift(self) -> Shift { @tables.shift }
 

@@ -22,6 +22,10 @@ const no_word = -1
 // only once this many turns have ended without one.
 const patience = 12
 
+// The most that a forecast may take for each instruction and word. One huge penalty could otherwise
+// fill all the memory that the budget allows, with lanes that no branch reads.
+const forecast_bytes_each = 16 * 1024
+
 // All that a fork has to copy. The queue keeps its cost.
 type Branch {
   at: Address,
@@ -111,9 +115,11 @@ pub fn Machine.run(edit self) -> Outcome {
 // the penalties add up to thousands. If the search drags on, sharper ones take about as long as it
 // has. They aren't counted as steps, but the budget limits them too.
 fn Machine.review_forecast(edit self) {
-  effort = max(@steps, 2 * (@code.ops.size + @code.words.list.size))
+  size = @code.ops.size + @code.words.list.size
+  effort = max(@steps, 2 * size)
+  (work, max_bytes) = (min(16 * effort, @budget / 4), min(forecast_bytes_each * size, 16 * @budget))
   coarse = if @forecast is some(forecast) { forecast.shift() } else { Int.max_value() }
-  if Forecast.new(@code, @grids, min(16 * effort, @budget / 4), coarse) is some(sharper) {
+  if Forecast.new(@code, @grids, work, max_bytes, coarse) is some(sharper) {
     @forecast = take sharper
   }
 

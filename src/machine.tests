@@ -71,7 +71,7 @@ test "duplicate states are dropped, when there are a trillion ways to write a fe
 // Runs the machine with one forecast throughout, or none if that much work isn't enough for one.
 fn with_forecast(program: Program, space: Space, work: Int) -> Outcome {
   var machine = Machine.new(program, program.code, space, 5, 10_000_000)
-  machine.forecast = Forecast.new(program.code, machine.grids, work, Int.max_value())
+  machine.forecast = Forecast.new(program.code, machine.grids, work, 1 << 30, Int.max_value())
   machine.next_review = Int.max_value()
   machine.run()
 }
@@ -132,4 +132,32 @@ test "a forecast allows for passages that vary by hundreds of lines, or have tho
     space = Space { width: 5, height }
     expect with_forecast(program, space, 1_000_000) == with_forecast(program, space, 0)
   }
+}
+
+// One phrase is to be kept at almost any price, and the forecast is too low for the rest.
+fn with_one_huge_penalty(groups: Int) -> Program {
+  var parts: List<Part> = [:choice([(:text("Keep this"), 0), (:text(""), 1_000_000_000)])]
+  for group in 0..groups {
+    for i in 0..4 {
+      word = " {"x".repeat((group + i) % 6)}{group}{i}"
+      parts.push(:choice([(:text(word), 0), (:text(""), 1 + (7 * group + 5 * i) % 9)]))
+    }
+
+    heading: Part = :sized([(TypeSize { em: 1, line_height: 2 }, 0)], :text("No. {group}"))
+    parts.push(:choice([(heading, 0), (:text(""), 1 + group % 9)]))
+  }
+
+  compiled(:sequence(parts))
+}
+
+test "the forecast's tables are limited by the size of the copy, and by the budget" {
+  program = with_one_huge_penalty(12)
+  budget = each(20_000, 100_000_000, 4_000_000_000)
+  var machine = Machine.new(program, program.code, Space { width: 30, height: 12 }, 5, budget)
+  _ = machine.run()
+
+  // The search was long enough to ask for sharper forecasts several times.
+  expect machine.steps >= 20_000
+  size = program.code.ops.size + program.code.words.list.size
+  expect machine.forecast is some(forecast) and forecast.bytes() <= min(16_384 * size, 16 * budget)
 }

@@ -86,7 +86,7 @@ pub fn Plans.shift_within(self, work: Int) -> Shift? {
 
 // Gives each table its place, and returns how many cells there are. A table may be read from a
 // block before its start to one after its end, and a curve has those blocks to itself.
-pub fn Plans.place(edit self, shift: Shift) -> Int {
+pub fn Plans.place(edit self, shift: Shift) -> Size {
   var end: u32 = 1
   for at in 0..@list.size {
     edit plan = @list[at]

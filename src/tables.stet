@@ -14,13 +14,23 @@ import ./plan { Index, Plan, Plans, Span }
 
 pub type Tables { plans: Plans, gauge: Gauge, cells: List<Cell>, pub readonly shift: Shift }
 
-// There's a grid for each setting.
-pub fn Tables.new(code: Code, grids: [Grid], take plans: Plans, shift: Shift) -> Tables {
+// There's a grid for each setting, and the plans have been placed in this many cells.
+pub fn Tables.new(
+  code: Code,
+  grids: [Grid],
+  take plans: Plans,
+  shift: Shift,
+  cell_count: Size,
+) -> Tables {
+  claim result.cell_count() == cell_count
+
   var tables = Tables { plans, gauge: Gauge.new(grids), cells: [], shift }
-  tables.cells.grow_by(tables.plans.place(shift), too_much)
+  tables.cells.grow_by(cell_count, too_much)
   fill_cells(edit tables.cells, code, tables.plans.list, tables.gauge, shift)
   tables
 }
+
+pub fn Tables.cell_count(self) -> Size { @cells.size }
 
 simd fn fill_cells(edit cells: [Cell], code: Code, plans: [Plan], gauge: Gauge, shift: Shift) {
   for at, op in code.ops {

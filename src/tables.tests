@@ -10,7 +10,9 @@ fn filled(part: Part, shift: Shift = 0) -> (Tables, Address) {
   program = compile(part, Font.monospaced(), one)
   space = Space { width: 10, height: 20 }
   grids = program.settings.map(size => Grid.new(space, program.sizes.key_at(size), 1, 1))
-  (Tables.new(program.code, grids, Plans.new(program.code), shift), program.code.start.to)
+  var plans = Plans.new(program.code)
+  cell_count = plans.place(shift)
+  (Tables.new(program.code, grids, plans, shift, cell_count), program.code.start.to)
 }
 
 fn lines_by_lane(part: Part, shift: Shift = 0) -> List<Int> {

@@ -100,10 +100,12 @@ pub fn Machine.run(edit self) -> Outcome {
     if @steps >= @next_review and (@room is :tight or @fruitless_turns > 1) { @review_forecast() }
     match @advance(branch) {
       :waiting | :dead => @fruitless_turns += 1
-      :accepted(output) => versions.push(Version {
-        penalty: @queue.penalty,
-        lines: @outputs.lines(output, @program.sizes),
-      })
+      :accepted(output) => {
+        // A version has its own copy of the output that its branch shared.
+        @steps += Int(output.line_count) + Int(output.size) / 64
+        lines = @outputs.lines(output, @program.sizes)
+        versions.push(Version { penalty: @queue.penalty, lines })
+      }
       :out_of_budget => return :out_of_budget(versions)
     }
   }
@@ -242,6 +244,9 @@ inline fn Machine.set(edit self, edit branch: Branch, run: Run) -> Bool {
   (first, last) = (@code.words.list[run.first], @code.words.list[run.end - 1])
   is_joined = run.is_joined and branch.open_width != no_word
 
+  // The words take time and memory even if they don't all fit.
+  @steps += max(Int(run.end - run.first) - 1, Int(last.end - first.start) / 64)
+
   // This takes a place in the words' text to the same place in the output.
   shift = Int(branch.output.size) - Int(first.start) - Int(is_joined)
 
@@ -267,7 +272,6 @@ inline fn Machine.set(edit self, edit branch: Branch, run: Run) -> Bool {
     (branch.open_width, branch.open_start) = (last.width, u32(last.start + shift))
   }
 
-  @steps += max(Int(run.end - run.first) - 1, Int(last.end - first.start) / 64)
   @outputs.write(edit branch.output, @code.words, run, is_joined, size)
   true
 }

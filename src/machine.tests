@@ -59,7 +59,7 @@ test "with an exact forecast, each version takes one pass through the code" {
 }
 
 test "if the forecast shows that nothing fits, there's no search" {
-  expect steps_taken(compiled(:sequence([:text("Wolverhampton"), :text(" x")])), 9, 9) <= 2
+  expect steps_taken(compiled(:sequence([:text("Wolverhampton"), :text(" x")])), 9, 2) <= 2
 }
 
 test "duplicate states are dropped, when there are a trillion ways to write a few wordings" {
@@ -160,4 +160,11 @@ test "the forecast's tables are limited by the size of the copy, and by the budg
   expect machine.steps >= 20_000
   size = program.code.ops.size + program.code.words.list.size
   expect machine.forecast is some(forecast) and forecast.bytes() <= min(16_384 * size, 16 * budget)
+}
+
+test "words cost steps even if the last of them doesn't fit" {
+  program = compiled(:text(" a".repeat(1000) + " Wolverhampton"))
+  var machine = Machine.new(program, program.code, Space { width: 9, height: 9000 }, 5, 10_000)
+  expect machine.run() == :nothing_fits and machine.forecast is none
+  expect machine.steps >= 1000
 }

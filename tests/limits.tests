@@ -62,3 +62,21 @@ test "with eighty choices, the best five penalties are a knapsack's" (seed: u64)
   expected = least.flat_map(penalties => penalties).sorted()
   expect outcome is :found(versions) and versions.map(v => v.penalty) == expected[..5]
 }
+
+// The versions share all but their last few words while they're being found.
+test "the budget limits the memory that the versions take, however many are asked for" {
+  start = each(" word".repeat(2000), "x".repeat(10_000))
+  endings = List.filled_by(30, i => optional(text(" {i}"), 1))
+  ad = advert(sequence([text(start)] + endings))
+  width = if start.contains(" ") { 4 } else { largest }
+  budget = 10_000
+  :out_of_budget(versions) = ad.fit(
+    Space { width, height: largest },
+    count: 1 << 40,
+    budget: budget,
+  ) else panic("there are billions")
+
+  // The last version may go over.
+  lines = versions[..versions.size - 1].flat_map(version => version.lines)
+  expect lines.size <= budget and lines.sum(line => line.text.size) <= 64 * budget
+}

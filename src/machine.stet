@@ -179,6 +179,9 @@ simd fn Machine.advance(edit self, start: Branch) -> Stop {
       }
       :call => panic("the fields have been filled in")
       :accept => {
+        // Otherwise this version has been held back, and a worse one may have taken its place.
+        if cost != branch.paid { panic("a version's forecast was too high") }
+
         // The room that's left no longer matters, so this drops just the repeated wordings.
         branch.pen = Pen {}
         return if @admit(branch) { :accepted(branch.output) } else { :dead }

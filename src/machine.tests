@@ -3,6 +3,7 @@ import ./compiler { compile }
 import ./font { Font }
 import ./layout { TypeSize }
 import ./part { Part, Penalty }
+import ./samples { Sample }
 import ./version { Line }
 
 const one = TypeSize { em: 1, line_height: 1 }
@@ -107,6 +108,23 @@ test "no forecast, however sharp or coarse, changes what's found" (seed: u64) {
   }
 
   expect run(program, space.width, space.height, 10_000_000) == expected
+}
+
+// Most small searches end before the machine starts to record its states.
+test "dropping states from the first turn on changes nothing that's found" (seed: u64) {
+  Sample { program, code, space, grids } = Sample.new(seed, choices: 8)
+  count = each(1, 2, 5)
+  outcomes = [(Int.min_value(), 0), (patience, 0), (patience, 150), (patience, 3000)].map(
+    ((turns, work)) => {
+      var machine = Machine.new(program, code, space, count, 10_000_000)
+      machine.forecast = Forecast.new(code, grids, work, 1 << 30, Int.max_value())
+      (machine.next_review, machine.fruitless_turns) = (Int.max_value(), turns)
+      machine.run()
+    }
+  )
+
+  expect outcomes[0] is not :out_of_budget(_)
+  expect outcomes.all(outcome => outcome == outcomes[0])
 }
 
 test "a search that drags on gets a sharper forecast" {

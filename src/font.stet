@@ -6,6 +6,10 @@ pub type UnitsPerEm = Int where 1 <= it <= 65_535  // Font files keep this in 16
 
 // `by_byte` has the advances of the ASCII characters again, and `look_up` for any other byte.
 pub type Font { pub readonly units_per_em: UnitsPerEm, advances: Advances, by_byte: [u32; 256] }
+  claim every byte in 0..256 {
+    @by_byte[byte]
+      == if byte < 128 and @advances.of_code(byte) is some(width) { width } else { look_up }
+  }
 
 // A text of up to `short` bytes has an advance of `look_up` just when its sum is that much.
 const short = 1 << 12
@@ -36,22 +40,58 @@ pub fn Font.monospaced(units_per_em: UnitsPerEm = 1, column_width: u16 = 1) -> F
 fn Font.new(units_per_em: UnitsPerEm, take advances: Advances) -> Font {
   var by_byte = [look_up; 256]
   for byte in 0..128 {
+    invariant every each in 0..256 {
+      by_byte[each]
+        == if each < byte and advances.of_code(each) is some(width) { width } else { look_up }
+    }
+
     if advances.of(Char(u8(byte))) is some(width) { by_byte[byte] = u32(width) }
   }
 
   Font { units_per_em, advances, by_byte }
 }
 
+// Whether the font has every character of a text.
+pub spec fn Font.can_print(self, text: [u8]) -> Bool {
+  every code in utf8_chars(text) { @advances.of_code(code) is not none }
+}
+
+// The sum of the advances of a text's characters.
+pub spec fn Font.width(self, text: [u8]) -> Int {
+  claim result >= 0
+
+  utf8_chars(text).sum(code => @advances.of_code(code) else 0)
+}
+
 // Returns the width of the text in the font's units.
 pub fn Font.measure(self, text: Str) -> Size fails MissingGlyph {
+  claim succeeds == @can_print(text)
+  claim if succeeds { result == @width(text) }
+
   if text.size <= short {
     var sum: u64 = 0
-    for byte in text.bytes { sum += u64(@by_byte[byte]) }
+    for at, byte in text.bytes {
+      invariant if sum < look_up {
+        is_utf8(text.bytes[..at])
+          and @can_print(text.bytes[..at])
+          and sum == @width(text.bytes[..at])
+      }
+
+      proof if byte < 128 and sum < look_up {
+        utf8_push(text.bytes[..at], byte)
+        prove text.bytes[..at + 1] == text.bytes[..at] + utf8_of(byte)
+      }
+
+      sum += u64(@by_byte[byte])
+    }
+
     if sum < look_up { return Size(sum) }
   }
 
   var width: Size = 0
   for char in text.chars {
+    invariant width + @width(_rest) == @width(text) and @can_print(_rest) == @can_print(text)
+
     quick = @by_byte[min(Int(char), 255)]
     width += if quick < look_up {
       Int(quick)
@@ -61,6 +101,13 @@ pub fn Font.measure(self, text: Str) -> Size fails MissingGlyph {
   }
 
   width
+}
+
+spec fn Advances.of_code(self, code: Int) -> Int? {
+  claim if result is some(width) { 0 <= width <= 2 * 65_535 }
+
+  if not 0 <= code < 0x11_0000 { return none }
+  Int(try @of(try Char.of(u32(code))))
 }
 
 fn Advances.of(self, char: Char) -> Size? {

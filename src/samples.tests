@@ -58,7 +58,8 @@ fn Writer.alternatives(edit self, most: Int) -> Int {
 
 fn Writer.part(edit self, depth: Int) -> Part {
   match if depth == 0 { 0 } else { @rng.below(24) } {
-    0..=4 => :text([" a", " bb cc", " abca ", "c", ",", "ab c", " cc a abc", " ", ""][@rng.below(9)])
+    0..=4 =>
+      :text([" a", " bb cc", " abca ", "c", ",", "ab c", " cc a abc", " ", ""][@rng.below(9)])
     5 => :line_break
     6 => :field("town", List.filled_by(@alternatives(2) - 1, _ => {
       Abbreviation { full: ["bb", "a bb", "a cc"][@rng.below(3)], short: "b", penalty: @penalty() }

@@ -7,7 +7,7 @@ pub module
 
 import ./src/abbreviation
 import ./src/bytecode { Program }
-import ./src/check { are_sound }
+import ./src/check { are_cheapest_first, are_sound, fits_in, has_all }
 import ./src/compiler
 import ./src/details as filling
 import ./src/font as fonts
@@ -100,13 +100,12 @@ pub fn Advert.fit(
   count: Count = 3,
   budget: Budget = 10_000_000,
 ) -> Outcome fails MissingDetail | MissingGlyph {
+  claim if succeeds { are_cheapest_first(result.versions()) }
   claim if succeeds {
-    are_sound(
-      result.versions(),
-      space,
-      @program.font,
-      requiring.spelled_out(@requirements, details),
-    )
+    every version in result.versions() {
+      fits_in(version.lines, space, @program.font)
+        and has_all(version.lines, requiring.spelled_out(@requirements, details))
+    }
   }
 
   wordings = requiring.spelled_out(@requirements, details)

@@ -3,10 +3,43 @@ import ./font { Font }
 import ./layout { Space }
 import ./version { Line, Version }
 
-// Whether the versions are cheapest first, and each one fits and has all the required wording.
+pub spec fn are_cheapest_first(versions: [Version]) -> Bool {
+  every i in 1..versions.size { versions[i - 1].penalty <= versions[i].penalty }
+}
+
+pub spec fn fits_across(line: Line, space: Space, font: Font) -> Bool {
+  font.can_print(line.text)
+    and font.width(line.text) * line.size.em <= space.width * font.units_per_em
+}
+
+pub spec fn fits_in(lines: [Line], space: Space, font: Font) -> Bool {
+  (every line in lines { fits_across(line, space, font) })
+    and lines.sum(line => line.size.line_height) <= space.height
+}
+
+// The end of a line is read as a space.
+pub spec fn read_out(lines: [Line]) -> [u8] {
+  last = lines.last() else return []
+  if lines.size == 1 { last.text } else { read_out(lines[..lines.size - 1]) + " " + last.text }
+}
+
+pub spec fn has_all(lines: [Line], required: [Text]) -> Bool {
+  every wording in required { read_out(lines).contains(wording) }
+}
+
 pub fn are_sound(versions: [Version], space: Space, font: Font, required: [Text]) -> Bool {
+  claim result
+    == (are_cheapest_first(versions) and every version in versions {
+      fits_in(version.lines, space, font) and has_all(version.lines, required)
+    })
+
   var whole = ""
   for i, version in versions {
+    invariant are_cheapest_first(versions[..i])
+    invariant every done in versions[..i] {
+      fits_in(done.lines, space, font) and has_all(done.lines, required)
+    }
+
     if i > 0 and version.penalty < versions[i - 1].penalty { return false }
 
     checked = if i > 0 { versions[i - 1].lines[..] } else { version.lines[..0] }
@@ -20,6 +53,9 @@ pub fn are_sound(versions: [Version], space: Space, font: Font, required: [Text]
 // The lines in `checked` are known to be narrow enough. Most lines are among those, as far from the
 // top or from the foot.
 fn fits(lines: [Line], checked: [Line], space: Space, font: Font) -> Bool {
+  proved require every line in checked { fits_across(line, space, font) }
+  claim result == fits_in(lines, space, font)
+
   for i, line in lines {
     if is_at(line, checked, i) or is_at(line, checked, i + checked.size - lines.size) { continue }
     if not is_narrow_enough(line, space, font) { return false }
@@ -33,17 +69,23 @@ inline fn is_at(line: Line, lines: [Line], i: Int) -> Bool {
 }
 
 fn is_narrow_enough(line: Line, space: Space, font: Font) -> Bool {
+  claim result == fits_across(line, space, font)
+
   units = font.measure(line.text) catch _ { return false }
   i128(units) * line.size.em <= space.width * font.units_per_em
 }
 
-// The end of a line is read as a space. `whole` is scratch space.
+// `whole` is scratch space.
 fn contains_all(lines: [Line], required: [Text], edit whole: Text) -> Bool {
+  claim result == has_all(lines, required)
+
   if required.is_empty() { return true }
 
   whole.clear()
   whole.reserve(lines.sum(line => line.text.size + 1))
   for i, line in lines {
+    invariant whole == read_out(lines[..i])
+
     if i > 0 { whole.push(' ') }
     whole.add(line.text)
   }

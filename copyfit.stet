@@ -14,7 +14,7 @@ import ./src/font as fonts
 import ./src/layout
 import ./src/machine as machines { Machine }
 import ./src/part as parts
-import ./src/required as requiring
+import ./src/required as requiring { always_has, may_have }
 import ./src/version as versions
 
 pub type Abbreviation = abbreviation.Abbreviation
@@ -88,6 +88,19 @@ pub type Advert { program: Program, requirements: List<Wording> }
 // Compiles copy that's to be set in this font. `size` is for what's outside any `sized` part.
 pub fn Advert.new(part: Part, font: Font, size: TypeSize) -> Advert
     fails BlankAbbreviation | CanBeLeftOut | EmptyChoice | MissingGlyph {
+  // Copy is refused just if it could leave out required wording, and `fit` looks for all of that.
+  claim if succeeds {
+    every wording: Wording {
+      if may_have(part, wording) {
+        always_has(part, wording) and result.requirements.has(wording)
+      }
+    }
+  }
+
+  claim if fails CanBeLeftOut { wording } {
+    may_have(part, wording) and not always_has(part, wording)
+  }
+
   program = compiler.compile(part, font, size)
   Advert { program, requirements: requiring.requirements(part) }
 }

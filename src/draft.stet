@@ -1,0 +1,38 @@
+// Only for claims: what the copy says once its choices have been made. Any Picks will do for any
+// part, so a claim about all Picks is about every draft of the copy.
+import ./layout { TypeSize }
+import ./part { Part, Penalty }
+
+// Which alternative or size a part takes, and the picks for the parts inside it.
+pub spec data Picks { number: Int = 0, inner: List<Picks> = [] }
+
+pub spec fn Picks.among(self, count: Int) -> Int {
+  if 0 <= @number < count { @number } else { 0 }
+}
+
+pub spec fn Picks.size_among(self, sizes: [(TypeSize, Penalty)]) -> TypeSize? {
+  if sizes.size == 0 { none } else { sizes[@among(sizes.size)].0 }
+}
+
+pub spec fn Picks.at(self, i: Int) -> Picks { @inner.get(i) else Picks {} }
+
+// Some wording, a field or a line break, and the size that it's set in.
+pub spec data Piece { part: Part, size: TypeSize }
+
+pub spec fn draft(part: Part, picks: Picks, size: TypeSize) -> List<Piece> {
+  match part {
+    :sequence(parts) => draft_of_first(parts, parts.size, picks, size)
+    :choice(alternatives) => if alternatives.size == 0 {
+      []
+    } else {
+      draft(alternatives[picks.among(alternatives.size)].0, picks.at(0), size)
+    }
+    :sized(sizes, inner) => draft(inner, picks.at(0), picks.size_among(sizes) else size)
+    else => [Piece { part, size }]
+  }
+}
+
+pub spec fn draft_of_first(parts: [Part], count: Int, picks: Picks, size: TypeSize) -> List<Piece> {
+  if not 0 < count <= parts.size { return [] }
+  draft_of_first(parts, count - 1, picks, size) + draft(parts[count - 1], picks.at(count - 1), size)
+}

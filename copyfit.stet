@@ -6,6 +6,7 @@
 pub module
 
 import ./src/abbreviation
+import ./src/area { is_least }
 import ./src/bytecode { Program }
 import ./src/check { are_cheapest_first, are_sound, fits_in, has_all }
 import ./src/compiler
@@ -100,6 +101,10 @@ pub fn Advert.new(part: Part, font: Font, size: TypeSize) -> Advert
   claim if fails CanBeLeftOut { wording } {
     may_have(part, wording) and not always_has(part, wording)
   }
+
+  // `fit` measures in this font, and calls a space far too small by an area that no draft is below.
+  claim if succeeds { identical(result.program.font, font) }
+  claim if succeeds { is_least(result.program.area.least, part, font, size) }
 
   program = compiler.compile(part, font, size)
   Advert { program, requirements: requiring.requirements(part) }

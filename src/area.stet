@@ -1,8 +1,11 @@
 // How much of a space the copy's words would cover, leaving out the gaps and the details. That's
 // enough to tell a space that's far too small, or one that has plenty of room, before any search.
+import ./check { fits_across, fits_in }
+import ./draft { Picks, Piece, draft, draft_of_first }
 import ./font { Font, MissingGlyph }
 import ./layout { Space, TypeSize }
 import ./part { Part, Penalty }
+import ./version { Line }
 
 // No version covers less than `least`, and `cheapest` is for the cheapest choices. A word covers
 // its width in the font's units, times its `em` and its `line_height`.
@@ -10,7 +13,33 @@ pub data Area { least: i128 = 0, cheapest: i128 = 0 }
 
 pub type Room = too_little | tight | plenty
 
+// What the words of a draft cover, leaving out the details.
+pub spec fn area_of_words(pieces: [Piece], font: Font) -> Int {
+  pieces.sum(piece => match piece.part {
+    :text(text) | :required(text) =>
+      words_width(text, font) * (piece.size.em * piece.size.line_height)
+    else => 0
+  })
+}
+
+pub spec fn words_width(text: [u8], font: Font) -> Int {
+  claim result >= 0
+
+  text.word_list().sum(word => font.width(word))
+}
+
+// What finished lines cover, with their gaps and details.
+pub spec fn area_of_lines(lines: [Line], font: Font) -> Int {
+  lines.sum(line => font.width(line.text) * line.size.em * line.size.line_height)
+}
+
+pub spec fn is_least(area: Int, part: Part, font: Font, size: TypeSize) -> Bool {
+  every picks: Picks { area <= area_of_words(draft(part, picks, size), font) }
+}
+
 pub fn Area.new(part: Part, font: Font, size: TypeSize) -> Area fails MissingGlyph {
+  claim if succeeds { is_least(result.least, part, font, size) }
+
   covered(part, font, Area { least: per_unit(size), cheapest: per_unit(size) })
 }
 
@@ -18,33 +47,78 @@ fn per_unit(size: TypeSize) -> i128 { i128(size.em) * size.line_height }
 
 // `unit` is what one of the font's units covers.
 fn covered(part: Part, font: Font, unit: Area) -> Area fails MissingGlyph {
+  claim if succeeds {
+    every size: TypeSize {
+      if unit.least <= size.em * size.line_height { is_least(result.least, part, font, size) }
+    }
+  }
+
   match part {
     :text(text) | :required(text) => {
       width = text.words().list().sum(word => font.measure(word))
+      prove width == words_width(text, font)
+      prove every size: TypeSize {
+        if unit.least <= size.em * size.line_height {
+          is_least(unit.least * width, part, font, size)
+        }
+      } by {
+        a_text_covers_its_words(part, text, font, size, unit.least)
+      }
+
       Area { least: unit.least * width, cheapest: unit.cheapest * width }
     }
     :field(_, _) | :required_field(_) | :line_break => Area {}
     :sequence(parts) => {
       var total = Area {}
-      for inner in parts {
+      for i, inner in parts {
+        invariant every size: TypeSize {
+          every picks: Picks {
+            if unit.least <= size.em * size.line_height {
+              total.least <= area_of_words(draft_of_first(parts, i, picks, size), font)
+            }
+          }
+        }
+
         Area { least, cheapest } = covered(inner, font, unit)
         total = Area { least: total.least + least, cheapest: total.cheapest + cheapest }
       }
 
       total
     }
-    :choice(alternatives) =>
-      among(alternatives.map(((inner, penalty)) => (covered(inner, font, unit), penalty)))
+    :choice(alternatives) => {
+      areas = alternatives.map(((inner, penalty)) => (covered(inner, font, unit), penalty))
+      prove every size: TypeSize {
+        every i in 0..alternatives.size {
+          if unit.least <= size.em * size.line_height {
+            is_least(areas[i].0.least, alternatives[i].0, font, size)
+          }
+        }
+      }
+
+      among(areas)
+    }
     :sized(sizes, inner) => {
       units = sizes.map(
         ((size, penalty)) => (Area { least: per_unit(size), cheapest: per_unit(size) }, penalty)
       )
-      covered(inner, font, among(units))
+      smallest = among(units)
+      area = covered(inner, font, smallest)
+      prove every i in 0..sizes.size { smallest.least <= sizes[i].0.em * sizes[i].0.line_height }
+      prove every size: TypeSize {
+        every picks: Picks { area.least <= area_of_words(draft(part, picks, size), font) }
+      } by {
+        prove is_least(area.least, inner, font, picks.size_among(sizes) else size)
+      }
+
+      area
     }
   }
 }
 
 fn among(alternatives: [(Area, Penalty)]) -> Area {
+  claim every alternative in alternatives { result.least <= alternative.0.least }
+  claim if alternatives.is_empty() { result.least == 0 }
+
   (cheapest, _) = alternatives.min_by(((_, penalty)) => penalty) else return Area {}
   var least = cheapest.least
   for (area, _) in alternatives { least = min(least, area.least) }
@@ -53,6 +127,51 @@ fn among(alternatives: [(Area, Penalty)]) -> Area {
 
 // There's plenty of room if the cheapest choices would leave two fifths of the space blank.
 pub fn Area.room_in(self, space: Space, font: Font) -> Room {
+  claim if result is :too_little {
+    every lines: List<Line> {
+      if fits_in(lines, space, font) { area_of_lines(lines, font) < @least }
+    }
+  }
+
+  prove every lines: List<Line> {
+    if fits_in(lines, space, font) {
+      area_of_lines(lines, font) <= space.width * font.units_per_em * space.height
+    }
+  } by {
+    lines_cover_no_more_than_their_box(lines, space, font)
+  }
+
   whole = i128(space.width * font.units_per_em) * space.height
   if @least > whole { :too_little } else if @cheapest <= whole * 3 / 5 { :plenty } else { :tight }
+}
+
+// If a space is called too small, no lines that fit it have room for the words of any draft.
+pub proof fn no_draft_fits_a_space_that_is_too_small(
+  part: Part,
+  font: Font,
+  size: TypeSize,
+  space: Space,
+  picks: Picks,
+  lines: List<Line>,
+) {
+  claim if Area.new(part, font, size) returns area and area.room_in(space, font) is :too_little {
+    not fits_in(lines, space, font)
+      or area_of_lines(lines, font) < area_of_words(draft(part, picks, size), font)
+  }
+}
+
+proof fn lines_cover_no_more_than_their_box(lines: [Line], space: Space, font: Font) {
+  claim if every line in lines { fits_across(line, space, font) } {
+    area_of_lines(lines, font)
+      <= space.width * font.units_per_em * lines.sum(line => line.size.line_height)
+  }
+}
+
+proof fn a_text_covers_its_words(part: Part, text: Str, font: Font, size: TypeSize, unit: Int) {
+  require (part is :text(own) | :required(own)) and own == text
+  require unit <= size.em * size.line_height
+
+  claim is_least(unit * words_width(text, font), part, font, size)
+
+  prove unit * words_width(text, font) <= words_width(text, font) * (size.em * size.line_height)
 }

@@ -1,6 +1,6 @@
 // Turns copy into bytecode.
 import ./abbreviation { Abbreviation, BlankAbbreviation, tidied }
-import ./area { Area }
+import ./area { Area, is_least }
 import ./bytecode { Address, Code, Edge, Field, Op, Program, Scope, Setting }
 import ./font { Font, MissingGlyph }
 import ./layout { TypeSize }
@@ -15,6 +15,10 @@ EmptyChoice is Shown {
 }
 
 pub fn compile(part: Part, font: Font, size: TypeSize) -> Program {
+  claim if succeeds {
+    identical(result.font, font) and is_least(result.area.least, part, font, size)
+  }
+
   code = Code { words: Words.new(font) }
   var fields = Set<Field>()
   validate(part, font, edit fields)

@@ -1,14 +1,15 @@
 // Runs a program, always advancing the branch that costs the least. That counts what it has paid,
 // and what it's forecast to pay for the rest of the copy to fit.
-import ./area { Room }
+import ./area { Room, area_of_lines }
 import ./bytecode { Address, Code, Edge, Op, Program, Setting }
+import ./check { fits_in }
 import ./forecast { Forecast, Place, hopeless }
 import ./frames { Frame, Frames, Stack, empty_stack }
 import ./layout { Grid, Pen, Space }
 import ./output { Output, Outputs }
 import ./queue { Queue }
 import ./seen { Seen, State }
-import ./version { Outcome, Version }
+import ./version { Line, Outcome, Version }
 import ./words { Run }
 
 // A step adds at most one entry to each of the machine's tables, which have 32-bit indexes.
@@ -67,6 +68,14 @@ pub fn Machine.new(
   count: Count,
   budget: Budget,
 ) -> Machine {
+  claim if result.room is :too_little {
+    every lines: List<Line> {
+      if fits_in(lines, space, program.font) {
+        area_of_lines(lines, program.font) < program.area.least
+      }
+    }
+  }
+
   units_per_em = program.font.units_per_em
   grids = program.settings.map(size => {
     Grid.new(space, program.sizes.key_at(size), units_per_em, code.words.gap_width)

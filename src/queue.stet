@@ -8,11 +8,9 @@
 // the cursor, which are quick to add to and slow to search. If it's popped often, it becomes a
 // tree.
 import ./pool { Pool }
-import ./sweep { Sweep }
+import ./sweep { Entry, Sides, Sweep }
 
 const plain_pops = 16
-
-type Entry { penalty: Int, slot: u32 }
 
 pub type Queue<T: Plain> {
   slots: Pool<T> = Pool {},
@@ -23,9 +21,40 @@ pub type Queue<T: Plain> {
   sweep: Sweep? = none,
   pub readonly penalty: Int = 0,  // This is that of the last item that was popped.
 }
+  claim if @sweep is some(sweep) {
+    sweep.is_valid() and sweep.penalty == @penalty and @pops >= plain_pops
+  }
+  claim @sides().come_after(@penalty)
+  claim every entry in @sides().all() { entry.penalty < Int.max_value() }
+  claim are_apart(@sides().all(), @slots.vacant, @slots.items.size)
+
+// The waiting items on each side of the cursor, with their penalties, in the order of the choices.
+pub spec fn Queue.items_ahead(self) -> List<(Int, T?)> { items_of(@sides().ahead, @slots.items) }
+pub spec fn Queue.items_behind(self) -> List<(Int, T?)> { items_of(@sides().behind, @slots.items) }
+
+spec fn items_of<T: Plain>(entries: [Entry], items: [T]) -> List<(Int, T?)> {
+  entries.map(entry => (entry.penalty, items.get(entry.slot)))
+}
+
+spec fn Queue.sides(self) -> Sides {
+  if @sweep is some(sweep) { sweep.sides() } else { plain_sides(@ahead, @behind) }
+}
+
+spec fn plain_sides(ahead: [Entry], behind: [Entry]) -> Sides {
+  Sides { ahead, behind: behind.reversed() }
+}
+
+// Whether each entry has a slot to itself, which isn't vacant.
+spec fn are_apart(entries: [Entry], vacant: [u32], slot_count: Int) -> Bool {
+  every slot: u32 {
+    entries.count(entry => entry.slot == slot) + vacant.count_of(slot) <= Int(slot < slot_count)
+  }
+}
 
 // Returns an empty queue, with room for this many items to start with.
 pub fn Queue.new(capacity: Size = 0) -> Queue<T> {
+  claim result.items_ahead().size == 0 and result.items_behind().size == 0 and result.penalty == 0
+
   var queue = Queue<T> {}
   queue.slots.items.reserve(capacity)
   queue.ahead.reserve(capacity)
@@ -37,6 +66,13 @@ pub fn Queue.new(capacity: Size = 0) -> Queue<T> {
 // that one since, and before the others. It can't be cheaper than that one, or go ahead of it in a
 // tie.
 pub inline fn Queue.push(edit self, penalty: Int, item: T, is_ahead: Bool = false) {
+  spec added = [(penalty, some(item))]
+
+  proved require @penalty + Int(is_ahead) <= penalty < Int.max_value()
+  claim identical(@items_ahead(), (old self).items_ahead() + if is_ahead { added } else { [] })
+  claim identical(@items_behind(), (if is_ahead { [] } else { added }) + (old self).items_behind())
+  claim @penalty == old @penalty
+
   slot = @slots.add(item)
   if edit @sweep is some(sweep) {
     sweep.push(penalty, slot, is_ahead)
@@ -45,16 +81,34 @@ pub inline fn Queue.push(edit self, penalty: Int, item: T, is_ahead: Bool = fals
   } else {
     @behind.push(Entry { penalty, slot })
   }
+
+  spec before = (old self).sides()
+  prove @sides() == before.with_entry(Entry { penalty, slot }, is_ahead)
+  prove before.all().count(entry => entry.slot == slot) == 0
+  prove every entry in before.all() {
+    identical(@slots.items.get(entry.slot), (old @slots.items).get(entry.slot))
+  }
+
+  prove identical(items_of(before.ahead, @slots.items), (old self).items_ahead())
+  prove identical(items_of(before.behind, @slots.items), (old self).items_behind())
 }
 
 // Removes the first of the cheapest items.
 pub fn Queue.pop(edit self) -> T? {
+  spec all = (old self).items_ahead() + (old self).items_behind()
+
+  claim (result is none) == (all.size == 0)
+  claim if result is not none {
+    identical(all, @items_ahead() + [(@penalty, result)] + @items_behind())
+  }
+
+  claim if result is none { @items_ahead().size == 0 and @items_behind().size == 0 }
+  claim every item in @items_ahead() { item.0 > @penalty }
+  claim every item in @items_behind() { item.0 >= @penalty }
+
   @pops += 1
   if @pops == plain_pops {
-    var sweep = Sweep.new(@penalty)
-    for entry in @ahead { sweep.push(entry.penalty, entry.slot, is_ahead: true) }
-    for entry in @behind { sweep.push(entry.penalty, entry.slot, is_ahead: false) }
-    (@ahead, @behind, @sweep) = ([], [], sweep)
+    (@sweep, @ahead, @behind) = (as_sweep(@ahead, @behind, @penalty), [], [])
   }
 
   var first: (Int, u32)? = none
@@ -70,7 +124,43 @@ pub fn Queue.pop(edit self) -> T? {
   @slots.items[slot]
 }
 
+fn as_sweep(ahead: [Entry], behind: [Entry], penalty: Int) -> Sweep {
+  proved require plain_sides(ahead, behind).come_after(penalty)
+  claim result.is_valid()
+    and result.penalty == penalty
+    and result.sides() == plain_sides(ahead, behind)
+
+  var sweep = Sweep.new(penalty)
+  for i, entry in ahead {
+    invariant sweep.is_valid()
+      and sweep.penalty == penalty
+      and sweep.sides() == plain_sides(ahead[..i], [])
+
+    sweep.push(entry.penalty, entry.slot, is_ahead: true)
+  }
+
+  for i, entry in behind {
+    invariant sweep.is_valid()
+      and sweep.penalty == penalty
+      and sweep.sides() == plain_sides(ahead, behind[..i])
+
+    sweep.push(entry.penalty, entry.slot, is_ahead: false)
+  }
+
+  sweep
+}
+
 fn pop_plainly(edit ahead: List<Entry>, edit behind: List<Entry>) -> (Int, u32)? {
+  spec all = plain_sides(old ahead, old behind).all()
+
+  proved require every entry in all { entry.penalty < Int.max_value() }
+  claim if result is some((penalty, slot)) {
+    all == ahead + [Entry { penalty, slot }] + behind.reversed()
+      and plain_sides(ahead, behind).come_after(penalty)
+  } else {
+    all == [] and ahead == [] and behind == []
+  }
+
   (least_ahead, least_behind) = (least(ahead), least(behind))
   if least_behind < least_ahead {
     return pop_up_to(
@@ -85,14 +175,30 @@ fn pop_plainly(edit ahead: List<Entry>, edit behind: List<Entry>) -> (Int, u32)?
 
 // Moves the cursor to an entry of one list, and removes that entry.
 inline fn pop_up_to(edit from: List<Entry>, edit to: List<Entry>, found: Int?) -> (Int, u32)? {
+  claim if found is some(at) and 0 <= at < old from.size {
+    result == ((old from)[at].penalty, (old from)[at].slot)
+      and from == (old from)[..at]
+      and to == old to + (old from)[at + 1..].reversed()
+  }
+
+  claim if found is none { result is none and from == old from and to == old to }
+
   at = try found
-  for passed in reverse from[at + 1..] { to.push(passed) }
+  for i in reverse at + 1..from.size {
+    invariant to == old to + from[i..].reversed()
+
+    to.push(from[i])
+  }
+
   Entry { penalty, slot } = from[at]
   from.truncate(at)
   (penalty, slot)
 }
 
 fn least(entries: [Entry]) -> Int {
+  claim every entry in entries { result <= entry.penalty }
+  claim result == Int.max_value() or entries.any(entry => entry.penalty == result)
+
   var penalty = Int.max_value()
   for entry in entries { penalty = min(penalty, entry.penalty) }
   penalty

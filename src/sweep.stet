@@ -3,19 +3,29 @@
 // It's a B-tree, in which each entry of an inner page has the least penalty below it. Penalties
 // never fall, so its cursor sweeps from left to right once for each total penalty, and skips the
 // pages that have nothing so cheap.
+part proofs/sweep
+
 import ./pool { Pool }
 
 const page_capacity = 16
 const unreachable = Int.max_value()
+
+pub data Entry { penalty: Int, slot: u32 }
 
 // An entry's link is a branch's in a leaf, and another page in an inner page.
 type Page {
   size: Int = 0,
   penalties: [Int; page_capacity] = [0; page_capacity],
   links: [u32; page_capacity] = [0; page_capacity],
+  limbs: ProofOnly<List<Limb>> = proof_only([]),
+  height: ProofOnly<Int> = proof_only(0),
 } where 0 <= size <= page_capacity
+  claim @limbs.size == @size
+  claim every i in 0..@size {
+    @limbs[i].penalty == @penalties[i] and @limbs[i].link == @links[i]
+  }
 
-type Position { page: u32, at: Int }
+type Position { page: u32, at: Int, outside: ProofOnly<Sides> = proof_only(Sides {}) }
 
 pub type Sweep {
   pages: Pool<Page>,
@@ -23,64 +33,189 @@ pub type Sweep {
   // which are brought up to date as it leaves them.
   path: List<Position>,
   // The penalty of the last entry that was popped. Everything before the cursor costs more.
-  penalty: Int,
+  pub readonly penalty: Int,
+  parents: ProofOnly<List<Int>>,
 }
 
+// The entries on each side of a cursor, in the order of their choices.
+pub spec data Sides { ahead: List<Entry> = [], behind: List<Entry> = [] }
+
+pub spec fn Sides.all(self) -> List<Entry> { @ahead + @behind }
+
+pub spec fn Sides.with_entry(self, entry: Entry, is_ahead: Bool) -> Sides {
+  if is_ahead {
+    Sides { ..self, ahead: @ahead + [entry] }
+  } else {
+    Sides { ..self, behind: [entry] + @behind }
+  }
+}
+
+// Whether an entry at the cursor with this penalty would be the first of the cheapest.
+pub spec fn Sides.come_after(self, penalty: Int) -> Bool {
+  (every entry in @ahead { entry.penalty > penalty })
+    and every entry in @behind { entry.penalty >= penalty }
+}
+
+pub spec fn Sweep.sides(self) -> Sides { @sides_at(0) }
+
+pub spec fn Sweep.is_valid(self) -> Bool { @is_tree(0) and @sides().come_after(@penalty) }
+
 pub fn Sweep.new(penalty: Int) -> Sweep {
+  claim result.is_valid() and result.penalty == penalty and result.sides() == Sides {}
+
   var pages = Pool<Page> {}
   path: List<Position> = [Position { page: pages.add(Page {}), at: 0 }]
-  Sweep { pages, path, penalty }
+  Sweep { pages, path, penalty, parents: proof_only([no_parent]) }
 }
 
 // Adds an entry just ahead of the cursor, or just behind it.
 pub fn Sweep.push(edit self, penalty: Int, link: u32, is_ahead: Bool) {
   require penalty - Int(is_ahead) >= @penalty
+  proved require @is_valid()
+  claim @is_valid() and @penalty == old @penalty
+  claim @sides() == (old self).sides().with_entry(Entry { penalty, slot: link }, is_ahead)
 
   var full = 0
-  while full < @path.size and @pages.items[@path[full].page].size == page_capacity { full += 1 }
-  for level in reverse 0..full { @split(level) }
+  while full < @path.size and @pages.items[@path[full].page].size == page_capacity {
+    invariant every level in 0..full { @limbs_at(level).size == page_capacity }
+
+    full += 1
+  }
+
+  if full == @path.size { @add_root() }
+  for level in reverse 0..full {
+    invariant @is_tree(0) and @sides() == (old self).sides() and @penalty == old @penalty
+    invariant full < @path.size and @limbs_at(level).size < page_capacity
+    invariant every lower in 0..level { @limbs_at(lower).size == page_capacity }
+
+    @split(level)
+  }
+
+  @insert(penalty, link, is_ahead)
+}
+
+inline fn Sweep.insert(edit self, penalty: Int, link: u32, is_ahead: Bool) {
+  proved require @is_tree(0) and penalty >= @penalty
+  claim @is_tree(0) and @penalty == old @penalty
+  claim @sides() == (old self).sides().with_entry(Entry { penalty, slot: link }, is_ahead)
 
   cursor = @path[0]
-  @pages.items[cursor.page].insert(cursor.at, penalty, link)
+  @pages.items[cursor.page].insert(
+    cursor.at,
+    penalty,
+    link,
+    proof_only([Entry { penalty, slot: link }]),
+  )
   @path[0].at += Int(is_ahead)
 }
 
 // Removes the first of the cheapest entries, and leaves the cursor in its place.
 pub fn Sweep.pop(edit self) -> (Int, u32)? {
+  spec all = (old self).sides().all()
+
+  proved require @is_valid()
+  claim @is_valid()
+  claim if result is some((penalty, slot)) {
+    penalty == @penalty and all == @sides().ahead + [Entry { penalty, slot }] + @sides().behind
+  } else {
+    all == [] and @sides() == Sides {} and @penalty == old @penalty
+  }
+
   var level = 0
   while not @seek(level) {
+    invariant @is_tree(level) and @penalty == old @penalty
+    invariant @sides_at(level).all() == all and @sides_at(level).come_after(@penalty)
+    decreases @path.size - level
+
     if level + 1 < @path.size {
       @leave(level)
       level += 1
+    } else if @pages.items[@path[level].page].size == 0 {
+      @reset()
+      return none
     } else {
-      edit root = @path[level]
-      if @pages.items[root.page].size == 0 {
-        @path = [Position { page: root.page, at: 0 }]
-        return none
-      }
-
-      @penalty = @pages.items[root.page].least()
-      root.at = 0
+      @rewind()
+      if not @seek(level) { panic("an entry has the least penalty of the root") }
+      break
     }
   }
 
   for below in reverse 0..level {
-    above = @path[below + 1]
-    @path[below] = Position { page: @pages.items[above.page].links[above.at], at: 0 }
+    invariant @is_tree(below) and @is_found(below)
+    invariant @sides_at(below).all() == all and @sides_at(below).come_after(@penalty)
+
+    @descend(below)
     if not @seek(below) { panic("an entry has the least penalty of its page") }
   }
 
+  (@penalty, @remove())
+}
+
+inline fn Sweep.remove(edit self) -> u32 {
+  proved require @is_tree(0) and @is_found(0)
+  claim @is_tree(0) and @penalty == old @penalty
+  claim (old self).sides() == @sides().with_entry(Entry { penalty: @penalty, slot: result }, false)
+
   cursor = @path[0]
-  (@penalty, @pages.items[cursor.page].remove(cursor.at))
+  @pages.items[cursor.page].remove(cursor.at)
+}
+
+// Makes an empty root a leaf.
+fn Sweep.reset(edit self) {
+  proved require @is_tree(@path.size - 1) and @limbs_at(@path.size - 1).size == 0
+  claim @is_tree(0) and @sides() == Sides {}
+
+  root = @path[@path.size - 1].page
+  @pages.items[root].height = proof_only(0)
+  @path = [Position { page: root, at: 0 }]
+}
+
+// Goes back to the start of the root, for the next penalty.
+inline fn Sweep.rewind(edit self) {
+  spec top = old @path.size - 1
+
+  proved require @is_tree(top)
+  claim @is_tree(top) and @path.size == old @path.size
+  claim @sides_at(top) == Sides { behind: (old self).sides_at(top).all() }
+  claim @sides_at(top).come_after(@penalty)
+
+  edit root = @path[@path.size - 1]
+  @penalty = @pages.items[root.page].least()
+  root.at = 0
+}
+
+// Moves the cursor down to the start of the page that it's at.
+inline fn Sweep.descend(edit self, level: Int) {
+  proved require level >= 0 and @is_tree(level + 1) and @is_found(level + 1)
+  claim @is_tree(level) and @penalty == old @penalty
+  claim @sides_at(level) == (old self).sides_at(level + 1)
+
+  above = @path[level + 1]
+  spec limb = @limbs_at(level + 1)[above.at]
+  @pages.items[above.page].update(above.at, @penalty, proof_only([]))
+  page = @pages.items[above.page].links[above.at]
+  @path[level] = Position { page, at: 0, outside: proof_only(@sides_at(level + 1)) }
+
+  proof entries_around((old self).limbs_at(level + 1), above.at)
+  proof entries_around(@limbs_at(level + 1), above.at)
+  prove @limbs_at(level + 1)[above.at + 1..] == (old self).limbs_at(level + 1)[above.at + 1..]
+  prove limb.entries == entries_of(@limbs_at(level))
 }
 
 // Moves the cursor on to its page's next entry that has the current penalty, if there is one.
 fn Sweep.seek(edit self, level: Int) -> Bool {
-  edit cursor = @path[level]
+  proved require @is_tree(level) and @sides_at(level).come_after(@penalty)
+  claim @is_tree(level) and @sides_at(level).come_after(@penalty) and @penalty == old @penalty
+  claim @sides_at(level).all() == (old self).sides_at(level).all() and @path.size == old @path.size
+  claim if result { @is_found(level) } else { identical(self, old self) and @is_spent(level) }
+
+  cursor = @path[level]
   page = @pages.items[cursor.page]
   for at in cursor.at..page.size {
+    invariant every passed in cursor.at..at { page.limbs[passed].penalty > @penalty }
+
     if page.penalties[at] == @penalty {
-      cursor.at = at
+      @path[level].at = at
       return true
     }
   }
@@ -91,59 +226,159 @@ fn Sweep.seek(edit self, level: Int) -> Bool {
 // Moves the cursor out of a page, to the next entry of its parent. A page that's empty, or that
 // fits in its left neighbor with room to spare, is freed.
 fn Sweep.leave(edit self, level: Int) {
+  proved require @is_tree(level) and level + 1 < @path.size
+  claim @is_tree(level + 1) and @penalty == old @penalty and @path.size == old @path.size
+  claim @sides_at(level + 1) == (old self).sides_past(level)
+
   id = @path[level].page
-  Position { page: parent, at } = @path[level + 1]
-  least = @pages.items[id].least()
+  Position { page: parent, at, .. } = @path[level + 1]
   size = @pages.items[id].size
+  left = @pages.items[parent].links[max(at - 1, 0)]
+  if size == 0 {
+    @free(level)
+  } else if at == 0 or @pages.items[left].size + size > page_capacity * 3 / 4 {
+    @close(level)
+  } else {
+    @merge(level)
+    @free(level)
+  }
+}
 
-  if size > 0 {
-    left = @pages.items[parent].links[max(at - 1, 0)]
-    if at == 0 or @pages.items[left].size + size > page_capacity * 3 / 4 {
-      @pages.items[parent].penalties[at] = least
-      @path[level + 1].at = at + 1
-      return
-    }
+inline fn Sweep.close(edit self, level: Int) {
+  proved require @is_tree(level) and level + 1 < @path.size
+  claim @is_tree(level + 1) and @penalty == old @penalty and @path.size == old @path.size
+  claim @sides_at(level + 1) == (old self).sides_past(level)
 
-    @pages.items.edit_two(left, id, (to, from) => from.move_tail(0, edit to))
-    @pages.items[parent].penalties[at - 1] = min(@pages.items[parent].penalties[at - 1], least)
+  Position { page: parent, at, .. } = @path[level + 1]
+  least = @pages.items[@path[level].page].least()
+  @pages.items[parent].update(at, least, proof_only(entries_of(@limbs_at(level))))
+  @path[level + 1].at = at + 1
+
+  proof only_one_differs((old self).limbs(parent), @limbs(parent), at)
+}
+
+// Moves all the entries of the cursor's page to the end of its left neighbor.
+inline fn Sweep.merge(edit self, level: Int) {
+  proved require @is_tree(level) and level + 1 < @path.size and @path[level + 1].at > 0
+  claim @is_tree(level) and @penalty == old @penalty and @path.size == old @path.size
+  claim @limbs_at(level).size == 0 and @sides_past(level) == (old self).sides_past(level)
+
+  id = @path[level].page
+  Position { page: parent, at, .. } = @path[level + 1]
+  left = @pages.items[parent].links[at - 1]
+  least = min(@pages.items[parent].penalties[at - 1], @pages.items[id].least())
+  @parents = proof_only(adopted(@parents, @pages.items[id], left))
+  @pages.items.edit_two(left, id, (to, from) => from.move_tail(0, edit to))
+  @pages.items[parent].update(at - 1, least, proof_only(entries_of(@limbs(left))))
+  @path[level] = Position { page: id, at: 0, outside: proof_only(@sides_at(level + 1)) }
+
+  proof only_one_differs((old self).limbs(parent), @limbs(parent), at - 1)
+  prove entries_of(@limbs(left))
+    == (old self).limbs(parent)[at - 1].entries + entries_of((old self).limbs(id))
+}
+
+inline fn Sweep.free(edit self, level: Int) {
+  proved require @is_tree(level) and level + 1 < @path.size and @limbs_at(level).size == 0
+  claim @is_tree(level + 1) and @penalty == old @penalty and @path.size == old @path.size
+  claim @sides_at(level + 1) == (old self).sides_past(level)
+
+  Position { page: parent, at, .. } = @path[level + 1]
+  id = @pages.items[parent].remove(at)
+  @pages.vacant.push(id)
+  @parents = proof_only(@parents.with_item_at(id, freed))
+}
+
+fn Sweep.add_root(edit self) {
+  proved require @is_tree(0)
+  claim @is_tree(0) and @sides() == (old self).sides() and @penalty == old @penalty
+  claim @path.size == old @path.size + 1 and @limbs_at(old @path.size).size == 1
+  claim every level in 0..old @path.size {
+    @limbs_at(level).size == (old self).limbs_at(level).size
   }
 
-  @pages.vacant.push(@pages.items[parent].remove(at))
+  below = @path[@path.size - 1].page
+  var root = Page { height: proof_only(@path.size) }
+  root.insert(0, @penalty, below, proof_only([]))
+  id = @pages.add(root)
+  @path.push(Position { page: id, at: 0 })
+  @parents = proof_only(with_parent(@parents, id, no_parent).with_item_at(below, id))
 }
 
 // Splits the cursor's full page at this level in two. Its parent has to have room.
 fn Sweep.split(edit self, level: Int) {
-  if level + 1 == @path.size {
-    var root = Page {}
-    root.insert(0, @penalty, @path[level].page)
-    @path.push(Position { page: @pages.add(root), at: 0 })
-  }
+  proved require @is_tree(0) and 0 <= level and level + 1 < @path.size
+  proved require @limbs_at(level).size == page_capacity
+  claim @is_tree(0) and @sides() == (old self).sides() and @penalty == old @penalty
+  claim @path.size == old @path.size and @limbs_at(level).size < page_capacity
+  claim every lower in 0..level { @limbs_at(lower).size == (old self).limbs_at(lower).size }
 
   half = page_capacity / 2
-  Position { page: left, at } = @path[level]
-  var tail = Page {}
+  Position { page: left, at, .. } = @path[level]
+  var tail = Page { height: proof_only(level) }
   @pages.items[left].move_tail(half, edit tail)
   right = @pages.add(tail)
 
   above = @path[level + 1]
-  @pages.items[above.page].penalties[above.at] = @pages.items[left].least()
-  @pages.items[above.page].insert(above.at + 1, tail.least(), right)
+  @parents = proof_only(adopted(with_parent(@parents, right, above.page), tail, right))
+  spec (head_entries, tail_entries) = (entries_of(@limbs(left)), entries_of(tail.limbs))
+  least = @pages.items[left].least()
+  edit parent = @pages.items[above.page]
+  parent.update(above.at, least, proof_only(if at >= half { head_entries } else { [] }))
+  parent.insert(
+    above.at + 1,
+    tail.least(),
+    right,
+    proof_only(if at >= half { [] } else { tail_entries }),
+  )
   if at >= half {
     @path[level] = Position { page: right, at: at - half }
     @path[level + 1].at += 1
   }
+
+  @path[level].outside = proof_only(@sides_at(level + 1))
+
+  proof a_split_keeps_the_tree(old self, self, level, right)
 }
 
 fn Page.least(self) -> Int {
+  claim every limb in @limbs { result <= limb.penalty }
+  claim every entry in entries_of(@limbs) { result <= entry.penalty }
+  claim result == unreachable or any limb in @limbs { result == limb.penalty }
+
   var least = unreachable
   for penalty in @penalties[..@size] { least = min(least, penalty) }
   least
 }
 
-fn Page.insert(edit self, at: Int, penalty: Int, link: u32) {
+inline fn Page.update(edit self, at: Int, penalty: Int, entries: ProofOnly<List<Entry>>) {
+  require 0 <= at < @size
+  proved require every entry in entries { entry.penalty >= penalty }
+  claim @limbs
+    == (old @limbs)[..at]
+      + [Limb { penalty, link: (old @links)[at], entries }]
+      + (old @limbs)[at + 1..]
+  claim @height == old @height
+
+  @penalties[at] = penalty
+  @limbs =
+    proof_only(@limbs[..at] + [Limb { penalty, link: @links[at], entries }] + @limbs[at + 1..])
+}
+
+fn Page.insert(edit self, at: Int, penalty: Int, link: u32, entries: ProofOnly<List<Entry>>) {
   require 0 <= at <= @size < page_capacity
+  proved require every entry in entries { entry.penalty >= penalty }
+  claim @limbs == (old @limbs)[..at] + [Limb { penalty, link, entries }] + (old @limbs)[at..]
+  claim @height == old @height
 
   for i in reverse at..@size {
+    invariant every k in 0..i {
+      @penalties[k] == (old @penalties)[k] and @links[k] == (old @links)[k]
+    }
+
+    invariant every k in i + 1..@size + 1 {
+      @penalties[k] == (old @penalties)[k - 1] and @links[k] == (old @links)[k - 1]
+    }
+
     @penalties[i + 1] = @penalties[i]
     @links[i + 1] = @links[i]
   }
@@ -151,24 +386,46 @@ fn Page.insert(edit self, at: Int, penalty: Int, link: u32) {
   @penalties[at] = penalty
   @links[at] = link
   @size += 1
+  @limbs = proof_only(@limbs[..at] + [Limb { penalty, link, entries }] + @limbs[at..])
 }
 
 // Removes an entry, and returns its link.
 fn Page.remove(edit self, at: Int) -> u32 {
   require 0 <= at < @size
+  claim @limbs == (old @limbs).without(at) and result == (old @limbs)[at].link
+  claim @height == old @height
 
   link = @links[at]
   for i in at + 1..@size {
+    invariant every k in 0..@size {
+      if at <= k < i - 1 {
+        @penalties[k] == (old @penalties)[k + 1] and @links[k] == (old @links)[k + 1]
+      } else {
+        @penalties[k] == (old @penalties)[k] and @links[k] == (old @links)[k]
+      }
+    }
+
     @penalties[i - 1] = @penalties[i]
     @links[i - 1] = @links[i]
   }
 
   @size -= 1
+  @limbs = proof_only(@limbs.without(at))
   link
 }
 
 // Moves the entries from `start` on to the end of another page.
 fn Page.move_tail(edit self, start: Int, edit to: Page) {
-  for at in start..@size { to.insert(to.size, @penalties[at], @links[at]) }
+  require 0 <= start <= @size, to.size + @size - start <= page_capacity
+  claim @limbs == (old @limbs)[..start] and to.limbs == old to.limbs + (old @limbs)[start..]
+  claim @height == old @height and to.height == old to.height
+
+  for at in start..@size {
+    invariant to.limbs == old to.limbs + @limbs[start..at] and to.height == old to.height
+
+    to.insert(to.size, @penalties[at], @links[at], proof_only(@limbs[at].entries))
+  }
+
   @size = start
+  @limbs = proof_only(@limbs[..start])
 }

@@ -8,7 +8,7 @@ import ./words { Run, Words }
 pub type Address = u32
 
 // A way on from an instruction, and what it costs.
-pub data Edge { to: Address = 0, penalty: Int = 0 }
+pub data Edge { to: Address = 0, penalty: Size = 0 }
 
 // Each size that a `sized` part may be set in is a setting, and a part's settings are in a row. The
 // copy outside any such part has setting 0.

@@ -32,6 +32,11 @@ const ended = 1 << 57
 // How far a branch has got: `bottom` is the foot of its last line, and `width` is that line's.
 pub data Pen { bottom: Length = 0, width: Int = ended } where 0 <= width <= ended
 
+// The width of a branch's open word, if it has none.
+pub const no_word = -1
+
+pub spec fn Pen.is_ended(self) -> Bool { @width == ended }
+
 pub fn Pen.end_line(self) -> Pen { Pen { bottom: @bottom, width: ended } }
 
 // Returns the pen after more words, if there's room for them all on its line.
@@ -69,7 +74,8 @@ pub fn Pen.after_piece(self, word_width: Size, piece_width: Size, grid: Grid) ->
   width = @width + piece_width
   if width <= grid.line_width { return Pen { bottom: @bottom, width } }
 
-  @end_line().after(word_width + piece_width, grid)
+  whole = word_width + piece_width
+  if whole > grid.line_width { none } else { @end_line().after(whole, grid) }
 }
 
 // Pens that are part of a line apart can't be ranked, since the higher may have the fuller line. So
@@ -125,7 +131,7 @@ pub spec fn has_as_much_room(a: Pen, b: Pen, grid: Grid) -> Bool {
 pub proof fn order_within_a_phase_is_by_room(a: Pen, b: Pen, grid: Grid) {
   require a.phase(grid) == b.phase(grid), a.is_no_further_than(b)
 
-  claim has_as_much_room(a, b, grid)
+  claim has_as_much_room(a, b, grid) and a.is_ended() == b.is_ended()
 }
 
 // A word that fits after `b` also fits after `a`, which then still has as much room.

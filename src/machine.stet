@@ -5,9 +5,10 @@ import ./bytecode { Address, Code, Edge, Op, Program, Setting }
 import ./check { fits_in }
 import ./forecast { Forecast, Place, hopeless }
 import ./frames { Frame, Frames, Stack, empty_stack }
-import ./layout { Grid, Pen, Space }
+import ./layout { Grid, Pen, Space, no_word }
 import ./output { Output, Outputs }
 import ./queue { Queue }
+import ./route { Progress, are_alike, words_that_fit_stay_on_the_line }
 import ./seen { Seen, State }
 import ./version { Line, Outcome, Version }
 import ./words { Run }
@@ -16,8 +17,6 @@ import ./words { Run }
 pub type Budget = Int where 0 <= it <= 4_000_000_000
 
 pub type Count = Int where it >= 1
-
-const no_word = -1
 
 // Branches that go straight to their versions have no duplicates to drop. So states are recorded
 // only once this many turns have ended without one.
@@ -250,8 +249,26 @@ fn Machine.admit(edit self, branch: Branch) -> Bool {
   @seen.admit(state, pen, branch.output, @outputs, edit @steps)
 }
 
+spec fn Branch.progress(self) -> Progress {
+  Progress { pen: @pen, open_width: @open_width, line_count: @output.line_count }
+}
+
+spec fn Machine.can_set(self, branch: Branch, run: Run) -> Bool {
+  branch.setting < @grids.size
+    and branch.progress().is_on(@grids[branch.setting])
+    and @grids[branch.setting].gap_width == @code.words.gap_width
+    and @code.words.has(run)
+    and not run.is_empty()
+}
+
 // Sets a run that isn't empty. Returns false if it doesn't fit.
 inline fn Machine.set(edit self, edit branch: Branch, run: Run) -> Bool {
+  // Taking several words at once changes nothing.
+  claim if (old self).can_set(old branch, run) {
+    (old branch).progress().after_words(@code.words.of(run), run.is_joined, @grids[branch.setting])
+      == if result { some(branch.progress()) } else { none }
+  }
+
   (grid, size) = (@grids[branch.setting], @program.settings[branch.setting])
   (first, last) = (@code.words.list[run.first], @code.words.list[run.end - 1])
   is_joined = run.is_joined and branch.open_width != no_word
@@ -270,12 +287,32 @@ inline fn Machine.set(edit self, edit branch: Branch, run: Run) -> Bool {
     word += 1
   }
 
+  spec start = branch.progress()
+  spec rest = if word < run.end { @code.words.list[word..run.end] } else { [] }
+  spec is_settable = (old self).can_set(old branch, run)
+  prove if is_settable {
+    start.is_on(grid)
+      and start.after_words(rest, false, grid)
+        == (old branch).progress().after_words(@code.words.of(run), run.is_joined, grid)
+  }
+
   if word < run.end {
+    proof words_that_fit_stay_on_the_line(start, rest, grid)
     width = if is_joined { run.width - first.width - grid.gap_width } else { run.width }
     if branch.pen.on_same_line(width, grid) is some(pen) {
       branch.pen = pen
     } else {
-      for next in @code.words.list[word..run.end] {
+      for done, next in @code.words.list[word..run.end] {
+        spec last_width = if done == 0 { start.open_width } else { rest[done - 1].width }
+
+        invariant branch.setting == old branch.setting
+        invariant start.after_words(rest, false, grid)
+          == Progress { ..branch.progress(), open_width: last_width }.after_words(
+            rest[done..],
+            false,
+            grid,
+          )
+
         pen = branch.pen.after(next.width, grid) else return false
         branch.move(pen, edit @outputs, u32(next.start + shift), size)
       }

@@ -29,12 +29,26 @@ pub type Words {
   pub readonly gap_width: Size,
 }
 
+pub spec fn Words.of(self, run: Run) -> [Word] {
+  if run.first <= run.end <= @list.size { @list[run.first..run.end] } else { [] }
+}
+
+// Whether a run is of these words, and has their width.
+pub spec fn Words.has(self, run: Run) -> Bool {
+  run.first <= run.end <= @list.size
+    and (run.is_empty()
+      or run.width == @of(run).sum(word => word.width) + (run.end - run.first - 1) * @gap_width)
+}
+
 pub fn Words.new(font: Font) -> Words fails MissingGlyph {
   Words { text: "", list: [], gap_width: font.measure(" ") }
 }
 
 // Returns a text as a run. Any run of ASCII white space is one gap between words.
 pub fn Words.add(edit self, text: Str, font: Font) -> Run fails MissingGlyph {
+  claim if succeeds { @has(result) }
+  claim (old @list).is_prefix_of(@list) and @gap_width == old @gap_width
+
   first = @list.size
   for spelling in text.words() {
     start = u32(@text.size)
@@ -52,6 +66,8 @@ pub fn Words.add(edit self, text: Str, font: Font) -> Run fails MissingGlyph {
 
 // Returns a run of words that have already been added.
 pub fn Words.run(self, first: Int, end: Int) -> Run {
+  claim @has(result)
+
   if first == end { return Run {} }
 
   var hash = Hash {}

@@ -5,11 +5,11 @@ import ./bytecode { Address, Code, Edge, Op, Program, Setting }
 import ./check { fits_in }
 import ./forecast { Forecast, Place, hopeless }
 import ./frames { Frame, Frames, Stack, empty_stack }
-import ./layout { Grid, Pen, Space, no_word }
+import ./layout { Grid, Pen, Space, no_word, order_within_a_phase_is_by_room }
 import ./output { Output, Outputs }
 import ./queue { Queue }
 import ./route { Progress, are_alike, words_that_fit_stay_on_the_line }
-import ./seen { Seen, State }
+import ./seen { Arrival, Seen, State }
 import ./version { Line, Outcome, Version }
 import ./words { Run }
 
@@ -58,6 +58,12 @@ pub type Machine {
   fruitless_turns: Int = 0,
   pub readonly steps: Int = 0,
 }
+  claim are_alike(@grids) and @seen.count == @count
+  claim every state: State {
+    every arrival in @seen.at(state) {
+      state.setting < @grids.size and arrival.pen.phase(@grids[state.setting]) == state.phase
+    }
+  }
 
 // `code` is the program's, with its fields filled in.
 pub fn Machine.new(
@@ -141,6 +147,8 @@ simd fn Machine.advance(edit self, start: Branch) -> Stop {
   cost = @queue.penalty
   var branch = start, is_first = true
   while @steps < @budget {
+    invariant @queue.penalty == cost
+
     @steps += 1
     if is_first or (@forecast is some(forecast) and forecast.is_new_passage(branch.at)) {
       least = @aim(branch)
@@ -213,6 +221,8 @@ inline fn Machine.aim(edit self, branch: Branch) -> Int {
 
 // Returns what a branch costs by each edge of its fork, which is no less than it does now.
 inline fn Machine.weigh(edit self, branch: Branch, op: Op, cost: Int) -> (Int, Int) {
+  claim result.0 >= cost and result.1 >= cost
+
   if edit @forecast is some(forecast) {
     return forecast.weigh(branch.at, op, branch.place(), branch.paid, cost, edit @steps)
   }
@@ -234,6 +244,9 @@ inline fn Machine.suspend(
   cost: Int,
   is_ahead: Bool = false,
 ) {
+  proved require cost >= @queue.penalty + Int(is_ahead)
+  claim @queue.penalty == old @queue.penalty
+
   if cost == hopeless { return }
 
   fork = Branch { ..branch, at: edge.to, paid: branch.paid + edge.penalty }
@@ -243,10 +256,40 @@ inline fn Machine.suspend(
 
 // Returns whether a branch could still lead to one of the best versions, given those before it.
 fn Machine.admit(edit self, branch: Branch) -> Bool {
+  spec earlier = (old self).seen.at((old self).state_of(branch))
+
+  // Whatever could follow a branch that's dropped can follow those it's dropped for, by
+  // `a_lead_lasts`. Either one of them has its wording, or there's one for each version.
+  claim if not result {
+    earlier.size == @count and (every other in earlier { @is_ahead(other, branch) })
+      or any other in earlier {
+        @is_ahead(other, branch) and @outputs.compare(other.output, branch.output).is_same
+      }
+  }
+
+  state = @state_of(branch)
+  prove every other in earlier {
+    if other.pen.is_no_further_than(branch.pen) { @is_ahead(other, branch) }
+  } by {
+    order_within_a_phase_is_by_room(other.pen, branch.pen, @grids[branch.setting])
+  }
+
+  @seen.admit(state, branch.pen, branch.output, @outputs, edit @steps)
+}
+
+inline fn Machine.state_of(self, branch: Branch) -> State {
   Branch { at, setting, stack, pen, open_width, .. } = branch
   (phase, unpaid) = (pen.phase(@grids[setting]), @queue.penalty - branch.paid)
-  state = State { at, setting, stack, phase, open_width, unpaid }
-  @seen.admit(state, pen, branch.output, @outputs, edit @steps)
+  State { at, setting, stack, phase, open_width, unpaid }
+}
+
+// Whether one that arrived in a branch's state leads it.
+spec fn Machine.is_ahead(self, arrival: Arrival, branch: Branch) -> Bool {
+  if branch.setting >= @grids.size { return false }
+
+  (grid, own) = (@grids[branch.setting], branch.progress())
+  other = Progress { ..own, pen: arrival.pen }
+  if own.is_on(grid) and other.is_on(grid) { other.leads(own, grid) }
 }
 
 spec fn Branch.progress(self) -> Progress {

@@ -80,42 +80,50 @@ pub inline fn Outputs.start_line(edit self, edit output: Output, start: u32, siz
   output.line_count += 1
 }
 
+// Whether two outputs are alike in some way, and the steps that it took to find out.
+pub data Comparison { is_same: Bool, steps: Int = 0 }
+
 // Whether two outputs have the same words in the same sizes, wherever their lines break. It reads
-// back only as far as the fork that parted them, and that costs steps.
-pub fn Outputs.same_wording(self, first: Output, second: Output, edit steps: Int) -> Bool {
-  first.hash == second.hash
-    and first.size == second.size
-    and @same_text(first, second, edit steps)
-    and @same_sizes(first, second, edit steps)
+// back only as far as the fork that parted them.
+pub fn Outputs.compare(self, first: Output, second: Output) -> Comparison {
+  if first.hash != second.hash or first.size != second.size { return Comparison { is_same: false } }
+
+  text = @compare_text(first, second)
+  if not text.is_same { return text }
+
+  sizes = @compare_sizes(first, second)
+  Comparison { is_same: sizes.is_same, steps: text.steps + sizes.steps }
 }
 
-fn Outputs.same_text(self, first: Output, second: Output, edit steps: Int) -> Bool {
-  var a = first.segment, b = second.segment, end = first.size
+fn Outputs.compare_text(self, first: Output, second: Output) -> Comparison {
+  var a = first.segment, b = second.segment, end = first.size, steps = 0
   while a != b and end > 0 {
     start = max(@segments[a].start, @segments[b].start)
     steps += 1 + Int(end - start) / 64
-    if @bytes(a, start, end) != @bytes(b, start, end) { return false }
+    if @bytes(a, start, end) != @bytes(b, start, end) {
+      return Comparison { is_same: false, steps }
+    }
 
     if @segments[a].start == start { a = @segments[a].before } else { b = @segments[b].before }
     end = start
   }
 
-  true
+  Comparison { is_same: true, steps }
 }
 
 // The two outputs have the same text, so each line is compared with those that it overlaps.
-fn Outputs.same_sizes(self, first: Output, second: Output, edit steps: Int) -> Bool {
-  var a = first.line, b = second.line
+fn Outputs.compare_sizes(self, first: Output, second: Output) -> Comparison {
+  var a = first.line, b = second.line, steps = 0
   while a != b {
     steps += 1
     (line_a, line_b) = (@starts[a], @starts[b])
-    if line_a.size != line_b.size { return false }
+    if line_a.size != line_b.size { return Comparison { is_same: false, steps } }
 
     if line_a.start >= line_b.start { a = line_a.before }
     if line_b.start >= line_a.start { b = line_b.before }
   }
 
-  true
+  Comparison { is_same: true, steps }
 }
 
 // Returns the bytes from `start` to `end` of an output, which all have to be in this segment.

@@ -63,12 +63,12 @@ test "runs of any length are written whole, and the tape grows to hold them" {
 }
 
 test "wording is the same if the words and their sizes are, however it was put together" {
-  var outputs = Outputs.new(from_vocabulary("").0), steps = 0
+  var outputs = Outputs.new(from_vocabulary("").0)
   one = outputs.turn(Output {}, "/Open Monday")
   start = outputs.turn(Output {}, "/Open")
   rebroken = outputs.turn(outputs.turn(start, "/Mon"), "day")
-  expect outputs.same_wording(one, rebroken, edit steps)
-  expect outputs.same_wording(rebroken, one, edit steps)
+  expect outputs.compare(one, rebroken).is_same
+  expect outputs.compare(rebroken, one).is_same
 
   other = match each(0..5) {
     0 => outputs.turn(Output {}, "/Shut Monday")
@@ -81,6 +81,6 @@ test "wording is the same if the words and their sizes are, however it was put t
   // They differ even if their hashes happen to be the same.
   colliding = Output { ..other, hash: one.hash }
   expect other.hash != one.hash
-  expect not outputs.same_wording(one, colliding, edit steps)
-  expect not outputs.same_wording(colliding, one, edit steps)
+  expect not outputs.compare(one, colliding).is_same
+  expect not outputs.compare(colliding, one).is_same
 }

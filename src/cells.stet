@@ -2,6 +2,7 @@
 // a position in a passage.
 import masks
 import ./layout { Grid, Length, PositiveLength }
+import ./route { are_alike }
 
 pub const block = 16
 
@@ -24,11 +25,28 @@ pub type Shift = Int where 0 <= it <= max_shift
 pub type Narrow = i32 where 0 <= it <= 1 << width_bits
 
 // The grids, as positions measure them. There's a ruler for each setting.
-pub data Gauge { shift: Shift, gap_width: Size, height: Length, rulers: List<Ruler> }
+pub type Gauge {
+  pub readonly shift: Shift,
+  pub readonly gap_width: Size,
+  pub readonly height: Length,
+  pub readonly rulers: List<Ruler>,
+  pub readonly grids: ProofOnly<List<Grid>>,
+}
+  claim @shift <= 40 and @rulers.size == @grids.size
+  claim every i, grid in @grids {
+    grid.height == @height
+      and grid.gap_width == @gap_width
+      and @rulers[i].line_height == grid.line_height
+      and @rulers[i].empty_line == full_line - ((grid.line_width + @gap_width) >> @shift)
+  }
+
 pub data Ruler { empty_line: Narrow, line_height: PositiveLength }
 
 // Each word is counted with a gap, so a line has room for one more.
 pub fn Gauge.new(grids: [Grid]) -> Gauge {
+  proved require are_alike(grids)
+  claim result.grids == grids
+
   Grid { gap_width, height, .. } = grids[0]
   var widest = 0
   for grid in grids { widest = max(widest, grid.line_width + gap_width) }
@@ -39,7 +57,7 @@ pub fn Gauge.new(grids: [Grid]) -> Gauge {
     line_height: grid.line_height,
   })
 
-  Gauge { shift, gap_width, height, rulers }
+  Gauge { shift, gap_width, height, rulers, grids: proof_only(grids) }
 }
 
 pub inline fn Gauge.narrowed(self, width: Int) -> Narrow {
@@ -51,6 +69,8 @@ pub inline fn Gauge.narrowed(self, width: Int) -> Narrow {
 pub type Block = [Cell; block]
 
 pub inline fn load(cells: [Cell], start: Int) -> Block {
+  claim 0 <= start <= cells.size - block and every k in 0..block { result[k] == cells[start + k] }
+
   source = cells[start..start + block]
   var lanes: Block = [0; block]
   for k in 0..block { lanes[k] = source[k] }
@@ -58,11 +78,19 @@ pub inline fn load(cells: [Cell], start: Int) -> Block {
 }
 
 pub inline fn store(edit cells: [Cell], start: Int, lanes: Block) {
+  claim 0 <= start <= cells.size - block and every i in 0..cells.size {
+    cells[i] == if start <= i < start + block { lanes[i - start] } else { (old cells)[i] }
+  }
+
   cells[start..start + block].copy_from(lanes)
 }
 
 // Puts a word ahead of each position. `alone` is the field for a line that has only that word.
 pub inline fn set_before(edit positions: Block, width: Narrow, alone: i32) {
+  claim if alone >= 0 {
+    every k in 0..block { positions[k] == with_word((old positions)[k], width, alone) }
+  }
+
   for k in 0..block {
     moved = positions[k] + width
     wrapped = min(max(moved, (moved & ~full_line) | alone), too_much)
@@ -70,21 +98,58 @@ pub inline fn set_before(edit positions: Block, width: Narrow, alone: i32) {
   }
 }
 
+pub spec fn with_word(position: Int, width: Int, alone: Int) -> Int {
+  moved = position + width
+  if alone > full_line {
+    too_much
+  } else {
+    min(max(moved, (moved >> width_bits << width_bits) + alone), too_much)
+  }
+}
+
+// Whether a table is below the limit from this lane on. Nothing else about its order matters.
+pub spec fn is_below_from(table: [Cell], lane: Int, limit: Int) -> Bool {
+  0 <= lane < table.size and every later in lane..table.size { table[later] < limit }
+}
+
 // Returns a table's first lane that's below the limit, or its size if none is.
 pub inline fn first_below(table: [Cell], limit: Int) -> Int {
+  claim result >= 0
+  claim every lane in 0..table.size {
+    if is_below_from(table, lane, limit) { result <= lane }
+  }
+
   var first = 0, end = table.size
   while end - first > 16 * block {
+    invariant 0 <= first <= end <= table.size
+    invariant every lane in 0..table.size {
+      if is_below_from(table, lane, limit) { first <= lane }
+    }
+
     middle = ((first + end) / 2) & -block
     if table[middle] >= limit { first = middle } else { end = middle }
   }
 
   var count = first
-  for start in first..end by block { count += count_from(table, start, limit) }
+  for start in first..end by block {
+    invariant 0 <= count <= start
+    invariant every lane in 0..table.size {
+      if is_below_from(table, lane, limit) { count <= lane }
+    }
+
+    count += count_from(table, start, limit)
+  }
+
   count
 }
 
 // Returns how many lanes are at or above the limit, in the block that starts at this one.
 pub inline fn count_from(table: [Cell], start: Int, limit: Int) -> Int {
+  claim 0 <= result <= block
+  claim every lane in 0..table.size {
+    if is_below_from(table, lane, limit) { result <= max(lane - start, 0) }
+  }
+
   lanes = load(table, start)
   narrow = i32(min(max(limit, 0), Int(too_much) + 1))
   masks.bitmask_x16(k => lanes[k] >= narrow).count_ones()

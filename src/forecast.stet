@@ -5,6 +5,7 @@ import ./bytecode { Address, Code, Edge, Op, Setting }
 import ./cells { Cell, Shift, block, cell_bytes, count_from, first_below, max_shift, width_bits }
 import ./layout { Grid, Pen }
 import ./plan { Plans }
+import ./route { are_alike }
 import ./tables { Tables }
 
 // The cost of a branch that can't fit.
@@ -42,6 +43,7 @@ pub fn Forecast.new(
   max_bytes: Int,
   coarse: Int,
 ) -> Forecast? {
+  proved require are_alike(grids)
   claim if result is some(forecast) { forecast.bytes() <= max_bytes }
 
   var plans = Plans.new(code)

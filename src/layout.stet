@@ -13,8 +13,16 @@ pub data Space { width: Length, height: Length }
 // `em` is the font size, and `line_height` is all the height that one line takes.
 pub data TypeSize { em: PositiveLength, line_height: PositiveLength }
 
+// A length times a font's units to the em is less than this.
+pub type LineWidth = Size where it < 1 << 46
+
 // A space as it looks to one type size. The widths are in the font's units.
-pub data Grid { line_width: Size, gap_width: Size, line_height: PositiveLength, height: Length }
+pub data Grid {
+  line_width: LineWidth,
+  gap_width: Size,
+  line_height: PositiveLength,
+  height: Length,
+}
 
 pub fn Grid.new(space: Space, size: TypeSize, units_per_em: UnitsPerEm, gap_width: Size) -> Grid {
   // Rounding neither lets a line overflow nor refuses one that fits.

@@ -6,9 +6,11 @@
 // table has a lane for each `1 << shift` of the penalty that it has to cover.
 import ./bytecode { Address, Code, Edge, Op, Scope, Setting }
 import ./cells { Shift, block, max_shift }
+import ./route { scope_at }
 
 // Where some tables are, in blocks, and the greatest penalty that they have to cover.
-pub data Shelf { start: u32 = 0, blocks: u32 = 0, most: Int = 0 }
+pub data Shelf { start: u32 = 0, blocks: u32 = 0, most: Total = 0 }
+type Total = Int where it >= 0
 
 pub data Plan {
   station: Address,
@@ -29,13 +31,24 @@ pub type Plans {
 }
 
 pub fn Plans.new(code: Code) -> Plans {
+  claim are_plans_for(result.list, code)
+
   var plans = Plans {}
   plans.list.reserve(code.ops.size)
-  for at, op in code.ops { plans.add(Address(at), op, code) }
+  for at, op in code.ops {
+    invariant plans.list.size == at and every done in 0..at { is_planned(plans.list, code, done) }
+
+    plans.add(Address(at), op, code)
+  }
+
   plans
 }
 
 inline fn Plans.add(edit self, at: Address, op: Op, code: Code) {
+  proved require at == @list.size and at < code.ops.size and op == code.ops[at]
+  proved require every done in 0..Int(at) { is_planned(@list, code, done) }
+  claim @list.size == at + 1 and @list[..at] == old @list and is_planned(@list, code, at)
+
   var plan = Plan { station: at, scope: op.scope }
   if op.action is not :accept {
     other = if op.action is :fork { op.other } else { op.next }
@@ -87,8 +100,14 @@ pub fn Plans.shift_within(self, work: Int) -> Shift? {
 // Gives each table its place, and returns how many cells there are. A table may be read from a
 // block before its start to one after its end, and a curve has those blocks to itself.
 pub fn Plans.place(edit self, shift: Shift) -> Size {
+  claim are_placed(@list, shift, result)
+  claim are_the_same_but_for_places(@list, old @list)
+
   var end: u32 = 1
   for at in 0..@list.size {
+    invariant are_the_same_but_for_places(@list, old @list)
+    invariant end >= 1 and are_placed(@list[..at], shift, (end + 1) * block)
+
     edit plan = @list[at]
     end += plan.rows.place(end, shift) * plan.scope.count
     if plan.station == at { end += plan.curve.place(end + 1, shift) + 2 }
@@ -111,3 +130,95 @@ pub inline fn Shelf.span(self, index: u32 = 0) -> Span {
 }
 
 pub inline fn Plan.row(self, setting: Setting) -> Span { @rows.span(setting - @scope.first) }
+
+// The rest is only for claims.
+
+pub spec fn are_plans_for(plans: [Plan], code: Code) -> Bool {
+  plans.size == code.ops.size and every at in 0..plans.size { is_planned(plans, code, at) }
+}
+
+// What the tables rely on of one instruction's plan.
+pub spec fn is_planned(plans: [Plan], code: Code, at: Int) -> Bool {
+  if not (0 <= at < plans.size and at < code.ops.size) { return false }
+
+  (op, plan) = (code.ops[at], plans[at])
+  plan.scope == scope_at(code, at)
+    and plan.station <= at
+    and plans[plan.station].station == plan.station
+    and (plan.trail == 0 or (plan.station != at and not op.run.ends_word and not op.ends_line))
+    and (plan.lead == 0
+      or if op.run.is_empty() {
+        plan.lead == plan.trail
+      } else {
+        op.run.is_joined
+          and op.run.first < code.words.list.size
+          and plan.lead == code.words.list[op.run.first].width
+      })
+    and match op.action {
+      :accept => plan.station == at and plan.curve.most == 0
+      :jump => plan.station != at
+        and allows_for(plans, at, op.next)
+        and plan.rows.most == op.next.penalty + plans[op.next.to].rows.most
+      :fork => allows_for(plans, at, op.next) and allows_for(plans, at, op.other)
+      :enter | :leave => plan.station == at and allows_for(plans, at, op.next)
+      :call => true
+    }
+}
+
+pub spec fn allows_for(plans: [Plan], at: Int, edge: Edge) -> Bool {
+  if not (edge.to < at < plans.size and plans[edge.to].station <= edge.to) { return false }
+
+  (plan, next) = (plans[at], plans[edge.to])
+  if plan.station == at {
+    plan.curve.most >= edge.penalty + next.rows.most + plans[next.station].curve.most
+  } else {
+    plan.station == next.station
+      and plan.rows.most >= edge.penalty + next.rows.most
+      and plan.trail <= next.lead
+  }
+}
+
+// Whether each table has a lane for each of its penalties, and its own cells, in the code's order.
+pub spec fn are_placed(plans: [Plan], shift: Shift, cell_count: Int) -> Bool {
+  every at in 0..plans.size {
+    plans[at].is_placed(at, shift)
+      and plans[at].end(at) + block <= cell_count
+      and every earlier in 0..at { plans[earlier].end(earlier) <= plans[at].row_start(0) }
+  }
+}
+
+pub spec fn Plan.is_placed(self, at: Int, shift: Shift) -> Bool {
+  @rows.start >= 1
+    and @rows.blocks == (@rows.most >> shift) / block + 1
+    and if @station == at {
+      @curve.blocks == (@curve.most >> shift) / block + 1
+        and @curve.start * block == @row_start(@scope.count) + block
+    }
+}
+
+pub spec fn Plan.row_start(self, index: Int) -> Int { (@rows.start + index * @rows.blocks) * block }
+
+pub spec fn Plan.end(self, at: Int) -> Int {
+  if @station == at { (@curve.start + @curve.blocks + 1) * block } else { @row_start(@scope.count) }
+}
+
+pub spec fn are_the_same_but_for_places(plans: [Plan], others: [Plan]) -> Bool {
+  plans.size == others.size and every at in 0..plans.size {
+    plans[at].station == others[at].station
+      and plans[at].scope == others[at].scope
+      and plans[at].rows.most == others[at].rows.most
+      and plans[at].curve.most == others[at].curve.most
+      and plans[at].lead == others[at].lead
+      and plans[at].trail == others[at].trail
+  }
+}
+
+pub proof fn placing_keeps_the_plans(plans: [Plan], others: [Plan], code: Code) {
+  require are_the_same_but_for_places(plans, others) and are_plans_for(others, code)
+
+  claim are_plans_for(plans, code)
+
+  prove every at in 0..plans.size { is_planned(plans, code, at) } by {
+    prove is_planned(others, code, at)
+  }
+}

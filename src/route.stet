@@ -98,10 +98,13 @@ pub spec fn scope_at(code: Code, at: Int) -> Scope {
   if op.action is :jump | :fork and op.next.to < at { scope_at(code, op.next.to) } else { op.scope }
 }
 
-pub spec fn is_in_scope(code: Code, grids: [Grid], at: Int, setting: Int) -> Bool {
+// Whether there's an instruction at `at` that a branch may run in this setting.
+pub spec fn may_run(code: Code, grids: [Grid], at: Int, setting: Int) -> Bool {
+  Scope { first, count } = scope_at(code, at)
   0 <= at < code.ops.size
-    and 0 <= setting < grids.size
-    and scope_at(code, at).first <= setting < scope_at(code, at).first + scope_at(code, at).count
+    and code.words.has(code.ops[at].run)
+    and first <= setting < first + count
+    and setting < grids.size
 }
 
 // Whether the route's step from `at` is of a kind that the compiler writes.
@@ -126,12 +129,12 @@ pub spec fn Route.fits_after(
 ) -> Bool {
   decreases max(at, 0)
 
-  if not is_in_scope(code, grids, at, setting) { return false }
+  if not may_run(code, grids, at, setting) { return false }
   if op_at(code, at).action is :accept { return true }
 
   (to, next_setting) = (@edge(code, at).to, @setting_after(code, at, setting))
   @may_step(code, at, here.pen)
-    and is_in_scope(code, grids, to, next_setting)
+    and may_run(code, grids, to, next_setting)
     and here.after_op(code, to, grids[next_setting]) is some(next)
     and @fits_after(code, grids, to, next_setting, next)
 }

@@ -11,6 +11,7 @@ import ./cells {
 }
 import ./layout { Grid, Length, Pen, PositiveLength }
 import ./plan { Index, Plan, Plans, Span }
+import ./route { are_alike }
 
 pub type Tables { plans: Plans, gauge: Gauge, cells: List<Cell>, pub readonly shift: Shift }
 
@@ -22,6 +23,7 @@ pub fn Tables.new(
   shift: Shift,
   cell_count: Size,
 ) -> Tables {
+  proved require are_alike(grids)
   claim result.cell_count() == cell_count
 
   var tables = Tables { plans, gauge: Gauge.new(grids), cells: [], shift }

@@ -4,7 +4,7 @@
 import ./bytecode { Address, Code, Edge, Op, Setting }
 import ./cells { Cell, Shift, block, cell_bytes, count_from, first_below, max_shift, width_bits }
 import ./layout { Grid, Pen }
-import ./plan { Plans }
+import ./plan { Plans, are_plans_for, placing_keeps_the_plans }
 import ./route { are_alike }
 import ./tables { Tables }
 
@@ -49,7 +49,11 @@ pub fn Forecast.new(
   var plans = Plans.new(code)
   finest = try plans.shift_within(work)
   for shift in finest..min(coarse, max_shift + 1) {
+    invariant are_plans_for(plans.list, code)
+
+    spec unplaced = plans.list
     cell_count = plans.place(shift)
+    proof placing_keeps_the_plans(plans.list, unplaced, code)
     if cell_count * cell_bytes > max_bytes { continue }
 
     var forecast = Forecast { tables: Tables.new(code, grids, plans, shift, cell_count) }

@@ -4,16 +4,30 @@
 //   from the station up to here, for a penalty of at most p.
 // - Lane p of a station's curve is the least height of all that follows it, likewise.
 // So neither ever rises from one lane to the next.
-import ./bytecode { Address, Code, Op, Scope, Setting }
+part proofs/rows, proofs/curves
+
+import ./bytecode { Address, Code, Edge, Op, Scope, Setting }
 import ./cells {
-  Block, Cell, Gauge, Shift, block, first_below, full_line, load, set_before, store, too_much,
-  width_bits,
+  Block, Cell, Gauge, Narrow, Ruler, Shift, block, first_below, full_line, is_below_from, load,
+  set_before, store, too_much, width_bits, with_word,
 }
 import ./layout { Grid, Length, Pen, PositiveLength }
-import ./plan { Index, Plan, Plans, Span }
-import ./route { are_alike }
+import ./plan { Index, Plan, Plans, Span, allows_for, are_placed, are_plans_for, is_planned }
+import ./route { Progress, Route, are_alike, may_run, op_at, words_at }
 
-pub type Tables { plans: Plans, gauge: Gauge, cells: List<Cell>, pub readonly shift: Shift }
+pub type Tables {
+  plans: Plans,
+  gauge: Gauge,
+  cells: List<Cell>,
+  pub readonly shift: Shift,
+  code: ProofOnly<Code>,
+}
+  claim @sheet().is_planned() and are_placed(@plans.list, @shift, @cells.size)
+  claim every at in 0..@plans.list.size { @sheet().is_filled(@cells, at) }
+
+pub spec fn Tables.sheet(self) -> Sheet {
+  Sheet { code: @code, plans: @plans.list, gauge: @gauge, shift: @shift }
+}
 
 // There's a grid for each setting, and the plans have been placed in this many cells.
 pub fn Tables.new(
@@ -24,98 +38,228 @@ pub fn Tables.new(
   cell_count: Size,
 ) -> Tables {
   proved require are_alike(grids)
+    and are_plans_for(plans.list, code)
+    and are_placed(plans.list, shift, cell_count)
   claim result.cell_count() == cell_count
+  claim identical(result.sheet().code, code) and result.sheet().gauge.grids == grids
 
-  var tables = Tables { plans, gauge: Gauge.new(grids), cells: [], shift }
-  tables.cells.grow_by(cell_count, too_much)
-  fill_cells(edit tables.cells, code, tables.plans.list, tables.gauge, shift)
-  tables
+  gauge = Gauge.new(grids)
+  var cells = List<Cell>()
+  cells.grow_by(cell_count, too_much)
+  fill_cells(edit cells, code, plans.list, gauge, shift)
+  Tables { plans, gauge, cells, shift, code: proof_only(code) }
 }
 
 pub fn Tables.cell_count(self) -> Size { @cells.size }
 
 simd fn fill_cells(edit cells: [Cell], code: Code, plans: [Plan], gauge: Gauge, shift: Shift) {
+  spec sheet = Sheet { code, plans, gauge, shift }
+
+  proved require sheet.is_planned() and are_placed(plans, shift, cells.size)
+  claim every at in 0..plans.size { sheet.is_filled(cells, at) }
+
   for at, op in code.ops {
+    invariant every earlier in 0..at { sheet.is_filled(cells, earlier) }
+
     // Settings are taken three at a time, since they share the work of reading the words.
     plan = plans[at]
+    spec before = cells
     var index: u32 = 0
     while index < plan.scope.count {
-      is_station = plan.station == at
-      match plan.scope.count - index {
-        1 => fill_rows<1>(edit cells, op, plan, is_station, index, code, plans, gauge, shift)
-        2 => fill_rows<2>(edit cells, op, plan, is_station, index, code, plans, gauge, shift)
-        else => fill_rows<3>(edit cells, op, plan, is_station, index, code, plans, gauge, shift)
+      invariant agree_below(cells, before, plan.row_start(0))
+      invariant every done in 0..min(Int(index), Int(plan.scope.count)) {
+        sheet.has_low_row(cells, at, done)
       }
 
+      proof filling_keeps_the_earlier_tables(sheet, before, cells, at)
+      spec partial = cells
+      match plan.scope.count - index {
+        1 => fill_rows<1>(edit cells, at, op, plan, index, code, plans, gauge, shift)
+        2 => fill_rows<2>(edit cells, at, op, plan, index, code, plans, gauge, shift)
+        else => fill_rows<3>(edit cells, at, op, plan, index, code, plans, gauge, shift)
+      }
+
+      proof filling_keeps_the_earlier_rows(sheet, partial, cells, at, index)
       index += 3
     }
 
     if plan.station == at {
-      fill_curve(edit cells, op, plan.curve.span(), plans, gauge, shift)
+      proof filling_keeps_the_earlier_tables(sheet, before, cells, at)
+      spec partial = cells
+      fill_curve(edit cells, at, op, plan.curve.span(), code, plans, gauge, shift)
+      proof filling_keeps_the_earlier_rows(sheet, partial, cells, at, plan.scope.count)
     }
+
+    proof filling_keeps_the_earlier_tables(sheet, before, cells, at)
   }
 }
 
 // Fills an instruction's rows for `n` of its settings, from the one at `index` on.
 inline fn fill_rows<n>(
   edit cells: [Cell],
+  at: Int,
   op: Op,
   plan: Plan,
-  is_station: Bool,
   index: u32,
   code: Code,
   plans: [Plan],
   gauge: Gauge,
   shift: Shift,
 ) {
+  spec sheet = Sheet { code, plans, gauge, shift }
+
+  proved require sheet.is_ready_for(cells, at) and op == code.ops[at] and plan == plans[at]
+  claim agree_below(cells, old cells, plan.row_start(index))
+  claim every i in 0..n { sheet.has_low_row(cells, at, index + i) }
+
   row = plan.rows.span(index)
   (next, other) = (plans[op.next.to].rows.span(index), plans[op.other.to].rows.span(index))
   (next_lanes, other_lanes) = (Index(op.next.penalty >> shift), Index(op.other.penalty >> shift))
   words = code.words.list[op.run.first..op.run.end]
   rulers = gauge.rulers[plan.scope.first + index..][..n]
 
+  spec setting = plan.scope.first + index
   for number in 0..row.size / block {
+    invariant agree_below(cells, old cells, row.start)
+    invariant every i in 0..n {
+      every lane in 0..number * block {
+        sheet.is_low(at, setting + i, 0, lane, cell(cells, row.start + i * row.size + lane))
+      }
+    }
+
     lane = number * block
     var positions: [Block; n] = [[0; block]; n]
     if op.action is :jump {
       for i in 0..n {
+        invariant every done in 0..i {
+          sheet.starts_block(cells, at, index + done, lane, positions[done])
+        }
+
         positions[i] = load(cells, next.start + i * next.size + lane)
       }
-    } else if not is_station {
+    } else if plan.station != at {
       for i in 0..n {
+        invariant every done in 0..i {
+          sheet.starts_block(cells, at, index + done, lane, positions[done])
+        }
+
         first = shifted(cells, next, i, lane - next_lanes)
-        second = shifted(cells, other, i, lane - other_lanes)
-        for k in 0..block { positions[i][k] = min(first[k], second[k]) }
+        positions[i] = lower_of(first, shifted(cells, other, i, lane - other_lanes))
       }
     }
 
-    if op.ends_line {
-      for i in 0..n {
-        for k in 0..block { positions[i][k] = min(positions[i][k] | full_line, too_much) }
+    proof filling_keeps_the_earlier_tables(sheet, old cells, cells, at)
+    prove every i in 0..n {
+      every k in 0..block {
+        sheet.is_low_after(at, setting + i, lane + k, positions[i][k])
       }
+    } by {
+      prove sheet.starts_block(cells, at, index + i, lane, positions[i])
+      a_start_is_low(sheet, cells, at, index + i, lane + k)
+    }
+
+    spec started = positions
+    if op.ends_line { end_lines<n>(edit positions) }
+    prove every i in 0..n {
+      every k in 0..block {
+        sheet.is_low(at, setting + i, words.size, lane + k, positions[i][k])
+      }
+    } by {
+      an_ending_stays_low(sheet, at, setting + i, lane + k, started[i][k])
     }
 
     // A word that's in pieces may be broken between them, but it takes its trail to a new line.
     var trail = gauge.narrowed(plan.trail)
     for word in reverse 0..words.size {
-      gap = if (word == 0) & op.run.is_joined { 0 } else { gauge.gap_width }
-      width = gauge.narrowed(words[word].width + gap)
-      for i in 0..n {
-        set_before(edit positions[i], width, rulers[i].empty_line + width + trail)
+      invariant trail == if word == words.size { sheet.narrowed(plan.trail) } else { 0 }
+      invariant every i in 0..n {
+        every k in 0..block {
+          sheet.is_low(at, setting + i, word, lane + k, positions[i][k])
+        }
       }
 
+      gap = if (word == 0) & op.run.is_joined { 0 } else { gauge.gap_width }
+      spec later = positions
+      set_before_each<n>(edit positions, gauge.narrowed(words[word].width + gap), trail, rulers)
       trail = 0
+      prove every i in 0..n {
+        every k in 0..block {
+          sheet.is_low(at, setting + i, word, lane + k, positions[i][k])
+        }
+      } by {
+        prove positions[i][k] == sheet.with_word_at(at, setting + i, word, later[i][k])
+        a_word_stays_low(sheet, at, setting + i, word, lane + k, later[i][k])
+      }
     }
 
-    for i in 0..n {
-      store(edit cells, row.start + i * row.size + lane, positions[i])
+    store_each<n>(edit cells, row, lane, positions)
+  }
+}
+
+inline fn lower_of(first: Block, second: Block) -> Block {
+  claim every k in 0..block { result[k] == min(first[k], second[k]) }
+
+  var lanes: Block = [0; block]
+  for k in 0..block { lanes[k] = min(first[k], second[k]) }
+  lanes
+}
+
+inline fn end_lines<n>(edit positions: [Block; n]) {
+  claim every i in 0..n {
+    every k in 0..block { positions[i][k] == with_line_ended((old positions)[i][k]) }
+  }
+
+  for i in 0..n {
+    for k in 0..block { positions[i][k] = min(positions[i][k] | full_line, too_much) }
+  }
+}
+
+inline fn set_before_each<n>(
+  edit positions: [Block; n],
+  width: Narrow,
+  trail: Narrow,
+  rulers: [Ruler],
+) {
+  require rulers.size == n
+  claim every i in 0..n {
+    every k in 0..block {
+      positions[i][k]
+        == with_word((old positions)[i][k], width, rulers[i].empty_line + width + trail)
     }
+  }
+
+  for i in 0..n {
+    set_before(edit positions[i], width, rulers[i].empty_line + width + trail)
+  }
+}
+
+// Stores a block in each of some rows.
+inline fn store_each<n>(edit cells: [Cell], rows: Span, lane: Int, blocks: [Block; n]) {
+  proved require 0 <= lane <= rows.size - block
+  claim agree_below(cells, old cells, rows.start)
+  claim every i in 0..n {
+    every own in 0..lane + block {
+      cell(cells, rows.start + i * rows.size + own)
+        == if own < lane {
+          cell(old cells, rows.start + i * rows.size + own)
+        } else {
+          Int(blocks[i][own - lane])
+        }
+    }
+  }
+
+  for i in 0..n {
+    store(edit cells, rows.start + i * rows.size + lane, blocks[i])
   }
 }
 
 // Returns a block of one of some rows, from any lane. There's no way to pay less than nothing, and
 // paying more than the last lane gains nothing.
 inline fn shifted(cells: [Cell], rows: Span, i: Int, lane: Int) -> Block {
+  claim every k in 0..block {
+    result[k] == at_any_lane(cells, rows.start + i * rows.size, rows.size, lane + k)
+  }
+
   start = rows.start + i * rows.size
   first = min(max(lane, -block), rows.size)
   last = cells[start + rows.size - 1]
@@ -135,62 +279,203 @@ inline fn shifted(cells: [Cell], rows: Span, i: Int, lane: Int) -> Block {
 
 inline fn fill_curve(
   edit cells: [Cell],
+  at: Int,
   op: Op,
   curve: Span,
+  code: Code,
   plans: [Plan],
   gauge: Gauge,
   shift: Shift,
 ) {
+  spec sheet = Sheet { code, plans, gauge, shift }
+
+  proved require sheet.is_ready_for(cells, at) and op == code.ops[at] and plans[at].station == at
+  proved require curve.start == plans[at].curve.start * block
+    and curve.size == plans[at].curve.blocks * block
+  claim agree_below(cells, old cells, curve.start) and sheet.has_low_curve(cells, at)
+
   if op.action is :accept {
     store(edit cells, curve.start, [0; block])
+    proof the_end_needs_no_room(sheet, cells, at)
   } else {
-    for edge in [op.next, op.other][..1 + Int(op.action is :fork)] {
-      after = plans[edge.to]
-      rest = plans[after.station].curve.span()
-      scope = if op.action is :enter { Scope { first: op.operand } } else { after.scope }
-      for setting in scope.first..scope.first + scope.count {
-        (row, line_height) = (after.row(setting), gauge.rulers[setting].line_height)
-        lower_curve(edit cells, curve, edge.penalty >> shift, row, rest, line_height, gauge.height)
+    edges = [op.next, op.other][..1 + Int(op.action is :fork)]
+    for done, edge in edges {
+      invariant agree_below(cells, old cells, curve.start)
+      invariant every earlier in 0..done {
+        every setting in sheet.settings_by(at, edges[earlier]).first
+            ..sheet.settings_by(at, edges[earlier]).first
+              + sheet.settings_by(at, edges[earlier]).count {
+          sheet.allows_way(cells, at, edges[earlier], setting)
+        }
+      }
+
+      proof filling_keeps_the_earlier_tables(sheet, old cells, cells, at)
+      spec before = cells
+      lower_by_edge(edit cells, at, op, edge, curve, code, plans, gauge, shift)
+      prove every earlier in 0..done {
+        every setting in sheet.settings_by(at, edges[earlier]).first
+            ..sheet.settings_by(at, edges[earlier]).first
+              + sheet.settings_by(at, edges[earlier]).count {
+          sheet.allows_way(cells, at, edges[earlier], setting)
+        }
+      } by {
+        lowering_keeps_a_way(sheet, before, cells, at, edges[earlier], setting)
       }
     }
+
+    prove sheet.allows_edge(cells, at, op.next) by { prove edges[0] == op.next }
+    prove if op.action is :fork { sheet.allows_edge(cells, at, op.other) } by {
+      prove edges[1] == op.other
+    }
+
+    proof every_way_is_allowed_for(sheet, cells, at)
   }
 
   // The block before the curve is still too much, and the one after it repeats its last lane.
+  spec unpadded = cells
   end = curve.start + curve.size
   store(edit cells, end, [cells[end - 1]; block])
+  proof padding_stays_low(sheet, unpadded, cells, at)
+}
+
+// Lowers a station's curve to allow for one of its edges, in each setting that can follow.
+inline fn lower_by_edge(
+  edit cells: [Cell],
+  at: Int,
+  op: Op,
+  edge: Edge,
+  curve: Span,
+  code: Code,
+  plans: [Plan],
+  gauge: Gauge,
+  shift: Shift,
+) {
+  spec sheet = Sheet { code, plans, gauge, shift }
+
+  proved require sheet.is_ready_for(cells, at) and op == code.ops[at] and plans[at].station == at
+  proved require curve.start == plans[at].curve.start * block
+    and curve.size == plans[at].curve.blocks * block
+  claim agree_below(cells, old cells, curve.start) and is_no_higher(cells, old cells)
+  claim sheet.allows_edge(cells, at, edge)
+
+  after = plans[edge.to]
+  rest = plans[after.station].curve.span()
+  scope = if op.action is :enter { Scope { first: op.operand } } else { after.scope }
+  for setting in scope.first..scope.first + scope.count {
+    invariant agree_below(cells, old cells, curve.start) and is_no_higher(cells, old cells)
+    invariant every done in Int(scope.first)..Int(setting) {
+      sheet.allows_way(cells, at, edge, done)
+    }
+
+    proof filling_keeps_the_earlier_tables(sheet, old cells, cells, at)
+    spec before = cells
+    (row, line_height) = (after.row(setting), gauge.rulers[setting].line_height)
+    lower_curve(edit cells, curve, edge.penalty >> shift, row, rest, line_height, gauge.height)
+    proof a_lowered_curve_allows_its_way(sheet, before, cells, at, edge, setting, curve, row, rest)
+    prove every done in Int(scope.first)..Int(setting) {
+      sheet.allows_way(cells, at, edge, done)
+    } by {
+      lowering_keeps_a_way(sheet, before, cells, at, edge, done)
+    }
+  }
 }
 
 // Lowers a curve to allow for paying `penalty`, setting a passage by its row, and then the rest.
 inline fn lower_curve(
   edit cells: [Cell],
   curve: Span,
-  penalty: Int,
+  penalty: Size,
   row: Span,
   rest: Span,
   line_height: PositiveLength,
   height: Length,
 ) {
+  claim agree_below(cells, old cells, curve.start) and is_no_higher(cells, old cells)
+  claim every way: Way {
+    if way.is_open(old cells, curve, row, rest, line_height, height) {
+      way.is_allowed(cells, curve, penalty, line_height)
+    }
+  }
+
   fewest = Int(cells[row.start + row.size - 1]) >> width_bits
   var paid = 0
   while paid < row.size {
+    invariant paid >= 0
+      and agree_below(cells, old cells, curve.start)
+      and is_no_higher(cells, old cells)
+    invariant every way: Way {
+      if way.is_open(old cells, curve, row, rest, line_height, height) {
+        paid <= way.lane or way.is_allowed(cells, curve, penalty, line_height)
+      }
+    }
+
+    decreases row.size - paid
+
     // Counts that are far above the fewest are rounded down, so that there aren't too many to try.
     var lines = Int(cells[row.start + paid]) >> width_bits
     lines -= (lines - fewest) >> 6
+    spec before = cells
     if lines * line_height <= height {
-      passage = i32(Length(lines * line_height))
-      skipped = (penalty + paid) & -block
-      var source = rest.start + skipped - penalty - paid
-      for start in curve.start + skipped..curve.start + curve.size by block {
-        var heights = load(cells, source)
-        lowest = load(cells, start)
-        for k in 0..block { heights[k] = min(heights[k] + passage, lowest[k]) }
-        store(edit cells, start, heights)
-        source = min(source + block, rest.start + rest.size)
+      lower_lanes(edit cells, curve, penalty + paid, rest, Length(lines * line_height))
+    }
+
+    prove every way: Way {
+      if way.is_open(old cells, curve, row, rest, line_height, height) {
+        way.is_allowed(cells, curve, penalty, line_height)
+          or (paid < way.lane and fewest <= way.lines < lines)
+      }
+    } by {
+      prove fewest <= way.lines
+      prove if way.is_allowed(before, curve, penalty, line_height) {
+        way.is_allowed(cells, curve, penalty, line_height)
+      }
+
+      prove if paid == way.lane { lines <= way.lines }
+      prove if paid <= way.lane and lines <= way.lines {
+        way.is_allowed(cells, curve, penalty, line_height)
+      } by {
+        prove lines * line_height <= way.lines * line_height
       }
     }
 
     if lines == fewest { break }
-    paid = first_below(cells[row.start..row.start + row.size], lines << width_bits)
+    table = cells[row.start..row.start + row.size]
+    prove every way: Way {
+      if way.is_open(old cells, curve, row, rest, line_height, height) and way.lines < lines {
+        is_below_from(table, way.lane, lines << width_bits)
+      }
+    }
+
+    paid = max(first_below(table, lines << width_bits), paid + 1)
+  }
+}
+
+// Lowers each lane of a curve from `paid` on, to the height of a passage and of the rest after it.
+inline fn lower_lanes(edit cells: [Cell], curve: Span, paid: Int, rest: Span, passage: Length) {
+  require paid >= 0
+  claim agree_below(cells, old cells, curve.start) and is_no_higher(cells, old cells)
+  claim if rest.start + rest.size + block <= curve.start {
+    every lane in paid..curve.size {
+      is_lowered(cells, old cells, curve, lane, paid, rest, passage)
+    }
+  }
+
+  skipped = paid & -block
+  var source = rest.start + skipped - paid
+  for start in curve.start + skipped..curve.start + curve.size by block {
+    invariant agree_below(cells, old cells, curve.start) and is_no_higher(cells, old cells)
+    invariant source == min(rest.start + start - curve.start - paid, rest.start + rest.size)
+    invariant if rest.start + rest.size + block <= curve.start {
+      every lane in paid..start - curve.start {
+        is_lowered(cells, old cells, curve, lane, paid, rest, passage)
+      }
+    }
+
+    var heights = load(cells, source)
+    lowest = load(cells, start)
+    for k in 0..block { heights[k] = min(heights[k] + i32(passage), lowest[k]) }
+    store(edit cells, start, heights)
+    source = min(source + block, rest.start + rest.size)
   }
 }
 

@@ -1,0 +1,507 @@
+// Why no curve says that the rest of the copy needs more height than it does.
+part of tables
+
+// The height that a branch has left. A line that's still open is among that.
+spec fn Sheet.room(self, setting: Int, here: Progress) -> Int {
+  @gauge.height - here.pen.bottom + if here.pen.is_ended() { 0 } else { @grid(setting).line_height }
+}
+
+// Whether every branch that will fit from a station, for no more than `lane`, has this much room.
+spec fn Sheet.is_low_height(self, at: Int, lane: Int, height: Int) -> Bool {
+  opaque
+
+  every route: Route {
+    every here: Progress {
+      every setting in 0..@gauge.grids.size {
+        if @fits(route, at, setting, here) and route.lanes(@code, at, @shift) <= lane {
+          height <= @room(setting, here)
+        }
+      }
+    }
+  }
+}
+
+spec fn Sheet.has_low_lanes(self, cells: [Cell], at: Int, count: Int) -> Bool {
+  every lane in 0..count {
+    @is_low_height(at, lane, cell(cells, @plan(at).curve.start * block + lane))
+  }
+}
+
+// This covers the block after the curve too.
+spec fn Sheet.has_low_curve(self, cells: [Cell], at: Int) -> Bool {
+  @has_low_lanes(cells, at, (@plan(at).curve.blocks + 1) * block)
+}
+
+spec fn Sheet.is_filled(self, cells: [Cell], at: Int) -> Bool {
+  @has_low_rows(cells, at) and if @plan(at).station == at { @has_low_curve(cells, at) }
+}
+
+spec fn agree_below(cells: [Cell], others: [Cell], end: Int) -> Bool {
+  cells.size == others.size and every i in 0..cells.size { i >= end or cells[i] == others[i] }
+}
+
+spec fn is_no_higher(cells: [Cell], others: [Cell]) -> Bool {
+  cells.size == others.size and every i in 0..cells.size { cells[i] <= others[i] }
+}
+
+proof fn rows_are_in_order(plan: Plan, index: Int, later: Int) {
+  claim if index <= later { plan.row_start(index) <= plan.row_start(later) }
+  claim if index < later {
+    plan.row_start(index) + plan.rows.blocks * block <= plan.row_start(later)
+  }
+}
+
+proof fn filling_keeps_the_earlier_rows(
+  sheet: Sheet,
+  before: [Cell],
+  cells: [Cell],
+  at: Int,
+  count: Int,
+) {
+  require agree_below(cells, before, sheet.plan(at).row_start(count))
+  require every index in 0..count { sheet.has_low_row(before, at, index) }
+
+  claim every index in 0..count { sheet.has_low_row(cells, at, index) }
+  claim if count >= 0 { agree_below(cells, before, sheet.plan(at).row_start(0)) }
+
+  rows_are_in_order(sheet.plan(at), 0, count)
+  prove every index in 0..count { sheet.has_low_row(cells, at, index) } by {
+    rows_are_in_order(sheet.plan(at), index, count)
+    prove sheet.has_low_row(before, at, index)
+  }
+}
+
+proof fn filling_keeps_the_earlier_tables(sheet: Sheet, before: [Cell], cells: [Cell], at: Int) {
+  require sheet.is_ready_for(before, at) and agree_below(cells, before, sheet.plan(at).row_start(0))
+
+  claim sheet.is_ready_for(cells, at)
+
+  prove every earlier in 0..at { sheet.is_filled(cells, earlier) } by {
+    plan = sheet.plan(earlier)
+    prove plan.is_placed(earlier, sheet.shift) and plan.end(earlier) <= sheet.plan(at).row_start(0)
+    prove sheet.is_filled(before, earlier)
+    filling_keeps_the_earlier_rows(sheet, before, cells, earlier, plan.scope.count)
+  }
+}
+
+// What the tables say of a route that fits, for a branch that's about to run `at`. From the lanes
+// that the route pays on, they ask for no more lines and no more height than it takes.
+proof fn the_tables_bound_a_route(
+  sheet: Sheet,
+  cells: [Cell],
+  route: Route,
+  at: Int,
+  setting: Int,
+  here: Progress,
+  after: Progress,
+) {
+  spec plan = sheet.plan(at)
+  spec curve = sheet.plan(plan.station).curve
+  spec lines = sheet.finished_lines(route, at, setting, after) - here.line_count
+  spec room = sheet.gauge.height - here.pen.bottom - lines * sheet.grid(setting).line_height
+
+  require sheet.is_planned() and are_placed(sheet.plans, sheet.shift, cells.size)
+  require sheet.is_filled(cells, at) and sheet.is_filled(cells, plan.station)
+  require here.is_on(sheet.grid(setting))
+    and here.after_op(sheet.code, at, sheet.grid(setting)) == some(after)
+  require sheet.fits(route, at, setting, after)
+
+  claim plan.scope.first <= setting < plan.scope.first + plan.scope.count and room >= 0
+  claim 0 <= sheet.lanes_within(route, at) < plan.rows.blocks * block
+  claim sheet.lanes_beyond(route, at) < curve.blocks * block
+  claim every lane in sheet.lanes_within(route, at)..plan.rows.blocks * block {
+    cell(cells, plan.row_start(setting - plan.scope.first) + lane) + sheet.offset(here.pen)
+      < (lines + 2) << width_bits
+  }
+
+  claim every lane in sheet.lanes_beyond(route, at)..(curve.blocks + 1) * block {
+    cell(cells, curve.start * block + lane) <= room
+  }
+
+  end = sheet.passage_end(route, at, setting, after)
+  prove is_planned(sheet.plans, sheet.code, at) and plan.is_placed(at, sheet.shift)
+  a_passage_ends_at_its_station(sheet, route, at, setting, after)
+  a_curve_has_a_lane_for_a_route(sheet, route, plan.station, setting, end)
+  prove sheet.plan(plan.station).is_placed(plan.station, sheet.shift)
+  prove room == sheet.room(setting, end)
+  a_row_bounds_a_route(sheet, cells, route, at, setting, here, after, 0)
+  prove every lane in sheet.lanes_within(route, at)..plan.rows.blocks * block {
+    cell(cells, plan.row_start(setting - plan.scope.first) + lane) + sheet.offset(here.pen)
+      < (lines + 2) << width_bits
+  } by {
+    a_row_bounds_a_route(sheet, cells, route, at, setting, here, after, lane)
+  }
+
+  prove every lane in sheet.lanes_beyond(route, at)..(curve.blocks + 1) * block {
+    cell(cells, curve.start * block + lane) <= room
+  } by {
+    prove sheet.is_low_height(plan.station, lane, cell(cells, curve.start * block + lane))
+    unfold sheet.is_low_height(plan.station, lane, cell(cells, curve.start * block + lane))
+  }
+}
+
+proof fn a_curve_has_a_lane_for_a_route(
+  sheet: Sheet,
+  route: Route,
+  at: Int,
+  setting: Int,
+  here: Progress,
+) {
+  require sheet.is_planned()
+    and sheet.fits(route, at, setting, here)
+    and sheet.plan(at).station == at
+  decreases max(at, 0)
+
+  claim route.lanes(sheet.code, at, sheet.shift) <= sheet.plan(at).curve.most >> sheet.shift
+
+  if op_at(sheet.code, at).action is not :accept {
+    a_step_fits(sheet, route, at, setting, here)
+    (edge, next_setting) =
+      (route.edge(sheet.code, at), route.setting_after(sheet.code, at, setting))
+    next = sheet.plan(edge.to)
+    rest = sheet.plan(next.station).curve.most
+    prove is_planned(sheet.plans, sheet.code, edge.to)
+    if here.after_op(sheet.code, edge.to, sheet.grid(next_setting)) is some(after) {
+      a_passage_ends_at_its_station(sheet, route, edge.to, next_setting, after)
+      a_curve_has_a_lane_for_a_route(
+        sheet,
+        route,
+        next.station,
+        next_setting,
+        sheet.passage_end(route, edge.to, next_setting, after),
+      )
+      shifts_round_down(edge.penalty, next.rows.most, sheet.shift)
+      shifts_round_down(edge.penalty + next.rows.most, rest, sheet.shift)
+      shifts_round_down(
+        edge.penalty + next.rows.most + rest,
+        sheet.plan(at).curve.most,
+        sheet.shift,
+      )
+    }
+  }
+}
+
+// A way through a passage that takes so many lines from one lane of its row on, and then leaves
+// enough room from one lane of the next curve on.
+spec data Way { lane: Int, lines: Int, rest_lane: Int, room: Int }
+
+spec fn Way.is_open(
+  self,
+  cells: [Cell],
+  curve: Span,
+  row: Span,
+  rest: Span,
+  line_height: Int,
+  height: Int,
+) -> Bool {
+  row.start + row.size <= curve.start
+    and rest.start + rest.size + block <= curve.start
+    and 0 <= @lane < row.size
+    and 0 <= @rest_lane < rest.size
+    and @lines * line_height <= height
+    and (every i in row.start + @lane..row.start + row.size {
+      cell(cells, i) >> width_bits <= @lines
+    })
+    and every i in rest.start + @rest_lane..rest.start + rest.size + block {
+      cell(cells, i) <= @room
+    }
+}
+
+spec fn Way.is_allowed(self, cells: [Cell], curve: Span, penalty: Int, line_height: Int) -> Bool {
+  every lane in penalty + @lane + @rest_lane..curve.size {
+    cell(cells, curve.start + lane) <= @lines * line_height + @room
+  }
+}
+
+// Whether a lane is no higher than a passage and the matching lane of the next curve, or of the
+// block that follows that.
+spec fn is_lowered(
+  cells: [Cell],
+  before: [Cell],
+  curve: Span,
+  lane: Int,
+  paid: Int,
+  rest: Span,
+  passage: Int,
+) -> Bool {
+  first = min(lane - lane % block - paid, rest.size)
+  cell(cells, curve.start + lane) <= passage + cell(before, rest.start + first + lane % block)
+}
+
+// Whether a station's curve is low enough for the routes that leave it by this edge and setting.
+spec fn Sheet.allows_way(self, cells: [Cell], at: Int, edge: Edge, next_setting: Int) -> Bool {
+  opaque
+
+  every route: Route {
+    every here: Progress {
+      every setting in 0..@gauge.grids.size {
+        if @leaves_by(route, at, setting, here, edge, next_setting) {
+          @allows_route(cells, route, at, setting, here)
+        }
+      }
+    }
+  }
+}
+
+spec fn Sheet.leaves_by(
+  self,
+  route: Route,
+  at: Int,
+  setting: Int,
+  here: Progress,
+  edge: Edge,
+  next_setting: Int,
+) -> Bool {
+  @fits(route, at, setting, here)
+    and op_at(@code, at).action is not :accept
+    and route.edge(@code, at) == edge
+    and route.setting_after(@code, at, setting) == next_setting
+}
+
+spec fn Sheet.allows_route(
+  self,
+  cells: [Cell],
+  route: Route,
+  at: Int,
+  setting: Int,
+  here: Progress,
+) -> Bool {
+  curve = @plan(at).curve
+  every lane in route.lanes(@code, at, @shift)..curve.blocks * block {
+    cell(cells, curve.start * block + lane) <= @room(setting, here)
+  }
+}
+
+spec fn Sheet.settings_by(self, at: Int, edge: Edge) -> Scope {
+  op = op_at(@code, at)
+  if op.action is :enter { Scope { first: op.operand } } else { @plan(edge.to).scope }
+}
+
+spec fn Sheet.allows_edge(self, cells: [Cell], at: Int, edge: Edge) -> Bool {
+  Scope { first, count } = @settings_by(at, edge)
+  every setting in Int(first)..first + count { @allows_way(cells, at, edge, setting) }
+}
+
+proof fn lowering_keeps_a_way(
+  sheet: Sheet,
+  before: [Cell],
+  cells: [Cell],
+  at: Int,
+  edge: Edge,
+  setting: Int,
+) {
+  require is_no_higher(cells, before) and sheet.allows_way(before, at, edge, setting)
+
+  claim sheet.allows_way(cells, at, edge, setting)
+
+  unfold sheet.allows_way(before, at, edge, setting)
+  unfold sheet.allows_way(cells, at, edge, setting)
+}
+
+spec fn Sheet.has_spans(
+  self,
+  at: Int,
+  edge: Edge,
+  setting: Int,
+  curve: Span,
+  row: Span,
+  rest: Span,
+) -> Bool {
+  (plan, next) = (@plan(at), @plan(edge.to))
+  curve.start == plan.curve.start * block
+    and curve.size == plan.curve.blocks * block
+    and row.start == next.row_start(setting - next.scope.first)
+    and row.size == next.rows.blocks * block
+    and rest.start == @plan(next.station).curve.start * block
+    and rest.size == @plan(next.station).curve.blocks * block
+}
+
+spec fn Sheet.is_lowered_by(
+  self,
+  before: [Cell],
+  cells: [Cell],
+  edge: Edge,
+  setting: Int,
+  curve: Span,
+  row: Span,
+  rest: Span,
+) -> Bool {
+  line_height = @grid(setting).line_height
+  every way: Way {
+    if way.is_open(before, curve, row, rest, line_height, @gauge.height) {
+      way.is_allowed(cells, curve, edge.penalty >> @shift, line_height)
+    }
+  }
+}
+
+proof fn a_lowered_curve_allows_its_way(
+  sheet: Sheet,
+  before: [Cell],
+  cells: [Cell],
+  at: Int,
+  edge: Edge,
+  next_setting: Int,
+  curve: Span,
+  row: Span,
+  rest: Span,
+) {
+  require sheet.is_ready_for(before, at) and sheet.plan(at).station == at
+  require sheet.has_spans(at, edge, next_setting, curve, row, rest)
+  require sheet.is_lowered_by(before, cells, edge, next_setting, curve, row, rest)
+
+  claim sheet.allows_way(cells, at, edge, next_setting)
+
+  prove every route: Route {
+    every here: Progress {
+      every setting in 0..sheet.gauge.grids.size {
+        if sheet.leaves_by(route, at, setting, here, edge, next_setting) {
+          sheet.allows_route(cells, route, at, setting, here)
+        }
+      }
+    }
+  } by {
+    a_lowered_curve_allows_a_route(sheet, before, cells, route, here, at, setting, curve, row, rest)
+  }
+
+  unfold sheet.allows_way(cells, at, edge, next_setting)
+}
+
+proof fn a_lowered_curve_allows_a_route(
+  sheet: Sheet,
+  before: [Cell],
+  cells: [Cell],
+  route: Route,
+  here: Progress,
+  at: Int,
+  setting: Int,
+  curve: Span,
+  row: Span,
+  rest: Span,
+) {
+  spec edge = route.edge(sheet.code, at)
+  spec next_setting = route.setting_after(sheet.code, at, setting)
+
+  require sheet.is_ready_for(before, at) and sheet.plan(at).station == at
+  require sheet.has_spans(at, edge, next_setting, curve, row, rest)
+  require sheet.is_lowered_by(before, cells, edge, next_setting, curve, row, rest)
+  require sheet.leaves_by(route, at, setting, here, edge, next_setting)
+
+  claim sheet.allows_route(cells, route, at, setting, here)
+
+  a_step_fits(sheet, route, at, setting, here)
+  (next, line_height) = (sheet.plan(edge.to), sheet.grid(next_setting).line_height)
+  prove is_planned(sheet.plans, sheet.code, edge.to)
+  if here.after_op(sheet.code, edge.to, sheet.grid(next_setting)) is some(after) {
+    the_tables_bound_a_route(sheet, before, route, edge.to, next_setting, here, after)
+    an_offset_is_within_its_line(sheet, next_setting, here)
+    lines = sheet.finished_lines(route, edge.to, next_setting, after)
+      - here.line_count
+      + Int(not here.pen.is_ended())
+    way = Way {
+      lane: sheet.lanes_within(route, edge.to),
+      lines,
+      rest_lane: sheet.lanes_beyond(route, edge.to),
+      room: sheet.room(setting, here) - lines * line_height,
+    }
+
+    rows_are_in_order(next, next_setting - next.scope.first, next.scope.count)
+    rows_are_in_order(sheet.plan(at), 0, sheet.plan(at).scope.count)
+    prove next.is_placed(edge.to, sheet.shift) and sheet.plan(at).is_placed(at, sheet.shift)
+    prove next.end(edge.to) <= curve.start
+      and sheet.plan(next.station).end(next.station) <= curve.start
+    prove way.room >= 0 and sheet.room(setting, here) <= sheet.gauge.height
+    prove every i in row.start + way.lane..row.start + row.size {
+      cell(before, i) >> width_bits <= lines
+    } by {
+      prove cell(before, row.start + (i - row.start)) + sheet.offset(here.pen)
+        < (lines - Int(not here.pen.is_ended()) + 2) << width_bits
+    }
+
+    prove every i in rest.start + way.rest_lane..rest.start + rest.size + block {
+      cell(before, i) <= way.room
+    } by {
+      prove cell(before, rest.start + (i - rest.start)) <= way.room
+    }
+
+    prove way.is_open(before, curve, row, rest, line_height, sheet.gauge.height)
+    prove way.is_allowed(cells, curve, edge.penalty >> sheet.shift, line_height)
+  }
+}
+
+proof fn every_way_is_allowed_for(sheet: Sheet, cells: [Cell], at: Int) {
+  spec op = op_at(sheet.code, at)
+
+  require sheet.is_planned() and op.action is not :accept and sheet.allows_edge(cells, at, op.next)
+  require op.action is not :fork or sheet.allows_edge(cells, at, op.other)
+
+  claim sheet.has_low_lanes(cells, at, sheet.plan(at).curve.blocks * block)
+
+  prove every route: Route {
+    every here: Progress {
+      every setting in 0..sheet.gauge.grids.size {
+        if sheet.fits(route, at, setting, here) {
+          sheet.allows_route(cells, route, at, setting, here)
+        }
+      }
+    }
+  } by {
+    (edge, next_setting) =
+      (route.edge(sheet.code, at), route.setting_after(sheet.code, at, setting))
+    prove is_planned(sheet.plans, sheet.code, edge.to)
+    prove sheet.allows_way(cells, at, edge, next_setting)
+    prove sheet.leaves_by(route, at, setting, here, edge, next_setting)
+    unfold sheet.allows_way(cells, at, edge, next_setting)
+  }
+
+  start = sheet.plan(at).curve.start * block
+  prove every lane in 0..sheet.plan(at).curve.blocks * block {
+    sheet.is_low_height(at, lane, cell(cells, start + lane))
+  } by {
+    unfold sheet.is_low_height(at, lane, cell(cells, start + lane))
+  }
+}
+
+proof fn the_end_needs_no_room(sheet: Sheet, cells: [Cell], at: Int) {
+  spec start = sheet.plan(at).curve.start * block
+
+  require every lane in 0..block { cell(cells, start + lane) == 0 }
+
+  claim sheet.has_low_lanes(cells, at, block)
+
+  prove every lane in 0..block { sheet.is_low_height(at, lane, 0) } by {
+    unfold sheet.is_low_height(at, lane, 0)
+  }
+}
+
+// Paying more than a curve's last lane gains nothing.
+proof fn padding_stays_low(sheet: Sheet, before: [Cell], cells: [Cell], at: Int) {
+  spec start = sheet.plan(at).curve.start * block
+  spec size = sheet.plan(at).curve.blocks * block
+
+  require sheet.is_planned()
+    and sheet.plan(at).station == at
+    and sheet.plan(at).is_placed(at, sheet.shift)
+  require sheet.has_low_lanes(before, at, size) and agree_below(cells, before, start + size)
+  require every lane in size..size + block {
+    cell(cells, start + lane) == cell(before, start + size - 1)
+  }
+
+  claim sheet.has_low_curve(cells, at)
+
+  last = cell(before, start + (size - 1))
+  prove sheet.is_low_height(at, size - 1, last)
+  unfold sheet.is_low_height(at, size - 1, last)
+  prove every route: Route {
+    every here: Progress {
+      every setting in 0..sheet.gauge.grids.size {
+        if sheet.fits(route, at, setting, here) { last <= sheet.room(setting, here) }
+      }
+    }
+  } by {
+    a_curve_has_a_lane_for_a_route(sheet, route, at, setting, here)
+  }
+
+  prove every lane in size..size + block { sheet.is_low_height(at, lane, last) } by {
+    unfold sheet.is_low_height(at, lane, last)
+  }
+}

@@ -1,12 +1,16 @@
 // Tells the machine what a branch is certain to cost: what it has paid, and the least that it will
 // have to pay for the rest of the copy to fit. A forecast is never too high. It's nearly always
 // exact if the tables have a lane for every penalty, and then the machine takes no wrong turning.
+part proofs/forecast
+
 import ./bytecode { Address, Code, Edge, Op, Setting }
-import ./cells { Cell, Shift, block, cell_bytes, count_from, first_below, max_shift, width_bits }
+import ./cells {
+  Cell, Shift, block, cell_bytes, count_from, first_below, is_below_from, max_shift, width_bits,
+}
 import ./layout { Grid, Pen }
 import ./plan { Plans, are_plans_for, placing_keeps_the_plans }
-import ./route { are_alike }
-import ./tables { Tables }
+import ./route { Progress, Route, are_alike, op_at }
+import ./tables { Tables, a_route_is_within_the_tables, a_step_fits }
 
 // The cost of a branch that can't fit.
 pub const hopeless = Int.max_value()
@@ -33,6 +37,42 @@ pub type Forecast {
   beyond: Int = hopeless,   // No way that was left out costs less than this in all.
 }
 
+pub spec fn Place.is_of(self, here: Progress) -> Bool {
+  @pen == here.pen and @line_count == here.line_count
+}
+
+// What the forecast was made for.
+pub spec fn Forecast.code(self) -> Code { @tables.sheet().code }
+pub spec fn Forecast.grids(self) -> List<Grid> { @tables.sheet().gauge.grids }
+
+pub spec fn Forecast.after_op(self, at: Int, setting: Int, here: Progress) -> Progress? {
+  if 0 <= setting < @grids().size and here.is_on(@grids()[setting]) {
+    here.after_op(@code(), at, @grids()[setting])
+  } else {
+    none
+  }
+}
+
+pub spec fn Forecast.fits_after(self, route: Route, at: Int, setting: Int, here: Progress) -> Bool {
+  0 <= setting < @grids().size
+    and here.is_on(@grids()[setting])
+    and route.fits_after(@code(), @grids(), at, setting, here)
+}
+
+pub spec fn Forecast.is_station(self, at: Int) -> Bool { @tables.sheet().plan(at).station == at }
+
+// Whether the forecast has been aimed at a route, for a branch that has just set the words at `at`.
+pub spec fn Forecast.foresees(
+  self,
+  route: Route,
+  at: Int,
+  setting: Int,
+  here: Progress,
+  paid: Int,
+) -> Bool {
+  @covers(@ending(route, at, setting, here, paid))
+}
+
 // Returns the sharpest forecast that takes about this many operations on blocks, and no more than
 // `max_bytes`, unless there's none that has a shift below `coarse`. There's a grid for each
 // setting.
@@ -45,6 +85,9 @@ pub fn Forecast.new(
 ) -> Forecast? {
   proved require are_alike(grids)
   claim if result is some(forecast) { forecast.bytes() <= max_bytes }
+  claim if result is some(forecast) {
+    identical(forecast.code(), code) and forecast.grids() == grids
+  }
 
   var plans = Plans.new(code)
   finest = try plans.shift_within(work)
@@ -77,6 +120,26 @@ pub inline fn Forecast.is_new_passage(self, at: Address) -> Bool {
 
 // Returns the cost of a branch that's about to run `at`, and gets ready for its forks.
 pub simd fn Forecast.aim(edit self, at: Address, place: Place, paid: Int, edit steps: Int) -> Int {
+  // No route that fits from here costs less.
+  claim every route: Route {
+    every here: Progress {
+      if place.is_of(here)
+          and @after_op(at, place.setting, here) is some(after)
+          and @fits_after(route, at, place.setting, after) {
+        result <= paid + route.penalty(@code(), at)
+          and @foresees(route, at, place.setting, after, paid)
+      }
+    }
+  } by {
+    the_tables_admit_a_route(self, route, at, place, here, paid)
+  }
+
+  claim every ending: Ending {
+    if @admits(ending, at, place, paid) { result <= ending.cost and @covers(ending) }
+  }
+
+  claim identical(@tables, old @tables)
+
   Place { setting, pen, line_count } = place
   (@station, @overrun, @beyond) = (@tables.station(at), hopeless, hopeless)
   (row, curve) = (@tables.row(at, setting), @tables.curve(@station))
@@ -84,18 +147,56 @@ pub simd fn Forecast.aim(edit self, at: Address, place: Place, paid: Int, edit s
   room = @tables.height() - pen.bottom
   @targets.clear()
 
+  spec original = old self
+  prove offset == @tables.sheet().offset(pen)
+    and line_height == @tables.sheet().grid(setting).line_height
   var lines = lines_for(row[row.size - 1], offset)
   var best = hopeless
   var left_out = hopeless
   while room - lines * line_height >= curve[curve.size - 1] {
+    invariant left_out == hopeless and @overrun == hopeless
+    invariant every ending: Ending {
+      if original.admits(ending, at, place, paid) {
+        lines <= ending.lines - line_count
+          or (best <= ending.lane + ending.rest
+            and reaches(@targets, ending, ending.lane + ending.rest))
+      }
+    }
+
+    decreases room - lines * line_height
+
     rest = first_below(curve, room - lines * line_height + 1)
+    prove every ending: Ending {
+      if original.admits(ending, at, place, paid) and lines <= ending.lines - line_count {
+        rest <= ending.rest
+      }
+    } by {
+      prove lines * line_height <= (ending.lines - line_count) * line_height
+      prove is_below_from(curve, ending.rest, room - lines * line_height + 1)
+    }
+
     if rest - horizon > best {
       left_out = rest
       break
     }
 
-    lines = (room + line_height - Int(curve[rest])) / line_height - 1
+    lines = max((room + line_height - Int(curve[rest])) / line_height - 1, lines)
     here = first_below(row, limit(lines, offset))
+    prove every ending: Ending {
+      if original.admits(ending, at, place, paid) {
+        if lines >= ending.lines - line_count {
+          here <= ending.lane
+        } else {
+          rest < ending.rest and curve[rest] > curve[curve.size - 1]
+        }
+      }
+    } by {
+      lines_that_leave_room(room, curve[rest], line_height, ending.lines - line_count)
+      prove if lines >= ending.lines - line_count {
+        is_below_from(row, ending.lane, ((lines + 2) << width_bits) - offset)
+      }
+    }
+
     @targets.push(Target { lines: lines + line_count, rest, total: here + rest })
     best = min(best, here + rest)
     if here == 0 {
@@ -106,12 +207,36 @@ pub simd fn Forecast.aim(edit self, at: Address, place: Place, paid: Int, edit s
     lines += 1
   }
 
+  prove every ending: Ending {
+    if original.admits(ending, at, place, paid) {
+      best <= ending.lane + ending.rest
+        and (left_out <= ending.rest
+          or @overrun <= ending.rest
+          or reaches(@targets, ending, ending.lane + ending.rest))
+    }
+  } by {
+    prove if lines <= ending.lines - line_count {
+      lines * line_height <= (ending.lines - line_count) * line_height
+    }
+  }
+
   steps += @targets.size / 2
+  spec first_left_out = left_out
   for target in @targets {
+    invariant left_out <= first_left_out
+
     if target.total - horizon > best { left_out = min(left_out, target.total) }
   }
 
   @targets.retain(target => target.total < left_out)
+  prove every ending: Ending {
+    if original.admits(ending, at, place, paid) {
+      left_out <= ending.lane + ending.rest
+        or @overrun <= ending.rest
+        or reaches(@targets, ending, hopeless)
+    }
+  }
+
   @beyond = plus_lanes(paid, left_out, @tables.shift)
   plus_lanes(paid, best, @tables.shift)
 }
@@ -126,6 +251,8 @@ inline fn lines_for(position: Cell, offset: Int) -> Int {
 inline fn limit(lines: Int, offset: Int) -> Int { ((lines + 2) << width_bits) - offset }
 
 inline fn plus_lanes(paid: Int, lanes: Int, shift: Shift) -> Int {
+  claim every more in lanes..hopeless { result <= paid + (more << shift) }
+
   if lanes == hopeless { hopeless } else { paid + (lanes << shift) }
 }
 
@@ -139,6 +266,26 @@ pub inline fn Forecast.weigh(
   cost: Int,
   edit steps: Int,
 ) -> (Int, Int) {
+  spec before = old self
+
+  // No route that fits by an edge costs less, unless it costs less than the branch.
+  claim every route: Route {
+    every here: Progress {
+      if op == op_at(@code(), at)
+          and op.action is :fork
+          and place.is_of(here)
+          and @fits_after(route, at, place.setting, here)
+          and (@is_station(at) or before.foresees(route, at, place.setting, here, paid)) {
+        (if route.is_other(@code(), at) { result.1 } else { result.0 })
+          <= max(cost, paid + route.penalty(@code(), at))
+      }
+    }
+  } by {
+    an_edge_admits_a_route(before, route, at, place, here, paid)
+  }
+
+  claim identical(@tables, old @tables) and (@is_station(at) or identical(self, before))
+
   if @tables.station(at) == at {
     next = @out_of_station(op.next, place, paid, cost, edit steps)
     other = @out_of_station(op.other, place, paid, cost, edit steps)
@@ -147,9 +294,7 @@ pub inline fn Forecast.weigh(
   }
 
   steps += @targets.size / 4
-  Place { setting, pen, line_count } = place
-  offset = @tables.offset(pen) + (Int(line_count) << width_bits)
-  (@by_edge(op.next, setting, offset, paid, cost), @by_edge(op.other, setting, offset, paid, cost))
+  (@by_edge(op.next, place, paid, cost), @by_edge(op.other, place, paid, cost))
 }
 
 // An edge that leads straight to another station needs just one block of that one's curve.
@@ -161,36 +306,74 @@ inline fn Forecast.out_of_station(
   cost: Int,
   edit steps: Int,
 ) -> Int {
+  claim every ending: Ending {
+    if @admits(ending, edge.to, place, paid_before + edge.penalty) {
+      result <= max(cost, ending.cost)
+    }
+  }
+
+  claim identical(@tables, old @tables)
+
   paid = paid_before + edge.penalty
   if @tables.station(edge.to) != edge.to { return @aim(edge.to, place, paid, edit steps) }
 
   lines = lines_for(@tables.row(edge.to, place.setting)[0], @tables.offset(place.pen))
   room = @tables.height() - place.pen.bottom - lines * @tables.line_height(place.setting)
   rest = first_below_near(@tables.curve(edge.to), room + 1, (cost - paid) >> @tables.shift)
+  prove every ending: Ending {
+    if @admits(ending, edge.to, place, paid) {
+      rest <= max(ending.rest, (cost - paid) >> @tables.shift) and rest < hopeless
+    }
+  } by {
+    line_height = @tables.sheet().grid(place.setting).line_height
+    prove lines <= ending.lines - place.line_count
+    prove lines * line_height <= (ending.lines - place.line_count) * line_height
+    prove is_below_from(@tables.curve_of(edge.to), ending.rest, room + 1)
+  }
+
   plus_lanes(paid, rest, @tables.shift)
 }
 
 // Looks for a table's first lane that's below the limit, in the block from the lane that would keep
 // a branch's cost as it is. If it's not in that block, this returns the nearer end.
 inline fn first_below_near(table: [Cell], limit: Int, lane: Int) -> Int {
+  claim every low in 0..table.size {
+    if is_below_from(table, low, limit) { result <= max(low, lane) and result < table.size }
+  }
+
   first = min(max(lane, 0), table.size - block)
   found = first + count_from(table, first, limit)
   if found < table.size { found } else { hopeless }
 }
 
-inline fn Forecast.by_edge(
-  self,
-  edge: Edge,
-  setting: Setting,
-  offset: Int,
-  paid_before: Int,
-  cost: Int,
-) -> Int {
-  (row, paid) = (@tables.row(edge.to, setting), paid_before + edge.penalty)
+inline fn Forecast.by_edge(self, edge: Edge, place: Place, paid_before: Int, cost: Int) -> Int {
+  claim every ending: Ending {
+    if @admits(ending, edge.to, place, paid_before + edge.penalty) and @covers(ending) {
+      result <= max(cost, ending.cost)
+    }
+  }
+
+  (row, paid) = (@tables.row(edge.to, place.setting), paid_before + edge.penalty)
+  offset = @tables.offset(place.pen) + (Int(place.line_count) << width_bits)
   spare = (cost - paid) >> @tables.shift
   var best = @overrun
-  for target in @targets {
+  for done, target in @targets {
+    invariant best <= @overrun
+    invariant every ending: Ending {
+      if @admits(ending, edge.to, place, paid) and reaches(@targets[..done], ending, hopeless) {
+        best <= max(spare, ending.lane + ending.rest) and best < hopeless
+      }
+    }
+
     here = first_below_near(row, limit(target.lines, offset), spare - target.rest)
+    prove every ending: Ending {
+      if @admits(ending, edge.to, place, paid) and target.lines >= ending.lines {
+        here <= max(ending.lane, spare - target.rest) and here < row.size
+      }
+    } by {
+      prove is_below_from(row, ending.lane, ((target.lines + 2) << width_bits) - offset)
+    }
+
     best = min(best, if here == hopeless { hopeless } else { here + target.rest })
   }
 

@@ -481,12 +481,30 @@ inline fn lower_lanes(edit cells: [Cell], curve: Span, paid: Int, rest: Span, pa
 
 pub inline fn Tables.station(self, at: Address) -> Address { @plans.list[at].station }
 
+pub spec fn Tables.row_of(self, at: Int, setting: Int) -> [Cell] {
+  plan = @sheet().plan(at)
+  @table(plan.row_start(setting - plan.scope.first), plan.rows.blocks * block)
+}
+
+pub spec fn Tables.curve_of(self, station: Int) -> [Cell] {
+  curve = @sheet().plan(station).curve
+  @table(curve.start * block, curve.blocks * block)
+}
+
+spec fn Tables.table(self, start: Int, size: Int) -> [Cell] {
+  if 0 <= start <= start + size <= @cells.size { @cells[start..start + size] } else { [] }
+}
+
 pub inline fn Tables.row(self, at: Address, setting: Setting) -> [Cell] {
+  claim result == @row_of(at, setting)
+
   Span { start, size } = @plans.list[at].row(setting)
   @cells[start..start + size]
 }
 
 pub inline fn Tables.curve(self, station: Address) -> [Cell] {
+  claim result == @curve_of(station)
+
   Span { start, size } = @plans.list[station].curve.span()
   @cells[start..start + size]
 }

@@ -140,6 +140,43 @@ proof fn the_tables_bound_a_route(
   }
 }
 
+// The same, for whoever reads the finished tables.
+pub proof fn a_route_is_within_the_tables(
+  tables: Tables,
+  route: Route,
+  at: Int,
+  setting: Int,
+  here: Progress,
+  after: Progress,
+) {
+  spec sheet = tables.sheet()
+  spec lines = sheet.finished_lines(route, at, setting, after) - here.line_count
+  spec room = sheet.gauge.height - here.pen.bottom - lines * sheet.grid(setting).line_height
+
+  require here.is_on(sheet.grid(setting))
+    and here.after_op(sheet.code, at, sheet.grid(setting)) == some(after)
+  require sheet.fits(route, at, setting, after)
+
+  claim is_below_from(
+    tables.row_of(at, setting),
+    sheet.lanes_within(route, at),
+    ((lines + 2) << width_bits) - sheet.offset(here.pen),
+  )
+  claim is_below_from(
+    tables.curve_of(sheet.plan(at).station),
+    sheet.lanes_beyond(route, at),
+    room + 1,
+  )
+
+  plan = sheet.plan(at)
+  prove is_planned(sheet.plans, sheet.code, at)
+  the_tables_bound_a_route(sheet, tables.cells, route, at, setting, here, after)
+  rows_are_in_order(plan, setting - plan.scope.first, plan.scope.count)
+  rows_are_in_order(plan, 0, setting - plan.scope.first)
+  prove plan.is_placed(at, sheet.shift) and plan.end(at) <= tables.cells.size
+  prove sheet.plan(plan.station).is_placed(plan.station, sheet.shift)
+}
+
 proof fn a_curve_has_a_lane_for_a_route(
   sheet: Sheet,
   route: Route,

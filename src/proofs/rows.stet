@@ -203,7 +203,7 @@ proof fn a_passage_ends_at_its_station(
 }
 
 // One step of a route that fits.
-proof fn a_step_fits(sheet: Sheet, route: Route, at: Int, setting: Int, here: Progress) {
+pub proof fn a_step_fits(sheet: Sheet, route: Route, at: Int, setting: Int, here: Progress) {
   spec edge = route.edge(sheet.code, at)
   spec next_setting = route.setting_after(sheet.code, at, setting)
 

@@ -85,6 +85,7 @@ pub fn sized(take sizes: List<(TypeSize, Penalty)>, take part: Part) -> Part { :
 
 // Compiled copy, which can be fitted any number of times.
 pub type Advert { program: Program, requirements: List<Wording> }
+  claim @program.code.is_well_formed()
 
 // Compiles copy that's to be set in this font. `size` is for what's outside any `sized` part.
 pub fn Advert.new(part: Part, font: Font, size: TypeSize) -> Advert

@@ -18,8 +18,8 @@ pub data Scope { first: Setting = 0, count: u32 = 1 }
 pub type Action =
   | jump    // Carries on at `next`.
   | fork    // Carries on at both `next` and `other`, which loses ties.
-  | enter   // Pushes a frame, and changes to the setting `operand`. The line has been ended.
-  | leave   // Pops that frame. The line has been ended again.
+  | enter   // Pushes a frame, and changes to the setting `operand`. It has to end the line.
+  | leave   // Pops that frame. It has to end the line too.
   | call    // Stands for the field `operand`, until that's been filled in.
   | accept  // What this branch has set is a version.
 
@@ -41,6 +41,15 @@ pub fn Op.jump_to(to: Address) -> Op { Op { next: Edge { to } } }
 // starts at `start`, in setting 0.
 pub data Code { ops: List<Op> = [], words: Words, start: Edge = Edge {} }
 
+// What the machine's proofs need of an instruction.
+pub spec fn Code.can_hold(self, op: Op) -> Bool {
+  @words.has(op.run) and (op.ends_line or op.action is not :enter | :leave)
+}
+
+pub spec fn Code.is_well_formed(self) -> Bool {
+  every op in @ops { @can_hold(op) }
+}
+
 pub data Field { name: Text, abbreviations: List<Abbreviation> = [] }
 
 pub data Program {
@@ -54,6 +63,9 @@ pub data Program {
 
 // Adds an instruction, unless it's only a jump, and returns the address that has its effect.
 pub fn Code.add(edit self, op: Op) -> Address {
+  proved require @is_well_formed() and @can_hold(op)
+  claim @is_well_formed() and identical(@words, old @words)
+
   if op.action is :jump and op.run.is_empty() and not op.run.ends_word and not op.ends_line {
     return op.next.to
   }
@@ -66,10 +78,20 @@ pub fn Code.add(edit self, op: Op) -> Address {
 // which it leaves to be paid earlier. If there are more than two, it leads to forks for the rest.
 pub fn Code.choice(edit self, alternatives: [Edge]) -> (Op, Int) {
   require not alternatives.is_empty()
+  proved require @is_well_formed()
+  claim @is_well_formed()
+    and identical(@words, old @words)
+    and result.0.action is :jump | :fork
+    and result.0.run == Run {}
 
   last = alternatives[alternatives.size - 1]
   var op = Op.jump_to(last.to), shared = last.penalty
   for alternative in reverse alternatives[..alternatives.size - 1] {
+    invariant @is_well_formed()
+      and identical(@words, old @words)
+      and op.action is :jump | :fork
+      and op.run == Run {}
+
     least = min(alternative.penalty, shared)
     next = Edge { to: alternative.to, penalty: alternative.penalty - least }
     op = Op { action: :fork, next, other: Edge { to: @add(op), penalty: shared - least } }

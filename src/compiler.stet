@@ -15,6 +15,7 @@ EmptyChoice is Shown {
 }
 
 pub fn compile(part: Part, font: Font, size: TypeSize) -> Program {
+  claim if succeeds { result.code.is_well_formed() }
   claim if succeeds {
     identical(result.font, font) and is_least(result.area.least, part, font, size)
   }
@@ -72,6 +73,7 @@ fn tidy_field(name: Str, approved: [Abbreviation]) -> Field fails BlankAbbreviat
 // The copy is compiled from its end. `op` is the earliest instruction so far, and it isn't added to
 // the code while it can still take more text. It's to set `texts`, which has the last one first.
 type Compiler { program: Program, op: Op, texts: List<Text> = [], scope: Scope = Scope {} }
+  claim @program.code.is_well_formed() and (@op.ends_line or @op.action is not :enter | :leave)
 
 // Puts a part ahead of what's been compiled. Returns the penalty that it has whatever is chosen,
 // which the edge that leads to it has to charge.
@@ -154,7 +156,13 @@ fn Compiler.position(self, size: TypeSize) -> u32 {
 fn Compiler.enter(edit self, size: TypeSize, inner: Scope, body: Address) -> Address {
   offset = @program.settings[inner.first..].find(@position(size)) else panic("it has a setting")
   operand = inner.first + u32(offset)
-  @program.code.add(Op { action: :enter, operand, scope: @scope, next: Edge { to: body } })
+  @program.code.add(Op {
+    ends_line: true,
+    action: :enter,
+    operand,
+    scope: @scope,
+    next: Edge { to: body },
+  })
 }
 
 // A call sets no words of its own, and its run only says whether the field's first word is joined.
@@ -171,8 +179,13 @@ fn Compiler.call(edit self, field: Field) fails MissingGlyph {
 
 // Marks a run as starting a new word if no branch can reach it in the middle of one.
 fn drop_idle_joins(edit code: Code) {
+  proved require code.is_well_formed()
+  claim code.is_well_formed()
+
   var may_be_in_word = List.filled(code.ops.size, false)
   for address in reverse 0..code.ops.size {
+    invariant code.is_well_formed()
+
     edit op = code.ops[address]
     if not may_be_in_word[address] { op.run.is_joined = false }
 

@@ -22,16 +22,27 @@ pub fn value_of(details: Details, name: Str) -> Text fails MissingDetail {
 }
 
 pub fn filled_in(program: Program, details: Details) -> Code fails MissingDetail | MissingGlyph {
+  proved require program.code.is_well_formed()
+  claim if succeeds { result.is_well_formed() }
+
   var code = Code { words: program.code.words }
   code.ops.reserve(program.code.ops.size + 16)
-  values = program.fields.map(field => {
+  var values = List<Run>()
+  values.reserve(program.fields.size)
+  for field in program.fields {
+    invariant code.ops.is_empty() and every run in values { code.words.has(run) }
+    invariant every op in program.code.ops { code.can_hold(op) }
+
     value = details.get(field.name) else fail MissingDetail { name: field.name }
-    code.words.add(value, program.font)
-  })
+    values.push(code.words.add(value, program.font))
+  }
 
   // Where each of the program's instructions has gone.
   var moved = List.filled(program.code.ops.size, Address(0))
   for address, op in program.code.ops {
+    invariant code.is_well_formed() and every run in values { code.words.has(run) }
+    invariant every each in program.code.ops { code.can_hold(each) }
+
     next = moved[op.next.to]
     if op.action is :call {
       value = Run { ..values[op.operand], is_joined: op.run.is_joined, ends_word: false }
@@ -62,6 +73,14 @@ fn add_value(
   font: Font,
   after: Address,
 ) -> Address fails MissingGlyph {
+  proved require code.is_well_formed() and code.words.has(value)
+  claim if succeeds { code.is_well_formed() }
+  claim if succeeds {
+    every run: Run {
+      if (old code).words.has(run) { code.words.has(run) }
+    }
+  }
+
   detours = find_detours(edit code, value, abbreviations, font)
   if detours.is_empty() { return code.add(Op { ..Op.jump_to(after), run: value }) }
 
@@ -73,13 +92,18 @@ fn add_value(
 
   // `op` is to set the words up to `end`, and then act.
   var op = Op.jump_to(after), end = Int(value.end), detours_left = detours.size
+  spec words = code.words
   for word in reverse start..Int(value.end) {
+    invariant code.is_well_formed() and identical(code.words, words) and op.action is :jump | :fork
+
     is_joined = word == start and value.is_joined
     first_detour = detours[..detours_left].partition_point(detour => detour.first < word)
     if first_detour < detours_left {
       full = code.add(Op { ..op, run: Run { ..code.words.run(word, end), is_joined } })
       var alternatives: List<Edge> = [Edge { to: full }]
       for detour in detours[first_detour..detours_left] {
+        invariant code.is_well_formed() and identical(code.words, words)
+
         next = entries[detour.end - start] else panic("the word was marked as an entry")
         short = code.add(Op { ..Op.jump_to(next), run: Run { ..detour.run, is_joined } })
         alternatives.push(Edge { to: short, penalty: detour.penalty })
@@ -105,6 +129,14 @@ fn find_detours(
   abbreviations: [Abbreviation],
   font: Font,
 ) -> List<Detour> fails MissingGlyph {
+  claim code.ops == old code.ops and every run: Run {
+    if (old code).words.has(run) { code.words.has(run) }
+  }
+
+  claim if succeeds {
+    every detour in result { code.words.has(detour.run) }
+  }
+
   var detours = List<Detour>()
   for first in Int(value.first)..Int(value.end) {
     for abbreviation in abbreviations {

@@ -47,10 +47,16 @@ pub fn Words.new(font: Font) -> Words fails MissingGlyph {
 // Returns a text as a run. Any run of ASCII white space is one gap between words.
 pub fn Words.add(edit self, text: Str, font: Font) -> Run fails MissingGlyph {
   claim if succeeds { @has(result) }
-  claim (old @list).is_prefix_of(@list) and @gap_width == old @gap_width
+  claim every run: Run {
+    if (old self).has(run) { @has(run) }
+  }
+
+  claim @gap_width == old @gap_width
 
   first = @list.size
   for spelling in text.words() {
+    invariant (old @list).is_prefix_of(@list)
+
     start = u32(@text.size)
     @text.push(' ')
     @text.add(spelling)

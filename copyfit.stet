@@ -13,7 +13,7 @@ import ./src/compiler
 import ./src/details as filling
 import ./src/font as fonts
 import ./src/layout
-import ./src/machine as machines { Machine }
+import ./src/machine as machines { Machine, grids_for, has_version_within }
 import ./src/part as parts
 import ./src/required as requiring { always_has, may_have }
 import ./src/version as versions
@@ -124,6 +124,20 @@ pub fn Advert.fit(
     every version in result.versions() {
       fits_in(version.lines, space, @program.font)
         and has_all(version.lines, requiring.spelled_out(@requirements, details))
+    }
+  }
+
+  // No route through the compiled copy that fits is missed, or cheaper than the first version.
+  claim if succeeds
+      and filling.filled_in(@program, details) returns code
+      and grids_for(@program, space, code.words.gap_width) returns grids {
+    match result {
+      :nothing_fits => @program.area.room_in(space, @program.font) is :too_little
+        or not has_version_within(code, grids, Int.max_value() - 1)
+      :found(found) =>
+        1 <= found.size <= count and not has_version_within(code, grids, found[0].penalty - 1)
+      :out_of_budget(found) =>
+        found.is_empty() or not has_version_within(code, grids, found[0].penalty - 1)
     }
   }
 

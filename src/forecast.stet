@@ -8,9 +8,9 @@ import ./cells {
   Cell, Shift, block, cell_bytes, count_from, first_below, is_below_from, max_shift, width_bits,
 }
 import ./layout { Grid, Pen }
-import ./plan { Plans, are_plans_for, placing_keeps_the_plans }
+import ./plan { Plans, allows_for, are_plans_for, is_planned, placing_keeps_the_plans }
 import ./route { Progress, Route, are_alike, op_at }
-import ./tables { Tables, a_route_is_within_the_tables, a_step_fits }
+import ./tables { Sheet, Tables, a_route_is_within_the_tables, a_step_fits }
 
 // The cost of a branch that can't fit.
 pub const hopeless = Int.max_value()
@@ -59,18 +59,24 @@ pub spec fn Forecast.fits_after(self, route: Route, at: Int, setting: Int, here:
     and route.fits_after(@code(), @grids(), at, setting, here)
 }
 
-pub spec fn Forecast.is_station(self, at: Int) -> Bool { @tables.sheet().plan(at).station == at }
+// Whether the forecast has been aimed for a branch that has just set the words at `at`.
+pub spec fn Forecast.is_aimed(self, at: Int, setting: Int, here: Progress, paid: Int) -> Bool {
+  station = @station_of(at)
+  @station >= station
+    and (station == at or (@station == station and @foresees(at, setting, here, paid)))
+}
 
-// Whether the forecast has been aimed at a route, for a branch that has just set the words at `at`.
-pub spec fn Forecast.foresees(
-  self,
-  route: Route,
-  at: Int,
-  setting: Int,
-  here: Progress,
-  paid: Int,
-) -> Bool {
-  @covers(@ending(route, at, setting, here, paid))
+// Whether it will be, for one that's about to set them, unless `is_new_passage` says to aim again.
+pub spec fn Forecast.is_ready(self, at: Int, setting: Int, here: Progress, paid: Int) -> Bool {
+  station = @station_of(at)
+  @station >= station
+    and if station != at and @station == station and @after_op(at, setting, here) is some(after) {
+      @foresees(at, setting, after, paid)
+    }
+}
+
+pub spec fn Forecast.needs_aim(self, at: Int) -> Bool {
+  @station_of(at) != @station and @station_of(at) != at
 }
 
 // Returns the sharpest forecast that takes about this many operations on blocks, and no more than
@@ -114,6 +120,8 @@ pub fn Forecast.shift(self) -> Shift { @tables.shift }
 
 // Whether a branch has come to a new passage, and has to `aim` before it forks.
 pub inline fn Forecast.is_new_passage(self, at: Address) -> Bool {
+  claim result == @needs_aim(at)
+
   station = @tables.station(at)
   station != @station and station != at
 }
@@ -127,7 +135,7 @@ pub simd fn Forecast.aim(edit self, at: Address, place: Place, paid: Int, edit s
           and @after_op(at, place.setting, here) is some(after)
           and @fits_after(route, at, place.setting, after) {
         result <= paid + route.penalty(@code(), at)
-          and @foresees(route, at, place.setting, after, paid)
+          and @covers(@ending(route, at, place.setting, after, paid))
       }
     }
   } by {
@@ -138,7 +146,7 @@ pub simd fn Forecast.aim(edit self, at: Address, place: Place, paid: Int, edit s
     if @admits(ending, at, place, paid) { result <= ending.cost and @covers(ending) }
   }
 
-  claim identical(@tables, old @tables)
+  claim identical(@tables, old @tables) and @station == @station_of(at)
 
   Place { setting, pen, line_count } = place
   (@station, @overrun, @beyond) = (@tables.station(at), hopeless, hopeless)
@@ -275,7 +283,7 @@ pub inline fn Forecast.weigh(
           and op.action is :fork
           and place.is_of(here)
           and @fits_after(route, at, place.setting, here)
-          and (@is_station(at) or before.foresees(route, at, place.setting, here, paid)) {
+          and before.is_aimed(at, place.setting, here, paid) {
         (if route.is_other(@code(), at) { result.1 } else { result.0 })
           <= max(cost, paid + route.penalty(@code(), at))
       }
@@ -284,7 +292,8 @@ pub inline fn Forecast.weigh(
     an_edge_admits_a_route(before, route, at, place, here, paid)
   }
 
-  claim identical(@tables, old @tables) and (@is_station(at) or identical(self, before))
+  claim identical(@tables, old @tables)
+    and if @station_of(at) == at { @station == no_station } else { identical(self, before) }
 
   if @tables.station(at) == at {
     next = @out_of_station(op.next, place, paid, cost, edit steps)

@@ -1,16 +1,17 @@
 // Runs a program, always advancing the branch that costs the least. That counts what it has paid,
 // and what it's forecast to pay for the rest of the copy to fit.
-import ./area { Room, area_of_lines }
+part proofs/machine
+
+import ./area { Room }
 import ./bytecode { Address, Code, Edge, Op, Program, Setting }
-import ./check { fits_in }
-import ./forecast { Forecast, Place, hopeless }
+import ./forecast { Forecast, Place, a_step_keeps_the_aim, hopeless }
 import ./frames { Frame, Frames, Stack, empty_stack }
 import ./layout { Grid, Pen, Space, no_word, order_within_a_phase_is_by_room }
 import ./output { Output, Outputs }
 import ./queue { Queue }
-import ./route { Progress, are_alike, words_that_fit_stay_on_the_line }
+import ./route { Progress, Route, a_lead_lasts, are_alike, op_at, words_that_fit_stay_on_the_line }
 import ./seen { Arrival, Seen, State }
-import ./version { Line, Outcome, Version }
+import ./version { Outcome, Version }
 import ./words { Run }
 
 // A step adds at most one entry to each of the machine's tables, which have 32-bit indexes.
@@ -32,6 +33,7 @@ type Branch {
   paid: Int = 0,
   setting: Setting = 0,
   stack: Stack = empty_stack,
+  outer: ProofOnly<List<Setting>> = proof_only([]),  // These are the settings on that stack.
   output: Output = Output {},
   pen: Pen = Pen {},
   // The last word is open if the next run could add to it. It starts at this byte of the output.
@@ -57,6 +59,7 @@ pub type Machine {
   seen: Seen,
   fruitless_turns: Int = 0,
   pub readonly steps: Int = 0,
+  has_version: ProofOnly<Bool> = proof_only(false),
 }
   claim are_alike(@grids) and @seen.count == @count
   claim every state: State {
@@ -64,6 +67,31 @@ pub type Machine {
       state.setting < @grids.size and arrival.pen.phase(@grids[state.setting]) == state.phase
     }
   }
+
+pub spec fn Machine.is_new(self) -> Bool {
+  @is_consistent() and not @has_version and every goal: Goal {
+    not @owes(goal) and if @is_whole(goal) { @is_safe(goal) }
+  }
+}
+
+// Whether the search is skipped, since no draft could fit.
+pub spec fn Machine.has_too_little_room(self) -> Bool { @room is :too_little }
+
+// Whether some route through the code fits, and has no more than this penalty.
+pub spec fn has_version_within(code: Code, grids: [Grid], penalty: Int) -> Bool {
+  any route: Route { route.is_version(code, grids, penalty) }
+}
+
+pub spec fn Machine.is_for(self, code: Code, grids: [Grid]) -> Bool {
+  identical(@code, code) and @grids == grids
+}
+
+// Returns a grid for each of the program's settings.
+pub fn grids_for(program: Program, space: Space, gap_width: Size) -> List<Grid> {
+  program.settings.map(size => {
+    Grid.new(space, program.sizes.key_at(size), program.font.units_per_em, gap_width)
+  })
+}
 
 // `code` is the program's, with its fields filled in.
 pub fn Machine.new(
@@ -73,18 +101,10 @@ pub fn Machine.new(
   count: Count,
   budget: Budget,
 ) -> Machine {
-  claim if result.room is :too_little {
-    every lines: List<Line> {
-      if fits_in(lines, space, program.font) {
-        area_of_lines(lines, program.font) < program.area.least
-      }
-    }
-  }
-
-  units_per_em = program.font.units_per_em
-  grids = program.settings.map(size => {
-    Grid.new(space, program.sizes.key_at(size), units_per_em, code.words.gap_width)
-  })
+  proved require code.is_well_formed()
+  claim result.is_new() and result.is_for(code, grids_for(program, space, code.words.gap_width))
+  claim result.has_too_little_room() == (program.area.room_in(space, program.font) is :too_little)
+  claim result.count == count
 
   var machine = Machine {
     code,
@@ -92,22 +112,52 @@ pub fn Machine.new(
     count,
     budget,
     room: program.area.room_in(space, program.font),
-    grids,
+    grids: grids_for(program, space, code.words.gap_width),
     outputs: Outputs.new(code.words),
     queue: Queue.new(code.ops.size),
     seen: Seen.new(count),
   }
 
-  machine.suspend(Branch { at: 0 }, machine.code.start, 0)
+  first = Branch { at: 0 }.by(machine.code.start)
+  prove every goal: Goal {
+    if machine.is_whole(goal) { machine.carries(first, goal) }
+  }
+
+  machine.suspend(first, 0)
   machine
 }
 
 pub fn Machine.run(edit self) -> Outcome {
+  proved require @is_new()
+
+  // The forecast and the dropping of states lose nothing: if any route fits then a version is
+  // found, and no route that fits is cheaper than the first.
+  claim if result is :nothing_fits {
+    @has_too_little_room() or not has_version_within(@code, @grids, hopeless - 1)
+  }
+
+  claim if result.versions().first() is some(best) {
+    not has_version_within(@code, @grids, best.penalty - 1)
+  }
+
+  claim if result is :found(versions) { 1 <= versions.size <= @count }
+  claim @is_for(old @code, old @grids) and @room == old @room
+
   if @room is :too_little and @budget > 0 { return :nothing_fits }
 
   var versions = List<Version>()
   while versions.size < @count {
-    branch = @queue.pop() else break
+    invariant @is_consistent() and @is_for(old @code, old @grids)
+    invariant @has_version == (versions.size > 0) and versions.size <= @count
+    invariant every goal: Goal {
+      if @owes(goal) or @is_whole(goal) { @is_safe(goal) }
+    }
+
+    invariant every goal: Goal {
+      if @is_whole(goal) and versions.size > 0 { versions[0].penalty <= goal.penalty }
+    }
+
+    branch = @next_branch() else break
 
     // With plenty of room, the cheapest branches fit, so there's no need for a forecast unless they
     // fail.
@@ -120,17 +170,44 @@ pub fn Machine.run(edit self) -> Outcome {
         lines = @outputs.lines(output, @program.sizes)
         versions.push(Version { penalty: @queue.penalty, lines })
       }
-      :out_of_budget => return :out_of_budget(versions)
+      :out_of_budget => {
+        proof if versions.size > 0 { no_route_is_missed(self, versions) }
+        return :out_of_budget(versions)
+      }
     }
   }
 
+  proof no_route_is_missed(self, versions)
   if versions.is_empty() { :nothing_fits } else { :found(versions) }
+}
+
+inline fn Machine.next_branch(edit self) -> Branch? {
+  proved require @is_consistent()
+  claim @is_consistent() and @is_for(old @code, old @grids) and @has_version == old @has_version
+  claim if result is some(branch) { @is_valid(branch) }
+  claim every goal: Goal {
+    if @owes(goal) { (old self).owes(goal) }
+  }
+
+  claim every goal: Goal {
+    if (old self).is_safe(goal) {
+      @has_version
+        or (result is some(branch)
+          and @queue.penalty <= goal.penalty
+          and (@is_safe(goal) or @carries(branch, goal)))
+    }
+  }
+
+  @queue.pop()
 }
 
 // The first forecast takes time in proportion to the copy, which is enough to make it exact unless
 // the penalties add up to thousands. If the search drags on, sharper ones take about as long as it
 // has. They aren't counted as steps, but the budget limits them too.
 fn Machine.review_forecast(edit self) {
+  proved require @is_consistent()
+  claim @is_consistent() and @has_the_branches_of(old self)
+
   size = @code.ops.size + @code.words.list.size
   effort = max(@steps, 2 * size)
   (work, max_bytes) = (min(16 * effort, @budget / 4), min(forecast_bytes_each * size, 16 * @budget))
@@ -144,16 +221,34 @@ fn Machine.review_forecast(edit self) {
 
 // Runs the cheapest branch for as long as it stays the cheapest.
 simd fn Machine.advance(edit self, start: Branch) -> Stop {
+  spec before = old self
+
+  proved require @is_consistent() and @is_valid(start)
+  proved require every goal: Goal {
+    if @owes(goal) { @is_safe(goal) or @carries(start, goal) }
+  }
+
+  claim @goes_on_from(before) and @has_version == (before.has_version or result is :accepted(_))
+  claim result is :out_of_budget or every goal: Goal {
+    if @owes(goal) or before.is_safe(goal) or before.carries(start, goal) { @is_safe(goal) }
+  }
+
   cost = @queue.penalty
   var branch = start, is_first = true
   while @steps < @budget {
-    invariant @queue.penalty == cost
+    invariant @goes_on_from(before) and @has_version == before.has_version
+    invariant @is_valid(branch) and (is_first or @is_ready_for(branch))
+    invariant every goal: Goal {
+      if @owes(goal) or before.is_safe(goal) or before.carries(start, goal) {
+        @is_safe(goal) or @carries(branch, goal)
+      }
+    }
 
     @steps += 1
     if is_first or (@forecast is some(forecast) and forecast.is_new_passage(branch.at)) {
       least = @aim(branch)
       if least > cost {
-        @suspend(branch, Edge { to: branch.at }, least)
+        @suspend(branch, least)
         return :waiting
       }
 
@@ -162,56 +257,185 @@ simd fn Machine.advance(edit self, start: Branch) -> Stop {
     }
 
     op = @code.ops[branch.at]
-    if not op.run.is_empty() and not @set(edit branch, op.run) { return :dead }
-    if op.run.ends_word or op.ends_line { branch.open_width = no_word }
-    if op.ends_line { branch.pen = branch.pen.end_line() }
+    if not @write(edit branch, op) { return :dead }
 
     match op.action {
-      :jump => {}
       :fork => {
-        if @fruitless_turns >= patience and not @admit(branch) { return :dead }
+        spec recorded = self
+        if @fruitless_turns >= patience and not @admit(branch) {
+          prove every goal: Goal {
+            if recorded.carries_on(branch, goal) { @is_safe(goal) }
+          } by {
+            prove @is_safe(Goal { ..goal, below: branch.at })
+          }
 
-        (next, other) = @weigh(branch, op, cost)
-        if next > cost and other == cost {
-          @suspend(branch, op.next, next, is_ahead: true)
-          branch.follow(op.other)
-          continue
+          return :dead
         }
 
-        // A fork wins ties against those that its branch made earlier, so the last goes first.
-        @suspend(branch, op.other, other)
-        if next > cost {
-          @suspend(branch, op.next, next)
-          return :waiting
-        }
+        if not @fork(edit branch, op) { return :waiting }
       }
-      :enter => {
-        branch.stack = @frames.push(Frame { below: branch.stack, setting: branch.setting })
-        branch.setting = op.operand
-      }
-      :leave => {
-        frame = @frames.top(branch.stack)
-        (branch.stack, branch.setting) = (frame.below, frame.setting)
-      }
+      :jump | :enter | :leave => @pass(edit branch, op)
       :call => panic("the fields have been filled in")
       :accept => {
         // Otherwise this version has been held back, and a worse one may have taken its place.
         if cost != branch.paid { panic("a version's forecast was too high") }
 
         // The room that's left no longer matters, so this drops just the repeated wordings.
-        branch.pen = Pen {}
+        (branch.pen, branch.open_width) = (Pen {}, no_word)
         return if @admit(branch) { :accepted(branch.output) } else { :dead }
       }
     }
-
-    branch.follow(op.next)
   }
 
   :out_of_budget
 }
 
+// Sets an instruction's words, and ends the word or the line. Returns false if they don't fit.
+inline fn Machine.write(edit self, edit branch: Branch, op: Op) -> Bool {
+  proved require @is_consistent() and @is_valid(branch) and @is_aimed_at(branch)
+  proved require branch.at < @code.ops.size and op == @code.ops[branch.at]
+  claim @is_consistent() and @has_the_branches_of(old self) and branch.at == old branch.at
+  claim if result {
+    @is_valid(branch)
+      and @foresees(branch, branch.progress())
+      and (branch.pen.is_ended() or not op.ends_line)
+  }
+
+  claim every goal: Goal {
+    if @carries(old branch, goal) { result and @carries_on(branch, goal) }
+  }
+
+  if not op.run.is_empty() and not @set(edit branch, op.run) { return false }
+  if op.run.ends_word or op.ends_line { branch.open_width = no_word }
+  if op.ends_line { branch.pen = branch.pen.end_line() }
+  prove branch.setting >= @grids.size or @after_op(old branch) == some(branch.progress())
+  true
+}
+
+// Carries on from an instruction that has only one edge.
+inline fn Machine.pass(edit self, edit branch: Branch, op: Op) {
+  proved require @is_consistent() and @is_valid(branch) and @foresees(branch, branch.progress())
+  proved require op == op_at(@code, branch.at)
+    and (op.action is :jump or (op.action is :enter | :leave and branch.pen.is_ended()))
+  claim @goes_on_from(old self)
+    and @has_version == old @has_version
+    and identical(@queue, old @queue)
+  claim @is_valid(branch) and @is_ready_for(branch)
+  claim every goal: Goal {
+    if @owes(goal) { (old self).owes(goal) }
+  }
+
+  claim every goal: Goal {
+    if @carries_on(old branch, goal) { @carries(branch, goal) }
+  } by {
+    an_edge_keeps_a_goal(old branch, branch, goal, @code, @grids)
+  }
+
+  if op.action is :enter {
+    branch.stack = @frames.push(Frame { below: branch.stack, setting: branch.setting })
+    branch.outer = proof_only(branch.outer + [branch.setting])
+    branch.setting = op.operand
+  } else if op.action is :leave {
+    frame = @frames.top(branch.stack)
+    (branch.stack, branch.setting) = (frame.below, frame.setting)
+    branch.outer = proof_only(@frames.lists[frame.below])
+  }
+
+  proof if @forecast is some(forecast) {
+    a_step_keeps_the_aim(
+      forecast,
+      branch.at,
+      false,
+      (old branch).setting,
+      branch.setting,
+      branch.progress(),
+      branch.paid,
+    )
+  }
+
+  branch = branch.by(op.next)
+}
+
+// Carries on by an edge of a fork that costs no more, and returns false if there's none. A branch
+// is left waiting on each edge that isn't taken.
+inline fn Machine.fork(edit self, edit branch: Branch, op: Op) -> Bool {
+  proved require @is_consistent() and @is_valid(branch) and @foresees(branch, branch.progress())
+  proved require op == op_at(@code, branch.at) and op.action is :fork
+  claim @goes_on_from(old self) and @has_version == old @has_version
+  claim if result { @is_valid(branch) and @is_ready_for(branch) }
+  claim every goal: Goal {
+    if @owes(goal) { (old self).owes(goal) }
+  }
+
+  claim every goal: Goal {
+    if (old self).is_safe(goal) or @carries_on(old branch, goal) {
+      @is_safe(goal) or (result and @carries(branch, goal))
+    }
+  }
+
+  cost = @queue.penalty
+  (next_cost, other_cost) = @weigh(branch, op, cost)
+  (next, other) = (branch.by(op.next), branch.by(op.other))
+  prove every goal: Goal {
+    if @carries_on(branch, goal) {
+      if goal.route.is_other(@code, branch.at) {
+        @carries(other, goal) and other_cost <= goal.penalty
+      } else {
+        @carries(next, goal) and next_cost <= goal.penalty
+      }
+    }
+  } by {
+    an_edge_keeps_a_goal(
+      branch,
+      if goal.route.is_other(@code, branch.at) { other } else { next },
+      goal,
+      @code,
+      @grids,
+    )
+  }
+
+  proof if @forecast is some(forecast) {
+    a_step_keeps_the_aim(
+      forecast,
+      branch.at,
+      false,
+      branch.setting,
+      branch.setting,
+      branch.progress(),
+      branch.paid,
+    )
+    a_step_keeps_the_aim(
+      forecast,
+      branch.at,
+      true,
+      branch.setting,
+      branch.setting,
+      branch.progress(),
+      branch.paid,
+    )
+  }
+
+  if next_cost > cost and other_cost == cost {
+    @suspend(next, next_cost, is_ahead: true)
+    branch = other
+    return true
+  }
+
+  // A fork wins ties against those that its branch made earlier, so the last goes first.
+  @suspend(other, other_cost)
+  if next_cost > cost { @suspend(next, next_cost) }
+  branch = next
+  next_cost == cost
+}
+
 // Returns the least that a branch will cost.
 inline fn Machine.aim(edit self, branch: Branch) -> Int {
+  proved require @is_consistent() and @is_valid(branch)
+  claim @is_consistent() and @has_the_branches_of(old self) and @is_aimed_at(branch)
+  claim every goal: Goal {
+    if @carries(branch, goal) { result <= goal.penalty }
+  }
+
   if edit @forecast is some(forecast) {
     return forecast.aim(branch.at, branch.place(), branch.paid, edit @steps)
   }
@@ -221,7 +445,15 @@ inline fn Machine.aim(edit self, branch: Branch) -> Int {
 
 // Returns what a branch costs by each edge of its fork, which is no less than it does now.
 inline fn Machine.weigh(edit self, branch: Branch, op: Op, cost: Int) -> (Int, Int) {
+  proved require @is_consistent() and @is_valid(branch) and @foresees(branch, branch.progress())
+  proved require op == op_at(@code, branch.at) and op.action is :fork and cost == @queue.penalty
+  claim @is_consistent() and @has_the_branches_of(old self) and @foresees(branch, branch.progress())
   claim result.0 >= cost and result.1 >= cost
+  claim every goal: Goal {
+    if @carries_on(branch, goal) {
+      (if goal.route.is_other(@code, branch.at) { result.1 } else { result.0 }) <= goal.penalty
+    }
+  }
 
   if edit @forecast is some(forecast) {
     return forecast.weigh(branch.at, op, branch.place(), branch.paid, cost, edit @steps)
@@ -234,38 +466,63 @@ inline fn Branch.place(self) -> Place {
   Place { setting: @setting, pen: @pen, line_count: @output.line_count }
 }
 
-inline fn Branch.follow(edit self, edge: Edge) { (@at, @paid) = (edge.to, @paid + edge.penalty) }
+inline fn Branch.by(self, edge: Edge) -> Branch {
+  Branch { ..self, at: edge.to, paid: @paid + edge.penalty }
+}
 
-// Leaves a branch that takes this edge to wait for its turn, unless it can't fit.
-inline fn Machine.suspend(
-  edit self,
-  branch: Branch,
-  edge: Edge,
-  cost: Int,
-  is_ahead: Bool = false,
-) {
-  proved require cost >= @queue.penalty + Int(is_ahead)
-  claim @queue.penalty == old @queue.penalty
+// Leaves a branch to wait for its turn, unless it can't fit.
+inline fn Machine.suspend(edit self, branch: Branch, cost: Int, is_ahead: Bool = false) {
+  proved require @is_consistent() and @is_valid(branch) and cost >= @queue.penalty + Int(is_ahead)
+  claim @goes_on_from(old self) and @has_version == old @has_version
+  claim identical(@seen, old @seen)
+    and identical(@frames, old @frames)
+    and identical(@forecast, old @forecast)
+  claim every goal: Goal {
+    if (old self).is_safe(goal) or (@carries(branch, goal) and cost <= goal.penalty) {
+      @is_safe(goal)
+    }
+  }
 
   if cost == hopeless { return }
 
-  fork = Branch { ..branch, at: edge.to, paid: branch.paid + edge.penalty }
   @steps += 1
-  @queue.push(cost, fork, is_ahead)
+  @queue.push(cost, branch, is_ahead)
 }
 
 // Returns whether a branch could still lead to one of the best versions, given those before it.
 fn Machine.admit(edit self, branch: Branch) -> Bool {
   spec earlier = (old self).seen.at((old self).state_of(branch))
 
-  // Whatever could follow a branch that's dropped can follow those it's dropped for, by
-  // `a_lead_lasts`. Either one of them has its wording, or there's one for each version.
+  proved require @is_consistent() and @is_valid(branch)
+
+  // A branch is dropped only for earlier ones that lead it. Either one of them has its wording, or
+  // there's one for each version.
   claim if not result {
     earlier.size == @count and (every other in earlier { @is_ahead(other, branch) })
       or any other in earlier {
         @is_ahead(other, branch) and @outputs.compare(other.output, branch.output).is_same
       }
   }
+
+  // Whatever it could have led to, they can.
+  claim every goal: Goal {
+    if not result and @carries_on(branch, goal) {
+      (old self).owes(Goal { ..goal, below: branch.at })
+    }
+  }
+
+  claim every goal: Goal {
+    if @owes(goal) {
+      (old self).owes(goal) or (result and @carries_on(branch, goal))
+    }
+  }
+
+  claim @goes_on_from(old self)
+    and identical(@queue, old @queue)
+    and identical(@frames, old @frames)
+    and identical(@forecast, old @forecast)
+  claim @has_version == (old @has_version or op_at(@code, branch.at).action is not :fork)
+  claim result or @has_version == old @has_version
 
   state = @state_of(branch)
   prove every other in earlier {
@@ -274,6 +531,26 @@ fn Machine.admit(edit self, branch: Branch) -> Bool {
     order_within_a_phase_is_by_room(other.pen, branch.pen, @grids[branch.setting])
   }
 
+  prove every goal: Goal {
+    every other in earlier {
+      if @carries_on(branch, goal) and @is_ahead(other, branch) {
+        @owes(Goal { ..goal, below: branch.at })
+      }
+    }
+  } by {
+    a_leader_takes_over(self, branch, state, other, goal)
+  }
+
+  spec arrived = Progress { pen: branch.pen, open_width: branch.open_width }
+  prove every route: Route {
+    if route.fits_after(@code, @grids, branch.at, branch.setting, arrived) {
+      route.fits_after(@code, @grids, branch.at, branch.setting, branch.progress())
+    }
+  } by {
+    a_lead_lasts(route, @code, @grids, branch.at, branch.setting, branch.progress(), arrived)
+  }
+
+  @has_version = proof_only(@has_version or op_at(@code, branch.at).action is not :fork)
   @seen.admit(state, branch.pen, branch.output, @outputs, edit @steps)
 }
 
@@ -283,27 +560,6 @@ inline fn Machine.state_of(self, branch: Branch) -> State {
   State { at, setting, stack, phase, open_width, unpaid }
 }
 
-// Whether one that arrived in a branch's state leads it.
-spec fn Machine.is_ahead(self, arrival: Arrival, branch: Branch) -> Bool {
-  if branch.setting >= @grids.size { return false }
-
-  (grid, own) = (@grids[branch.setting], branch.progress())
-  other = Progress { ..own, pen: arrival.pen }
-  if own.is_on(grid) and other.is_on(grid) { other.leads(own, grid) }
-}
-
-spec fn Branch.progress(self) -> Progress {
-  Progress { pen: @pen, open_width: @open_width, line_count: @output.line_count }
-}
-
-spec fn Machine.can_set(self, branch: Branch, run: Run) -> Bool {
-  branch.setting < @grids.size
-    and branch.progress().is_on(@grids[branch.setting])
-    and @grids[branch.setting].gap_width == @code.words.gap_width
-    and @code.words.has(run)
-    and not run.is_empty()
-}
-
 // Sets a run that isn't empty. Returns false if it doesn't fit.
 inline fn Machine.set(edit self, edit branch: Branch, run: Run) -> Bool {
   // Taking several words at once changes nothing.
@@ -311,6 +567,8 @@ inline fn Machine.set(edit self, edit branch: Branch, run: Run) -> Bool {
     (old branch).progress().after_words(@code.words.of(run), run.is_joined, @grids[branch.setting])
       == if result { some(branch.progress()) } else { none }
   }
+
+  claim branch.is_moved_from(old branch) and branch.setting < @grids.size
 
   (grid, size) = (@grids[branch.setting], @program.settings[branch.setting])
   (first, last) = (@code.words.list[run.first], @code.words.list[run.end - 1])
@@ -348,7 +606,7 @@ inline fn Machine.set(edit self, edit branch: Branch, run: Run) -> Bool {
       for done, next in @code.words.list[word..run.end] {
         spec last_width = if done == 0 { start.open_width } else { rest[done - 1].width }
 
-        invariant branch.setting == old branch.setting
+        invariant branch.is_moved_from(old branch)
         invariant start.after_words(rest, false, grid)
           == Progress { ..branch.progress(), open_width: last_width }.after_words(
             rest[done..],

@@ -4,6 +4,7 @@ import ./font { Font }
 import ./layout { TypeSize }
 import ./part { Part, Penalty }
 import ./samples { Sample }
+import ./version { Line }
 
 const one = TypeSize { em: 1, line_height: 1 }
 

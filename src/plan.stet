@@ -55,6 +55,11 @@ inline fn Plans.add(edit self, at: Address, op: Op, code: Code) {
     (first, second) = (@list[op.next.to], @list[other.to])
     if op.action is :jump or op.action is :fork { plan.scope = first.scope }
 
+    // The forecast could be too high if the compiler wrote either of these.
+    if first.scope != second.scope or (op.action is :jump and op.next.penalty > 0) {
+      panic("a fork's edges lead to different settings, or a jump has a penalty")
+    }
+
     if op.action is :enter or op.action is :leave or first.station != second.station {
       plan.curve.most = max(@most_after(op.next), @most_after(other))
 
@@ -158,8 +163,11 @@ pub spec fn is_planned(plans: [Plan], code: Code, at: Int) -> Bool {
       :accept => plan.station == at and plan.curve.most == 0
       :jump => plan.station != at
         and allows_for(plans, at, op.next)
-        and plan.rows.most == op.next.penalty + plans[op.next.to].rows.most
-      :fork => allows_for(plans, at, op.next) and allows_for(plans, at, op.other)
+        and op.next.penalty == 0
+        and plan.rows.most == plans[op.next.to].rows.most
+      :fork => allows_for(plans, at, op.next)
+        and allows_for(plans, at, op.other)
+        and plans[op.other.to].scope == plan.scope
       :enter | :leave => plan.station == at and allows_for(plans, at, op.next)
       :call => true
     }

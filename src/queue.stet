@@ -32,6 +32,12 @@ pub type Queue<T: Plain> {
 pub spec fn Queue.items_ahead(self) -> List<(Int, T?)> { items_of(@sides().ahead, @slots.items) }
 pub spec fn Queue.items_behind(self) -> List<(Int, T?)> { items_of(@sides().behind, @slots.items) }
 
+pub spec fn Queue.has(self, penalty: Int, item: T) -> Bool {
+  opaque
+
+  any waiting in @items_ahead() + @items_behind() { identical(waiting, (penalty, some(item))) }
+}
+
 spec fn items_of<T: Plain>(entries: [Entry], items: [T]) -> List<(Int, T?)> {
   entries.map(entry => (entry.penalty, items.get(entry.slot)))
 }
@@ -54,6 +60,9 @@ spec fn are_apart(entries: [Entry], vacant: [u32], slot_count: Int) -> Bool {
 // Returns an empty queue, with room for this many items to start with.
 pub fn Queue.new(capacity: Size = 0) -> Queue<T> {
   claim result.items_ahead().size == 0 and result.items_behind().size == 0 and result.penalty == 0
+  claim every penalty: Int {
+    every item: T { not result.has(penalty, item) }
+  }
 
   var queue = Queue<T> {}
   queue.slots.items.reserve(capacity)
@@ -71,7 +80,13 @@ pub inline fn Queue.push(edit self, penalty: Int, item: T, is_ahead: Bool = fals
   proved require @penalty + Int(is_ahead) <= penalty < Int.max_value()
   claim identical(@items_ahead(), (old self).items_ahead() + if is_ahead { added } else { [] })
   claim identical(@items_behind(), (if is_ahead { [] } else { added }) + (old self).items_behind())
-  claim @penalty == old @penalty
+  claim @penalty == old @penalty and @has(penalty, item)
+  claim every cost: Int {
+    every other: T {
+      @has(cost, other)
+        == ((old self).has(cost, other) or (cost == penalty and identical(other, item)))
+    }
+  }
 
   slot = @slots.add(item)
   if edit @sweep is some(sweep) {
@@ -105,6 +120,14 @@ pub fn Queue.pop(edit self) -> T? {
   claim if result is none { @items_ahead().size == 0 and @items_behind().size == 0 }
   claim every item in @items_ahead() { item.0 > @penalty }
   claim every item in @items_behind() { item.0 >= @penalty }
+  claim @penalty >= old @penalty and if result is some(item) { (old self).has(@penalty, item) }
+  claim every cost: Int {
+    every item: T {
+      (old self).has(cost, item)
+          == (@has(cost, item) or (cost == @penalty and identical(result, some(item))))
+        and if (old self).has(cost, item) { result is not none and cost >= @penalty }
+    }
+  }
 
   @pops += 1
   if @pops == plain_pops {

@@ -90,6 +90,18 @@ pub spec fn Route.setting_after(self, code: Code, at: Int, setting: Int) -> Int 
   }
 }
 
+pub spec fn Route.by_way_of(self, at: Int, is_other: Bool) -> Route {
+  takes_other = range_list(0, at + 1)
+    .map(each => if each == at { is_other } else { @takes_other.get(each) else false })
+  Route { takes_other, settings: @settings }
+}
+
+pub spec fn Route.agrees_below(self, other: Route, end: Int) -> Bool {
+  @settings == other.settings and every at in 0..end {
+    (@takes_other.get(at) else false) == (other.takes_other.get(at) else false)
+  }
+}
+
 // The settings that an instruction may be run in.
 pub spec fn scope_at(code: Code, at: Int) -> Scope {
   decreases max(at, 0)
@@ -137,6 +149,50 @@ pub spec fn Route.fits_after(
     and may_run(code, grids, to, next_setting)
     and here.after_op(code, to, grids[next_setting]) is some(next)
     and @fits_after(code, grids, to, next_setting, next)
+}
+
+// The same, for a branch that's about to set them.
+pub spec fn Route.fits(
+  self,
+  code: Code,
+  grids: [Grid],
+  at: Int,
+  setting: Int,
+  here: Progress,
+) -> Bool {
+  0 <= setting < grids.size
+    and here.after_op(code, at, grids[setting]) is some(after)
+    and @fits_after(code, grids, at, setting, after)
+}
+
+// Whether each `leave` goes back to the setting that its `enter` came from. `outer` has those of
+// the parts that have been entered already.
+pub spec fn Route.returns_to(
+  self,
+  code: Code,
+  at: Int,
+  setting: Setting,
+  outer: [Setting],
+) -> Bool {
+  decreases max(at, 0)
+
+  (op, to) = (op_at(code, at), @edge(code, at).to)
+  if to >= at { return true }
+  match op.action {
+    :accept => true
+    :enter => @returns_to(code, to, op.operand, outer + [setting])
+    :leave => outer.size > 0
+      and @setting_after(code, at, setting) == outer[outer.size - 1]
+      and @returns_to(code, to, outer[outer.size - 1], outer[..outer.size - 1])
+    else => @returns_to(code, to, setting, outer)
+  }
+}
+
+// Whether a route is a version that fits, and has no more than this penalty.
+pub spec fn Route.is_version(self, code: Code, grids: [Grid], penalty: Int) -> Bool {
+  @fits(code, grids, code.start.to, 0, Progress { pen: Pen {} })
+    and @returns_to(code, code.start.to, 0, [])
+    and code.start.penalty + @penalty(code, code.start.to) <= penalty
 }
 
 // What the route pays from `at` on.

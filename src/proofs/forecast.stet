@@ -49,6 +49,15 @@ spec fn Forecast.ending(
   }
 }
 
+spec fn Forecast.station_of(self, at: Int) -> Int { @tables.sheet().plan(at).station }
+
+// Whether what `aim` kept allows for every route that fits from here.
+spec fn Forecast.foresees(self, at: Int, setting: Int, here: Progress, paid: Int) -> Bool {
+  every route: Route {
+    if @fits_after(route, at, setting, here) { @covers(@ending(route, at, setting, here, paid)) }
+  }
+}
+
 proof fn the_tables_admit_a_route(
   forecast: Forecast,
   route: Route,
@@ -84,26 +93,108 @@ proof fn lanes_round_down(route: Route, code: Code, at: Int, shift: Shift) {
 // A branch that has been aimed stays so for the rest of its passage.
 pub proof fn a_step_keeps_the_aim(
   forecast: Forecast,
-  route: Route,
   at: Int,
+  is_other: Bool,
   setting: Int,
+  next_setting: Int,
   here: Progress,
   paid: Int,
 ) {
-  spec edge = route.edge(forecast.code(), at)
-  spec next_setting = route.setting_after(forecast.code(), at, setting)
+  spec op = op_at(forecast.code(), at)
+  spec edge = if is_other { op.other } else { op.next }
 
-  require forecast.fits_after(route, at, setting, here)
-    and op_at(forecast.code(), at).action is not :accept
+  require forecast.is_aimed(at, setting, here, paid) and forecast.code().is_well_formed()
+  require if is_other { op.action is :fork } else { op.action is not :accept | :call }
+  require next_setting == setting or op.action is :enter | :leave
 
-  claim route.penalty(forecast.code(), at) == edge.penalty + route.penalty(forecast.code(), edge.to)
-  claim forecast.after_op(edge.to, next_setting, here) is some(after)
-    and forecast.fits_after(route, edge.to, next_setting, after)
-    and if not forecast.is_station(at) and forecast.foresees(route, at, setting, here, paid) {
-      forecast.foresees(route, edge.to, next_setting, after, paid + edge.penalty)
+  claim forecast.is_ready(edge.to, next_setting, here, paid + edge.penalty)
+
+  sheet = forecast.tables.sheet()
+  prove is_planned(sheet.plans, sheet.code, at) and allows_for(sheet.plans, at, edge)
+  prove is_planned(sheet.plans, sheet.code, edge.to)
+  if forecast.station_of(at) != at and forecast.after_op(edge.to, setting, here) is some(after) {
+    prove every route: Route {
+      if forecast.fits_after(route, edge.to, setting, after) {
+        forecast.covers(forecast.ending(route, edge.to, setting, after, paid + edge.penalty))
+      }
+    } by {
+      // The same route, but with this edge as its step from `at`.
+      longer = route.by_way_of(at, is_other)
+      prove longer.agrees_below(route, at) and longer.edge(sheet.code, at) == edge
+      earlier_choices_do_not_matter(sheet, longer, route, at, edge.to, setting, after)
+      a_penalty_ignores_earlier_choices(longer, route, sheet.code, at, edge.to, 0)
+      a_penalty_ignores_earlier_choices(
+        longer,
+        route,
+        sheet.code,
+        at,
+        forecast.station_of(at),
+        sheet.shift,
+      )
+      prove forecast.fits_after(longer, at, setting, here)
+      a_step_fits(sheet, longer, at, setting, here)
+      prove forecast.covers(forecast.ending(longer, at, setting, here, paid))
     }
+  }
+}
 
-  a_step_fits(forecast.tables.sheet(), route, at, setting, here)
+proof fn earlier_choices_do_not_matter(
+  sheet: Sheet,
+  route: Route,
+  other: Route,
+  end: Int,
+  at: Int,
+  setting: Int,
+  here: Progress,
+) {
+  require route.agrees_below(other, end) and 0 <= at < end
+  decreases at
+
+  claim route.fits_after(sheet.code, sheet.gauge.grids, at, setting, here)
+    == other.fits_after(sheet.code, sheet.gauge.grids, at, setting, here)
+  claim sheet.passage_end(route, at, setting, here) == sheet.passage_end(other, at, setting, here)
+
+  (to, next_setting) = (route.edge(sheet.code, at).to, route.setting_after(sheet.code, at, setting))
+  prove route.edge(sheet.code, at) == other.edge(sheet.code, at)
+  if to < at {
+    earlier_choices_do_not_matter(
+      sheet,
+      route,
+      other,
+      end,
+      to,
+      setting,
+      here.after_op(sheet.code, to, sheet.grid(setting)) else here,
+    )
+    earlier_choices_do_not_matter(
+      sheet,
+      route,
+      other,
+      end,
+      to,
+      next_setting,
+      here.after_op(sheet.code, to, sheet.grid(next_setting)) else here,
+    )
+  }
+}
+
+proof fn a_penalty_ignores_earlier_choices(
+  route: Route,
+  other: Route,
+  code: Code,
+  end: Int,
+  at: Int,
+  shift: Int,
+) {
+  require route.agrees_below(other, end) and 0 <= at < end
+  decreases at
+
+  claim route.lanes(code, at, shift) == other.lanes(code, at, shift)
+
+  to = route.edge(code, at).to
+  if to < at {
+    a_penalty_ignores_earlier_choices(route, other, code, end, to, shift)
+  }
 }
 
 proof fn an_edge_admits_a_route(
@@ -128,11 +219,11 @@ proof fn an_edge_admits_a_route(
     )
     and forecast.ending(route, edge.to, place.setting, after, paid + edge.penalty).cost
       == paid + route.penalty(forecast.code(), at)
-    and if not forecast.is_station(at) and forecast.foresees(route, at, place.setting, here, paid) {
+    and if forecast.station_of(at) != at and forecast.foresees(at, place.setting, here, paid) {
       forecast.covers(forecast.ending(route, edge.to, place.setting, after, paid + edge.penalty))
     }
 
-  a_step_keeps_the_aim(forecast, route, at, place.setting, here, paid)
+  a_step_fits(forecast.tables.sheet(), route, at, place.setting, here)
   the_tables_admit_a_route(forecast, route, edge.to, place, here, paid + edge.penalty)
 }
 

@@ -2,38 +2,7 @@
 // on. A search shows a forecast that's too high only if it happens to hide one of the best
 // versions.
 import random
-import ./samples { Sample }
-
-// The last of the settings is the current one.
-data Point { at: Address, settings: List<Setting>, pen: Pen = Pen {}, open_width: Int? = none }
-
-fn Point.setting(self) -> Setting { @settings[@settings.size - 1] }
-
-// Sets an instruction's words one at a time, and counts the lines that they start.
-fn Point.after_words(self, sample: Sample, edit line_count: u32) -> Point? {
-  (op, grid) = (sample.code.ops[@at], sample.grids[@setting()])
-  var point = self
-  for i, word in sample.code.words.list[op.run.first..op.run.end] {
-    if i == 0 and op.run.is_joined and point.open_width is some(open) {
-      (point.pen, point.open_width) =
-        (try point.pen.after_piece(open, word.width, grid), open + word.width)
-    } else {
-      (point.pen, point.open_width) = (try point.pen.after(word.width, grid), word.width)
-    }
-  }
-
-  line_count += u32((point.pen.bottom - @pen.bottom) / grid.line_height)
-  if op.run.ends_word or op.ends_line { point.open_width = none }
-  if op.ends_line { point.pen = point.pen.end_line() }
-  point
-}
-
-fn Point.by_edge(self, op: Op, edge: Edge) -> Point {
-  var point = Point { ..self, at: edge.to }
-  if op.action is :enter { point.settings.push(op.operand) }
-  if op.action is :leave { _ = point.settings.pop() }
-  point
-}
+import ./samples { Point, Sample }
 
 fn edges(op: Op) -> List<Edge> {
   if op.action is :fork { [op.next, op.other] } else { [op.next] }

@@ -1,11 +1,12 @@
-// Random copy for the tests of the search, compiled and filled in.
+// Random copy for the tests of the search, compiled and filled in, and a plain way to step through
+// it.
 import random
 import ./abbreviation { Abbreviation }
-import ./bytecode { Code, Program }
+import ./bytecode { Address, Code, Edge, Op, Program, Setting }
 import ./compiler { compile }
 import ./details { filled_in }
 import ./font { Font }
-import ./layout { Grid, Space, TypeSize }
+import ./layout { Grid, Pen, Space, TypeSize }
 import ./part { Part, Penalty }
 
 pub data Sample { program: Program, code: Code, space: Space, grids: List<Grid> }
@@ -69,4 +70,35 @@ fn Writer.part(edit self, depth: Int) -> Part {
     10..=13 => :sequence(List.filled_by(3, _ => @part(depth - 1)))
     else => :choice(List.filled_by(@alternatives(3), _ => (@part(@rng.below(depth)), @penalty())))
   }
+}
+
+// Where a branch is. The last of the settings is the current one.
+pub data Point { at: Address, settings: List<Setting>, pen: Pen = Pen {}, open_width: Int? = none }
+
+pub fn Point.setting(self) -> Setting { @settings[@settings.size - 1] }
+
+// Sets an instruction's words one at a time, and counts the lines that they start.
+pub fn Point.after_words(self, sample: Sample, edit line_count: u32) -> Point? {
+  (op, grid) = (sample.code.ops[@at], sample.grids[@setting()])
+  var point = self
+  for i, word in sample.code.words.list[op.run.first..op.run.end] {
+    if i == 0 and op.run.is_joined and point.open_width is some(open) {
+      (point.pen, point.open_width) =
+        (try point.pen.after_piece(open, word.width, grid), open + word.width)
+    } else {
+      (point.pen, point.open_width) = (try point.pen.after(word.width, grid), word.width)
+    }
+  }
+
+  line_count += u32((point.pen.bottom - @pen.bottom) / grid.line_height)
+  if op.run.ends_word or op.ends_line { point.open_width = none }
+  if op.ends_line { point.pen = point.pen.end_line() }
+  point
+}
+
+pub fn Point.by_edge(self, op: Op, edge: Edge) -> Point {
+  var point = Point { ..self, at: edge.to }
+  if op.action is :enter { point.settings.push(op.operand) }
+  if op.action is :leave { _ = point.settings.pop() }
+  point
 }

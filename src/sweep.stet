@@ -3,6 +3,9 @@
 // It's a B-tree, in which each entry of an inner page has the least penalty below it. Penalties
 // never fall, so its cursor sweeps from left to right once for each total penalty, and skips the
 // pages that have nothing so cheap.
+
+must only panic explicitly
+
 part proofs/sweep
 
 import ./pool { Pool }
@@ -95,7 +98,7 @@ pub fn Sweep.push(edit self, penalty: Int, link: u32, is_ahead: Bool) {
 }
 
 inline fn Sweep.insert(edit self, penalty: Int, link: u32, is_ahead: Bool) {
-  proved require @is_tree(0) and penalty >= @penalty
+  proved require @is_tree(0) and penalty >= @penalty and @limbs_at(0).size < page_capacity
   claim @is_tree(0) and @penalty == old @penalty
   claim @sides() == (old self).sides().with_entry(Entry { penalty, slot: link }, is_ahead)
 
@@ -308,6 +311,7 @@ fn Sweep.add_root(edit self) {
 fn Sweep.split(edit self, level: Int) {
   proved require @is_tree(0) and 0 <= level and level + 1 < @path.size
   proved require @limbs_at(level).size == page_capacity
+    and @limbs_at(level + 1).size < page_capacity
   claim @is_tree(0) and @sides() == (old self).sides() and @penalty == old @penalty
   claim @path.size == old @path.size and @limbs_at(level).size < page_capacity
   claim every lower in 0..level { @limbs_at(lower).size == (old self).limbs_at(lower).size }

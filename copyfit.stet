@@ -90,6 +90,8 @@ pub type Advert { program: Program, requirements: List<Wording> }
 // Compiles copy that's to be set in this font. `size` is for what's outside any `sized` part.
 pub fn Advert.new(part: Part, font: Font, size: TypeSize) -> Advert
     fails BlankAbbreviation | CanBeLeftOut | EmptyChoice | MissingGlyph {
+  claim terminates
+
   // Copy is refused just if it could leave out required wording, and `fit` looks for all of that.
   claim if succeeds {
     every wording: Wording {
@@ -119,6 +121,7 @@ pub fn Advert.fit(
   count: Count = 3,
   budget: Budget = 10_000_000,
 ) -> Outcome fails MissingDetail | MissingGlyph {
+  claim terminates
   claim if succeeds { are_cheapest_first(result.versions()) }
   claim if succeeds {
     every version in result.versions() {

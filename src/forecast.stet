@@ -146,6 +146,7 @@ pub simd fn Forecast.aim(edit self, at: Address, place: Place, paid: Int, edit s
     if @admits(ending, at, place, paid) { result <= ending.cost and @covers(ending) }
   }
 
+  claim steps >= old steps
   claim identical(@tables, old @tables) and @station == @station_of(at)
 
   Place { setting, pen, line_count } = place
@@ -292,6 +293,7 @@ pub inline fn Forecast.weigh(
     an_edge_admits_a_route(before, route, at, place, here, paid)
   }
 
+  claim steps >= old steps
   claim identical(@tables, old @tables)
     and if @station_of(at) == at { @station == no_station } else { identical(self, before) }
 
@@ -321,6 +323,7 @@ inline fn Forecast.out_of_station(
     }
   }
 
+  claim steps >= old steps
   claim identical(@tables, old @tables)
 
   paid = paid_before + edge.penalty

@@ -1,5 +1,8 @@
 // Breaks words into lines. A line is all in one type size, so filling each line before starting the
 // next always takes the least room, and line breaks needn't be choices.
+
+must only panic explicitly
+
 import ./font { UnitsPerEm }
 
 // Lengths are in any one unit that the caller likes, such as hundredths of a point. The limit keeps

@@ -149,6 +149,7 @@ pub fn Machine.run(edit self) -> Outcome {
   while versions.size < @count {
     invariant @is_consistent() and @is_for(old @code, old @grids)
     invariant @has_version == (versions.size > 0) and versions.size <= @count
+    decreases max(@budget - @steps, 0)
     invariant every goal: Goal {
       if @owes(goal) or @is_whole(goal) { @is_safe(goal) }
     }
@@ -229,6 +230,7 @@ simd fn Machine.advance(edit self, start: Branch) -> Stop {
   }
 
   claim @goes_on_from(before) and @has_version == (before.has_version or result is :accepted(_))
+  claim result is :out_of_budget or (old @steps < @budget and @steps > old @steps)
   claim result is :out_of_budget or every goal: Goal {
     if @owes(goal) or before.is_safe(goal) or before.carries(start, goal) { @is_safe(goal) }
   }
@@ -238,6 +240,8 @@ simd fn Machine.advance(edit self, start: Branch) -> Stop {
   while @steps < @budget {
     invariant @goes_on_from(before) and @has_version == before.has_version
     invariant @is_valid(branch) and (is_first or @is_ready_for(branch))
+    invariant @steps >= old @steps
+    decreases max(@budget - @steps, 0)
     invariant every goal: Goal {
       if @owes(goal) or before.is_safe(goal) or before.carries(start, goal) {
         @is_safe(goal) or @carries(branch, goal)
@@ -294,6 +298,7 @@ simd fn Machine.advance(edit self, start: Branch) -> Stop {
 inline fn Machine.write(edit self, edit branch: Branch, op: Op) -> Bool {
   proved require @is_consistent() and @is_valid(branch) and @is_aimed_at(branch)
   proved require branch.at < @code.ops.size and op == @code.ops[branch.at]
+  claim @steps >= old @steps
   claim @is_consistent() and @has_the_branches_of(old self) and branch.at == old branch.at
   claim if result {
     @is_valid(branch)
@@ -361,6 +366,7 @@ inline fn Machine.pass(edit self, edit branch: Branch, op: Op) {
 inline fn Machine.fork(edit self, edit branch: Branch, op: Op) -> Bool {
   proved require @is_consistent() and @is_valid(branch) and @foresees(branch, branch.progress())
   proved require op == op_at(@code, branch.at) and op.action is :fork
+  claim @steps >= old @steps
   claim @goes_on_from(old self) and @has_version == old @has_version
   claim if result { @is_valid(branch) and @is_ready_for(branch) }
   claim every goal: Goal {
@@ -431,6 +437,7 @@ inline fn Machine.fork(edit self, edit branch: Branch, op: Op) -> Bool {
 // Returns the least that a branch will cost.
 inline fn Machine.aim(edit self, branch: Branch) -> Int {
   proved require @is_consistent() and @is_valid(branch)
+  claim @steps >= old @steps
   claim @is_consistent() and @has_the_branches_of(old self) and @is_aimed_at(branch)
   claim every goal: Goal {
     if @carries(branch, goal) { result <= goal.penalty }
@@ -447,6 +454,7 @@ inline fn Machine.aim(edit self, branch: Branch) -> Int {
 inline fn Machine.weigh(edit self, branch: Branch, op: Op, cost: Int) -> (Int, Int) {
   proved require @is_consistent() and @is_valid(branch) and @foresees(branch, branch.progress())
   proved require op == op_at(@code, branch.at) and op.action is :fork and cost == @queue.penalty
+  claim @steps >= old @steps
   claim @is_consistent() and @has_the_branches_of(old self) and @foresees(branch, branch.progress())
   claim result.0 >= cost and result.1 >= cost
   claim every goal: Goal {
@@ -473,6 +481,7 @@ inline fn Branch.by(self, edge: Edge) -> Branch {
 // Leaves a branch to wait for its turn, unless it can't fit.
 inline fn Machine.suspend(edit self, branch: Branch, cost: Int, is_ahead: Bool = false) {
   proved require @is_consistent() and @is_valid(branch) and cost >= @queue.penalty + Int(is_ahead)
+  claim @steps >= old @steps
   claim @goes_on_from(old self) and @has_version == old @has_version
   claim identical(@seen, old @seen)
     and identical(@frames, old @frames)
@@ -494,6 +503,8 @@ fn Machine.admit(edit self, branch: Branch) -> Bool {
   spec earlier = (old self).seen.at((old self).state_of(branch))
 
   proved require @is_consistent() and @is_valid(branch)
+
+  claim @steps >= old @steps
 
   // A branch is dropped only for earlier ones that lead it. Either one of them has its wording, or
   // there's one for each version.
@@ -562,6 +573,8 @@ inline fn Machine.state_of(self, branch: Branch) -> State {
 
 // Sets a run that isn't empty. Returns false if it doesn't fit.
 inline fn Machine.set(edit self, edit branch: Branch, run: Run) -> Bool {
+  claim @steps >= old @steps
+
   // Taking several words at once changes nothing.
   claim if (old self).can_set(old branch, run) {
     (old branch).progress().after_words(@code.words.of(run), run.is_joined, @grids[branch.setting])

@@ -25,22 +25,26 @@ type LineStart { before: u32, start: u32, size: u32 }
 // The tape begins with the words' text, which is copied from there a whole chunk at a time. It's
 // been written up to `end`. The first segment and the first line start stand for nothing.
 pub type Outputs { tape: List<u8>, end: Size, segments: List<Segment>, starts: List<LineStart> }
+  where segments.size > 0 and segments[0].start == 0 and segments[0].before == 0,
+    starts.size > 0 and starts[0].start == 0 and starts[0].before == 0,
+    every i in 1..segments.size { segments[i].before < i },
+    every i in 1..starts.size { starts[i].before < i }
 
 const chunk = 32
 
 pub fn Outputs.new(words: Words) -> Outputs {
-  var outputs = Outputs { tape: [], end: words.text.size, segments: [], starts: [] }
+  var tape = List<u8>(), segments = List<Segment>(), starts = List<LineStart>()
 
   // A few versions usually fit in this much.
-  outputs.tape.reserve(4 * words.text.size + chunk)
-  outputs.segments.reserve(8)
-  outputs.starts.reserve(words.list.size / 2 + 1)
+  tape.reserve(4 * words.text.size + chunk)
+  segments.reserve(8)
+  starts.reserve(words.list.size / 2 + 1)
 
-  outputs.tape.extend(words.text.bytes)
-  outputs.tape.grow_by(3 * words.text.size + chunk, 0)
-  outputs.segments.push(Segment { before: 0, start: 0, at: 0 })
-  outputs.starts.push(LineStart { before: 0, start: 0, size: 0 })
-  outputs
+  tape.extend(words.text.bytes)
+  tape.grow_by(3 * words.text.size + chunk, 0)
+  segments.push(Segment { before: 0, start: 0, at: 0 })
+  starts.push(LineStart { before: 0, start: 0, size: 0 })
+  Outputs { tape, end: words.text.size, segments, starts }
 }
 
 // Makes this the output that's being written.
@@ -75,6 +79,8 @@ pub inline fn Outputs.write(
 
 // Begins a line with the word whose space is at this byte of the output.
 pub inline fn Outputs.start_line(edit self, edit output: Output, start: u32, size: u32) {
+  require output.line < @starts.size
+
   @starts.push(LineStart { before: output.line, start, size })
   output.line = u32(@starts.size - 1)
   output.line_count += 1
@@ -86,6 +92,8 @@ pub data Comparison { is_same: Bool, steps: Int = 0 }
 // Whether two outputs have the same words in the same sizes, wherever their lines break. It reads
 // back only as far as the fork that parted them.
 pub fn Outputs.compare(self, first: Output, second: Output) -> Comparison {
+  claim result.steps >= 0
+
   if first.hash != second.hash or first.size != second.size { return Comparison { is_same: false } }
 
   text = @compare_text(first, second)
@@ -96,8 +104,12 @@ pub fn Outputs.compare(self, first: Output, second: Output) -> Comparison {
 }
 
 fn Outputs.compare_text(self, first: Output, second: Output) -> Comparison {
+  claim result.steps >= 0
+
   var a = first.segment, b = second.segment, end = first.size, steps = 0
   while a != b and end > 0 {
+    decreases (Int(a) + b, end)
+
     start = max(@segments[a].start, @segments[b].start)
     steps += 1 + Int(end - start) / 64
     if @bytes(a, start, end) != @bytes(b, start, end) {
@@ -113,8 +125,12 @@ fn Outputs.compare_text(self, first: Output, second: Output) -> Comparison {
 
 // The two outputs have the same text, so each line is compared with those that it overlaps.
 fn Outputs.compare_sizes(self, first: Output, second: Output) -> Comparison {
+  claim result.steps >= 0
+
   var a = first.line, b = second.line, steps = 0
   while a != b {
+    decreases Int(a) + b
+
     steps += 1
     (line_a, line_b) = (@starts[a], @starts[b])
     if line_a.size != line_b.size { return Comparison { is_same: false, steps } }
@@ -149,6 +165,8 @@ pub fn Outputs.lines(self, output: Output, sizes: Set<TypeSize>) -> List<Line> {
 fn Outputs.text(self, output: Output) -> Text {
   var bytes = List.filled(Int(output.size), u8(0)), segment = output.segment, end = output.size
   while end > 0 {
+    decreases (segment, end)
+
     Segment { before, start, .. } = @segments[segment]
     bytes[start..end].copy_from(@bytes(segment, start, end))
     (segment, end) = (before, start)

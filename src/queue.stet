@@ -7,6 +7,9 @@
 // Most searches fork many times in a few turns. So the queue starts as two plain lists that meet at
 // the cursor, which are quick to add to and slow to search. If it's popped often, it becomes a
 // tree.
+
+must only panic explicitly
+
 import ./pool { Pool }
 import ./sweep { Entry, Sides, Sweep }
 

@@ -67,6 +67,7 @@ pub fn Seen.admit(
 
   claim every other: State { other == state or @at(other) == (old self).at(other) }
   claim @count == old @count
+  claim steps >= old steps
 
   edit arrivals = @arrivals.get_or_insert(state, [])
   is_full = arrivals.size == @count

@@ -12,7 +12,7 @@ import ./cells {
   set_before, store, too_much, width_bits, with_word,
 }
 import ./layout { Grid, Length, Pen, PositiveLength }
-import ./plan { Index, Plan, Plans, Span, allows_for, are_placed, are_plans_for, is_planned }
+import ./plan { Plan, Plans, Span, allows_for, are_placed, are_plans_for, is_planned }
 import ./route { Progress, Route, are_alike, may_run, op_at, words_at }
 
 pub type Tables {
@@ -114,7 +114,7 @@ inline fn fill_rows<n>(
 
   row = plan.rows.span(index)
   (next, other) = (plans[op.next.to].rows.span(index), plans[op.other.to].rows.span(index))
-  (next_lanes, other_lanes) = (Index(op.next.penalty >> shift), Index(op.other.penalty >> shift))
+  (next_lanes, other_lanes) = (op.next.penalty >> shift, op.other.penalty >> shift)
   words = code.words.list[op.run.first..op.run.end]
   rulers = gauge.rulers[plan.scope.first + index..][..n]
 

@@ -121,6 +121,7 @@ spec fn Machine.goes_on_from(self, before: Machine) -> Bool {
     and identical(@code, before.code)
     and @grids == before.grids
     and @queue.penalty == before.queue.penalty
+    and @steps >= before.steps
 }
 
 // Whether nothing that the goals depend on has changed.
@@ -131,6 +132,7 @@ spec fn Machine.has_the_branches_of(self, before: Machine) -> Bool {
     and identical(@seen, before.seen)
     and identical(@frames, before.frames)
     and @has_version == before.has_version
+    and @steps >= before.steps
 }
 
 // Whether the forecast's targets will do for the branch's routes, if it doesn't aim again.

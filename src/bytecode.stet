@@ -76,7 +76,7 @@ pub fn Code.add(edit self, op: Op) -> Address {
 
 // Returns an instruction that chooses among alternatives, and the penalty that they all share,
 // which it leaves to be paid earlier. If there are more than two, it leads to forks for the rest.
-pub fn Code.choice(edit self, alternatives: [Edge]) -> (Op, Int) {
+pub fn Code.choice(edit self, alternatives: [Edge]) -> (Op, Size) {
   require not alternatives.is_empty()
   proved require @is_well_formed()
   claim @is_well_formed()
@@ -85,7 +85,7 @@ pub fn Code.choice(edit self, alternatives: [Edge]) -> (Op, Int) {
     and result.0.run == Run {}
 
   last = alternatives[alternatives.size - 1]
-  var op = Op.jump_to(last.to), shared = last.penalty
+  var op = Op.jump_to(last.to), shared: Size = last.penalty
   for alternative in reverse alternatives[..alternatives.size - 1] {
     invariant @is_well_formed()
       and identical(@words, old @words)

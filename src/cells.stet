@@ -114,7 +114,7 @@ pub spec fn is_below_from(table: [Cell], lane: Int, limit: Int) -> Bool {
 
 // Returns a table's first lane that's below the limit, or its size if none is.
 pub inline fn first_below(table: [Cell], limit: Int) -> Int {
-  claim result >= 0
+  claim 0 <= result <= table.size
   claim every lane in 0..table.size {
     if is_below_from(table, lane, limit) { result <= lane }
   }

@@ -77,14 +77,14 @@ type Compiler { program: Program, op: Op, texts: List<Text> = [], scope: Scope =
 
 // Puts a part ahead of what's been compiled. Returns the penalty that it has whatever is chosen,
 // which the edge that leads to it has to charge.
-fn Compiler.emit(edit self, part: Part) -> Int fails BlankAbbreviation | MissingGlyph {
+fn Compiler.emit(edit self, part: Part) -> Size fails BlankAbbreviation | MissingGlyph {
   match part {
     :text(text) | :required(text) => @texts.push(text)
     :required_field(name) => @call(Field { name })
     :field(name, approved) => @call(tidy_field(name, approved))
     :line_break => @end_line()
     :sequence(parts) => {
-      var penalty = 0
+      var penalty: Size = 0
       for inner in reverse parts { penalty += @emit(inner) }
       return penalty
     }
@@ -131,7 +131,7 @@ fn Compiler.end_line(edit self) fails MissingGlyph {
   @op.ends_line = true
 }
 
-fn Compiler.choose(edit self, alternatives: [Edge]) -> Int {
+fn Compiler.choose(edit self, alternatives: [Edge]) -> Size {
   (op, penalty) = @program.code.choice(alternatives)
   @op = op
   penalty

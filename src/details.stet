@@ -3,6 +3,7 @@
 import ./abbreviation { Abbreviation, shorten }
 import ./bytecode { Address, Code, Edge, Op, Program }
 import ./font { Font, MissingGlyph }
+import ./part { Penalty }
 import ./words { Run, single_spaced }
 
 // Each field's value, by its name.
@@ -61,7 +62,7 @@ pub fn filled_in(program: Program, details: Details) -> Code fails MissingDetail
 }
 
 // A shorter way to write a value's words from `first` up to `end`.
-type Detour { first: Int, end: Int, run: Run, penalty: Int }
+type Detour { first: Size, end: Size, run: Run, penalty: Penalty }
 
 // Adds the instructions that set a value and then go to `after`, and returns where they start.
 // There's a choice at each word where abbreviations start. Each of those goes on to the first word

@@ -9,6 +9,7 @@ import ./cells {
 }
 import ./layout { Grid, Pen }
 import ./plan { Plans, allows_for, are_plans_for, is_planned, placing_keeps_the_plans }
+import ./queue { Cost }
 import ./route { Progress, Route, are_alike, op_at }
 import ./tables { Sheet, Tables, a_route_is_within_the_tables, a_step_fits }
 
@@ -23,7 +24,8 @@ const no_station = Address.max_value()
 
 // A way to finish a passage: with so many lines in all, which leaves `rest` to pay after it.
 // `total` adds what the passage would cost. These penalties are in lanes.
-type Target { lines: Int, rest: Int, total: Int }
+type Target { lines: LineCount, rest: Size, total: Int }
+type LineCount = Int where -1 <= it < 1 << 33
 
 // How far a branch has got.
 pub data Place { setting: Setting, pen: Pen, line_count: u32 }
@@ -271,11 +273,13 @@ pub inline fn Forecast.weigh(
   at: Address,
   op: Op,
   place: Place,
-  paid: Int,
-  cost: Int,
+  paid: Size,
+  cost: Cost,
   edit steps: Int,
 ) -> (Int, Int) {
   spec before = old self
+
+  claim result.0 >= cost and result.1 >= cost
 
   // No route that fits by an edge costs less, unless it costs less than the branch.
   claim every route: Route {
@@ -313,8 +317,8 @@ inline fn Forecast.out_of_station(
   edit self,
   edge: Edge,
   place: Place,
-  paid_before: Int,
-  cost: Int,
+  paid_before: Size,
+  cost: Cost,
   edit steps: Int,
 ) -> Int {
   claim every ending: Ending {
@@ -358,7 +362,8 @@ inline fn first_below_near(table: [Cell], limit: Int, lane: Int) -> Int {
   if found < table.size { found } else { hopeless }
 }
 
-inline fn Forecast.by_edge(self, edge: Edge, place: Place, paid_before: Int, cost: Int) -> Int {
+inline fn Forecast.by_edge(self, edge: Edge, place: Place, paid_before: Size, cost: Cost) -> Int {
+  claim result >= cost
   claim every ending: Ending {
     if @admits(ending, edge.to, place, paid_before + edge.penalty) and @covers(ending) {
       result <= max(cost, ending.cost)

@@ -8,7 +8,7 @@ import ./forecast { Forecast, Place, a_step_keeps_the_aim, hopeless }
 import ./frames { Frame, Frames, Stack, empty_stack }
 import ./layout { Grid, Pen, Space, no_word, order_within_a_phase_is_by_room }
 import ./output { Output, Outputs }
-import ./queue { Queue }
+import ./queue { Cost, Queue }
 import ./route { Progress, Route, a_lead_lasts, are_alike, op_at, words_that_fit_stay_on_the_line }
 import ./seen { Arrival, Seen, State }
 import ./version { Outcome, Version }
@@ -30,7 +30,7 @@ const forecast_bytes_each = 16 * 1024
 // All that a fork has to copy. The queue keeps its cost.
 type Branch {
   at: Address,
-  paid: Int = 0,
+  paid: Size = 0,
   setting: Setting = 0,
   stack: Stack = empty_stack,
   outer: ProofOnly<List<Setting>> = proof_only([]),  // These are the settings on that stack.
@@ -451,7 +451,7 @@ inline fn Machine.aim(edit self, branch: Branch) -> Int {
 }
 
 // Returns what a branch costs by each edge of its fork, which is no less than it does now.
-inline fn Machine.weigh(edit self, branch: Branch, op: Op, cost: Int) -> (Int, Int) {
+inline fn Machine.weigh(edit self, branch: Branch, op: Op, cost: Cost) -> (Int, Int) {
   proved require @is_consistent() and @is_valid(branch) and @foresees(branch, branch.progress())
   proved require op == op_at(@code, branch.at) and op.action is :fork and cost == @queue.penalty
   claim @steps >= old @steps

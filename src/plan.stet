@@ -9,8 +9,7 @@ import ./cells { Shift, block, max_shift }
 import ./route { scope_at }
 
 // Where some tables are, in blocks, and the greatest penalty that they have to cover.
-pub data Shelf { start: u32 = 0, blocks: u32 = 0, most: Total = 0 }
-type Total = Int where it >= 0
+pub data Shelf { start: u32 = 0, blocks: u32 = 0, most: Size = 0 }
 
 pub data Plan {
   station: Address,

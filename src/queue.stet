@@ -15,6 +15,8 @@ import ./sweep { Entry, Sides, Sweep }
 
 const plain_pops = 16
 
+pub type Cost = Int where it >= 0
+
 pub type Queue<T: Plain> {
   slots: Pool<T> = Pool {},
   // Each of these ends with the entry that's next to the cursor.
@@ -22,7 +24,7 @@ pub type Queue<T: Plain> {
   behind: List<Entry> = [],
   pops: Int = 0,
   sweep: Sweep? = none,
-  pub readonly penalty: Int = 0,  // This is that of the last item that was popped.
+  pub readonly penalty: Cost = 0,  // This is that of the last item that was popped.
 }
   claim if @sweep is some(sweep) {
     sweep.is_valid() and sweep.penalty == @penalty and @pops >= plain_pops

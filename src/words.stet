@@ -12,7 +12,7 @@ pub data Run {
   hash: Hash = Hash {},
   is_joined: Bool = false,  // The first word adds to the one before it, if that hasn't been ended.
   ends_word: Bool = false,  // Nothing adds to the last word.
-}
+} where first <= end
 
 pub fn Run.is_empty(self) -> Bool { @first == @end }
 

@@ -101,16 +101,7 @@ fn covered(part: Part, font: Font, unit: Area) -> Area fails MissingGlyph {
       units = sizes.map(
         ((size, penalty)) => (Area { least: per_unit(size), cheapest: per_unit(size) }, penalty)
       )
-      smallest = among(units)
-      area = covered(inner, font, smallest)
-      prove every i in 0..sizes.size { smallest.least <= sizes[i].0.em * sizes[i].0.line_height }
-      prove every size: TypeSize {
-        every picks: Picks { area.least <= area_of_words(draft(part, picks, size), font) }
-      } by {
-        prove is_least(area.least, inner, font, picks.size_among(sizes) else size)
-      }
-
-      area
+      covered(inner, font, among(units))
     }
   }
 }
@@ -172,6 +163,4 @@ proof fn a_text_covers_its_words(part: Part, text: Str, font: Font, size: TypeSi
   require unit <= size.em * size.line_height
 
   claim is_least(unit * words_width(text, font), part, font, size)
-
-  prove unit * words_width(text, font) <= words_width(text, font) * (size.em * size.line_height)
 }

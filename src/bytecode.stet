@@ -87,11 +87,6 @@ pub fn Code.choice(edit self, alternatives: [Edge]) -> (Op, Size) {
   last = alternatives[alternatives.size - 1]
   var op = Op.jump_to(last.to), shared: Size = last.penalty
   for alternative in reverse alternatives[..alternatives.size - 1] {
-    invariant @is_well_formed()
-      and identical(@words, old @words)
-      and op.action is :jump | :fork
-      and op.run == Run {}
-
     least = min(alternative.penalty, shared)
     next = Edge { to: alternative.to, penalty: alternative.penalty - least }
     op = Op { action: :fork, next, other: Edge { to: @add(op), penalty: shared - least } }

@@ -121,11 +121,6 @@ pub inline fn first_below(table: [Cell], limit: Int) -> Int {
 
   var first = 0, end = table.size
   while end - first > 16 * block {
-    invariant 0 <= first <= end <= table.size
-    invariant every lane in 0..table.size {
-      if is_below_from(table, lane, limit) { first <= lane }
-    }
-
     middle = ((first + end) / 2) & -block
     if table[middle] >= limit { first = middle } else { end = middle }
   }
@@ -133,9 +128,6 @@ pub inline fn first_below(table: [Cell], limit: Int) -> Int {
   var count = first
   for start in first..end by block {
     invariant 0 <= count <= start
-    invariant every lane in 0..table.size {
-      if is_below_from(table, lane, limit) { count <= lane }
-    }
 
     count += count_from(table, start, limit)
   }

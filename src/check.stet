@@ -35,11 +35,6 @@ pub fn are_sound(versions: [Version], space: Space, font: Font, required: [Text]
 
   var whole = ""
   for i, version in versions {
-    invariant are_cheapest_first(versions[..i])
-    invariant every done in versions[..i] {
-      fits_in(done.lines, space, font) and has_all(done.lines, required)
-    }
-
     if i > 0 and version.penalty < versions[i - 1].penalty { return false }
 
     checked = if i > 0 { versions[i - 1].lines[..] } else { version.lines[..0] }

@@ -184,8 +184,6 @@ fn drop_idle_joins(edit code: Code) {
 
   var may_be_in_word = List.filled(code.ops.size, false)
   for address in reverse 0..code.ops.size {
-    invariant code.is_well_formed()
-
     edit op = code.ops[address]
     if not may_be_in_word[address] { op.run.is_joined = false }
 

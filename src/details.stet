@@ -32,7 +32,6 @@ pub fn filled_in(program: Program, details: Details) -> Code fails MissingDetail
   values.reserve(program.fields.size)
   for field in program.fields {
     invariant code.ops.is_empty() and every run in values { code.words.has(run) }
-    invariant every op in program.code.ops { code.can_hold(op) }
 
     value = details.get(field.name) else fail MissingDetail { name: field.name }
     values.push(code.words.add(value, program.font))
@@ -41,7 +40,6 @@ pub fn filled_in(program: Program, details: Details) -> Code fails MissingDetail
   // Where each of the program's instructions has gone.
   var moved = List.filled(program.code.ops.size, Address(0))
   for address, op in program.code.ops {
-    invariant code.is_well_formed() and every run in values { code.words.has(run) }
     invariant every each in program.code.ops { code.can_hold(each) }
 
     next = moved[op.next.to]
@@ -93,18 +91,13 @@ fn add_value(
 
   // `op` is to set the words up to `end`, and then act.
   var op = Op.jump_to(after), end = Int(value.end), detours_left = detours.size
-  spec words = code.words
   for word in reverse start..Int(value.end) {
-    invariant code.is_well_formed() and identical(code.words, words) and op.action is :jump | :fork
-
     is_joined = word == start and value.is_joined
     first_detour = detours[..detours_left].partition_point(detour => detour.first < word)
     if first_detour < detours_left {
       full = code.add(Op { ..op, run: Run { ..code.words.run(word, end), is_joined } })
       var alternatives: List<Edge> = [Edge { to: full }]
       for detour in detours[first_detour..detours_left] {
-        invariant code.is_well_formed() and identical(code.words, words)
-
         next = entries[detour.end - start] else panic("the word was marked as an entry")
         short = code.add(Op { ..Op.jump_to(next), run: Run { ..detour.run, is_joined } })
         alternatives.push(Edge { to: short, penalty: detour.penalty })

@@ -40,11 +40,6 @@ pub fn Font.monospaced(units_per_em: UnitsPerEm = 1, column_width: u16 = 1) -> F
 fn Font.new(units_per_em: UnitsPerEm, take advances: Advances) -> Font {
   var by_byte = [look_up; 256]
   for byte in 0..128 {
-    invariant every each in 0..256 {
-      by_byte[each]
-        == if each < byte and advances.of_code(each) is some(width) { width } else { look_up }
-    }
-
     if advances.of(Char(u8(byte))) is some(width) { by_byte[byte] = u32(width) }
   }
 
@@ -77,10 +72,7 @@ pub fn Font.measure(self, text: Str) -> Size fails MissingGlyph {
           and sum == @width(text.bytes[..at])
       }
 
-      proof if byte < 128 and sum < look_up {
-        utf8_push(text.bytes[..at], byte)
-        prove text.bytes[..at + 1] == text.bytes[..at] + utf8_of(byte)
-      }
+      proof if byte < 128 and sum < look_up { utf8_push(text.bytes[..at], byte) }
 
       sum += u64(@by_byte[byte])
     }

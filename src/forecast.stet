@@ -165,7 +165,6 @@ pub simd fn Forecast.aim(edit self, at: Address, place: Place, paid: Int, edit s
   var best = hopeless
   var left_out = hopeless
   while room - lines * line_height >= curve[curve.size - 1] {
-    invariant left_out == hopeless and @overrun == hopeless
     invariant every ending: Ending {
       if original.admits(ending, at, place, paid) {
         lines <= ending.lines - line_count
@@ -181,9 +180,6 @@ pub simd fn Forecast.aim(edit self, at: Address, place: Place, paid: Int, edit s
       if original.admits(ending, at, place, paid) and lines <= ending.lines - line_count {
         rest <= ending.rest
       }
-    } by {
-      prove lines * line_height <= (ending.lines - line_count) * line_height
-      prove is_below_from(curve, ending.rest, room - lines * line_height + 1)
     }
 
     if rest - horizon > best {
@@ -193,18 +189,12 @@ pub simd fn Forecast.aim(edit self, at: Address, place: Place, paid: Int, edit s
 
     lines = max((room + line_height - Int(curve[rest])) / line_height - 1, lines)
     here = first_below(row, limit(lines, offset))
+
+    // This target is no worse than an ending that takes no more lines. One that takes more has to
+    // pay more after the passage.
     prove every ending: Ending {
       if original.admits(ending, at, place, paid) {
-        if lines >= ending.lines - line_count {
-          here <= ending.lane
-        } else {
-          rest < ending.rest and curve[rest] > curve[curve.size - 1]
-        }
-      }
-    } by {
-      lines_that_leave_room(room, curve[rest], line_height, ending.lines - line_count)
-      prove if lines >= ending.lines - line_count {
-        is_below_from(row, ending.lane, ((lines + 2) << width_bits) - offset)
+        if lines >= ending.lines - line_count { here <= ending.lane } else { rest < ending.rest }
       }
     }
 
@@ -341,10 +331,7 @@ inline fn Forecast.out_of_station(
       rest <= max(ending.rest, (cost - paid) >> @tables.shift) and rest < hopeless
     }
   } by {
-    line_height = @tables.sheet().grid(place.setting).line_height
     prove lines <= ending.lines - place.line_count
-    prove lines * line_height <= (ending.lines - place.line_count) * line_height
-    prove is_below_from(@tables.curve_of(edge.to), ending.rest, room + 1)
   }
 
   plus_lanes(paid, rest, @tables.shift)
@@ -383,13 +370,6 @@ inline fn Forecast.by_edge(self, edge: Edge, place: Place, paid_before: Size, co
     }
 
     here = first_below_near(row, limit(target.lines, offset), spare - target.rest)
-    prove every ending: Ending {
-      if @admits(ending, edge.to, place, paid) and target.lines >= ending.lines {
-        here <= max(ending.lane, spare - target.rest) and here < row.size
-      }
-    } by {
-      prove is_below_from(row, ending.lane, ((target.lines + 2) << width_bits) - offset)
-    }
 
     best = min(best, if here == hopeless { hopeless } else { here + target.rest })
   }

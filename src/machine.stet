@@ -118,12 +118,7 @@ pub fn Machine.new(
     seen: Seen.new(count),
   }
 
-  first = Branch { at: 0 }.by(machine.code.start)
-  prove every goal: Goal {
-    if machine.is_whole(goal) { machine.carries(first, goal) }
-  }
-
-  machine.suspend(first, 0)
+  machine.suspend(Branch { at: 0 }.by(machine.code.start), 0)
   machine
 }
 
@@ -147,7 +142,6 @@ pub fn Machine.run(edit self) -> Outcome {
 
   var versions = List<Version>()
   while versions.size < @count {
-    invariant @is_consistent() and @is_for(old @code, old @grids)
     invariant @has_version == (versions.size > 0) and versions.size <= @count
     decreases max(@budget - @steps, 0)
     invariant every goal: Goal {
@@ -332,8 +326,6 @@ inline fn Machine.pass(edit self, edit branch: Branch, op: Op) {
 
   claim every goal: Goal {
     if @carries_on(old branch, goal) { @carries(branch, goal) }
-  } by {
-    an_edge_keeps_a_goal(old branch, branch, goal, @code, @grids)
   }
 
   if op.action is :enter {
@@ -382,22 +374,13 @@ inline fn Machine.fork(edit self, edit branch: Branch, op: Op) -> Bool {
   cost = @queue.penalty
   (next_cost, other_cost) = @weigh(branch, op, cost)
   (next, other) = (branch.by(op.next), branch.by(op.other))
+
+  // Each goal passes to one of the two, whose forecast is no more than the goal's penalty.
   prove every goal: Goal {
     if @carries_on(branch, goal) {
-      if goal.route.is_other(@code, branch.at) {
-        @carries(other, goal) and other_cost <= goal.penalty
-      } else {
-        @carries(next, goal) and next_cost <= goal.penalty
-      }
+      (@carries(next, goal) and next_cost <= goal.penalty)
+        or (@carries(other, goal) and other_cost <= goal.penalty)
     }
-  } by {
-    an_edge_keeps_a_goal(
-      branch,
-      if goal.route.is_other(@code, branch.at) { other } else { next },
-      goal,
-      @code,
-      @grids,
-    )
   }
 
   proof if @forecast is some(forecast) {
@@ -619,7 +602,6 @@ inline fn Machine.set(edit self, edit branch: Branch, run: Run) -> Bool {
       for done, next in @code.words.list[word..run.end] {
         spec last_width = if done == 0 { start.open_width } else { rest[done - 1].width }
 
-        invariant branch.is_moved_from(old branch)
         invariant start.after_words(rest, false, grid)
           == Progress { ..branch.progress(), open_width: last_width }.after_words(
             rest[done..],

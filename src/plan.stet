@@ -34,11 +34,7 @@ pub fn Plans.new(code: Code) -> Plans {
 
   var plans = Plans {}
   plans.list.reserve(code.ops.size)
-  for at, op in code.ops {
-    invariant plans.list.size == at and every done in 0..at { is_planned(plans.list, code, done) }
-
-    plans.add(Address(at), op, code)
-  }
+  for at, op in code.ops { plans.add(Address(at), op, code) }
 
   plans
 }
@@ -109,7 +105,6 @@ pub fn Plans.place(edit self, shift: Shift) -> Size {
 
   var end: u32 = 1
   for at in 0..@list.size {
-    invariant are_the_same_but_for_places(@list, old @list)
     invariant end >= 1 and are_placed(@list[..at], shift, (end + 1) * block)
 
     edit plan = @list[at]
@@ -224,8 +219,4 @@ pub proof fn placing_keeps_the_plans(plans: [Plan], others: [Plan], code: Code) 
   require are_the_same_but_for_places(plans, others) and are_plans_for(others, code)
 
   claim are_plans_for(plans, code)
-
-  prove every at in 0..plans.size { is_planned(plans, code, at) } by {
-    prove is_planned(others, code, at)
-  }
 }

@@ -109,7 +109,6 @@ pub inline fn Queue.push(edit self, penalty: Int, item: T, is_ahead: Bool = fals
     identical(@slots.items.get(entry.slot), (old @slots.items).get(entry.slot))
   }
 
-  prove identical(items_of(before.ahead, @slots.items), (old self).items_ahead())
   prove identical(items_of(before.behind, @slots.items), (old self).items_behind())
 }
 
@@ -212,12 +211,7 @@ inline fn pop_up_to(edit from: List<Entry>, edit to: List<Entry>, found: Int?) -
   claim if found is none { result is none and from == old from and to == old to }
 
   at = try found
-  for i in reverse at + 1..from.size {
-    invariant to == old to + from[i..].reversed()
-
-    to.push(from[i])
-  }
-
+  for passed in reverse from[at + 1..] { to.push(passed) }
   Entry { penalty, slot } = from[at]
   from.truncate(at)
   (penalty, slot)

@@ -131,12 +131,6 @@ fn on_every_path(part: Part, edit marked: Set<Wording>) -> Set<Wording> {
             == (done > 0 and every i in 0..done { always_has(alternatives[i].0, wording) })
         }
 
-        invariant every wording: Wording {
-          marked.has(wording)
-            == ((old marked).has(wording)
-              or any i in 0..done { may_have(alternatives[i].0, wording) })
-        }
-
         here = on_every_path(inner, edit marked)
         if done == 0 { certain = here } else { certain.retain_all(here) }
       }

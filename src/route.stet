@@ -245,7 +245,6 @@ pub proof fn a_lead_lasts(
   if op_at(code, at).action is not :accept and route.fits_after(code, grids, at, setting, b) {
     (to, next_setting) = (route.edge(code, at).to, route.setting_after(code, at, setting))
     grid = grids[next_setting]
-    prove a.leads(b, grid)
     words_keep_the_lead(a, b, words_at(code, to), op_at(code, to).run.is_joined, grid)
     if a.after_op(code, to, grid) is some(next_a) and b.after_op(code, to, grid) is some(next_b) {
       a_lead_lasts(route, code, grids, to, next_setting, next_a, next_b)
@@ -262,7 +261,6 @@ proof fn words_keep_the_lead(a: Progress, b: Progress, words: [Word], is_joined:
   }
 
   if words.size > 0 and b.after_word(words[0].width, is_joined, grid) is some(next_b) {
-    prove a.after_word(words[0].width, is_joined, grid) is some(next) and next.leads(next_b, grid)
     if a.after_word(words[0].width, is_joined, grid) is some(next_a) {
       words_keep_the_lead(next_a, next_b, words[1..], false, grid)
     }
@@ -290,10 +288,6 @@ pub proof fn words_that_fit_stay_on_the_line(start: Progress, words: [Word], gri
   }
 
   if words.size > 1 and start.after_word(words[0].width, false, grid) is some(next) {
-    prove width_with_gaps(words, grid.gap_width)
-      == words[0].width + grid.gap_width + width_with_gaps(words[1..], grid.gap_width)
     words_that_fit_stay_on_the_line(next, words[1..], grid)
   }
-
-  prove width_with_gaps(words[1..], grid.gap_width) >= 0
 }

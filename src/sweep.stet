@@ -79,16 +79,10 @@ pub fn Sweep.push(edit self, penalty: Int, link: u32, is_ahead: Bool) {
   claim @sides() == (old self).sides().with_entry(Entry { penalty, slot: link }, is_ahead)
 
   var full = 0
-  while full < @path.size and @pages.items[@path[full].page].size == page_capacity {
-    invariant every level in 0..full { @limbs_at(level).size == page_capacity }
-
-    full += 1
-  }
+  while full < @path.size and @pages.items[@path[full].page].size == page_capacity { full += 1 }
 
   if full == @path.size { @add_root() }
   for level in reverse 0..full {
-    invariant @is_tree(0) and @sides() == (old self).sides() and @penalty == old @penalty
-    invariant full < @path.size and @limbs_at(level).size < page_capacity
     invariant every lower in 0..level { @limbs_at(lower).size == page_capacity }
 
     @split(level)
@@ -126,7 +120,6 @@ pub fn Sweep.pop(edit self) -> (Int, u32)? {
 
   var level = 0
   while not @seek(level) {
-    invariant @is_tree(level) and @penalty == old @penalty
     invariant @sides_at(level).all() == all and @sides_at(level).come_after(@penalty)
     decreases @path.size - level
 
@@ -144,7 +137,6 @@ pub fn Sweep.pop(edit self) -> (Int, u32)? {
   }
 
   for below in reverse 0..level {
-    invariant @is_tree(below) and @is_found(below)
     invariant @sides_at(below).all() == all and @sides_at(below).come_after(@penalty)
 
     @descend(below)
@@ -375,14 +367,6 @@ fn Page.insert(edit self, at: Int, penalty: Int, link: u32, entries: ProofOnly<L
   claim @height == old @height
 
   for i in reverse at..@size {
-    invariant every k in 0..i {
-      @penalties[k] == (old @penalties)[k] and @links[k] == (old @links)[k]
-    }
-
-    invariant every k in i + 1..@size + 1 {
-      @penalties[k] == (old @penalties)[k - 1] and @links[k] == (old @links)[k - 1]
-    }
-
     @penalties[i + 1] = @penalties[i]
     @links[i + 1] = @links[i]
   }
@@ -425,8 +409,6 @@ fn Page.move_tail(edit self, start: Int, edit to: Page) {
   claim @height == old @height and to.height == old to.height
 
   for at in start..@size {
-    invariant to.limbs == old to.limbs + @limbs[start..at] and to.height == old to.height
-
     to.insert(to.size, @penalties[at], @links[at], proof_only(@limbs[at].entries))
   }
 

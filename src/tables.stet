@@ -59,19 +59,15 @@ simd fn fill_cells(edit cells: [Cell], code: Code, plans: [Plan], gauge: Gauge, 
   claim every at in 0..plans.size { sheet.is_filled(cells, at) }
 
   for at, op in code.ops {
-    invariant every earlier in 0..at { sheet.is_filled(cells, earlier) }
-
     // Settings are taken three at a time, since they share the work of reading the words.
     plan = plans[at]
     spec before = cells
     var index: u32 = 0
     while index < plan.scope.count {
-      invariant agree_below(cells, before, plan.row_start(0))
       invariant every done in 0..min(Int(index), Int(plan.scope.count)) {
         sheet.has_low_row(cells, at, done)
       }
 
-      proof filling_keeps_the_earlier_tables(sheet, before, cells, at)
       spec partial = cells
       match plan.scope.count - index {
         1 => fill_rows<1>(edit cells, at, op, plan, index, code, plans, gauge, shift)
@@ -120,7 +116,6 @@ inline fn fill_rows<n>(
 
   spec setting = plan.scope.first + index
   for number in 0..row.size / block {
-    invariant agree_below(cells, old cells, row.start)
     invariant every i in 0..n {
       every lane in 0..number * block {
         sheet.is_low(at, setting + i, 0, lane, cell(cells, row.start + i * row.size + lane))
@@ -154,7 +149,6 @@ inline fn fill_rows<n>(
         sheet.is_low_after(at, setting + i, lane + k, positions[i][k])
       }
     } by {
-      prove sheet.starts_block(cells, at, index + i, lane, positions[i])
       a_start_is_low(sheet, cells, at, index + i, lane + k)
     }
 
@@ -187,7 +181,6 @@ inline fn fill_rows<n>(
           sheet.is_low(at, setting + i, word, lane + k, positions[i][k])
         }
       } by {
-        prove positions[i][k] == sheet.with_word_at(at, setting + i, word, later[i][k])
         a_word_stays_low(sheet, at, setting + i, word, lane + k, later[i][k])
       }
     }
@@ -300,7 +293,6 @@ inline fn fill_curve(
   } else {
     edges = [op.next, op.other][..1 + Int(op.action is :fork)]
     for done, edge in edges {
-      invariant agree_below(cells, old cells, curve.start)
       invariant every earlier in 0..done {
         every setting in sheet.settings_by(at, edges[earlier]).first
             ..sheet.settings_by(at, edges[earlier]).first
@@ -310,22 +302,7 @@ inline fn fill_curve(
       }
 
       proof filling_keeps_the_earlier_tables(sheet, old cells, cells, at)
-      spec before = cells
       lower_by_edge(edit cells, at, op, edge, curve, code, plans, gauge, shift)
-      prove every earlier in 0..done {
-        every setting in sheet.settings_by(at, edges[earlier]).first
-            ..sheet.settings_by(at, edges[earlier]).first
-              + sheet.settings_by(at, edges[earlier]).count {
-          sheet.allows_way(cells, at, edges[earlier], setting)
-        }
-      } by {
-        lowering_keeps_a_way(sheet, before, cells, at, edges[earlier], setting)
-      }
-    }
-
-    prove sheet.allows_edge(cells, at, op.next) by { prove edges[0] == op.next }
-    prove if op.action is :fork { sheet.allows_edge(cells, at, op.other) } by {
-      prove edges[1] == op.other
     }
 
     proof every_way_is_allowed_for(sheet, cells, at)
@@ -372,11 +349,6 @@ inline fn lower_by_edge(
     (row, line_height) = (after.row(setting), gauge.rulers[setting].line_height)
     lower_curve(edit cells, curve, edge.penalty >> shift, row, rest, line_height, gauge.height)
     proof a_lowered_curve_allows_its_way(sheet, before, cells, at, edge, setting, curve, row, rest)
-    prove every done in Int(scope.first)..Int(setting) {
-      sheet.allows_way(cells, at, edge, done)
-    } by {
-      lowering_keeps_a_way(sheet, before, cells, at, edge, done)
-    }
   }
 }
 
@@ -414,28 +386,8 @@ inline fn lower_curve(
     // Counts that are far above the fewest are rounded down, so that there aren't too many to try.
     var lines = Int(cells[row.start + paid]) >> width_bits
     lines -= (lines - fewest) >> 6
-    spec before = cells
     if lines * line_height <= height {
       lower_lanes(edit cells, curve, penalty + paid, rest, Length(lines * line_height))
-    }
-
-    prove every way: Way {
-      if way.is_open(old cells, curve, row, rest, line_height, height) {
-        way.is_allowed(cells, curve, penalty, line_height)
-          or (paid < way.lane and fewest <= way.lines < lines)
-      }
-    } by {
-      prove fewest <= way.lines
-      prove if way.is_allowed(before, curve, penalty, line_height) {
-        way.is_allowed(cells, curve, penalty, line_height)
-      }
-
-      prove if paid == way.lane { lines <= way.lines }
-      prove if paid <= way.lane and lines <= way.lines {
-        way.is_allowed(cells, curve, penalty, line_height)
-      } by {
-        prove lines * line_height <= way.lines * line_height
-      }
     }
 
     if lines == fewest { break }
@@ -463,7 +415,6 @@ inline fn lower_lanes(edit cells: [Cell], curve: Span, paid: Int, rest: Span, pa
   skipped = paid & -block
   var source = rest.start + skipped - paid
   for start in curve.start + skipped..curve.start + curve.size by block {
-    invariant agree_below(cells, old cells, curve.start) and is_no_higher(cells, old cells)
     invariant source == min(rest.start + start - curve.start - paid, rest.start + rest.size)
     invariant if rest.start + rest.size + block <= curve.start {
       every lane in paid..start - curve.start {

@@ -55,8 +55,6 @@ pub fn Words.add(edit self, text: Str, font: Font) -> Run fails MissingGlyph {
 
   first = @list.size
   for spelling in text.words() {
-    invariant (old @list).is_prefix_of(@list)
-
     start = u32(@text.size)
     @text.push(' ')
     @text.add(spelling)

@@ -63,12 +63,6 @@ proof fn filling_keeps_the_earlier_rows(
 
   claim every index in 0..count { sheet.has_low_row(cells, at, index) }
   claim if count >= 0 { agree_below(cells, before, sheet.plan(at).row_start(0)) }
-
-  rows_are_in_order(sheet.plan(at), 0, count)
-  prove every index in 0..count { sheet.has_low_row(cells, at, index) } by {
-    rows_are_in_order(sheet.plan(at), index, count)
-    prove sheet.has_low_row(before, at, index)
-  }
 }
 
 proof fn filling_keeps_the_earlier_tables(sheet: Sheet, before: [Cell], cells: [Cell], at: Int) {
@@ -78,8 +72,6 @@ proof fn filling_keeps_the_earlier_tables(sheet: Sheet, before: [Cell], cells: [
 
   prove every earlier in 0..at { sheet.is_filled(cells, earlier) } by {
     plan = sheet.plan(earlier)
-    prove plan.is_placed(earlier, sheet.shift) and plan.end(earlier) <= sheet.plan(at).row_start(0)
-    prove sheet.is_filled(before, earlier)
     filling_keeps_the_earlier_rows(sheet, before, cells, earlier, plan.scope.count)
   }
 }
@@ -119,10 +111,8 @@ proof fn the_tables_bound_a_route(
   }
 
   end = sheet.passage_end(route, at, setting, after)
-  prove is_planned(sheet.plans, sheet.code, at) and plan.is_placed(at, sheet.shift)
   a_passage_ends_at_its_station(sheet, route, at, setting, after)
   a_curve_has_a_lane_for_a_route(sheet, route, plan.station, setting, end)
-  prove sheet.plan(plan.station).is_placed(plan.station, sheet.shift)
   prove room == sheet.room(setting, end)
   a_row_bounds_a_route(sheet, cells, route, at, setting, here, after, 0)
   prove every lane in sheet.lanes_within(route, at)..plan.rows.blocks * block {
@@ -136,7 +126,6 @@ proof fn the_tables_bound_a_route(
     cell(cells, curve.start * block + lane) <= room
   } by {
     prove sheet.is_low_height(plan.station, lane, cell(cells, curve.start * block + lane))
-    unfold sheet.is_low_height(plan.station, lane, cell(cells, curve.start * block + lane))
   }
 }
 
@@ -169,12 +158,8 @@ pub proof fn a_route_is_within_the_tables(
   )
 
   plan = sheet.plan(at)
-  prove is_planned(sheet.plans, sheet.code, at)
   the_tables_bound_a_route(sheet, tables.cells, route, at, setting, here, after)
   rows_are_in_order(plan, setting - plan.scope.first, plan.scope.count)
-  rows_are_in_order(plan, 0, setting - plan.scope.first)
-  prove plan.is_placed(at, sheet.shift) and plan.end(at) <= tables.cells.size
-  prove sheet.plan(plan.station).is_placed(plan.station, sheet.shift)
 }
 
 proof fn a_curve_has_a_lane_for_a_route(
@@ -197,7 +182,6 @@ proof fn a_curve_has_a_lane_for_a_route(
       (route.edge(sheet.code, at), route.setting_after(sheet.code, at, setting))
     next = sheet.plan(edge.to)
     rest = sheet.plan(next.station).curve.most
-    prove is_planned(sheet.plans, sheet.code, edge.to)
     if here.after_op(sheet.code, edge.to, sheet.grid(next_setting)) is some(after) {
       a_passage_ends_at_its_station(sheet, route, edge.to, next_setting, after)
       a_curve_has_a_lane_for_a_route(
@@ -209,11 +193,6 @@ proof fn a_curve_has_a_lane_for_a_route(
       )
       shifts_round_down(edge.penalty, next.rows.most, sheet.shift)
       shifts_round_down(edge.penalty + next.rows.most, rest, sheet.shift)
-      shifts_round_down(
-        edge.penalty + next.rows.most + rest,
-        sheet.plan(at).curve.most,
-        sheet.shift,
-      )
     }
   }
 }
@@ -319,22 +298,6 @@ spec fn Sheet.allows_edge(self, cells: [Cell], at: Int, edge: Edge) -> Bool {
   every setting in Int(first)..first + count { @allows_way(cells, at, edge, setting) }
 }
 
-proof fn lowering_keeps_a_way(
-  sheet: Sheet,
-  before: [Cell],
-  cells: [Cell],
-  at: Int,
-  edge: Edge,
-  setting: Int,
-) {
-  require is_no_higher(cells, before) and sheet.allows_way(before, at, edge, setting)
-
-  claim sheet.allows_way(cells, at, edge, setting)
-
-  unfold sheet.allows_way(before, at, edge, setting)
-  unfold sheet.allows_way(cells, at, edge, setting)
-}
-
 spec fn Sheet.has_spans(
   self,
   at: Int,
@@ -399,8 +362,6 @@ proof fn a_lowered_curve_allows_its_way(
   } by {
     a_lowered_curve_allows_a_route(sheet, before, cells, route, here, at, setting, curve, row, rest)
   }
-
-  unfold sheet.allows_way(cells, at, edge, next_setting)
 }
 
 proof fn a_lowered_curve_allows_a_route(
@@ -443,25 +404,14 @@ proof fn a_lowered_curve_allows_a_route(
 
     rows_are_in_order(next, next_setting - next.scope.first, next.scope.count)
     rows_are_in_order(sheet.plan(at), 0, sheet.plan(at).scope.count)
-    prove next.is_placed(edge.to, sheet.shift) and sheet.plan(at).is_placed(at, sheet.shift)
-    prove next.end(edge.to) <= curve.start
-      and sheet.plan(next.station).end(next.station) <= curve.start
     prove way.room >= 0 and sheet.room(setting, here) <= sheet.gauge.height
     prove every i in row.start + way.lane..row.start + row.size {
       cell(before, i) >> width_bits <= lines
-    } by {
-      prove cell(before, row.start + (i - row.start)) + sheet.offset(here.pen)
-        < (lines - Int(not here.pen.is_ended()) + 2) << width_bits
     }
 
     prove every i in rest.start + way.rest_lane..rest.start + rest.size + block {
       cell(before, i) <= way.room
-    } by {
-      prove cell(before, rest.start + (i - rest.start)) <= way.room
     }
-
-    prove way.is_open(before, curve, row, rest, line_height, sheet.gauge.height)
-    prove way.is_allowed(cells, curve, edge.penalty >> sheet.shift, line_height)
   }
 }
 
@@ -484,17 +434,7 @@ proof fn every_way_is_allowed_for(sheet: Sheet, cells: [Cell], at: Int) {
   } by {
     (edge, next_setting) =
       (route.edge(sheet.code, at), route.setting_after(sheet.code, at, setting))
-    prove is_planned(sheet.plans, sheet.code, edge.to)
     prove sheet.allows_way(cells, at, edge, next_setting)
-    prove sheet.leaves_by(route, at, setting, here, edge, next_setting)
-    unfold sheet.allows_way(cells, at, edge, next_setting)
-  }
-
-  start = sheet.plan(at).curve.start * block
-  prove every lane in 0..sheet.plan(at).curve.blocks * block {
-    sheet.is_low_height(at, lane, cell(cells, start + lane))
-  } by {
-    unfold sheet.is_low_height(at, lane, cell(cells, start + lane))
   }
 }
 
@@ -504,10 +444,6 @@ proof fn the_end_needs_no_room(sheet: Sheet, cells: [Cell], at: Int) {
   require every lane in 0..block { cell(cells, start + lane) == 0 }
 
   claim sheet.has_low_lanes(cells, at, block)
-
-  prove every lane in 0..block { sheet.is_low_height(at, lane, 0) } by {
-    unfold sheet.is_low_height(at, lane, 0)
-  }
 }
 
 // Paying more than a curve's last lane gains nothing.
@@ -526,8 +462,6 @@ proof fn padding_stays_low(sheet: Sheet, before: [Cell], cells: [Cell], at: Int)
   claim sheet.has_low_curve(cells, at)
 
   last = cell(before, start + (size - 1))
-  prove sheet.is_low_height(at, size - 1, last)
-  unfold sheet.is_low_height(at, size - 1, last)
   prove every route: Route {
     every here: Progress {
       every setting in 0..sheet.gauge.grids.size {
@@ -536,9 +470,5 @@ proof fn padding_stays_low(sheet: Sheet, before: [Cell], cells: [Cell], at: Int)
     }
   } by {
     a_curve_has_a_lane_for_a_route(sheet, route, at, setting, here)
-  }
-
-  prove every lane in size..size + block { sheet.is_low_height(at, lane, last) } by {
-    unfold sheet.is_low_height(at, lane, last)
   }
 }

@@ -155,7 +155,6 @@ proof fn earlier_choices_do_not_matter(
   claim sheet.passage_end(route, at, setting, here) == sheet.passage_end(other, at, setting, here)
 
   (to, next_setting) = (route.edge(sheet.code, at).to, route.setting_after(sheet.code, at, setting))
-  prove route.edge(sheet.code, at) == other.edge(sheet.code, at)
   if to < at {
     earlier_choices_do_not_matter(
       sheet,
@@ -225,13 +224,4 @@ proof fn an_edge_admits_a_route(
 
   a_step_fits(forecast.tables.sheet(), route, at, place.setting, here)
   the_tables_admit_a_route(forecast, route, edge.to, place, here, paid + edge.penalty)
-}
-
-// The most lines after which the rest still has the room that it needs.
-proof fn lines_that_leave_room(room: Int, needed: Int, line_height: Int, lines: Int) {
-  require line_height >= 1
-
-  claim if needed <= room - lines * line_height {
-    lines <= (room + line_height - needed) / line_height - 1
-  }
 }

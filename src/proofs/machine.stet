@@ -217,35 +217,6 @@ proof fn a_leader_takes_over(
     progress_of(state, arrival),
     branch.progress(),
   )
-  prove is_owed(
-    Goal { ..goal, below: branch.at },
-    state,
-    arrival,
-    machine.queue.penalty,
-    machine.frames.lists,
-    code,
-    grids,
-  )
-}
-
-// A branch that takes the route's edge is still on its way to the goal.
-proof fn an_edge_keeps_a_goal(branch: Branch, next: Branch, goal: Goal, code: Code, grids: [Grid]) {
-  spec edge = goal.route.edge(code, branch.at)
-  spec action = op_at(code, branch.at).action
-
-  require branch.finishes(goal, code, grids) and branch.at <= goal.below
-  require next.at == edge.to
-    and next.paid == branch.paid + edge.penalty
-    and next.progress() == branch.progress()
-  require match action {
-    :enter => next.setting == op_at(code, branch.at).operand
-      and next.outer == branch.outer + [branch.setting]
-    :leave => branch.outer == next.outer + [next.setting]
-    :jump | :fork => next.setting == branch.setting and next.outer == branch.outer
-    else => false
-  }
-
-  claim next.leads_to(goal, code, grids)
 }
 
 // Says what's known of the goals in terms of the routes alone.

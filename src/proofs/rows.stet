@@ -190,7 +190,6 @@ proof fn a_passage_ends_at_its_station(
   claim end.follows(here, sheet.grid(setting)) and sheet.fits(route, plan.station, setting, end)
   claim 0 <= sheet.lanes_within(route, at) <= plan.rows.most >> sheet.shift
 
-  prove is_planned(sheet.plans, sheet.code, at)
   if plan.station != at {
     edge = route.edge(sheet.code, at)
     prove allows_for(sheet.plans, at, edge)
@@ -223,8 +222,6 @@ pub proof fn a_step_fits(sheet: Sheet, route: Route, at: Int, setting: Int, here
         and sheet.passage_end(route, at, setting, here)
           == sheet.passage_end(route, edge.to, setting, next)
     }
-
-  prove is_planned(sheet.plans, sheet.code, at) and is_planned(sheet.plans, sheet.code, edge.to)
 }
 
 // What a row says of a branch that's about to run its instruction.
@@ -253,15 +250,11 @@ proof fn a_row_bounds_a_route(
       <= sheet.finished_lines(route, at, setting, after)
   }
 
-  prove is_planned(sheet.plans, sheet.code, at)
   a_passage_ends_at_its_station(sheet, route, at, setting, after)
   prove sheet.has_low_row(cells, at, index)
-  prove sheet.after_words_from(0, at, setting, here) == some(after)
   if 0 <= lane < plan.rows.blocks * block {
     position = cell(cells, plan.row_start(index) + lane)
-    prove sheet.is_low_for(route, here, at, setting, 0, lane, position) by {
-      unfold sheet.is_low(at, setting, 0, lane, position)
-    }
+    prove sheet.is_low_for(route, here, at, setting, 0, lane, position)
   }
 }
 
@@ -289,8 +282,6 @@ proof fn a_start_is_low(sheet: Sheet, cells: [Cell], at: Int, index: Int, lane: 
   } by {
     a_start_bounds_a_route(sheet, cells, route, here, at, index, lane)
   }
-
-  unfold sheet.is_low_after(at, setting, lane, start)
 }
 
 proof fn a_start_bounds_a_route(
@@ -311,17 +302,13 @@ proof fn a_start_bounds_a_route(
   claim sheet.foreseen_lines(start, here) <= sheet.finished_lines(route, at, setting, here)
 
   prove is_planned(sheet.plans, sheet.code, at)
-  an_offset_is_within_its_line(sheet, setting, here)
   if sheet.plan(at).station != at {
     a_step_fits(sheet, route, at, setting, here)
     edge = route.edge(sheet.code, at)
     next = sheet.plan(edge.to)
     read = min(lane - (edge.penalty >> sheet.shift), next.rows.blocks * block - 1)
-    prove sheet.plan(at).is_placed(at, sheet.shift) and next.is_placed(edge.to, sheet.shift)
     if here.after_op(sheet.code, edge.to, sheet.grid(setting)) is some(after) {
       a_row_bounds_a_route(sheet, cells, route, edge.to, setting, here, after, read)
-      prove sheet.lanes_within(route, edge.to) <= read
-      prove start <= cell(cells, next.row_start(index) + read)
     }
   }
 }
@@ -334,10 +321,6 @@ proof fn an_offset_is_within_its_line(sheet: Sheet, setting: Int, here: Progress
   } else {
     0 <= sheet.offset(here.pen) <= full_line
   }
-
-  gap = sheet.gauge.gap_width
-  shifts_round_down(here.pen.width + gap, sheet.grid(setting).line_width + gap, sheet.gauge.shift)
-  shifts_round_down(1 << 57, here.pen.width + gap, sheet.gauge.shift)
 }
 
 spec fn with_line_ended(position: Int) -> Int {
@@ -352,21 +335,16 @@ proof fn an_ending_stays_low(sheet: Sheet, at: Int, setting: Int, lane: Int, pos
 
   claim sheet.is_low(at, setting, word, lane, ended)
 
-  unfold sheet.is_low_after(at, setting, lane, position)
   prove every route: Route {
     every here: Progress {
       sheet.is_low_for(route, here, at, setting, word, lane, ended)
     }
   } by {
     after = here.after_ending(op_at(sheet.code, at))
-    prove sheet.after_words_from(word, at, setting, here) == some(after)
     if sheet.fits(route, at, setting, after) and sheet.lanes_within(route, at) <= lane {
       an_offset_is_within_its_line(sheet, setting, after)
-      prove sheet.foreseen_lines(position, after) <= sheet.finished_lines(route, at, setting, after)
     }
   }
-
-  unfold sheet.is_low(at, setting, word, lane, ended)
 }
 
 // A position, with the word at `word` put ahead of it.
@@ -402,8 +380,6 @@ proof fn a_word_stays_low(
   } by {
     a_word_bounds_a_route(sheet, route, here, at, setting, word, lane, position)
   }
-
-  unfold sheet.is_low(at, setting, word, lane, moved)
 }
 
 proof fn a_word_bounds_a_route(
@@ -482,16 +458,10 @@ proof fn a_word_is_foreseen(
 
   (gap, shift) = (grid.gap_width, sheet.gauge.shift)
   shifts_round_down(width, next.pen.width + gap, shift)
-  shifts_round_down(trail, 0, shift)
   shifts_round_down(next.pen.width + gap, trail, shift)
-  shifts_round_down(next.pen.width + gap + trail, grid.line_width + gap, shift)
   shifts_round_down(here.pen.width + gap, width, shift)
   shifts_round_down(here.pen.width + gap + width, next.pen.width + gap, shift)
-  prove sheet.gauge.rulers[setting].empty_line + sheet.offset(next.pen) + sheet.narrowed(trail)
-    <= full_line
   prove sheet.narrowed(width) <= sheet.offset(next.pen)
-  prove next.line_count != here.line_count
-    or sheet.offset(here.pen) + sheet.narrowed(width) <= sheet.offset(next.pen)
 }
 
 // The branch with its open word on a new line.

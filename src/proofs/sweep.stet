@@ -154,9 +154,6 @@ proof fn only_one_differs(before: [Limb], after: [Limb], at: Int) {
   claim entries_of(before[..at + 1]) == entries_of(before[..at]) + before[at].entries
   claim entries_of(after[..at + 1]) == entries_of(before[..at]) + after[at].entries
   claim after[at + 1..] == before[at + 1..]
-
-  entries_around(before, at)
-  entries_around(after, at)
 }
 
 // The pages after a split, in which `right` has taken the second half of the cursor's page.
@@ -260,9 +257,6 @@ proof fn a_split_keeps_a_page_linked(before: Sweep, after: Sweep, level: Int, ri
   prove if id == left { after.is_linked(id) }
   prove if id == right { after.is_linked(id) }
   prove if id == parent { after.is_linked(id) }
-  prove if id != left and id != right and id != parent { after.is_linked(id) } by {
-    prove before.is_linked(id)
-  }
 }
 
 proof fn a_split_keeps_a_page_summed(before: Sweep, after: Sweep, level: Int, right: Int, id: Int) {
@@ -289,9 +283,6 @@ proof fn a_split_keeps_the_path(before: Sweep, after: Sweep, level: Int, right: 
   prove before.leads_down(level, 0)
     and before.leads_down(level + 1, 0)
     and before.leads_down(other, 0)
-  prove before.is_linked(before.path[level].page)
-  prove if other == level { after.leads_down(other, 0) }
-  prove if other == level + 1 { after.leads_down(other, 0) }
 }
 
 proof fn a_split_keeps_the_sides(before: Sweep, after: Sweep, level: Int, right: Int) {

@@ -373,13 +373,12 @@ inline fn Machine.fork(edit self, edit branch: Branch, op: Op) -> Bool {
 
   cost = @queue.penalty
   (next_cost, other_cost) = @weigh(branch, op, cost)
-  (next, other) = (branch.by(op.next), branch.by(op.other))
 
-  // Each goal passes to one of the two, whose forecast is no more than the goal's penalty.
+  // Each goal passes to one of the two edges, whose forecast is no more than the goal's penalty.
   prove every goal: Goal {
     if @carries_on(branch, goal) {
-      (@carries(next, goal) and next_cost <= goal.penalty)
-        or (@carries(other, goal) and other_cost <= goal.penalty)
+      (@carries(branch.by(op.next), goal) and next_cost <= goal.penalty)
+        or (@carries(branch.by(op.other), goal) and other_cost <= goal.penalty)
     }
   }
 
@@ -405,15 +404,15 @@ inline fn Machine.fork(edit self, edit branch: Branch, op: Op) -> Bool {
   }
 
   if next_cost > cost and other_cost == cost {
-    @suspend(next, next_cost, is_ahead: true)
-    branch = other
+    @suspend(branch.by(op.next), next_cost, is_ahead: true)
+    branch = branch.by(op.other)
     return true
   }
 
   // A fork wins ties against those that its branch made earlier, so the last goes first.
-  @suspend(other, other_cost)
-  if next_cost > cost { @suspend(next, next_cost) }
-  branch = next
+  @suspend(branch.by(op.other), other_cost)
+  if next_cost > cost { @suspend(branch.by(op.next), next_cost) }
+  branch = branch.by(op.next)
   next_cost == cost
 }
 

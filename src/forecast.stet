@@ -105,7 +105,8 @@ pub fn Forecast.new(
     spec unplaced = plans.list
     cell_count = plans.place(shift)
     proof placing_keeps_the_plans(plans.list, unplaced, code)
-    if cell_count * cell_bytes > max_bytes { continue }
+    bytes = cell_count * cell_bytes
+    if bytes > max_bytes or (bytes > modest_bytes(code) and is_blind(code, shift)) { continue }
 
     var forecast = Forecast { tables: Tables.new(code, grids, plans, shift, cell_count) }
     forecast.targets.reserve(8)
@@ -113,6 +114,16 @@ pub fn Forecast.new(
   }
 
   none
+}
+
+// Tables of up to this size are always worth a try.
+pub fn modest_bytes(code: Code) -> Int { 16 * 1024 * (code.ops.size + code.words.list.size) }
+
+// Whether most of the penalties round down to nothing. The tables are then large only for the sake
+// of a few huge ones, and would say little about the rest.
+fn is_blind(code: Code, shift: Shift) -> Bool {
+  penalties = code.ops.map(op => max(op.next.penalty, op.other.penalty))
+  penalties.count(penalty => penalty >> shift > 0) * 2 < penalties.count(penalty => penalty > 0)
 }
 
 // The memory that the tables' cells take.

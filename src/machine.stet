@@ -4,7 +4,7 @@ part proofs/machine
 
 import ./area { Room }
 import ./bytecode { Address, Code, Edge, Op, Program, Setting }
-import ./forecast { Forecast, Place, a_step_keeps_the_aim, hopeless }
+import ./forecast { Forecast, Place, a_step_keeps_the_aim, hopeless, modest_bytes }
 import ./frames { Frame, Frames, Stack, empty_stack }
 import ./layout { Grid, Pen, Space, no_word, order_within_a_phase_is_by_room }
 import ./output { Output, Outputs }
@@ -23,9 +23,9 @@ pub type Count = Int where it >= 1
 // only once this many turns have ended without one.
 const patience = 12
 
-// The most that a forecast may take for each instruction and word. One huge penalty could otherwise
-// fill all the memory that the budget allows, with lanes that no branch reads.
-const forecast_bytes_each = 16 * 1024
+// What the default budget allows a forecast's tables. A larger one buys more steps, and larger
+// tables only if the copy is very long.
+const ample_bytes = 160_000_000
 
 // All that a fork has to copy. The queue keeps its cost.
 type Branch {
@@ -62,6 +62,10 @@ pub type Machine {
   has_version: ProofOnly<Bool> = proof_only(false),
 }
   claim are_alike(@grids) and @seen.count == @count
+  claim if @forecast is some(forecast) {
+    forecast.bytes() <= 16 * @budget
+      and forecast.bytes() <= max(160_000_000, 16_384 * (@code.ops.size + @code.words.list.size))
+  }
   claim every state: State {
     every arrival in @seen.at(state) {
       state.setting < @grids.size and arrival.pen.phase(@grids[state.setting]) == state.phase
@@ -205,7 +209,8 @@ fn Machine.review_forecast(edit self) {
 
   size = @code.ops.size + @code.words.list.size
   effort = max(@steps, 2 * size)
-  (work, max_bytes) = (min(16 * effort, @budget / 4), min(forecast_bytes_each * size, 16 * @budget))
+  work = min(16 * effort, @budget / 4)
+  max_bytes = min(max(ample_bytes, modest_bytes(@code)), 16 * @budget)
   coarse = if @forecast is some(forecast) { forecast.shift() } else { Int.max_value() }
   if Forecast.new(@code, @grids, work, max_bytes, coarse) is some(sharper) {
     @forecast = take sharper

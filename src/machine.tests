@@ -168,7 +168,7 @@ fn with_one_huge_penalty(groups: Int) -> Program {
   compiled(:sequence(parts))
 }
 
-test "the forecast's tables are limited by the size of the copy, and by the budget" {
+test "one huge penalty doesn't make the forecast's tables large, whatever the budget" {
   program = with_one_huge_penalty(12)
   budget = each(20_000, 100_000_000, 4_000_000_000)
   var machine = Machine.new(program, program.code, Space { width: 30, height: 12 }, 5, budget)
@@ -178,6 +178,14 @@ test "the forecast's tables are limited by the size of the copy, and by the budg
   expect machine.steps >= 20_000
   size = program.code.ops.size + program.code.words.list.size
   expect machine.forecast is some(forecast) and forecast.bytes() <= min(16_384 * size, 16 * budget)
+}
+
+// Each word's penalty is nearly in proportion to its width, so very many versions are almost best.
+test "the tables may be large if that helps" {
+  program = long_list(i => 100_000 * (i % 7 + 3) + i * i * 7919 % 10_007)
+  var machine = Machine.new(program, program.code, Space { width: 30, height: 7 }, 5, 10_000_000)
+  expect machine.run() is :found(_)
+  expect machine.forecast is some(forecast) and forecast.bytes() > modest_bytes(program.code)
 }
 
 test "words cost steps even if the last of them doesn't fit" {

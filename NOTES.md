@@ -4,7 +4,8 @@
 - **What is a version?** Here it's a run of words, each in a type size. Two sets of choices that give the same words in the same sizes are one version, even if they break the lines differently, and it comes with the penalty and the lines of the first that fits.
 - **What does a branch cost?** Here it's the penalty that it has paid, and what it's certain to pay for the rest of the copy to fit. Counting only what's been paid gives the same versions, hundreds of times more slowly.
 - **Must every duplicate state be dropped?** Here they're dropped once a dozen turns have ended without a version. Most searches end sooner, and recording their states would only take memory. A repeated version is always dropped.
-- **What does the budget count?** Here it's the machine's steps, which bound both time and memory, and give the same result on every computer. Making the forecast isn't counted, but a small budget allows only a coarse one. The steps that a search takes may change from one release to the next.
+- **What does the budget count?** Here it's the machine's steps, which bound both time and memory, and give the same result on every computer. Words cost steps whether or not they fit, and so does writing out each version. Making the forecast isn't counted, but a small budget allows only a coarse one. The steps that a search takes may change from one release to the next.
+- **How much memory may the forecast take?** Here it's what the default budget allows, 160 MB, unless the copy is very long. A larger budget doesn't raise that, so a very hard search gets more steps but no sharper forecast.
 - **May required wording be wrapped?** Here it may, at its spaces, and it may be set in any size that head office allows.
 
 ## Rules that must always hold
@@ -13,6 +14,7 @@
 3. I get the best versions: in order of total penalty, with ties going to the earlier choice, and with none skipped.
 4. I never get the same version twice, or wording that head office didn't approve.
 5. I'm told that nothing fits only if nothing does. If the budget ran out, I'm told that instead.
+6. A search's memory is bounded by the budget and the size of the copy, whatever the penalties and however many versions I ask for.
 
 ## Other rules
 - Lines break only at ASCII white space, and never at a hyphen or a no-break space. A word that's wider than the box doesn't fit.

@@ -72,7 +72,7 @@ Lengths are whole numbers in a unit of your choice, such as hundredths of a poin
 
 Versions are in order of total penalty. A tie is settled at the first choice where two versions differ, in favor of the alternative that's listed first. `fit` fails if a detail is missing or has a character that the font lacks.
 
-The budget counts the machine's steps, up to 4,000,000,000. In trials, searches that used all of the default took up to 2.6 seconds and 270 MB. These times are from bench/, for the best five versions on one core:
+The budget counts the machine's steps, up to 4,000,000,000. In trials, searches that used all of the default took up to 5.5 seconds and 450 MB. These times are from bench/, for the best five versions on one core:
 
 | Copy | Time |
 |-|-|
@@ -83,6 +83,7 @@ The budget counts the machine's steps, up to 4,000,000,000. In trials, searches 
 | 1,000 choices | 30 to 60 ms |
 | 100 choices, with 20 optional `sized` parts in the middle of the text | 30 ms |
 | Five times as many of both | 1.6 s |
+| 200 choices like those, and one at a penalty of a billion | 3.5 s |
 
 ## How it works
 
@@ -94,6 +95,33 @@ The forecast is too low if the penalties add up to many thousands, or if a `size
 
 ## What's proved, checked and tested
 
-- **Checked on every call:** the versions are in order of penalty, fit the box and contain the required wording. The check reads the finished lines, and panics if they're wrong. It's proved that `fit` returns nothing that hasn't passed it. The check itself, and the font's measuring, are only tested.
-- **Proved, about setting a word (src/layout.stet):** converting the box's width to font units loses nothing. A word is never set past the box's right edge or foot, or over the word before it, and is never refused if it would fit on a new line. A word that comes in two pieces ends up where it would if it came whole, and two words that are put on a line together end up where they would one at a time. If one branch is ranked as having at least as much room as another, a word that fits after the other fits after it too, and it keeps its lead after that word or a line break. The same goes for a piece that's added to last words of equal width.
-- **Only tested:** that the versions are the best ones, ties go to the earlier choice, none is repeated, the wording is all approved, and "nothing fits" is true. Those rest on the forecast never being too high, which is only tested too. The tests compare the machine with a plain version that tries every combination of choices, on random copy and at many budgets. On larger copy they compare it with itself with no forecast, and test/campaign.sh compares a whole campaign with what it found before it had one. Refusing copy that could leave out required wording is tested by examples.
+A *route* is one way through the compiled copy. It fits if its words do, when they're set one at a time (src/route.stet). The proofs about the search speak of routes, and those about the copy speak of *drafts*, which are its wording once the choices are made (src/draft.stet). That the routes are just the drafts is only tested.
+
+### Proved
+- **"Nothing fits" is said only if no route fits,** or if the space is far too small. In that case, any lines that would fit it cover less area than the words of any draft.
+- **No route that fits is cheaper than the first version,** even if the budget then runs out.
+- **The forecast is never too high** for any route that fits, however coarse its tables are.
+- **The queue gives the first of its cheapest branches,** and loses and repeats none.
+- **A branch is dropped only for earlier ones in the same state that leave at least as much room:** one that's found to have its wording, or as many as there are versions to find. Whatever would fit after it fits after them.
+- **Copy is refused for leaving out required wording just when one of its drafts does,** unless it has another fault too.
+- **A word is never set past the box's right edge or foot, or over the word before it,** and is never refused if it would fit on a new line. Setting words in runs or in pieces changes nothing, and converting the box's width to font units loses nothing.
+- **A text's width is the sum of its characters' advances.** Looking up one character's advance is only tested.
+- **A forecast's tables take at most 16 bytes for each step of the budget.** They also take at most 160 MB, or 16 KB for each instruction and word if that's more. Two sets exist for a moment, while a sharper one is made.
+- **`Advert.new` and `fit` always end.**
+
+None of that says that a search will finish within its budget, or that good copy and details will be accepted. Those are tested.
+
+### Checked on every call
+Each of these panics if it fails.
+- The versions are in order of penalty, fit the box and contain the required wording. The check reads the finished lines. It's proved to say just that, and `fit` is proved to return nothing that hasn't passed it.
+- Each version's penalty is what its branch paid.
+
+### Only tested
+- That the compiled copy, with its details and abbreviations, has just head office's wording and penalties, and that a version's text is what its branch wrote.
+- That no version after the first is skipped, ties go to the earlier choice, and none is repeated. These rest on the proofs above, and also on comparing wordings, and on where a fork is put in the queue.
+- That the versions' text, and words that don't fit, are charged to the budget. The search's other memory is measured by hand.
+
+tests/model.tests compares the package with a plain version that tries every draft. It draws required wording, fields, every closing mark, odd fonts, lines of any height and copy of thousands of lines, at many budgets. On larger copy the machine is compared with itself with no forecast, and each forecast with what's really left to pay. test/campaign.sh compares a whole campaign with what the first machine found.
+
+### Where it could panic
+`stet add` reports 163 guards that aren't proved. Most are indexes into the code, the tables and the output, which only a bug should make fail, and the rest are sums and conversions that need gigabytes of copy, output or tables. Copy that's nested more than 200,000 deep may overflow the stack.

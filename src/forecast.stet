@@ -341,8 +341,6 @@ inline fn Forecast.out_of_station(
     if @admits(ending, edge.to, place, paid) {
       rest <= max(ending.rest, (cost - paid) >> @tables.shift) and rest < hopeless
     }
-  } by {
-    prove lines <= ending.lines - place.line_count
   }
 
   plus_lanes(paid, rest, @tables.shift)

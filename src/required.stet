@@ -113,11 +113,6 @@ fn on_every_path(part: Part, edit marked: Set<Wording>) -> Set<Wording> {
           certain.has(wording) == any i in 0..done { always_has(parts[i], wording) }
         }
 
-        invariant every wording: Wording {
-          marked.has(wording)
-            == ((old marked).has(wording) or any i in 0..done { may_have(parts[i], wording) })
-        }
-
         certain.add_all(on_every_path(inner, edit marked))
       }
 

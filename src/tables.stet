@@ -289,7 +289,6 @@ inline fn fill_curve(
 
   if op.action is :accept {
     store(edit cells, curve.start, [0; block])
-    proof the_end_needs_no_room(sheet, cells, at)
   } else {
     edges = [op.next, op.other][..1 + Int(op.action is :fork)]
     for done, edge in edges {

@@ -403,8 +403,6 @@ proof fn a_lowered_curve_allows_a_route(
     }
 
     rows_are_in_order(next, next_setting - next.scope.first, next.scope.count)
-    rows_are_in_order(sheet.plan(at), 0, sheet.plan(at).scope.count)
-    prove way.room >= 0 and sheet.room(setting, here) <= sheet.gauge.height
     prove every i in row.start + way.lane..row.start + row.size {
       cell(before, i) >> width_bits <= lines
     }
@@ -436,14 +434,6 @@ proof fn every_way_is_allowed_for(sheet: Sheet, cells: [Cell], at: Int) {
       (route.edge(sheet.code, at), route.setting_after(sheet.code, at, setting))
     prove sheet.allows_way(cells, at, edge, next_setting)
   }
-}
-
-proof fn the_end_needs_no_room(sheet: Sheet, cells: [Cell], at: Int) {
-  spec start = sheet.plan(at).curve.start * block
-
-  require every lane in 0..block { cell(cells, start + lane) == 0 }
-
-  claim sheet.has_low_lanes(cells, at, block)
 }
 
 // Paying more than a curve's last lane gains nothing.

@@ -35,6 +35,11 @@ test "only a field that isn't required may be blank" {
   expect advert(field("town")).fit(roomy, in_town(blank)) is :found(_)
 }
 
+test "a required field that has only a byte order mark is blank" {
+  ad = advert(sequence([text("Now open in "), required_field("town"), text("!")]))
+  expect ad.fit(roomy, in_town("\u{feff}")) fails MissingDetail { name: "town" }
+}
+
 test "copy that could leave out a required field is refused" {
   part = choose([(required_field("town"), 0), (field("town"), 1)])
   expect advert(part) fails CanBeLeftOut { wording: :field("town") }

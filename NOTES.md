@@ -25,5 +25,6 @@
 - If all the copy may be left out, a version with no lines fits any box.
 - Required wording that's in one alternative has to be marked as required in the others too, or outside the choice. The same words as plain `text` don't count.
 - Every field needs a value, even if the best version leaves it out. Only a required one can't be blank. Details that no field uses are ignored.
+- A required field or a side of an abbreviation is blank if it has only white space and characters that Unicode calls invisible, such as a zero-width space or a byte order mark.
 - An abbreviation matches whole words in the same case, which may be followed by any of `, . ; : ! ? )`. In a tie, the words in full come first, and then the abbreviations in the order given.
 - No font has control characters, line separators or marks that change the direction of text.

@@ -1,6 +1,6 @@
 // The ways in which head office lets a coordinator's details be shortened.
 import ./part { Penalty }
-import ./words { single_spaced }
+import ./words { looks_blank, single_spaced }
 
 // `full` is one or more whole words, and its case has to match.
 pub data Abbreviation { full: Text, short: Text, penalty: Penalty }
@@ -19,7 +19,7 @@ BlankAbbreviation is Shown {
 pub fn tidied(abbreviation: Abbreviation) -> Abbreviation fails BlankAbbreviation {
   full = single_spaced(abbreviation.full)
   short = single_spaced(abbreviation.short)
-  if full.is_empty() or short.is_empty() { fail BlankAbbreviation { abbreviation } }
+  if looks_blank(full) or looks_blank(short) { fail BlankAbbreviation { abbreviation } }
   Abbreviation { full, short, penalty: abbreviation.penalty }
 }
 

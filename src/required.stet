@@ -3,7 +3,7 @@ import ./details { Details, MissingDetail, value_of }
 import ./draft { Picks, Piece, draft, draft_of_first }
 import ./layout { TypeSize }
 import ./part { Part }
-import ./words { single_spaced }
+import ./words { looks_blank, single_spaced }
 
 pub type Wording = text(Text) | field(Text)
 
@@ -87,7 +87,7 @@ pub fn spelled_out(required: [Wording], details: Details) -> List<Text> fails Mi
     :text(text) => text
     :field(name) => {
       value = value_of(details, name)
-      if value.chars.all(char => char.is_space()) { fail MissingDetail { name } }
+      if looks_blank(value) { fail MissingDetail { name } }
       value
     }
   })

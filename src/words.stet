@@ -1,4 +1,5 @@
 // The words of the copy, measured once. The machine handles them a run at a time.
+import unicode
 import ./font { Font, MissingGlyph }
 
 // `start` is where the space before the word is in the text, and the width is in the font's units.
@@ -90,3 +91,8 @@ pub fn Words.spelling(self, first: Int, end: Int) -> Str {
 
 // Returns the text as it would be set on one line: its words, with one space between them.
 pub fn single_spaced(text: Str) -> Text { text.words().list().join(" ") }
+
+// Whether a reader would see nothing of a text.
+pub fn looks_blank(text: Str) -> Bool {
+  text.chars.all(char => char.is_space() or unicode.is_default_ignorable(char))
+}

@@ -98,7 +98,10 @@ fn Compiler.emit(edit self, part: Part) -> Size fails BlankAbbreviation | Missin
     }
     :sized(sizes, inner) => {
       after = @seal()
-      (outer, scope) = (@scope, @add_settings(sizes))
+
+      // A size that's listed twice has one setting, so that branches can be seen to be the same.
+      distinct = Set.of(sizes.map(((size, _)) => size))
+      (outer, scope) = (@scope, @add_settings(distinct))
       @op = Op { ends_line: true, action: :leave, scope, next: Edge { to: after } }
       @scope = scope
       inner_penalty = @emit(inner)
@@ -106,8 +109,10 @@ fn Compiler.emit(edit self, part: Part) -> Size fails BlankAbbreviation | Missin
 
       // Every size runs the same code, each with its own frame.
       body = @seal()
-      size_penalty =
-        @choose(sizes.map(((size, penalty)) => Edge { to: @enter(size, scope, body), penalty }))
+      size_penalty = @choose(sizes.map(((size, penalty)) => {
+        Edge { to: @enter(scope.first + position_of(size, distinct), body), penalty }
+      }))
+
       @end_line()
       return size_penalty + inner_penalty
     }
@@ -137,29 +142,25 @@ fn Compiler.choose(edit self, alternatives: [Edge]) -> Size {
   penalty
 }
 
-// A size that's listed twice has one setting, so that branches can be seen to be the same.
-fn Compiler.add_settings(edit self, sizes: [(TypeSize, Penalty)]) -> Scope {
+fn Compiler.add_settings(edit self, sizes: Set<TypeSize>) -> Scope {
   first = @program.settings.size
-  for (size, _) in sizes {
+  for size in sizes {
     @program.sizes.add(size)
-    position = @position(size)
-    if not @program.settings[first..].has(position) { @program.settings.push(position) }
+    @program.settings.push(position_of(size, @program.sizes))
   }
 
-  Scope { first: Setting(first), count: u32(@program.settings.size - first) }
+  Scope { first: Setting(first), count: u32(sizes.size) }
 }
 
-fn Compiler.position(self, size: TypeSize) -> u32 {
-  u32(@program.sizes.position(size) else panic("the size has been added"))
+fn position_of(size: TypeSize, sizes: Set<TypeSize>) -> u32 {
+  u32(sizes.position(size) else panic("the size has been added"))
 }
 
-fn Compiler.enter(edit self, size: TypeSize, inner: Scope, body: Address) -> Address {
-  offset = @program.settings[inner.first..].find(@position(size)) else panic("it has a setting")
-  operand = inner.first + u32(offset)
+fn Compiler.enter(edit self, setting: Setting, body: Address) -> Address {
   @program.code.add(Op {
     ends_line: true,
     action: :enter,
-    operand,
+    operand: setting,
     scope: @scope,
     next: Edge { to: body },
   })

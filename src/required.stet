@@ -113,7 +113,10 @@ fn on_every_path(part: Part, edit marked: Set<Wording>) -> Set<Wording> {
           certain.has(wording) == any i in 0..done { always_has(parts[i], wording) }
         }
 
-        certain.add_all(on_every_path(inner, edit marked))
+        // The smaller set is added to the larger, or deep copy's would be copied at every level.
+        var here = on_every_path(inner, edit marked)
+        if here.size > certain.size { swap(edit certain, edit here) }
+        certain.add_all(here)
       }
 
       certain

@@ -80,3 +80,17 @@ test "the budget limits the memory that the versions take, however many are aske
   lines = versions[..versions.size - 1].flat_map(version => version.lines)
   expect lines.size <= budget and lines.sum(line => line.text.size) <= 64 * budget
 }
+
+// That check reads a version once for each required wording. A step is worth about a kilobyte.
+test "the budget limits the time that's spent checking a long price list's versions" {
+  items = List.filled_by(1000, i => required(" item {i};"))
+  endings = List.filled_by(30, i => optional(text(" {i}"), 1))
+  budget = 50_000
+  outcome = advert(sequence(items + endings))
+    .fit(Space { width: 80, height: largest }, count: 1 << 40, budget: budget)
+  :out_of_budget(versions) = outcome else panic("there are billions")
+
+  lines = versions[..versions.size - 1].flat_map(version => version.lines)
+  expect items.size * lines.sum(line => line.text.size) <= 1024 * budget
+  expect versions.size >= 3
+}

@@ -16,7 +16,7 @@ import ./src/layout
 import ./src/machine as machines { Machine, grids_for, has_version_within }
 import ./src/part as parts
 import ./src/required as requiring { always_has, may_have }
-import ./src/version as versions
+import ./src/version as versions { all_but_last, are_paid_for }
 
 pub type Abbreviation = abbreviation.Abbreviation
 pub type Part = parts.Part
@@ -142,6 +142,11 @@ pub fn Advert.fit(
       :out_of_budget(found) =>
         found.is_empty() or not has_version_within(code, grids, found[0].penalty - 1)
     }
+  }
+
+  // However many versions are asked for, only the last can take more than the budget allows.
+  claim if succeeds {
+    are_paid_for(all_but_last(result.versions()), @requirements.size, budget)
   }
 
   wordings = requiring.spelled_out(@requirements, details)

@@ -21,3 +21,14 @@ pub fn Outcome.versions(self) -> [Version] {
     :nothing_fits => []
   }
 }
+
+// Whether so many steps are enough to hold the versions, and to read each of them once for each
+// required wording. A step is worth a line, 64 bytes that are held or 1,024 that are read.
+pub spec fn are_paid_for(versions: [Version], required_count: Int, steps: Int) -> Bool {
+  bytes = versions.sum(version => version.lines.sum(line => line.text.size))
+  versions.sum(version => version.lines.size) <= steps
+    and bytes <= 64 * steps
+    and bytes * required_count <= 1024 * steps
+}
+
+pub spec fn all_but_last(versions: [Version]) -> [Version] { versions[..max(versions.size - 1, 0)] }

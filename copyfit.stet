@@ -151,7 +151,7 @@ pub fn Advert.fit(
 
   wordings = requiring.spelled_out(@requirements, details)
   var machine = Machine.new(@program, filling.filled_in(@program, details), space, count, budget)
-  outcome = machine.run()
+  outcome = machine.run(required_count: wordings.size)
 
   // A bug in the machine mustn't reach print.
   if not are_sound(outcome.versions(), space, @program.font, wordings) {

@@ -11,7 +11,7 @@ import ./output { Output, Outputs }
 import ./queue { Cost, Queue }
 import ./route { Progress, Route, a_lead_lasts, are_alike, op_at, words_that_fit_stay_on_the_line }
 import ./seen { Arrival, Seen, State }
-import ./version { Outcome, Version }
+import ./version { Line, Outcome, Version, all_but_last, are_paid_for }
 import ./words { Run }
 
 // A step adds at most one entry to each of the machine's tables, which have 32-bit indexes.
@@ -48,7 +48,7 @@ pub type Machine {
   code: Code,
   program: read Program,
   count: Count,
-  budget: Budget,
+  pub readonly budget: Budget,
   room: Room,
   grids: List<Grid>,           // There's one for each of the program's settings.
   forecast: Forecast? = none,  // Without one, a branch costs just what it has paid.
@@ -73,7 +73,7 @@ pub type Machine {
   }
 
 pub spec fn Machine.is_new(self) -> Bool {
-  @is_consistent() and not @has_version and every goal: Goal {
+  @is_consistent() and @steps >= 0 and not @has_version and every goal: Goal {
     not @owes(goal) and if @is_whole(goal) { @is_safe(goal) }
   }
 }
@@ -108,7 +108,7 @@ pub fn Machine.new(
   proved require code.is_well_formed()
   claim result.is_new() and result.is_for(code, grids_for(program, space, code.words.gap_width))
   claim result.has_too_little_room() == (program.area.room_in(space, program.font) is :too_little)
-  claim result.count == count
+  claim result.count == count and result.budget == budget
 
   var machine = Machine {
     code,
@@ -126,7 +126,8 @@ pub fn Machine.new(
   machine
 }
 
-pub fn Machine.run(edit self) -> Outcome {
+// Each version will be checked for this many required wordings, which the budget has to allow for.
+pub fn Machine.run(edit self, required_count: Size = 0) -> Outcome {
   proved require @is_new()
 
   // The forecast and the dropping of states lose nothing: if any route fits then a version is
@@ -140,6 +141,7 @@ pub fn Machine.run(edit self) -> Outcome {
   }
 
   claim if result is :found(versions) { 1 <= versions.size <= @count }
+  claim are_paid_for(all_but_last(result.versions()), required_count, @budget)
   claim @is_for(old @code, old @grids) and @room == old @room
 
   if @room is :too_little and @budget > 0 { return :nothing_fits }
@@ -147,6 +149,8 @@ pub fn Machine.run(edit self) -> Outcome {
   var versions = List<Version>()
   while versions.size < @count {
     invariant @has_version == (versions.size > 0) and versions.size <= @count
+    invariant are_paid_for(versions, required_count, @steps)
+    invariant are_paid_for(all_but_last(versions), required_count, @budget)
     decreases max(@budget - @steps, 0)
     invariant every goal: Goal {
       if @owes(goal) or @is_whole(goal) { @is_safe(goal) }
@@ -164,9 +168,8 @@ pub fn Machine.run(edit self) -> Outcome {
     match @advance(branch) {
       :waiting | :dead => @fruitless_turns += 1
       :accepted(output) => {
-        // A version has its own copy of the output that its branch shared.
-        @steps += Int(output.line_count) + Int(output.size) / 64
         lines = @outputs.lines(output, @program.sizes)
+        @steps += steps_for(lines, required_count)
         versions.push(Version { penalty: @queue.penalty, lines })
       }
       :out_of_budget => {
@@ -178,6 +181,13 @@ pub fn Machine.run(edit self) -> Outcome {
 
   proof no_route_is_missed(self, versions)
   if versions.is_empty() { :nothing_fits } else { :found(versions) }
+}
+
+// A version has its own copy of the output that its branch shared, and is read once for each
+// required wording.
+fn steps_for(lines: [Line], required_count: Size) -> Int {
+  bytes = lines.sum(line => line.text.size)
+  lines.size + bytes.ceil_div(64) + (bytes * required_count).ceil_div(1024)
 }
 
 inline fn Machine.next_branch(edit self) -> Branch? {

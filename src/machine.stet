@@ -81,6 +81,10 @@ pub spec fn Machine.is_new(self) -> Bool {
 // Whether the search is skipped, since no draft could fit.
 pub spec fn Machine.has_too_little_room(self) -> Bool { @room is :too_little }
 
+pub spec fn Machine.has_no_branches(self) -> Bool {
+  @queue.items_ahead().size == 0 and @queue.items_behind().size == 0
+}
+
 // Whether some route through the code fits, and has no more than this penalty.
 pub spec fn has_version_within(code: Code, grids: [Grid], penalty: Int) -> Bool {
   any route: Route { route.is_version(code, grids, penalty) }
@@ -141,6 +145,13 @@ pub fn Machine.run(edit self, required_count: Size = 0) -> Outcome {
   }
 
   claim if result is :found(versions) { 1 <= versions.size <= @count }
+
+  // It blames the budget just when that has cut a turn short. Otherwise, it stops short of `count`
+  // only if no branch is left, or there's too little room for a search.
+  claim (result is :out_of_budget(_)) == (Machine.advance returned :out_of_budget)
+  claim if result is :out_of_budget(versions) { @steps >= @budget and versions.size < @count }
+  claim if result is :found(versions) and versions.size < @count { @has_no_branches() }
+
   claim are_paid_for(all_but_last(result.versions()), required_count, @budget)
   claim @is_for(old @code, old @grids) and @room == old @room
 
@@ -193,7 +204,7 @@ fn steps_for(lines: [Line], required_count: Size) -> Int {
 inline fn Machine.next_branch(edit self) -> Branch? {
   proved require @is_consistent()
   claim @is_consistent() and @is_for(old @code, old @grids) and @has_version == old @has_version
-  claim if result is some(branch) { @is_valid(branch) }
+  claim if result is some(branch) { @is_valid(branch) } else { @has_no_branches() }
   claim every goal: Goal {
     if @owes(goal) { (old self).owes(goal) }
   }
@@ -239,7 +250,12 @@ simd fn Machine.advance(edit self, start: Branch) -> Stop {
   }
 
   claim @goes_on_from(before) and @has_version == (before.has_version or result is :accepted(_))
-  claim result is :out_of_budget or (old @steps < @budget and @steps > old @steps)
+  claim if result is :out_of_budget {
+    @steps >= @budget
+  } else {
+    old @steps < @budget and @steps > old @steps
+  }
+
   claim result is :out_of_budget or every goal: Goal {
     if @owes(goal) or before.is_safe(goal) or before.carries(start, goal) { @is_safe(goal) }
   }

@@ -122,15 +122,15 @@ pub fn Advert.fit(
   budget: Budget = 10_000_000,
 ) -> Outcome fails MissingDetail | MissingGlyph {
   claim terminates
-  claim if succeeds { are_cheapest_first(result.versions()) }
-  claim if succeeds {
-    every version in result.versions() {
+  claim if succeeds and result is :found(found) | :out_of_budget(found) {
+    are_cheapest_first(found) and every version in found {
       fits_in(version.lines, space, @program.font)
         and has_all(version.lines, requiring.spelled_out(@requirements, details))
     }
   }
 
-  // No route through the compiled copy that fits is missed, or cheaper than the first version.
+  // If a route through the compiled copy fits, this doesn't say that nothing does, or give a dearer
+  // version first.
   claim if succeeds
       and filling.filled_in(@program, details) returns code
       and grids_for(@program, space, code.words.gap_width) returns grids {
@@ -145,8 +145,8 @@ pub fn Advert.fit(
   }
 
   // However many versions are asked for, only the last can take more than the budget allows.
-  claim if succeeds {
-    are_paid_for(all_but_last(result.versions()), @requirements.size, budget)
+  claim if succeeds and result is :found(found) | :out_of_budget(found) {
+    are_paid_for(all_but_last(found), @requirements.size, budget)
   }
 
   wordings = requiring.spelled_out(@requirements, details)

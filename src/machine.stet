@@ -96,6 +96,15 @@ pub spec fn Machine.is_for(self, code: Code, grids: [Grid]) -> Bool {
 
 // Returns a grid for each of the program's settings.
 pub fn grids_for(program: Program, space: Space, gap_width: Size) -> List<Grid> {
+  // Each has all of the space, and no more.
+  claim result.size == program.settings.size and every setting, grid in result {
+    grid.height == space.height and grid.gap_width == gap_width and every width: Size {
+      (width <= grid.line_width)
+        == (width * program.sizes.key_at(program.settings[setting]).em
+          <= space.width * program.font.units_per_em)
+    }
+  }
+
   program.settings.map(size => {
     Grid.new(space, program.sizes.key_at(size), program.font.units_per_em, gap_width)
   })

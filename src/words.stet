@@ -42,6 +42,8 @@ pub spec fn Words.has(self, run: Run) -> Bool {
 }
 
 pub fn Words.new(font: Font) -> Words fails MissingGlyph {
+  claim if succeeds { result.gap_width == font.width(" ") }
+
   Words { text: "", list: [], gap_width: font.measure(" ") }
 }
 

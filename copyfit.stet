@@ -17,6 +17,7 @@ import ./src/machine as machines { Machine, grids_for, has_version_within }
 import ./src/part as parts
 import ./src/required as requiring { always_has, may_have }
 import ./src/version as versions { all_but_last, are_paid_for }
+import ./src/words { looks_blank }
 
 pub type Abbreviation = abbreviation.Abbreviation
 pub type Part = parts.Part
@@ -147,6 +148,11 @@ pub fn Advert.fit(
   // However many versions are asked for, only the last can take more than the budget allows.
   claim if succeeds and result is :found(found) | :out_of_budget(found) {
     are_paid_for(all_but_last(found), @requirements.size, budget)
+  }
+
+  // A coordinator is only asked for a detail that's absent, or else is required and blank.
+  claim if fails MissingDetail { name } {
+    if details.get(name) is some(value) { @requirements.has(:field(name)) and looks_blank(value) }
   }
 
   wordings = requiring.spelled_out(@requirements, details)

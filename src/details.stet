@@ -4,7 +4,7 @@ import ./abbreviation { Abbreviation, shorten }
 import ./bytecode { Address, Code, Edge, Op, Program }
 import ./font { Font, MissingGlyph }
 import ./part { Penalty }
-import ./words { Run, single_spaced }
+import ./words { Run }
 
 // Each field's value, by its name.
 pub type Details = Map<Text, Text>
@@ -15,11 +15,6 @@ pub data MissingDetail { name: Text }
 
 MissingDetail is Shown {
   fn text(self) -> Text { "the advertisement needs a value for \"{@name}\"" }
-}
-
-// Returns a field's value, without the stray spaces that would part it from its punctuation.
-pub fn value_of(details: Details, name: Str) -> Text fails MissingDetail {
-  single_spaced(details.get(name) else fail MissingDetail { name })
 }
 
 pub fn filled_in(program: Program, details: Details) -> Code fails MissingDetail | MissingGlyph {

@@ -1,5 +1,5 @@
 // Makes sure, before any search, that no way of making the choices leaves out required wording.
-import ./details { Details, MissingDetail, value_of }
+import ./details { Details, MissingDetail }
 import ./draft { Picks, Piece, draft, draft_of_first }
 import ./layout { TypeSize }
 import ./part { Part }
@@ -86,9 +86,9 @@ pub fn spelled_out(required: [Wording], details: Details) -> List<Text> fails Mi
   required.map(wording => match wording {
     :text(text) => text
     :field(name) => {
-      value = value_of(details, name)
+      value = details.get(name) else fail MissingDetail { name }
       if looks_blank(value) { fail MissingDetail { name } }
-      value
+      single_spaced(value)
     }
   })
 }

@@ -1,10 +1,14 @@
 # Notes
 
 ## Open questions about the spec
+- **Is required wording unchanged if something runs into it?** Here it is. A part with no space before it joins the word before it, so leaving " for " out from between the required "Only £5" and "2 pizzas" gives "Only £52 pizzas". `Advert.new` could refuse copy in which a letter, a digit or a field can touch required wording, but that would refuse plurals, and languages with no spaces.
+- **Should two full stops become one?** Here they don't. If "Estate" may be "Est.", then "Estate." becomes "Est..", and the demo can print "Ind. Est.. Open". Dropping one would change approved wording.
+- **How wide is an emoji that's made of several characters?** Here it's the sum of their advances. So the monospaced font gives "☎️" one column, where some terminals give it two. Measuring it whole would need a word's pieces to be measured together.
+- **Should the copy and the details have limits?** Here they have none, so a caller who takes details from strangers has to limit their length. A version of over 4 GB panics, and so may copy that's nested over 200,000 deep. Limits would make those new kinds of failure.
 - **What is a version?** Here it's a run of words, each in a type size. Two sets of choices that give the same words in the same sizes are one version, even if they break the lines differently, and it comes with the penalty and the lines of the first that fits.
-- **What does a branch cost?** Here it's the penalty that it has paid, and what it's certain to pay for the rest of the copy to fit. Counting only what's been paid gives the same versions, hundreds of times more slowly.
+- **What does a branch cost?** Here it's the penalty that it has paid, and what it's certain to pay for the rest of the copy to fit. Counting only what's been paid gives the same versions. That's hundreds of times slower where the forecast is exact, but up to ten times faster where it's too low.
 - **Must every duplicate state be dropped?** Here they're dropped once a dozen turns have ended without a version. Most searches end sooner, and recording their states would only take memory. A repeated version is always dropped.
-- **What does the budget count?** Here it's the machine's steps, which bound both time and memory, and give the same result on every computer. Words cost steps whether or not they fit, and so does writing out each version. Making the forecast isn't counted, but a small budget allows only a coarse one. The steps that a search takes may change from one release to the next.
+- **What does the budget count?** Here it's the machine's steps, which bound both time and memory, and give the same result on every computer. Words cost steps whether or not they fit, and so does writing out each version and checking it for required wording. Filling in the details isn't counted. Nor is making the forecast, but a small budget allows only a coarse one. The steps that a search takes may change from one release to the next.
 - **How much memory may the forecast take?** Here it's what the default budget allows, 160 MB, unless the copy is very long. A larger budget doesn't raise that, so a very hard search gets more steps but no sharper forecast.
 - **May required wording be wrapped?** Here it may, at its spaces, and it may be set in any size that head office allows.
 
@@ -14,13 +18,12 @@
 3. I get the best versions: in order of total penalty, with ties going to the earlier choice, and with none skipped.
 4. I never get the same version twice, or wording that head office didn't approve.
 5. I'm told that nothing fits only if nothing does. If the budget ran out, I'm told that instead.
-6. A search's memory is bounded by the budget and the size of the copy, whatever the penalties and however many versions I ask for.
+6. A search's time and memory are bounded by the budget and the size of the copy with my details filled in, whatever the penalties and however many versions I ask for.
 
 ## Other rules
 - Lines break only at ASCII white space, and never at a hyphen or a no-break space. A word that's wider than the box doesn't fit.
-- Any run of ASCII white space, including a newline, is set as one space, in required wording too. A detail's leading and trailing white space is dropped.
-- A part that has no space before it joins the word before it, even if that word is required.
-- Each line takes as many words as fit, and no line is blank.
+- Any run of ASCII white space, including a newline, is set as one space, in required wording too. It's dropped from each end of a detail. Any other space counts as a letter, so it's kept, and may have a line to itself.
+- Each line takes as many words as fit, and has at least one.
 - A line is as tall as its `line_height`, even if that's less than its `em`.
 - If all the copy may be left out, a version with no lines fits any box.
 - Required wording that's in one alternative has to be marked as required in the others too, or outside the choice. The same words as plain `text` don't count.

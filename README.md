@@ -70,9 +70,9 @@ Lengths are whole numbers in a unit of your choice, such as hundredths of a poin
 | `:nothing_fits` | No version fits. |
 | `:out_of_budget(versions)` | The search wasn't finished. Any versions that it had found are still the best. |
 
-Versions are in order of total penalty. A tie is settled at the first choice where two versions differ, in favor of the alternative that's listed first. `fit` fails if a detail is missing or has a character that the font lacks.
+Versions are in order of total penalty. A tie is settled at the first choice where two versions differ, in favor of the alternative that's listed first. `fit` fails if a detail is missing, is required and blank, or has a character that the font lacks.
 
-The budget counts the machine's steps, up to 4,000,000,000. In trials, searches that used all of the default took up to 5.5 seconds and 450 MB. These times are from bench/, for the best five versions on one core:
+The budget counts the machine's steps, up to 4,000,000,000. In trials, searches that used all of the default took up to 5.5 seconds and 450 MB, or 950 MB on copy that was made to waste memory. These times are from bench/, for the best five versions on one core:
 
 | Copy | Time |
 |-|-|
@@ -91,7 +91,7 @@ The copy is compiled to bytecode (src/bytecode.stet), and a coordinator's detail
 
 A branch's cost is what it has paid, and the least that it will have to pay for the rest of the copy to fit (src/forecast.stet). That's read from tables of the room that the rest needs at each penalty, which are filled backwards through the code before the search (src/tables.stet). The forecast is never too high, so the answers are the same as without it. It's usually exact, so the machine goes straight to each version. A space that's far too small or has plenty of room needs no tables (src/area.stet).
 
-The forecast is too low if the penalties add up to many thousands, or if a `sized` part may be left out from the middle of a paragraph. Then the search takes wrong turnings, and starts to record its states. Before each choice, a branch is dropped if it repeats a better one, or if `count` better ones got there with at least as much room left (src/seen.stet).
+The forecast is too low if the penalties add up to many thousands, if a word is made of several parts, or if a `sized` part may be left out from the middle of a paragraph. Then the search takes wrong turnings, and starts to record its states. Before each choice, a branch is dropped if it repeats a better one, or if `count` better ones got there with at least as much room left (src/seen.stet).
 
 ## What's proved, checked and tested
 
@@ -100,26 +100,30 @@ A *route* is one way through the compiled copy. It fits if its words do, when th
 ### Proved
 - **"Nothing fits" is said only if no route fits,** or if the space is far too small. In that case, any lines that would fit it cover less area than the words of any draft.
 - **No route that fits is cheaper than the first version,** even if the budget then runs out.
+- **The search says that the budget ran out just when that cut it short.** Otherwise, if it finds some versions but fewer than were asked for, no branch was left to try.
 - **The forecast is never too high** for any route that fits, however coarse its tables are.
 - **The queue gives the first of its cheapest branches,** and loses and repeats none.
 - **A branch is dropped only for earlier ones in the same state that leave at least as much room:** one that's found to have its wording, or as many as there are versions to find. Whatever would fit after it fits after them.
 - **Copy is refused for leaving out required wording just when one of its drafts does,** unless it has another fault too.
+- **A detail is called missing only if it's absent, or is required and blank.** What counts as blank is only tested.
 - **A word is never set past the box's right edge or foot, or over the word before it,** and is never refused if it would fit on a new line. Setting words in runs or in pieces changes nothing, and converting the box's width to font units loses nothing.
 - **A text's width is the sum of its characters' advances.** Looking up one character's advance is only tested.
 - **A forecast's tables take at most 16 bytes for each step of the budget.** They also take at most 160 MB, or 16 KB for each instruction and word if that's more. Two sets exist for a moment, while a sharper one is made.
+- **The versions before the last have at most one line and 64 bytes for each step of the budget.** Reading them once for each required wording comes to at most 1 KB a step.
 - **`Advert.new` and `fit` always end.**
 
 None of that says that a search will finish within its budget, or that good copy and details will be accepted. Those are tested.
 
 ### Checked on every call
 Each of these panics if it fails.
-- The versions are in order of penalty, fit the box and contain the required wording. The check reads the finished lines. It's proved to say just that, and `fit` is proved to return nothing that hasn't passed it.
+- The versions are in order of penalty, fit the box and contain the required wording. The check reads the finished lines, and takes the wording wherever it finds it, even inside a longer word. It's proved to say just that, and `fit` is proved to return nothing that hasn't passed it.
 - Each version's penalty is what its branch paid.
 
 ### Only tested
 - That the compiled copy, with its details and abbreviations, has just head office's wording and penalties, and that a version's text is what its branch wrote.
 - That no version after the first is skipped, ties go to the earlier choice, and none is repeated. These rest on the proofs above, and also on comparing wordings, and on where a fork is put in the queue.
-- That the versions' text, and words that don't fit, are charged to the budget. The search's other memory is measured by hand.
+- That words that don't fit are charged to the budget. The search's other memory is measured by hand.
+- That vast copy compiles quickly, whatever its shape (test/vast.sh).
 
 tests/model.tests compares the package with a plain version that tries every draft. It draws required wording, fields, every closing mark, odd fonts, lines of any height and copy of thousands of lines, at many budgets. On larger copy the machine is compared with itself with no forecast, and each forecast with what's really left to pay. test/campaign.sh compares a whole campaign with what the first machine found.
 

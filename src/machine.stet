@@ -14,7 +14,8 @@ import ./seen { Arrival, Seen, State }
 import ./version { Line, Outcome, Version, all_but_last, are_paid_for }
 import ./words { Run }
 
-// A step adds at most one entry to each of the machine's tables, which have 32-bit indexes.
+// A step adds at most one entry to each of the machine's tables, which have 32-bit indexes. It may
+// write many bytes, so this doesn't keep a version below the 4 GB that an Output can hold.
 pub type Budget = Int where 0 <= it <= 4_000_000_000
 
 pub type Count = Int where it >= 1

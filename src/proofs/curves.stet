@@ -388,7 +388,6 @@ proof fn a_lowered_curve_allows_a_route(
 
   a_step_fits(sheet, route, at, setting, here)
   (next, line_height) = (sheet.plan(edge.to), sheet.grid(next_setting).line_height)
-  prove is_planned(sheet.plans, sheet.code, edge.to)
   if here.after_op(sheet.code, edge.to, sheet.grid(next_setting)) is some(after) {
     the_tables_bound_a_route(sheet, before, route, edge.to, next_setting, here, after)
     an_offset_is_within_its_line(sheet, next_setting, here)

@@ -206,7 +206,7 @@ pub fn Machine.run(edit self, required_count: Size = 0) -> Outcome {
 
 // A version has its own copy of the output that its branch shared, and is read once for each
 // required wording.
-fn steps_for(lines: [Line], required_count: Size) -> Int {
+fn steps_for(lines: [Line], required_count: Size) -> Size {
   bytes = lines.sum(line => line.text.size)
   lines.size + bytes.ceil_div(64) + (bytes * required_count).ceil_div(1024)
 }

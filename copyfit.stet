@@ -16,6 +16,7 @@ import ./src/layout
 import ./src/machine as machines { Machine, grids_for, has_version_within }
 import ./src/part as parts
 import ./src/required as requiring { always_has, may_have }
+import ./src/run_into { may_run_into }
 import ./src/version as versions { all_but_last, are_paid_for }
 import ./src/words { looks_blank }
 
@@ -42,6 +43,7 @@ pub type CanBeLeftOut = requiring.CanBeLeftOut
 pub type EmptyChoice = compiler.EmptyChoice
 pub type MissingDetail = filling.MissingDetail
 pub type MissingGlyph = fonts.MissingGlyph
+pub type RunInto = run_into.RunInto
 pub type Wording = requiring.Wording
 
 // Wording, which may wrap at its spaces. No space is added between parts, so put in those you need.
@@ -90,7 +92,7 @@ pub type Advert { program: Program, requirements: List<Wording> }
 
 // Compiles copy that's to be set in this font. `size` is for what's outside any `sized` part.
 pub fn Advert.new(part: Part, font: Font, size: TypeSize) -> Advert
-    fails BlankAbbreviation | CanBeLeftOut | EmptyChoice | MissingGlyph {
+    fails BlankAbbreviation | CanBeLeftOut | EmptyChoice | MissingGlyph | RunInto {
   claim terminates
 
   // Copy is refused just if it could leave out required wording, and `fit` looks for all of that.
@@ -105,6 +107,13 @@ pub fn Advert.new(part: Part, font: Font, size: TypeSize) -> Advert
   claim if fails CanBeLeftOut { wording } {
     may_have(part, wording) and not always_has(part, wording)
   }
+
+  // Likewise if one of its drafts runs into required wording.
+  claim if succeeds {
+    every wording: Wording { not may_run_into(part, wording, size) }
+  }
+
+  claim if fails RunInto { wording } { may_run_into(part, wording, size) }
 
   // `fit` measures in this font, and calls a space far too small by an area that no draft is below.
   claim if succeeds { identical(result.program.font, font) }

@@ -16,7 +16,8 @@ pub spec fn Picks.size_among(self, sizes: [(TypeSize, Penalty)]) -> TypeSize? {
 
 pub spec fn Picks.at(self, i: Int) -> Picks { @inner.get(i) else Picks {} }
 
-// Some wording, a field or a line break, and the size that it's set in.
+// Some wording, a field or a line break, and the size that it's set in. Each edge of a `sized` part
+// is a line break.
 pub spec data Piece { part: Part, size: TypeSize }
 
 pub spec fn draft(part: Part, picks: Picks, size: TypeSize) -> List<Piece> {
@@ -27,7 +28,10 @@ pub spec fn draft(part: Part, picks: Picks, size: TypeSize) -> List<Piece> {
     } else {
       draft(alternatives[picks.among(alternatives.size)].0, picks.at(0), size)
     }
-    :sized(sizes, inner) => draft(inner, picks.at(0), picks.size_among(sizes) else size)
+    :sized(sizes, inner) => {
+      edge = Piece { part: :line_break, size }
+      [edge] + draft(inner, picks.at(0), picks.size_among(sizes) else size) + [edge]
+    }
     else => [Piece { part, size }]
   }
 }

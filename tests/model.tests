@@ -1,8 +1,8 @@
 // Compares the machine with a plain version, which writes out every way to make the choices, sets
 // each one, and sorts those that fit. It uses the package's types, but none of its code.
 import copyfit {
-  Abbreviation, Advert, CanBeLeftOut, Details, Font, Line, Outcome, Part, Penalty, Space, TypeSize,
-  Version, Wording,
+  Abbreviation, Advert, CanBeLeftOut, Details, Font, Line, Outcome, Part, Penalty, RunInto, Space,
+  TypeSize, Version, Wording,
 }
 import random
 
@@ -20,16 +20,30 @@ const usual = Face {
 }
 
 // One way to make the choices. Each paragraph starts on a new line.
-data Draft { penalty: Int = 0, paragraphs: List<Line>, required: List<Wording> = [] }
+data Draft { penalty: Int = 0, paragraphs: List<Line>, required: List<Marked> = [] }
+
+// Required wording, and the bytes of a paragraph that it's printed in.
+data Marked { wording: Wording, paragraph: Int = 0, start: Int = 0, size: Int }
 
 fn draft(text: Str, size: TypeSize) -> Draft { Draft { paragraphs: [Line { text, size }] } }
+
+fn required_draft(text: Str, size: TypeSize, wording: Wording) -> Draft {
+  Draft { ..draft(text, size), required: [Marked { wording, size: text.size }] }
+}
 
 // The second draft's first paragraph runs on from the first draft's last.
 fn followed_by(first: Draft, second: Draft) -> Draft {
   var paragraphs = first.paragraphs
-  paragraphs[paragraphs.size - 1].text.add(second.paragraphs[0].text)
+  last = paragraphs.size - 1
+  join = paragraphs[last].text.size
+  paragraphs[last].text.add(second.paragraphs[0].text)
   paragraphs.extend(second.paragraphs[1..])
-  required = first.required + second.required
+  required = first.required + second.required.map(marked => Marked {
+    ..marked,
+    paragraph: last + marked.paragraph,
+    start: marked.start + if marked.paragraph == 0 { join } else { 0 },
+  })
+
   Draft { penalty: first.penalty + second.penalty, paragraphs, required }
 }
 
@@ -61,12 +75,8 @@ fn drafts(part: Part, size: TypeSize, details: Details) -> List<Draft> {
   blank = Line { text: "", size }
   match part {
     :text(text) => [draft(text, size)]
-    :required(text) => [
-      Draft { ..draft(text, size), required: [:text(text.words().list().join(" "))] },
-    ]
-    :required_field(name) => [
-      Draft { ..draft(details[name].trim(), size), required: [:field(name)] },
-    ]
+    :required(text) => [required_draft(text, size, :text(text.words().list().join(" ")))]
+    :required_field(name) => [required_draft(details[name].trim(), size, :field(name))]
     :field(name, abbreviations) => spellings(details[name].words().list(), abbreviations)
       .map(((words, penalty)) => Draft { ..draft(words.join(" "), size), penalty })
     :line_break => [Draft { paragraphs: [blank, blank] }]
@@ -74,7 +84,8 @@ fn drafts(part: Part, size: TypeSize, details: Details) -> List<Draft> {
       options.flat_map(((inner, cost)) => at_penalty(drafts(inner, size, details), cost))
     :sized(sizes, inner) => sizes.flat_map(((inner_size, cost)) => {
       at_penalty(drafts(inner, inner_size, details), cost).map(one => {
-        Draft { ..one, paragraphs: [blank] + one.paragraphs + [blank] }
+        required = one.required.map(marked => Marked { ..marked, paragraph: marked.paragraph + 1 })
+        Draft { ..one, paragraphs: [blank] + one.paragraphs + [blank], required }
       })
     })
     :sequence(parts) => {
@@ -91,8 +102,31 @@ fn drafts(part: Part, size: TypeSize, details: Details) -> List<Draft> {
 
 // Returns the required wording that some drafts have and others lack.
 fn uncertain(all: [Draft]) -> List<Wording> {
-  marked = Set.of(all.flat_map(one => one.required))
-  marked.filter(wording => all.any(one => not one.required.has(wording))).keys()
+  wordings = all.map(one => one.required.map(marked => marked.wording))
+  Set.of(wordings.join([])).filter(wording => wordings.any(own => not own.has(wording))).keys()
+}
+
+// Returns the required wording that begins or ends inside a word of some draft, if every detail is
+// a letter.
+fn run_into(part: Part) -> Set<Wording> {
+  details: Details = Map.of_pairs([("shop", "b"), ("town", "b"), ("offer", "b")])
+  var found = Set<Wording>()
+  for one in drafts(part, base_size, details) {
+    for Marked { wording, paragraph, start, size } in one.required {
+      text = one.paragraphs[paragraph].text
+      if size > 0 and (is_inside_word(text, start) or is_inside_word(text, start + size)) {
+        found.add(wording)
+      }
+    }
+  }
+
+  found
+}
+
+fn is_inside_word(text: Str, at: Int) -> Bool {
+  alphabet = ["a", "b", "c", "é"]
+  alphabet.any(letter => text[..at].ends_with(letter))
+    and alphabet.any(letter => text[at..].starts_with(letter))
 }
 
 fn is_too_wide(text: Str, size: TypeSize, space: Space, face: Face) -> Bool {
@@ -142,6 +176,7 @@ type Writer {
   choices_left: Int = 6,
   tallest: Int? = none,
   details: Details = Map(),
+  may_run_into: Bool = false,
 }
 
 fn Writer.new(seed: u64) -> Writer {
@@ -193,12 +228,27 @@ fn Writer.value(edit self) -> Text {
 }
 
 fn Writer.required(edit self) -> Part {
-  match @rng.below(5) {
-    0 => :required_field("shop")
-    1 => :required_field("town")
-    2 => :required("b a")
-    3 => :required(" b\n a ")
-    else => :required("c")
+  match @rng.below(7) {
+    0 => @set_apart(:required_field("shop"))
+    1 => @set_apart(:required_field("town"))
+    2 => :required(" b\n a ")
+    3 => :required(["", "(a)", ","][@rng.below(3)])
+    else => @set_apart(:required(["b a", "c", "é"][@rng.below(3)]))
+  }
+}
+
+fn Writer.set_apart(edit self, take part: Part) -> Part {
+  :sequence([@separator(), part, @separator()])
+}
+
+// What keeps required wording apart from its neighbor, unless it may be run into.
+fn Writer.separator(edit self) -> Part {
+  if @may_run_into and @rng.below(2) == 0 { return :sequence([]) }
+
+  match @rng.below(8) {
+    0 => :line_break
+    1 => :sized([(@type_size(), 0)], :text(@text()))
+    else => :text([" ", " ", ",", "-"][@rng.below(4)])
   }
 }
 
@@ -228,10 +278,13 @@ fn Writer.careless(edit self) -> Part {
 fn Writer.whole(edit self) -> Part {
   var parts: List<Part> = [@careless()]
   for wording in uncertain(drafts(parts[0], base_size, @details)) {
-    parts.insert(@rng.below(parts.size + 1), match wording {
-      :text(text) => :required(text)
-      :field(name) => :required_field(name)
-    })
+    parts.insert(
+      @rng.below(parts.size + 1),
+      @set_apart(match wording {
+        :text(text) => :required(text)
+        :field(name) => :required_field(name)
+      }),
+    )
   }
 
   :sequence(parts)
@@ -273,6 +326,26 @@ test "copy is refused just when one of its drafts lacks required wording" (seed:
     }
 
     expect left_out.is_empty()
+  }
+}
+
+test "copy is refused just when one of its drafts runs into required wording" (seed: u64) {
+  var writer = Writer.new(seed)
+  writer.may_run_into = true
+  for _ in 0..10 {
+    writer.choices_left = 4
+    part = writer.whole()
+    spoiled = run_into(part)
+    ad = compiled(part) catch RunInto { wording } {
+      expect spoiled.has(wording)
+      continue
+    }
+
+    expect spoiled.is_empty()
+
+    space = writer.space()
+    versions = plain_fit(drafts(part, base_size, writer.details), space)
+    expect ad.fit(space, writer.details, 7) == finished(versions.first_items(7))
   }
 }
 

@@ -1,0 +1,26 @@
+// The characters that read as one word or number when they touch.
+import unicode
+
+// Letters without case aren't counted, since Chinese and Japanese have no spaces between words.
+fn is_letter_or_digit(char: Char) -> Bool {
+  unicode.category(char) is :uppercase_letter | :lowercase_letter | :titlecase_letter
+    | :decimal_number
+}
+
+pub const max_char_size = 4
+
+pub fn begins_with_letter_or_digit(text: [u8]) -> Bool {
+  claim never panics
+
+  text.decode_char(0) is some((char, _)) and is_letter_or_digit(char)
+}
+
+pub fn ends_with_letter_or_digit(text: [u8]) -> Bool {
+  claim never panics
+
+  for size in 1..=max_char_size {
+    if text.decode_char(text.size - size) is some((char, _)) { return is_letter_or_digit(char) }
+  }
+
+  false
+}

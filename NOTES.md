@@ -1,7 +1,6 @@
 # Notes
 
 ## Open questions about the spec
-- **Is required wording unchanged if something runs into it?** Here it is. A part with no space before it joins the word before it, so leaving " for " out from between the required "Only £5" and "2 pizzas" gives "Only £52 pizzas". `Advert.new` could refuse copy in which a letter, a digit or a field can touch required wording, but that would refuse plurals, and languages with no spaces.
 - **Should two full stops become one?** Here they don't. If "Estate" may be "Est.", then "Estate." becomes "Est..", and the demo can print "Ind. Est.. Open". Dropping one would change approved wording.
 - **How wide is an emoji that's made of several characters?** Here it's the sum of their advances. So the monospaced font gives "☎️" one column, where some terminals give it two. Measuring it whole would need a word's pieces to be measured together.
 - **Should the copy and the details have limits?** Here they have none, so a caller who takes details from strangers has to limit their length. A version of over 4 GB panics, and so may copy that's nested over 200,000 deep. Limits would make those new kinds of failure.
@@ -14,7 +13,7 @@
 
 ## Rules that must always hold
 1. Nothing that I'm given overflows my box, in width or in height.
-2. Every version has all the required wording, unchanged.
+2. Every version has all the required wording, unchanged, and no letter or digit runs into it. Copy is refused for that only if some way of making its choices does, with any field counting as a letter.
 3. I get the best versions: in order of total penalty, with ties going to the earlier choice, and with none skipped.
 4. I never get the same version twice, or wording that head office didn't approve.
 5. I'm told that nothing fits only if nothing does. If the budget ran out, I'm told that instead.
@@ -27,6 +26,8 @@
 - A line is as tall as its `line_height`, even if that's less than its `em`.
 - If all the copy may be left out, a version with no lines fits any box.
 - Required wording that's in one alternative has to be marked as required in the others too, or outside the choice. The same words as plain `text` don't count.
+- For running into required wording, the letters and digits are Unicode's categories Lu, Ll, Lt and Nd. So "ǅ" counts, and "º", "²", "Ⅷ", a combining accent and a zero-width character don't.
+- If two required wordings run into each other, the refusal names the first. Copy that has another fault too is refused for that one.
 - Every field needs a value, even if the best version leaves it out. Only a required one can't be blank. Details that no field uses are ignored.
 - A required field or a side of an abbreviation is blank if it has only white space and characters that Unicode calls invisible, such as a zero-width space or a byte order mark.
 - An abbreviation matches whole words in the same case, which may be followed by any of `, . ; : ! ? )`. In a tie, the words in full come first, and then the abbreviations in the order given.

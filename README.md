@@ -56,7 +56,9 @@ demo/ has a fuller advertisement, in a proportional font and several sizes. Buil
 | `optional(part, penalty)` | The part, or nothing at a penalty. |
 | `sized([(large, 0), (small, 5)], part)` | The part on lines of its own, in one of the sizes. |
 
-`Advert.new(part, font, size)` compiles it. It fails if some choices would leave out required wording, a choice is empty, an abbreviation is blank or the font lacks a character.
+`Advert.new(part, font, size)` compiles it. It fails if some choices would leave out required wording or run into it, a choice is empty, an abbreviation is blank or the font lacks a character.
+
+Required wording is *run into* where its first or last character is a letter or a digit, and so is the character that touches it there, as when "2 pizzas" follows "Only £5". The failure is `RunInto`, and names the wording or the field. Any field counts as beginning and ending with a letter. A space, a line break or the edge of a `sized` part keeps wording apart, and an empty or omitted part doesn't. **Punctuation and letters without case aren't noticed,** so Chinese and Japanese need no spaces, but "£5" followed by ".99" is accepted too.
 
 Lengths are whole numbers in a unit of your choice, such as hundredths of a point. Lengths and penalties go up to 1,000,000,000. An advertisement has one font, and a line's width is the sum of its characters' advances, so set the result without kerning or ligatures.
 
@@ -105,6 +107,7 @@ A *route* is one way through the compiled copy. It fits if its words do, when th
 - **The queue gives the first of its cheapest branches,** and loses and repeats none.
 - **A branch is dropped only for earlier ones in the same state that leave at least as much room:** one that's found to have its wording, or as many as there are versions to find. Whatever would fit after it fits after them.
 - **Copy is refused for leaving out required wording just when one of its drafts does,** unless it has another fault too.
+- **Copy is refused for running into required wording just when one of its drafts does,** unless it has another fault too, and the wording that's named is run into. Whether a text or a field counts as beginning or ending with a letter or a digit is only tested.
 - **A detail is called missing only if it's absent, or is required and blank.** What counts as blank is only tested.
 - **A word is never set past the box's right edge or foot, or over the word before it,** and is never refused if it would fit on a new line. Setting words in runs or in pieces changes nothing, and converting the box's width to font units loses nothing.
 - **A text's width is the sum of its characters' advances.** Looking up one character's advance is only tested.

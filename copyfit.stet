@@ -50,7 +50,8 @@ pub type Wording = requiring.Wording
 pub fn text(wording: Str) -> Part { :text(wording) }
 
 // Wording that every version has to have. If it's in one alternative of a choice, it has to be
-// marked as required in the others too, or somewhere outside the choice.
+// marked as required in the others too, or somewhere outside the choice. Where it begins or ends
+// with a letter or a digit, no choices may put another one, or a field, against it.
 pub fn required(wording: Str) -> Part { :required(wording) }
 
 // A detail that each coordinator gives, such as an address. Wherever some of the abbreviations
@@ -60,6 +61,7 @@ pub fn field(name: Str, take abbreviations: List<Abbreviation> = []) -> Part {
 }
 
 // A detail that can't be blank or shortened, and that every version has to have, as for `required`.
+// It counts as beginning and ending with a letter.
 pub fn required_field(name: Str) -> Part { :required_field(name) }
 
 // Ends the line, unless it's empty.
@@ -120,7 +122,9 @@ pub fn Advert.new(part: Part, font: Font, size: TypeSize) -> Advert
   claim if succeeds { is_least(result.program.area.least, part, font, size) }
 
   program = compiler.compile(part, font, size)
-  Advert { program, requirements: requiring.requirements(part) }
+  requirements = requiring.requirements(part)
+  run_into.check(part)
+  Advert { program, requirements }
 }
 
 // Finds the best `count` versions that fit the space, in at most `budget` of the machine's steps.

@@ -28,6 +28,7 @@ fn item(i: Int) -> Part {
     required("Item {i}"),
     text(" is {i} "),
     field("note {i}"),
+    text(" £"),
     required_field("price {i}"),
     line_break(),
   ])

@@ -1,10 +1,13 @@
 // Makes sure, before any search, that no way of making the choices runs into required wording, as
 // "2 pizzas" would run into "Only £5".
-import ./draft { Picks, Piece, draft }
+part proofs/run_into
+
+import ./draft { Picks, Piece, draft, draft_of_first }
 import ./layout { TypeSize }
 import ./letters { begins_with_letter_or_digit, ends_with_letter_or_digit }
-import ./part { Part }
+import ./part { Part, Penalty }
 import ./required { Wording, is_marked_as }
+import ./words { single_spaced }
 
 // Some way of making the choices puts a letter or a digit against one that begins or ends this
 // required wording.
@@ -16,6 +19,130 @@ RunInto is Shown {
       :text(text) => "a letter, a digit or a field can run into the required wording \"{text}\""
       :field(name) => "a letter, a digit or a field can run into the required field \"{name}\""
     }
+  }
+}
+
+pub fn check(part: Part) fails RunInto {
+  claim if succeeds {
+    every wording: Wording {
+      every size: TypeSize { not may_run_into(part, wording, size) }
+    }
+  }
+
+  claim if fails RunInto { wording } {
+    every size: TypeSize { may_run_into(part, wording, size) }
+  }
+
+  prove every wording: Wording {
+    every pieces: List<Piece> {
+      has_clash(wording, :line_break, pieces) == is_run_into(wording, pieces)
+    }
+  } by {
+    a_clash_is_a_run_into(wording, pieces)
+  }
+
+  _ = riskiest_end(part, :line_break)
+}
+
+// Checks a part that follows the piece `before`. Of the pieces that may then be the last to have
+// printed anything, it returns one with the greatest risk. What can follow that can follow them
+// all.
+fn riskiest_end(part: Part, before: Part) -> read Part fails RunInto {
+  claim if succeeds {
+    every size: TypeSize {
+      every picks: Picks { is_covered(draft(part, picks, size), before, result) }
+    }
+  }
+
+  claim if succeeds {
+    every size: TypeSize { may_end(part, size, before, result) }
+  }
+
+  claim if fails RunInto { wording } {
+    every size: TypeSize { may_clash(part, size, before, wording) }
+  }
+
+  match part {
+    :sequence(parts) => {
+      var last: read Part = before
+      for done, inner in parts {
+        invariant every size: TypeSize {
+          every picks: Picks {
+            is_covered(draft_of_first(parts, done, picks, size), before, last)
+          }
+        }
+
+        invariant every size: TypeSize { may_end_first(parts, done, size, before, last) }
+
+        proof a_part_carries_on(part, parts, done, before, last)
+        last = riskiest_end(inner, last)
+      }
+
+      last
+    }
+    :choice(alternatives) => {
+      var riskiest: read Part = before
+      for i, (inner, _) in alternatives {
+        invariant every size: TypeSize {
+          every picks: Picks {
+            every done in 0..i {
+              is_covered(draft(alternatives[done].0, picks, size), before, riskiest)
+            }
+          }
+        }
+
+        invariant if i == 0 {
+          riskiest == before
+        } else {
+          every size: TypeSize { may_end(part, size, before, riskiest) }
+        }
+
+        proof an_alternative_may_be_taken(part, alternatives, i, before)
+        last = riskiest_end(inner, before)
+        if i == 0 or risk(last) > risk(riskiest) { riskiest = last }
+      }
+
+      riskiest
+    }
+    :sized(sizes, inner) => {
+      proof a_sized_part_stands_apart(part, sizes, inner, before)
+      _ = riskiest_end(inner, edge)
+      edge
+    }
+    :text(text) | :required(text) if text.is_empty() => before
+    :text(_) | :required(_) | :field(_, _) | :required_field(_) | :line_break => {
+      if ends_in_word(before) and begins_in_word(part) {
+        if (as_required(before) else as_required(part)) is some(wording) {
+          fail RunInto { wording }
+        }
+      }
+
+      part
+    }
+  }
+}
+
+const edge: Part = :line_break
+
+// Anything may follow a piece with a risk of 0. A letter may follow one with 1, unless that letter
+// is required, and no letter may follow one with 2.
+fn risk(piece: Part) -> Int {
+  if not ends_in_word(piece) {
+    0
+  } else if piece is :required(_) | :required_field(_) {
+    2
+  } else {
+    1
+  }
+}
+
+fn as_required(piece: Part) -> Wording? {
+  claim every wording: Wording { is_marked_as(piece, wording) == (result == some(wording)) }
+
+  match piece {
+    :required(text) => :text(single_spaced(text))
+    :required_field(name) => :field(name)
+    else => none
   }
 }
 

@@ -1,0 +1,283 @@
+// Why one pass over the copy finds required wording that's run into, just if some draft has any.
+part of run_into
+
+// The last piece that isn't empty, if these follow `before`.
+spec fn last_of(before: Part, pieces: [Piece]) -> Part {
+  last = pieces.last() else return before
+  if is_empty(last.part) { last_of(before, pieces[..pieces.size - 1]) } else { last.part }
+}
+
+// Whether the wording is run into, if these follow `before`.
+spec fn has_clash(wording: Wording, before: Part, pieces: [Piece]) -> Bool {
+  last = pieces.last() else return false
+  earlier = pieces[..pieces.size - 1]
+  neighbor = last_of(before, earlier)
+  has_clash(wording, before, earlier)
+    or (ends_in_word(neighbor)
+      and begins_in_word(last.part)
+      and (is_marked_as(neighbor, wording) or is_marked_as(last.part, wording)))
+}
+
+// Whether the pieces may follow any that's no riskier than `before`, and end no riskier than `end`.
+spec fn is_covered(pieces: [Piece], before: Part, end: Part) -> Bool {
+  every other: Part {
+    if risk(other) <= risk(before) {
+      risk(last_of(other, pieces)) <= risk(end)
+        and every wording: Wording { not has_clash(wording, other, pieces) }
+    }
+  }
+}
+
+proof fn a_clash_is_a_run_into(wording: Wording, pieces: [Piece]) {
+  decreases pieces.size
+
+  claim has_clash(wording, :line_break, pieces) == is_run_into(wording, pieces)
+
+  if pieces.size > 0 {
+    earlier = pieces[..pieces.size - 1]
+    a_clash_is_a_run_into(wording, earlier)
+    only_empty_pieces_follow_the_last(earlier)
+    prove every second in 0..earlier.size {
+      every first in 0..second {
+        run_together(pieces, first, second) == run_together(earlier, first, second)
+      }
+    }
+
+    at = last_at(earlier)
+    prove every first in 0..earlier.size {
+      if run_together(pieces, first, earlier.size) { first == at }
+    }
+
+    prove run_together(pieces, at, earlier.size)
+      == (ends_in_word(last_of(:line_break, earlier)) and begins_in_word(pieces[earlier.size].part))
+  }
+}
+
+spec fn last_at(pieces: [Piece]) -> Int {
+  last = pieces.last() else return -1
+  if is_empty(last.part) { last_at(pieces[..pieces.size - 1]) } else { pieces.size - 1 }
+}
+
+proof fn only_empty_pieces_follow_the_last(pieces: [Piece]) {
+  spec at = last_at(pieces)
+
+  decreases pieces.size
+
+  claim -1 <= at < pieces.size
+    and every later in at + 1..pieces.size { is_empty(pieces[later].part) }
+  claim if at < 0 {
+    last_of(:line_break, pieces) is :line_break
+  } else {
+    last_of(:line_break, pieces) == pieces[at].part and not is_empty(pieces[at].part)
+  }
+
+  if pieces.size > 0 { only_empty_pieces_follow_the_last(pieces[..pieces.size - 1]) }
+}
+
+spec fn may_end(part: Part, size: TypeSize, before: Part, end: Part) -> Bool {
+  any picks: Picks { last_of(before, draft(part, picks, size)) == end }
+}
+
+spec fn may_end_first(parts: [Part], count: Int, size: TypeSize, before: Part, end: Part) -> Bool {
+  any picks: Picks {
+    last_of(before, draft_of_first(parts, count, picks, size)) == end
+  }
+}
+
+spec fn may_clash(part: Part, size: TypeSize, before: Part, wording: Wording) -> Bool {
+  any picks: Picks { has_clash(wording, before, draft(part, picks, size)) }
+}
+
+proof fn pieces_join(before: Part, first: [Piece], second: [Piece]) {
+  spec middle = last_of(before, first)
+
+  decreases second.size
+
+  claim last_of(before, first + second) == last_of(middle, second)
+  claim every wording: Wording {
+    has_clash(wording, before, first + second)
+      == (has_clash(wording, before, first) or has_clash(wording, middle, second))
+  }
+
+  if second.size > 0 {
+    pieces_join(before, first, second[..second.size - 1])
+    prove (first + second)[..first.size + second.size - 1] == first + second[..second.size - 1]
+  }
+}
+
+// What's true of a sequence's next part, after `last`, is true of the sequence so far.
+proof fn a_part_carries_on(part: Part, parts: [Part], done: Int, before: Part, last: Part) {
+  require part is :sequence(own) and own == parts and 0 <= done < parts.size
+
+  claim every size: TypeSize {
+    every picks: Picks {
+      every end: Part {
+        if is_covered(draft_of_first(parts, done, picks, size), before, last)
+            and is_covered(draft(parts[done], picks.at(done), size), last, end) {
+          is_covered(draft_of_first(parts, done + 1, picks, size), before, end)
+        }
+      }
+    }
+  } by {
+    covers_join(
+      draft_of_first(parts, done, picks, size),
+      draft(parts[done], picks.at(done), size),
+      before,
+      last,
+      end,
+    )
+  }
+
+  claim every size: TypeSize {
+    every first: Picks {
+      every next: Picks {
+        if last_of(before, draft_of_first(parts, done, first, size)) == last {
+          may_end_first(
+            parts,
+            done + 1,
+            size,
+            before,
+            last_of(last, draft(parts[done], next, size)),
+          )
+            and every wording: Wording {
+              if has_clash(wording, last, draft(parts[done], next, size)) {
+                may_clash(part, size, before, wording)
+              }
+            }
+        }
+      }
+    }
+  } by {
+    both = Picks { inner: range_list(0, done).map(i => first.at(i)) + [next] }
+    only_earlier_picks_matter(parts, done, first, both, size)
+    prove both.at(done) == next
+    pieces_join(before, draft_of_first(parts, done, both, size), draft(parts[done], next, size))
+    a_clash_lasts(parts, done + 1, both, size, before)
+    prove draft(part, both, size) == draft_of_first(parts, parts.size, both, size)
+  }
+}
+
+proof fn covers_join(first: [Piece], second: [Piece], before: Part, middle: Part, end: Part) {
+  require is_covered(first, before, middle) and is_covered(second, middle, end)
+
+  claim is_covered(first + second, before, end)
+
+  prove every other: Part {
+    if risk(other) <= risk(before) {
+      risk(last_of(other, first + second)) <= risk(end)
+        and every wording: Wording { not has_clash(wording, other, first + second) }
+    }
+  } by {
+    pieces_join(other, first, second)
+  }
+}
+
+proof fn only_earlier_picks_matter(parts: [Part], count: Int, a: Picks, b: Picks, size: TypeSize) {
+  require 0 <= count <= parts.size and every i in 0..count { a.at(i) == b.at(i) }
+
+  claim draft_of_first(parts, count, a, size) == draft_of_first(parts, count, b, size)
+
+  if count > 0 { only_earlier_picks_matter(parts, count - 1, a, b, size) }
+}
+
+proof fn a_clash_lasts(parts: [Part], count: Int, picks: Picks, size: TypeSize, before: Part) {
+  require 0 <= count <= parts.size
+  decreases parts.size - count
+
+  claim every wording: Wording {
+    if has_clash(wording, before, draft_of_first(parts, count, picks, size)) {
+      has_clash(wording, before, draft_of_first(parts, parts.size, picks, size))
+    }
+  }
+
+  if count < parts.size {
+    pieces_join(
+      before,
+      draft_of_first(parts, count, picks, size),
+      draft(parts[count], picks.at(count), size),
+    )
+    a_clash_lasts(parts, count + 1, picks, size, before)
+  }
+}
+
+proof fn an_alternative_may_be_taken(
+  part: Part,
+  alternatives: [(Part, Penalty)],
+  number: Int,
+  before: Part,
+) {
+  require part is :choice(own) and own == alternatives and 0 <= number < alternatives.size
+
+  claim every size: TypeSize {
+    every inner: Picks {
+      may_end(part, size, before, last_of(before, draft(alternatives[number].0, inner, size)))
+        and every wording: Wording {
+          if has_clash(wording, before, draft(alternatives[number].0, inner, size)) {
+            may_clash(part, size, before, wording)
+          }
+        }
+    }
+  } by {
+    prove draft(part, Picks { number, inner: [inner] }, size)
+      == draft(alternatives[number].0, inner, size)
+  }
+}
+
+proof fn a_sized_part_stands_apart(
+  part: Part,
+  sizes: [(TypeSize, Penalty)],
+  inner: Part,
+  before: Part,
+) {
+  require part is :sized(own_sizes, own) and own_sizes == sizes and own == inner
+
+  claim every size: TypeSize {
+    every picks: Picks {
+      every other: Part {
+        last_of(other, draft(part, picks, size)) is :line_break and every wording: Wording {
+          has_clash(wording, other, draft(part, picks, size)) == has_clash(
+            wording,
+            :line_break,
+            draft(inner, picks.at(0), picks.size_among(sizes) else size),
+          )
+        }
+      }
+    }
+  } by {
+    line_breaks_keep_apart(
+      other,
+      draft(inner, picks.at(0), picks.size_among(sizes) else size),
+      size,
+    )
+  }
+
+  claim every size: TypeSize {
+    every picks: Picks {
+      every wording: Wording {
+        if has_clash(
+          wording,
+          :line_break,
+          draft(inner, picks, Picks {}.size_among(sizes) else size),
+        ) {
+          may_clash(part, size, before, wording)
+        }
+      }
+    }
+  } by {
+    line_breaks_keep_apart(before, draft(inner, picks, Picks {}.size_among(sizes) else size), size)
+    prove has_clash(wording, before, draft(part, Picks { inner: [picks] }, size))
+  }
+}
+
+proof fn line_breaks_keep_apart(before: Part, pieces: [Piece], size: TypeSize) {
+  spec line_break = Piece { part: :line_break, size }
+  spec all = [line_break] + pieces + [line_break]
+
+  claim last_of(before, all) is :line_break
+  claim every wording: Wording {
+    has_clash(wording, before, all) == has_clash(wording, :line_break, pieces)
+  }
+
+  pieces_join(before, [line_break], pieces)
+  pieces_join(before, [line_break] + pieces, [line_break])
+}

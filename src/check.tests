@@ -28,6 +28,18 @@ test "a version that's too wide, too tall, reworded, unprintable or out of order
   expect not passes([version(1, ["T&Cs", "apply"]), wrong])
 }
 
+fn has_wording(printed: Str, wording: Str) -> Bool {
+  are_sound([version(0, [printed])], Space { width: 1_000_000_000, height: 3 }, Font.monospaced(), [
+    copy wording,
+  ])
+}
+
+test "a required price that has become another price is caught" {
+  expect not has_wording("Only £52 pizzas", "Only £5")
+  expect has_wording("Only £52 pizzas, or Only £5.", "Only £5")
+  expect has_wording("東京店", "東京")
+}
+
 // Checks each version by itself.
 fn plainly_sound(versions: [Version], font: Font, required: [Text]) -> Bool {
   versions.map(one => one.penalty).is_sorted() and versions.all(one => {

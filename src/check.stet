@@ -1,6 +1,7 @@
 // Checks finished versions from their text alone. It shares nothing with the search but the font.
 import ./font { Font }
 import ./layout { Space }
+import ./letters { begins_with_letter_or_digit, ends_with_letter_or_digit, max_char_size }
 import ./version { Line, Version }
 
 pub spec fn are_cheapest_first(versions: [Version]) -> Bool {
@@ -23,8 +24,26 @@ pub spec fn read_out(lines: [Line]) -> [u8] {
   if lines.size == 1 { last.text } else { read_out(lines[..lines.size - 1]) + " " + last.text }
 }
 
+// Whether there's a letter or a digit on each side of this place in a text.
+spec fn is_mid_word(text: [u8], at: Int) -> Bool {
+  0 <= at <= text.size
+    and ends_with_letter_or_digit(text[max(at - max_char_size, 0)..at])
+    and begins_with_letter_or_digit(text[at..min(at + max_char_size, text.size)])
+}
+
+// Whether the wording is at this place, and nothing runs into it.
+spec fn is_intact_at(text: [u8], wording: [u8], at: Int) -> Bool {
+  appears_at(text, wording, at)
+    and not is_mid_word(text, at)
+    and not is_mid_word(text, at + wording.size)
+}
+
+spec fn has_intact(text: [u8], wording: [u8]) -> Bool {
+  any at in 0..text.size + 1 { is_intact_at(text, wording, at) }
+}
+
 pub spec fn has_all(lines: [Line], required: [Text]) -> Bool {
-  every wording in required { read_out(lines).contains(wording) }
+  every wording in required { has_intact(read_out(lines), wording) }
 }
 
 pub fn are_sound(versions: [Version], space: Space, font: Font, required: [Text]) -> Bool {

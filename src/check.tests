@@ -40,13 +40,38 @@ test "a required price that has become another price is caught" {
   expect has_wording("東京店", "東京")
 }
 
+// Puts brackets around each run of the letters and digits that these tests use.
+fn bracketed(text: Str) -> Text {
+  text.chars
+    .map(char => if char is 'a' | 'b' | 'é' | '𝟗' { "[{char}]" } else { "{char}" })
+    .join("")
+    .replace("][", "")
+}
+
+// Text that repeats itself has the wording in many places, which overlap.
+test "wording is found just if it's somewhere that no letter or digit runs into it" (seed: u64) {
+  var rng = random.new(seed)
+  for _ in 0..50 {
+    phrases = List.filled_by(3, _ => {
+      List.filled_by(rng.below(4), _ => ["a", "b", "é", "𝟗", " ", " ", "店"][rng.below(7)]).join("")
+    })
+
+    wording = phrases[0].repeat(rng.below(6)) + phrases[0].first_chars(rng.below(3))
+    printed = List
+        .filled_by(3, _ => phrases[rng.below(3)] + phrases[0].repeat(rng.below(20)))
+        .join("")
+      + phrases[1]
+    expect has_wording(printed, wording) == bracketed(printed).contains(bracketed(wording))
+  }
+}
+
 // Checks each version by itself.
 fn plainly_sound(versions: [Version], font: Font, required: [Text]) -> Bool {
   versions.map(one => one.penalty).is_sorted() and versions.all(one => {
     whole = one.lines.map(line => line.text).join(" ")
     one.lines.all(line => font.measure(line.text) * line.size.em <= space.width)
       and one.lines.sum(line => line.size.line_height) <= space.height
-      and required.all(wording => whole.contains(wording))
+      and required.all(wording => bracketed(whole).contains(bracketed(wording)))
   })
 }
 

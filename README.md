@@ -119,7 +119,7 @@ None of that says that a search will finish within its budget, or that good copy
 
 ### Checked on every call
 Each of these panics if it fails.
-- The versions are in order of penalty, fit the box and contain the required wording. The check reads the finished lines, and takes the wording wherever it finds it, even inside a longer word. It's proved to say just that, and `fit` is proved to return nothing that hasn't passed it.
+- The versions are in order of penalty, fit the box and have each required wording somewhere that no letter or digit runs into it. The check goes by the characters of the finished lines. It's proved to say just that, and `fit` is proved to return nothing that hasn't passed it.
 - Each version's penalty is what its branch paid.
 
 ### Only tested

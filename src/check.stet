@@ -1,7 +1,7 @@
 // Checks finished versions from their text alone. It shares nothing with the search but the font.
 import ./font { Font }
 import ./layout { Space }
-import ./letters { begins_with_letter_or_digit, ends_with_letter_or_digit, max_char_size }
+import ./letters { is_mid_word, max_char_size }
 import ./version { Line, Version }
 
 pub spec fn are_cheapest_first(versions: [Version]) -> Bool {
@@ -24,16 +24,10 @@ pub spec fn read_out(lines: [Line]) -> [u8] {
   if lines.size == 1 { last.text } else { read_out(lines[..lines.size - 1]) + " " + last.text }
 }
 
-// Whether there's a letter or a digit on each side of this place in a text.
-spec fn is_mid_word(text: [u8], at: Int) -> Bool {
-  0 <= at <= text.size
-    and ends_with_letter_or_digit(text[max(at - max_char_size, 0)..at])
-    and begins_with_letter_or_digit(text[at..min(at + max_char_size, text.size)])
-}
-
 // Whether the wording is at this place, and nothing runs into it.
 spec fn is_intact_at(text: [u8], wording: [u8], at: Int) -> Bool {
-  appears_at(text, wording, at)
+  text.size <= 1 << 48  // Every text in memory is.
+    and appears_at(text, wording, at)
     and not is_mid_word(text, at)
     and not is_mid_word(text, at + wording.size)
 }
@@ -104,5 +98,75 @@ fn contains_all(lines: [Line], required: [Text], edit whole: Text) -> Bool {
     whole.add(line.text)
   }
 
-  required.all(wording => whole.contains(wording))
+  required.all(wording => contains_intact(whole, wording))
+}
+
+fn contains_intact(text: [u8], wording: [u8]) -> Bool {
+  claim result == has_intact(text, wording)
+
+  var start = 0, previous = -1
+  while start <= text.size and text[start..].find_bytes(wording) is some(offset) {
+    invariant previous < start
+      and every earlier in 0..start { not is_intact_at(text, wording, earlier) }
+    decreases text.size + 1 - start
+
+    at = start + offset
+    if not is_mid_word(text, at) and not is_mid_word(text, at + wording.size) {
+      prove is_intact_at(text, wording, at)
+      return true
+    }
+
+    prove every earlier in start..at { not appears_at(text, wording, earlier) } by {
+      prove not appears_at(text[start..], wording, earlier - start)
+    }
+
+    start = at + 1
+
+    // For as long as the text repeats itself, so do the wording's neighbors. Trying each of those
+    // places would take quadratic time, since they may overlap.
+    if previous >= max_char_size {
+      repeat = text[previous - max_char_size..].common_prefix(text[at - max_char_size..]).size
+      start += max(repeat - wording.size - 2 * max_char_size, 0)
+      proof a_repeat_has_nothing_new(text, wording, previous, at, repeat, start)
+    }
+
+    previous = at
+  }
+
+  prove every later in start..text.size + 1 { not appears_at(text, wording, later) } by {
+    prove not appears_at(text[start..], wording, later - start)
+  }
+
+  false
+}
+
+proof fn a_repeat_has_nothing_new(
+  text: [u8],
+  wording: [u8],
+  previous: Int,
+  at: Int,
+  repeat: Int,
+  end: Int,
+) {
+  spec (first, period) = (at - max_char_size, at - previous)
+
+  require max_char_size <= previous < at and first + repeat <= text.size
+  require every i in first..first + repeat { text[i] == text[i - period] }
+  require every earlier in 0..at + 1 { not is_intact_at(text, wording, earlier) }
+  require end <= at + 1 + max(repeat - wording.size - 2 * max_char_size, 0)
+  decreases max(end, 0)
+
+  claim every earlier in 0..end { not is_intact_at(text, wording, earlier) }
+
+  if end > at + 1 {
+    place = end - 1
+    after = place + wording.size
+    a_repeat_has_nothing_new(text, wording, previous, at, repeat, place)
+    prove not is_intact_at(text, wording, place - period)
+    prove text[place - max_char_size..place] == text[place - period - max_char_size..place - period]
+    prove text[place..place + max_char_size] == text[place - period..place - period + max_char_size]
+    prove text[after - max_char_size..after] == text[after - period - max_char_size..after - period]
+    prove text[after..after + max_char_size] == text[after - period..after - period + max_char_size]
+    prove not is_intact_at(text, wording, place)
+  }
 }

@@ -24,3 +24,11 @@ pub fn ends_with_letter_or_digit(text: [u8]) -> Bool {
 
   false
 }
+
+// Whether there's a letter or a digit on each side of this place in a text.
+pub fn is_mid_word(text: [u8], at: Int) -> Bool {
+  require 0 <= at <= text.size
+
+  ends_with_letter_or_digit(text[max(at - max_char_size, 0)..at])
+    and begins_with_letter_or_digit(text[at..min(at + max_char_size, text.size)])
+}

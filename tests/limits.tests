@@ -1,6 +1,6 @@
 import copyfit {
-  Advert, Font, Part, Space, TypeSize, abbreviated, choose, line_break, optional, required,
-  sequence, text,
+  Advert, Font, Part, Space, TypeSize, abbreviated, choose, field, line_break, optional, required,
+  required_field, sequence, text,
 }
 import random
 import ./helpers { advert, best, shown }
@@ -93,4 +93,12 @@ test "the budget limits the time that's spent checking a long price list's versi
   lines = versions[..versions.size - 1].flat_map(version => version.lines)
   expect items.size * lines.sum(line => line.text.size) <= 1024 * budget
   expect versions.size >= 3
+}
+
+// The first detail has the second in a million places that overlap, and runs into it in all of
+// them.
+test "a long detail that repeats itself is checked in good time" {
+  (note, offer) = ("ab ".repeat(2_000_000), "ab ".repeat(1_000_000) + "a")
+  part = sequence([field("note"), text(" - "), required_field("offer")])
+  expect best(part, largest, 1, [("note", note), ("offer", offer)]) == ["0: {note}- {offer}"]
 }

@@ -31,12 +31,17 @@ fn required_draft(text: Str, size: TypeSize, wording: Wording) -> Draft {
   Draft { ..draft(text, size), required: [Marked { wording, size: text.size }] }
 }
 
+// Two full stops that meet are printed as one.
+fn joined(first: Str, second: Str) -> Text {
+  (if second.starts_with(".") { first.trim_suffix(".") } else { first }) + second
+}
+
 // The second draft's first paragraph runs on from the first draft's last.
 fn followed_by(first: Draft, second: Draft) -> Draft {
   var paragraphs = first.paragraphs
   last = paragraphs.size - 1
-  join = paragraphs[last].text.size
-  paragraphs[last].text.add(second.paragraphs[0].text)
+  paragraphs[last].text = joined(paragraphs[last].text, second.paragraphs[0].text)
+  join = paragraphs[last].text.size - second.paragraphs[0].text.size
   paragraphs.extend(second.paragraphs[1..])
   required = first.required + second.required.map(marked => Marked {
     ..marked,
@@ -60,7 +65,7 @@ fn spellings(words: [Str], abbreviations: [Abbreviation]) -> List<(List<Text>, I
     for count in 1..=words.size {
       marks = copy words[..count].join(" ").strip_prefix(full) else continue
       if marks.chars.all(mark => mark is ',' | '.' | ';' | ':' | '!' | '?' | ')') {
-        starts.push((short + marks, count, penalty))
+        starts.push((joined(short, marks), count, penalty))
       }
     }
   }
@@ -173,6 +178,7 @@ fn plain_fit(all: [Draft], space: Space, face: Face = usual) -> List<Version> {
 type Writer {
   rng: random.Rng,
   scale: Int,
+  stops_in_ten: Int,
   choices_left: Int = 6,
   tallest: Int? = none,
   details: Details = Map(),
@@ -182,7 +188,17 @@ type Writer {
 fn Writer.new(seed: u64) -> Writer {
   var rng = random.new(seed)
   scale = [1, 1, 1, 9, 1000, 199_999_999][rng.below(6)]
-  Writer { rng, scale }
+  stops_in_ten = [0, 0, 1, 4, 8][rng.below(5)]
+  Writer { rng, scale, stops_in_ten }
+}
+
+// Some copy has no full stops at the ends of its wording, and some has them nearly everywhere.
+fn Writer.with_stops(edit self, text: Str) -> Text {
+  ends = List.filled_by(2, _ => {
+    ".".repeat(if @rng.below(10) < @stops_in_ten { [1, 1, 2][@rng.below(3)] } else { 0 })
+  })
+
+  ends.join(text)
 }
 
 fn Writer.text(edit self) -> Text {
@@ -191,7 +207,7 @@ fn Writer.text(edit self) -> Text {
     text.add(["a", "b", "c", "é", ",", " ", " ", " a ", "\t\r\n"][@rng.below(9)])
   }
 
-  text
+  @with_stops(text)
 }
 
 fn Writer.penalty(edit self) -> Penalty {
@@ -212,8 +228,8 @@ fn Writer.alternatives(edit self) -> Int {
 
 fn Writer.abbreviations(edit self) -> List<Abbreviation> {
   List.filled_by(@alternatives() - 1, _ => {
-    full = ["a", "cc", "a cc", "cc a"][@rng.below(4)]
-    Abbreviation { full, short: ["a", "b", "a a"][@rng.below(3)], penalty: @penalty() }
+    full = ["a", "cc", "a cc", "cc a", "cc."][@rng.below(5)]
+    Abbreviation { full, short: @with_stops(["a", "b", "a a"][@rng.below(3)]), penalty: @penalty() }
   })
 }
 
@@ -232,7 +248,7 @@ fn Writer.required(edit self) -> Part {
     0 => @set_apart(:required_field("shop"))
     1 => @set_apart(:required_field("town"))
     2 => :required(" b\n a ")
-    3 => :required(["", "(a)", ","][@rng.below(3)])
+    3 => :required(@with_stops(["", "(a)", ","][@rng.below(3)]))
     else => @set_apart(:required(["b a", "c", "é"][@rng.below(3)]))
   }
 }
@@ -248,7 +264,7 @@ fn Writer.separator(edit self) -> Part {
   match @rng.below(8) {
     0 => :line_break
     1 => :sized([(@type_size(), 0)], :text(@text()))
-    else => :text([" ", " ", ",", "-"][@rng.below(4)])
+    else => :text([" ", " ", ",", "-", "."][@rng.below(5)])
   }
 }
 
@@ -268,9 +284,9 @@ fn Writer.part(edit self, depth: Int) -> Part {
 
 // This copy may be such as to leave out required wording.
 fn Writer.careless(edit self) -> Part {
-  @details["shop"] = " {@value()} b "
-  @details["town"] = "cc{@marks()} {@value()}"
-  @details["offer"] = @value()
+  @details["shop"] = " {@with_stops("{@value()} b")} "
+  @details["town"] = @with_stops("cc{@marks()} {@value()}")
+  @details["offer"] = @with_stops(@value())
   :sequence(List.filled_by(7, _ => @part(3)))
 }
 
@@ -450,4 +466,31 @@ test "it finds the same when the copy takes thousands of lines" (seed: u64) {
   all = drafts(part, base_size, writer.details)
   space = writer.tight_space(all, 18 + writer.rng.below(9), usual)
   expect compiled(part).fit(space, writer.details) == finished(plain_fit(all, space).first_items(3))
+}
+
+// A space is called far too small by the area of the words. If that counted anything that isn't
+// printed, it would show when a draft has few gaps, and fills one line.
+test "it finds the same when short copy fills its space exactly" (seed: u64) {
+  var writer = Writer.new(seed)
+  _ = writer.careless()
+  writer.choices_left = 2
+  part: Part = :sequence(List.filled_by(3, _ => match writer.rng.below(4) {
+    0 => Part.field("offer", writer.abbreviations())
+    1 => Part.required(writer.with_stops("-"))
+    else => Part.choice(
+      List.filled_by(writer.alternatives(), _ => (Part.text(writer.text()), writer.penalty()))
+    )
+  }))
+
+  face = Face { ..usual, advances: usual.advances.map(((char, _)) => (char, u16(char != ' '))) }
+  ad = Advert.new(
+    part,
+    Font.proportional(face.units_per_em, Map.of_pairs(face.advances)),
+    base_size,
+  )
+  all = drafts(part, base_size, writer.details)
+  for width in 0..30 {
+    space = Space { width, height: base_size.line_height }
+    expect ad.fit(space, writer.details, 7) == finished(plain_fit(all, space, face).first_items(7))
+  }
 }

@@ -1,7 +1,6 @@
 # Notes
 
 ## Open questions about the spec
-- **Should two full stops become one?** Here they don't. If "Estate" may be "Est.", then "Estate." becomes "Est..", and the demo can print "Ind. Est.. Open". Dropping one would change approved wording.
 - **How wide is an emoji that's made of several characters?** Here it's the sum of their advances. So the monospaced font gives "☎️" one column, where some terminals give it two. Measuring it whole would need a word's pieces to be measured together.
 - **Should the copy and the details have limits?** Here they have none, so a caller who takes details from strangers has to limit their length. A version of over 4 GB panics, and so may copy that's nested over 200,000 deep. Limits would make those new kinds of failure.
 - **What is a version?** Here it's a run of words, each in a type size. Two sets of choices that give the same words in the same sizes are one version, even if they break the lines differently, and it comes with the penalty and the lines of the first that fits.
@@ -14,10 +13,11 @@
 ## Rules that must always hold
 1. Nothing that I'm given overflows my box, in width or in height.
 2. Every version has all the required wording, unchanged, and no letter or digit runs into it. Copy is refused for that only if some way of making its choices does, with any field counting as a letter.
-3. I get the best versions: in order of total penalty, with ties going to the earlier choice, and with none skipped.
+3. I get the best versions that fit as they're printed: in order of total penalty, with ties going to the earlier choice, and with none skipped.
 4. I never get the same version twice, or wording that head office didn't approve.
 5. I'm told that nothing fits only if nothing does. If the budget ran out, I'm told that instead.
 6. A search's time and memory are bounded by the budget and the size of the copy with my details filled in, whatever the penalties and however many versions I ask for.
+7. Where a part or an abbreviation brings two full stops together, I get one. Required wording that shares its stop is unchanged.
 
 ## Other rules
 - Lines break only at ASCII white space, and never at a hyphen or a no-break space. A word that's wider than the box doesn't fit.

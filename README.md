@@ -60,6 +60,8 @@ demo/ has a fuller advertisement, in a proportional font and several sizes. Buil
 
 Required wording is *run into* where its first or last character is a letter or a digit, and so is the character that touches it there, as when "2 pizzas" follows "Only £5". The failure is `RunInto`, and names the wording or the field. Any field counts as beginning and ending with a letter. A space, a line break or the edge of a `sized` part keeps wording apart, and an empty or omitted part doesn't. **Punctuation and letters without case aren't noticed,** so Chinese and Japanese need no spaces, but "£5" followed by ".99" is accepted too.
 
+Where a part begins with a full stop and the wording that it joins ends in one, they share one stop, so "High St." and ". Open" make "High St. Open". That holds for text, fields and required wording, across empty or omitted parts, and after an abbreviation inside a detail. Other stops inside one text or detail stay as typed, as do those with a space, a line break or the edge of a `sized` part between them. No other mark is shared. Sharing has no penalty, and a version is measured and compared as it's printed.
+
 Lengths are whole numbers in a unit of your choice, such as hundredths of a point. Lengths and penalties go up to 1,000,000,000. An advertisement has one font, and a line's width is the sum of its characters' advances, so set the result without kerning or ligatures.
 
 ## Fitting it
@@ -89,7 +91,7 @@ The budget counts the machine's steps, up to 4,000,000,000. In trials, searches 
 
 ## How it works
 
-The copy is compiled to bytecode (src/bytecode.stet), and a coordinator's details are copied in where it calls for them. The machine (src/machine.stet) forks at each choice. A fork copies a few numbers, and shares its parent's frames and output. Waiting branches stay in the order of their choices, in a queue that finds the first of the cheapest (src/queue.stet).
+The copy is compiled to bytecode (src/bytecode.stet), and a coordinator's details are copied in where it calls for them. An instruction that may share a full stop then gets a twin without it (src/stops.stet). The machine (src/machine.stet) forks at each choice. A fork copies a few numbers, and shares its parent's frames and output. Waiting branches stay in the order of their choices, in a queue that finds the first of the cheapest (src/queue.stet).
 
 A branch's cost is what it has paid, and the least that it will have to pay for the rest of the copy to fit (src/forecast.stet). That's read from tables of the room that the rest needs at each penalty, which are filled backwards through the code before the search (src/tables.stet). The forecast is never too high, so the answers are the same as without it. It's usually exact, so the machine goes straight to each version. A space that's far too small or has plenty of room needs no tables (src/area.stet).
 
@@ -100,7 +102,7 @@ The forecast is too low if the penalties add up to many thousands, if a word is 
 A *route* is one way through the compiled copy. It fits if its words do, when they're set one at a time (src/route.stet). The proofs about the search speak of routes, and those about the copy speak of *drafts*, which are its wording once the choices are made (src/draft.stet). That the routes are just the drafts is only tested.
 
 ### Proved
-- **"Nothing fits" is said only if no route fits,** or if the space is far too small. In that case, any lines that would fit it cover less area than the words of any draft.
+- **"Nothing fits" is said only if no route fits,** or if the space is far too small. In that case, any lines that would fit it cover less area than the words of any draft, even without its details or a full stop that begins a part.
 - **No route that fits is cheaper than the first version,** even if the budget then runs out.
 - **The search says that the budget ran out just when that cut it short.** Otherwise, if it finds some versions but fewer than were asked for, no branch was left to try.
 - **The forecast is never too high** for any route that fits, however coarse its tables are.
@@ -123,12 +125,12 @@ Each of these panics if it fails.
 - Each version's penalty is what its branch paid.
 
 ### Only tested
-- That the compiled copy, with its details and abbreviations, has just head office's wording and penalties, and that a version's text is what its branch wrote.
+- That the compiled copy, with its details and abbreviations, has just head office's wording and penalties, that it shares just the right full stops, and that a version's text is what its branch wrote.
 - That no version after the first is skipped, ties go to the earlier choice, and none is repeated. These rest on the proofs above, and also on comparing wordings, and on where a fork is put in the queue.
 - That words that don't fit are charged to the budget. The search's other memory is measured by hand.
 - That vast copy compiles quickly, whatever its shape (test/vast.sh).
 
-tests/model.tests compares the package with a plain version that tries every draft. It draws required wording, fields, every closing mark, odd fonts, lines of any height and copy of thousands of lines, at many budgets. On larger copy the machine is compared with itself with no forecast, and each forecast with what's really left to pay. test/campaign.sh compares a whole campaign with what the first machine found.
+tests/model.tests compares the package with a plain version that tries every draft. It draws required wording, fields, every closing mark, full stops that meet, odd fonts, lines of any height and copy of thousands of lines, at many budgets. On larger copy the machine is compared with itself with no forecast, and each forecast with what's really left to pay. test/campaign.sh compares a whole campaign with what the first machine found.
 
 ### Where it could panic
 `stet add` reports 164 guards that aren't proved. Most are indexes into the code, the tables and the output, which only a bug should make fail, and the rest are sums and conversions that need gigabytes of copy, output or tables. Copy that's nested more than 200,000 deep may overflow the stack.

@@ -1,5 +1,6 @@
 // The ways in which head office lets a coordinator's details be shortened.
 import ./part { Penalty }
+import ./stops { join_onto }
 import ./words { looks_blank, single_spaced }
 
 // `full` is one or more whole words, and its case has to match.
@@ -34,5 +35,8 @@ pub fn shorten(text: Str, abbreviation: Abbreviation) -> Shortening? {
   Abbreviation { full, short, penalty } = abbreviation
   (marks, _) = (try text.strip_prefix(full)).cut(' ')
   if not marks.bytes.all(byte => closing_marks.has(byte)) { return none }
-  Shortening { word_count: full.words().count(), text: "{short}{marks}", penalty }
+
+  var shortened = copy short
+  join_onto(edit shortened, marks)
+  Shortening { word_count: full.words().count(), text: shortened, penalty }
 }

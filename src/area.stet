@@ -13,11 +13,11 @@ pub data Area { least: i128 = 0, cheapest: i128 = 0 }
 
 pub type Room = too_little | tight | plenty
 
-// What the words of a draft cover, leaving out the details.
+// What the words of a draft cover, leaving out the details, and any full stop that may be shared.
 pub spec fn area_of_words(pieces: [Piece], font: Font) -> Int {
   pieces.sum(piece => match piece.part {
     :text(text) | :required(text) =>
-      words_width(text, font) * (piece.size.em * piece.size.line_height)
+      words_width(text.trim_prefix("."), font) * (piece.size.em * piece.size.line_height)
     else => 0
   })
 }
@@ -55,8 +55,9 @@ fn covered(part: Part, font: Font, unit: Area) -> Area fails MissingGlyph {
 
   match part {
     :text(text) | :required(text) => {
-      width = text.words().list().sum(word => font.measure(word))
-      prove width == words_width(text, font)
+      typed = measure_words(text, font)
+      width = if text.strip_prefix(".") is some(rest) { measure_words(rest, font) } else { typed }
+      prove width == words_width(text.trim_prefix("."), font)
       prove every size: TypeSize {
         if unit.least <= size.em * size.line_height {
           is_least(unit.least * width, part, font, size)
@@ -65,7 +66,7 @@ fn covered(part: Part, font: Font, unit: Area) -> Area fails MissingGlyph {
         a_text_covers_its_words(part, text, font, size, unit.least)
       }
 
-      Area { least: unit.least * width, cheapest: unit.cheapest * width }
+      Area { least: unit.least * width, cheapest: unit.cheapest * typed }
     }
     :field(_, _) | :required_field(_) | :line_break => Area {}
     :sequence(parts) => {
@@ -104,6 +105,12 @@ fn covered(part: Part, font: Font, unit: Area) -> Area fails MissingGlyph {
       covered(inner, font, among(units))
     }
   }
+}
+
+fn measure_words(text: Str, font: Font) -> Int fails MissingGlyph {
+  claim if succeeds { result == words_width(text, font) }
+
+  text.words().list().sum(word => font.measure(word))
 }
 
 fn among(alternatives: [(Area, Penalty)]) -> Area {
@@ -162,5 +169,5 @@ proof fn a_text_covers_its_words(part: Part, text: Str, font: Font, size: TypeSi
   require (part is :text(own) | :required(own)) and own == text
   require unit <= size.em * size.line_height
 
-  claim is_least(unit * words_width(text, font), part, font, size)
+  claim is_least(unit * words_width(text.trim_prefix("."), font), part, font, size)
 }

@@ -5,6 +5,7 @@ import ./bytecode { Address, Code, Edge, Field, Op, Program, Scope, Setting }
 import ./font { Font, MissingGlyph }
 import ./layout { TypeSize }
 import ./part { Part, Penalty }
+import ./stops { join_onto }
 import ./words { Run, Words }
 
 // A choice with no alternatives would be reported as copy that doesn't fit.
@@ -123,8 +124,9 @@ fn Compiler.emit(edit self, part: Part) -> Size fails BlankAbbreviation | Missin
 
 // Adds the instruction that's in hand, and returns its address. What comes before it jumps there.
 fn Compiler.seal(edit self) -> Address fails MissingGlyph {
-  @texts.reverse()
-  @op.run = @program.code.words.add(@texts.join(""), @program.font)
+  var wording = ""
+  for text in reverse @texts { join_onto(edit wording, text) }
+  @op.run = @program.code.words.add(wording, @program.font)
   @texts.clear()
   address = @program.code.add(@op)
   @op = Op.jump_to(address)

@@ -1,9 +1,11 @@
 // Fills in an advertisement's fields with one coordinator's details. Just before a search, the code
-// is copied, with each call replaced by the instructions that set its field.
+// is copied, with each call replaced by the instructions that set its field. Only then is it known
+// which full stops can meet.
 import ./abbreviation { Abbreviation, shorten }
 import ./bytecode { Address, Code, Edge, Op, Program }
 import ./font { Font, MissingGlyph }
 import ./part { Penalty }
+import ./stops { share_stops }
 import ./words { Run }
 
 // Each field's value, by its name.
@@ -51,6 +53,7 @@ pub fn filled_in(program: Program, details: Details) -> Code fails MissingDetail
   }
 
   code.start = Edge { ..program.code.start, to: moved[program.code.start.to] }
+  share_stops(edit code, program.font)
   code
 }
 

@@ -39,7 +39,7 @@ pub fn Sample.new(seed: u64, choices: Int) -> Sample {
 // The forecast has to round the widths of the finer font. A space or a comma may have no width.
 fn Writer.font(edit self) -> Font {
   em = [1, 1, 21_000][@rng.below(3)]
-  Font.proportional(em, Map.of_pairs(" ,abc".chars.map(char => {
+  Font.proportional(em, Map.of_pairs(" ,.abc".chars.map(char => {
     ems = if char is ' ' | ',' { @rng.below(2) } else { 1 + @rng.below(2) }
     (char, u16(ems * em + @rng.below(min(em, 3))))
   })))
@@ -59,8 +59,11 @@ fn Writer.alternatives(edit self, most: Int) -> Int {
 
 fn Writer.part(edit self, depth: Int) -> Part {
   match if depth == 0 { 0 } else { @rng.below(24) } {
-    0..=4 =>
-      :text([" a", " bb cc", " abca ", "c", ",", "ab c", " cc a abc", " ", ""][@rng.below(9)])
+    0..=4 => :text(
+      [
+        " a", " bb cc", " abca ", "c", ",", "ab c", " cc a abc", " ", "", ".", " c.", ". a",
+      ][@rng.below(12)]
+    )
     5 => :line_break
     6 => :field("town", List.filled_by(@alternatives(2) - 1, _ => {
       Abbreviation { full: ["bb", "a bb", "a cc"][@rng.below(3)], short: "b", penalty: @penalty() }

@@ -1,14 +1,7 @@
 # Notes
 
 ## Open questions about the spec
-- **How wide is an emoji that's made of several characters?** Here it's the sum of their advances. So the monospaced font gives "☎️" one column, where some terminals give it two. Measuring it whole would need a word's pieces to be measured together.
-- **Should the copy and the details have limits?** Here they have none, so a caller who takes details from strangers has to limit their length. A version of over 4 GB panics, and so may copy that's nested over 200,000 deep. Limits would make those new kinds of failure.
-- **What is a version?** Here it's a run of words, each in a type size. Two sets of choices that give the same words in the same sizes are one version, even if they break the lines differently, and it comes with the penalty and the lines of the first that fits.
-- **What does a branch cost?** Here it's the penalty that it has paid, and what it's certain to pay for the rest of the copy to fit. Counting only what's been paid gives the same versions. That's hundreds of times slower where the forecast is exact, but up to ten times faster where it's too low.
-- **Must every duplicate state be dropped?** Here they're dropped once a dozen turns have ended without a version. Most searches end sooner, and recording their states would only take memory. A repeated version is always dropped.
-- **What does the budget count?** Here it's the machine's steps, which bound both time and memory, and give the same result on every computer. Words cost steps whether or not they fit, and so does writing out each version and checking it for required wording. Filling in the details isn't counted. Nor is making the forecast, but a small budget allows only a coarse one. The steps that a search takes may change from one release to the next.
-- **How much memory may the forecast take?** Here it's what the default budget allows, 160 MB, unless the copy is very long. A larger budget doesn't raise that, so a very hard search gets more steps but no sharper forecast.
-- **May required wording be wrapped?** Here it may, at its spaces, and it may be set in any size that head office allows.
+None.
 
 ## Rules that must always hold
 1. Nothing that I'm given overflows my box, in width or in height.
@@ -20,6 +13,17 @@
 7. Where a part or an abbreviation brings two full stops together, I get one. Required wording that shares its stop is unchanged.
 
 ## Other rules
+The owner has settled these eight:
+- An emoji that's made of several characters is as wide as the sum of their advances. So the monospaced font gives "☎️" one column, where some terminals give it two.
+- The copy and the details have no limits, though vast ones can panic.
+- A version is a run of words as they're printed, each in a type size. Two sets of choices that give the same words in the same sizes are one version, even if they break the lines differently, and it comes with the penalty and the lines of the first that fits.
+- A branch costs the penalty that it has paid, and what it's certain to pay for the rest of the copy to fit.
+- Duplicate states are dropped once a dozen turns have ended without a version. A repeated version is always dropped.
+- The budget counts the machine's steps, which bound both time and memory, and give the same result on every computer. Words cost steps whether or not they fit, and so does writing out each version and checking it for required wording. Filling in the details isn't counted. Nor is making the forecast, but a small budget allows only a coarse one. The steps that a search takes may change from one release to the next.
+- The forecast may take the memory that the default budget allows, 160 MB, unless the copy is very long. A larger budget doesn't raise that, so a very hard search gets more steps but no sharper forecast.
+- Required wording may be wrapped at its spaces, and set in any size that head office allows.
+
+The rest are the program's own:
 - Lines break only at ASCII white space, and never at a hyphen or a no-break space. A word that's wider than the box doesn't fit.
 - Any run of ASCII white space, including a newline, is set as one space, in required wording too. It's dropped from each end of a detail. Any other space counts as a letter, so it's kept, and may have a line to itself.
 - Each line takes as many words as fit, and has at least one.

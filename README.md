@@ -76,6 +76,8 @@ Lengths are whole numbers in a unit of your choice, such as hundredths of a poin
 
 Versions are in order of total penalty. A tie is settled at the first choice where two versions differ, in favor of the alternative that's listed first. `fit` fails if a detail is missing, is required and blank, or has a character that the font lacks.
 
+**The copy and the details have no limits, and `fit` panics on a version of over 4 GB.** The budget doesn't prevent that, so limit the length of any details that you take from strangers.
+
 The budget counts the machine's steps, up to 4,000,000,000. In trials, searches that used all of the default took up to 5.5 seconds and 450 MB, or 950 MB on copy that was made to waste memory. These times are from bench/, for the best five versions on one core:
 
 | Copy | Time |

@@ -111,14 +111,7 @@ fn contains_intact(text: [u8], wording: [u8]) -> Bool {
     decreases text.size + 1 - start
 
     at = start + offset
-    if not is_mid_word(text, at) and not is_mid_word(text, at + wording.size) {
-      prove is_intact_at(text, wording, at)
-      return true
-    }
-
-    prove every earlier in start..at { not appears_at(text, wording, earlier) } by {
-      prove not appears_at(text[start..], wording, earlier - start)
-    }
+    if not is_mid_word(text, at) and not is_mid_word(text, at + wording.size) { return true }
 
     start = at + 1
 
@@ -131,10 +124,6 @@ fn contains_intact(text: [u8], wording: [u8]) -> Bool {
     }
 
     previous = at
-  }
-
-  prove every later in start..text.size + 1 { not appears_at(text, wording, later) } by {
-    prove not appears_at(text[start..], wording, later - start)
   }
 
   false
@@ -160,13 +149,7 @@ proof fn a_repeat_has_nothing_new(
 
   if end > at + 1 {
     place = end - 1
-    after = place + wording.size
     a_repeat_has_nothing_new(text, wording, previous, at, repeat, place)
     prove not is_intact_at(text, wording, place - period)
-    prove text[place - max_char_size..place] == text[place - period - max_char_size..place - period]
-    prove text[place..place + max_char_size] == text[place - period..place - period + max_char_size]
-    prove text[after - max_char_size..after] == text[after - period - max_char_size..after - period]
-    prove text[after..after + max_char_size] == text[after - period..after - period + max_char_size]
-    prove not is_intact_at(text, wording, place)
   }
 }

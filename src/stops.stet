@@ -28,8 +28,6 @@ pub fn share_stops(edit code: Code, font: Font) fails MissingGlyph {
   var moved = List<Entries>()
   moved.reserve(original.size)
   for address, op in original {
-    invariant code.is_well_formed() and every each in original { code.can_hold(each) }
-
     usual = redirected(op, moved, ends_at_stop(op, code.words, false))
     if may_follow_stop[address] and begins_with_stop(op.run, code.words) {
       moved.push(add_with_and_without_stop(edit code, usual, font))

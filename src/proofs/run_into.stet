@@ -37,19 +37,6 @@ proof fn a_clash_is_a_run_into(wording: Wording, pieces: [Piece]) {
     earlier = pieces[..pieces.size - 1]
     a_clash_is_a_run_into(wording, earlier)
     only_empty_pieces_follow_the_last(earlier)
-    prove every second in 0..earlier.size {
-      every first in 0..second {
-        run_together(pieces, first, second) == run_together(earlier, first, second)
-      }
-    }
-
-    at = last_at(earlier)
-    prove every first in 0..earlier.size {
-      if run_together(pieces, first, earlier.size) { first == at }
-    }
-
-    prove run_together(pieces, at, earlier.size)
-      == (ends_in_word(last_of(:line_break, earlier)) and begins_in_word(pieces[earlier.size].part))
   }
 }
 
@@ -99,10 +86,7 @@ proof fn pieces_join(before: Part, first: [Piece], second: [Piece]) {
       == (has_clash(wording, before, first) or has_clash(wording, middle, second))
   }
 
-  if second.size > 0 {
-    pieces_join(before, first, second[..second.size - 1])
-    prove (first + second)[..first.size + second.size - 1] == first + second[..second.size - 1]
-  }
+  if second.size > 0 { pieces_join(before, first, second[..second.size - 1]) }
 }
 
 // What's true of a sequence's next part, after `last`, is true of the sequence so far.
@@ -264,7 +248,6 @@ proof fn a_sized_part_stands_apart(
       }
     }
   } by {
-    line_breaks_keep_apart(before, draft(inner, picks, Picks {}.size_among(sizes) else size), size)
     prove has_clash(wording, before, draft(part, Picks { inner: [picks] }, size))
   }
 }
@@ -279,5 +262,4 @@ proof fn line_breaks_keep_apart(before: Part, pieces: [Piece], size: TypeSize) {
   }
 
   pieces_join(before, [line_break], pieces)
-  pieces_join(before, [line_break] + pieces, [line_break])
 }

@@ -13,3 +13,11 @@ test "the demo fits two towns, and says that the third doesn't fit" {
   expect printed.count("6 pt  Terms apply. Not valid with any other offer.\n") == 4
   expect printed.ends_with("gogogoch\n  Nothing fits. Book a larger space.\n")
 }
+
+test "an address that's shortened to end in a full stop doesn't get another" {
+  shop = details("Ely", "Riverside Industrial Estate", "Two for £12")
+  outcome = pizza.advert().fit(Space { width: 900, height: 100 }, shop, count: 20)
+  lines = outcome.versions().flat_map(version => version.lines)
+  expect lines.any(line => line.text.contains("Ind. Est. Open"))
+  expect not lines.any(line => line.text.contains(".."))
+}

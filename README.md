@@ -135,4 +135,4 @@ Each of these panics if it fails.
 tests/model.tests compares the package with a plain version that tries every draft. It draws required wording, fields, every closing mark, full stops that meet, odd fonts, lines of any height and copy of thousands of lines, at many budgets. On larger copy the machine is compared with itself with no forecast, and each forecast with what's really left to pay. test/campaign.sh compares a whole campaign with what the first machine found.
 
 ### Where it could panic
-`stet add` reports 164 guards that aren't proved. Most are indexes into the code, the tables and the output, which only a bug should make fail, and the rest are sums and conversions that need gigabytes of copy, output or tables. Copy that's nested more than 200,000 deep may overflow the stack.
+`stet add` reports 173 guards that aren't proved. Most are indexes into the code, the tables and the output, which only a bug should make fail, and the rest are sums and conversions that need gigabytes of copy, output or tables. Copy that's nested more than 200,000 deep may overflow the stack.

@@ -25,7 +25,7 @@ The owner has settled these eight:
 
 The rest are the program's own:
 - Lines break only at ASCII white space, and never at a hyphen or a no-break space. A word that's wider than the box doesn't fit.
-- Any run of ASCII white space, including a newline, is set as one space, in required wording too. It's dropped from each end of a detail. Any other space counts as a letter, so it's kept, and may have a line to itself.
+- Any run of ASCII white space, including a newline, is set as one space, in required wording too. It's dropped from each end of a detail. Any other space is part of a word, so it's kept, and may have a line to itself.
 - Each line takes as many words as fit, and has at least one.
 - A line is as tall as its `line_height`, even if that's less than its `em`.
 - If all the copy may be left out, a version with no lines fits any box.

@@ -18,10 +18,13 @@ pub spec fn fits_in(lines: [Line], space: Space, font: Font) -> Bool {
     and lines.sum(line => line.size.line_height) <= space.height
 }
 
-// The end of a line is read as a space.
+// The end of a line is read as a space, unless its last word carries on.
 pub spec fn read_out(lines: [Line]) -> [u8] {
   last = lines.last() else return []
-  if lines.size == 1 { last.text } else { read_out(lines[..lines.size - 1]) + " " + last.text }
+  if lines.size == 1 { return last.text }
+
+  earlier = read_out(lines[..lines.size - 1])
+  if lines[lines.size - 2].carries_on { earlier + last.text } else { earlier + " " + last.text }
 }
 
 // Whether the wording is at this place, and nothing runs into it.
@@ -94,7 +97,7 @@ fn contains_all(lines: [Line], required: [Text], edit whole: Text) -> Bool {
   for i, line in lines {
     invariant whole == read_out(lines[..i])
 
-    if i > 0 { whole.push(' ') }
+    if i > 0 and not lines[i - 1].carries_on { whole.push(' ') }
     whole.add(line.text)
   }
 

@@ -40,6 +40,27 @@ test "a required price that has become another price is caught" {
   expect has_wording("東京店", "東京")
 }
 
+// A "~" ends a line whose last word carries on.
+fn passes_with(texts: [Str], required: [Text]) -> Bool {
+  size = TypeSize { em: 1, line_height: 1 }
+  lines =
+    texts.map(text => Line { text: text.trim_suffix("~"), size, carries_on: text.ends_with("~") })
+  are_sound(
+    [Version { penalty: 0, lines }],
+    Space { width: 20, height: 3 },
+    Font.monospaced(),
+    required,
+  )
+}
+
+test "required wording may be broken at a hyphen, but can't gain or lose a space there" {
+  town: List<Text> = ["Stratford-upon-Avon"]
+  expect passes_with(["Stratford-~", "upon-~", "Avon"], town)
+  expect not passes_with(["Stratford-", "upon-Avon"], town)
+  expect not passes_with(["Stratford- upon-Avon"], town)
+  expect not passes_with(["Stratford-~", "upon-Avon"], ["Stratford- upon-Avon"])
+}
+
 // Puts brackets around each run of the letters and digits that these tests use.
 fn bracketed(text: Str) -> Text {
   text.chars

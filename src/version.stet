@@ -1,8 +1,9 @@
 // What a search returns.
 import ./layout { TypeSize }
 
-// The words of a line have one space between them, and none at either end.
-pub data Line { text: Text, size: TypeSize }
+// The words of a line have one space between them, and none at either end. If a line `carries_on`,
+// its last word was broken after a hyphen, and the next line follows it with no space.
+pub data Line { text: Text, size: TypeSize, carries_on: Bool = false }
 
 pub data Version { penalty: Int, lines: List<Line> }
 

@@ -142,7 +142,7 @@ fn is_too_wide(text: Str, size: TypeSize, space: Space, face: Face) -> Bool {
 
 fn typeset(one: Draft, space: Space, face: Face) -> Version? {
   var lines = List<Line>()
-  for Line { text, size } in one.paragraphs {
+  for Line { text, size, .. } in one.paragraphs {
     for i, word in text.words().list() {
       if is_too_wide(word, size, space, face) { return none }
       if i == 0 or is_too_wide("{lines[lines.size - 1].text} {word}", size, space, face) {

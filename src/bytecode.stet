@@ -28,6 +28,7 @@ pub type Action =
 pub data Op {
   run: Run = Run {},
   ends_line: Bool = false,
+  allows_break: Bool = false,  // The line may end after the run, though the word carries on.
   action: Action = :jump,
   operand: u32 = 0,
   scope: Scope = Scope {},  // This is where an `enter` or a `leave` comes from.
@@ -36,6 +37,9 @@ pub data Op {
 }
 
 pub fn Op.jump_to(to: Address) -> Op { Op { next: Edge { to } } }
+
+// Whether a line may end after an instruction's words, whatever follows them.
+pub inline fn Op.lets_line_end(self) -> Bool { @run.ends_word or @ends_line or @allows_break }
 
 // Code is written from its end back to its start, so every edge leads to a lower address. A branch
 // starts at `start`, in setting 0.
@@ -66,9 +70,7 @@ pub fn Code.add(edit self, op: Op) -> Address {
   proved require @is_well_formed() and @can_hold(op)
   claim @is_well_formed() and identical(@words, old @words)
 
-  if op.action is :jump and op.run.is_empty() and not op.run.ends_word and not op.ends_line {
-    return op.next.to
-  }
+  if op.action is :jump and op.run.is_empty() and not op.lets_line_end() { return op.next.to }
 
   @ops.push(op)
   u32(@ops.size - 1)

@@ -38,6 +38,7 @@ type Branch {
   output: Output = Output {},
   pen: Pen = Pen {},
   // The last word is open if the next run could add to it. It starts at this byte of the output.
+  // If it may be broken, these are for what follows the last place where it may.
   open_width: Int = no_word,
   open_start: u32 = 0,
 }
@@ -346,6 +347,10 @@ inline fn Machine.write(edit self, edit branch: Branch, op: Op) -> Bool {
   }
 
   if not op.run.is_empty() and not @set(edit branch, op.run) { return false }
+  if op.allows_break {
+    (branch.open_width, branch.open_start) = (min(branch.open_width, 0), branch.output.size)
+  }
+
   if op.run.ends_word or op.ends_line { branch.open_width = no_word }
   if op.ends_line { branch.pen = branch.pen.end_line() }
   prove branch.setting >= @grids.size or @after_op(old branch) == some(branch.progress())

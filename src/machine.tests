@@ -31,6 +31,18 @@ test "each branch that fits is a version, cheapest first" {
   expect run(opening_day(), 8, 1) == :nothing_fits
 }
 
+test "where an instruction allows a break, only the rest of the word goes down to the next line" {
+  var program = compiled(:sequence([:text("In Ross-"), :choice([(:text("on-Wye"), 0)])]))
+  expect run(program, 10, 2) == :nothing_fits
+
+  program.code.ops[program.code.start.to].allows_break = true
+  var broken = version(0, ["In Ross-", "on-Wye"])
+  broken.lines[0].carries_on = true
+  expect run(program, each(8, 13), 2) == :found([broken])
+  expect run(program, 14, 1) == :found([version(0, ["In Ross-on-Wye"])])
+  expect run(program, 5, 9) == :nothing_fits
+}
+
 test "a branch that pays waits for the cheaper ones" {
   program = compiled(:choice([(:text("dear"), 3), (:text("cheap"), 1)]))
   expect run(program, 9, 1) == :found([version(1, ["cheap"]), version(3, ["dear"])])

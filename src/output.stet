@@ -1,6 +1,7 @@
 // What the branches have written. Each turn that a branch runs for adds a segment to one tape, and
 // a segment points to the one that it carries on from. So a fork shares all of its parent's output
-// by copying a few numbers. Every word has a space before it, even at the start of a line.
+// by copying a few numbers. Every word has a space before it, even at the start of a line. So a
+// line that starts with no space has the rest of a word that was broken.
 import ./layout { TypeSize }
 import ./version { Line }
 import ./words { Run, Words, hash_base }
@@ -77,7 +78,7 @@ pub inline fn Outputs.write(
   output.hash = output.hash *% scale +% run.hash.sum *% (size *% 2 +% 1)
 }
 
-// Begins a line with the word whose space is at this byte of the output.
+// Begins a line at this byte of the output, which is a word's space or else follows a hyphen.
 pub inline fn Outputs.start_line(edit self, edit output: Output, start: u32, size: u32) {
   require output.line < @starts.size
 
@@ -150,12 +151,18 @@ fn Outputs.bytes(self, segment: u32, start: u32, end: u32) -> [u8] {
 
 pub fn Outputs.lines(self, output: Output, sizes: Set<TypeSize>) -> List<Line> {
   text = @text(output)
-  var lines = List<Line>(), line = output.line, end = Int(output.size)
+  var lines = List<Line>(), line = output.line, end = Int(output.size), carries_on = false
   lines.reserve(output.line_count)
   while line != 0 {
     LineStart { before, start, size } = @starts[line]
-    lines.push(Line { text: text[Int(start) + 1..end], size: sizes.key_at(size) })
-    (line, end) = (before, Int(start))
+    starts_word = text[start] == ' '
+    lines.push(Line {
+      text: text[Int(start) + Int(starts_word)..end],
+      size: sizes.key_at(size),
+      carries_on,
+    })
+
+    (line, end, carries_on) = (before, Int(start), not starts_word)
   }
 
   lines.reverse()

@@ -64,7 +64,7 @@ inline fn Plans.add(edit self, at: Address, op: Op, code: Code) {
     } else {
       plan.station = first.station
       plan.rows.most = max(op.next.penalty + first.rows.most, other.penalty + second.rows.most)
-      if not op.run.ends_word and not op.ends_line { plan.trail = min(first.lead, second.lead) }
+      if not op.lets_line_end() { plan.trail = min(first.lead, second.lead) }
     }
   }
 
@@ -144,7 +144,7 @@ pub spec fn is_planned(plans: [Plan], code: Code, at: Int) -> Bool {
   plan.scope == scope_at(code, at)
     and plan.station <= at
     and plans[plan.station].station == plan.station
-    and (plan.trail == 0 or (plan.station != at and not op.run.ends_word and not op.ends_line))
+    and (plan.trail == 0 or (plan.station != at and not op.lets_line_end()))
     and (plan.lead == 0
       or if op.run.is_empty() {
         plan.lead == plan.trail

@@ -5,6 +5,7 @@ import ./layout { Grid, Pen, has_as_much_room, no_word }
 import ./words { Word }
 
 // How far a branch has got on the page. Its last word is open if the next run could add to it.
+// `open_width` is for as much of that word as would have to move down to a new line with it.
 pub spec data Progress { pen: Pen, open_width: Int = no_word, line_count: Int = 0 }
 
 // Whether setting words on this grid could have led here.
@@ -51,7 +52,13 @@ pub spec fn Progress.after_words(self, words: [Word], is_joined: Bool, grid: Gri
 pub spec fn Progress.after_ending(self, op: Op) -> Progress {
   Progress {
     pen: if op.ends_line { @pen.end_line() } else { @pen },
-    open_width: if op.ends_line or op.run.ends_word { no_word } else { @open_width },
+    open_width: if op.ends_line or op.run.ends_word {
+      no_word
+    } else if op.allows_break {
+      min(@open_width, 0)
+    } else {
+      @open_width
+    },
     line_count: @line_count,
   }
 }

@@ -94,6 +94,7 @@ pub fn Point.after_words(self, sample: Sample, edit line_count: u32) -> Point? {
   }
 
   line_count += u32((point.pen.bottom - @pen.bottom) / grid.line_height)
+  if op.allows_break and point.open_width is not none { point.open_width = 0 }
   if op.run.ends_word or op.ends_line { point.open_width = none }
   if op.ends_line { point.pen = point.pen.end_line() }
   point

@@ -88,6 +88,10 @@ pub fn optional(take part: Part, penalty: Penalty) -> Part {
 // choice that comes before any in the part. A `sized` part inside this one has its own size.
 pub fn sized(take sizes: List<(TypeSize, Penalty)>, take part: Part) -> Part { :sized(sizes, part) }
 
+// Lets a line end after any "-" in the part that's printed between two letters, whichever parts
+// those come from. That line `carries_on`.
+pub fn breakable(take part: Part) -> Part { :breakable(part) }
+
 // Compiled copy, which can be fitted any number of times.
 pub type Advert { program: Program, requirements: List<Wording> }
   claim @program.code.is_well_formed()

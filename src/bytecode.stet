@@ -23,12 +23,16 @@ pub type Action =
   | call    // Stands for the field `operand`, until that's been filled in.
   | accept  // What this branch has set is a version.
 
+// The marks that are around an instruction's words or field.
+pub data Marks { is_breakable: Bool = false }
+
 // An instruction sets a run of words, may end the line, and then acts. A branch dies if the words
 // don't fit.
 pub data Op {
   run: Run = Run {},
   ends_line: Bool = false,
   allows_break: Bool = false,  // The line may end after the run, though the word carries on.
+  marks: Marks = Marks {},     // These are applied before a search, and the machine ignores them.
   action: Action = :jump,
   operand: u32 = 0,
   scope: Scope = Scope {},  // This is where an `enter` or a `leave` comes from.

@@ -1,7 +1,7 @@
 // Turns copy into bytecode.
 import ./abbreviation { Abbreviation, BlankAbbreviation, tidied }
 import ./area { Area, is_least }
-import ./bytecode { Address, Code, Edge, Field, Op, Program, Scope, Setting }
+import ./bytecode { Address, Code, Edge, Field, Marks, Op, Program, Scope, Setting }
 import ./font { Font, MissingGlyph }
 import ./layout { TypeSize }
 import ./part { Part, Penalty }
@@ -64,6 +64,7 @@ fn validate(part: Part, font: Font, edit fields: Set<Field>)
       if sizes.is_empty() { fail EmptyChoice {} }
       validate(inner, font, edit fields)
     }
+    :breakable(inner) => validate(inner, font, edit fields)
   }
 }
 
@@ -73,7 +74,13 @@ fn tidy_field(name: Str, approved: [Abbreviation]) -> Field fails BlankAbbreviat
 
 // The copy is compiled from its end. `op` is the earliest instruction so far, and it isn't added to
 // the code while it can still take more text. It's to set `texts`, which has the last one first.
-type Compiler { program: Program, op: Op, texts: List<Text> = [], scope: Scope = Scope {} }
+type Compiler {
+  program: Program,
+  op: Op,
+  texts: List<Text> = [],
+  scope: Scope = Scope {},
+  marks: Marks = Marks {},
+}
   claim @program.code.is_well_formed() and (@op.ends_line or @op.action is not :enter | :leave)
 
 // Puts a part ahead of what's been compiled. Returns the penalty that it has whatever is chosen,
@@ -117,6 +124,13 @@ fn Compiler.emit(edit self, part: Part) -> Size fails BlankAbbreviation | Missin
       @end_line()
       return size_penalty + inner_penalty
     }
+    :breakable(inner) => {
+      outer = @marks
+      @change_marks(Marks { is_breakable: true })
+      penalty = @emit(inner)
+      @change_marks(outer)
+      return penalty
+    }
   }
 
   0
@@ -127,10 +141,18 @@ fn Compiler.seal(edit self) -> Address fails MissingGlyph {
   var wording = ""
   for text in reverse @texts { join_onto(edit wording, text) }
   @op.run = @program.code.words.add(wording, @program.font)
+  @op.marks = @marks
   @texts.clear()
   address = @program.code.add(@op)
   @op = Op.jump_to(address)
   address
+}
+
+fn Compiler.change_marks(edit self, marks: Marks) fails MissingGlyph {
+  if marks == @marks { return }
+
+  _ = @seal()
+  @marks = marks
 }
 
 fn Compiler.end_line(edit self) fails MissingGlyph {
@@ -174,6 +196,7 @@ fn Compiler.call(edit self, field: Field) fails MissingGlyph {
   next = Edge { to: @seal() }
   @op = Op.jump_to(@program.code.add(Op {
     run: Run { is_joined: true },
+    marks: @marks,
     action: :call,
     operand,
     next,

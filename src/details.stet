@@ -1,7 +1,8 @@
 // Fills in an advertisement's fields with one coordinator's details. Just before a search, the code
 // is copied, with each call replaced by the instructions that set its field. Only then is it known
-// which full stops can meet.
+// where lines may end, and which full stops can meet.
 import ./abbreviation { Abbreviation, shorten }
+import ./breaks { apply_marks }
 import ./bytecode { Address, Code, Edge, Op, Program }
 import ./font { Font, MissingGlyph }
 import ./part { Penalty }
@@ -43,7 +44,9 @@ pub fn filled_in(program: Program, details: Details) -> Code fails MissingDetail
     if op.action is :call {
       value = Run { ..values[op.operand], is_joined: op.run.is_joined, ends_word: false }
       abbreviations = program.fields.key_at(op.operand).abbreviations
+      first = code.ops.size
       moved[address] = add_value(edit code, value, abbreviations, program.font, next)
+      for added in first..code.ops.size { code.ops[added].marks = op.marks }
     } else {
       moved[address] = u32(code.ops.size)
       code.ops.push(op)
@@ -53,6 +56,7 @@ pub fn filled_in(program: Program, details: Details) -> Code fails MissingDetail
   }
 
   code.start = Edge { ..program.code.start, to: moved[program.code.start.to] }
+  apply_marks(edit code, program.font)
   share_stops(edit code, program.font)
   code
 }

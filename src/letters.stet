@@ -2,9 +2,12 @@
 import unicode
 
 // Letters without case aren't counted, since Chinese and Japanese have no spaces between words.
-fn is_letter_or_digit(char: Char) -> Bool {
+fn is_letter(char: Char) -> Bool {
   unicode.category(char) is :uppercase_letter | :lowercase_letter | :titlecase_letter
-    | :decimal_number
+}
+
+fn is_letter_or_digit(char: Char) -> Bool {
+  is_letter(char) or unicode.category(char) is :decimal_number
 }
 
 pub const max_char_size = 4
@@ -18,11 +21,21 @@ pub fn begins_with_letter_or_digit(text: [u8]) -> Bool {
 pub fn ends_with_letter_or_digit(text: [u8]) -> Bool {
   claim never panics
 
+  last_char(text) is some(char) and is_letter_or_digit(char)
+}
+
+pub fn begins_with_letter(text: [u8]) -> Bool {
+  text.decode_char(0) is some((char, _)) and is_letter(char)
+}
+
+pub fn ends_with_letter(text: [u8]) -> Bool { last_char(text) is some(char) and is_letter(char) }
+
+fn last_char(text: [u8]) -> Char? {
   for size in 1..=max_char_size {
-    if text.decode_char(text.size - size) is some((char, _)) { return is_letter_or_digit(char) }
+    if text.decode_char(text.size - size) is some((char, _)) { return char }
   }
 
-  false
+  none
 }
 
 // Whether there's a letter or a digit on each side of this place in a text.

@@ -14,3 +14,4 @@ pub type Part =
   | sequence(List<Part>)
   | choice(List<(Part, Penalty)>)
   | sized(List<(TypeSize, Penalty)>, Part)
+  | breakable(Part)

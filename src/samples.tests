@@ -23,7 +23,7 @@ pub fn Sample.new(seed: u64, choices: Int) -> Sample {
   font = writer.font()
   part: Part = :sequence(List.filled_by(choices, _ => writer.part(3)))
   program = compile(part, font, writer.type_size())
-  code = filled_in(program, Map.of_pairs([("town", "a bb, a cc")]))
+  code = filled_in(program, Map.of_pairs([("town", "a bb, a cc b-a")]))
   space = Space {
     width: 4 + writer.rng.below(40),
     height: writer.rng.below(3 * choices * height_unit),
@@ -39,7 +39,7 @@ pub fn Sample.new(seed: u64, choices: Int) -> Sample {
 // The forecast has to round the widths of the finer font. A space or a comma may have no width.
 fn Writer.font(edit self) -> Font {
   em = [1, 1, 21_000][@rng.below(3)]
-  Font.proportional(em, Map.of_pairs(" ,.abc".chars.map(char => {
+  Font.proportional(em, Map.of_pairs(" ,.-abc".chars.map(char => {
     ems = if char is ' ' | ',' { @rng.below(2) } else { 1 + @rng.below(2) }
     (char, u16(ems * em + @rng.below(min(em, 3))))
   })))
@@ -58,11 +58,12 @@ fn Writer.alternatives(edit self, most: Int) -> Int {
 }
 
 fn Writer.part(edit self, depth: Int) -> Part {
-  match if depth == 0 { 0 } else { @rng.below(24) } {
+  match if depth == 0 { 0 } else { @rng.below(27) } {
     0..=4 => :text(
       [
         " a", " bb cc", " abca ", "c", ",", "ab c", " cc a abc", " ", "", ".", " c.", ". a",
-      ][@rng.below(12)]
+        "-", " b-", "a-cc-b",
+      ][@rng.below(15)]
     )
     5 => :line_break
     6 => :field("town", List.filled_by(@alternatives(2) - 1, _ => {
@@ -71,6 +72,7 @@ fn Writer.part(edit self, depth: Int) -> Part {
     7..=9 =>
       :sized(List.filled_by(@alternatives(4), _ => (@type_size(), @penalty())), @part(depth - 1))
     10..=13 => :sequence(List.filled_by(3, _ => @part(depth - 1)))
+    14..=16 => :breakable(@part(depth))
     else => :choice(List.filled_by(@alternatives(3), _ => (@part(@rng.below(depth)), @penalty())))
   }
 }

@@ -14,3 +14,17 @@ pub fn shown(outcome: Outcome) -> List<Text> {
 pub fn best(part: Part, width: Int, height: Int, details: List<(Text, Text)> = []) -> List<Text> {
   shown(advert(part).fit(Space { width, height }, Map.of_pairs(details), count: 10))
 }
+
+// Lists the best five versions in a box three lines high, or none if nothing fits. A line ends in
+// " ~ " if its last word carries on, and any penalty comes last, as in "Open / Mon- ~ Sat (2)".
+pub fn listed(part: Part, width: Int, detail: Str = "") -> List<Text> {
+  details = Map.of_pairs([(copy "detail", copy detail)])
+  outcome = advert(part).fit(Space { width, height: 3 }, details, count: 5)
+  expect outcome is not :out_of_budget(_)
+
+  outcome.versions().map(version => {
+    lines = version.lines.map(line => line.text + if line.carries_on { " ~ " } else { " / " })
+    wording = copy lines.join("").trim_suffix(" / ")
+    if version.penalty == 0 { wording } else { "{wording} ({version.penalty})" }
+  })
+}

@@ -16,16 +16,25 @@ const letters: List<(Char, u16)> = [(' ', 1), ('a', 1), ('b', 2), ('c', 3), ('é
 
 const usual = Face {
   units_per_em: 3,
-  advances: letters + ",.;:!?)(-'".chars.map(mark => (mark, u16(Int(mark) % 2))),
+  advances: letters + ",.;:!?)(-'1".chars.map(mark => (mark, u16(Int(mark) % 2))),
 }
 
 // One way to make the choices. Each paragraph starts on a new line.
-data Draft { penalty: Int = 0, paragraphs: List<Line>, required: List<Marked> = [] }
+data Draft { penalty: Int = 0, paragraphs: List<Paragraph>, required: List<Marked> = [] }
+
+data Paragraph { text: Text, size: TypeSize, breakable: List<Stretch> = [] }
+
+// The bytes of a paragraph that a marked part printed.
+data Stretch { start: Int = 0, end: Int }
+
+fn moved(stretches: [Stretch], offset: Int) -> List<Stretch> {
+  stretches.map(stretch => Stretch { start: stretch.start + offset, end: stretch.end + offset })
+}
 
 // Required wording, and the bytes of a paragraph that it's printed in.
 data Marked { wording: Wording, paragraph: Int = 0, start: Int = 0, size: Int }
 
-fn draft(text: Str, size: TypeSize) -> Draft { Draft { paragraphs: [Line { text, size }] } }
+fn draft(text: Str, size: TypeSize) -> Draft { Draft { paragraphs: [Paragraph { text, size }] } }
 
 fn required_draft(text: Str, size: TypeSize, wording: Wording) -> Draft {
   Draft { ..draft(text, size), required: [Marked { wording, size: text.size }] }
@@ -42,6 +51,7 @@ fn followed_by(first: Draft, second: Draft) -> Draft {
   last = paragraphs.size - 1
   paragraphs[last].text = joined(paragraphs[last].text, second.paragraphs[0].text)
   join = paragraphs[last].text.size - second.paragraphs[0].text.size
+  paragraphs[last].breakable.extend(moved(second.paragraphs[0].breakable, join))
   paragraphs.extend(second.paragraphs[1..])
   required = first.required + second.required.map(marked => Marked {
     ..marked,
@@ -77,7 +87,7 @@ fn spellings(words: [Str], abbreviations: [Abbreviation]) -> List<(List<Text>, I
 
 // Returns every draft, in the order of the choices.
 fn drafts(part: Part, size: TypeSize, details: Details) -> List<Draft> {
-  blank = Line { text: "", size }
+  blank = Paragraph { text: "", size }
   match part {
     :text(text) => [draft(text, size)]
     :required(text) => [required_draft(text, size, :text(text.words().list().join(" ")))]
@@ -93,6 +103,16 @@ fn drafts(part: Part, size: TypeSize, details: Details) -> List<Draft> {
         Draft { ..one, paragraphs: [blank] + one.paragraphs + [blank], required }
       })
     })
+    :breakable(inner) => {
+      var all = drafts(inner, size, details)
+      for edit one in all {
+        for edit paragraph in one.paragraphs {
+          paragraph.breakable.push(Stretch { end: paragraph.text.size })
+        }
+      }
+
+      all
+    }
     :sequence(parts) => {
       var all: List<Draft> = [draft("", size)]
       for inner in parts {
@@ -128,10 +148,11 @@ fn run_into(part: Part) -> Set<Wording> {
   found
 }
 
-fn is_inside_word(text: Str, at: Int) -> Bool {
-  alphabet = ["a", "b", "c", "é"]
-  alphabet.any(letter => text[..at].ends_with(letter))
-    and alphabet.any(letter => text[at..].starts_with(letter))
+fn is_inside_word(text: Str, at: Int) -> Bool { is_between("abcé1", text, at, at) }
+
+fn is_between(alphabet: Str, text: Str, start: Int, end: Int) -> Bool {
+  alphabet.chars.any(char => text[..start].ends_with("{char}"))
+    and alphabet.chars.any(char => text[end..].starts_with("{char}"))
 }
 
 fn is_too_wide(text: Str, size: TypeSize, space: Space, face: Face) -> Bool {
@@ -140,15 +161,42 @@ fn is_too_wide(text: Str, size: TypeSize, space: Space, face: Face) -> Bool {
   units * size.em > space.width * face.units_per_em
 }
 
+// Whether a line may end with the byte before `at`.
+fn Paragraph.may_end_at(self, at: Int) -> Bool {
+  if @text[at - 1].is_space() { return false }
+  if at == @text.size or @text[at].is_space() { return true }
+
+  @text[at - 1] == '-'
+    and @breakable.any(stretch => stretch.start < at <= stretch.end)
+    and is_between("abcé", @text, at - 1, at)
+}
+
+// Returns the wording up to each place where a line may end, and whether a space comes before it.
+fn Paragraph.pieces(self) -> List<(Text, Bool)> {
+  var pieces = List<(Text, Bool)>(), start = 0
+  for at in 1..=@text.size {
+    if @may_end_at(at) {
+      pieces.push((@text[start..at].words().list().join(" "), @text[start].is_space()))
+      start = at
+    }
+  }
+
+  pieces
+}
+
 fn typeset(one: Draft, space: Space, face: Face) -> Version? {
   var lines = List<Line>()
-  for Line { text, size, .. } in one.paragraphs {
-    for i, word in text.words().list() {
-      if is_too_wide(word, size, space, face) { return none }
-      if i == 0 or is_too_wide("{lines[lines.size - 1].text} {word}", size, space, face) {
-        lines.push(Line { text: word, size })
+  for paragraph in one.paragraphs {
+    size = paragraph.size
+    for i, (piece, is_spaced) in paragraph.pieces() {
+      if is_too_wide(piece, size, space, face) { return none }
+
+      more = if is_spaced { " {piece}" } else { piece }
+      if i == 0 or is_too_wide(lines[lines.size - 1].text + more, size, space, face) {
+        if i > 0 { lines[lines.size - 1].carries_on = not is_spaced }
+        lines.push(Line { text: piece, size })
       } else {
-        lines[lines.size - 1].text.add(" {word}")
+        lines[lines.size - 1].text.add(more)
       }
     }
   }
@@ -158,7 +206,16 @@ fn typeset(one: Draft, space: Space, face: Face) -> Version? {
 }
 
 fn wording(version: Version) -> List<Line> {
-  version.lines.flat_map(line => line.text.words().map(text => Line { text, size: line.size }))
+  var words = List<Line>(), unbroken = ""
+  for line in version.lines {
+    unbroken.add(line.text)
+    if not line.carries_on {
+      words.extend(unbroken.words().map(text => Line { text, size: line.size }))
+      unbroken.clear()
+    }
+  }
+
+  words
 }
 
 // Returns every version that fits, best first.
@@ -179,6 +236,7 @@ type Writer {
   rng: random.Rng,
   scale: Int,
   stops_in_ten: Int,
+  marked_in_ten: Int,
   choices_left: Int = 6,
   tallest: Int? = none,
   details: Details = Map(),
@@ -189,7 +247,8 @@ fn Writer.new(seed: u64) -> Writer {
   var rng = random.new(seed)
   scale = [1, 1, 1, 9, 1000, 199_999_999][rng.below(6)]
   stops_in_ten = [0, 0, 1, 4, 8][rng.below(5)]
-  Writer { rng, scale, stops_in_ten }
+  marked_in_ten = [0, 0, 1, 3, 5][rng.below(5)]
+  Writer { rng, scale, stops_in_ten, marked_in_ten }
 }
 
 // Some copy has no full stops at the ends of its wording, and some has them nearly everywhere.
@@ -201,10 +260,17 @@ fn Writer.with_stops(edit self, text: Str) -> Text {
   ends.join(text)
 }
 
+fn Writer.hyphenated(edit self) -> Text {
+  ["-", "a-", "-b", "é-é", "a-b-c", "1-a-1"][@rng.below(6)]
+}
+
 fn Writer.text(edit self) -> Text {
+  if @rng.below(10) < @marked_in_ten { return @hyphenated() }
+
   var text = ""
   for _ in 0..@rng.below(5) {
     text.add(["a", "b", "c", "é", ",", " ", " ", " a ", "\t\r\n"][@rng.below(9)])
+    if @rng.below(10) < @marked_in_ten { text.add(@hyphenated()) }
   }
 
   @with_stops(text)
@@ -229,7 +295,11 @@ fn Writer.alternatives(edit self) -> Int {
 fn Writer.abbreviations(edit self) -> List<Abbreviation> {
   List.filled_by(@alternatives() - 1, _ => {
     full = ["a", "cc", "a cc", "cc a", "cc."][@rng.below(5)]
-    Abbreviation { full, short: @with_stops(["a", "b", "a a"][@rng.below(3)]), penalty: @penalty() }
+    Abbreviation {
+      full,
+      short: @with_stops(["a", "b", "a a", "a-a"][@rng.below(4)]),
+      penalty: @penalty(),
+    }
   })
 }
 
@@ -240,7 +310,9 @@ fn Writer.marks(edit self) -> Text {
 }
 
 fn Writer.value(edit self) -> Text {
-  List.filled_by(@rng.below(4), _ => ["a", "cc", "cc", "\nacc"][@rng.below(4)] + @marks()).join(" ")
+  List
+    .filled_by(@rng.below(4), _ => ["a", "cc", "cc", "\nacc", "a-cc"][@rng.below(5)] + @marks())
+    .join(" ")
 }
 
 fn Writer.required(edit self) -> Part {
@@ -269,6 +341,7 @@ fn Writer.separator(edit self) -> Part {
 }
 
 fn Writer.part(edit self, depth: Int) -> Part {
+  if @rng.below(10) < @marked_in_ten { return :breakable(@part(depth)) }
   if @rng.below(12) == 0 { return @required() }
 
   match if depth == 0 { @rng.below(3) } else { @rng.below(14) } {
@@ -492,5 +565,24 @@ test "it finds the same when short copy fills its space exactly" (seed: u64) {
   for width in 0..30 {
     space = Space { width, height: base_size.line_height }
     expect ad.fit(space, writer.details, 7) == finished(plain_fit(all, space, face).first_items(7))
+  }
+}
+
+// Short copy in a narrow box ends a line nearly everywhere that it may.
+test "it finds the same when marked copy is set at every width" (seed: u64) {
+  var writer = Writer.new(seed)
+  _ = writer.careless()
+  writer.marked_in_ten = 4
+  for _ in 0..6 {
+    writer.choices_left = 3
+    part: Part = :sequence(List.filled_by(4, _ => writer.part(writer.rng.below(3))))
+    all = drafts(part, base_size, writer.details)
+    if not uncertain(all).is_empty() { continue }
+
+    ad = compiled(part)
+    for width in 1..24 {
+      space = writer.tight_space(all, width, usual)
+      expect ad.fit(space, writer.details, 7) == finished(plain_fit(all, space).first_items(7))
+    }
   }
 }

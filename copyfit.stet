@@ -92,6 +92,10 @@ pub fn sized(take sizes: List<(TypeSize, Penalty)>, take part: Part) -> Part { :
 // those come from. That line `carries_on`.
 pub fn breakable(take part: Part) -> Part { :breakable(part) }
 
+// Lets no line end between the first and last characters that the part prints, leaving white space
+// aside, even at a breakable hyphen.
+pub fn kept_together(take part: Part) -> Part { :kept_together(part) }
+
 // Compiled copy, which can be fitted any number of times.
 pub type Advert { program: Program, requirements: List<Wording> }
   claim @program.code.is_well_formed()

@@ -104,7 +104,7 @@ fn covered(part: Part, font: Font, unit: Area) -> Area fails MissingGlyph {
       )
       covered(inner, font, among(units))
     }
-    :breakable(inner) => covered(inner, font, unit)
+    :breakable(inner) | :kept_together(inner) => covered(inner, font, unit)
   }
 }
 

@@ -8,20 +8,30 @@ import ./words { Run, Words }
 // What a branch last printed. A `hyphen` is a breakable one that follows a letter.
 type Last = space | letter | hyphen | other
 
-// All that the marks need to know of how a branch got to an instruction.
-data Context { last: Last = :space }
+// All that the marks need to know of how a branch got to an instruction. It `is_held` from a kept
+// part's first character to that part's end. A space is then put off, until it's known whether the
+// part prints any more.
+data Context { last: Last = :space, is_held: Bool = false }
 
-const context_count = 4
+const context_count = 8
 
-inline fn Context.number(self) -> Int { Int(@last) }
+inline fn Context.number(self) -> Int { Int(@last) * 2 + Int(@is_held) }
 
-inline fn Context.numbered(number: Int) -> Context { Context { last: Last.all[number] } }
+inline fn Context.numbered(number: Int) -> Context {
+  Context { last: Last.all[number / 2], is_held: number % 2 == 1 }
+}
 
 // Where an instruction has gone, for each context that it can be reached in.
 type Entries = [Address; context_count]
 
 // What a context can change about an instruction.
-data Twin { next: Address, other: Address, joins_hyphen_to_letter: Bool }
+data Twin {
+  next: Address,
+  other: Address,
+  joins_hyphen_to_letter: Bool,
+  begins_with_kept_space: Bool,
+  ends_word: Bool,
+}
 
 // Rewrites code whose fields have been filled in, so that its lines can end just where its marks
 // allow. An instruction gets a twin for each context that changes it, or changes where it leads.
@@ -78,7 +88,11 @@ fn contexts_by_address(code: Code) -> List<[Bool; context_count]> {
 }
 
 inline fn Context.after(self, op: Op, words: Words) -> Context {
-  Context { last: @last_after(op, words) }
+  Context { last: @last_after(op, words), is_held: @is_held_in(op) and not op.marks.ends_kept }
+}
+
+inline fn Context.is_held_in(self, op: Op) -> Bool {
+  @is_held or (op.marks.is_kept and not op.run.is_empty())
 }
 
 inline fn Context.last_after(self, op: Op, words: Words) -> Last {
@@ -101,7 +115,7 @@ inline fn Context.touches(self, last: Last, run: Run) -> Bool {
 }
 
 inline fn Context.may_break_before(self, run: Run, words: Words) -> Bool {
-  @touches(:hyphen, run) and begins_with_letter(words.spelling(run.first, run.end))
+  not @is_held and @touches(:hyphen, run) and begins_with_letter(words.spelling(run.first, run.end))
 }
 
 inline fn Context.twin_of(self, op: Op, words: Words, moved: [Entries]) -> Twin {
@@ -112,6 +126,14 @@ inline fn Context.twin_of(self, op: Op, words: Words, moved: [Entries]) -> Twin 
     joins_hyphen_to_letter: op.marks.is_breakable
       and @touches(:letter, op.run)
       and words.spelling(op.run.first, op.run.end).starts_with("-"),
+    begins_with_kept_space: @is_held
+      and not op.run.is_empty()
+      and (@last is :space or not op.run.is_joined),
+    ends_word: if @is_held_in(op) {
+      op.marks.ends_kept and after.last is :space
+    } else {
+      op.run.ends_word
+    },
   }
 }
 
@@ -124,9 +146,30 @@ inline fn add_twin(edit code: Code, op: Op, twin: Twin, font: Font) -> Address f
 
   var changed = op
   (changed.next.to, changed.other.to) = (twin.next, twin.other)
-  if op.run.is_empty() or not op.marks.is_breakable { return code.add(changed) }
+  (changed.run.ends_word, changed.marks.ends_kept) = (twin.ends_word, false)
+  if op.run.is_empty() or op.marks == Marks {} {
+    code.add(changed)
+  } else if op.marks.is_kept {
+    add_as_one_word(edit code, changed, twin.begins_with_kept_space, font)
+  } else {
+    add_in_pieces(edit code, changed, twin.joins_hyphen_to_letter, font)
+  }
+}
 
-  add_in_pieces(edit code, changed, twin.joins_hyphen_to_letter, font)
+// Adds an instruction with its run as one word. A space at its start joins it to the word before.
+fn add_as_one_word(edit code: Code, op: Op, begins_with_space: Bool, font: Font) -> Address
+    fails MissingGlyph {
+  proved require code.is_well_formed() and code.can_hold(op)
+  claim if succeeds { code.is_well_formed() }
+  claim every run: Run {
+    if (old code).words.has(run) { code.words.has(run) }
+  }
+
+  wording =
+    (if begins_with_space { " " } else { "" }) + code.words.spelling(op.run.first, op.run.end)
+  word = code.words.add_unbroken(wording, font)
+  is_joined = begins_with_space or op.run.is_joined
+  code.add(Op { ..op, run: Run { ..word, is_joined, ends_word: op.run.ends_word } })
 }
 
 // Adds an instruction with its run cut after each hyphen that's between letters, and returns where

@@ -23,8 +23,9 @@ pub type Action =
   | call    // Stands for the field `operand`, until that's been filled in.
   | accept  // What this branch has set is a version.
 
-// The marks that are around an instruction's words or field.
-pub data Marks { is_breakable: Bool = false }
+// The marks that are around an instruction's words or field. Every way through a kept part ends at
+// one instruction, which `ends_kept` unless another kept part is around that one.
+pub data Marks { is_breakable: Bool = false, is_kept: Bool = false, ends_kept: Bool = false }
 
 // An instruction sets a run of words, may end the line, and then acts. A branch dies if the words
 // don't fit.
@@ -74,7 +75,12 @@ pub fn Code.add(edit self, op: Op) -> Address {
   proved require @is_well_formed() and @can_hold(op)
   claim @is_well_formed() and identical(@words, old @words)
 
-  if op.action is :jump and op.run.is_empty() and not op.lets_line_end() { return op.next.to }
+  if op.action is :jump
+      and op.run.is_empty()
+      and not op.lets_line_end()
+      and not op.marks.ends_kept {
+    return op.next.to
+  }
 
   @ops.push(op)
   u32(@ops.size - 1)

@@ -64,7 +64,7 @@ fn validate(part: Part, font: Font, edit fields: Set<Field>)
       if sizes.is_empty() { fail EmptyChoice {} }
       validate(inner, font, edit fields)
     }
-    :breakable(inner) => validate(inner, font, edit fields)
+    :breakable(inner) | :kept_together(inner) => validate(inner, font, edit fields)
   }
 }
 
@@ -124,9 +124,13 @@ fn Compiler.emit(edit self, part: Part) -> Size fails BlankAbbreviation | Missin
       @end_line()
       return size_penalty + inner_penalty
     }
-    :breakable(inner) => {
+    :breakable(inner) | :kept_together(inner) => {
       outer = @marks
-      @change_marks(Marks { is_breakable: true })
+      @change_marks(Marks {
+        is_breakable: outer.is_breakable or part is :breakable(_),
+        is_kept: outer.is_kept or part is :kept_together(_),
+      })
+
       penalty = @emit(inner)
       @change_marks(outer)
       return penalty
@@ -141,7 +145,7 @@ fn Compiler.seal(edit self) -> Address fails MissingGlyph {
   var wording = ""
   for text in reverse @texts { join_onto(edit wording, text) }
   @op.run = @program.code.words.add(wording, @program.font)
-  @op.marks = @marks
+  @op.marks = Marks { ..@marks, ends_kept: @op.marks.ends_kept }
   @texts.clear()
   address = @program.code.add(@op)
   @op = Op.jump_to(address)
@@ -152,6 +156,7 @@ fn Compiler.change_marks(edit self, marks: Marks) fails MissingGlyph {
   if marks == @marks { return }
 
   _ = @seal()
+  @op.marks.ends_kept = marks.is_kept and not @marks.is_kept
   @marks = marks
 }
 

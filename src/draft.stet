@@ -32,7 +32,7 @@ pub spec fn draft(part: Part, picks: Picks, size: TypeSize) -> List<Piece> {
       edge = Piece { part: :line_break, size }
       [edge] + draft(inner, picks.at(0), picks.size_among(sizes) else size) + [edge]
     }
-    :breakable(inner) => draft(inner, picks, size)
+    :breakable(inner) | :kept_together(inner) => draft(inner, picks, size)
     else => [Piece { part, size }]
   }
 }

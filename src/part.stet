@@ -15,3 +15,4 @@ pub type Part =
   | choice(List<(Part, Penalty)>)
   | sized(List<(TypeSize, Penalty)>, Part)
   | breakable(Part)
+  | kept_together(Part)

@@ -32,7 +32,7 @@ pub spec fn may_have(part: Part, wording: Wording) -> Bool {
   match part {
     :sequence(parts) => any i in 0..parts.size { may_have(parts[i], wording) }
     :choice(alternatives) => any i in 0..alternatives.size { may_have(alternatives[i].0, wording) }
-    :sized(_, inner) | :breakable(inner) => may_have(inner, wording)
+    :sized(_, inner) | :breakable(inner) | :kept_together(inner) => may_have(inner, wording)
     else => is_marked_as(part, wording)
   }
 }
@@ -43,7 +43,7 @@ pub spec fn always_has(part: Part, wording: Wording) -> Bool {
     :sequence(parts) => any i in 0..parts.size { always_has(parts[i], wording) }
     :choice(alternatives) => alternatives.size > 0
       and every i in 0..alternatives.size { always_has(alternatives[i].0, wording) }
-    :sized(_, inner) | :breakable(inner) => always_has(inner, wording)
+    :sized(_, inner) | :breakable(inner) | :kept_together(inner) => always_has(inner, wording)
     else => is_marked_as(part, wording)
   }
 }
@@ -105,7 +105,8 @@ fn on_every_path(part: Part, edit marked: Set<Wording>) -> Set<Wording> {
     :text(_) | :field(_, _) | :line_break => Set()
     :required(text) => mark(:text(single_spaced(text)), edit marked)
     :required_field(name) => mark(:field(name), edit marked)
-    :sized(_, inner) | :breakable(inner) => on_every_path(inner, edit marked)
+    :sized(_, inner) | :breakable(inner) | :kept_together(inner) =>
+      on_every_path(inner, edit marked)
     :sequence(parts) => {
       var certain = Set<Wording>()
       for done, inner in parts {
@@ -203,7 +204,7 @@ pub spec fn avoiding(part: Part, wording: Wording) -> Picks {
       Picks { number, inner: [avoiding(alternatives[number].0, wording)] }
     }
     :sized(_, inner) => Picks { inner: [avoiding(inner, wording)] }
-    :breakable(inner) => avoiding(inner, wording)
+    :breakable(inner) | :kept_together(inner) => avoiding(inner, wording)
     else => Picks {}
   }
 }

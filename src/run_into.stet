@@ -109,7 +109,7 @@ fn riskiest_end(part: Part, before: Part) -> read Part fails RunInto {
       _ = riskiest_end(inner, edge)
       edge
     }
-    :breakable(inner) => riskiest_end(inner, before)
+    :breakable(inner) | :kept_together(inner) => riskiest_end(inner, before)
     :text(text) | :required(text) if text.is_empty() => before
     :text(_) | :required(_) | :field(_, _) | :required_field(_) | :line_break => {
       if ends_in_word(before) and begins_in_word(part) {

@@ -12,7 +12,13 @@ import ./part { Part, Penalty }
 pub data Sample { program: Program, code: Code, space: Space, grids: List<Grid> }
 
 // The units make the penalties and the heights small or vast.
-type Writer { rng: random.Rng, penalty_unit: Int, height_unit: Int, choices_left: Int }
+type Writer {
+  rng: random.Rng,
+  penalty_unit: Int,
+  height_unit: Int,
+  choices_left: Int,
+  is_kept: Bool = false,
+}
 
 pub fn Sample.new(seed: u64, choices: Int) -> Sample {
   var rng = random.new(seed)
@@ -58,21 +64,27 @@ fn Writer.alternatives(edit self, most: Int) -> Int {
 }
 
 fn Writer.part(edit self, depth: Int) -> Part {
-  match if depth == 0 { 0 } else { @rng.below(27) } {
+  match if depth == 0 { 0 } else { @rng.below(29) } {
     0..=4 => :text(
       [
         " a", " bb cc", " abca ", "c", ",", "ab c", " cc a abc", " ", "", ".", " c.", ". a",
         "-", " b-", "a-cc-b",
       ][@rng.below(15)]
     )
-    5 => :line_break
+    5 if not @is_kept => :line_break
     6 => :field("town", List.filled_by(@alternatives(2) - 1, _ => {
       Abbreviation { full: ["bb", "a bb", "a cc"][@rng.below(3)], short: "b", penalty: @penalty() }
     }))
-    7..=9 =>
+    7..=9 if not @is_kept =>
       :sized(List.filled_by(@alternatives(4), _ => (@type_size(), @penalty())), @part(depth - 1))
     10..=13 => :sequence(List.filled_by(3, _ => @part(depth - 1)))
     14..=16 => :breakable(@part(depth))
+    17..=18 => {
+      was_kept = replace(edit @is_kept, true)
+      inner = @part(depth)
+      @is_kept = was_kept
+      :kept_together(inner)
+    }
     else => :choice(List.filled_by(@alternatives(3), _ => (@part(@rng.below(depth)), @penalty())))
   }
 }

@@ -88,7 +88,12 @@ fn add_with_and_without_stop(edit code: Code, op: Op, font: Font) -> Entries fai
   }
 
   wording = copy code.words.spelling(op.run.first, op.run.end).trim_prefix(".")
-  rest = code.words.add(wording, font)
+  rest = if op.marks.is_kept {
+    code.words.add_unbroken(wording, font)
+  } else {
+    code.words.add(wording, font)
+  }
+
   jump = Op.jump_to(code.add(Op { ..op, run: Run {} }))
   Entries {
     usual: code.add(Op { ..jump, run: op.run }),

@@ -3,6 +3,7 @@ import unicode
 import ./font { Font, MissingGlyph }
 
 // `start` is where the space before the word is in the text, and the width is in the font's units.
+// Wording that's kept together counts as one word, with its spaces inside it.
 pub data Word { width: Size, start: u32, end: u32 }
 
 // Words that follow one another, with no choice between them.
@@ -57,18 +58,33 @@ pub fn Words.add(edit self, text: Str, font: Font) -> Run fails MissingGlyph {
   claim @gap_width == old @gap_width
 
   first = @list.size
-  for spelling in text.words() {
-    start = u32(@text.size)
-    @text.push(' ')
-    @text.add(spelling)
-    @list.push(Word { width: font.measure(spelling), start, end: u32(@text.size) })
-  }
+  for spelling in text.words() { @push(spelling, font) }
 
   Run {
     ..@run(first, @list.size),
     is_joined: text.bytes.first() is some(byte) and not byte.is_space(),
     ends_word: text.bytes.last() is some(byte) and byte.is_space(),
   }
+}
+
+// Returns a text as a run of one word, spaces and all, which is joined to the word before it.
+pub fn Words.add_unbroken(edit self, text: Str, font: Font) -> Run fails MissingGlyph {
+  claim if succeeds { @has(result) }
+  claim every run: Run {
+    if (old self).has(run) { @has(run) }
+  }
+
+  if text.is_empty() { return Run {} }
+
+  @push(text, font)
+  Run { ..@run(@list.size - 1, @list.size), is_joined: true }
+}
+
+inline fn Words.push(edit self, spelling: Str, font: Font) fails MissingGlyph {
+  start = u32(@text.size)
+  @text.push(' ')
+  @text.add(spelling)
+  @list.push(Word { width: font.measure(spelling), start, end: u32(@text.size) })
 }
 
 // Returns a run of words that have already been added.

@@ -22,7 +22,12 @@ const usual = Face {
 // One way to make the choices. Each paragraph starts on a new line.
 data Draft { penalty: Int = 0, paragraphs: List<Paragraph>, required: List<Marked> = [] }
 
-data Paragraph { text: Text, size: TypeSize, breakable: List<Stretch> = [] }
+data Paragraph {
+  text: Text,
+  size: TypeSize,
+  breakable: List<Stretch> = [],
+  kept: List<Stretch> = [],
+}
 
 // The bytes of a paragraph that a marked part printed.
 data Stretch { start: Int = 0, end: Int }
@@ -52,6 +57,7 @@ fn followed_by(first: Draft, second: Draft) -> Draft {
   paragraphs[last].text = joined(paragraphs[last].text, second.paragraphs[0].text)
   join = paragraphs[last].text.size - second.paragraphs[0].text.size
   paragraphs[last].breakable.extend(moved(second.paragraphs[0].breakable, join))
+  paragraphs[last].kept.extend(moved(second.paragraphs[0].kept, join))
   paragraphs.extend(second.paragraphs[1..])
   required = first.required + second.required.map(marked => Marked {
     ..marked,
@@ -113,6 +119,14 @@ fn drafts(part: Part, size: TypeSize, details: Details) -> List<Draft> {
 
       all
     }
+    :kept_together(inner) => {
+      var all = drafts(inner, size, details)
+      for edit one in all {
+        one.paragraphs[0].kept.push(Stretch { end: one.paragraphs[0].text.size })
+      }
+
+      all
+    }
     :sequence(parts) => {
       var all: List<Draft> = [draft("", size)]
       for inner in parts {
@@ -163,12 +177,15 @@ fn is_too_wide(text: Str, size: TypeSize, space: Space, face: Face) -> Bool {
 
 // Whether a line may end with the byte before `at`.
 fn Paragraph.may_end_at(self, at: Int) -> Bool {
-  if @text[at - 1].is_space() { return false }
-  if at == @text.size or @text[at].is_space() { return true }
-
-  @text[at - 1] == '-'
+  ends_word = not @text[at - 1].is_space() and (at == @text.size or @text[at].is_space())
+  is_at_hyphen = @text[at - 1] == '-'
     and @breakable.any(stretch => stretch.start < at <= stretch.end)
     and is_between("abcé", @text, at - 1, at)
+  (ends_word or is_at_hyphen) and not @kept.any(stretch => {
+    stretch.start < at < stretch.end
+      and not @text[stretch.start..at].is_blank()
+      and not @text[at..stretch.end].is_blank()
+  })
 }
 
 // Returns the wording up to each place where a line may end, and whether a space comes before it.
@@ -241,6 +258,7 @@ type Writer {
   tallest: Int? = none,
   details: Details = Map(),
   may_run_into: Bool = false,
+  is_kept: Bool = false,
 }
 
 fn Writer.new(seed: u64) -> Writer {
@@ -334,22 +352,32 @@ fn Writer.separator(edit self) -> Part {
   if @may_run_into and @rng.below(2) == 0 { return :sequence([]) }
 
   match @rng.below(8) {
-    0 => :line_break
-    1 => :sized([(@type_size(), 0)], :text(@text()))
+    0 if not @is_kept => :line_break
+    1 if not @is_kept => :sized([(@type_size(), 0)], :text(@text()))
     else => :text([" ", " ", ",", "-", "."][@rng.below(5)])
   }
 }
 
+fn Writer.marked(edit self, depth: Int) -> Part {
+  if @rng.below(2) == 0 { return :breakable(@part(depth)) }
+
+  was_kept = replace(edit @is_kept, true)
+  count = if depth == 0 { 1 } else { 1 + @rng.below(3) }
+  parts = List.filled_by(count, _ => @part(max(depth - 1, 0)))
+  @is_kept = was_kept
+  :kept_together(:sequence(parts))
+}
+
 fn Writer.part(edit self, depth: Int) -> Part {
-  if @rng.below(10) < @marked_in_ten { return :breakable(@part(depth)) }
+  if @rng.below(10) < @marked_in_ten { return @marked(depth) }
   if @rng.below(12) == 0 { return @required() }
 
   match if depth == 0 { @rng.below(3) } else { @rng.below(14) } {
     0..=1 => :text(@text())
     2 => :field(["town", "offer"][@rng.below(2)], @abbreviations())
-    3 => :line_break
+    3 if not @is_kept => :line_break
     4..=5 => :sequence(List.filled_by(@rng.below(4), _ => @part(depth - 1)))
-    6..=7 =>
+    6..=7 if not @is_kept =>
       :sized(List.filled_by(@alternatives(), _ => (@type_size(), @penalty())), @part(depth - 1))
     else => :choice(List.filled_by(@alternatives(), _ => (@part(@rng.below(depth)), @penalty())))
   }

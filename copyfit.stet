@@ -12,6 +12,7 @@ import ./src/check { are_cheapest_first, are_sound, fits_in, has_all }
 import ./src/compiler
 import ./src/details as filling
 import ./src/font as fonts
+import ./src/kept { has_break_in_kept_part }
 import ./src/layout
 import ./src/machine as machines { Machine, grids_for, has_version_within }
 import ./src/part as parts
@@ -39,6 +40,7 @@ pub type Version = versions.Version
 pub type Line = versions.Line
 
 pub type BlankAbbreviation = abbreviation.BlankAbbreviation
+pub type BreakInKeptPart = kept.BreakInKeptPart
 pub type CanBeLeftOut = requiring.CanBeLeftOut
 pub type EmptyChoice = compiler.EmptyChoice
 pub type MissingDetail = filling.MissingDetail
@@ -93,7 +95,7 @@ pub fn sized(take sizes: List<(TypeSize, Penalty)>, take part: Part) -> Part { :
 pub fn breakable(take part: Part) -> Part { :breakable(part) }
 
 // Lets no line end between the first and last characters that the part prints, leaving white space
-// aside, even at a breakable hyphen.
+// aside, even at a breakable hyphen. It can't have a line break or a `sized` part anywhere in it.
 pub fn kept_together(take part: Part) -> Part { :kept_together(part) }
 
 // Compiled copy, which can be fitted any number of times.
@@ -102,7 +104,7 @@ pub type Advert { program: Program, requirements: List<Wording> }
 
 // Compiles copy that's to be set in this font. `size` is for what's outside any `sized` part.
 pub fn Advert.new(part: Part, font: Font, size: TypeSize) -> Advert
-    fails BlankAbbreviation | CanBeLeftOut | EmptyChoice | MissingGlyph | RunInto {
+    fails BlankAbbreviation | BreakInKeptPart | CanBeLeftOut | EmptyChoice | MissingGlyph | RunInto {
   claim terminates
 
   // Copy is refused just if it could leave out required wording, and `fit` looks for all of that.
@@ -125,10 +127,13 @@ pub fn Advert.new(part: Part, font: Font, size: TypeSize) -> Advert
 
   claim if fails RunInto { wording } { may_run_into(part, wording, size) }
 
+  claim (fails BreakInKeptPart) == has_break_in_kept_part(part)
+
   // `fit` measures in this font, and calls a space far too small by an area that no draft is below.
   claim if succeeds { identical(result.program.font, font) }
   claim if succeeds { is_least(result.program.area.least, part, font, size) }
 
+  kept.check(part)
   program = compiler.compile(part, font, size)
   requirements = requiring.requirements(part)
   run_into.check(part)

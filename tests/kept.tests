@@ -1,8 +1,8 @@
 import copyfit {
-  Abbreviation, breakable, choose, field, kept_together, optional, required, required_field,
-  sequence, text,
+  Abbreviation, BreakInKeptPart, CanBeLeftOut, RunInto, breakable, choose, field, kept_together,
+  line_break, optional, required, required_field, sequence, sized, text,
 }
-import ./helpers { listed }
+import ./helpers { advert, listed, plain }
 
 test "a kept number moves down whole, with what can't be broken from it" {
   part = sequence([text("Call "), kept_together(required_field("detail")), text(".")])
@@ -60,4 +60,28 @@ test "there may be a trillion ways to mark one version" {
   either = choose([(kept_together(name), 0), (breakable(name), 1)])
   expect listed(sequence(List.filled(40, either)), 119)
     == [List.filled(2, List.filled(20, "a b-c").join(" ")).join(" / ")]
+}
+
+test "a line break or a sized part is refused anywhere inside a kept part" {
+  inner = each(
+    sequence([text("a"), optional(line_break(), 1), text("b")]),
+    sized([(plain, 0)], text("a")),
+    breakable(line_break()),
+  )
+  expect advert(kept_together(inner)) fails BreakInKeptPart {}
+  expect advert(sized([(plain, 0)], optional(kept_together(inner), 1))) fails BreakInKeptPart {}
+}
+
+test "a kept part may be inside a sized part, beside a line break, or have a newline" {
+  name = kept_together(text("a\nb"))
+  expect listed(sized([(plain, 0)], sequence([name, line_break(), name])), 9) == ["a b / a b"]
+}
+
+test "marks hide no fault in required wording" {
+  price = kept_together(required("Only £5"))
+  expect advert(sequence([price, breakable(text("2 pizzas"))])) fails RunInto {
+    wording: :text("Only £5"),
+  }
+
+  expect advert(breakable(optional(price, 1))) fails CanBeLeftOut { wording: :text("Only £5") }
 }

@@ -1,5 +1,6 @@
 import copyfit {
-  Abbreviation, BlankAbbreviation, CanBeLeftOut, EmptyChoice, MissingDetail, RunInto,
+  Abbreviation, BlankAbbreviation, BreakInKeptPart, CanBeLeftOut, EmptyChoice, MissingDetail,
+  RunInto,
 }
 
 test "each failure says what to mend" {
@@ -13,6 +14,8 @@ test "each failure says what to mend" {
     == `a letter, a digit or a field can run into the required field "town"`
   expect "{MissingDetail { name: "town" }}" == `the advertisement needs a value for "town"`
   expect "{EmptyChoice {}}" == "a choice needs at least one alternative"
+  expect "{BreakInKeptPart {}}"
+    == "a part that's kept together can't hold a line break or a sized part"
 
   abbreviation = Abbreviation { full: "Road", short: "", penalty: 1 }
   expect "{BlankAbbreviation { abbreviation }}"

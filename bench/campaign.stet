@@ -1,6 +1,6 @@
 // Times a franchise's whole campaign. `campaign ROUNDS` repeats it, and `campaign print` prints
 // every version, so that two builds can be compared.
-import copyfit { Outcome }
+import copyfit { Outcome, required, required_field, sequence, text }
 import ./franchise
 
 // The largest allowed, so that every search finishes.
@@ -8,7 +8,8 @@ const budget = 4_000_000_000
 
 fn run(on_outcome: fn(Outcome)) {
   shops = franchise.shops()
-  for booking in franchise.bookings() {
+  headline = sequence([required("Rosa's Pizza"), text(" in "), required_field("town")])
+  for booking in franchise.bookings(headline) {
     for shop in shops[..booking.shop_count] {
       for box in booking.boxes { on_outcome(booking.advert.fit(box, shop, count: 5, budget)) }
     }

@@ -10,8 +10,8 @@ import ../demo/pizza
 // An advertisement, the boxes that it's fitted to, and how many shops run it.
 pub data Booking { advert: Advert, boxes: List<Space>, shop_count: Int }
 
-// Compiles the six advertisements and the leaflet.
-pub fn bookings() -> List<Booking> {
+// Compiles the six advertisements and the leaflet, which all begin with this headline.
+pub fn bookings(headline: Part) -> List<Booking> {
   var rng = random.new(1)
   [
     (4, 15, 100),
@@ -22,7 +22,7 @@ pub fn bookings() -> List<Booking> {
     (6, 60, 100),
     (12, 150, 5),
   ].map(((block_count, choice_count, shop_count)) => Booking {
-    advert: advert(edit rng, block_count, choice_count),
+    advert: advert(edit rng, headline, block_count, choice_count),
     boxes: boxes(block_count, choice_count),
     shop_count,
   })
@@ -73,14 +73,14 @@ const streets: List<Abbreviation> = [
 fn pick<T: Copy>(edit rng: random.Rng, items: [T]) -> T { items[rng.below(items.size)] }
 
 // A headline, then blocks of body copy, and the small print last.
-fn advert(edit rng: random.Rng, block_count: Int, choice_count: Int) -> Advert {
+fn advert(edit rng: random.Rng, headline: Part, block_count: Int, choice_count: Int) -> Advert {
   var blocks = List<Part>(), choices_left = choice_count
   for block in 0..block_count {
     count = if block == 0 { 2 } else { choices_left / (block_count - block) }
     choices_left -= count
 
     var parts: List<Part> = match block {
-      0 => [required("Rosa's Pizza"), text(" in "), required_field("town")]
+      0 => [headline]
       1 => [required_field("offer"), text(",")]
       2 => [text("Find us at "), field("address", streets), text("."), line_break(), text("Open")]
       else => [text("Enjoy")]

@@ -72,6 +72,7 @@ inline fn Plans.add(edit self, at: Address, op: Op, code: Code) {
     plan.lead = plan.trail
   } else if op.run.is_joined {
     plan.lead = code.words.list[op.run.first].width
+    if op.run.end - op.run.first == 1 { plan.lead += plan.trail }
   }
 
   @add_work(Int(plan.scope.count) * (Int(op.run.end - op.run.first) + 1), plan.rows.most)
@@ -151,7 +152,9 @@ pub spec fn is_planned(plans: [Plan], code: Code, at: Int) -> Bool {
       } else {
         op.run.is_joined
           and op.run.first < code.words.list.size
-          and plan.lead == code.words.list[op.run.first].width
+          and plan.lead
+            == code.words.list[op.run.first].width
+              + if op.run.end - op.run.first == 1 { plan.trail } else { 0 }
       })
     and match op.action {
       :accept => plan.station == at and plan.curve.most == 0

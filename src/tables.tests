@@ -41,6 +41,11 @@ test "a word takes the shortest of its endings with it to a new line" {
   expect lines_by_lane(:sequence([:text("Open Mon"), ending, :text(" to us")]))[0] == 3
 }
 
+test "a word that's too wide needs too much, however many pieces it's in" {
+  middle: Part = :choice([(:text("-upon"), 0), (:text("-u"), 0)])
+  expect lines_by_lane(:sequence([:text("Ross"), middle, :text("-Tyne")]))[0] == 8192
+}
+
 test "a curve has the least height for each penalty, in any size" {
   large = TypeSize { em: 2, line_height: 3 }
   inner: Part = :sequence([:text("Pizza"), optional(" pasta", 1)])

@@ -495,8 +495,30 @@ proof fn a_trail_moves_its_word(sheet: Sheet, route: Route, at: Int, setting: In
     a_trail_moves_its_word(sheet, route, to, setting, here)
     prove moved_down(here, grid) is some(lower)
       and lower.after_op(sheet.code, to, grid) == some(lower)
+  } else if words[0].width < trail {
+    // The next piece has a trail of its own, which is the rest of this one.
+    prove words.size == 1 and op_at(sheet.code, to).run.is_joined
+    prove words[0].width + sheet.plan(to).trail >= trail
+      and not op_at(sheet.code, to).lets_line_end()
+    prove here.after_op(sheet.code, to, grid) == here.after_word(words[0].width, true, grid)
+    if here.after_op(sheet.code, to, grid) is some(next) {
+      if next.pen.width + sheet.plan(to).trail > grid.line_width {
+        a_trail_moves_its_word(sheet, route, to, setting, next)
+      }
+
+      prove here.open_width + trail <= grid.line_width
+      prove moved_down(here, grid) is not none
+      if moved_down(here, grid) is some(lower) {
+        prove lower.after_op(sheet.code, to, grid) == lower.after_word(words[0].width, true, grid)
+        if here.pen.width + words[0].width <= grid.line_width {
+          prove lower.after_word(words[0].width, true, grid) == moved_down(next, grid)
+        } else {
+          prove lower.after_word(words[0].width, true, grid) == some(next)
+        }
+      }
+    }
   } else {
-    prove op_at(sheet.code, to).run.is_joined and words[0].width >= trail
+    prove op_at(sheet.code, to).run.is_joined
     prove here.after_word(words[0].width, true, grid) is not none
     prove moved_down(here, grid) is some(lower)
       and lower.after_word(words[0].width, true, grid)

@@ -8,7 +8,7 @@ pub module
 import ./src/abbreviation
 import ./src/area { is_least }
 import ./src/bytecode { Program }
-import ./src/check { are_cheapest_first, are_sound, fits_in, has_all }
+import ./src/check { are_cheapest_first, are_sound, breaks_only_at_hyphens, fits_in, has_all }
 import ./src/compiler
 import ./src/details as filling
 import ./src/font as fonts
@@ -152,6 +152,7 @@ pub fn Advert.fit(
   claim if succeeds and result is :found(found) | :out_of_budget(found) {
     are_cheapest_first(found) and every version in found {
       fits_in(version.lines, space, @program.font)
+        and breaks_only_at_hyphens(version.lines)
         and has_all(version.lines, requiring.spelled_out(@requirements, details))
     }
   }
@@ -187,7 +188,7 @@ pub fn Advert.fit(
 
   // A bug in the machine mustn't reach print.
   if not are_sound(outcome.versions(), space, @program.font, wordings) {
-    panic("a version is out of order, doesn't fit or lacks required wording")
+    panic("a version is out of order, doesn't fit, breaks a word wrongly or lacks required wording")
   }
 
   outcome

@@ -1,7 +1,7 @@
 // Checks finished versions from their text alone. It shares nothing with the search but the font.
 import ./font { Font }
 import ./layout { Space }
-import ./letters { is_mid_word, max_char_size }
+import ./letters { begins_with_letter, ends_with_letter, is_mid_word, max_char_size }
 import ./version { Line, Version }
 
 pub spec fn are_cheapest_first(versions: [Version]) -> Bool {
@@ -16,6 +16,20 @@ pub spec fn fits_across(line: Line, space: Space, font: Font) -> Bool {
 pub spec fn fits_in(lines: [Line], space: Space, font: Font) -> Bool {
   (every line in lines { fits_across(line, space, font) })
     and lines.sum(line => line.size.line_height) <= space.height
+}
+
+// Whether each word that carries on to another line was broken after a hyphen between two letters.
+pub fn breaks_only_at_hyphens(lines: [Line]) -> Bool {
+  every i in 0..lines.size {
+    not lines[i].carries_on
+      or (i + 1 < lines.size and meet_at_hyphen(lines[i].text, lines[i + 1].text))
+  }
+}
+
+fn meet_at_hyphen(first: [u8], second: [u8]) -> Bool {
+  claim never panics
+
+  first.strip_suffix("-") is some(start) and ends_with_letter(start) and begins_with_letter(second)
 }
 
 // The end of a line is read as a space, unless its last word carries on.
@@ -46,7 +60,9 @@ pub spec fn has_all(lines: [Line], required: [Text]) -> Bool {
 pub fn are_sound(versions: [Version], space: Space, font: Font, required: [Text]) -> Bool {
   claim result
     == (are_cheapest_first(versions) and every version in versions {
-      fits_in(version.lines, space, font) and has_all(version.lines, required)
+      fits_in(version.lines, space, font)
+        and breaks_only_at_hyphens(version.lines)
+        and has_all(version.lines, required)
     })
 
   var whole = ""
@@ -55,6 +71,7 @@ pub fn are_sound(versions: [Version], space: Space, font: Font, required: [Text]
 
     checked = if i > 0 { versions[i - 1].lines[..] } else { version.lines[..0] }
     if not fits(version.lines, checked, space, font) { return false }
+    if not breaks_only_at_hyphens(version.lines) { return false }
     if not contains_all(version.lines, required, edit whole) { return false }
   }
 

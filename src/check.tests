@@ -61,6 +61,12 @@ test "required wording may be broken at a hyphen, but can't gain or lose a space
   expect not passes_with(["Stratford-~", "upon-Avon"], ["Stratford- upon-Avon"])
 }
 
+test "a word that's broken anywhere but at a hyphen between letters is caught" {
+  texts =
+    each<List<Text>>(["Strat~", "ford"], ["9-~", "to"], ["for-~", "1"], ["a--~", "b"], ["a-~"])
+  expect not passes_with(texts.map(text => text[..]), [])
+}
+
 // Puts brackets around each run of the letters and digits that these tests use.
 fn bracketed(text: Str) -> Text {
   text.chars

@@ -614,3 +614,32 @@ test "it finds the same when marked copy is set at every width" (seed: u64) {
     }
   }
 }
+
+fn unmarked(part: Part) -> Part {
+  match part {
+    :breakable(inner) | :kept_together(inner) => unmarked(inner)
+    :sequence(parts) => :sequence(parts.map(unmarked))
+    :choice(options) => :choice(options.map(((inner, cost)) => (unmarked(inner), cost)))
+    :sized(sizes, inner) => :sized(sizes, unmarked(inner))
+    else => part
+  }
+}
+
+// This doesn't rest on the model's idea of where a line may end.
+test "marks never change the wording, or make it cheaper, however its lines are broken" (
+  seed: u64,
+) {
+  var writer = Writer.new(seed)
+  (writer.marked_in_ten, writer.choices_left) = (4, 4)
+  part = writer.whole()
+  (marked, ample) = (compiled(part), Space { width: largest, height: largest })
+  approved = compiled(unmarked(part)).fit(ample, writer.details, 1 << 40)
+  expect marked.fit(ample, writer.details, 1 << 40) == approved
+
+  prices = Map.of(approved.versions(), version => (wording(version), version.penalty))
+  for width in [6, 12, 18, 30, 50] {
+    for version in marked.fit(Space { width, height: largest }, writer.details, 7).versions() {
+      expect prices.get(wording(version)) is some(price) and price <= version.penalty
+    }
+  }
+}

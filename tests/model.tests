@@ -615,6 +615,34 @@ test "it finds the same when marked copy is set at every width" (seed: u64) {
   }
 }
 
+// Copy in parts of a character or two, so that most hyphens, spaces and stops are at an edge.
+fn Writer.scraps(edit self, depth: Int, is_kept: Bool = false) -> Part {
+  match if depth == 0 { @rng.below(4) } else { @rng.below(14) } {
+    0 if not is_kept and @alternatives() > 1 => :choice([(:line_break, 0), (:text(""), 1)])
+    0..=3 => :text(["a", "a", "b-", "-b", "-", " ", ".", ""][@rng.below(8)])
+    4..=5 => :breakable(@scraps(depth, is_kept))
+    6..=7 => :kept_together(@scraps(depth, is_kept: true))
+    8..=9 =>
+      :choice(List.filled_by(@alternatives(), _ => (@scraps(depth - 1, is_kept), @penalty())))
+    else => :sequence(List.filled_by(3, _ => @scraps(depth - 1, is_kept)))
+  }
+}
+
+test "it finds the same when marked copy is in scraps" (seed: u64) {
+  var writer = Writer.new(seed)
+  for round in 0..10 {
+    writer.choices_left = 3
+    var part: Part = :sequence(List.filled_by(3, _ => writer.scraps(2)))
+    if round % 2 == 0 { part = :breakable(part) }
+
+    (ad, all) = (compiled(part), drafts(part, base_size, Map()))
+    for width in 1..12 {
+      space = writer.tight_space(all, width, usual)
+      expect ad.fit(space, count: 7) == finished(plain_fit(all, space).first_items(7))
+    }
+  }
+}
+
 fn unmarked(part: Part) -> Part {
   match part {
     :breakable(inner) | :kept_together(inner) => unmarked(inner)

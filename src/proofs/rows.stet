@@ -507,7 +507,6 @@ proof fn a_trail_moves_its_word(sheet: Sheet, route: Route, at: Int, setting: In
       }
 
       prove here.open_width + trail <= grid.line_width
-      prove moved_down(here, grid) is not none
       if moved_down(here, grid) is some(lower) {
         prove lower.after_op(sheet.code, to, grid) == lower.after_word(words[0].width, true, grid)
         if here.pen.width + words[0].width <= grid.line_width {

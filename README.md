@@ -55,14 +55,49 @@ demo/ has a fuller advertisement, in a proportional font and several sizes. Buil
 | `abbreviated(full, short, penalty)` | The full wording, or the short one at a penalty. |
 | `optional(part, penalty)` | The part, or nothing at a penalty. |
 | `sized([(large, 0), (small, 5)], part)` | The part on lines of its own, in one of the sizes. |
+| `breakable(part)` | The part, in which a line may also end after a hyphen between letters. |
+| `kept_together(part)` | The part, in which no line ends. |
 
-`Advert.new(part, font, size)` compiles it. It fails if some choices would leave out required wording or run into it, a choice is empty, an abbreviation is blank or the font lacks a character.
+`Advert.new(part, font, size)` compiles it. It fails if some choices would leave out required wording or run into it, a choice is empty, an abbreviation is blank, the font lacks a character or a kept part holds a line break or a `sized` part.
 
 Required wording is *run into* where its first or last character is a letter or a digit, and so is the character that touches it there, as when "2 pizzas" follows "Only £5". The failure is `RunInto`, and names the wording or the field. Any field counts as beginning and ending with a letter. A space, a line break or the edge of a `sized` part keeps wording apart, and an empty or omitted part doesn't. **Punctuation and letters without case aren't noticed,** so Chinese and Japanese need no spaces, but "£5" followed by ".99" is accepted too.
 
 Where a part begins with a full stop and the wording that it joins ends in one, they share one stop, so "High St." and ". Open" make "High St. Open". That holds for text, fields and required wording, across empty or omitted parts, and after an abbreviation inside a detail. Other stops inside one text or detail stay as typed, as do those with a space, a line break or the edge of a `sized` part between them. No other mark is shared. Sharing has no penalty, and a version is measured and compared as it's printed.
 
 Lengths are whole numbers in a unit of your choice, such as hundredths of a point. Lengths and penalties go up to 1,000,000,000. An advertisement has one font, and a line's width is the sum of its characters' advances, so set the result without kerning or ligatures.
+
+## Where lines break
+
+Each line takes as much as fits, up to a place where it may end. That's any space, unless you put one of two marks around a part. Neither has a penalty or changes the words, and their edges keep nothing apart. A word that's broken is still one word, so abbreviations match as they would without the marks.
+
+- **`breakable`** also lets a line end after a "-" in the part, if the characters printed on both sides of it are letters with case, whichever parts they come from. So "Stratford-upon-Avon" may break, and "9-5" and "2-for-1" never do.
+- **`kept_together`** lets no line end between the first and last characters that the part prints. A space at either end of it may still break, and so may a breakable hyphen that's its last character. It wins over `breakable`, whichever is inside the other, and a shared full stop belongs to both parts. A version doesn't fit if a kept part, with whatever can't be broken from it, is wider than the box. A line break or a `sized` part anywhere inside one is refused with `BreakInKeptPart`.
+
+Choices that differ only in their marks are one version, with the penalty and lines of the first that fits. So to charge for a break, offer the part both ways:
+
+```stet
+import ads/copyfit { Line, Part, breakable, choose, field, kept_together, required }
+
+// Breaks the town only at a price.
+fn town() -> Part { choose([(field("town"), 0), (breakable(field("town")), 3)]) }
+
+// Keeps the name together if possible.
+fn name() -> Part {
+  choose([(kept_together(required("Rosa's Pizza")), 0), (required("Rosa's Pizza"), 5)])
+}
+
+// A line `carries_on` if its last word does, so this rebuilds the wording for a web listing.
+fn listing(lines: [Line]) -> Text {
+  lines.map(line => if line.carries_on { line.text } else { line.text + " " }).join("").trim_end()
+}
+```
+
+| Copy | Columns | The only version | Penalty |
+|-|-|-|-|
+| "In ", then `town()` | 19 | In / Stratford-upon-Avon | 0 |
+| | 18 | In Stratford-upon- / Avon | 3 |
+| "Eat at ", then `name()` | 13 | Eat at / Rosa's Pizza | 0 |
+| | 11 | Eat at / Rosa's / Pizza | 5 |
 
 ## Fitting it
 
@@ -76,7 +111,7 @@ Lengths are whole numbers in a unit of your choice, such as hundredths of a poin
 
 Versions are in order of total penalty. A tie is settled at the first choice where two versions differ, in favor of the alternative that's listed first. `fit` fails if a detail is missing, is required and blank, or has a character that the font lacks.
 
-**The copy and the details have no limits, and `fit` panics on a version of over 4 GB.** The budget doesn't prevent that, so limit the length of any details that you take from strangers.
+**The copy and the details have no limits, and `fit` panics on a version of over 4 GB.** Marked wording is held more than once, so it gets there sooner. The budget doesn't prevent that, so limit the length of any details that you take from strangers.
 
 The budget counts the machine's steps, up to 4,000,000,000. In trials, searches that used all of the default took up to 5.5 seconds and 450 MB, or 950 MB on copy that was made to waste memory. These times are from bench/, for the best five versions on one core:
 
@@ -85,6 +120,7 @@ The budget counts the machine's steps, up to 4,000,000,000. In trials, searches 
 | One word | 0.3 µs |
 | The demo | 6 µs |
 | A franchise's campaign, with 15 to 150 choices | 15 µs a fit, and 1.3 MB in all |
+| The same, with its name, towns and phone numbers marked | About 30% longer than unmarked |
 | 200 choices | 1 to 2 ms, or 9 ms if their penalties run to a million |
 | 1,000 choices | 30 to 60 ms |
 | 100 choices, with 20 optional `sized` parts in the middle of the text | 30 ms |
@@ -93,15 +129,15 @@ The budget counts the machine's steps, up to 4,000,000,000. In trials, searches 
 
 ## How it works
 
-The copy is compiled to bytecode (src/bytecode.stet), and a coordinator's details are copied in where it calls for them. An instruction that may share a full stop then gets a twin without it (src/stops.stet). The machine (src/machine.stet) forks at each choice. A fork copies a few numbers, and shares its parent's frames and output. Waiting branches stay in the order of their choices, in a queue that finds the first of the cheapest (src/queue.stet).
+The copy is compiled to bytecode (src/bytecode.stet), and a coordinator's details are copied in where it calls for them. The marks are applied next: kept wording becomes one word with spaces in it, and an instruction ends at each hyphen that may break (src/breaks.stet). An instruction that may share a full stop then gets a twin without it (src/stops.stet). The machine (src/machine.stet) forks at each choice. A fork copies a few numbers, and shares its parent's frames and output. Waiting branches stay in the order of their choices, in a queue that finds the first of the cheapest (src/queue.stet).
 
 A branch's cost is what it has paid, and the least that it will have to pay for the rest of the copy to fit (src/forecast.stet). That's read from tables of the room that the rest needs at each penalty, which are filled backwards through the code before the search (src/tables.stet). The forecast is never too high, so the answers are the same as without it. It's usually exact, so the machine goes straight to each version. A space that's far too small or has plenty of room needs no tables (src/area.stet).
 
-The forecast is too low if the penalties add up to many thousands, if a word is made of several parts, or if a `sized` part may be left out from the middle of a paragraph. Then the search takes wrong turnings, and starts to record its states. Before each choice, a branch is dropped if it repeats a better one, or if `count` better ones got there with at least as much room left (src/seen.stet).
+The forecast is too low if the penalties add up to many thousands, if a word or a kept part is made of several parts, if a word is broken at a hyphen, or if a `sized` part may be left out from the middle of a paragraph. Then the search takes wrong turnings, and starts to record its states. Before each choice, a branch is dropped if it repeats a better one, or if `count` better ones got there with at least as much room left (src/seen.stet).
 
 ## What's proved, checked and tested
 
-A *route* is one way through the compiled copy. It fits if its words do, when they're set one at a time (src/route.stet). The proofs about the search speak of routes, and those about the copy speak of *drafts*, which are its wording once the choices are made (src/draft.stet). That the routes are just the drafts is only tested.
+A *route* is one way through the compiled copy. It fits if its words do, when they're set one at a time (src/route.stet). There, and in setting words, a *word* is the wording between two places where a line may end. The proofs about the search speak of routes, and those about the copy speak of *drafts*, which are its wording once the choices are made (src/draft.stet). That the routes are just the drafts, with those places just where the marks put them, is only tested.
 
 ### Proved
 - **"Nothing fits" is said only if no route fits,** or if the space is far too small. In that case, any lines that would fit it cover less area than the words of any draft, even without its details or a full stop that begins a part.
@@ -112,6 +148,7 @@ A *route* is one way through the compiled copy. It fits if its words do, when th
 - **A branch is dropped only for earlier ones in the same state that leave at least as much room:** one that's found to have its wording, or as many as there are versions to find. Whatever would fit after it fits after them.
 - **Copy is refused for leaving out required wording just when one of its drafts does,** unless it has another fault too.
 - **Copy is refused for running into required wording just when one of its drafts does,** unless it has another fault too, and the wording that's named is run into. Whether a text or a field counts as beginning or ending with a letter or a digit is only tested.
+- **Copy is refused with `BreakInKeptPart` just when a kept part has a line break or a `sized` part anywhere inside it.**
 - **A detail is called missing only if it's absent, or is required and blank.** What counts as blank is only tested.
 - **A word is never set past the box's right edge or foot, or over the word before it,** and is never refused if it would fit on a new line. Setting words in runs or in pieces changes nothing, and converting the box's width to font units loses nothing.
 - **A text's width is the sum of its characters' advances.** Looking up one character's advance is only tested.
@@ -123,16 +160,17 @@ None of that says that a search will finish within its budget, or that good copy
 
 ### Checked on every call
 Each of these panics if it fails.
-- The versions are in order of penalty, fit the box and have each required wording somewhere that no letter or digit runs into it. The check goes by the characters of the finished lines. It's proved to say just that, and `fit` is proved to return nothing that hasn't passed it.
+- The versions are in order of penalty, fit the box and have each required wording somewhere that no letter or digit runs into it. A word carries on to another line only after a hyphen between letters. The check goes by the characters of the finished lines, joined as they say, and doesn't see the marks. It's proved to say just that, and `fit` is proved to return nothing that hasn't passed it.
 - Each version's penalty is what its branch paid.
 
 ### Only tested
 - That the compiled copy, with its details and abbreviations, has just head office's wording and penalties, that it shares just the right full stops, and that a version's text is what its branch wrote.
+- That no line ends inside a kept part or at a hyphen that isn't breakable, that a line can end wherever the marks allow, and that joining the lines as they say gives the approved wording. Which characters count as a hyphen between letters is only tested too.
 - That no version after the first is skipped, ties go to the earlier choice, and none is repeated. These rest on the proofs above, and also on comparing wordings, and on where a fork is put in the queue.
 - That words that don't fit are charged to the budget. The search's other memory is measured by hand.
 - That vast copy compiles quickly, whatever its shape (test/vast.sh).
 
-tests/model.tests compares the package with a plain version that tries every draft. It draws required wording, fields, every closing mark, full stops that meet, odd fonts, lines of any height and copy of thousands of lines, at many budgets. On larger copy the machine is compared with itself with no forecast, and each forecast with what's really left to pay. test/campaign.sh compares a whole campaign with what the first machine found.
+tests/model.tests compares the package with a plain version that tries every draft. It draws required wording, fields, every closing mark, full stops that meet, hyphens, breakable and kept parts, odd fonts, lines of any height and copy of thousands of lines, at many budgets. On larger copy the machine is compared with itself with no forecast, and each forecast with what's really left to pay. test/campaign.sh compares a whole campaign with what the first machine found, and test/marks.sh checks that marks don't double its time.
 
 ### Where it could panic
-`stet add` reports 173 guards that aren't proved. Most are indexes into the code, the tables and the output, which only a bug should make fail, and the rest are sums and conversions that need gigabytes of copy, output or tables. Copy that's nested more than 200,000 deep may overflow the stack.
+`stet add` reports 183 guards that aren't proved. Most are indexes into the code, the tables and the output, which only a bug should make fail, and the rest are sums and conversions that need gigabytes of copy, output or tables. Copy that's nested more than 200,000 deep may overflow the stack.

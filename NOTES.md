@@ -1,10 +1,10 @@
 # Notes
 
 ## Open questions about the spec
-- May a line end after a breakable hyphen that's the last character of a kept part, as in a breakable sequence of kept "ab-" and text "cd"? For now it may. That place isn't between the kept part's first and last characters, so the two marks don't clash there.
+- Should `capitals` reach `required` wording and a `required_field`? For now it doesn't, so capitals around text "Now in " and a required town give "NOW IN Leeds". Rule 2 says that required wording is unchanged, the request for capitals made no exception to that, and case can matter, as in "5 mg" or a voucher code. To get "LEEDS", use a plain `field` in the headline, and the `required_field` in the address.
 
 ## Rules that must always hold
-1. Nothing that I'm given overflows my box, in width or in height.
+1. Nothing that I'm given overflows my box as it's printed, in width or in height.
 2. Every version has all the required wording, unchanged, and no letter or digit runs into it. Copy is refused for that only if some way of making its choices does, with any field counting as a letter.
 3. I get the best versions that fit as they're printed: in order of total penalty, with ties going to the earlier choice, and with none skipped.
 4. I never get the same version twice, or wording that head office didn't approve.
@@ -13,9 +13,10 @@
 7. Where a part or an abbreviation brings two full stops together, I get one. Required wording that shares its stop is unchanged.
 8. A line ends only where head office allows: never inside a kept part, and inside a word only at a breakable hyphen.
 9. When I join a version's lines as they say, I get just the approved wording, with no space gained or lost.
+10. Nothing outside a `capitals` mark is put in capitals, even the same field.
 
 ## Other rules
-The owner has settled these eight:
+The owner has settled these nine:
 - An emoji that's made of several characters is as wide as the sum of their advances. So the monospaced font gives "☎️" one column, where some terminals give it two.
 - The copy and the details have no limits, though vast ones can panic.
 - A version is a run of words as they're printed, each in a type size. Two sets of choices that give the same words in the same sizes are one version, even if they differ in their marks or break the lines differently, and it comes with the penalty and the lines of the first that fits.
@@ -24,6 +25,7 @@ The owner has settled these eight:
 - The budget counts the machine's steps, which bound both time and memory, and give the same result on every computer. Words cost steps whether or not they fit, and so does writing out each version and checking it for required wording. Filling in the details isn't counted. Nor is making the forecast, but a small budget allows only a coarse one. The steps that a search takes may change from one release to the next.
 - The forecast may take the memory that the default budget allows, 160 MB, unless the copy is very long. A larger budget doesn't raise that, so a very hard search gets more steps but no sharper forecast.
 - Required wording may be wrapped wherever other wording may, and set in any size that head office allows.
+- A line may end after a breakable hyphen that's a kept part's last character.
 
 The rest are the program's own:
 - Lines break only at ASCII white space and at a breakable "-", and never at another dash or a no-break space. Wording that can't be broken and is wider than the box doesn't fit.
@@ -36,6 +38,7 @@ The rest are the program's own:
 - If all the copy may be left out, a version with no lines fits any box.
 - Required wording that's in one alternative has to be marked as required in the others too, or outside the choice. The same words as plain `text` don't count.
 - For running into required wording, the letters and digits are Unicode's categories Lu, Ll, Lt and Nd. So "ǅ" counts, and "º", "²", "Ⅷ", a combining accent and a zero-width character don't. The letters around a breakable hyphen are the same, without Nd.
+- In capitals, those letters are the ones that are printed. So "ǰ" no longer ends in one, since its capital is "J" and a combining accent.
 - If two required wordings run into each other, the refusal names the first. Copy that has another fault too is refused for that one.
 - Every field needs a value, even if the best version leaves it out. Only a required one can't be blank. Details that no field uses are ignored.
 - A required field or a side of an abbreviation is blank if it has only white space and characters that Unicode calls invisible, such as a zero-width space or a byte order mark.

@@ -53,6 +53,7 @@ test "keeping together wins over breakable, whichever is inside the other" {
 test "a breakable hyphen that ends a kept part may end a line" {
   start = each(breakable(kept_together(text("ab-"))), kept_together(breakable(text("ab-"))))
   expect listed(sequence([start, text("cd")]), 3) == ["ab- ~ cd"]
+  expect listed(breakable(sequence([kept_together(text("ab-")), text("cd")])), 3) == ["ab- ~ cd"]
 }
 
 test "there may be a trillion ways to mark one version" {

@@ -98,6 +98,10 @@ pub fn breakable(take part: Part) -> Part { :breakable(part) }
 // aside, even at a breakable hyphen. It can't have a line break or a `sized` part anywhere in it.
 pub fn kept_together(take part: Part) -> Part { :kept_together(part) }
 
+// Prints the part's text in Unicode's ordinary capitals. Required wording and required fields have
+// to be unchanged, so they stay as they're typed.
+pub fn capitals(take part: Part) -> Part { :capitals(part) }
+
 // Compiled copy, which can be fitted any number of times.
 pub type Advert { program: Program, requirements: List<Wording> }
   claim @program.code.is_well_formed()
@@ -131,7 +135,9 @@ pub fn Advert.new(part: Part, font: Font, size: TypeSize) -> Advert
 
   // `fit` measures in this font, and calls a space far too small by an area that no draft is below.
   claim if succeeds { identical(result.program.font, font) }
-  claim if succeeds { is_least(result.program.area.least, part, font, size) }
+  claim if succeeds {
+    is_least(result.program.area.least, part, font, size, in_capitals: false)
+  }
 
   kept.check(part)
   program = compiler.compile(part, font, size)

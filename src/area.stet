@@ -1,5 +1,6 @@
 // How much of a space the copy's words would cover, leaving out the gaps and the details. That's
 // enough to tell a space that's far too small, or one that has plenty of room, before any search.
+import unicode
 import ./check { fits_across, fits_in }
 import ./draft { Picks, Piece, draft, draft_of_first }
 import ./font { Font, MissingGlyph }
@@ -15,10 +16,8 @@ pub type Room = too_little | tight | plenty
 
 // What the words of a draft cover, leaving out the details, and any full stop that may be shared.
 pub spec fn area_of_words(pieces: [Piece], font: Font) -> Int {
-  pieces.sum(piece => match piece.part {
-    :text(text) | :required(text) =>
-      words_width(text.trim_prefix("."), font) * (piece.size.em * piece.size.line_height)
-    else => 0
+  pieces.sum(piece => {
+    words_width(piece.printed().trim_prefix("."), font) * (piece.size.em * piece.size.line_height)
   })
 }
 
@@ -33,12 +32,14 @@ pub spec fn area_of_lines(lines: [Line], font: Font) -> Int {
   lines.sum(line => font.width(line.text) * line.size.em * line.size.line_height)
 }
 
-pub spec fn is_least(area: Int, part: Part, font: Font, size: TypeSize) -> Bool {
-  every picks: Picks { area <= area_of_words(draft(part, picks, size), font) }
+pub spec fn is_least(area: Int, part: Part, font: Font, size: TypeSize, in_capitals: Bool) -> Bool {
+  every picks: Picks {
+    area <= area_of_words(draft(part, picks, size, in_capitals), font)
+  }
 }
 
 pub fn Area.new(part: Part, font: Font, size: TypeSize) -> Area fails MissingGlyph {
-  claim if succeeds { is_least(result.least, part, font, size) }
+  claim if succeeds { is_least(result.least, part, font, size, in_capitals: false) }
 
   covered(part, font, Area { least: per_unit(size), cheapest: per_unit(size) })
 }
@@ -46,28 +47,19 @@ pub fn Area.new(part: Part, font: Font, size: TypeSize) -> Area fails MissingGly
 fn per_unit(size: TypeSize) -> i128 { i128(size.em) * size.line_height }
 
 // `unit` is what one of the font's units covers.
-fn covered(part: Part, font: Font, unit: Area) -> Area fails MissingGlyph {
+fn covered(part: Part, font: Font, unit: Area, in_capitals: Bool = false) -> Area
+    fails MissingGlyph {
   claim if succeeds {
     every size: TypeSize {
-      if unit.least <= size.em * size.line_height { is_least(result.least, part, font, size) }
+      if unit.least <= size.em * size.line_height {
+        is_least(result.least, part, font, size, in_capitals)
+      }
     }
   }
 
   match part {
-    :text(text) | :required(text) => {
-      typed = measure_words(text, font)
-      width = if text.strip_prefix(".") is some(rest) { measure_words(rest, font) } else { typed }
-      prove width == words_width(text.trim_prefix("."), font)
-      prove every size: TypeSize {
-        if unit.least <= size.em * size.line_height {
-          is_least(unit.least * width, part, font, size)
-        }
-      } by {
-        a_text_covers_its_words(part, text, font, size, unit.least)
-      }
-
-      Area { least: unit.least * width, cheapest: unit.cheapest * typed }
-    }
+    :text(text) if in_capitals => covered_by_text(unicode.upper(text), font, unit)
+    :text(text) | :required(text) => covered_by_text(text, font, unit)
     :field(_, _) | :required_field(_) | :line_break => Area {}
     :sequence(parts) => {
       var total = Area {}
@@ -75,23 +67,24 @@ fn covered(part: Part, font: Font, unit: Area) -> Area fails MissingGlyph {
         invariant every size: TypeSize {
           every picks: Picks {
             if unit.least <= size.em * size.line_height {
-              total.least <= area_of_words(draft_of_first(parts, i, picks, size), font)
+              total.least <= area_of_words(draft_of_first(parts, i, picks, size, in_capitals), font)
             }
           }
         }
 
-        Area { least, cheapest } = covered(inner, font, unit)
+        Area { least, cheapest } = covered(inner, font, unit, in_capitals)
         total = Area { least: total.least + least, cheapest: total.cheapest + cheapest }
       }
 
       total
     }
     :choice(alternatives) => {
-      areas = alternatives.map(((inner, penalty)) => (covered(inner, font, unit), penalty))
+      areas =
+        alternatives.map(((inner, penalty)) => (covered(inner, font, unit, in_capitals), penalty))
       prove every size: TypeSize {
         every i in 0..alternatives.size {
           if unit.least <= size.em * size.line_height {
-            is_least(areas[i].0.least, alternatives[i].0, font, size)
+            is_least(areas[i].0.least, alternatives[i].0, font, size, in_capitals)
           }
         }
       }
@@ -102,10 +95,21 @@ fn covered(part: Part, font: Font, unit: Area) -> Area fails MissingGlyph {
       units = sizes.map(
         ((size, penalty)) => (Area { least: per_unit(size), cheapest: per_unit(size) }, penalty)
       )
-      covered(inner, font, among(units))
+      covered(inner, font, among(units), in_capitals)
     }
-    :breakable(inner) | :kept_together(inner) => covered(inner, font, unit)
+    :breakable(inner) | :kept_together(inner) => covered(inner, font, unit, in_capitals)
+    :capitals(inner) => covered(inner, font, unit, in_capitals: true)
   }
+}
+
+fn covered_by_text(text: Str, font: Font, unit: Area) -> Area fails MissingGlyph {
+  claim if succeeds {
+    result.least == unit.least * words_width(text.trim_prefix("."), font)
+  }
+
+  whole = measure_words(text, font)
+  width = if text.strip_prefix(".") is some(rest) { measure_words(rest, font) } else { whole }
+  Area { least: unit.least * width, cheapest: unit.cheapest * whole }
 }
 
 fn measure_words(text: Str, font: Font) -> Int fails MissingGlyph {
@@ -155,7 +159,8 @@ pub proof fn no_draft_fits_a_space_that_is_too_small(
 ) {
   claim if Area.new(part, font, size) returns area and area.room_in(space, font) is :too_little {
     not fits_in(lines, space, font)
-      or area_of_lines(lines, font) < area_of_words(draft(part, picks, size), font)
+      or area_of_lines(lines, font)
+        < area_of_words(draft(part, picks, size, in_capitals: false), font)
   }
 }
 
@@ -164,11 +169,4 @@ proof fn lines_cover_no_more_than_their_box(lines: [Line], space: Space, font: F
     area_of_lines(lines, font)
       <= space.width * font.units_per_em * lines.sum(line => line.size.line_height)
   }
-}
-
-proof fn a_text_covers_its_words(part: Part, text: Str, font: Font, size: TypeSize, unit: Int) {
-  require (part is :text(own) | :required(own)) and own == text
-  require unit <= size.em * size.line_height
-
-  claim is_least(unit * words_width(text.trim_prefix("."), font), part, font, size)
 }

@@ -1,4 +1,5 @@
 // Turns copy into bytecode.
+import unicode
 import ./abbreviation { Abbreviation, BlankAbbreviation, tidied }
 import ./area { Area, is_least }
 import ./bytecode { Address, Code, Edge, Field, Marks, Op, Program, Scope, Setting }
@@ -18,12 +19,13 @@ EmptyChoice is Shown {
 pub fn compile(part: Part, font: Font, size: TypeSize) -> Program {
   claim if succeeds { result.code.is_well_formed() }
   claim if succeeds {
-    identical(result.font, font) and is_least(result.area.least, part, font, size)
+    identical(result.font, font)
+      and is_least(result.area.least, part, font, size, in_capitals: false)
   }
 
   code = Code { words: Words.new(font) }
   var fields = Set<Field>()
-  validate(part, font, edit fields)
+  validate(part, font, in_capitals: false, edit fields)
 
   program = Program {
     code,
@@ -42,10 +44,11 @@ pub fn compile(part: Part, font: Font, size: TypeSize) -> Program {
 }
 
 // Reports the first fault in the copy, and lists its fields in order.
-fn validate(part: Part, font: Font, edit fields: Set<Field>)
+fn validate(part: Part, font: Font, in_capitals: Bool, edit fields: Set<Field>)
     fails BlankAbbreviation | EmptyChoice | MissingGlyph {
   match part {
-    :text(text) | :required(text) => for word in text.words() { _ = font.measure(word) }
+    :text(text) if in_capitals => check_glyphs(unicode.upper(text), font)
+    :text(text) | :required(text) => check_glyphs(text, font)
     :required_field(name) => fields.add(Field { name })
     :field(name, approved) => {
       field = tidy_field(name, approved)
@@ -55,17 +58,22 @@ fn validate(part: Part, font: Font, edit fields: Set<Field>)
       fields.add(field)
     }
     :line_break => {}
-    :sequence(parts) => for inner in parts { validate(inner, font, edit fields) }
+    :sequence(parts) => for inner in parts { validate(inner, font, in_capitals, edit fields) }
     :choice(alternatives) => {
       if alternatives.is_empty() { fail EmptyChoice {} }
-      for (inner, _) in alternatives { validate(inner, font, edit fields) }
+      for (inner, _) in alternatives { validate(inner, font, in_capitals, edit fields) }
     }
     :sized(sizes, inner) => {
       if sizes.is_empty() { fail EmptyChoice {} }
-      validate(inner, font, edit fields)
+      validate(inner, font, in_capitals, edit fields)
     }
-    :breakable(inner) | :kept_together(inner) => validate(inner, font, edit fields)
+    :breakable(inner) | :kept_together(inner) => validate(inner, font, in_capitals, edit fields)
+    :capitals(inner) => validate(inner, font, in_capitals: true, edit fields)
   }
+}
+
+fn check_glyphs(text: Str, font: Font) fails MissingGlyph {
+  for word in text.words() { _ = font.measure(word) }
 }
 
 fn tidy_field(name: Str, approved: [Abbreviation]) -> Field fails BlankAbbreviation {
@@ -80,6 +88,7 @@ type Compiler {
   texts: List<Text> = [],
   scope: Scope = Scope {},
   marks: Marks = Marks {},
+  in_capitals: Bool = false,
 }
   claim @program.code.is_well_formed() and (@op.ends_line or @op.action is not :enter | :leave)
 
@@ -87,6 +96,7 @@ type Compiler {
 // which the edge that leads to it has to charge.
 fn Compiler.emit(edit self, part: Part) -> Size fails BlankAbbreviation | MissingGlyph {
   match part {
+    :text(text) if @in_capitals => @texts.push(unicode.upper(text))
     :text(text) | :required(text) => @texts.push(text)
     :required_field(name) => @call(Field { name })
     :field(name, approved) => @call(tidy_field(name, approved))
@@ -133,6 +143,12 @@ fn Compiler.emit(edit self, part: Part) -> Size fails BlankAbbreviation | Missin
 
       penalty = @emit(inner)
       @change_marks(outer)
+      return penalty
+    }
+    :capitals(inner) => {
+      outer = replace(edit @in_capitals, true)
+      penalty = @emit(inner)
+      @in_capitals = outer
       return penalty
     }
   }

@@ -1,5 +1,6 @@
 // Only for claims: what the copy says once its choices have been made. Any Picks will do for any
 // part, so a claim about all Picks is about every draft of the copy.
+import unicode
 import ./layout { TypeSize }
 import ./part { Part, Penalty }
 
@@ -18,26 +19,44 @@ pub spec fn Picks.at(self, i: Int) -> Picks { @inner.get(i) else Picks {} }
 
 // Some wording, a field or a line break, and the size that it's set in. Each edge of a `sized` part
 // is a line break.
-pub spec data Piece { part: Part, size: TypeSize }
+pub spec data Piece { part: Part, size: TypeSize, in_capitals: Bool = false }
 
-pub spec fn draft(part: Part, picks: Picks, size: TypeSize) -> List<Piece> {
-  match part {
-    :sequence(parts) => draft_of_first(parts, parts.size, picks, size)
-    :choice(alternatives) => if alternatives.size == 0 {
-      []
-    } else {
-      draft(alternatives[picks.among(alternatives.size)].0, picks.at(0), size)
-    }
-    :sized(sizes, inner) => {
-      edge = Piece { part: :line_break, size }
-      [edge] + draft(inner, picks.at(0), picks.size_among(sizes) else size) + [edge]
-    }
-    :breakable(inner) | :kept_together(inner) => draft(inner, picks, size)
-    else => [Piece { part, size }]
+// What a piece prints, leaving out any detail. Required wording is never put in capitals.
+pub spec fn Piece.printed(self) -> Text {
+  match @part {
+    :text(text) if @in_capitals => unicode.upper(text)
+    :text(text) | :required(text) => text
+    else => ""
   }
 }
 
-pub spec fn draft_of_first(parts: [Part], count: Int, picks: Picks, size: TypeSize) -> List<Piece> {
+// The part is set in this size, and `in_capitals` is whether that mark is around it.
+pub spec fn draft(part: Part, picks: Picks, size: TypeSize, in_capitals: Bool) -> List<Piece> {
+  match part {
+    :sequence(parts) => draft_of_first(parts, parts.size, picks, size, in_capitals)
+    :choice(alternatives) => if alternatives.size == 0 {
+      []
+    } else {
+      draft(alternatives[picks.among(alternatives.size)].0, picks.at(0), size, in_capitals)
+    }
+    :sized(sizes, inner) => {
+      edge = Piece { part: :line_break, size }
+      [edge] + draft(inner, picks.at(0), picks.size_among(sizes) else size, in_capitals) + [edge]
+    }
+    :breakable(inner) | :kept_together(inner) => draft(inner, picks, size, in_capitals)
+    :capitals(inner) => draft(inner, picks, size, in_capitals: true)
+    else => [Piece { part, size, in_capitals }]
+  }
+}
+
+pub spec fn draft_of_first(
+  parts: [Part],
+  count: Int,
+  picks: Picks,
+  size: TypeSize,
+  in_capitals: Bool,
+) -> List<Piece> {
   if not 0 < count <= parts.size { return [] }
-  draft_of_first(parts, count - 1, picks, size) + draft(parts[count - 1], picks.at(count - 1), size)
+  draft_of_first(parts, count - 1, picks, size, in_capitals)
+    + draft(parts[count - 1], picks.at(count - 1), size, in_capitals)
 }

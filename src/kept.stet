@@ -16,7 +16,7 @@ spec fn has_break(part: Part) -> Bool {
     :line_break | :sized(_, _) => true
     :sequence(parts) => any i in 0..parts.size { has_break(parts[i]) }
     :choice(alternatives) => any i in 0..alternatives.size { has_break(alternatives[i].0) }
-    :breakable(inner) | :kept_together(inner) => has_break(inner)
+    :breakable(inner) | :kept_together(inner) | :capitals(inner) => has_break(inner)
     :text(_) | :required(_) | :field(_, _) | :required_field(_) => false
   }
 }
@@ -28,7 +28,7 @@ pub spec fn has_break_in_kept_part(part: Part) -> Bool {
     :choice(alternatives) => any i in 0..alternatives.size {
       has_break_in_kept_part(alternatives[i].0)
     }
-    :sized(_, inner) | :breakable(inner) => has_break_in_kept_part(inner)
+    :sized(_, inner) | :breakable(inner) | :capitals(inner) => has_break_in_kept_part(inner)
     :text(_) | :required(_) | :field(_, _) | :required_field(_) | :line_break => false
   }
 }
@@ -41,7 +41,7 @@ pub fn check(part: Part, is_kept: Bool = false) fails BreakInKeptPart {
     :kept_together(inner) => check(inner, is_kept: true)
     :sequence(parts) => for inner in parts { check(inner, is_kept) }
     :choice(alternatives) => for (inner, _) in alternatives { check(inner, is_kept) }
-    :sized(_, inner) | :breakable(inner) => check(inner, is_kept)
+    :sized(_, inner) | :breakable(inner) | :capitals(inner) => check(inner, is_kept)
     :text(_) | :required(_) | :field(_, _) | :required_field(_) | :line_break => {}
   }
 }

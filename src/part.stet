@@ -16,3 +16,4 @@ pub type Part =
   | sized(List<(TypeSize, Penalty)>, Part)
   | breakable(Part)
   | kept_together(Part)
+  | capitals(Part)

@@ -32,7 +32,8 @@ pub spec fn may_have(part: Part, wording: Wording) -> Bool {
   match part {
     :sequence(parts) => any i in 0..parts.size { may_have(parts[i], wording) }
     :choice(alternatives) => any i in 0..alternatives.size { may_have(alternatives[i].0, wording) }
-    :sized(_, inner) | :breakable(inner) | :kept_together(inner) => may_have(inner, wording)
+    :sized(_, inner) | :breakable(inner) | :kept_together(inner) | :capitals(inner) =>
+      may_have(inner, wording)
     else => is_marked_as(part, wording)
   }
 }
@@ -43,7 +44,8 @@ pub spec fn always_has(part: Part, wording: Wording) -> Bool {
     :sequence(parts) => any i in 0..parts.size { always_has(parts[i], wording) }
     :choice(alternatives) => alternatives.size > 0
       and every i in 0..alternatives.size { always_has(alternatives[i].0, wording) }
-    :sized(_, inner) | :breakable(inner) | :kept_together(inner) => always_has(inner, wording)
+    :sized(_, inner) | :breakable(inner) | :kept_together(inner) | :capitals(inner) =>
+      always_has(inner, wording)
     else => is_marked_as(part, wording)
   }
 }
@@ -105,7 +107,7 @@ fn on_every_path(part: Part, edit marked: Set<Wording>) -> Set<Wording> {
     :text(_) | :field(_, _) | :line_break => Set()
     :required(text) => mark(:text(single_spaced(text)), edit marked)
     :required_field(name) => mark(:field(name), edit marked)
-    :sized(_, inner) | :breakable(inner) | :kept_together(inner) =>
+    :sized(_, inner) | :breakable(inner) | :kept_together(inner) | :capitals(inner) =>
       on_every_path(inner, edit marked)
     :sequence(parts) => {
       var certain = Set<Wording>()
@@ -148,49 +150,64 @@ pub spec fn is_among(wording: Wording, pieces: [Piece]) -> Bool {
   any piece in pieces { is_marked_as(piece.part, wording) }
 }
 
-pub proof fn every_draft_has_it(part: Part, wording: Wording, picks: Picks, size: TypeSize) {
-  claim if always_has(part, wording) { is_among(wording, draft(part, picks, size)) }
+pub proof fn every_draft_has_it(
+  part: Part,
+  wording: Wording,
+  picks: Picks,
+  size: TypeSize,
+  in_capitals: Bool,
+) {
+  claim if always_has(part, wording) { is_among(wording, draft(part, picks, size, in_capitals)) }
 
   if part is :sequence(parts) {
     prove every i in 0..parts.size {
-      if always_has(parts[i], wording) { is_among(wording, draft(parts[i], picks.at(i), size)) }
+      if always_has(parts[i], wording) {
+        is_among(wording, draft(parts[i], picks.at(i), size, in_capitals))
+      }
     } by {
-      every_draft_has_it(parts[i], wording, picks.at(i), size)
+      every_draft_has_it(parts[i], wording, picks.at(i), size, in_capitals)
     }
 
-    a_sequence_has_what_its_parts_do(parts, parts.size, wording, picks, size)
+    a_sequence_has_what_its_parts_do(parts, parts.size, wording, picks, size, in_capitals)
   }
 
   if part is :choice(alternatives) and alternatives.size > 0 {
-    every_draft_has_it(alternatives[picks.among(alternatives.size)].0, wording, picks.at(0), size)
+    every_draft_has_it(
+      alternatives[picks.among(alternatives.size)].0,
+      wording,
+      picks.at(0),
+      size,
+      in_capitals,
+    )
   }
 
   if part is :sized(sizes, inner) {
-    every_draft_has_it(inner, wording, picks.at(0), picks.size_among(sizes) else size)
+    every_draft_has_it(inner, wording, picks.at(0), picks.size_among(sizes) else size, in_capitals)
   }
 }
 
-pub proof fn some_draft_lacks_it(part: Part, wording: Wording, size: TypeSize) {
+pub proof fn some_draft_lacks_it(part: Part, wording: Wording, size: TypeSize, in_capitals: Bool) {
   claim always_has(part, wording)
-    or not is_among(wording, draft(part, avoiding(part, wording), size))
+    or not is_among(wording, draft(part, avoiding(part, wording), size, in_capitals))
 
   picks = avoiding(part, wording)
   if part is :sequence(parts) {
     prove every i in 0..parts.size {
-      always_has(parts[i], wording) or not is_among(wording, draft(parts[i], picks.at(i), size))
+      always_has(parts[i], wording)
+        or not is_among(wording, draft(parts[i], picks.at(i), size, in_capitals))
     } by {
-      some_draft_lacks_it(parts[i], wording, size)
+      some_draft_lacks_it(parts[i], wording, size, in_capitals)
     }
 
-    a_sequence_has_what_its_parts_do(parts, parts.size, wording, picks, size)
+    a_sequence_has_what_its_parts_do(parts, parts.size, wording, picks, size, in_capitals)
   }
 
   if part is :choice(alternatives) and alternatives.size > 0 {
-    some_draft_lacks_it(alternatives[picks.among(alternatives.size)].0, wording, size)
+    some_draft_lacks_it(alternatives[picks.among(alternatives.size)].0, wording, size, in_capitals)
   }
 
   if part is :sized(sizes, inner) {
-    some_draft_lacks_it(inner, wording, picks.size_among(sizes) else size)
+    some_draft_lacks_it(inner, wording, picks.size_among(sizes) else size, in_capitals)
   }
 }
 
@@ -204,7 +221,7 @@ pub spec fn avoiding(part: Part, wording: Wording) -> Picks {
       Picks { number, inner: [avoiding(alternatives[number].0, wording)] }
     }
     :sized(_, inner) => Picks { inner: [avoiding(inner, wording)] }
-    :breakable(inner) | :kept_together(inner) => avoiding(inner, wording)
+    :breakable(inner) | :kept_together(inner) | :capitals(inner) => avoiding(inner, wording)
     else => Picks {}
   }
 }
@@ -215,13 +232,16 @@ proof fn a_sequence_has_what_its_parts_do(
   wording: Wording,
   picks: Picks,
   size: TypeSize,
+  in_capitals: Bool,
 ) {
   require 0 <= count <= parts.size
 
-  claim is_among(wording, draft_of_first(parts, count, picks, size))
-    == any i in 0..count { is_among(wording, draft(parts[i], picks.at(i), size)) }
+  claim is_among(wording, draft_of_first(parts, count, picks, size, in_capitals))
+    == any i in 0..count {
+      is_among(wording, draft(parts[i], picks.at(i), size, in_capitals))
+    }
 
   if count > 0 {
-    a_sequence_has_what_its_parts_do(parts, count - 1, wording, picks, size)
+    a_sequence_has_what_its_parts_do(parts, count - 1, wording, picks, size, in_capitals)
   }
 }

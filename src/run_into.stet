@@ -50,7 +50,7 @@ pub fn check(part: Part) fails RunInto {
 fn riskiest_end(part: Part, before: Part) -> read Part fails RunInto {
   claim if succeeds {
     every size: TypeSize {
-      every picks: Picks { is_covered(draft(part, picks, size), before, result) }
+      every picks: Picks { is_covered(draft(part, picks, size, false), before, result) }
     }
   }
 
@@ -68,7 +68,7 @@ fn riskiest_end(part: Part, before: Part) -> read Part fails RunInto {
       for done, inner in parts {
         invariant every size: TypeSize {
           every picks: Picks {
-            is_covered(draft_of_first(parts, done, picks, size), before, last)
+            is_covered(draft_of_first(parts, done, picks, size, false), before, last)
           }
         }
 
@@ -86,7 +86,7 @@ fn riskiest_end(part: Part, before: Part) -> read Part fails RunInto {
         invariant every size: TypeSize {
           every picks: Picks {
             every done in 0..i {
-              is_covered(draft(alternatives[done].0, picks, size), before, riskiest)
+              is_covered(draft(alternatives[done].0, picks, size, false), before, riskiest)
             }
           }
         }
@@ -109,7 +109,7 @@ fn riskiest_end(part: Part, before: Part) -> read Part fails RunInto {
       _ = riskiest_end(inner, edge)
       edge
     }
-    :breakable(inner) | :kept_together(inner) => riskiest_end(inner, before)
+    :breakable(inner) | :kept_together(inner) | :capitals(inner) => riskiest_end(inner, before)
     :text(text) | :required(text) if text.is_empty() => before
     :text(_) | :required(_) | :field(_, _) | :required_field(_) | :line_break => {
       if ends_in_word(before) and begins_in_word(part) {
@@ -183,5 +183,5 @@ spec fn is_run_into(wording: Wording, pieces: [Piece]) -> Bool {
 }
 
 pub spec fn may_run_into(part: Part, wording: Wording, size: TypeSize) -> Bool {
-  any picks: Picks { is_run_into(wording, draft(part, picks, size)) }
+  any picks: Picks { is_run_into(wording, draft(part, picks, size, false)) }
 }

@@ -17,9 +17,14 @@ pub fn best(part: Part, width: Int, height: Int, details: List<(Text, Text)> = [
 
 // Lists the best five versions in a box three lines high, or none if nothing fits. A line ends in
 // " ~ " if its last word carries on, and any penalty comes last, as in "Open / Mon- ~ Sat (2)".
-pub fn listed(part: Part, width: Int, detail: Str = "") -> List<Text> {
+pub fn listed(
+  part: Part,
+  width: Int,
+  detail: Str = "",
+  font: Font = Font.monospaced(),
+) -> List<Text> {
   details = Map.of_pairs([(copy "detail", copy detail)])
-  outcome = advert(part).fit(Space { width, height: 3 }, details, count: 5)
+  outcome = Advert.new(part, font, plain).fit(Space { width, height: 3 }, details, count: 5)
   expect outcome is not :out_of_budget(_)
 
   outcome.versions().map(version => {

@@ -91,26 +91,38 @@ fn spellings(words: [Str], abbreviations: [Abbreviation]) -> List<(List<Text>, I
   })
 }
 
+fn printed(text: Str, in_capitals: Bool) -> Text {
+  var wording = copy text
+  if in_capitals {
+    for (small, capital) in [("a", "A"), ("b", "B"), ("c", "C"), ("é", "É")] {
+      wording = wording.replace(small, capital)
+    }
+  }
+
+  wording
+}
+
 // Returns every draft, in the order of the choices.
-fn drafts(part: Part, size: TypeSize, details: Details) -> List<Draft> {
+fn drafts(part: Part, size: TypeSize, details: Details, in_capitals: Bool = false) -> List<Draft> {
   blank = Paragraph { text: "", size }
   match part {
-    :text(text) => [draft(text, size)]
+    :text(text) => [draft(printed(text, in_capitals), size)]
     :required(text) => [required_draft(text, size, :text(text.words().list().join(" ")))]
     :required_field(name) => [required_draft(details[name].trim(), size, :field(name))]
     :field(name, abbreviations) => spellings(details[name].words().list(), abbreviations)
       .map(((words, penalty)) => Draft { ..draft(words.join(" "), size), penalty })
     :line_break => [Draft { paragraphs: [blank, blank] }]
-    :choice(options) =>
-      options.flat_map(((inner, cost)) => at_penalty(drafts(inner, size, details), cost))
+    :choice(options) => options.flat_map(
+      ((inner, cost)) => at_penalty(drafts(inner, size, details, in_capitals), cost)
+    )
     :sized(sizes, inner) => sizes.flat_map(((inner_size, cost)) => {
-      at_penalty(drafts(inner, inner_size, details), cost).map(one => {
+      at_penalty(drafts(inner, inner_size, details, in_capitals), cost).map(one => {
         required = one.required.map(marked => Marked { ..marked, paragraph: marked.paragraph + 1 })
         Draft { ..one, paragraphs: [blank] + one.paragraphs + [blank], required }
       })
     })
     :breakable(inner) => {
-      var all = drafts(inner, size, details)
+      var all = drafts(inner, size, details, in_capitals)
       for edit one in all {
         for edit paragraph in one.paragraphs {
           paragraph.breakable.push(Stretch { end: paragraph.text.size })
@@ -120,17 +132,18 @@ fn drafts(part: Part, size: TypeSize, details: Details) -> List<Draft> {
       all
     }
     :kept_together(inner) => {
-      var all = drafts(inner, size, details)
+      var all = drafts(inner, size, details, in_capitals)
       for edit one in all {
         one.paragraphs[0].kept.push(Stretch { end: one.paragraphs[0].text.size })
       }
 
       all
     }
+    :capitals(inner) => drafts(inner, size, details, in_capitals: true)
     :sequence(parts) => {
       var all: List<Draft> = [draft("", size)]
       for inner in parts {
-        endings = drafts(inner, size, details)
+        endings = drafts(inner, size, details, in_capitals)
         all = all.flat_map(start => endings.map(ending => followed_by(start, ending)))
       }
 

@@ -62,17 +62,17 @@ proof fn only_empty_pieces_follow_the_last(pieces: [Piece]) {
 }
 
 spec fn may_end(part: Part, size: TypeSize, before: Part, end: Part) -> Bool {
-  any picks: Picks { last_of(before, draft(part, picks, size)) == end }
+  any picks: Picks { last_of(before, draft(part, picks, size, false)) == end }
 }
 
 spec fn may_end_first(parts: [Part], count: Int, size: TypeSize, before: Part, end: Part) -> Bool {
   any picks: Picks {
-    last_of(before, draft_of_first(parts, count, picks, size)) == end
+    last_of(before, draft_of_first(parts, count, picks, size, false)) == end
   }
 }
 
 spec fn may_clash(part: Part, size: TypeSize, before: Part, wording: Wording) -> Bool {
-  any picks: Picks { has_clash(wording, before, draft(part, picks, size)) }
+  any picks: Picks { has_clash(wording, before, draft(part, picks, size, false)) }
 }
 
 proof fn pieces_join(before: Part, first: [Piece], second: [Piece]) {
@@ -96,16 +96,16 @@ proof fn a_part_carries_on(part: Part, parts: [Part], done: Int, before: Part, l
   claim every size: TypeSize {
     every picks: Picks {
       every end: Part {
-        if is_covered(draft_of_first(parts, done, picks, size), before, last)
-            and is_covered(draft(parts[done], picks.at(done), size), last, end) {
-          is_covered(draft_of_first(parts, done + 1, picks, size), before, end)
+        if is_covered(draft_of_first(parts, done, picks, size, false), before, last)
+            and is_covered(draft(parts[done], picks.at(done), size, false), last, end) {
+          is_covered(draft_of_first(parts, done + 1, picks, size, false), before, end)
         }
       }
     }
   } by {
     covers_join(
-      draft_of_first(parts, done, picks, size),
-      draft(parts[done], picks.at(done), size),
+      draft_of_first(parts, done, picks, size, false),
+      draft(parts[done], picks.at(done), size, false),
       before,
       last,
       end,
@@ -115,16 +115,16 @@ proof fn a_part_carries_on(part: Part, parts: [Part], done: Int, before: Part, l
   claim every size: TypeSize {
     every first: Picks {
       every next: Picks {
-        if last_of(before, draft_of_first(parts, done, first, size)) == last {
+        if last_of(before, draft_of_first(parts, done, first, size, false)) == last {
           may_end_first(
             parts,
             done + 1,
             size,
             before,
-            last_of(last, draft(parts[done], next, size)),
+            last_of(last, draft(parts[done], next, size, false)),
           )
             and every wording: Wording {
-              if has_clash(wording, last, draft(parts[done], next, size)) {
+              if has_clash(wording, last, draft(parts[done], next, size, false)) {
                 may_clash(part, size, before, wording)
               }
             }
@@ -135,9 +135,13 @@ proof fn a_part_carries_on(part: Part, parts: [Part], done: Int, before: Part, l
     both = Picks { inner: range_list(0, done).map(i => first.at(i)) + [next] }
     only_earlier_picks_matter(parts, done, first, both, size)
     prove both.at(done) == next
-    pieces_join(before, draft_of_first(parts, done, both, size), draft(parts[done], next, size))
+    pieces_join(
+      before,
+      draft_of_first(parts, done, both, size, false),
+      draft(parts[done], next, size, false),
+    )
     a_clash_lasts(parts, done + 1, both, size, before)
-    prove draft(part, both, size) == draft_of_first(parts, parts.size, both, size)
+    prove draft(part, both, size, false) == draft_of_first(parts, parts.size, both, size, false)
   }
 }
 
@@ -159,7 +163,7 @@ proof fn covers_join(first: [Piece], second: [Piece], before: Part, middle: Part
 proof fn only_earlier_picks_matter(parts: [Part], count: Int, a: Picks, b: Picks, size: TypeSize) {
   require 0 <= count <= parts.size and every i in 0..count { a.at(i) == b.at(i) }
 
-  claim draft_of_first(parts, count, a, size) == draft_of_first(parts, count, b, size)
+  claim draft_of_first(parts, count, a, size, false) == draft_of_first(parts, count, b, size, false)
 
   if count > 0 { only_earlier_picks_matter(parts, count - 1, a, b, size) }
 }
@@ -169,16 +173,16 @@ proof fn a_clash_lasts(parts: [Part], count: Int, picks: Picks, size: TypeSize, 
   decreases parts.size - count
 
   claim every wording: Wording {
-    if has_clash(wording, before, draft_of_first(parts, count, picks, size)) {
-      has_clash(wording, before, draft_of_first(parts, parts.size, picks, size))
+    if has_clash(wording, before, draft_of_first(parts, count, picks, size, false)) {
+      has_clash(wording, before, draft_of_first(parts, parts.size, picks, size, false))
     }
   }
 
   if count < parts.size {
     pieces_join(
       before,
-      draft_of_first(parts, count, picks, size),
-      draft(parts[count], picks.at(count), size),
+      draft_of_first(parts, count, picks, size, false),
+      draft(parts[count], picks.at(count), size, false),
     )
     a_clash_lasts(parts, count + 1, picks, size, before)
   }
@@ -194,16 +198,21 @@ proof fn an_alternative_may_be_taken(
 
   claim every size: TypeSize {
     every inner: Picks {
-      may_end(part, size, before, last_of(before, draft(alternatives[number].0, inner, size)))
+      may_end(
+        part,
+        size,
+        before,
+        last_of(before, draft(alternatives[number].0, inner, size, false)),
+      )
         and every wording: Wording {
-          if has_clash(wording, before, draft(alternatives[number].0, inner, size)) {
+          if has_clash(wording, before, draft(alternatives[number].0, inner, size, false)) {
             may_clash(part, size, before, wording)
           }
         }
     }
   } by {
-    prove draft(part, Picks { number, inner: [inner] }, size)
-      == draft(alternatives[number].0, inner, size)
+    prove draft(part, Picks { number, inner: [inner] }, size, false)
+      == draft(alternatives[number].0, inner, size, false)
   }
 }
 
@@ -218,11 +227,11 @@ proof fn a_sized_part_stands_apart(
   claim every size: TypeSize {
     every picks: Picks {
       every other: Part {
-        last_of(other, draft(part, picks, size)) is :line_break and every wording: Wording {
-          has_clash(wording, other, draft(part, picks, size)) == has_clash(
+        last_of(other, draft(part, picks, size, false)) is :line_break and every wording: Wording {
+          has_clash(wording, other, draft(part, picks, size, false)) == has_clash(
             wording,
             :line_break,
-            draft(inner, picks.at(0), picks.size_among(sizes) else size),
+            draft(inner, picks.at(0), picks.size_among(sizes) else size, false),
           )
         }
       }
@@ -230,7 +239,7 @@ proof fn a_sized_part_stands_apart(
   } by {
     line_breaks_keep_apart(
       other,
-      draft(inner, picks.at(0), picks.size_among(sizes) else size),
+      draft(inner, picks.at(0), picks.size_among(sizes) else size, false),
       size,
     )
   }
@@ -241,14 +250,14 @@ proof fn a_sized_part_stands_apart(
         if has_clash(
           wording,
           :line_break,
-          draft(inner, picks, Picks {}.size_among(sizes) else size),
+          draft(inner, picks, Picks {}.size_among(sizes) else size, false),
         ) {
           may_clash(part, size, before, wording)
         }
       }
     }
   } by {
-    prove has_clash(wording, before, draft(part, Picks { inner: [picks] }, size))
+    prove has_clash(wording, before, draft(part, Picks { inner: [picks] }, size, false))
   }
 }
 

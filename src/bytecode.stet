@@ -59,7 +59,8 @@ pub spec fn Code.is_well_formed(self) -> Bool {
   every op in @ops { @can_hold(op) }
 }
 
-pub data Field { name: Text, abbreviations: List<Abbreviation> = [] }
+// If a field is `in_capitals`, the short forms of its abbreviations already are.
+pub data Field { name: Text, abbreviations: List<Abbreviation> = [], in_capitals: Bool = false }
 
 pub data Program {
   code: Code,

@@ -51,7 +51,7 @@ fn validate(part: Part, font: Font, in_capitals: Bool, edit fields: Set<Field>)
     :text(text) | :required(text) => check_glyphs(text, font)
     :required_field(name) => fields.add(Field { name })
     :field(name, approved) => {
-      field = tidy_field(name, approved)
+      field = tidy_field(name, approved, in_capitals)
 
       // Head office should hear of a missing glyph now, and not a coordinator later.
       for abbreviation in field.abbreviations { _ = font.measure(abbreviation.short) }
@@ -76,8 +76,16 @@ fn check_glyphs(text: Str, font: Font) fails MissingGlyph {
   for word in text.words() { _ = font.measure(word) }
 }
 
-fn tidy_field(name: Str, approved: [Abbreviation]) -> Field fails BlankAbbreviation {
-  Field { name, abbreviations: approved.map(abbreviation => tidied(abbreviation)) }
+fn tidy_field(name: Str, approved: [Abbreviation], in_capitals: Bool) -> Field
+    fails BlankAbbreviation {
+  var abbreviations = approved.map(abbreviation => tidied(abbreviation))
+  if in_capitals {
+    for edit abbreviation in abbreviations {
+      abbreviation.short = unicode.upper(abbreviation.short)
+    }
+  }
+
+  Field { name, abbreviations, in_capitals }
 }
 
 // The copy is compiled from its end. `op` is the earliest instruction so far, and it isn't added to
@@ -99,7 +107,7 @@ fn Compiler.emit(edit self, part: Part) -> Size fails BlankAbbreviation | Missin
     :text(text) if @in_capitals => @texts.push(unicode.upper(text))
     :text(text) | :required(text) => @texts.push(text)
     :required_field(name) => @call(Field { name })
-    :field(name, approved) => @call(tidy_field(name, approved))
+    :field(name, approved) => @call(tidy_field(name, approved, @in_capitals))
     :line_break => @end_line()
     :sequence(parts) => {
       var penalty: Size = 0

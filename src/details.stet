@@ -1,13 +1,14 @@
 // Fills in an advertisement's fields with one coordinator's details. Just before a search, the code
 // is copied, with each call replaced by the instructions that set its field. Only then is it known
 // where lines may end, and which full stops can meet.
+import unicode
 import ./abbreviation { Abbreviation, shorten }
 import ./breaks { apply_marks }
 import ./bytecode { Address, Code, Edge, Op, Program }
 import ./font { Font, MissingGlyph }
 import ./part { Penalty }
 import ./stops { share_stops }
-import ./words { Run }
+import ./words { Run, single_spaced }
 
 // Each field's value, by its name.
 pub type Details = Map<Text, Text>
@@ -31,8 +32,14 @@ pub fn filled_in(program: Program, details: Details) -> Code fails MissingDetail
   for field in program.fields {
     invariant code.ops.is_empty() and every run in values { code.words.has(run) }
 
-    value = details.get(field.name) else fail MissingDetail { name: field.name }
-    values.push(code.words.add(value, program.font))
+    typed = details.get(field.name) else fail MissingDetail { name: field.name }
+    values.push(
+      if field.in_capitals {
+        code.words.add(unicode.upper(typed), program.font)
+      } else {
+        code.words.add(typed, program.font)
+      }
+    )
   }
 
   // Where each of the program's instructions has gone.
@@ -43,9 +50,10 @@ pub fn filled_in(program: Program, details: Details) -> Code fails MissingDetail
     next = moved[op.next.to]
     if op.action is :call {
       value = Run { ..values[op.operand], is_joined: op.run.is_joined, ends_word: false }
-      abbreviations = program.fields.key_at(op.operand).abbreviations
+      field = program.fields.key_at(op.operand)
       first = code.ops.size
-      moved[address] = add_value(edit code, value, abbreviations, program.font, next)
+      moved[address] =
+        add_value(edit code, value, details[field.name], field.abbreviations, program.font, next)
       for added in first..code.ops.size { code.ops[added].marks = op.marks }
     } else {
       moved[address] = u32(code.ops.size)
@@ -70,6 +78,7 @@ type Detour { first: Size, end: Size, run: Run, penalty: Penalty }
 fn add_value(
   edit code: Code,
   value: Run,
+  typed: Str,
   abbreviations: [Abbreviation],
   font: Font,
   after: Address,
@@ -82,7 +91,7 @@ fn add_value(
     }
   }
 
-  detours = find_detours(edit code, value, abbreviations, font)
+  detours = find_detours(edit code, value, typed, abbreviations, font)
   if detours.is_empty() { return code.add(Op { ..Op.jump_to(after), run: value }) }
 
   // An instruction starts at each word that a detour goes on to. These count from the value's
@@ -119,9 +128,11 @@ fn add_value(
 }
 
 // Returns each way to shorten the value, in the order of its words and then of the abbreviations.
+// They match the words as they were `typed`, which are the value's but for any capitals.
 fn find_detours(
   edit code: Code,
   value: Run,
+  typed: Str,
   abbreviations: [Abbreviation],
   font: Font,
 ) -> List<Detour> fails MissingGlyph {
@@ -133,10 +144,13 @@ fn find_detours(
     every detour in result { code.words.has(detour.run) }
   }
 
-  var detours = List<Detour>()
+  if abbreviations.is_empty() { return [] }
+
+  wording = single_spaced(typed)
+  var detours = List<Detour>(), rest: Str = wording
   for first in Int(value.first)..Int(value.end) {
     for abbreviation in abbreviations {
-      shortening = shorten(code.words.spelling(first, value.end), abbreviation) else continue
+      shortening = shorten(rest, abbreviation) else continue
       run = code.words.add(shortening.text, font)
       detours.push(Detour {
         first,
@@ -145,6 +159,8 @@ fn find_detours(
         penalty: shortening.penalty,
       })
     }
+
+    rest = rest.cut(' ').1 else ""
   }
 
   detours

@@ -1,7 +1,9 @@
 import copyfit {
-  Advert, BreakInKeptPart, CanBeLeftOut, Font, MissingGlyph, abbreviated, breakable, capitals,
-  choose, kept_together, line_break, optional, required, required_field, sequence, sized, text,
+  Abbreviation, Advert, BreakInKeptPart, CanBeLeftOut, Font, MissingGlyph, Space, abbreviated,
+  breakable, capitals, choose, field, kept_together, line_break, optional, required, required_field,
+  sequence, sized, text,
 }
+import unicode
 import ./helpers { advert, listed, plain }
 
 const small_letters = "abcdefghijklmnopqrstuvwxyz"
@@ -66,4 +68,75 @@ test "capitals hide no fault in the copy" {
   expect advert(capitals(optional(required("Terms"), 1))) fails CanBeLeftOut {
     wording: :text("Terms"),
   }
+}
+
+test "a field is in capitals inside the mark, and as it was typed outside" {
+  town = field("detail")
+  headline = capitals(sequence([text("Now in "), town]))
+  expect listed(sequence([headline, line_break(), text("4 High St, "), town]), 30, "Leeds")
+    == ["NOW IN LEEDS / 4 High St, Leeds"]
+  expect listed(sequence([required_field("detail"), line_break(), headline]), 30, "Leeds")
+    == ["Leeds / NOW IN LEEDS"]
+}
+
+test "abbreviations match the detail as it was typed, and are printed in capitals" {
+  address = field("detail", [Abbreviation { full: "Street", short: "St.", penalty: 1 }])
+  part = sequence([capitals(address), text(". Open")])
+  expect listed(part, 30, "4 Market Street") == ["4 MARKET STREET. Open", "4 MARKET ST. Open (1)"]
+  expect listed(part, 30, "4 Market STREET") == ["4 MARKET STREET. Open"]
+}
+
+test "abbreviations find their words, though capitals take more or fewer bytes" {
+  address = field("detail", [Abbreviation { full: "Große Straße", short: "Gr. Str.", penalty: 1 }])
+  expect listed(capitals(address), 30, " ıı  ŉ\nGroße \tStraße, Köln ")
+    == ["II ʼN GROSSE STRASSE, KÖLN", "II ʼN GR. STR., KÖLN (1)"]
+}
+
+// The words of a detail as it was typed are paired with those that are printed.
+test "capitals never add or remove a gap between words" {
+  for code in 0..0x11_0000 {
+    char = Char.of(u32(code)) else continue
+    capital = unicode.upper("{char}")
+    expect capital == "{char}" or (not "{char}".is_blank() and capital.words().list() == [capital])
+  }
+}
+
+test "the capitals are Unicode's ordinary ones, and are measured as they're printed" {
+  part = capitals(field("detail"))
+  expect listed(part, 30, "Café 2-for-1 £5 東京") == ["CAFÉ 2-FOR-1 £5 東京"]
+  expect listed(part, 14, "Große Straße") == ["GROSSE STRASSE"]
+  expect listed(part, 13, "Große Straße") == ["GROSSE / STRASSE"]
+  expect listed(part, 6, "Große Straße") == []
+}
+
+test "small letters can be offered for a box where capitals are too wide" {
+  part = choose([(capitals(field("detail")), 0), (field("detail"), 2)])
+  font = font_of(small_letters, wide: capital_letters)
+  expect listed(part, 10, "Leeds", font) == ["LEEDS", "Leeds (2)"]
+  expect listed(part, 9, "Leeds", font) == ["Leeds (2)"]
+  expect listed(part, 10, "LEEDS", font) == ["LEEDS"]
+}
+
+test "a field in capitals may be breakable, with either mark outside" {
+  part = each(capitals(breakable(field("detail"))), breakable(capitals(field("detail"))))
+  expect listed(part, 10, "Stratford-upon-Avon") == ["STRATFORD- ~ UPON-AVON"]
+}
+
+test "the font needs the capitals of a detail and its short forms, and nothing that they replace" {
+  only_capitals = font_of(capital_letters)
+  expect listed(capitals(sequence([text("Now in "), field("detail")])), 30, "Ely", only_capitals)
+    == ["NOW IN ELY"]
+
+  cafe = capitals(field("detail", [Abbreviation { full: "Coffee", short: "Café", penalty: 1 }]))
+  expect listed(cafe, 30, "Coffee", font_of(capital_letters + "É")) == ["COFFEE", "CAFÉ (1)"]
+
+  font = font_of(small_letters + capital_letters + "é")
+  expect Advert.new(cafe, font, plain) fails MissingGlyph { char: 'É' }
+
+  ad = Advert.new(capitals(field("detail")), font, plain)
+  expect ad.fit(
+    Space { width: 30, height: 3 },
+    Map.of_pairs([("detail", "café")]),
+    count: 5,
+  ) fails MissingGlyph { char: 'É' }
 }

@@ -110,7 +110,10 @@ fn drafts(part: Part, size: TypeSize, details: Details, in_capitals: Bool = fals
     :required(text) => [required_draft(text, size, :text(text.words().list().join(" ")))]
     :required_field(name) => [required_draft(details[name].trim(), size, :field(name))]
     :field(name, abbreviations) => spellings(details[name].words().list(), abbreviations)
-      .map(((words, penalty)) => Draft { ..draft(words.join(" "), size), penalty })
+      .map(((words, penalty)) => Draft {
+        ..draft(printed(words.join(" "), in_capitals), size),
+        penalty,
+      })
     :line_break => [Draft { paragraphs: [blank, blank] }]
     :choice(options) => options.flat_map(
       ((inner, cost)) => at_penalty(drafts(inner, size, details, in_capitals), cost)

@@ -2,6 +2,7 @@
 // "2 pizzas" would run into "Only £5".
 part proofs/run_into
 
+import unicode
 import ./draft { Picks, Piece, draft, draft_of_first }
 import ./layout { TypeSize }
 import ./letters { begins_with_letter_or_digit, ends_with_letter_or_digit }
@@ -41,25 +42,27 @@ pub fn check(part: Part) fails RunInto {
     a_clash_is_a_run_into(wording, pieces)
   }
 
-  _ = riskiest_end(part, :line_break)
+  _ = riskiest_end(part, :line_break, in_capitals: false)
 }
 
 // Checks a part that follows the piece `before`. Of the pieces that may then be the last to have
 // printed anything, it returns one with the greatest risk. What can follow that can follow them
 // all.
-fn riskiest_end(part: Part, before: Part) -> read Part fails RunInto {
+fn riskiest_end(part: Part, before: Part, in_capitals: Bool) -> read Part fails RunInto {
   claim if succeeds {
     every size: TypeSize {
-      every picks: Picks { is_covered(draft(part, picks, size, false), before, result) }
+      every picks: Picks {
+        is_covered(draft(part, picks, size, in_capitals), before, result)
+      }
     }
   }
 
   claim if succeeds {
-    every size: TypeSize { may_end(part, size, before, result) }
+    every size: TypeSize { may_end(part, size, before, result, in_capitals) }
   }
 
   claim if fails RunInto { wording } {
-    every size: TypeSize { may_clash(part, size, before, wording) }
+    every size: TypeSize { may_clash(part, size, before, wording, in_capitals) }
   }
 
   match part {
@@ -68,14 +71,16 @@ fn riskiest_end(part: Part, before: Part) -> read Part fails RunInto {
       for done, inner in parts {
         invariant every size: TypeSize {
           every picks: Picks {
-            is_covered(draft_of_first(parts, done, picks, size, false), before, last)
+            is_covered(draft_of_first(parts, done, picks, size, in_capitals), before, last)
           }
         }
 
-        invariant every size: TypeSize { may_end_first(parts, done, size, before, last) }
+        invariant every size: TypeSize {
+          may_end_first(parts, done, size, before, last, in_capitals)
+        }
 
-        proof a_part_carries_on(part, parts, done, before, last)
-        last = riskiest_end(inner, last)
+        proof a_part_carries_on(part, parts, done, before, last, in_capitals)
+        last = riskiest_end(inner, last, in_capitals)
       }
 
       last
@@ -86,7 +91,7 @@ fn riskiest_end(part: Part, before: Part) -> read Part fails RunInto {
         invariant every size: TypeSize {
           every picks: Picks {
             every done in 0..i {
-              is_covered(draft(alternatives[done].0, picks, size, false), before, riskiest)
+              is_covered(draft(alternatives[done].0, picks, size, in_capitals), before, riskiest)
             }
           }
         }
@@ -94,41 +99,50 @@ fn riskiest_end(part: Part, before: Part) -> read Part fails RunInto {
         invariant if i == 0 {
           riskiest == before
         } else {
-          every size: TypeSize { may_end(part, size, before, riskiest) }
+          every size: TypeSize { may_end(part, size, before, riskiest, in_capitals) }
         }
 
-        proof an_alternative_may_be_taken(part, alternatives, i, before)
-        last = riskiest_end(inner, before)
+        proof an_alternative_may_be_taken(part, alternatives, i, before, in_capitals)
+        last = riskiest_end(inner, before, in_capitals)
         if i == 0 or risk(last) > risk(riskiest) { riskiest = last }
       }
 
       riskiest
     }
     :sized(sizes, inner) => {
-      proof a_sized_part_stands_apart(part, sizes, inner, before)
-      _ = riskiest_end(inner, edge)
+      proof a_sized_part_stands_apart(part, sizes, inner, before, in_capitals)
+      _ = riskiest_end(inner, edge, in_capitals)
       edge
     }
-    :breakable(inner) | :kept_together(inner) | :capitals(inner) => riskiest_end(inner, before)
+    :breakable(inner) | :kept_together(inner) => riskiest_end(inner, before, in_capitals)
+    :capitals(inner) => riskiest_end(inner, before, in_capitals: true)
     :text(text) | :required(text) if text.is_empty() => before
     :text(_) | :required(_) | :field(_, _) | :required_field(_) | :line_break => {
-      if ends_in_word(before) and begins_in_word(part) {
+      if ends_in_word(before, in_capitals: false) and begins_in_word(part, in_capitals) {
         if (as_required(before) else as_required(part)) is some(wording) {
           fail RunInto { wording }
         }
       }
 
-      part
+      as_neighbor(part, in_capitals)
     }
   }
 }
 
 const edge: Part = :line_break
+const letter: Part = :text("A")
+
+// What follows a text in capitals may be outside the mark, so it's given a piece that needs no mark
+// to end the same way.
+fn as_neighbor(part: Part, in_capitals: Bool) -> read Part {
+  if not (in_capitals and part is :text(_)) { return part }
+  if ends_in_word(part, in_capitals) { letter } else { edge }
+}
 
 // Anything may follow a piece with a risk of 0. A letter may follow one with 1, unless that letter
 // is required, and no letter may follow one with 2.
 fn risk(piece: Part) -> Int {
-  if not ends_in_word(piece) {
+  if not ends_in_word(piece, in_capitals: false) {
     0
   } else if piece is :required(_) | :required_field(_) {
     2
@@ -148,15 +162,17 @@ fn as_required(piece: Part) -> Wording? {
 }
 
 // Details aren't known yet, so a field counts as beginning and ending with a letter.
-fn begins_in_word(part: Part) -> Bool {
+fn begins_in_word(part: Part, in_capitals: Bool) -> Bool {
   match part {
+    :text(text) if in_capitals => begins_with_letter_or_digit(unicode.upper(text))
     :text(text) | :required(text) => begins_with_letter_or_digit(text)
     else => part is :field(_, _) | :required_field(_)
   }
 }
 
-fn ends_in_word(part: Part) -> Bool {
+fn ends_in_word(part: Part, in_capitals: Bool) -> Bool {
   match part {
+    :text(text) if in_capitals => ends_with_letter_or_digit(unicode.upper(text))
     :text(text) | :required(text) => ends_with_letter_or_digit(text)
     else => part is :field(_, _) | :required_field(_)
   }
@@ -167,8 +183,8 @@ spec fn is_empty(part: Part) -> Bool { (part is :text(text) | :required(text)) a
 // Whether two of a draft's pieces meet in letters or digits, with only empty ones between them.
 spec fn run_together(pieces: [Piece], first: Int, second: Int) -> Bool {
   0 <= first < second < pieces.size
-    and ends_in_word(pieces[first].part)
-    and begins_in_word(pieces[second].part)
+    and ends_in_word(pieces[first].part, pieces[first].in_capitals)
+    and begins_in_word(pieces[second].part, pieces[second].in_capitals)
     and every between in first + 1..second { is_empty(pieces[between].part) }
 }
 
@@ -183,5 +199,7 @@ spec fn is_run_into(wording: Wording, pieces: [Piece]) -> Bool {
 }
 
 pub spec fn may_run_into(part: Part, wording: Wording, size: TypeSize) -> Bool {
-  any picks: Picks { is_run_into(wording, draft(part, picks, size, false)) }
+  any picks: Picks {
+    is_run_into(wording, draft(part, picks, size, in_capitals: false))
+  }
 }

@@ -1,7 +1,7 @@
 import copyfit {
-  Abbreviation, Advert, BreakInKeptPart, CanBeLeftOut, Font, MissingGlyph, Space, abbreviated,
-  breakable, capitals, choose, field, kept_together, line_break, optional, required, required_field,
-  sequence, sized, text,
+  Abbreviation, Advert, BreakInKeptPart, CanBeLeftOut, Font, MissingGlyph, RunInto, Space,
+  abbreviated, breakable, capitals, choose, field, kept_together, line_break, optional, required,
+  required_field, sequence, sized, text,
 }
 import unicode
 import ./helpers { advert, listed, plain }
@@ -139,4 +139,23 @@ test "the font needs the capitals of a detail and its short forms, and nothing t
     Map.of_pairs([("detail", "café")]),
     count: 5,
   ) fails MissingGlyph { char: 'É' }
+}
+
+// The iota that's written under a Greek letter is an accent, but its capital is a letter.
+test "required wording is run into by a capital, even that of something that isn't a letter" {
+  (price, letter) = (required("£5"), capitals(text(each("a", "\u{345}"))))
+  expect advert(sequence([price, letter])) fails RunInto { wording: :text("£5") }
+  expect advert(sequence([letter, required("5")])) fails RunInto { wording: :text("5") }
+  expect advert(capitals(sequence([price, text(""), field("detail")]))) fails RunInto { .. }
+}
+
+test "it isn't run into by a letter whose capitals begin or end with something else" {
+  expect listed(sequence([required("5"), capitals(text("ŉ"))]), 30) == ["5ʼN"]
+  expect listed(sequence([capitals(text("ǰ")), required("5")]), 30) == ["J\u{30c}5"]
+  expect advert(capitals(sequence([required("ǰ"), text("5")]))) fails RunInto { .. }
+}
+
+test "a line may end at a hyphen just if letters are printed on both sides of it" {
+  expect listed(breakable(capitals(text("ab-\u{345}d"))), 3) == ["AB- ~ ΙD"]
+  expect listed(breakable(capitals(text("aǰ-cd"))), 3) == []
 }

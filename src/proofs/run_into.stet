@@ -4,7 +4,11 @@ part of run_into
 // The last piece that isn't empty, if these follow `before`.
 spec fn last_of(before: Part, pieces: [Piece]) -> Part {
   last = pieces.last() else return before
-  if is_empty(last.part) { last_of(before, pieces[..pieces.size - 1]) } else { last.part }
+  if is_empty(last.part) {
+    last_of(before, pieces[..pieces.size - 1])
+  } else {
+    as_neighbor(last.part, last.in_capitals)
+  }
 }
 
 // Whether the wording is run into, if these follow `before`.
@@ -13,8 +17,8 @@ spec fn has_clash(wording: Wording, before: Part, pieces: [Piece]) -> Bool {
   earlier = pieces[..pieces.size - 1]
   neighbor = last_of(before, earlier)
   has_clash(wording, before, earlier)
-    or (ends_in_word(neighbor)
-      and begins_in_word(last.part)
+    or (ends_in_word(neighbor, in_capitals: false)
+      and begins_in_word(last.part, last.in_capitals)
       and (is_marked_as(neighbor, wording) or is_marked_as(last.part, wording)))
 }
 
@@ -55,24 +59,42 @@ proof fn only_empty_pieces_follow_the_last(pieces: [Piece]) {
   claim if at < 0 {
     last_of(:line_break, pieces) is :line_break
   } else {
-    last_of(:line_break, pieces) == pieces[at].part and not is_empty(pieces[at].part)
+    last_of(:line_break, pieces) == as_neighbor(pieces[at].part, pieces[at].in_capitals)
+      and not is_empty(pieces[at].part)
   }
 
   if pieces.size > 0 { only_empty_pieces_follow_the_last(pieces[..pieces.size - 1]) }
 }
 
-spec fn may_end(part: Part, size: TypeSize, before: Part, end: Part) -> Bool {
-  any picks: Picks { last_of(before, draft(part, picks, size, false)) == end }
-}
-
-spec fn may_end_first(parts: [Part], count: Int, size: TypeSize, before: Part, end: Part) -> Bool {
+spec fn may_end(part: Part, size: TypeSize, before: Part, end: Part, in_capitals: Bool) -> Bool {
   any picks: Picks {
-    last_of(before, draft_of_first(parts, count, picks, size, false)) == end
+    last_of(before, draft(part, picks, size, in_capitals)) == end
   }
 }
 
-spec fn may_clash(part: Part, size: TypeSize, before: Part, wording: Wording) -> Bool {
-  any picks: Picks { has_clash(wording, before, draft(part, picks, size, false)) }
+spec fn may_end_first(
+  parts: [Part],
+  count: Int,
+  size: TypeSize,
+  before: Part,
+  end: Part,
+  in_capitals: Bool,
+) -> Bool {
+  any picks: Picks {
+    last_of(before, draft_of_first(parts, count, picks, size, in_capitals)) == end
+  }
+}
+
+spec fn may_clash(
+  part: Part,
+  size: TypeSize,
+  before: Part,
+  wording: Wording,
+  in_capitals: Bool,
+) -> Bool {
+  any picks: Picks {
+    has_clash(wording, before, draft(part, picks, size, in_capitals))
+  }
 }
 
 proof fn pieces_join(before: Part, first: [Piece], second: [Piece]) {
@@ -90,22 +112,29 @@ proof fn pieces_join(before: Part, first: [Piece], second: [Piece]) {
 }
 
 // What's true of a sequence's next part, after `last`, is true of the sequence so far.
-proof fn a_part_carries_on(part: Part, parts: [Part], done: Int, before: Part, last: Part) {
+proof fn a_part_carries_on(
+  part: Part,
+  parts: [Part],
+  done: Int,
+  before: Part,
+  last: Part,
+  in_capitals: Bool,
+) {
   require part is :sequence(own) and own == parts and 0 <= done < parts.size
 
   claim every size: TypeSize {
     every picks: Picks {
       every end: Part {
-        if is_covered(draft_of_first(parts, done, picks, size, false), before, last)
-            and is_covered(draft(parts[done], picks.at(done), size, false), last, end) {
-          is_covered(draft_of_first(parts, done + 1, picks, size, false), before, end)
+        if is_covered(draft_of_first(parts, done, picks, size, in_capitals), before, last)
+            and is_covered(draft(parts[done], picks.at(done), size, in_capitals), last, end) {
+          is_covered(draft_of_first(parts, done + 1, picks, size, in_capitals), before, end)
         }
       }
     }
   } by {
     covers_join(
-      draft_of_first(parts, done, picks, size, false),
-      draft(parts[done], picks.at(done), size, false),
+      draft_of_first(parts, done, picks, size, in_capitals),
+      draft(parts[done], picks.at(done), size, in_capitals),
       before,
       last,
       end,
@@ -115,17 +144,18 @@ proof fn a_part_carries_on(part: Part, parts: [Part], done: Int, before: Part, l
   claim every size: TypeSize {
     every first: Picks {
       every next: Picks {
-        if last_of(before, draft_of_first(parts, done, first, size, false)) == last {
+        if last_of(before, draft_of_first(parts, done, first, size, in_capitals)) == last {
           may_end_first(
             parts,
             done + 1,
             size,
             before,
-            last_of(last, draft(parts[done], next, size, false)),
+            last_of(last, draft(parts[done], next, size, in_capitals)),
+            in_capitals,
           )
             and every wording: Wording {
-              if has_clash(wording, last, draft(parts[done], next, size, false)) {
-                may_clash(part, size, before, wording)
+              if has_clash(wording, last, draft(parts[done], next, size, in_capitals)) {
+                may_clash(part, size, before, wording, in_capitals)
               }
             }
         }
@@ -133,15 +163,16 @@ proof fn a_part_carries_on(part: Part, parts: [Part], done: Int, before: Part, l
     }
   } by {
     both = Picks { inner: range_list(0, done).map(i => first.at(i)) + [next] }
-    only_earlier_picks_matter(parts, done, first, both, size)
+    only_earlier_picks_matter(parts, done, first, both, size, in_capitals)
     prove both.at(done) == next
     pieces_join(
       before,
-      draft_of_first(parts, done, both, size, false),
-      draft(parts[done], next, size, false),
+      draft_of_first(parts, done, both, size, in_capitals),
+      draft(parts[done], next, size, in_capitals),
     )
-    a_clash_lasts(parts, done + 1, both, size, before)
-    prove draft(part, both, size, false) == draft_of_first(parts, parts.size, both, size, false)
+    a_clash_lasts(parts, done + 1, both, size, before, in_capitals)
+    prove draft(part, both, size, in_capitals)
+      == draft_of_first(parts, parts.size, both, size, in_capitals)
   }
 }
 
@@ -160,31 +191,48 @@ proof fn covers_join(first: [Piece], second: [Piece], before: Part, middle: Part
   }
 }
 
-proof fn only_earlier_picks_matter(parts: [Part], count: Int, a: Picks, b: Picks, size: TypeSize) {
+proof fn only_earlier_picks_matter(
+  parts: [Part],
+  count: Int,
+  a: Picks,
+  b: Picks,
+  size: TypeSize,
+  in_capitals: Bool,
+) {
   require 0 <= count <= parts.size and every i in 0..count { a.at(i) == b.at(i) }
 
-  claim draft_of_first(parts, count, a, size, false) == draft_of_first(parts, count, b, size, false)
+  claim draft_of_first(parts, count, a, size, in_capitals)
+    == draft_of_first(parts, count, b, size, in_capitals)
 
-  if count > 0 { only_earlier_picks_matter(parts, count - 1, a, b, size) }
+  if count > 0 {
+    only_earlier_picks_matter(parts, count - 1, a, b, size, in_capitals)
+  }
 }
 
-proof fn a_clash_lasts(parts: [Part], count: Int, picks: Picks, size: TypeSize, before: Part) {
+proof fn a_clash_lasts(
+  parts: [Part],
+  count: Int,
+  picks: Picks,
+  size: TypeSize,
+  before: Part,
+  in_capitals: Bool,
+) {
   require 0 <= count <= parts.size
   decreases parts.size - count
 
   claim every wording: Wording {
-    if has_clash(wording, before, draft_of_first(parts, count, picks, size, false)) {
-      has_clash(wording, before, draft_of_first(parts, parts.size, picks, size, false))
+    if has_clash(wording, before, draft_of_first(parts, count, picks, size, in_capitals)) {
+      has_clash(wording, before, draft_of_first(parts, parts.size, picks, size, in_capitals))
     }
   }
 
   if count < parts.size {
     pieces_join(
       before,
-      draft_of_first(parts, count, picks, size, false),
-      draft(parts[count], picks.at(count), size, false),
+      draft_of_first(parts, count, picks, size, in_capitals),
+      draft(parts[count], picks.at(count), size, in_capitals),
     )
-    a_clash_lasts(parts, count + 1, picks, size, before)
+    a_clash_lasts(parts, count + 1, picks, size, before, in_capitals)
   }
 }
 
@@ -193,6 +241,7 @@ proof fn an_alternative_may_be_taken(
   alternatives: [(Part, Penalty)],
   number: Int,
   before: Part,
+  in_capitals: Bool,
 ) {
   require part is :choice(own) and own == alternatives and 0 <= number < alternatives.size
 
@@ -202,17 +251,18 @@ proof fn an_alternative_may_be_taken(
         part,
         size,
         before,
-        last_of(before, draft(alternatives[number].0, inner, size, false)),
+        last_of(before, draft(alternatives[number].0, inner, size, in_capitals)),
+        in_capitals,
       )
         and every wording: Wording {
-          if has_clash(wording, before, draft(alternatives[number].0, inner, size, false)) {
-            may_clash(part, size, before, wording)
+          if has_clash(wording, before, draft(alternatives[number].0, inner, size, in_capitals)) {
+            may_clash(part, size, before, wording, in_capitals)
           }
         }
     }
   } by {
-    prove draft(part, Picks { number, inner: [inner] }, size, false)
-      == draft(alternatives[number].0, inner, size, false)
+    prove draft(part, Picks { number, inner: [inner] }, size, in_capitals)
+      == draft(alternatives[number].0, inner, size, in_capitals)
   }
 }
 
@@ -221,25 +271,27 @@ proof fn a_sized_part_stands_apart(
   sizes: [(TypeSize, Penalty)],
   inner: Part,
   before: Part,
+  in_capitals: Bool,
 ) {
   require part is :sized(own_sizes, own) and own_sizes == sizes and own == inner
 
   claim every size: TypeSize {
     every picks: Picks {
       every other: Part {
-        last_of(other, draft(part, picks, size, false)) is :line_break and every wording: Wording {
-          has_clash(wording, other, draft(part, picks, size, false)) == has_clash(
-            wording,
-            :line_break,
-            draft(inner, picks.at(0), picks.size_among(sizes) else size, false),
-          )
-        }
+        last_of(other, draft(part, picks, size, in_capitals)) is :line_break
+          and every wording: Wording {
+            has_clash(wording, other, draft(part, picks, size, in_capitals)) == has_clash(
+              wording,
+              :line_break,
+              draft(inner, picks.at(0), picks.size_among(sizes) else size, in_capitals),
+            )
+          }
       }
     }
   } by {
     line_breaks_keep_apart(
       other,
-      draft(inner, picks.at(0), picks.size_among(sizes) else size, false),
+      draft(inner, picks.at(0), picks.size_among(sizes) else size, in_capitals),
       size,
     )
   }
@@ -250,14 +302,14 @@ proof fn a_sized_part_stands_apart(
         if has_clash(
           wording,
           :line_break,
-          draft(inner, picks, Picks {}.size_among(sizes) else size, false),
+          draft(inner, picks, Picks {}.size_among(sizes) else size, in_capitals),
         ) {
-          may_clash(part, size, before, wording)
+          may_clash(part, size, before, wording, in_capitals)
         }
       }
     }
   } by {
-    prove has_clash(wording, before, draft(part, Picks { inner: [picks] }, size, false))
+    prove has_clash(wording, before, draft(part, Picks { inner: [picks] }, size, in_capitals))
   }
 }
 

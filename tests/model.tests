@@ -14,9 +14,25 @@ data Face { units_per_em: Int, advances: List<(Char, u16)> }
 
 const letters: List<(Char, u16)> = [(' ', 1), ('a', 1), ('b', 2), ('c', 3), ('é', 2)]
 
+// "ß" grows, the capitals of "ǰ" end in an accent, and U+0345 is an accent whose capital is a
+// letter.
+const capitals: List<(Text, Text)> = [
+  ("a", "A"),
+  ("b", "B"),
+  ("c", "C"),
+  ("é", "É"),
+  ("ß", "SS"),
+  ("ǰ", "J\u{30c}"),
+  ("\u{345}", "Ι"),
+]
+
+const all_letters = "abcéßǰABCÉSJΙ"
+
 const usual = Face {
   units_per_em: 3,
-  advances: letters + ",.;:!?)(-'1".chars.map(mark => (mark, u16(Int(mark) % 2))),
+  advances: letters
+    + "ABCÉSJΙßǰ".chars.map(letter => (letter, u16(1 + Int(letter) % 3)))
+    + ",.;:!?)(-'1\u{30c}\u{345}".chars.map(mark => (mark, u16(Int(mark) % 2))),
 }
 
 // One way to make the choices. Each paragraph starts on a new line.
@@ -94,9 +110,7 @@ fn spellings(words: [Str], abbreviations: [Abbreviation]) -> List<(List<Text>, I
 fn printed(text: Str, in_capitals: Bool) -> Text {
   var wording = copy text
   if in_capitals {
-    for (small, capital) in [("a", "A"), ("b", "B"), ("c", "C"), ("é", "É")] {
-      wording = wording.replace(small, capital)
-    }
+    for (small, capital) in capitals { wording = wording.replace(small, capital) }
   }
 
   wording
@@ -178,7 +192,7 @@ fn run_into(part: Part) -> Set<Wording> {
   found
 }
 
-fn is_inside_word(text: Str, at: Int) -> Bool { is_between("abcé1", text, at, at) }
+fn is_inside_word(text: Str, at: Int) -> Bool { is_between(all_letters + "1", text, at, at) }
 
 fn is_between(alphabet: Str, text: Str, start: Int, end: Int) -> Bool {
   alphabet.chars.any(char => text[..start].ends_with("{char}"))
@@ -196,7 +210,7 @@ fn Paragraph.may_end_at(self, at: Int) -> Bool {
   ends_word = not @text[at - 1].is_space() and (at == @text.size or @text[at].is_space())
   is_at_hyphen = @text[at - 1] == '-'
     and @breakable.any(stretch => stretch.start < at <= stretch.end)
-    and is_between("abcé", @text, at - 1, at)
+    and is_between(all_letters, @text, at - 1, at)
   (ends_word or is_at_hyphen) and not @kept.any(stretch => {
     stretch.start < at < stretch.end
       and not @text[stretch.start..at].is_blank()
@@ -270,6 +284,7 @@ type Writer {
   scale: Int,
   stops_in_ten: Int,
   marked_in_ten: Int,
+  capitals_in_ten: Int,
   choices_left: Int = 6,
   tallest: Int? = none,
   details: Details = Map(),
@@ -282,7 +297,8 @@ fn Writer.new(seed: u64) -> Writer {
   scale = [1, 1, 1, 9, 1000, 199_999_999][rng.below(6)]
   stops_in_ten = [0, 0, 1, 4, 8][rng.below(5)]
   marked_in_ten = [0, 0, 1, 3, 5][rng.below(5)]
-  Writer { rng, scale, stops_in_ten, marked_in_ten }
+  capitals_in_ten = [0, 0, 1, 3][rng.below(4)]
+  Writer { rng, scale, stops_in_ten, marked_in_ten, capitals_in_ten }
 }
 
 // Some copy has no full stops at the ends of its wording, and some has them nearly everywhere.
@@ -298,6 +314,8 @@ fn Writer.hyphenated(edit self) -> Text {
   ["-", "a-", "-b", "é-é", "a-b-c", "1-a-1"][@rng.below(6)]
 }
 
+fn Writer.of_odd_case(edit self) -> Text { ["A", "CC", "ß", "ǰ", "\u{345}"][@rng.below(5)] }
+
 fn Writer.text(edit self) -> Text {
   if @rng.below(10) < @marked_in_ten { return @hyphenated() }
 
@@ -305,6 +323,7 @@ fn Writer.text(edit self) -> Text {
   for _ in 0..@rng.below(5) {
     text.add(["a", "b", "c", "é", ",", " ", " ", " a ", "\t\r\n"][@rng.below(9)])
     if @rng.below(10) < @marked_in_ten { text.add(@hyphenated()) }
+    if @rng.below(10) < @capitals_in_ten { text.add(@of_odd_case()) }
   }
 
   @with_stops(text)
@@ -344,9 +363,12 @@ fn Writer.marks(edit self) -> Text {
 }
 
 fn Writer.value(edit self) -> Text {
-  List
-    .filled_by(@rng.below(4), _ => ["a", "cc", "cc", "\nacc", "a-cc"][@rng.below(5)] + @marks())
-    .join(" ")
+  words = List.filled_by(@rng.below(4), _ => {
+    if @rng.below(10) < @capitals_in_ten { return @of_odd_case() }
+    ["a", "cc", "cc", "\nacc", "a-cc"][@rng.below(5)] + @marks()
+  })
+
+  words.join(" ")
 }
 
 fn Writer.required(edit self) -> Part {
@@ -386,6 +408,7 @@ fn Writer.marked(edit self, depth: Int) -> Part {
 
 fn Writer.part(edit self, depth: Int) -> Part {
   if @rng.below(10) < @marked_in_ten { return @marked(depth) }
+  if @rng.below(10) < @capitals_in_ten { return :capitals(@part(depth)) }
   if @rng.below(12) == 0 { return @required() }
 
   match if depth == 0 { @rng.below(3) } else { @rng.below(14) } {
@@ -591,13 +614,15 @@ test "it finds the same when short copy fills its space exactly" (seed: u64) {
   var writer = Writer.new(seed)
   _ = writer.careless()
   writer.choices_left = 2
-  part: Part = :sequence(List.filled_by(3, _ => match writer.rng.below(4) {
+  var part: Part = :sequence(List.filled_by(3, _ => match writer.rng.below(4) {
     0 => Part.field("offer", writer.abbreviations())
     1 => Part.required(writer.with_stops("-"))
     else => Part.choice(
       List.filled_by(writer.alternatives(), _ => (Part.text(writer.text()), writer.penalty()))
     )
   }))
+
+  if writer.capitals_in_ten > 0 { part = :capitals(part) }
 
   face = Face { ..usual, advances: usual.advances.map(((char, _)) => (char, u16(char != ' '))) }
   ad = Advert.new(
@@ -659,12 +684,14 @@ test "it finds the same when marked copy is in scraps" (seed: u64) {
   }
 }
 
+// Takes out the marks that say where lines may break.
 fn unmarked(part: Part) -> Part {
   match part {
     :breakable(inner) | :kept_together(inner) => unmarked(inner)
     :sequence(parts) => :sequence(parts.map(unmarked))
     :choice(options) => :choice(options.map(((inner, cost)) => (unmarked(inner), cost)))
     :sized(sizes, inner) => :sized(sizes, unmarked(inner))
+    :capitals(inner) => :capitals(unmarked(inner))
     else => part
   }
 }
@@ -686,4 +713,26 @@ test "marks never change the wording, or make it cheaper, however its lines are 
       expect prices.get(wording(version)) is some(price) and price <= version.penalty
     }
   }
+}
+
+// The odd characters meet required wording on each side, with the mark around any stretch of them.
+test "scraps in capitals are refused just when they're printed against required wording" {
+  scraps: List<Text> = ["", "a", "-", "ß", "ǰ", "\u{345}"]
+  (first, second) = (scraps[each(0..scraps.size)], scraps[each(0..scraps.size)])
+  var parts: List<Part> = [:text(first), :text(second)]
+  parts.insert(each(0..3), :required(each("b", "ǰ", "\u{345}")))
+  start = each(0..3)
+  end = each(start + 1..4)
+  part: Part =
+    :sequence(parts[..start] + [Part.capitals(:sequence(parts[start..end]))] + parts[end..])
+
+  ad = compiled(part) catch RunInto { wording } {
+    expect run_into(part).has(wording)
+    return
+  }
+
+  expect run_into(part).is_empty()
+
+  space = Space { width: 30, height: 30 }
+  expect ad.fit(space) == finished(plain_fit(drafts(part, base_size, Map()), space))
 }

@@ -1,8 +1,8 @@
 // Compiles vast copy, which takes minutes if any of the work grows as the square of its size.
 // `vast` lists the shapes, and `vast SHAPE` compiles one.
 import copyfit {
-  Abbreviation, Advert, Font, Part, TypeSize, breakable, choose, field, kept_together, line_break,
-  optional, required, required_field, sequence, sized, text,
+  Abbreviation, Advert, Font, Part, TypeSize, breakable, capitals, choose, field, kept_together,
+  line_break, optional, required, required_field, sequence, sized, text,
 }
 
 const depth = 50_000
@@ -16,6 +16,7 @@ type Shape =
   | nested_options
   | nested_sizes
   | nested_marks
+  | nested_capitals
   | many_parts
   | many_alternatives
   | many_sizes
@@ -53,6 +54,7 @@ fn Shape.part(self) -> Part {
     :nested_sizes => built_up((rest, next, i) => sized([(size(i), 0)], sequence([next, rest])))
     :nested_marks =>
       built_up((rest, _, i) => kept_together(breakable(sequence([required(" No. {i}"), rest]))))
+    :nested_capitals => built_up((rest, next, _) => capitals(sequence([next, rest])))
     :many_parts => items()
     :many_alternatives => choose(List.filled_by(length, i => (text("{i}"), i)))
     :many_sizes => sized(List.filled_by(length, i => (size(i), i)), text("Sale"))

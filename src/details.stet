@@ -51,9 +51,9 @@ pub fn filled_in(program: Program, details: Details) -> Code fails MissingDetail
     if op.action is :call {
       value = Run { ..values[op.operand], is_joined: op.run.is_joined, ends_word: false }
       field = program.fields.key_at(op.operand)
+      typed: Text? = if field.in_capitals { single_spaced(details[field.name]) } else { none }
       first = code.ops.size
-      moved[address] =
-        add_value(edit code, value, details[field.name], field.abbreviations, program.font, next)
+      moved[address] = add_value(edit code, value, typed, field.abbreviations, program.font, next)
       for added in first..code.ops.size { code.ops[added].marks = op.marks }
     } else {
       moved[address] = u32(code.ops.size)
@@ -78,7 +78,7 @@ type Detour { first: Size, end: Size, run: Run, penalty: Penalty }
 fn add_value(
   edit code: Code,
   value: Run,
-  typed: Str,
+  typed: Str?,
   abbreviations: [Abbreviation],
   font: Font,
   after: Address,
@@ -128,11 +128,11 @@ fn add_value(
 }
 
 // Returns each way to shorten the value, in the order of its words and then of the abbreviations.
-// They match the words as they were `typed`, which are the value's but for any capitals.
+// If the value has been put in capitals, they match `typed`, which has its words as they were.
 fn find_detours(
   edit code: Code,
   value: Run,
-  typed: Str,
+  typed: Str?,
   abbreviations: [Abbreviation],
   font: Font,
 ) -> List<Detour> fails MissingGlyph {
@@ -144,12 +144,10 @@ fn find_detours(
     every detour in result { code.words.has(detour.run) }
   }
 
-  if abbreviations.is_empty() { return [] }
-
-  wording = single_spaced(typed)
-  var detours = List<Detour>(), rest: Str = wording
+  var detours = List<Detour>(), typed_rest = typed
   for first in Int(value.first)..Int(value.end) {
     for abbreviation in abbreviations {
+      rest = typed_rest else code.words.spelling(first, value.end)
       shortening = shorten(rest, abbreviation) else continue
       run = code.words.add(shortening.text, font)
       detours.push(Detour {
@@ -160,7 +158,7 @@ fn find_detours(
       })
     }
 
-    rest = rest.cut(' ').1 else ""
+    if typed_rest is some(rest) { typed_rest = rest.cut(' ').1 }
   }
 
   detours

@@ -2,10 +2,12 @@
 // "2 pizzas" would run into "Only £5".
 part proofs/run_into
 
-import unicode
 import ./draft { Picks, Piece, draft, draft_of_first }
 import ./layout { TypeSize }
-import ./letters { begins_with_letter_or_digit, ends_with_letter_or_digit }
+import ./letters {
+  begins_with_letter_or_digit, ends_with_letter_or_digit, first_in_capitals, is_letter_or_digit,
+  last_in_capitals,
+}
 import ./part { Part, Penalty }
 import ./required { Wording, is_marked_as }
 import ./words { single_spaced }
@@ -164,7 +166,7 @@ fn as_required(piece: Part) -> Wording? {
 // Details aren't known yet, so a field counts as beginning and ending with a letter.
 fn begins_in_word(part: Part, in_capitals: Bool) -> Bool {
   match part {
-    :text(text) if in_capitals => begins_with_letter_or_digit(unicode.upper(text))
+    :text(text) if in_capitals => first_in_capitals(text) is some(char) and is_letter_or_digit(char)
     :text(text) | :required(text) => begins_with_letter_or_digit(text)
     else => part is :field(_, _) | :required_field(_)
   }
@@ -172,7 +174,7 @@ fn begins_in_word(part: Part, in_capitals: Bool) -> Bool {
 
 fn ends_in_word(part: Part, in_capitals: Bool) -> Bool {
   match part {
-    :text(text) if in_capitals => ends_with_letter_or_digit(unicode.upper(text))
+    :text(text) if in_capitals => last_in_capitals(text) is some(char) and is_letter_or_digit(char)
     :text(text) | :required(text) => ends_with_letter_or_digit(text)
     else => part is :field(_, _) | :required_field(_)
   }

@@ -1,14 +1,16 @@
 // Why one pass over the copy finds required wording that's run into, just if some draft has any.
 part of run_into
 
+// What `as_neighbor` returns. That builds a text, so a proof can't suppose that it does return.
+spec fn stand_in(piece: Piece) -> Part {
+  if not (piece.in_capitals and piece.part is :text(_)) { return piece.part }
+  if ends_in_word(piece.part, in_capitals: true) { letter } else { edge }
+}
+
 // The last piece that isn't empty, if these follow `before`.
 spec fn last_of(before: Part, pieces: [Piece]) -> Part {
   last = pieces.last() else return before
-  if is_empty(last.part) {
-    last_of(before, pieces[..pieces.size - 1])
-  } else {
-    as_neighbor(last.part, last.in_capitals)
-  }
+  if is_empty(last.part) { last_of(before, pieces[..pieces.size - 1]) } else { stand_in(last) }
 }
 
 // Whether the wording is run into, if these follow `before`.
@@ -41,6 +43,12 @@ proof fn a_clash_is_a_run_into(wording: Wording, pieces: [Piece]) {
     earlier = pieces[..pieces.size - 1]
     a_clash_is_a_run_into(wording, earlier)
     only_empty_pieces_follow_the_last(earlier)
+    prove ends_in_word(letter, in_capitals: false)
+    prove if is_run_into(wording, earlier) { is_run_into(wording, pieces) }
+    spec last = pieces[earlier.size]
+    prove (ends_in_word(last_of(:line_break, earlier), in_capitals: false)
+        and begins_in_word(last.part, last.in_capitals))
+      == run_together(pieces, last_at(earlier), earlier.size)
   }
 }
 
@@ -59,8 +67,7 @@ proof fn only_empty_pieces_follow_the_last(pieces: [Piece]) {
   claim if at < 0 {
     last_of(:line_break, pieces) is :line_break
   } else {
-    last_of(:line_break, pieces) == as_neighbor(pieces[at].part, pieces[at].in_capitals)
-      and not is_empty(pieces[at].part)
+    last_of(:line_break, pieces) == stand_in(pieces[at]) and not is_empty(pieces[at].part)
   }
 
   if pieces.size > 0 { only_empty_pieces_follow_the_last(pieces[..pieces.size - 1]) }

@@ -44,7 +44,6 @@ proof fn a_clash_is_a_run_into(wording: Wording, pieces: [Piece]) {
     a_clash_is_a_run_into(wording, earlier)
     only_empty_pieces_follow_the_last(earlier)
     prove ends_in_word(letter, in_capitals: false)
-    prove if is_run_into(wording, earlier) { is_run_into(wording, pieces) }
     spec last = pieces[earlier.size]
     prove (ends_in_word(last_of(:line_break, earlier), in_capitals: false)
         and begins_in_word(last.part, last.in_capitals))

@@ -57,10 +57,11 @@ demo/ has a fuller advertisement, in a proportional font and several sizes. Buil
 | `sized([(large, 0), (small, 5)], part)` | The part on lines of its own, in one of the sizes. |
 | `breakable(part)` | The part, in which a line may also end after a hyphen between letters. |
 | `kept_together(part)` | The part, in which no line ends. |
+| `capitals(part)` | The part, with its text and fields in capitals, except those that are required. |
 
 `Advert.new(part, font, size)` compiles it. It fails if some choices would leave out required wording or run into it, a choice is empty, an abbreviation is blank, the font lacks a character or a kept part holds a line break or a `sized` part.
 
-Required wording is *run into* where its first or last character is a letter or a digit, and so is the character that touches it there, as when "2 pizzas" follows "Only £5". The failure is `RunInto`, and names the wording or the field. Any field counts as beginning and ending with a letter. A space, a line break or the edge of a `sized` part keeps wording apart, and an empty or omitted part doesn't. **Punctuation and letters without case aren't noticed,** so Chinese and Japanese need no spaces, but "£5" followed by ".99" is accepted too.
+Required wording is *run into* where its first or last character is a letter or a digit, and so is the character that touches it there, as when "2 pizzas" follows "Only £5". The failure is `RunInto`, and names the wording or the field. That goes by what's printed, but any field counts as beginning and ending with a letter. A space, a line break or the edge of a `sized` part keeps wording apart, and an empty or omitted part doesn't. **Punctuation and letters without case aren't noticed,** so Chinese and Japanese need no spaces, but "£5" followed by ".99" is accepted too.
 
 Where a part begins with a full stop and the wording that it joins ends in one, they share one stop, so "High St." and ". Open" make "High St. Open". That holds for text, fields and required wording, across empty or omitted parts, and after an abbreviation inside a detail. Other stops inside one text or detail stay as typed, as do those with a space, a line break or the edge of a `sized` part between them. No other mark is shared. Sharing has no penalty, and a version is measured and compared as it's printed.
 
@@ -73,7 +74,7 @@ Each line takes as much as fits, up to a place where it may end. That's any spac
 - **`breakable`** also lets a line end after a "-" in the part, if the characters printed on both sides of it are letters with case, whichever parts they come from. So "Stratford-upon-Avon" may break, and "9-5" and "2-for-1" never do.
 - **`kept_together`** lets no line end between the first and last characters that the part prints. A space at either end of it may still break, and so may a breakable hyphen that's its last character. It wins over `breakable`, whichever is inside the other, and a shared full stop belongs to both parts. A version doesn't fit if a kept part, with whatever can't be broken from it, is wider than the box. A line break or a `sized` part anywhere inside one is refused with `BreakInKeptPart`.
 
-Choices that differ only in their marks are one version, with the penalty and lines of the first that fits. So to charge for a break, offer the part both ways:
+Choices that differ only in these two marks are one version, with the penalty and lines of the first that fits. So to charge for a break, offer the part both ways:
 
 ```stet
 import ads/copyfit { Line, Part, breakable, choose, field, kept_together, required }
@@ -98,6 +99,26 @@ fn listing(lines: [Line]) -> Text {
 | | 18 | In Stratford-upon- / Avon | 3 |
 | "Eat at ", then `name()` | 13 | Eat at / Rosa's Pizza | 0 |
 | | 11 | Eat at / Rosa's / Pizza | 5 |
+
+## Capitals
+
+`capitals` prints the text and the fields inside it in capitals, through any choices, `sized` parts and other marks. It has no penalty, and its edges keep nothing apart. The same field outside it stays as it was typed:
+
+```stet
+import ads/copyfit { Part, capitals, field, line_break, sequence, text }
+
+// With the town "Leeds", this gives "NOW OPEN IN LEEDS / 4 High St, Leeds".
+fn opening() -> Part {
+  headline = capitals(sequence([text("Now open in "), field("town")]))
+  sequence([headline, line_break(), text("4 High St, "), field("town")])
+}
+```
+
+- **`required` wording and a `required_field` stay as they're typed,** even inside the mark, since every version has to have them unchanged. So use a plain `field` in the headline, and the `required_field` in the address.
+- The capitals are Unicode's, for no particular language. So "é" becomes "É", "ß" becomes "SS", and a character with no capital stays as it is.
+- Abbreviations match the detail as it was typed, and the short form is then printed in capitals.
+- Versions are measured and compared as they're printed. So "LEEDS" and "Leeds" are two versions, and you can offer the second at a penalty, for boxes where capitals are too wide.
+- The font needs the capitals, and needn't have the letters that they replace.
 
 ## Fitting it
 
@@ -129,7 +150,7 @@ The budget counts the machine's steps, up to 4,000,000,000. In trials, searches 
 
 ## How it works
 
-The copy is compiled to bytecode (src/bytecode.stet), and a coordinator's details are copied in where it calls for them. The marks are applied next: kept wording becomes one word with spaces in it, and an instruction ends at each hyphen that may break (src/breaks.stet). An instruction that may share a full stop then gets a twin without it (src/stops.stet). The machine (src/machine.stet) forks at each choice. A fork copies a few numbers, and shares its parent's frames and output. Waiting branches stay in the order of their choices, in a queue that finds the first of the cheapest (src/queue.stet).
+The copy is compiled to bytecode (src/bytecode.stet), and a coordinator's details are copied in where it calls for them. Text is put in capitals as it's compiled, and a detail as it's copied in. The other marks are applied next: kept wording becomes one word with spaces in it, and an instruction ends at each hyphen that may break (src/breaks.stet). An instruction that may share a full stop then gets a twin without it (src/stops.stet). The machine (src/machine.stet) forks at each choice. A fork copies a few numbers, and shares its parent's frames and output. Waiting branches stay in the order of their choices, in a queue that finds the first of the cheapest (src/queue.stet).
 
 A branch's cost is what it has paid, and the least that it will have to pay for the rest of the copy to fit (src/forecast.stet). That's read from tables of the room that the rest needs at each penalty, which are filled backwards through the code before the search (src/tables.stet). The forecast is never too high, so the answers are the same as without it. It's usually exact, so the machine goes straight to each version. A space that's far too small or has plenty of room needs no tables (src/area.stet).
 
@@ -140,7 +161,7 @@ The forecast is too low if the penalties add up to many thousands, if a word or 
 A *route* is one way through the compiled copy. It fits if its words do, when they're set one at a time (src/route.stet). There, and in setting words, a *word* is the wording between two places where a line may end. The proofs about the search speak of routes, and those about the copy speak of *drafts*, which are its wording once the choices are made (src/draft.stet). That the routes are just the drafts, with those places just where the marks put them, is only tested.
 
 ### Proved
-- **"Nothing fits" is said only if no route fits,** or if the space is far too small. In that case, any lines that would fit it cover less area than the words of any draft, even without its details or a full stop that begins a part.
+- **"Nothing fits" is said only if no route fits,** or if the space is far too small. In that case, any lines that would fit it cover less area than the words of any draft as they're printed, even without its details or a full stop that begins a part.
 - **No route that fits is cheaper than the first version,** even if the budget then runs out.
 - **The search says that the budget ran out just when that cut it short.** Otherwise, if it finds some versions but fewer than were asked for, no branch was left to try.
 - **The forecast is never too high** for any route that fits, however coarse its tables are.
@@ -165,12 +186,13 @@ Each of these panics if it fails.
 
 ### Only tested
 - That the compiled copy, with its details and abbreviations, has just head office's wording and penalties, that it shares just the right full stops, and that a version's text is what its branch wrote.
+- That just the text and fields inside `capitals` are put in capitals, and that abbreviations match a detail as it was typed.
 - That no line ends inside a kept part or at a hyphen that isn't breakable, that a line can end wherever the marks allow, and that joining the lines as they say gives the approved wording. Which characters count as a hyphen between letters is only tested too.
 - That no version after the first is skipped, ties go to the earlier choice, and none is repeated. These rest on the proofs above, and also on comparing wordings, and on where a fork is put in the queue.
 - That words that don't fit are charged to the budget. The search's other memory is measured by hand.
 - That vast copy compiles quickly, whatever its shape (test/vast.sh).
 
-tests/model.tests compares the package with a plain version that tries every draft. It draws required wording, fields, every closing mark, full stops that meet, hyphens, breakable and kept parts, odd fonts, lines of any height and copy of thousands of lines, at many budgets. On larger copy the machine is compared with itself with no forecast, and each forecast with what's really left to pay. test/campaign.sh compares a whole campaign with what the first machine found, and test/marks.sh checks that marks don't double its time.
+tests/model.tests compares the package with a plain version that tries every draft. It draws required wording, fields, every closing mark, full stops that meet, hyphens, breakable and kept parts, capitals, odd fonts, lines of any height and copy of thousands of lines, at many budgets. On larger copy the machine is compared with itself with no forecast, and each forecast with what's really left to pay. test/campaign.sh compares a whole campaign with what the first machine found, and test/marks.sh checks that marks don't double its time.
 
 ### Where it could panic
 `stet add` reports 183 guards that aren't proved. Most are indexes into the code, the tables and the output, which only a bug should make fail, and the rest are sums and conversions that need gigabytes of copy, output or tables. Copy that's nested more than 200,000 deep may overflow the stack.

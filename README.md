@@ -158,36 +158,50 @@ The forecast is too low if the penalties add up to many thousands, if a word or 
 
 ## What's proved, checked and tested
 
-A *route* is one way through the compiled copy. It fits if its words do, when they're set one at a time (src/route.stet). There, and in setting words, a *word* is the wording between two places where a line may end. The proofs about the search speak of routes, and those about the copy speak of *drafts*, which are its wording once the choices are made (src/draft.stet). That the routes are just the drafts, with those places just where the marks put them, is only tested.
+A *draft* is the copy's wording once its choices are made (src/draft.stet). A *route* is one way through the compiled copy, and it fits if its words do (src/route.stet). Here a *word* is the wording between two places where a line may end.
+
+The proofs about the copy speak of drafts, and those about the search speak of routes. **That the two match is only tested:** that each route has its draft's wording, penalty and type sizes, that its words have the font's widths, and that its lines may end just where the marks allow.
 
 ### Proved
-- **"Nothing fits" is said only if no route fits,** or if the space is far too small. In that case, any lines that would fit it cover less area than the words of any draft as they're printed, even without its details or a full stop that begins a part.
-- **No route that fits is cheaper than the first version,** even if the budget then runs out.
-- **The search says that the budget ran out just when that cut it short.** Otherwise, if it finds some versions but fewer than were asked for, no branch was left to try.
+About the answers:
+- **"Nothing fits" is said only if no route fits,** or if every draft's words cover more area than any lines that fit the box.
+- **No route that fits is cheaper than the first version,** even if the budget then runs out. That the later versions are the next best is only tested.
+- **The search says that the budget ran out just when that cut it short.** Otherwise, if it finds some versions but fewer than you asked for, it had no branch left to try.
+
+About refusals:
+- **Copy is refused for leaving out required wording just when one of its drafts does,** unless it has another fault too. The same words as plain `text` don't count.
+- **Copy is refused for running into required wording just when one of its drafts does,** unless it has another fault too. The wording that the refusal names is run into.
+- **Copy is refused with `BreakInKeptPart` just when a kept part has a line break or a `sized` part anywhere inside it.**
+- **A detail is called missing only if it's absent, or is required and blank.**
+
+About how the search works:
 - **The forecast is never too high** for any route that fits, however coarse its tables are.
 - **The queue gives the first of its cheapest branches,** and loses and repeats none.
-- **A branch is dropped only for earlier ones in the same state that leave at least as much room:** one that's found to have its wording, or as many as there are versions to find. Whatever would fit after it fits after them.
-- **Copy is refused for leaving out required wording just when one of its drafts does,** unless it has another fault too.
-- **Copy is refused for running into required wording just when one of its drafts does,** unless it has another fault too, and the wording that's named is run into. Whether a text or a field counts as beginning or ending with a letter or a digit is only tested.
-- **Copy is refused with `BreakInKeptPart` just when a kept part has a line break or a `sized` part anywhere inside it.**
-- **A detail is called missing only if it's absent, or is required and blank.** What counts as blank is only tested.
+- **A branch is dropped as a duplicate only if earlier ones reached the same state with at least as much room left,** so whatever would fit after it fits after them. Either one of them was found to have its wording, or there's one for each version that you asked for.
 - **A word is never set past the box's right edge or foot, or over the word before it,** and is never refused if it would fit on a new line. Setting words in runs or in pieces changes nothing, and converting the box's width to font units loses nothing.
-- **A text's width is the sum of its characters' advances.** Looking up one character's advance is only tested.
+- **Measuring a text gives the sum of its characters' advances.**
+
+About time and memory:
 - **A forecast's tables take at most 16 bytes for each step of the budget.** They also take at most 160 MB, or 16 KB for each instruction and word if that's more. Two sets exist for a moment, while a sharper one is made.
-- **The versions before the last have at most one line and 64 bytes for each step of the budget.** Reading them once for each required wording comes to at most 1 KB a step.
-- **`Advert.new` and `fit` always end.**
+- **The versions before the last have at most one line and 64 bytes of text for each step of the budget.** Checking them for required wording reads at most 1 KB a step, counting one reading for each wording.
+- **`Advert.new` and `fit` never run forever,** though they may panic. How long they take isn't proved. The budget doesn't limit filling in the details or checking the last version, and either can take many seconds on vast copy.
 
 None of that says that a search will finish within its budget, or that good copy and details will be accepted. Those are tested.
 
 ### Checked on every call
 Each of these panics if it fails.
-- The versions are in order of penalty, fit the box and have each required wording somewhere that no letter or digit runs into it. A word carries on to another line only after a hyphen between letters. The check goes by the characters of the finished lines, joined as they say, and doesn't see the marks. It's proved to say just that, and `fit` is proved to return nothing that hasn't passed it.
+- The versions are in order of penalty, and each fits the box.
+- Each has every required wording, in at least one place where no letter or digit runs into it.
+- A word carries on to another line only after a hyphen between letters.
 - Each version's penalty is what its branch paid.
 
+The first three checks read the finished lines, and don't see the marks. They're proved to test just what's said here, and `fit` is proved to return nothing that hasn't passed them.
+
 ### Only tested
-- That the compiled copy, with its details and abbreviations, has just head office's wording and penalties, that it shares just the right full stops, and that a version's text is what its branch wrote.
+- That the compiled copy, with its details and abbreviations, has just head office's wording, penalties and type sizes, that it shares just the right full stops, and that a version's text is what its branch wrote.
 - That just the text and fields inside `capitals` are put in capitals, and that abbreviations match a detail as it was typed.
-- That no line ends inside a kept part or at a hyphen that isn't breakable, that a line can end wherever the marks allow, and that joining the lines as they say gives the approved wording. Which characters count as a hyphen between letters is only tested too.
+- That no line ends inside a kept part or at a hyphen that isn't breakable, that a line can end wherever the marks allow, and that joining the lines as they say gives the approved wording.
+- Which characters count as letters, digits or blank, and looking up one character's advance. The proofs and the checks above take these as given.
 - That no version after the first is skipped, ties go to the earlier choice, and none is repeated. These rest on the proofs above, and also on comparing wordings, and on where a fork is put in the queue.
 - That words that don't fit are charged to the budget. The search's other memory is measured by hand.
 - That vast copy compiles quickly, whatever its shape (test/vast.sh).

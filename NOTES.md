@@ -1,7 +1,7 @@
 # Notes
 
 ## Open questions about the spec
-- Should `capitals` reach `required` wording and a `required_field`? For now it doesn't, so capitals around text "Now in " and a required town give "NOW IN Leeds". Rule 2 says that required wording is unchanged, the request for capitals made no exception to that, and case can matter, as in "5 mg" or a voucher code. To get "LEEDS", use a plain `field` in the headline, and the `required_field` in the address.
+None.
 
 ## Rules that must always hold
 1. Nothing that I'm given overflows my box as it's printed, in width or in height.
@@ -16,7 +16,7 @@
 10. Nothing outside a `capitals` mark is put in capitals, even the same field.
 
 ## Other rules
-The owner has settled these nine:
+The owner has settled these ten:
 - An emoji that's made of several characters is as wide as the sum of their advances. So the monospaced font gives "☎️" one column, where some terminals give it two.
 - The copy and the details have no limits, though vast ones can panic.
 - A version is a run of words as they're printed, each in a type size. Two sets of choices that give the same words in the same sizes are one version, even if they differ in their marks or break the lines differently, and it comes with the penalty and the lines of the first that fits.
@@ -26,6 +26,7 @@ The owner has settled these nine:
 - The forecast may take the memory that the default budget allows, 160 MB, unless the copy is very long. A larger budget doesn't raise that, so a very hard search gets more steps but no sharper forecast.
 - Required wording may be wrapped wherever other wording may, and set in any size that head office allows.
 - A line may end after a breakable hyphen that's a kept part's last character.
+- Capitals don't reach required wording or required fields, which stay as typed.
 
 The rest are the program's own:
 - Lines break only at ASCII white space and at a breakable "-", and never at another dash or a no-break space. Wording that can't be broken and is wider than the box doesn't fit.

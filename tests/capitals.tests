@@ -159,3 +159,11 @@ test "a line may end at a hyphen just if letters are printed on both sides of it
   expect listed(breakable(capitals(text("ab-\u{345}d"))), 3) == ["AB- ~ ΙD"]
   expect listed(breakable(capitals(text("aǰ-cd"))), 3) == []
 }
+
+test "micrograms aren't printed as if they were milligrams" {
+  expect listed(capitals(field("detail")), 30, "Vitamin D 25 \u{b5}g") == ["VITAMIN D 25 \u{b5}G"]
+  expect listed(capitals(field("detail")), 30, "\u{3bc}έλι") == ["\u{39c}ΈΛΙ"]
+
+  font = font_of(capital_letters + "0123456789\u{b5}")
+  expect listed(capitals(text("Vitamin D 25 \u{b5}g")), 30, font: font) == ["VITAMIN D 25 \u{b5}G"]
+}

@@ -167,3 +167,20 @@ test "micrograms aren't printed as if they were milligrams" {
   font = font_of(capital_letters + "0123456789\u{b5}")
   expect listed(capitals(text("Vitamin D 25 \u{b5}g")), 30, font: font) == ["VITAMIN D 25 \u{b5}G"]
 }
+
+// The font has only what should be printed, so nothing can be measuring anything else.
+test "each letter gets Unicode's capital but the micro sign, in text, details and short forms" {
+  letters = List
+    .filled_by(0x2_0000, code => Char.of(u32(code)))
+    .filter_map(char => "{try char}")
+    .filter(letter => unicode.upper(letter) != letter)
+  typed = letters.join("")
+  printed =
+    letters.map(letter => if letter == "\u{b5}" { letter } else { unicode.upper(letter) }).join("")
+
+  shortened = field("detail", [Abbreviation { full: "x", short: typed, penalty: 1 }])
+  font = font_of(printed)
+  expect listed(capitals(text(typed)), 9999, font: font) == [printed]
+  expect listed(capitals(field("detail")), 9999, typed, font) == [printed]
+  expect listed(capitals(shortened), 9999, "x", font) == ["X", "{printed} (1)"]
+}

@@ -15,7 +15,7 @@ data Face { units_per_em: Int, advances: List<(Char, u16)> }
 const letters: List<(Char, u16)> = [(' ', 1), ('a', 1), ('b', 2), ('c', 3), ('é', 2)]
 
 // "ß" grows, the capitals of "ǰ" end in an accent, and U+0345 is an accent whose capital is a
-// letter.
+// letter. The Greek mu has a capital, and the micro sign, U+00B5, stays as it is.
 const capitals: List<(Text, Text)> = [
   ("a", "A"),
   ("b", "B"),
@@ -24,14 +24,15 @@ const capitals: List<(Text, Text)> = [
   ("ß", "SS"),
   ("ǰ", "J\u{30c}"),
   ("\u{345}", "Ι"),
+  ("\u{3bc}", "\u{39c}"),
 ]
 
-const all_letters = "abcéßǰABCÉSJΙ"
+const all_letters = "abcéßǰABCÉSJΙ\u{b5}\u{3bc}\u{39c}"
 
 const usual = Face {
   units_per_em: 3,
   advances: letters
-    + "ABCÉSJΙßǰ".chars.map(letter => (letter, u16(1 + Int(letter) % 3)))
+    + "ABCÉSJΙßǰ\u{b5}\u{3bc}\u{39c}".chars.map(letter => (letter, u16(1 + Int(letter) % 3)))
     + ",.;:!?)(-'1\u{30c}\u{345}".chars.map(mark => (mark, u16(Int(mark) % 2))),
 }
 
@@ -314,7 +315,9 @@ fn Writer.hyphenated(edit self) -> Text {
   ["-", "a-", "-b", "é-é", "a-b-c", "1-a-1"][@rng.below(6)]
 }
 
-fn Writer.of_odd_case(edit self) -> Text { ["A", "CC", "ß", "ǰ", "\u{345}"][@rng.below(5)] }
+fn Writer.of_odd_case(edit self) -> Text {
+  ["A", "CC", "ß", "ǰ", "\u{345}", "\u{b5}", "\u{3bc}"][@rng.below(7)]
+}
 
 fn Writer.text(edit self) -> Text {
   if @rng.below(10) < @marked_in_ten { return @hyphenated() }
@@ -350,7 +353,7 @@ fn Writer.abbreviations(edit self) -> List<Abbreviation> {
     full = ["a", "cc", "a cc", "cc a", "cc."][@rng.below(5)]
     Abbreviation {
       full,
-      short: @with_stops(["a", "b", "a a", "a-a"][@rng.below(4)]),
+      short: @with_stops(["a", "b", "a a", "a-a", "\u{b5}a"][@rng.below(5)]),
       penalty: @penalty(),
     }
   })

@@ -116,6 +116,7 @@ fn opening() -> Part {
 
 - **`required` wording and a `required_field` stay as they're typed,** even inside the mark, since every version has to have them unchanged. So use a plain `field` in the headline, and the `required_field` in the address.
 - The capitals are Unicode's, for no particular language. So "é" becomes "É", "ß" becomes "SS", and a character with no capital stays as it is.
+- The micro sign, U+00B5, stays as it is too, so "25 µg" becomes "25 µG", and the font needs that sign. **Other units are put in capitals like any word, unless they're required.** So "5 mW" becomes "5 MW", and micrograms that are typed with the Greek letter mu, U+03BC, get its capital and read "MG".
 - Abbreviations match the detail as it was typed, and the short form is then printed in capitals.
 - Versions are measured and compared as they're printed. So "LEEDS" and "Leeds" are two versions, and you can offer the second at a penalty, for boxes where capitals are too wide.
 - The font needs the capitals, and needn't have the letters that they replace.

@@ -98,9 +98,9 @@ pub fn breakable(take part: Part) -> Part { :breakable(part) }
 // aside, even at a breakable hyphen. It can't have a line break or a `sized` part anywhere in it.
 pub fn kept_together(take part: Part) -> Part { :kept_together(part) }
 
-// Prints the part's text and fields in Unicode's ordinary capitals. Abbreviations still match a
-// detail as it was typed. `required` wording and a `required_field` have to be unchanged, so they
-// aren't put in capitals.
+// Prints the part's text and fields in Unicode's ordinary capitals, but leaves the micro sign as it
+// is. Abbreviations still match a detail as it was typed. `required` wording and a `required_field`
+// have to be unchanged, so they aren't put in capitals.
 pub fn capitals(take part: Part) -> Part { :capitals(part) }
 
 // Compiled copy, which can be fitted any number of times.

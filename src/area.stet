@@ -1,10 +1,10 @@
 // How much of a space the copy's words would cover, leaving out the gaps and the details. That's
 // enough to tell a space that's far too small, or one that has plenty of room, before any search.
-import unicode
 import ./check { fits_across, fits_in }
 import ./draft { Picks, Piece, draft, draft_of_first }
 import ./font { Font, MissingGlyph }
 import ./layout { Space, TypeSize }
+import ./letters { capitals_of }
 import ./part { Part, Penalty }
 import ./version { Line }
 
@@ -58,7 +58,7 @@ fn covered(part: Part, font: Font, unit: Area, in_capitals: Bool = false) -> Are
   }
 
   match part {
-    :text(text) if in_capitals => covered_by_text(unicode.upper(text), font, unit)
+    :text(text) if in_capitals => covered_by_text(capitals_of(text), font, unit)
     :text(text) | :required(text) => covered_by_text(text, font, unit)
     :field(_, _) | :required_field(_) | :line_break => Area {}
     :sequence(parts) => {

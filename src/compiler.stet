@@ -1,10 +1,10 @@
 // Turns copy into bytecode.
-import unicode
 import ./abbreviation { Abbreviation, BlankAbbreviation, tidied }
 import ./area { Area, is_least }
 import ./bytecode { Address, Code, Edge, Field, Marks, Op, Program, Scope, Setting }
 import ./font { Font, MissingGlyph }
 import ./layout { TypeSize }
+import ./letters { capitals_of }
 import ./part { Part, Penalty }
 import ./stops { join_onto }
 import ./words { Run, Words }
@@ -47,7 +47,7 @@ pub fn compile(part: Part, font: Font, size: TypeSize) -> Program {
 fn validate(part: Part, font: Font, in_capitals: Bool, edit fields: Set<Field>)
     fails BlankAbbreviation | EmptyChoice | MissingGlyph {
   match part {
-    :text(text) if in_capitals => check_glyphs(unicode.upper(text), font)
+    :text(text) if in_capitals => check_glyphs(capitals_of(text), font)
     :text(text) | :required(text) => check_glyphs(text, font)
     :required_field(name) => fields.add(Field { name })
     :field(name, approved) => {
@@ -80,9 +80,7 @@ fn tidy_field(name: Str, approved: [Abbreviation], in_capitals: Bool) -> Field
     fails BlankAbbreviation {
   var abbreviations = approved.map(abbreviation => tidied(abbreviation))
   if in_capitals {
-    for edit abbreviation in abbreviations {
-      abbreviation.short = unicode.upper(abbreviation.short)
-    }
+    for edit abbreviation in abbreviations { abbreviation.short = capitals_of(abbreviation.short) }
   }
 
   Field { name, abbreviations, in_capitals }
@@ -104,7 +102,7 @@ type Compiler {
 // which the edge that leads to it has to charge.
 fn Compiler.emit(edit self, part: Part) -> Size fails BlankAbbreviation | MissingGlyph {
   match part {
-    :text(text) if @in_capitals => @texts.push(unicode.upper(text))
+    :text(text) if @in_capitals => @texts.push(capitals_of(text))
     :text(text) | :required(text) => @texts.push(text)
     :required_field(name) => @call(Field { name })
     :field(name, approved) => @call(tidy_field(name, approved, @in_capitals))

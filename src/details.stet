@@ -1,11 +1,11 @@
 // Fills in an advertisement's fields with one coordinator's details. Just before a search, the code
 // is copied, with each call replaced by the instructions that set its field. Only then is it known
 // where lines may end, and which full stops can meet.
-import unicode
 import ./abbreviation { Abbreviation, shorten }
 import ./breaks { apply_marks }
 import ./bytecode { Address, Code, Edge, Op, Program }
 import ./font { Font, MissingGlyph }
+import ./letters { capitals_of }
 import ./part { Penalty }
 import ./stops { share_stops }
 import ./words { Run, single_spaced }
@@ -35,7 +35,7 @@ pub fn filled_in(program: Program, details: Details) -> Code fails MissingDetail
     typed = details.get(field.name) else fail MissingDetail { name: field.name }
     values.push(
       if field.in_capitals {
-        code.words.add(unicode.upper(typed), program.font)
+        code.words.add(capitals_of(typed), program.font)
       } else {
         code.words.add(typed, program.font)
       }

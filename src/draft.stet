@@ -1,7 +1,7 @@
 // Only for claims: what the copy says once its choices have been made. Any Picks will do for any
 // part, so a claim about all Picks is about every draft of the copy.
-import unicode
 import ./layout { TypeSize }
+import ./letters { capitals_of }
 import ./part { Part, Penalty }
 
 // Which alternative or size a part takes, and the picks for the parts inside it.
@@ -24,7 +24,7 @@ pub spec data Piece { part: Part, size: TypeSize, in_capitals: Bool = false }
 // What a piece prints, leaving out any detail. Required wording is never put in capitals.
 pub spec fn Piece.printed(self) -> Text {
   match @part {
-    :text(text) if @in_capitals => unicode.upper(text)
+    :text(text) if @in_capitals => capitals_of(text)
     :text(text) | :required(text) => text
     else => ""
   }

@@ -1,4 +1,4 @@
-// The characters that read as one word or number when they touch.
+// The characters that read as one word or number when they touch, and their capitals.
 import unicode
 
 // Letters without case aren't counted, since Chinese and Japanese have no spaces between words.
@@ -38,9 +38,18 @@ fn last_char(text: [u8]) -> Char? {
   none
 }
 
+const micro_sign = "\u{b5}"
+
+// Returns Unicode's capitals, except for the micro sign. Its capital looks like "M", which would
+// turn micrograms into milligrams.
+pub fn capitals_of(text: Str) -> Text {
+  if not text.contains(micro_sign) { return unicode.upper(text) }
+  text.split_text(micro_sign).map(piece => unicode.upper(piece)).join(micro_sign)
+}
+
 // The first and last characters of a text, once it's been put in capitals.
-pub fn first_in_capitals(text: Str) -> Char? { (try unicode.upper(text).decode_char(0)).0 }
-pub fn last_in_capitals(text: Str) -> Char? { last_char(unicode.upper(text)) }
+pub fn first_in_capitals(text: Str) -> Char? { (try capitals_of(text).decode_char(0)).0 }
+pub fn last_in_capitals(text: Str) -> Char? { last_char(capitals_of(text)) }
 
 // Whether there's a letter or a digit on each side of this place in a text.
 pub fn is_mid_word(text: [u8], at: Int) -> Bool {

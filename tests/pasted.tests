@@ -1,0 +1,33 @@
+// Details are pasted from other programs, which leave characters in them that nobody can see.
+import copyfit {
+  Abbreviation, MissingDetail, MissingGlyph, breakable, field, required_field, sequence, text,
+}
+import ./helpers { listed }
+
+test "a phone number loses its left-to-right marks, but a right-to-left one still fails" {
+  call = sequence([text("Call "), required_field("detail"), text(".")])
+  expect listed(call, 30, "\u{202a}0191 496 0123\u{202c}") == ["Call 0191 496 0123."]
+  expect listed(call, 30, "\u{202b}0191 496 0123\u{202c}") fails MissingGlyph { char: '\u{202b}' }
+  expect listed(call, 30, "\u{200e}\u{b}") fails MissingDetail { name: "detail" }
+}
+
+test "a soft hyphen is dropped, and a vertical tab is white space" {
+  expect listed(required_field("detail"), 9, "Strat\u{ad}ford") == ["Stratford"]
+
+  address = field("detail", [Abbreviation { full: "Street", short: "St", penalty: 1 }])
+  expect listed(address, 30, "4 High Str\u{ad}eet\u{b}Leeds")
+    == ["4 High Street Leeds", "4 High St Leeds (1)"]
+}
+
+test "a town may break at Unicode's hyphen, but not at a no-break one" {
+  town = breakable(field("detail"))
+  expect listed(town, 10, "Stratford\u{2010}upon\u{2010}Avon") == ["Stratford- ~ upon-Avon"]
+  expect listed(town, 10, "Stratford\u{2011}upon\u{2011}Avon") == []
+}
+
+test "an abbreviation whose full wording was pasted still matches" {
+  full = "Stratford\u{2010}upon\u{2010}Avon"
+  town = field("detail", [Abbreviation { full, short: "Stratford", penalty: 2 }])
+  expect listed(town, 30, each(full, "Stratford-upon-Avon"))
+    == ["Stratford-upon-Avon", "Stratford (2)"]
+}

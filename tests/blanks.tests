@@ -35,12 +35,13 @@ test "so does each side of an abbreviation" (seed: u64) {
   expect abbreviate(blank, "Rd") fails BlankAbbreviation { .. }
 }
 
-// Joiners and variation selectors are a part of how some names are spelled.
+// Joiners and variation selectors are a part of how some names are spelled. Of the others that a
+// font can have, only the soft hyphen is cleaned out.
 test "one character that can be seen is enough, and the others are kept" (seed: u64) {
   var rng = random.new(seed)
   wording = unseen_text(edit rng) + each("Y", "Å", "津", "7", "-") + unseen_text(edit rng)
   printable =
     wording.chars.filter(char => not char.is_unsafe_to_print()).map(char => "{char}").join("")
-  expect as_town(printable) == ["0: {printable.words().list().join(" ")}"]
+  expect as_town(printable) == ["0: {printable.replace("\u{ad}", "").words().list().join(" ")}"]
   expect abbreviate(printable, printable) succeeds
 }

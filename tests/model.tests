@@ -739,3 +739,51 @@ test "scraps in capitals are refused just when they're printed against required 
   space = Space { width: 30, height: 30 }
   expect ad.fit(space) == finished(plain_fit(drafts(part, base_size, Map()), space))
 }
+
+// Returns a text as it might be pasted. The model's font has none of the characters that this adds.
+fn Writer.pasted(edit self, text: Str) -> Text {
+  var pasted = @unseen()
+  for char in text.chars {
+    pasted.add(match char {
+      '-' if @rng.below(2) == 0 => "\u{2010}"
+      ' ' if @rng.below(2) == 0 => "\u{b}"
+      else => "{char}"
+    })
+
+    pasted.add(@unseen())
+  }
+
+  pasted
+}
+
+fn Writer.unseen(edit self) -> Text {
+  dropped = ["\u{ad}", "\u{200e}", "\u{202a}", "\u{202c}", "\u{202d}", "\u{2066}", "\u{2069}"]
+  List.filled_by([0, 0, 1, 2][@rng.below(4)], _ => dropped[@rng.below(dropped.size)]).join("")
+}
+
+fn Writer.with_pasted_abbreviations(edit self, part: Part) -> Part {
+  match part {
+    :field(name, approved) =>
+      :field(name, approved.map(one => Abbreviation { ..one, full: @pasted(one.full) }))
+    :sequence(parts) => :sequence(parts.map(inner => @with_pasted_abbreviations(inner)))
+    :choice(options) =>
+      :choice(options.map(((inner, cost)) => (@with_pasted_abbreviations(inner), cost)))
+    :sized(sizes, inner) => :sized(sizes, @with_pasted_abbreviations(inner))
+    :breakable(inner) => :breakable(@with_pasted_abbreviations(inner))
+    :kept_together(inner) => :kept_together(@with_pasted_abbreviations(inner))
+    :capitals(inner) => :capitals(@with_pasted_abbreviations(inner))
+    else => part
+  }
+}
+
+test "pasted details and abbreviations give what typed ones do" (seed: u64) {
+  var writer = Writer.new(seed)
+  part = writer.whole()
+  typed = copy writer.details
+  pasted: Details = Map.of_pairs(typed.map((name, value) => (name, writer.pasted(value))))
+  (ad, all) = (compiled(writer.with_pasted_abbreviations(part)), drafts(part, base_size, typed))
+  for _ in 0..6 {
+    space = writer.tight_space(all, writer.rng.below(40), usual)
+    expect ad.fit(space, pasted, 7) == finished(plain_fit(all, space).first_items(7))
+  }
+}

@@ -1,6 +1,7 @@
 // Details are pasted from other programs, which leave characters in them that nobody can see.
 import copyfit {
-  Abbreviation, MissingDetail, MissingGlyph, breakable, field, required_field, sequence, text,
+  Abbreviation, MissingDetail, MissingGlyph, breakable, field, required, required_field, sequence,
+  text,
 }
 import ./helpers { listed }
 
@@ -30,4 +31,31 @@ test "an abbreviation whose full wording was pasted still matches" {
   town = field("detail", [Abbreviation { full, short: "Stratford", penalty: 2 }])
   expect listed(town, 30, each(full, "Stratford-upon-Avon"))
     == ["Stratford-upon-Avon", "Stratford (2)"]
+}
+
+test "every other character of a detail is printed as it was typed, or is refused" {
+  cleaned = "\u{ad}\u{200e}\u{202a}\u{202c}\u{202d}\u{2066}\u{2069}\u{b}\u{2010}"
+  var printable = ""
+  for code in 0..0x11_0000 {
+    char = Char.of(u32(code)) else continue
+    if cleaned.contains("{char}") or "{char}".is_blank() { continue }
+
+    if char.is_unsafe_to_print() {
+      expect listed(field("detail"), 30, "a{char}b") fails MissingGlyph { char }
+    } else {
+      printable.push_char(char)
+    }
+  }
+
+  expect listed(field("detail"), 1_000_000_000, "\u{ad}{printable}") == [printable]
+}
+
+test "head office's own wording isn't cleaned" {
+  wording = "Strat\u{ad}ford\u{2010}on"
+  expect listed(each(text(wording), required(wording)), 30) == [wording]
+
+  town = field("detail", [Abbreviation { full: "Town", short: wording, penalty: 1 }])
+  expect listed(town, 30, "Town") == ["Town", "{wording} (1)"]
+  expect listed(text("a\u{b}b"), 30) fails MissingGlyph { char: '\u{b}' }
+  expect listed(required("\u{202a}a"), 30) fails MissingGlyph { char: '\u{202a}' }
 }

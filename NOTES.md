@@ -5,7 +5,7 @@ None.
 
 ## Rules that must always hold
 1. Nothing that I'm given overflows my box as it's printed, in width or in height.
-2. Every version has all the required wording, unchanged, and no letter or digit runs into it. Copy is refused for that only if some way of making its choices does, with any field counting as a letter.
+2. Every version has all the required wording, unchanged, and no letter or digit runs into it. Copy is refused for that only if some way of making its choices does, with any field counting as a letter. A required detail that's been cleaned counts as unchanged.
 3. I get the best versions that fit as they're printed: in order of total penalty, with ties going to the earlier choice, and with none skipped.
 4. I never get the same version twice, or wording that head office didn't approve.
 5. I'm told that nothing fits only if nothing does. If the budget ran out, I'm told that instead.
@@ -14,6 +14,7 @@ None.
 8. A line ends only where head office allows: never inside a kept part, and inside a word only at a breakable hyphen.
 9. When I join a version's lines as they say, I get just the approved wording, with no space gained or lost.
 10. Nothing outside a `capitals` mark is put in capitals, even the same field.
+11. Cleaning changes only the characters that README.md lists, and only in details and the full wording of abbreviations.
 
 ## Other rules
 The owner has settled these ten:
@@ -44,4 +45,4 @@ The rest are the program's own:
 - Every field needs a value, even if the best version leaves it out. Only a required one can't be blank. Details that no field uses are ignored.
 - A required field or a side of an abbreviation is blank if it has only white space and characters that Unicode calls invisible, such as a zero-width space or a byte order mark.
 - An abbreviation matches whole words in the same case, which may be followed by any of `, . ; : ! ? )`. In a tie, the words in full come first, and then the abbreviations in the order given.
-- No font has control characters, line separators or marks that change the direction of text.
+- No font has control characters, line separators or marks that change the direction of text, so any that aren't cleaned out are refused.

@@ -121,6 +121,19 @@ fn opening() -> Part {
 - Versions are measured and compared as they're printed. So "LEEDS" and "Leeds" are two versions, and you can offer the second at a penalty, for boxes where capitals are too wide.
 - The font needs the capitals, and needn't have the letters that they replace.
 
+## Pasted details
+
+Every detail, required or not, is cleaned before anything else is done with it. So is an abbreviation's full wording, so that it still matches.
+
+| Character | What becomes of it |
+|-|-|
+| The soft hyphen, U+00AD | It's dropped. |
+| The direction marks U+200E, U+202A, U+202C, U+202D, U+2066 and U+2069 | They're dropped. |
+| A vertical tab | It's white space, as a newline is. |
+| The hyphen U+2010 | It becomes "-", so it may be breakable. |
+
+A required detail that's been cleaned counts as unchanged, and the font needn't have what's gone. **Nothing else is cleaned.** Head office's own wording, including its short forms, stays as it's typed, and so do no-break spaces and no-break hyphens. Right-to-left marks still fail with `MissingGlyph`.
+
 ## Fitting it
 
 `advert.fit(space, details, count = 3, budget = 10_000_000)` returns one of these:

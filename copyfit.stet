@@ -16,6 +16,7 @@ import ./src/kept { has_break_in_kept_part }
 import ./src/layout
 import ./src/machine as machines { Machine, grids_for, has_version_within }
 import ./src/part as parts
+import ./src/pasted { cleaned }
 import ./src/required as requiring { always_has, may_have }
 import ./src/run_into { may_run_into }
 import ./src/version as versions { all_but_last, are_paid_for }
@@ -148,6 +149,7 @@ pub fn Advert.new(part: Part, font: Font, size: TypeSize) -> Advert
 }
 
 // Finds the best `count` versions that fit the space, in at most `budget` of the machine's steps.
+// Each detail is first cleaned of some characters that pasting leaves, which README.md lists.
 pub fn Advert.fit(
   self,
   space: Space,
@@ -186,7 +188,9 @@ pub fn Advert.fit(
 
   // A coordinator is only asked for a detail that's absent, or else is required and blank.
   claim if fails MissingDetail { name } {
-    if details.get(name) is some(value) { @requirements.has(:field(name)) and looks_blank(value) }
+    if details.get(name) is some(value) {
+      @requirements.has(:field(name)) and looks_blank(cleaned(value))
+    }
   }
 
   wordings = requiring.spelled_out(@requirements, details)

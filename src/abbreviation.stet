@@ -1,5 +1,6 @@
 // The ways in which head office lets a coordinator's details be shortened.
 import ./part { Penalty }
+import ./pasted { cleaned }
 import ./stops { join_onto }
 import ./words { looks_blank, single_spaced }
 
@@ -16,9 +17,10 @@ BlankAbbreviation is Shown {
   }
 }
 
-// Returns the abbreviation with its spaces as they are in a field's value.
+// Returns the abbreviation with its spaces as they are in a field's value. The full wording has to
+// match one, so it's cleaned too.
 pub fn tidied(abbreviation: Abbreviation) -> Abbreviation fails BlankAbbreviation {
-  full = single_spaced(abbreviation.full)
+  full = single_spaced(cleaned(abbreviation.full))
   short = single_spaced(abbreviation.short)
   if looks_blank(full) or looks_blank(short) { fail BlankAbbreviation { abbreviation } }
   Abbreviation { full, short, penalty: abbreviation.penalty }

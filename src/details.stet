@@ -7,6 +7,7 @@ import ./bytecode { Address, Code, Edge, Op, Program }
 import ./font { Font, MissingGlyph }
 import ./letters { capitals_of }
 import ./part { Penalty }
+import ./pasted { cleaned }
 import ./stops { share_stops }
 import ./words { Run, single_spaced }
 
@@ -21,6 +22,11 @@ MissingDetail is Shown {
   fn text(self) -> Text { "the advertisement needs a value for \"{@name}\"" }
 }
 
+// Every use of a detail starts here, so that none sees it before it's been cleaned.
+pub fn value_of(details: Details, name: Str) -> Text fails MissingDetail {
+  cleaned(details.get(name) else fail MissingDetail { name })
+}
+
 pub fn filled_in(program: Program, details: Details) -> Code fails MissingDetail | MissingGlyph {
   proved require program.code.is_well_formed()
   claim if succeeds { result.is_well_formed() }
@@ -32,7 +38,7 @@ pub fn filled_in(program: Program, details: Details) -> Code fails MissingDetail
   for field in program.fields {
     invariant code.ops.is_empty() and every run in values { code.words.has(run) }
 
-    typed = details.get(field.name) else fail MissingDetail { name: field.name }
+    typed = value_of(details, field.name)
     values.push(
       if field.in_capitals {
         code.words.add(capitals_of(typed), program.font)
@@ -51,7 +57,12 @@ pub fn filled_in(program: Program, details: Details) -> Code fails MissingDetail
     if op.action is :call {
       value = Run { ..values[op.operand], is_joined: op.run.is_joined, ends_word: false }
       field = program.fields.key_at(op.operand)
-      typed: Text? = if field.in_capitals { single_spaced(details[field.name]) } else { none }
+      typed: Text? = if field.in_capitals {
+        single_spaced(value_of(details, field.name))
+      } else {
+        none
+      }
+
       first = code.ops.size
       moved[address] = add_value(edit code, value, typed, field.abbreviations, program.font, next)
       for added in first..code.ops.size { code.ops[added].marks = op.marks }

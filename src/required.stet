@@ -1,8 +1,9 @@
 // Makes sure, before any search, that no way of making the choices leaves out required wording.
-import ./details { Details, MissingDetail }
+import ./details { Details, MissingDetail, value_of }
 import ./draft { Picks, Piece, draft, draft_of_first }
 import ./layout { TypeSize }
 import ./part { Part }
+import ./pasted { cleaned }
 import ./words { looks_blank, single_spaced }
 
 pub type Wording = text(Text) | field(Text)
@@ -80,7 +81,7 @@ pub fn spelled_out(required: [Wording], details: Details) -> List<Text> fails Mi
       match required[i] {
         :text(text) => result[i] == text
         :field(name) =>
-          details.get(name) is some(value) and result[i] == value.word_list().join(" ")
+          details.get(name) is some(value) and result[i] == cleaned(value).word_list().join(" ")
       }
     }
   }
@@ -88,7 +89,7 @@ pub fn spelled_out(required: [Wording], details: Details) -> List<Text> fails Mi
   required.map(wording => match wording {
     :text(text) => text
     :field(name) => {
-      value = details.get(name) else fail MissingDetail { name }
+      value = value_of(details, name)
       if looks_blank(value) { fail MissingDetail { name } }
       single_spaced(value)
     }

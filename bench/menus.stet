@@ -1,0 +1,35 @@
+// Fits menus that are too long to search without a sharp forecast, at the default budget. It panics
+// if one lacks its versions, or takes far longer than another that has the same ones.
+import copyfit { Advert, Space, TypeSize, Version }
+import ./menu { advert, plain_dishes, points }
+
+type Trial { versions: List<Version>, time: Duration }
+
+// The best of several rounds counts, so a busy machine matters little.
+fn best_five(name: Str, ad: Advert, space: Space, penalty: Int) -> Trial {
+  var trial = Trial { versions: [], time: 1h }
+  for _ in 0..10 {
+    start = Clock.monotonic()
+    :found(versions) = ad.fit(space, count: 5) else panic("{name}: the search wasn't finished")
+    trial = Trial { versions, time: min(trial.time, Clock.monotonic() - start) }
+  }
+
+  Console.print("{name}: {trial.time}")
+  penalties = trial.versions.map(version => version.penalty)
+  if penalties != List.filled(5, penalty) { panic("{name}: the penalties are {penalties}") }
+  trial
+}
+
+fn Trial.compare_with(self, usual: Trial, times_as_long: Int) {
+  if @versions != usual.versions { panic("the versions differ") }
+  if @time > usual.time * times_as_long { panic("it took over {times_as_long} times as long") }
+}
+
+fn unused_size() {
+  (dishes, space) = (plain_dishes(40, units: 1000), Space { width: 200_000, height: 2_000_000 })
+  usual = best_five("its own em is 9,000", advert(dishes, points(9, units: 1000)), space, 198)
+  tiny = advert(dishes, TypeSize { em: 1, line_height: 1 })
+  best_five("its own em is 1", tiny, space, 198).compare_with(usual, times_as_long: 3)
+}
+
+fn main() { unused_size() }

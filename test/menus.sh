@@ -1,0 +1,8 @@
+#!/bin/sh
+# Long menus should get their versions, and about as quickly however the same copy is written.
+set -e
+folder=$(mktemp -d)
+trap 'rm -rf "$folder"' EXIT
+
+stet build bench/menus.stet -o "$folder/menus"
+"$folder/menus"

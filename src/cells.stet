@@ -40,6 +40,9 @@ pub type Gauge {
       and @rulers[i].empty_line == full_line - ((grid.line_width + @gap_width) >> @shift)
   }
 
+  // Whatever the other sizes are, widths are exact, or are rounded by under 1/65,536 of a line.
+  claim every grid in @grids { @shift == 0 or (grid.line_width + @gap_width) >> @shift >= 65_536 }
+
 pub data Ruler { empty_line: Narrow, line_height: PositiveLength }
 
 // Each word is counted with a gap, so a line has room for one more.

@@ -206,3 +206,39 @@ test "words cost steps even if the last of them doesn't fit" {
   expect machine.run() == :nothing_fits and machine.forecast is none
   expect machine.steps >= 1000
 }
+
+// The budget is small enough to cut some of these searches short.
+test "a size that nothing is set in changes neither the outcome nor the steps" (seed: u64) {
+  var rng = random.new(seed)
+  part: Part = :sequence(List.filled_by(3, _ => {
+    parts = List.filled_by(rng.below(14), _ => random_part(edit rng, 2))
+    Part.sized(random_sizes(edit rng), :sequence(parts))
+  }))
+
+  // To an em of 1, a line is far more of this font's units than to those that are used.
+  font = Font.monospaced(units_per_em: 4000, column_width: 3999)
+  space = Space { width: 8 + rng.below(20), height: rng.below(70) }
+  searches = [1, 1000, 1_000_000_000].map(length => {
+    size = TypeSize { em: length, line_height: [1, length][rng.below(2)] }
+    program = compile(in_thousandths(part), font, size)
+    fine = Space { width: 1000 * space.width, height: 1000 * space.height }
+    var machine = Machine.new(program, program.code, fine, 5, 2000)
+    (machine.run(), machine.steps)
+  })
+
+  expect searches.all(search => search == searches[0])
+}
+
+fn in_thousandths(part: Part) -> Part {
+  match part {
+    :sequence(parts) => :sequence(parts.map(in_thousandths))
+    :choice(options) => :choice(options.map(((inner, cost)) => (in_thousandths(inner), cost)))
+    :sized(sizes, inner) => :sized(
+      sizes.map(((size, cost)) => {
+        (TypeSize { em: 1000 * size.em, line_height: 1000 * size.line_height }, cost)
+      }),
+      in_thousandths(inner),
+    )
+    else => part
+  }
+}

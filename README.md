@@ -59,7 +59,7 @@ demo/ has a fuller advertisement, in a proportional font and several sizes. Buil
 | `kept_together(part)` | The part, in which no line ends. |
 | `capitals(part)` | The part, with its text and fields in capitals, except those that are required. |
 
-`Advert.new(part, font, size)` compiles it. It fails if some choices would leave out required wording or run into it, a choice is empty, an abbreviation is blank, the font lacks a character or a kept part holds a line break or a `sized` part.
+`Advert.new(part, font, size)` compiles it. The size is for wording outside any `sized` part, and makes no difference if there's none. It fails if some choices would leave out required wording or run into it, a choice is empty, an abbreviation is blank, the font lacks a character or a kept part holds a line break or a `sized` part.
 
 Required wording is *run into* where its first or last character is a letter or a digit, and so is the character that touches it there, as when "2 pizzas" follows "Only £5". The failure is `RunInto`, and names the wording or the field. That goes by what's printed, but any field counts as beginning and ending with a letter. A space, a line break or the edge of a `sized` part keeps wording apart, and an empty or omitted part doesn't. **Punctuation and letters without case aren't noticed,** so Chinese and Japanese need no spaces, but "£5" followed by ".99" is accepted too.
 

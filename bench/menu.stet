@@ -16,10 +16,7 @@ pub fn points(em: Int, units: Int = 1) -> TypeSize {
 }
 
 fn in_three_sizes(ems: [Int; 3], take part: Part, units: Int) -> Part {
-  sized(
-    [(points(ems[0], units), 0), (points(ems[1], units), 3), (points(ems[2], units), 8)],
-    part,
-  )
+  sized([(points(ems[0], units), 0), (points(ems[1], units), 3), (points(ems[2], units), 8)], part)
 }
 
 fn heading(dish: Int, units: Int = 1) -> Part {

@@ -26,44 +26,46 @@ pub type Narrow = i32 where 0 <= it <= 1 << width_bits
 
 // The grids, as positions measure them. There's a ruler for each setting.
 pub type Gauge {
-  pub readonly shift: Shift,
   pub readonly gap_width: Size,
   pub readonly height: Length,
   pub readonly rulers: List<Ruler>,
   pub readonly grids: ProofOnly<List<Grid>>,
 }
-  claim @shift <= 40 and @rulers.size == @grids.size
+  claim @rulers.size == @grids.size
   claim every i, grid in @grids {
-    grid.height == @height
-      and grid.gap_width == @gap_width
-      and @rulers[i].line_height == grid.line_height
-      and @rulers[i].empty_line == full_line - ((grid.line_width + @gap_width) >> @shift)
+    grid.height == @height and grid.gap_width == @gap_width and @rulers[i].is_for(grid)
   }
 
-  // Whatever the other sizes are, widths are exact, or are rounded by under 1/65,536 of a line.
-  claim every grid in @grids { @shift == 0 or (grid.line_width + @gap_width) >> @shift >= 65_536 }
+// Widths are shifted down by `shift`, so that a line's fits in a position.
+pub data Ruler { shift: Shift, empty_line: Narrow, line_height: PositiveLength }
 
-pub data Ruler { empty_line: Narrow, line_height: PositiveLength }
+// Whatever the other sizes are, widths are exact, or are rounded by under 1/65,536 of a line.
+pub spec fn Ruler.is_for(self, grid: Grid) -> Bool {
+  line = (grid.line_width + grid.gap_width) >> @shift
+  @line_height == grid.line_height
+    and @empty_line == full_line - line
+    and @shift <= 40
+    and (@shift == 0 or line >= 65_536)
+}
 
-// Each word is counted with a gap, so a line has room for one more.
 pub fn Gauge.new(grids: [Grid]) -> Gauge {
   proved require are_alike(grids)
   claim result.grids == grids
 
   Grid { gap_width, height, .. } = grids[0]
-  var widest = 0
-  for grid in grids { widest = max(widest, grid.line_width + gap_width) }
-
-  shift = max(widest.bit_width() - width_bits, 0)
-  rulers = grids.map(grid => Ruler {
-    empty_line: full_line - i32((grid.line_width + gap_width) >> shift),
-    line_height: grid.line_height,
-  })
-
-  Gauge { shift, gap_width, height, rulers, grids: proof_only(grids) }
+  Gauge { gap_width, height, rulers: grids.map(grid => Ruler.new(grid)), grids: proof_only(grids) }
 }
 
-pub inline fn Gauge.narrowed(self, width: Int) -> Narrow {
+// Each word is counted with a gap, so a line has room for one more.
+fn Ruler.new(grid: Grid) -> Ruler {
+  claim result.is_for(grid)
+
+  line = grid.line_width + grid.gap_width
+  shift = max(line.bit_width() - width_bits, 0)
+  Ruler { shift, empty_line: full_line - i32(line >> shift), line_height: grid.line_height }
+}
+
+pub inline fn Ruler.narrowed(self, width: Int) -> Narrow {
   require width >= 0
 
   i32(min(width >> @shift, 1 << width_bits))

@@ -165,12 +165,12 @@ pub simd fn Forecast.aim(edit self, at: Address, place: Place, paid: Int, edit s
   Place { setting, pen, line_count } = place
   (@station, @overrun, @beyond) = (@tables.station(at), hopeless, hopeless)
   (row, curve) = (@tables.row(at, setting), @tables.curve(@station))
-  (offset, line_height) = (@tables.offset(pen), @tables.line_height(setting))
+  (offset, line_height) = (@tables.offset(setting, pen), @tables.line_height(setting))
   room = @tables.height() - pen.bottom
   @targets.clear()
 
   spec original = old self
-  prove offset == @tables.sheet().offset(pen)
+  prove offset == @tables.sheet().offset(setting, pen)
     and line_height == @tables.sheet().grid(setting).line_height
   var lines = lines_for(row[row.size - 1], offset)
   var best = hopeless
@@ -334,7 +334,8 @@ inline fn Forecast.out_of_station(
   paid = paid_before + edge.penalty
   if @tables.station(edge.to) != edge.to { return @aim(edge.to, place, paid, edit steps) }
 
-  lines = lines_for(@tables.row(edge.to, place.setting)[0], @tables.offset(place.pen))
+  lines =
+    lines_for(@tables.row(edge.to, place.setting)[0], @tables.offset(place.setting, place.pen))
   room = @tables.height() - place.pen.bottom - lines * @tables.line_height(place.setting)
   rest = first_below_near(@tables.curve(edge.to), room + 1, (cost - paid) >> @tables.shift)
   prove every ending: Ending {
@@ -367,7 +368,7 @@ inline fn Forecast.by_edge(self, edge: Edge, place: Place, paid_before: Size, co
   }
 
   (row, paid) = (@tables.row(edge.to, place.setting), paid_before + edge.penalty)
-  offset = @tables.offset(place.pen) + (Int(place.line_count) << width_bits)
+  offset = @tables.offset(place.setting, place.pen) + (Int(place.line_count) << width_bits)
   spare = (cost - paid) >> @tables.shift
   var best = @overrun
   for done, target in @targets {

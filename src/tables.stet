@@ -163,9 +163,9 @@ inline fn fill_rows<n>(
     }
 
     // A word that's in pieces may be broken between them, but it takes its trail to a new line.
-    var trail = gauge.narrowed(plan.trail)
+    var trail = plan.trail
     for word in reverse 0..words.size {
-      invariant trail == if word == words.size { sheet.narrowed(plan.trail) } else { 0 }
+      invariant trail == if word == words.size { plan.trail } else { 0 }
       invariant every i in 0..n {
         every k in 0..block {
           sheet.is_low(at, setting + i, word, lane + k, positions[i][k])
@@ -174,7 +174,7 @@ inline fn fill_rows<n>(
 
       gap = if (word == 0) & op.run.is_joined { 0 } else { gauge.gap_width }
       spec later = positions
-      set_before_each<n>(edit positions, gauge.narrowed(words[word].width + gap), trail, rulers)
+      set_before_each<n>(edit positions, words[word].width + gap, trail, rulers)
       trail = 0
       prove every i in 0..n {
         every k in 0..block {
@@ -207,22 +207,18 @@ inline fn end_lines<n>(edit positions: [Block; n]) {
   }
 }
 
-inline fn set_before_each<n>(
-  edit positions: [Block; n],
-  width: Narrow,
-  trail: Narrow,
-  rulers: [Ruler],
-) {
-  require rulers.size == n
+inline fn set_before_each<n>(edit positions: [Block; n], width: Int, trail: Int, rulers: [Ruler]) {
+  require rulers.size == n, width >= 0, trail >= 0
   claim every i in 0..n {
     every k in 0..block {
-      positions[i][k]
-        == with_word((old positions)[i][k], width, rulers[i].empty_line + width + trail)
+      positions[i][k] == with_word_by(rulers[i], (old positions)[i][k], width, trail)
     }
   }
 
   for i in 0..n {
-    set_before(edit positions[i], width, rulers[i].empty_line + width + trail)
+    ruler = rulers[i]
+    narrow = ruler.narrowed(width)
+    set_before(edit positions[i], narrow, ruler.empty_line + narrow + ruler.narrowed(trail))
   }
 }
 
@@ -466,6 +462,6 @@ pub inline fn Tables.line_height(self, setting: Setting) -> Int {
 pub inline fn Tables.height(self) -> Length { @gauge.height }
 
 // If this and a position add up to `n + 1` lines and a bit, what's left needs `n` more lines.
-pub inline fn Tables.offset(self, pen: Pen) -> Int {
-  Int(@gauge.narrowed(pen.width + @gauge.gap_width))
+pub inline fn Tables.offset(self, setting: Setting, pen: Pen) -> Int {
+  Int(@gauge.rulers[setting].narrowed(pen.width + @gauge.gap_width))
 }

@@ -102,7 +102,7 @@ proof fn the_tables_bound_a_route(
   claim 0 <= sheet.lanes_within(route, at) < plan.rows.blocks * block
   claim sheet.lanes_beyond(route, at) < curve.blocks * block
   claim every lane in sheet.lanes_within(route, at)..plan.rows.blocks * block {
-    cell(cells, plan.row_start(setting - plan.scope.first) + lane) + sheet.offset(here.pen)
+    cell(cells, plan.row_start(setting - plan.scope.first) + lane) + sheet.offset(setting, here.pen)
       < (lines + 2) << width_bits
   }
 
@@ -116,7 +116,7 @@ proof fn the_tables_bound_a_route(
   prove room == sheet.room(setting, end)
   a_row_bounds_a_route(sheet, cells, route, at, setting, here, after, 0)
   prove every lane in sheet.lanes_within(route, at)..plan.rows.blocks * block {
-    cell(cells, plan.row_start(setting - plan.scope.first) + lane) + sheet.offset(here.pen)
+    cell(cells, plan.row_start(setting - plan.scope.first) + lane) + sheet.offset(setting, here.pen)
       < (lines + 2) << width_bits
   } by {
     a_row_bounds_a_route(sheet, cells, route, at, setting, here, after, lane)
@@ -149,7 +149,7 @@ pub proof fn a_route_is_within_the_tables(
   claim is_below_from(
     tables.row_of(at, setting),
     sheet.lanes_within(route, at),
-    ((lines + 2) << width_bits) - sheet.offset(here.pen),
+    ((lines + 2) << width_bits) - sheet.offset(setting, here.pen),
   )
   claim is_below_from(
     tables.curve_of(sheet.plan(at).station),

@@ -9,7 +9,7 @@ spec fn Forecast.admits(self, ending: Ending, at: Int, place: Place, paid: Int) 
   is_below_from(
     @tables.row_of(at, place.setting),
     ending.lane,
-    ((lines + 2) << width_bits) - sheet.offset(place.pen),
+    ((lines + 2) << width_bits) - sheet.offset(place.setting, place.pen),
   )
     and is_below_from(@tables.curve_of(sheet.plan(at).station), ending.rest, room + 1)
     and paid + ((ending.lane + ending.rest) << sheet.shift) <= ending.cost

@@ -49,13 +49,24 @@ pub spec fn Sheet.finished_lines(self, route: Route, at: Int, setting: Int, here
   end.line_count - Int(not end.pen.is_ended())
 }
 
-pub spec fn Sheet.narrowed(self, width: Int) -> Int { min(width >> @gauge.shift, 1 << width_bits) }
+pub spec fn Sheet.ruler(self, setting: Int) -> Ruler {
+  @gauge.rulers.get(setting) else Ruler { shift: 0, empty_line: 0, line_height: 1 }
+}
 
-pub spec fn Sheet.offset(self, pen: Pen) -> Int { @narrowed(pen.width + @gauge.gap_width) }
+spec fn narrowed_by(ruler: Ruler, width: Int) -> Int { min(width >> ruler.shift, 1 << width_bits) }
+
+spec fn with_word_by(ruler: Ruler, position: Int, width: Int, trail: Int) -> Int {
+  narrow = narrowed_by(ruler, width)
+  with_word(position, narrow, ruler.empty_line + narrow + narrowed_by(ruler, trail))
+}
+
+pub spec fn Sheet.offset(self, setting: Int, pen: Pen) -> Int {
+  narrowed_by(@ruler(setting), pen.width + @gauge.gap_width)
+}
 
 // How many lines a position says that a branch will have finished.
-spec fn Sheet.foreseen_lines(self, position: Int, here: Progress) -> Int {
-  here.line_count + ((position + @offset(here.pen)) >> width_bits) - 1
+spec fn Sheet.foreseen_lines(self, setting: Int, position: Int, here: Progress) -> Int {
+  here.line_count + ((position + @offset(setting, here.pen)) >> width_bits) - 1
 }
 
 // Whether a position is low enough for every branch that has set the words at `at`, and will pay no
@@ -66,7 +77,7 @@ spec fn Sheet.is_low_after(self, at: Int, setting: Int, lane: Int, position: Int
   every route: Route {
     every here: Progress {
       if @fits(route, at, setting, here) and @lanes_within(route, at) <= lane {
-        @foreseen_lines(position, here) <= @finished_lines(route, at, setting, here)
+        @foreseen_lines(setting, position, here) <= @finished_lines(route, at, setting, here)
       }
     }
   }
@@ -95,7 +106,7 @@ spec fn Sheet.is_low_for(
       and @after_words_from(word, at, setting, here) is some(after)
       and @fits(route, at, setting, after)
       and @lanes_within(route, at) <= lane {
-    @foreseen_lines(position, here) <= @finished_lines(route, at, setting, after)
+    @foreseen_lines(setting, position, here) <= @finished_lines(route, at, setting, after)
   }
 }
 
@@ -246,7 +257,7 @@ proof fn a_row_bounds_a_route(
   claim 0 <= index < plan.scope.count
     and 0 <= sheet.lanes_within(route, at) < plan.rows.blocks * block
   claim if sheet.lanes_within(route, at) <= lane < plan.rows.blocks * block {
-    sheet.foreseen_lines(cell(cells, plan.row_start(index) + lane), here)
+    sheet.foreseen_lines(setting, cell(cells, plan.row_start(index) + lane), here)
       <= sheet.finished_lines(route, at, setting, after)
   }
 
@@ -276,7 +287,7 @@ proof fn a_start_is_low(sheet: Sheet, cells: [Cell], at: Int, index: Int, lane: 
   prove every route: Route {
     every here: Progress {
       if sheet.fits(route, at, setting, here) and sheet.lanes_within(route, at) <= lane {
-        sheet.foreseen_lines(start, here) <= sheet.finished_lines(route, at, setting, here)
+        sheet.foreseen_lines(setting, start, here) <= sheet.finished_lines(route, at, setting, here)
       }
     }
   } by {
@@ -299,7 +310,7 @@ proof fn a_start_bounds_a_route(
   require sheet.is_ready_for(cells, at) and 0 <= lane < sheet.plan(at).rows.blocks * block
   require sheet.fits(route, at, setting, here) and sheet.lanes_within(route, at) <= lane
 
-  claim sheet.foreseen_lines(start, here) <= sheet.finished_lines(route, at, setting, here)
+  claim sheet.foreseen_lines(setting, start, here) <= sheet.finished_lines(route, at, setting, here)
 
   prove is_planned(sheet.plans, sheet.code, at)
   if sheet.plan(at).station != at {
@@ -317,9 +328,9 @@ proof fn an_offset_is_within_its_line(sheet: Sheet, setting: Int, here: Progress
   require 0 <= setting < sheet.gauge.grids.size and here.is_on(sheet.grid(setting))
 
   claim if here.pen.is_ended() {
-    sheet.offset(here.pen) == 1 << width_bits
+    sheet.offset(setting, here.pen) == 1 << width_bits
   } else {
-    0 <= sheet.offset(here.pen) <= full_line
+    0 <= sheet.offset(setting, here.pen) <= full_line
   }
 }
 
@@ -352,10 +363,9 @@ spec fn Sheet.with_word_at(self, at: Int, setting: Int, word: Int, position: Int
   (op, words) = (op_at(@code, at), words_at(@code, at))
   if not (0 <= word < words.size and 0 <= setting < @gauge.rulers.size) { return position }
 
-  width =
-    @narrowed(words[word].width + if word == 0 and op.run.is_joined { 0 } else { @gauge.gap_width })
-  trail = if word == words.size - 1 { @narrowed(@plan(at).trail) } else { 0 }
-  with_word(position, width, @gauge.rulers[setting].empty_line + width + trail)
+  width = words[word].width + if word == 0 and op.run.is_joined { 0 } else { @gauge.gap_width }
+  trail = if word == words.size - 1 { @plan(at).trail } else { 0 }
+  with_word_by(@ruler(setting), position, width, trail)
 }
 
 proof fn a_word_stays_low(
@@ -440,28 +450,22 @@ proof fn a_word_is_foreseen(
   trail: Int,
   position: Int,
 ) {
-  spec grid = sheet.grid(setting)
+  spec (grid, ruler) = (sheet.grid(setting), sheet.ruler(setting))
 
   require 0 <= setting < sheet.gauge.rulers.size and width >= 0 and trail >= 0 and position >= 0
   require width <= next.pen.width + grid.gap_width and next.pen.width + trail <= grid.line_width
   require next.line_count == here.line_count + 1
     or (next.line_count == here.line_count and here.pen.width + width <= next.pen.width)
 
-  claim sheet.foreseen_lines(
-    with_word(
-      position,
-      sheet.narrowed(width),
-      sheet.gauge.rulers[setting].empty_line + sheet.narrowed(width) + sheet.narrowed(trail),
-    ),
-    here,
-  ) <= sheet.foreseen_lines(position, next)
+  claim sheet.foreseen_lines(setting, with_word_by(ruler, position, width, trail), here)
+    <= sheet.foreseen_lines(setting, position, next)
 
-  (gap, shift) = (grid.gap_width, sheet.gauge.shift)
+  (gap, shift) = (grid.gap_width, ruler.shift)
   shifts_round_down(width, next.pen.width + gap, shift)
   shifts_round_down(next.pen.width + gap, trail, shift)
   shifts_round_down(here.pen.width + gap, width, shift)
   shifts_round_down(here.pen.width + gap + width, next.pen.width + gap, shift)
-  prove sheet.narrowed(width) <= sheet.offset(next.pen)
+  prove narrowed_by(ruler, width) <= sheet.offset(setting, next.pen)
 }
 
 // The branch with its open word on a new line.

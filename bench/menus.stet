@@ -1,6 +1,6 @@
 // Fits menus that are too long to search without a sharp forecast, at the default budget. It panics
 // if one lacks its versions, or takes far longer than another that has the same ones.
-import copyfit { Advert, Space, TypeSize, Version }
+import copyfit { Advert, Space, TypeSize, Version, optional, sequence, text }
 import ./menu { advert, plain_dishes, points }
 
 type Trial { versions: List<Version>, time: Duration }
@@ -25,6 +25,16 @@ fn Trial.compare_with(self, usual: Trial, times_as_long: Int) {
   if @time > usual.time * times_as_long { panic("it took over {times_as_long} times as long") }
 }
 
+fn last_resort() {
+  space = Space { width: 200, height: 2500 }
+  [usual, huge] = [1000, 1_000_000].map(penalty => {
+    ad = advert(sequence([plain_dishes(50), optional(text("Free delivery."), penalty)]))
+    best_five("a last resort at {penalty}", ad, space, 254)
+  }) else panic("there are two")
+
+  huge.compare_with(usual, times_as_long: 10)
+}
+
 fn unused_size() {
   (dishes, space) = (plain_dishes(40, units: 1000), Space { width: 200_000, height: 2_000_000 })
   usual = best_five("its own em is 9,000", advert(dishes, points(9, units: 1000)), space, 198)
@@ -32,4 +42,7 @@ fn unused_size() {
   best_five("its own em is 1", tiny, space, 198).compare_with(usual, times_as_long: 3)
 }
 
-fn main() { unused_size() }
+fn main() {
+  last_resort()
+  unused_size()
+}

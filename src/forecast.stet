@@ -8,7 +8,9 @@ import ./cells {
   Cell, Shift, block, cell_bytes, count_from, first_below, is_below_from, max_shift, width_bits,
 }
 import ./layout { Grid, Pen }
-import ./plan { Plans, allows_for, are_plans_for, is_planned, placing_keeps_the_plans }
+import ./plan {
+  Plans, Scale, allows_for, are_plans_for, is_planned, no_ceiling, placing_keeps_the_plans,
+}
 import ./queue { Cost }
 import ./route { Progress, Route, are_alike, op_at }
 import ./tables { Sheet, Tables, a_route_is_within_the_tables, a_step_fits }
@@ -83,13 +85,14 @@ pub spec fn Forecast.needs_aim(self, at: Int) -> Bool {
 
 // Returns the sharpest forecast that takes about this many operations on blocks, and no more than
 // `max_bytes`, unless there's none that has a shift below `coarse`. There's a grid for each
-// setting.
+// setting. A branch that has over `ceiling` still to pay may be forecast to pay only about that.
 pub fn Forecast.new(
   code: Code,
   grids: [Grid],
   work: Int,
   max_bytes: Int,
   coarse: Int,
+  ceiling: Size = no_ceiling,
 ) -> Forecast? {
   proved require are_alike(grids)
   claim if result is some(forecast) { forecast.bytes() <= max_bytes }
@@ -97,18 +100,19 @@ pub fn Forecast.new(
     identical(forecast.code(), code) and forecast.grids() == grids
   }
 
-  var plans = Plans.new(code)
+  var plans = Plans.new(code, ceiling)
   finest = try plans.shift_within(work)
   for shift in finest..min(coarse, max_shift + 1) {
     invariant are_plans_for(plans.list, code)
 
     spec unplaced = plans.list
-    cell_count = plans.place(shift)
+    scale = plans.scale(shift, code.start.to)
+    cell_count = plans.place(scale)
     proof placing_keeps_the_plans(plans.list, unplaced, code)
     bytes = cell_count * cell_bytes
     if bytes > max_bytes or (bytes > modest_bytes(code) and is_blind(code, shift)) { continue }
 
-    var forecast = Forecast { tables: Tables.new(code, grids, plans, shift, cell_count) }
+    var forecast = Forecast { tables: Tables.new(code, grids, plans, scale, cell_count) }
     forecast.targets.reserve(8)
     return forecast
   }
@@ -129,7 +133,10 @@ fn is_blind(code: Code, shift: Shift) -> Bool {
 // The memory that the tables' cells take.
 pub fn Forecast.bytes(self) -> Int { @tables.cell_count() * cell_bytes }
 
-pub fn Forecast.shift(self) -> Shift { @tables.shift }
+pub fn Forecast.shift(self) -> Shift { @tables.scale.shift }
+
+// The most that a branch is ever forecast to have left to pay.
+pub fn Forecast.ceiling(self) -> Int { plus_lanes(0, hopeless, @tables.scale) }
 
 // Whether a branch has come to a new passage, and has to `aim` before it forks.
 pub inline fn Forecast.is_new_passage(self, at: Address) -> Bool {
@@ -249,8 +256,8 @@ pub simd fn Forecast.aim(edit self, at: Address, place: Place, paid: Int, edit s
     }
   }
 
-  @beyond = plus_lanes(paid, left_out, @tables.shift)
-  plus_lanes(paid, best, @tables.shift)
+  @beyond = plus_lanes(paid, left_out, @tables.scale)
+  plus_lanes(paid, best, @tables.scale)
 }
 
 // How many more lines a position needs. It's -1 if the passage may end on the pen's line, which
@@ -262,10 +269,14 @@ inline fn lines_for(position: Cell, offset: Int) -> Int {
 // A position has to be below this to be set in so many more lines.
 inline fn limit(lines: Int, offset: Int) -> Int { ((lines + 2) << width_bits) - offset }
 
-inline fn plus_lanes(paid: Int, lanes: Int, shift: Shift) -> Int {
-  claim every more in lanes..hopeless { result <= paid + (more << shift) }
+// Wherever the tables are cut short, paying one lane more than they have might be enough.
+inline fn plus_lanes(paid: Int, lanes: Int, scale: Scale) -> Int {
+  claim every more in min(lanes, scale.max_lanes)..hopeless {
+    result <= paid + (more << scale.shift)
+  }
 
-  if lanes == hopeless { hopeless } else { paid + (lanes << shift) }
+  least = min(lanes, scale.max_lanes)
+  if least == hopeless { hopeless } else { paid + (least << scale.shift) }
 }
 
 // Returns the cost of taking each edge of the fork at `at`, for a branch that costs `cost`.
@@ -337,14 +348,14 @@ inline fn Forecast.out_of_station(
   lines =
     lines_for(@tables.row(edge.to, place.setting)[0], @tables.offset(place.setting, place.pen))
   room = @tables.height() - place.pen.bottom - lines * @tables.line_height(place.setting)
-  rest = first_below_near(@tables.curve(edge.to), room + 1, (cost - paid) >> @tables.shift)
+  rest = first_below_near(@tables.curve(edge.to), room + 1, (cost - paid) >> @tables.scale.shift)
   prove every ending: Ending {
     if @admits(ending, edge.to, place, paid) {
-      rest <= max(ending.rest, (cost - paid) >> @tables.shift) and rest < hopeless
+      rest <= max(ending.rest, (cost - paid) >> @tables.scale.shift) and rest < hopeless
     }
   }
 
-  plus_lanes(paid, rest, @tables.shift)
+  plus_lanes(paid, rest, @tables.scale)
 }
 
 // Looks for a table's first lane that's below the limit, in the block from the lane that would keep
@@ -369,7 +380,7 @@ inline fn Forecast.by_edge(self, edge: Edge, place: Place, paid_before: Size, co
 
   (row, paid) = (@tables.row(edge.to, place.setting), paid_before + edge.penalty)
   offset = @tables.offset(place.setting, place.pen) + (Int(place.line_count) << width_bits)
-  spare = (cost - paid) >> @tables.shift
+  spare = (cost - paid) >> @tables.scale.shift
   var best = @overrun
   for done, target in @targets {
     invariant best <= @overrun
@@ -384,5 +395,5 @@ inline fn Forecast.by_edge(self, edge: Edge, place: Place, paid_before: Size, co
     best = min(best, if here == hopeless { hopeless } else { here + target.rest })
   }
 
-  max(min(plus_lanes(paid, best, @tables.shift), @beyond), max(paid, cost))
+  max(min(plus_lanes(paid, best, @tables.scale), @beyond), max(paid, cost))
 }

@@ -77,4 +77,10 @@ test "no forecast is too high, at any point that a branch reaches" (seed: u64) {
     coarse = forecast.shift()
     for _ in 0..12 { check_a_branch(edit forecast, edit truth, sample, edit rng) }
   }
+
+  for ceiling in [0, 15, 16, 40, 300, 100_000_000] {
+    var forecast =
+      Forecast.new(sample.code, sample.grids, 3000, 1 << 30, Int.max_value(), ceiling) else continue
+    for _ in 0..6 { check_a_branch(edit forecast, edit truth, sample, edit rng) }
+  }
 }

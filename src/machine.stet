@@ -8,6 +8,7 @@ import ./forecast { Forecast, Place, a_step_keeps_the_aim, hopeless, modest_byte
 import ./frames { Frame, Frames, Stack, empty_stack }
 import ./layout { Grid, Pen, Space, no_word, order_within_a_phase_is_by_room }
 import ./output { Output, Outputs }
+import ./plan { no_ceiling }
 import ./queue { Cost, Queue }
 import ./route { Progress, Route, a_lead_lasts, are_alike, op_at, words_that_fit_stay_on_the_line }
 import ./seen { Arrival, Seen, State }
@@ -27,6 +28,9 @@ const patience = 12
 // What the default budget allows a forecast's tables. A larger one buys more steps, and larger
 // tables only if the copy is very long.
 const ample_bytes = 160_000_000
+
+// Tables with a lower ceiling than this would save little work.
+const lowest_ceiling = 256
 
 // All that a fork has to copy. The queue keeps its cost.
 type Branch {
@@ -184,9 +188,7 @@ pub fn Machine.run(edit self, required_count: Size = 0) -> Outcome {
 
     branch = @next_branch() else break
 
-    // With plenty of room, the cheapest branches fit, so there's no need for a forecast unless they
-    // fail.
-    if @steps >= @next_review and (@room is :tight or @fruitless_turns > 1) { @review_forecast() }
+    if @is_due_for_review() { @review_forecast() }
     match @advance(branch) {
       :waiting | :dead => @fruitless_turns += 1
       :accepted(output) => {
@@ -232,9 +234,25 @@ inline fn Machine.next_branch(edit self) -> Branch? {
   @queue.pop()
 }
 
+// With plenty of room, the cheapest branches fit, so there's no need for a forecast unless they
+// fail.
+inline fn Machine.is_due_for_review(self) -> Bool {
+  (@steps >= @next_review and (@room is :tight or @fruitless_turns > 1)) or @is_past_ceiling()
+}
+
+// What the choices of the cheapest branch cost, leaving out what every version pays.
+inline fn Machine.cost_of_choices(self) -> Int { @queue.penalty - @code.start.penalty }
+
+inline fn Machine.is_past_ceiling(self) -> Bool {
+  @forecast is some(forecast) and @cost_of_choices() >= forecast.ceiling()
+}
+
 // The first forecast takes time in proportion to the copy, which is enough to make it exact unless
 // the penalties add up to thousands. If the search drags on, sharper ones take about as long as it
 // has. They aren't counted as steps, but the budget limits them too.
+//
+// Those have lanes only up to twice what the search has come to, so a huge penalty that it hasn't
+// paid costs them nothing. If it gets that far, they're replaced, even by a coarser one.
 fn Machine.review_forecast(edit self) {
   proved require @is_consistent()
   claim @is_consistent() and @has_the_branches_of(old self)
@@ -243,8 +261,13 @@ fn Machine.review_forecast(edit self) {
   effort = max(@steps, 2 * size)
   work = min(16 * effort, @budget / 4)
   max_bytes = min(max(ample_bytes, modest_bytes(@code)), 16 * @budget)
-  coarse = if @forecast is some(forecast) { forecast.shift() } else { Int.max_value() }
-  if Forecast.new(@code, @grids, work, max_bytes, coarse) is some(sharper) {
+  var coarse = Int.max_value(), ceiling = no_ceiling
+  if @forecast is some(forecast) {
+    if not @is_past_ceiling() { coarse = forecast.shift() }
+    ceiling = max(2 * @cost_of_choices(), lowest_ceiling)
+  }
+
+  if Forecast.new(@code, @grids, work, max_bytes, coarse, ceiling) is some(sharper) {
     @forecast = take sharper
   }
 

@@ -139,6 +139,21 @@ test "dropping states from the first turn on changes nothing that's found" (seed
   expect outcomes.all(outcome => outcome == outcomes[0])
 }
 
+test "a forecast whose ceiling is too low is replaced, and changes nothing that's found" (
+  seed: u64,
+) {
+  Sample { program, code, space, grids } = Sample.new(seed, choices: 8)
+  outcomes = [no_ceiling, 0, 15, 40].map(ceiling => {
+    var machine = Machine.new(program, code, space, 5, 10_000_000)
+    machine.forecast = Forecast.new(code, grids, 3000, 1 << 30, Int.max_value(), ceiling)
+    machine.next_review = Int.max_value()
+    machine.run()
+  })
+
+  expect outcomes[0] is not :out_of_budget(_)
+  expect outcomes.all(outcome => outcome == outcomes[0])
+}
+
 test "a search that drags on gets a sharper forecast" {
   program = long_list(i => 1_000_000 + i * i * 7919 % 100_003)
   space = Space { width: 30, height: 5 }

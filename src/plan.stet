@@ -3,12 +3,16 @@
 // The code falls into passages, each of which is set in one size and leads to one station. A
 // station is an `enter`, a `leave`, the `accept`, or a fork whose edges lead to different stations.
 // Every instruction has a row for each of its settings, and every station has a curve as well. A
-// table has a lane for each `1 << shift` of the penalty that it has to cover.
+// table has a lane for each `1 << shift` of the penalty that could be paid, up to a ceiling.
 import ./bytecode { Address, Code, Edge, Op, Scope, Setting }
 import ./cells { Shift, block, max_shift }
 import ./route { scope_at }
 
-// Where some tables are, in blocks, and the greatest penalty that they have to cover.
+// A table has no more than `max_lanes`, each for `1 << shift` of the penalty. It says nothing of
+// what paying more would gain.
+pub data Scale { shift: Shift, max_lanes: Int = Int.max_value() } where max_lanes >= 1
+
+// Where some tables are, in blocks, and the greatest penalty that could be paid in them.
 pub data Shelf { start: u32 = 0, blocks: u32 = 0, most: Size = 0 }
 
 pub data Plan {
@@ -22,17 +26,20 @@ pub data Plan {
 }
 
 // There's a plan for each instruction. The work is in operations on blocks: so many at any shift,
-// and so many more for the penalties at shift 0.
+// and so many more for the penalties up to `ceiling` at shift 0.
 pub type Plans {
   pub readonly list: List<Plan> = [],
+  ceiling: Size,
   fixed_work: F64 = 0.0,
   penalty_work: F64 = 0.0,
 }
 
-pub fn Plans.new(code: Code) -> Plans {
+pub const no_ceiling: Size = 1 << 56
+
+pub fn Plans.new(code: Code, ceiling: Size = no_ceiling) -> Plans {
   claim are_plans_for(result.list, code)
 
-  var plans = Plans {}
+  var plans = Plans { ceiling }
   plans.list.reserve(code.ops.size)
   for at, op in code.ops { plans.add(Address(at), op, code) }
 
@@ -86,7 +93,7 @@ inline fn Plans.most_after(self, edge: Edge) -> Int {
 
 inline fn Plans.add_work(edit self, passes: Int, most: Int) {
   @fixed_work += F64(passes)
-  @penalty_work += F64(passes) * F64(most / block)
+  @penalty_work += F64(passes) * F64(min(most, @ceiling) / block)
 }
 
 // Returns the least shift at which filling the tables takes about this many operations on blocks.
@@ -98,28 +105,36 @@ pub fn Plans.shift_within(self, work: Int) -> Shift? {
   none
 }
 
+// Tables that the ceiling doesn't cut short can also tell when nothing fits.
+pub fn Plans.scale(self, shift: Shift, start: Address) -> Scale {
+  if @most_after(Edge { to: start }) <= @ceiling { return Scale { shift } }
+  Scale { shift, max_lanes: (@ceiling >> shift) + 1 }
+}
+
 // Gives each table its place, and returns how many cells there are. A table may be read from a
 // block before its start to one after its end, and a curve has those blocks to itself.
-pub fn Plans.place(edit self, shift: Shift) -> Size {
-  claim are_placed(@list, shift, result)
+pub fn Plans.place(edit self, scale: Scale) -> Size {
+  claim are_placed(@list, scale, result)
   claim are_the_same_but_for_places(@list, old @list)
 
   var end: u32 = 1
   for at in 0..@list.size {
-    invariant end >= 1 and are_placed(@list[..at], shift, (end + 1) * block)
+    invariant end >= 1 and are_placed(@list[..at], scale, (end + 1) * block)
 
     edit plan = @list[at]
-    end += plan.rows.place(end, shift) * plan.scope.count
-    if plan.station == at { end += plan.curve.place(end + 1, shift) + 2 }
+    end += plan.rows.place(end, scale) * plan.scope.count
+    if plan.station == at { end += plan.curve.place(end + 1, scale) + 2 }
   }
 
   (Int(end) + 1) * block
 }
 
-inline fn Shelf.place(edit self, start: u32, shift: Shift) -> u32 {
-  (@start, @blocks) = (start, u32((@most >> shift) / block + 1))
+inline fn Shelf.place(edit self, start: u32, scale: Scale) -> u32 {
+  (@start, @blocks) = (start, u32(scale.last_lane(@most) / block + 1))
   @blocks
 }
+
+inline fn Scale.last_lane(self, most: Size) -> Int { min(most >> @shift, @max_lanes - 1) }
 
 // Where one table is among the cells.
 pub data Span { start: Index, size: Index }
@@ -183,20 +198,20 @@ pub spec fn allows_for(plans: [Plan], at: Int, edge: Edge) -> Bool {
   }
 }
 
-// Whether each table has a lane for each of its penalties, and its own cells, in the code's order.
-pub spec fn are_placed(plans: [Plan], shift: Shift, cell_count: Int) -> Bool {
+// Whether each table has the lanes that the scale gives it, and its own cells, in the code's order.
+pub spec fn are_placed(plans: [Plan], scale: Scale, cell_count: Int) -> Bool {
   every at in 0..plans.size {
-    plans[at].is_placed(at, shift)
+    plans[at].is_placed(at, scale)
       and plans[at].end(at) + block <= cell_count
       and every earlier in 0..at { plans[earlier].end(earlier) <= plans[at].row_start(0) }
   }
 }
 
-pub spec fn Plan.is_placed(self, at: Int, shift: Shift) -> Bool {
+pub spec fn Plan.is_placed(self, at: Int, scale: Scale) -> Bool {
   @rows.start >= 1
-    and @rows.blocks == (@rows.most >> shift) / block + 1
+    and @rows.blocks == scale.last_lane(@rows.most) / block + 1
     and if @station == at {
-      @curve.blocks == (@curve.most >> shift) / block + 1
+      @curve.blocks == scale.last_lane(@curve.most) / block + 1
         and @curve.start * block == @row_start(@scope.count) + block
     }
 }

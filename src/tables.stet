@@ -12,21 +12,21 @@ import ./cells {
   set_before, store, too_much, width_bits, with_word,
 }
 import ./layout { Grid, Length, Pen, PositiveLength }
-import ./plan { Plan, Plans, Span, allows_for, are_placed, are_plans_for, is_planned }
+import ./plan { Plan, Plans, Scale, Span, allows_for, are_placed, are_plans_for, is_planned }
 import ./route { Progress, Route, are_alike, may_run, op_at, words_at }
 
 pub type Tables {
   plans: Plans,
   gauge: Gauge,
   cells: List<Cell>,
-  pub readonly shift: Shift,
+  pub readonly scale: Scale,
   code: ProofOnly<Code>,
 }
-  claim @sheet().is_planned() and are_placed(@plans.list, @shift, @cells.size)
+  claim @sheet().is_planned() and are_placed(@plans.list, @scale, @cells.size)
   claim every at in 0..@plans.list.size { @sheet().is_filled(@cells, at) }
 
 pub spec fn Tables.sheet(self) -> Sheet {
-  Sheet { code: @code, plans: @plans.list, gauge: @gauge, shift: @shift }
+  Sheet { code: @code, plans: @plans.list, gauge: @gauge, scale: @scale }
 }
 
 // There's a grid for each setting, and the plans have been placed in this many cells.
@@ -34,28 +34,28 @@ pub fn Tables.new(
   code: Code,
   grids: [Grid],
   take plans: Plans,
-  shift: Shift,
+  scale: Scale,
   cell_count: Size,
 ) -> Tables {
   proved require are_alike(grids)
     and are_plans_for(plans.list, code)
-    and are_placed(plans.list, shift, cell_count)
+    and are_placed(plans.list, scale, cell_count)
   claim result.cell_count() == cell_count
   claim identical(result.sheet().code, code) and result.sheet().gauge.grids == grids
 
   gauge = Gauge.new(grids)
   var cells = List<Cell>()
   cells.grow_by(cell_count, too_much)
-  fill_cells(edit cells, code, plans.list, gauge, shift)
-  Tables { plans, gauge, cells, shift, code: proof_only(code) }
+  fill_cells(edit cells, code, plans.list, gauge, scale)
+  Tables { plans, gauge, cells, scale, code: proof_only(code) }
 }
 
 pub fn Tables.cell_count(self) -> Size { @cells.size }
 
-simd fn fill_cells(edit cells: [Cell], code: Code, plans: [Plan], gauge: Gauge, shift: Shift) {
-  spec sheet = Sheet { code, plans, gauge, shift }
+simd fn fill_cells(edit cells: [Cell], code: Code, plans: [Plan], gauge: Gauge, scale: Scale) {
+  spec sheet = Sheet { code, plans, gauge, scale }
 
-  proved require sheet.is_planned() and are_placed(plans, shift, cells.size)
+  proved require sheet.is_planned() and are_placed(plans, scale, cells.size)
   claim every at in 0..plans.size { sheet.is_filled(cells, at) }
 
   for at, op in code.ops {
@@ -70,9 +70,9 @@ simd fn fill_cells(edit cells: [Cell], code: Code, plans: [Plan], gauge: Gauge, 
 
       spec partial = cells
       match plan.scope.count - index {
-        1 => fill_rows<1>(edit cells, at, op, plan, index, code, plans, gauge, shift)
-        2 => fill_rows<2>(edit cells, at, op, plan, index, code, plans, gauge, shift)
-        else => fill_rows<3>(edit cells, at, op, plan, index, code, plans, gauge, shift)
+        1 => fill_rows<1>(edit cells, at, op, plan, index, code, plans, gauge, scale)
+        2 => fill_rows<2>(edit cells, at, op, plan, index, code, plans, gauge, scale)
+        else => fill_rows<3>(edit cells, at, op, plan, index, code, plans, gauge, scale)
       }
 
       proof filling_keeps_the_earlier_rows(sheet, partial, cells, at, index)
@@ -82,7 +82,7 @@ simd fn fill_cells(edit cells: [Cell], code: Code, plans: [Plan], gauge: Gauge, 
     if plan.station == at {
       proof filling_keeps_the_earlier_tables(sheet, before, cells, at)
       spec partial = cells
-      fill_curve(edit cells, at, op, plan.curve.span(), code, plans, gauge, shift)
+      fill_curve(edit cells, at, op, plan.curve.span(), code, plans, gauge, scale)
       proof filling_keeps_the_earlier_rows(sheet, partial, cells, at, plan.scope.count)
     }
 
@@ -100,9 +100,9 @@ inline fn fill_rows<n>(
   code: Code,
   plans: [Plan],
   gauge: Gauge,
-  shift: Shift,
+  scale: Scale,
 ) {
-  spec sheet = Sheet { code, plans, gauge, shift }
+  spec sheet = Sheet { code, plans, gauge, scale }
 
   proved require sheet.is_ready_for(cells, at) and op == code.ops[at] and plan == plans[at]
   claim agree_below(cells, old cells, plan.row_start(index))
@@ -110,7 +110,7 @@ inline fn fill_rows<n>(
 
   row = plan.rows.span(index)
   (next, other) = (plans[op.next.to].rows.span(index), plans[op.other.to].rows.span(index))
-  (next_lanes, other_lanes) = (op.next.penalty >> shift, op.other.penalty >> shift)
+  (next_lanes, other_lanes) = (op.next.penalty >> scale.shift, op.other.penalty >> scale.shift)
   words = code.words.list[op.run.first..op.run.end]
   rulers = gauge.rulers[plan.scope.first + index..][..n]
 
@@ -274,9 +274,9 @@ inline fn fill_curve(
   code: Code,
   plans: [Plan],
   gauge: Gauge,
-  shift: Shift,
+  scale: Scale,
 ) {
-  spec sheet = Sheet { code, plans, gauge, shift }
+  spec sheet = Sheet { code, plans, gauge, scale }
 
   proved require sheet.is_ready_for(cells, at) and op == code.ops[at] and plans[at].station == at
   proved require curve.start == plans[at].curve.start * block
@@ -297,7 +297,7 @@ inline fn fill_curve(
       }
 
       proof filling_keeps_the_earlier_tables(sheet, old cells, cells, at)
-      lower_by_edge(edit cells, at, op, edge, curve, code, plans, gauge, shift)
+      lower_by_edge(edit cells, at, op, edge, curve, code, plans, gauge, scale)
     }
 
     proof every_way_is_allowed_for(sheet, cells, at)
@@ -320,9 +320,9 @@ inline fn lower_by_edge(
   code: Code,
   plans: [Plan],
   gauge: Gauge,
-  shift: Shift,
+  scale: Scale,
 ) {
-  spec sheet = Sheet { code, plans, gauge, shift }
+  spec sheet = Sheet { code, plans, gauge, scale }
 
   proved require sheet.is_ready_for(cells, at) and op == code.ops[at] and plans[at].station == at
   proved require curve.start == plans[at].curve.start * block
@@ -342,7 +342,15 @@ inline fn lower_by_edge(
     proof filling_keeps_the_earlier_tables(sheet, old cells, cells, at)
     spec before = cells
     (row, line_height) = (after.row(setting), gauge.rulers[setting].line_height)
-    lower_curve(edit cells, curve, edge.penalty >> shift, row, rest, line_height, gauge.height)
+    lower_curve(
+      edit cells,
+      curve,
+      edge.penalty >> scale.shift,
+      row,
+      rest,
+      line_height,
+      gauge.height,
+    )
     proof a_lowered_curve_allows_its_way(sheet, before, cells, at, edge, setting, curve, row, rest)
   }
 }

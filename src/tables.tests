@@ -11,8 +11,8 @@ fn filled(part: Part, shift: Shift = 0) -> (Tables, Address) {
   space = Space { width: 10, height: 20 }
   grids = program.settings.map(size => Grid.new(space, program.sizes.key_at(size), 1, 1))
   var plans = Plans.new(program.code)
-  cell_count = plans.place(shift)
-  (Tables.new(program.code, grids, plans, shift, cell_count), program.code.start.to)
+  cell_count = plans.place(Scale { shift })
+  (Tables.new(program.code, grids, plans, Scale { shift }, cell_count), program.code.start.to)
 }
 
 fn lines_by_lane(part: Part, shift: Shift = 0) -> List<Int> {

@@ -13,7 +13,7 @@ spec fn Sheet.is_low_height(self, at: Int, lane: Int, height: Int) -> Bool {
   every route: Route {
     every here: Progress {
       every setting in 0..@gauge.grids.size {
-        if @fits(route, at, setting, here) and route.lanes(@code, at, @shift) <= lane {
+        if @fits(route, at, setting, here) and route.lanes(@code, at, @scale.shift) <= lane {
           height <= @room(setting, here)
         }
       }
@@ -92,7 +92,7 @@ proof fn the_tables_bound_a_route(
   spec lines = sheet.finished_lines(route, at, setting, after) - here.line_count
   spec room = sheet.gauge.height - here.pen.bottom - lines * sheet.grid(setting).line_height
 
-  require sheet.is_planned() and are_placed(sheet.plans, sheet.shift, cells.size)
+  require sheet.is_planned() and are_placed(sheet.plans, sheet.scale, cells.size)
   require sheet.is_filled(cells, at) and sheet.is_filled(cells, plan.station)
   require here.is_on(sheet.grid(setting))
     and here.after_op(sheet.code, at, sheet.grid(setting)) == some(after)
@@ -174,7 +174,8 @@ proof fn a_curve_has_a_lane_for_a_route(
     and sheet.plan(at).station == at
   decreases max(at, 0)
 
-  claim route.lanes(sheet.code, at, sheet.shift) <= sheet.plan(at).curve.most >> sheet.shift
+  claim route.lanes(sheet.code, at, sheet.scale.shift)
+    <= sheet.plan(at).curve.most >> sheet.scale.shift
 
   if op_at(sheet.code, at).action is not :accept {
     a_step_fits(sheet, route, at, setting, here)
@@ -191,8 +192,8 @@ proof fn a_curve_has_a_lane_for_a_route(
         next_setting,
         sheet.passage_end(route, edge.to, next_setting, after),
       )
-      shifts_round_down(edge.penalty, next.rows.most, sheet.shift)
-      shifts_round_down(edge.penalty + next.rows.most, rest, sheet.shift)
+      shifts_round_down(edge.penalty, next.rows.most, sheet.scale.shift)
+      shifts_round_down(edge.penalty + next.rows.most, rest, sheet.scale.shift)
     }
   }
 }
@@ -283,7 +284,7 @@ spec fn Sheet.allows_route(
   here: Progress,
 ) -> Bool {
   curve = @plan(at).curve
-  every lane in route.lanes(@code, at, @shift)..curve.blocks * block {
+  every lane in route.lanes(@code, at, @scale.shift)..curve.blocks * block {
     cell(cells, curve.start * block + lane) <= @room(setting, here)
   }
 }
@@ -329,7 +330,7 @@ spec fn Sheet.is_lowered_by(
   line_height = @grid(setting).line_height
   every way: Way {
     if way.is_open(before, curve, row, rest, line_height, @gauge.height) {
-      way.is_allowed(cells, curve, edge.penalty >> @shift, line_height)
+      way.is_allowed(cells, curve, edge.penalty >> @scale.shift, line_height)
     }
   }
 }
@@ -442,7 +443,7 @@ proof fn padding_stays_low(sheet: Sheet, before: [Cell], cells: [Cell], at: Int)
 
   require sheet.is_planned()
     and sheet.plan(at).station == at
-    and sheet.plan(at).is_placed(at, sheet.shift)
+    and sheet.plan(at).is_placed(at, sheet.scale)
   require sheet.has_low_lanes(before, at, size) and agree_below(cells, before, start + size)
   require every lane in size..size + block {
     cell(cells, start + lane) == cell(before, start + size - 1)

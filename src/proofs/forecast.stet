@@ -12,7 +12,7 @@ spec fn Forecast.admits(self, ending: Ending, at: Int, place: Place, paid: Int) 
     ((lines + 2) << width_bits) - sheet.offset(place.setting, place.pen),
   )
     and is_below_from(@tables.curve_of(sheet.plan(at).station), ending.rest, room + 1)
-    and paid + ((ending.lane + ending.rest) << sheet.shift) <= ending.cost
+    and paid + ((ending.lane + ending.rest) << sheet.scale.shift) <= ending.cost
     and (sheet.plan(at).station != at or ending.lane == 0)
 }
 
@@ -77,7 +77,7 @@ proof fn the_tables_admit_a_route(
   if forecast.after_op(at, place.setting, here) is some(after)
       and forecast.fits_after(route, at, place.setting, after) {
     a_route_is_within_the_tables(forecast.tables, route, at, place.setting, here, after)
-    lanes_round_down(route, sheet.code, at, sheet.shift)
+    lanes_round_down(route, sheet.code, at, sheet.scale.shift)
   }
 }
 
@@ -129,7 +129,7 @@ pub proof fn a_step_keeps_the_aim(
         sheet.code,
         at,
         forecast.station_of(at),
-        sheet.shift,
+        sheet.scale.shift,
       )
       prove forecast.fits_after(longer, at, setting, here)
       a_step_fits(sheet, longer, at, setting, here)

@@ -2,7 +2,7 @@
 part of tables
 
 // All that the tables are filled from.
-pub spec data Sheet { code: Code, plans: List<Plan>, gauge: Gauge, shift: Shift }
+pub spec data Sheet { code: Code, plans: List<Plan>, gauge: Gauge, scale: Scale }
 
 pub spec fn Sheet.is_planned(self) -> Bool { are_plans_for(@plans, @code) }
 
@@ -21,11 +21,11 @@ pub spec fn Sheet.fits(self, route: Route, at: Int, setting: Int, here: Progress
 
 // The lanes that a route pays in the rest of this passage, and after it.
 pub spec fn Sheet.lanes_within(self, route: Route, at: Int) -> Int {
-  route.lanes(@code, at, @shift) - @lanes_beyond(route, at)
+  route.lanes(@code, at, @scale.shift) - @lanes_beyond(route, at)
 }
 
 pub spec fn Sheet.lanes_beyond(self, route: Route, at: Int) -> Int {
-  route.lanes(@code, @plan(at).station, @shift)
+  route.lanes(@code, @plan(at).station, @scale.shift)
 }
 
 // How far that branch will have got when its passage ends.
@@ -150,7 +150,7 @@ spec fn Sheet.by_edge(self, cells: [Cell], edge: Edge, index: Int, lane: Int) ->
     cells,
     next.row_start(index),
     next.rows.blocks * block,
-    lane - (edge.penalty >> @shift),
+    lane - (edge.penalty >> @scale.shift),
   )
 }
 
@@ -199,15 +199,19 @@ proof fn a_passage_ends_at_its_station(
   decreases max(at, 0)
 
   claim end.follows(here, sheet.grid(setting)) and sheet.fits(route, plan.station, setting, end)
-  claim 0 <= sheet.lanes_within(route, at) <= plan.rows.most >> sheet.shift
+  claim 0 <= sheet.lanes_within(route, at) <= plan.rows.most >> sheet.scale.shift
 
   if plan.station != at {
     edge = route.edge(sheet.code, at)
     prove allows_for(sheet.plans, at, edge)
     if here.after_op(sheet.code, edge.to, sheet.grid(setting)) is some(next) {
       a_passage_ends_at_its_station(sheet, route, edge.to, setting, next)
-      shifts_round_down(edge.penalty, sheet.plan(edge.to).rows.most, sheet.shift)
-      shifts_round_down(edge.penalty + sheet.plan(edge.to).rows.most, plan.rows.most, sheet.shift)
+      shifts_round_down(edge.penalty, sheet.plan(edge.to).rows.most, sheet.scale.shift)
+      shifts_round_down(
+        edge.penalty + sheet.plan(edge.to).rows.most,
+        plan.rows.most,
+        sheet.scale.shift,
+      )
     }
   }
 }
@@ -223,8 +227,8 @@ pub proof fn a_step_fits(sheet: Sheet, route: Route, at: Int, setting: Int, here
 
   claim allows_for(sheet.plans, at, edge) and here.is_on(sheet.grid(next_setting))
   claim next_setting == setting or here.pen.is_ended()
-  claim route.lanes(sheet.code, at, sheet.shift)
-    == (edge.penalty >> sheet.shift) + route.lanes(sheet.code, edge.to, sheet.shift)
+  claim route.lanes(sheet.code, at, sheet.scale.shift)
+    == (edge.penalty >> sheet.scale.shift) + route.lanes(sheet.code, edge.to, sheet.scale.shift)
   claim here.after_op(sheet.code, edge.to, sheet.grid(next_setting)) is some(next)
     and sheet.fits(route, edge.to, next_setting, next)
     and if sheet.plan(at).station != at {
@@ -249,7 +253,7 @@ proof fn a_row_bounds_a_route(
   spec plan = sheet.plan(at)
   spec index = setting - plan.scope.first
 
-  require sheet.is_planned() and plan.is_placed(at, sheet.shift) and sheet.has_low_rows(cells, at)
+  require sheet.is_planned() and plan.is_placed(at, sheet.scale) and sheet.has_low_rows(cells, at)
   require here.is_on(sheet.grid(setting))
     and here.after_op(sheet.code, at, sheet.grid(setting)) == some(after)
   require sheet.fits(route, at, setting, after)
@@ -271,7 +275,7 @@ proof fn a_row_bounds_a_route(
 
 spec fn Sheet.is_ready_for(self, cells: [Cell], at: Int) -> Bool {
   @is_planned()
-    and are_placed(@plans, @shift, cells.size)
+    and are_placed(@plans, @scale, cells.size)
     and 0 <= at < @plans.size
     and every earlier in 0..at { @is_filled(cells, earlier) }
 }
@@ -317,7 +321,7 @@ proof fn a_start_bounds_a_route(
     a_step_fits(sheet, route, at, setting, here)
     edge = route.edge(sheet.code, at)
     next = sheet.plan(edge.to)
-    read = min(lane - (edge.penalty >> sheet.shift), next.rows.blocks * block - 1)
+    read = min(lane - (edge.penalty >> sheet.scale.shift), next.rows.blocks * block - 1)
     if here.after_op(sheet.code, edge.to, sheet.grid(setting)) is some(after) {
       a_row_bounds_a_route(sheet, cells, route, edge.to, setting, here, after, read)
     }

@@ -147,7 +147,7 @@ pub inline fn Forecast.is_new_passage(self, at: Address) -> Bool {
 }
 
 // Returns the cost of a branch that's about to run `at`, and gets ready for its forks.
-pub simd fn Forecast.aim(edit self, at: Address, place: Place, paid: Int, edit steps: Int) -> Int {
+pub simd fn Forecast.aim(edit self, at: Address, place: Place, paid: Size, edit steps: Int) -> Int {
   // No route that fits from here costs less.
   claim every route: Route {
     every here: Progress {
@@ -166,6 +166,7 @@ pub simd fn Forecast.aim(edit self, at: Address, place: Place, paid: Int, edit s
     if @admits(ending, at, place, paid) { result <= ending.cost and @covers(ending) }
   }
 
+  claim result <= @past_the_lanes(paid) and @beyond <= @past_the_lanes(paid)
   claim steps >= old steps
   claim identical(@tables, old @tables) and @station == @station_of(at)
 
@@ -275,6 +276,8 @@ inline fn plus_lanes(paid: Int, lanes: Int, scale: Scale) -> Int {
     result <= paid + (more << scale.shift)
   }
 
+  claim if paid >= 0 { result <= paid + (scale.max_lanes << scale.shift) }
+
   least = min(lanes, scale.max_lanes)
   if least == hopeless { hopeless } else { paid + (least << scale.shift) }
 }
@@ -339,6 +342,7 @@ inline fn Forecast.out_of_station(
     }
   }
 
+  claim result <= @past_the_lanes(paid_before + edge.penalty)
   claim steps >= old steps
   claim identical(@tables, old @tables)
 
@@ -371,7 +375,7 @@ inline fn first_below_near(table: [Cell], limit: Int, lane: Int) -> Int {
 }
 
 inline fn Forecast.by_edge(self, edge: Edge, place: Place, paid_before: Size, cost: Cost) -> Int {
-  claim result >= cost
+  claim cost <= result <= max(cost, @past_the_lanes(paid_before + edge.penalty))
   claim every ending: Ending {
     if @admits(ending, edge.to, place, paid_before + edge.penalty) and @covers(ending) {
       result <= max(cost, ending.cost)

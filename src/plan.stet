@@ -148,6 +148,9 @@ pub inline fn Plan.row(self, setting: Setting) -> Span { @rows.span(setting - @s
 
 // The rest is only for claims.
 
+// Whether the longest tables have this lane, once they've been rounded up to whole blocks.
+pub spec fn Scale.has_lane(self, lane: Int) -> Bool { lane / block <= (@max_lanes - 1) / block }
+
 pub spec fn are_plans_for(plans: [Plan], code: Code) -> Bool {
   plans.size == code.ops.size and every at in 0..plans.size { is_planned(plans, code, at) }
 }

@@ -13,7 +13,9 @@ spec fn Sheet.is_low_height(self, at: Int, lane: Int, height: Int) -> Bool {
   every route: Route {
     every here: Progress {
       every setting in 0..@gauge.grids.size {
-        if @fits(route, at, setting, here) and route.lanes(@code, at, @scale.shift) <= lane {
+        if @fits(route, at, setting, here)
+            and @has_lanes_for(route, at)
+            and route.lanes(@code, at, @scale.shift) <= lane {
           height <= @room(setting, here)
         }
       }
@@ -96,7 +98,7 @@ proof fn the_tables_bound_a_route(
   require sheet.is_filled(cells, at) and sheet.is_filled(cells, plan.station)
   require here.is_on(sheet.grid(setting))
     and here.after_op(sheet.code, at, sheet.grid(setting)) == some(after)
-  require sheet.fits(route, at, setting, after)
+  require sheet.fits(route, at, setting, after) and sheet.has_lanes_for(route, at)
 
   claim plan.scope.first <= setting < plan.scope.first + plan.scope.count and room >= 0
   claim 0 <= sheet.lanes_within(route, at) < plan.rows.blocks * block
@@ -144,7 +146,7 @@ pub proof fn a_route_is_within_the_tables(
 
   require here.is_on(sheet.grid(setting))
     and here.after_op(sheet.code, at, sheet.grid(setting)) == some(after)
-  require sheet.fits(route, at, setting, after)
+  require sheet.fits(route, at, setting, after) and sheet.has_lanes_for(route, at)
 
   claim is_below_from(
     tables.row_of(at, setting),
@@ -270,6 +272,7 @@ spec fn Sheet.leaves_by(
   next_setting: Int,
 ) -> Bool {
   @fits(route, at, setting, here)
+    and @has_lanes_for(route, at)
     and op_at(@code, at).action is not :accept
     and route.edge(@code, at) == edge
     and route.setting_after(@code, at, setting) == next_setting
@@ -424,7 +427,7 @@ proof fn every_way_is_allowed_for(sheet: Sheet, cells: [Cell], at: Int) {
   prove every route: Route {
     every here: Progress {
       every setting in 0..sheet.gauge.grids.size {
-        if sheet.fits(route, at, setting, here) {
+        if sheet.fits(route, at, setting, here) and sheet.has_lanes_for(route, at) {
           sheet.allows_route(cells, route, at, setting, here)
         }
       }
@@ -455,7 +458,9 @@ proof fn padding_stays_low(sheet: Sheet, before: [Cell], cells: [Cell], at: Int)
   prove every route: Route {
     every here: Progress {
       every setting in 0..sheet.gauge.grids.size {
-        if sheet.fits(route, at, setting, here) { last <= sheet.room(setting, here) }
+        if sheet.fits(route, at, setting, here) and sheet.has_lanes_for(route, at) {
+          last <= sheet.room(setting, here)
+        }
       }
     }
   } by {

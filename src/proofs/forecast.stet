@@ -16,6 +16,11 @@ spec fn Forecast.admits(self, ending: Ending, at: Int, place: Place, paid: Int) 
     and (sheet.plan(at).station != at or ending.lane == 0)
 }
 
+// The least that a route costs if the tables have no lane for it.
+spec fn Forecast.past_the_lanes(self, paid: Int) -> Int {
+  paid + (@tables.scale.max_lanes << @tables.scale.shift)
+}
+
 // Whether one of the targets is no worse than an ending.
 spec fn reaches(targets: [Target], ending: Ending, most: Int) -> Bool {
   any target in targets {
@@ -71,12 +76,16 @@ proof fn the_tables_admit_a_route(
   claim if forecast.after_op(at, place.setting, here) is some(after)
       and forecast.fits_after(route, at, place.setting, after) {
     forecast.admits(forecast.ending(route, at, place.setting, after, paid), at, place, paid)
+      or forecast.past_the_lanes(paid) <= paid + route.penalty(forecast.code(), at)
   }
 
   sheet = forecast.tables.sheet()
   if forecast.after_op(at, place.setting, here) is some(after)
       and forecast.fits_after(route, at, place.setting, after) {
-    a_route_is_within_the_tables(forecast.tables, route, at, place.setting, here, after)
+    if sheet.has_lanes_for(route, at) {
+      a_route_is_within_the_tables(forecast.tables, route, at, place.setting, here, after)
+    }
+
     lanes_round_down(route, sheet.code, at, sheet.scale.shift)
   }
 }
@@ -210,12 +219,12 @@ proof fn an_edge_admits_a_route(
   require forecast.fits_after(route, at, place.setting, here)
 
   claim forecast.after_op(edge.to, place.setting, here) is some(after)
-    and forecast.admits(
+    and (forecast.admits(
       forecast.ending(route, edge.to, place.setting, after, paid + edge.penalty),
       edge.to,
       place,
       paid + edge.penalty,
-    )
+    ) or forecast.past_the_lanes(paid + edge.penalty) <= paid + route.penalty(forecast.code(), at))
     and forecast.ending(route, edge.to, place.setting, after, paid + edge.penalty).cost
       == paid + route.penalty(forecast.code(), at)
     and if forecast.station_of(at) != at and forecast.foresees(at, place.setting, here, paid) {

@@ -19,6 +19,11 @@ pub spec fn Sheet.fits(self, route: Route, at: Int, setting: Int, here: Progress
   here.is_on(@grid(setting)) and route.fits_after(@code, @gauge.grids, at, setting, here)
 }
 
+// Whether the tables have lanes for all that a route pays from here on.
+pub spec fn Sheet.has_lanes_for(self, route: Route, at: Int) -> Bool {
+  @scale.has_lane(route.lanes(@code, at, @scale.shift))
+}
+
 // The lanes that a route pays in the rest of this passage, and after it.
 pub spec fn Sheet.lanes_within(self, route: Route, at: Int) -> Int {
   route.lanes(@code, at, @scale.shift) - @lanes_beyond(route, at)
@@ -184,7 +189,7 @@ pub proof fn shifts_round_down(a: Int, b: Int, shift: Shift) {
   claim if a <= b { a >> shift <= b >> shift }
 }
 
-// A route that fits is still in its setting at its station, and its tables have lanes for it.
+// A route that fits is still in its setting at its station, and pays no more than was planned.
 proof fn a_passage_ends_at_its_station(
   sheet: Sheet,
   route: Route,
@@ -258,8 +263,11 @@ proof fn a_row_bounds_a_route(
     and here.after_op(sheet.code, at, sheet.grid(setting)) == some(after)
   require sheet.fits(route, at, setting, after)
 
-  claim 0 <= index < plan.scope.count
-    and 0 <= sheet.lanes_within(route, at) < plan.rows.blocks * block
+  claim 0 <= index < plan.scope.count and 0 <= sheet.lanes_within(route, at)
+  claim if sheet.scale.has_lane(sheet.lanes_within(route, at)) {
+    sheet.lanes_within(route, at) < plan.rows.blocks * block
+  }
+
   claim if sheet.lanes_within(route, at) <= lane < plan.rows.blocks * block {
     sheet.foreseen_lines(setting, cell(cells, plan.row_start(index) + lane), here)
       <= sheet.finished_lines(route, at, setting, after)

@@ -41,6 +41,20 @@ pub fn plain_dishes(count: Int, units: Int = 1) -> Part {
   }))
 }
 
+// These have the same versions as plain dishes.
+pub fn dishes_with_headings_inside(count: Int) -> Part {
+  sequence(List.filled_by(count, dish => body([heading(dish), phrases(dish)])))
+}
+
+fn split_dish(dish: Int) -> Part { body([phrases(dish), heading(dish), phrases(dish)]) }
+
+pub fn split_dishes(count: Int) -> Part { sequence(List.filled_by(count, split_dish)) }
+
+// Three levels of sizes.
+pub fn chefs_choices(count: Int) -> Part {
+  body(List.filled_by(count, dish => sequence([text("Chef's choice"), split_dish(dish)])))
+}
+
 pub fn advert(part: Part, size: TypeSize = points(9)) -> Advert {
   Advert.new(part, pizza.sans_serif(), size)
 }

@@ -1,7 +1,9 @@
 // Fits menus that are too long to search without a sharp forecast, at the default budget. It panics
 // if one lacks its versions, or takes far longer than another that has the same ones.
 import copyfit { Advert, Space, TypeSize, Version, optional, sequence, text }
-import ./menu { advert, plain_dishes, points }
+import ./menu {
+  advert, chefs_choices, dishes_with_headings_inside, plain_dishes, points, split_dishes,
+}
 
 type Trial { versions: List<Version>, time: Duration }
 
@@ -25,6 +27,21 @@ fn Trial.compare_with(self, usual: Trial, times_as_long: Int) {
   if @time > usual.time * times_as_long { panic("it took over {times_as_long} times as long") }
 }
 
+fn nested_sizes() {
+  space = Space { width: 200, height: 2000 }
+  usual = best_five("plain dishes", advert(plain_dishes(40)), space, 198)
+  nested = best_five("headings inside", advert(dishes_with_headings_inside(40)), space, 198)
+  nested.compare_with(usual, times_as_long: 10)
+
+  _ = best_five(
+    "headings in the middle",
+    advert(split_dishes(30)),
+    Space { ..space, height: 2400 },
+    210,
+  )
+  _ = best_five("three levels", advert(chefs_choices(20)), Space { ..space, height: 1800 }, 156)
+}
+
 fn last_resort() {
   space = Space { width: 200, height: 2500 }
   [usual, huge] = [1000, 1_000_000].map(penalty => {
@@ -43,6 +60,7 @@ fn unused_size() {
 }
 
 fn main() {
+  nested_sizes()
   last_resort()
   unused_size()
 }

@@ -2,6 +2,11 @@
 // on. A search shows a forecast that's too high only if it happens to hide one of the best
 // versions.
 import random
+import ./compiler { compile }
+import ./font { Font }
+import ./layout { Space, TypeSize }
+import ./machine { grids_for }
+import ./part { Part, Penalty }
 import ./samples { Point, Sample }
 
 fn edges(op: Op) -> List<Edge> {
@@ -82,5 +87,45 @@ test "no forecast is too high, at any point that a branch reaches" (seed: u64) {
     var forecast =
       Forecast.new(sample.code, sample.grids, 3000, 1 << 30, Int.max_value(), ceiling) else continue
     for _ in 0..6 { check_a_branch(edit forecast, edit truth, sample, edit rng) }
+  }
+}
+
+// Words and choices of them, in three levels of `sized` parts, with wording on any side of each.
+fn nested_part(edit rng: random.Rng, depth: Int) -> Part {
+  words = List.filled_by(2, _ => Part.text(" " + "x".repeat(1 + rng.below(5))))
+  match if depth == 0 { rng.below(2) } else { rng.below(5) } {
+    0 => words[0]
+    1 => :choice([(:sequence(words), 0), (:text(""), rng.below(9))])
+    else => {
+      sizes = List.filled_by(1 + rng.below(3), _ => {
+        (TypeSize { em: 1 + rng.below(3), line_height: 1 + rng.below(4) }, Penalty(rng.below(9)))
+      })
+
+      :sized(sizes, :sequence(List.filled_by(rng.below(4), _ => nested_part(edit rng, depth - 1))))
+    }
+  }
+}
+
+test "with whole words, the forecast is exact however sized parts are nested" (seed: u64) {
+  var rng = random.new(seed)
+  part: Part = :sequence(List.filled_by(2, _ => nested_part(edit rng, 3)))
+  program = compile(part, Font.monospaced(), TypeSize { em: 1, line_height: 1 })
+  space = Space { width: 10 + rng.below(20), height: rng.below(25) }
+  (code, grids) = (program.code, grids_for(program, space, 1))
+  var truth = Truth { sample: Sample { program, code, space, grids } }
+  var forecast = Forecast.new(code, grids, 1 << 30, 1 << 30, 1) else panic("there's work enough")
+
+  // Every branch knows just what it will cost, whichever choices it has made.
+  for _ in 0..4 {
+    var point = Point { at: code.start.to, settings: [0] }, line_count: u32 = 0, steps = 0
+    loop {
+      place = Place { setting: point.setting(), pen: point.pen, line_count }
+      expect forecast.aim(point.at, place, 0, edit steps) == truth.cost(point, 0)
+
+      op = code.ops[point.at]
+      after = point.after_words(truth.sample, edit line_count) else break
+      if op.action is :accept { break }
+      point = after.by_edge(op, edges(op)[rng.below(edges(op).size)])
+    }
   }
 }

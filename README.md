@@ -165,14 +165,16 @@ The budget counts the machine's steps, up to 4,000,000,000. In trials, searches 
 Some copy is hard to search, and a long advertisement of that kind can use up the budget with no version:
 
 - **A huge penalty that has to be paid.** Those that none of the versions you ask for pays cost little time, however many there are and wherever they are. But if one of them has to pay a penalty that's thousands of times the usual ones, the choices before it are searched blindly. With penalties of 1 to 9 and such a one at its end, a menu of 50 dishes takes 15 ms if that's 5,000, and runs out of budget if it's 30,000. One of 10 dishes takes 30 ms even at 1,000,000.
+- **`sized` parts that are nested deeply, in many sizes.** Take the parts around a `sized` part whose own wording goes on after it, and multiply their numbers of sizes. Up to 64, nesting costs little time. That's four levels of three or four sizes each, or three levels of eight. Past that, the outer parts are forecast loosely: a menu of 20 dishes takes 20 ms in six levels of three sizes, and runs out of budget in eight.
+- **Many `sized` parts that may be left out from the middle of a paragraph.** Ten dishes with such a heading take 0.4 s, and 20 run out of budget. It helps to put a `line_break()` before each.
 
 ## How it works
 
 The copy is compiled to bytecode (src/bytecode.stet), and a coordinator's details are copied in where it calls for them. Text is put in capitals as it's compiled, and a detail as it's copied in. The other marks are applied next: kept wording becomes one word with spaces in it, and an instruction ends at each hyphen that may break (src/breaks.stet). An instruction that may share a full stop then gets a twin without it (src/stops.stet). The machine (src/machine.stet) forks at each choice. A fork copies a few numbers, and shares its parent's frames and output. Waiting branches stay in the order of their choices, in a queue that finds the first of the cheapest (src/queue.stet).
 
-A branch's cost is what it has paid, and the least that it will have to pay for the rest of the copy to fit (src/forecast.stet). That's read from tables of the room that the rest needs at each penalty, which are filled backwards through the code before the search (src/tables.stet). The forecast is never too high, so the answers are the same as without it. It's usually exact, so the machine goes straight to each version. A space that's far too small or has plenty of room needs no tables (src/area.stet). If a search drags on, it gets sharper tables, which cover only twice the penalty that it has come to.
+A branch's cost is what it has paid, and the least that it will have to pay for the rest of the copy to fit (src/forecast.stet). That's read from tables of the room that the rest needs at each penalty, which are filled backwards through the code before the search (src/tables.stet). Inside nested `sized` parts, there are tables for each way to choose the sizes that a branch will go back to (src/nesting.stet). The forecast is never too high, so the answers are the same as without it. It's usually exact, so the machine goes straight to each version. A space that's far too small or has plenty of room needs no tables (src/area.stet). If a search drags on, it gets sharper tables, which cover only twice the penalty that it has come to.
 
-The forecast is too low if the penalties that are paid add up to many thousands, if a word or a kept part is made of several parts, if a word is broken at a hyphen, or if a `sized` part may be left out from the middle of a paragraph. Then the search takes wrong turnings, and starts to record its states. Before each choice, a branch is dropped if it repeats a better one, or if `count` better ones got there with at least as much room left (src/seen.stet).
+The forecast is too low if the penalties that are paid add up to many thousands, if a word or a kept part is made of several parts, if a word is broken at a hyphen, if sizes are nested very deeply, or if a `sized` part may be left out from the middle of a paragraph. Then the search takes wrong turnings, and starts to record its states. Before each choice, a branch is dropped if it repeats a better one, or if `count` better ones got there with at least as much room left (src/seen.stet).
 
 ## What's proved, checked and tested
 

@@ -3,6 +3,7 @@ import ./abbreviation { Abbreviation }
 import ./area { Area }
 import ./font { Font }
 import ./layout { TypeSize }
+import ./nesting { Nest }
 import ./words { Run, Words }
 
 pub type Address = u32
@@ -47,8 +48,8 @@ pub fn Op.jump_to(to: Address) -> Op { Op { next: Edge { to } } }
 pub inline fn Op.lets_line_end(self) -> Bool { @run.ends_word or @ends_line or @allows_break }
 
 // Code is written from its end back to its start, so every edge leads to a lower address. A branch
-// starts at `start`, in setting 0.
-pub data Code { ops: List<Op> = [], words: Words, start: Edge = Edge {} }
+// starts at `start`, in setting 0. There's a nest for each setting.
+pub data Code { ops: List<Op> = [], words: Words, start: Edge = Edge {}, nests: List<Nest> = [] }
 
 // What the machine's proofs need of an instruction.
 pub spec fn Code.can_hold(self, op: Op) -> Bool {

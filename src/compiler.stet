@@ -5,6 +5,7 @@ import ./bytecode { Address, Code, Edge, Field, Marks, Op, Program, Scope, Setti
 import ./font { Font, MissingGlyph }
 import ./layout { TypeSize }
 import ./letters { capitals_of }
+import ./nesting { Nesting }
 import ./part { Part, Penalty }
 import ./stops { join_onto }
 import ./words { Run, Words }
@@ -39,6 +40,7 @@ pub fn compile(part: Part, font: Font, size: TypeSize) -> Program {
   var compiler = Compiler { program, op: Op { ends_line: true, action: :accept } }
   penalty = compiler.emit(part)
   compiler.program.code.start = Edge { to: compiler.seal(), penalty }
+  compiler.program.code.nests = compiler.nesting.nests()
   drop_idle_joins(edit compiler.program.code)
   take compiler.program
 }
@@ -93,6 +95,7 @@ type Compiler {
   op: Op,
   texts: List<Text> = [],
   scope: Scope = Scope {},
+  nesting: Nesting = Nesting.new(),
   marks: Marks = Marks {},
   in_capitals: Bool = false,
 }
@@ -113,12 +116,15 @@ fn Compiler.emit(edit self, part: Part) -> Size fails BlankAbbreviation | Missin
       return penalty
     }
     :choice(alternatives) => {
-      after = @seal()
-      return @choose(alternatives.map(((inner, penalty)) => {
+      (after, setting_count) = (@seal(), @program.settings.size)
+      edges = alternatives.map(((inner, penalty)) => {
         @op = Op.jump_to(after)
         inner_penalty = @emit(inner)
         Edge { to: @seal(), penalty: penalty + inner_penalty }
-      }))
+      })
+
+      if @program.settings.size > setting_count { @nesting.note_interruption() }
+      return @choose(edges)
     }
     :sized(sizes, inner) => {
       after = @seal()
@@ -128,11 +134,13 @@ fn Compiler.emit(edit self, part: Part) -> Size fails BlankAbbreviation | Missin
       (outer, scope) = (@scope, @add_settings(distinct))
       @op = Op { ends_line: true, action: :leave, scope, next: Edge { to: after } }
       @scope = scope
+      @nesting.open(scope.count)
       inner_penalty = @emit(inner)
       @scope = outer
 
       // Every size runs the same code, each with its own frame.
       body = @seal()
+      @nesting.close()
       size_penalty = @choose(sizes.map(((size, penalty)) => {
         Edge { to: @enter(scope.first + position_of(size, distinct), body), penalty }
       }))
@@ -167,6 +175,7 @@ fn Compiler.seal(edit self) -> Address fails MissingGlyph {
   var wording = ""
   for text in reverse @texts { join_onto(edit wording, text) }
   @op.run = @program.code.words.add(wording, @program.font)
+  if not @op.run.is_empty() { @nesting.note_wording() }
   @op.marks = Marks { ..@marks, ends_kept: @op.marks.ends_kept }
   @texts.clear()
   address = @program.code.add(@op)
@@ -221,6 +230,7 @@ fn Compiler.enter(edit self, setting: Setting, body: Address) -> Address {
 fn Compiler.call(edit self, field: Field) fails MissingGlyph {
   operand = u32(@program.fields.position(field) else panic("every field has been listed"))
   next = Edge { to: @seal() }
+  @nesting.note_wording()
   @op = Op.jump_to(@program.code.add(Op {
     run: Run { is_joined: true },
     marks: @marks,

@@ -31,7 +31,7 @@ pub fn filled_in(program: Program, details: Details) -> Code fails MissingDetail
   proved require program.code.is_well_formed()
   claim if succeeds { result.is_well_formed() }
 
-  var code = Code { words: program.code.words }
+  var code = Code { words: program.code.words, nests: program.code.nests }
   code.ops.reserve(program.code.ops.size + 16)
   var values = List<Run>()
   values.reserve(program.fields.size)

@@ -8,6 +8,7 @@ import ./cells {
   Cell, Shift, block, cell_bytes, count_from, first_below, is_below_from, max_shift, width_bits,
 }
 import ./layout { Grid, Pen }
+import ./nesting { Context, context_of }
 import ./plan {
   Plans, Scale, allows_for, are_plans_for, is_planned, no_ceiling, placing_keeps_the_plans,
 }
@@ -30,7 +31,7 @@ type Target { lines: LineCount, rest: Size, total: Int }
 type LineCount = Int where -1 <= it < 1 << 33
 
 // How far a branch has got.
-pub data Place { setting: Setting, pen: Pen, line_count: u32 }
+pub data Place { setting: Setting, context: Context, pen: Pen, line_count: u32 }
 
 pub type Forecast {
   tables: Tables,
@@ -170,9 +171,9 @@ pub simd fn Forecast.aim(edit self, at: Address, place: Place, paid: Size, edit 
   claim steps >= old steps
   claim identical(@tables, old @tables) and @station == @station_of(at)
 
-  Place { setting, pen, line_count } = place
+  Place { setting, context, pen, line_count } = place
   (@station, @overrun, @beyond) = (@tables.station(at), hopeless, hopeless)
-  (row, curve) = (@tables.row(at, setting), @tables.curve(@station))
+  (row, curve) = (@tables.row(at, setting), @tables.curve(@station, setting, context))
   (offset, line_height) = (@tables.offset(setting, pen), @tables.line_height(setting))
   room = @tables.height() - pen.bottom
   @targets.clear()
@@ -352,7 +353,8 @@ inline fn Forecast.out_of_station(
   lines =
     lines_for(@tables.row(edge.to, place.setting)[0], @tables.offset(place.setting, place.pen))
   room = @tables.height() - place.pen.bottom - lines * @tables.line_height(place.setting)
-  rest = first_below_near(@tables.curve(edge.to), room + 1, (cost - paid) >> @tables.scale.shift)
+  curve = @tables.curve(edge.to, place.setting, place.context)
+  rest = first_below_near(curve, room + 1, (cost - paid) >> @tables.scale.shift)
   prove every ending: Ending {
     if @admits(ending, edge.to, place, paid) {
       rest <= max(ending.rest, (cost - paid) >> @tables.scale.shift) and rest < hopeless

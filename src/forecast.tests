@@ -13,6 +13,10 @@ fn edges(op: Op) -> List<Edge> {
   if op.action is :fork { [op.next, op.other] } else { [op.next] }
 }
 
+fn place_of(point: Point, code: Code, line_count: u32) -> Place {
+  Place { setting: point.setting(), context: point.context(code), pen: point.pen, line_count }
+}
+
 type Truth { sample: Sample, known: Map<Point, Int?> = Map() }
 
 // Returns the least that's left to pay from this point, or none if nothing fits.
@@ -45,7 +49,7 @@ fn check_a_branch(
   var cost = 0, line_count: u32 = 0, steps = 0, is_resumed = true
   loop {
     if is_resumed or forecast.is_new_passage(point.at) {
-      place = Place { setting: point.setting(), pen: point.pen, line_count }
+      place = place_of(point, sample.code, line_count)
       cost = max(cost, forecast.aim(point.at, place, paid, edit steps))
       expect paid <= cost <= truth.cost(point, paid)
     }
@@ -57,7 +61,7 @@ fn check_a_branch(
     var edge = op.next
     is_resumed = rng.below(8) == 0
     if op.action is :fork {
-      place = Place { setting: after.setting(), pen: after.pen, line_count }
+      place = place_of(after, sample.code, line_count)
       (next, other) = forecast.weigh(point.at, op, place, paid, cost, edit steps)
       expect next <= truth.cost(after.by_edge(op, op.next), paid + op.next.penalty)
       expect other <= truth.cost(after.by_edge(op, op.other), paid + op.other.penalty)
@@ -119,7 +123,7 @@ test "with whole words, the forecast is exact however sized parts are nested" (s
   for _ in 0..4 {
     var point = Point { at: code.start.to, settings: [0] }, line_count: u32 = 0, steps = 0
     loop {
-      place = Place { setting: point.setting(), pen: point.pen, line_count }
+      place = place_of(point, code, line_count)
       expect forecast.aim(point.at, place, 0, edit steps) == truth.cost(point, 0)
 
       op = code.ops[point.at]

@@ -7,6 +7,7 @@ import ./bytecode { Address, Code, Edge, Op, Program, Setting }
 import ./forecast { Forecast, Place, a_step_keeps_the_aim, hopeless, modest_bytes }
 import ./frames { Frame, Frames, Stack, empty_stack }
 import ./layout { Grid, Pen, Space, no_word, order_within_a_phase_is_by_room }
+import ./nesting { Context, context_of }
 import ./output { Output, Outputs }
 import ./plan { no_ceiling }
 import ./queue { Cost, Queue }
@@ -39,6 +40,7 @@ type Branch {
   setting: Setting = 0,
   stack: Stack = empty_stack,
   outer: ProofOnly<List<Setting>> = proof_only([]),  // These are the settings on that stack.
+  context: Context = 0,
   output: Output = Output {},
   pen: Pen = Pen {},
   // The last word is open if the next run could add to it. It starts at this byte of the output.
@@ -400,11 +402,13 @@ inline fn Machine.pass(edit self, edit branch: Branch, op: Op) {
   if op.action is :enter {
     branch.stack = @frames.push(Frame { below: branch.stack, setting: branch.setting })
     branch.outer = proof_only(branch.outer + [branch.setting])
+    branch.context = @code.nests[branch.setting].inside(branch.context)
     branch.setting = op.operand
   } else if op.action is :leave {
     frame = @frames.top(branch.stack)
     (branch.stack, branch.setting) = (frame.below, frame.setting)
     branch.outer = proof_only(@frames.lists[frame.below])
+    branch.context = @code.nests[frame.setting].outside(branch.context)
   }
 
   proof if @forecast is some(forecast) {
@@ -522,7 +526,7 @@ inline fn Machine.weigh(edit self, branch: Branch, op: Op, cost: Cost) -> (Int, 
 }
 
 inline fn Branch.place(self) -> Place {
-  Place { setting: @setting, pen: @pen, line_count: @output.line_count }
+  Place { setting: @setting, context: @context, pen: @pen, line_count: @output.line_count }
 }
 
 inline fn Branch.by(self, edge: Edge) -> Branch {

@@ -2,10 +2,12 @@
 //
 // The code falls into passages, each of which is set in one size and leads to one station. A
 // station is an `enter`, a `leave`, the `accept`, or a fork whose edges lead to different stations.
-// Every instruction has a row for each of its settings, and every station has a curve as well. A
-// table has a lane for each `1 << shift` of the penalty that could be paid, up to a ceiling.
+// Every instruction has a row for each of its settings, and every station has a curve for each
+// context. A table has a lane for each `1 << shift` of the penalty that could be paid, up to a
+// ceiling.
 import ./bytecode { Address, Code, Edge, Op, Scope, Setting }
 import ./cells { Shift, block, max_shift }
+import ./nesting { Context, Nest }
 import ./route { scope_at }
 
 // A table has no more than `max_lanes`, each for `1 << shift` of the penalty. It says nothing of
@@ -20,6 +22,8 @@ pub data Plan {
   scope: Scope,
   rows: Shelf = Shelf {},
   curve: Shelf = Shelf {},
+  curve_count: u32 = 0,
+  is_leave: Bool = false,
   // Whatever is chosen, this much is added to the word before the instruction, and to its last.
   lead: Size = 0,
   trail: Size = 0,
@@ -51,8 +55,10 @@ inline fn Plans.add(edit self, at: Address, op: Op, code: Code) {
   proved require every done in 0..Int(at) { is_planned(@list, code, done) }
   claim @list.size == at + 1 and @list[..at] == old @list and is_planned(@list, code, at)
 
-  var plan = Plan { station: at, scope: op.scope }
-  if op.action is not :accept {
+  var plan = Plan { station: at, scope: op.scope, is_leave: op.action is :leave }
+  if op.action is :accept {
+    plan.curve_count = 1
+  } else {
     other = if op.action is :fork { op.other } else { op.next }
     (first, second) = (@list[op.next.to], @list[other.to])
     if op.action is :jump or op.action is :fork { plan.scope = first.scope }
@@ -65,8 +71,12 @@ inline fn Plans.add(edit self, at: Address, op: Op, code: Code) {
     if op.action is :enter or op.action is :leave or first.station != second.station {
       plan.curve.most = max(@most_after(op.next), @most_after(other))
 
+      nest = code.nests[plan.scope.first]
+      plan.curve_count = nest.contexts * if plan.is_leave { 1 } else { nest.base }
+
       // A passage is reckoned to vary by eight lines at most.
-      ways = if op.action is :enter { 1 } else { Int(first.scope.count) * 2 }
+      settings = first.scope.count / code.nests[first.scope.first].base
+      ways = Int(plan.curve_count) * if op.action is :enter { 1 } else { Int(settings) * 2 }
       @add_work(ways * min(max(first.rows.most, second.rows.most) + 1, 8), plan.curve.most)
     } else {
       plan.station = first.station
@@ -123,7 +133,9 @@ pub fn Plans.place(edit self, scale: Scale) -> Size {
 
     edit plan = @list[at]
     end += plan.rows.place(end, scale) * plan.scope.count
-    if plan.station == at { end += plan.curve.place(end + 1, scale) + 2 }
+    if plan.station == at {
+      end += (plan.curve.place(end + 1, scale) + 2) * plan.curve_count
+    }
   }
 
   (Int(end) + 1) * block
@@ -140,11 +152,26 @@ inline fn Scale.last_lane(self, most: Size) -> Int { min(most >> @shift, @max_la
 pub data Span { start: Index, size: Index }
 pub type Index = Int where 0 <= it < 1 << 40
 
-pub inline fn Shelf.span(self, index: u32 = 0) -> Span {
+pub inline fn Shelf.span(self, index: u32) -> Span {
   Span { start: Int(@start + index * @blocks) * block, size: Int(@blocks) * block }
 }
 
 pub inline fn Plan.row(self, setting: Setting) -> Span { @rows.span(setting - @scope.first) }
+
+pub inline fn Plan.curve_span(self, index: u32) -> Span {
+  require index < @curve_count
+
+  Span {
+    start: Int(@curve.start + index * (@curve.blocks + 2)) * block,
+    size: Int(@curve.blocks) * block,
+  }
+}
+
+// Which of a station's curves is for a branch in this nest and context. Once a part has been left,
+// its own setting no longer matters.
+pub inline fn Plan.curve_index(self, nest: Nest, context: Context) -> u32 {
+  if @is_leave { context } else { nest.inside(context) }
+}
 
 // The rest is only for claims.
 

@@ -7,6 +7,7 @@ import ./compiler { compile }
 import ./details { filled_in }
 import ./font { Font }
 import ./layout { Grid, Pen, Space, TypeSize }
+import ./nesting { Context }
 import ./part { Part, Penalty }
 
 pub data Sample { program: Program, code: Code, space: Space, grids: List<Grid> }
@@ -93,6 +94,12 @@ fn Writer.part(edit self, depth: Int) -> Part {
 pub data Point { at: Address, settings: List<Setting>, pen: Pen = Pen {}, open_width: Int? = none }
 
 pub fn Point.setting(self) -> Setting { @settings[@settings.size - 1] }
+
+pub fn Point.context(self, code: Code) -> Context {
+  var context: Context = 0
+  for setting in @settings[..@settings.size - 1] { context = code.nests[setting].inside(context) }
+  context
+}
 
 // Sets an instruction's words one at a time, and counts the lines that they start.
 pub fn Point.after_words(self, sample: Sample, edit line_count: u32) -> Point? {

@@ -12,12 +12,14 @@ import ./cells {
   set_before, store, too_much, width_bits, with_word,
 }
 import ./layout { Grid, Length, Pen, PositiveLength }
+import ./nesting { Context, Nest, context_of, nest_at }
 import ./plan { Plan, Plans, Scale, Span, allows_for, are_placed, are_plans_for, is_planned }
 import ./route { Progress, Route, are_alike, may_run, op_at, words_at }
 
 pub type Tables {
   plans: Plans,
   gauge: Gauge,
+  nests: List<Nest>,
   cells: List<Cell>,
   pub readonly scale: Scale,
   code: ProofOnly<Code>,
@@ -47,7 +49,7 @@ pub fn Tables.new(
   var cells = List<Cell>()
   cells.grow_by(cell_count, too_much)
   fill_cells(edit cells, code, plans.list, gauge, scale)
-  Tables { plans, gauge, cells, scale, code: proof_only(code) }
+  Tables { plans, gauge, nests: code.nests, cells, scale, code: proof_only(code) }
 }
 
 pub fn Tables.cell_count(self) -> Size { @cells.size }
@@ -82,7 +84,10 @@ simd fn fill_cells(edit cells: [Cell], code: Code, plans: [Plan], gauge: Gauge, 
     if plan.station == at {
       proof filling_keeps_the_earlier_tables(sheet, before, cells, at)
       spec partial = cells
-      fill_curve(edit cells, at, op, plan.curve.span(), code, plans, gauge, scale)
+      for context in 0..plan.curve_count {
+        fill_curve(edit cells, at, op, context, code, plans, gauge, scale)
+      }
+
       proof filling_keeps_the_earlier_rows(sheet, partial, cells, at, plan.scope.count)
     }
 
@@ -163,7 +168,7 @@ inline fn fill_rows<n>(
     }
 
     // A word that's in pieces may be broken between them, but it takes its trail to a new line.
-    var trail = plan.trail
+    var trail: Size = plan.trail
     for word in reverse 0..words.size {
       invariant trail == if word == words.size { plan.trail } else { 0 }
       invariant every i in 0..n {
@@ -207,8 +212,13 @@ inline fn end_lines<n>(edit positions: [Block; n]) {
   }
 }
 
-inline fn set_before_each<n>(edit positions: [Block; n], width: Int, trail: Int, rulers: [Ruler]) {
-  require rulers.size == n, width >= 0, trail >= 0
+inline fn set_before_each<n>(
+  edit positions: [Block; n],
+  width: Size,
+  trail: Size,
+  rulers: [Ruler],
+) {
+  require rulers.size == n
   claim every i in 0..n {
     every k in 0..block {
       positions[i][k] == with_word_by(rulers[i], (old positions)[i][k], width, trail)
@@ -270,7 +280,7 @@ inline fn fill_curve(
   edit cells: [Cell],
   at: Int,
   op: Op,
-  curve: Span,
+  index: u32,
   code: Code,
   plans: [Plan],
   gauge: Gauge,
@@ -279,10 +289,9 @@ inline fn fill_curve(
   spec sheet = Sheet { code, plans, gauge, scale }
 
   proved require sheet.is_ready_for(cells, at) and op == code.ops[at] and plans[at].station == at
-  proved require curve.start == plans[at].curve.start * block
-    and curve.size == plans[at].curve.blocks * block
-  claim agree_below(cells, old cells, curve.start) and sheet.has_low_curve(cells, at)
+  claim sheet.has_low_curve(cells, at)
 
+  curve = plans[at].curve_span(index)
   if op.action is :accept {
     store(edit cells, curve.start, [0; block])
   } else {
@@ -297,7 +306,7 @@ inline fn fill_curve(
       }
 
       proof filling_keeps_the_earlier_tables(sheet, old cells, cells, at)
-      lower_by_edge(edit cells, at, op, edge, curve, code, plans, gauge, scale)
+      lower_by_edge(edit cells, at, op, edge, index, curve, code, plans, gauge, scale)
     }
 
     proof every_way_is_allowed_for(sheet, cells, at)
@@ -316,6 +325,7 @@ inline fn lower_by_edge(
   at: Int,
   op: Op,
   edge: Edge,
+  index: u32,
   curve: Span,
   code: Code,
   plans: [Plan],
@@ -331,7 +341,7 @@ inline fn lower_by_edge(
   claim sheet.allows_edge(cells, at, edge)
 
   after = plans[edge.to]
-  rest = plans[after.station].curve.span()
+  station = plans[after.station]
   scope = if op.action is :enter { Scope { first: op.operand } } else { after.scope }
   for setting in scope.first..scope.first + scope.count {
     invariant agree_below(cells, old cells, curve.start) and is_no_higher(cells, old cells)
@@ -339,6 +349,11 @@ inline fn lower_by_edge(
       sheet.allows_way(cells, at, edge, done)
     }
 
+    nest = code.nests[setting]
+    if op.action is not :enter and not nest.is_around(index) { continue }
+
+    context = if op.action is :enter { index } else { nest.outside(index) }
+    rest = station.curve_span(station.curve_index(nest, context))
     proof filling_keeps_the_earlier_tables(sheet, old cells, cells, at)
     spec before = cells
     (row, line_height) = (after.row(setting), gauge.rulers[setting].line_height)
@@ -456,10 +471,11 @@ pub inline fn Tables.row(self, at: Address, setting: Setting) -> [Cell] {
   @cells[start..start + size]
 }
 
-pub inline fn Tables.curve(self, station: Address) -> [Cell] {
+pub inline fn Tables.curve(self, station: Address, setting: Setting, context: Context) -> [Cell] {
   claim result == @curve_of(station)
 
-  Span { start, size } = @plans.list[station].curve.span()
+  plan = @plans.list[station]
+  Span { start, size } = plan.curve_span(plan.curve_index(@nests[setting], context))
   @cells[start..start + size]
 }
 

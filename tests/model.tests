@@ -611,6 +611,19 @@ test "it finds the same when the copy takes thousands of lines" (seed: u64) {
   expect compiled(part).fit(space, writer.details) == finished(plain_fit(all, space).first_items(3))
 }
 
+// The forecast tells at most 64 ways apart to choose the sizes around a part.
+test "it finds the same when sized parts are nested deeply" (seed: u64) {
+  var writer = Writer.new(seed), part: Part = :text("a")
+  for _ in 0..3 + writer.rng.below(6) {
+    sizes = List.filled_by(2, _ => (writer.type_size(), writer.penalty()))
+    part = :sized(sizes, :sequence([:text(writer.text()), part, :text("{writer.text()} b")]))
+  }
+
+  all = drafts(part, base_size, Map())
+  space = writer.tight_space(all, 6 + writer.rng.below(14), usual)
+  expect compiled(part).fit(space, count: 7) == finished(plain_fit(all, space).first_items(7))
+}
+
 // A space is called far too small by the area of the words. If that counted anything that isn't
 // printed, it would show when a draft has few gaps, and fills one line.
 test "it finds the same when short copy fills its space exactly" (seed: u64) {

@@ -8,7 +8,7 @@ import ./cells {
   Cell, Shift, block, cell_bytes, count_from, first_below, is_below_from, max_shift, width_bits,
 }
 import ./layout { Grid, Pen }
-import ./nesting { Context, context_of }
+import ./nesting { Context }
 import ./plan {
   Plans, Scale, allows_for, are_plans_for, is_planned, no_ceiling, placing_keeps_the_plans,
 }
@@ -58,25 +58,47 @@ pub spec fn Forecast.after_op(self, at: Int, setting: Int, here: Progress) -> Pr
   }
 }
 
-pub spec fn Forecast.fits_after(self, route: Route, at: Int, setting: Int, here: Progress) -> Bool {
+pub spec fn Forecast.fits_after(
+  self,
+  route: Route,
+  at: Int,
+  setting: Int,
+  context: Int,
+  here: Progress,
+) -> Bool {
   0 <= setting < @grids().size
+    and route.keeps_to(@code(), at, setting, context)
     and here.is_on(@grids()[setting])
     and route.fits_after(@code(), @grids(), at, setting, here)
 }
 
 // Whether the forecast has been aimed for a branch that has just set the words at `at`.
-pub spec fn Forecast.is_aimed(self, at: Int, setting: Int, here: Progress, paid: Int) -> Bool {
+pub spec fn Forecast.is_aimed(
+  self,
+  at: Int,
+  setting: Int,
+  context: Int,
+  here: Progress,
+  paid: Int,
+) -> Bool {
   station = @station_of(at)
   @station >= station
-    and (station == at or (@station == station and @foresees(at, setting, here, paid)))
+    and (station == at or (@station == station and @foresees(at, setting, context, here, paid)))
 }
 
 // Whether it will be, for one that's about to set them, unless `is_new_passage` says to aim again.
-pub spec fn Forecast.is_ready(self, at: Int, setting: Int, here: Progress, paid: Int) -> Bool {
+pub spec fn Forecast.is_ready(
+  self,
+  at: Int,
+  setting: Int,
+  context: Int,
+  here: Progress,
+  paid: Int,
+) -> Bool {
   station = @station_of(at)
   @station >= station
     and if station != at and @station == station and @after_op(at, setting, here) is some(after) {
-      @foresees(at, setting, after, paid)
+      @foresees(at, setting, context, after, paid)
     }
 }
 
@@ -154,7 +176,7 @@ pub simd fn Forecast.aim(edit self, at: Address, place: Place, paid: Size, edit 
     every here: Progress {
       if place.is_of(here)
           and @after_op(at, place.setting, here) is some(after)
-          and @fits_after(route, at, place.setting, after) {
+          and @fits_after(route, at, place.setting, place.context, after) {
         result <= paid + route.penalty(@code(), at)
           and @covers(@ending(route, at, place.setting, after, paid))
       }
@@ -303,8 +325,8 @@ pub inline fn Forecast.weigh(
       if op == op_at(@code(), at)
           and op.action is :fork
           and place.is_of(here)
-          and @fits_after(route, at, place.setting, here)
-          and before.is_aimed(at, place.setting, here, paid) {
+          and @fits_after(route, at, place.setting, place.context, here)
+          and before.is_aimed(at, place.setting, place.context, here, paid) {
         (if route.is_other(@code(), at) { result.1 } else { result.0 })
           <= max(cost, paid + route.penalty(@code(), at))
       }

@@ -7,11 +7,14 @@ import ./bytecode { Address, Code, Edge, Op, Program, Setting }
 import ./forecast { Forecast, Place, a_step_keeps_the_aim, hopeless, modest_bytes }
 import ./frames { Frame, Frames, Stack, empty_stack }
 import ./layout { Grid, Pen, Space, no_word, order_within_a_phase_is_by_room }
-import ./nesting { Context, context_of }
+import ./nesting { Context, a_digit_comes_off_again, context_of, nest_at }
 import ./output { Output, Outputs }
 import ./plan { no_ceiling }
 import ./queue { Cost, Queue }
-import ./route { Progress, Route, a_lead_lasts, are_alike, op_at, words_that_fit_stay_on_the_line }
+import ./route {
+  Progress, Route, a_lead_lasts, a_route_that_returns_keeps_to_its_context, are_alike, op_at,
+  words_that_fit_stay_on_the_line,
+}
 import ./seen { Arrival, Seen, State }
 import ./version { Line, Outcome, Version, all_but_last, are_paid_for }
 import ./words { Run }
@@ -409,6 +412,10 @@ inline fn Machine.pass(edit self, edit branch: Branch, op: Op) {
     (branch.stack, branch.setting) = (frame.below, frame.setting)
     branch.outer = proof_only(@frames.lists[frame.below])
     branch.context = @code.nests[frame.setting].outside(branch.context)
+    proof a_digit_comes_off_again(
+      nest_at(@code.nests, frame.setting),
+      context_of(@code.nests, branch.outer),
+    )
   }
 
   proof if @forecast is some(forecast) {
@@ -418,6 +425,8 @@ inline fn Machine.pass(edit self, edit branch: Branch, op: Op) {
       false,
       (old branch).setting,
       branch.setting,
+      (old branch).context,
+      branch.context,
       branch.progress(),
       branch.paid,
     )
@@ -462,6 +471,8 @@ inline fn Machine.fork(edit self, edit branch: Branch, op: Op) -> Bool {
       false,
       branch.setting,
       branch.setting,
+      branch.context,
+      branch.context,
       branch.progress(),
       branch.paid,
     )
@@ -471,6 +482,8 @@ inline fn Machine.fork(edit self, edit branch: Branch, op: Op) -> Bool {
       true,
       branch.setting,
       branch.setting,
+      branch.context,
+      branch.context,
       branch.progress(),
       branch.paid,
     )
@@ -498,6 +511,7 @@ inline fn Machine.aim(edit self, branch: Branch) -> Int {
     if @carries(branch, goal) { result <= goal.penalty }
   }
 
+  proof goals_keep_to_the_context(self, branch)
   if edit @forecast is some(forecast) {
     return forecast.aim(branch.at, branch.place(), branch.paid, edit @steps)
   }
@@ -518,6 +532,7 @@ inline fn Machine.weigh(edit self, branch: Branch, op: Op, cost: Cost) -> (Int, 
     }
   }
 
+  proof goals_keep_to_the_context(self, branch)
   if edit @forecast is some(forecast) {
     return forecast.weigh(branch.at, op, branch.place(), branch.paid, cost, edit @steps)
   }

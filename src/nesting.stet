@@ -80,12 +80,21 @@ pub fn Nesting.nests(self) -> List<Nest> {
 
 pub spec fn nest_at(nests: [Nest], setting: Int) -> Nest { nests.get(setting) else Nest {} }
 
+// The same as `inside`, for a number of any size.
+pub spec fn Nest.extends(self, context: Int) -> Int { context * @base + @digit }
+
 // The context of a branch that has these settings on its stack.
 pub spec fn context_of(nests: [Nest], outer: [Setting]) -> Int {
   decreases outer.size
   claim result >= 0
 
   if outer.size == 0 { return 0 }
-  nest = nest_at(nests, outer[outer.size - 1])
-  context_of(nests, outer[..outer.size - 1]) * nest.base + nest.digit
+  nest_at(nests, outer[outer.size - 1]).extends(context_of(nests, outer[..outer.size - 1]))
+}
+
+pub proof fn a_digit_comes_off_again(nest: Nest, context: Int) {
+  require context >= 0
+
+  claim nest.extends(context) / nest.base == context
+  claim nest.extends(context) % nest.base == nest.digit
 }

@@ -160,6 +160,7 @@ pub inline fn Plan.row(self, setting: Setting) -> Span { @rows.span(setting - @s
 
 pub inline fn Plan.curve_span(self, index: u32) -> Span {
   require index < @curve_count
+  claim result.start == @curve_start(index) and result.size == @curve.blocks * block
 
   Span {
     start: Int(@curve.start + index * (@curve.blocks + 2)) * block,
@@ -188,6 +189,7 @@ pub spec fn is_planned(plans: [Plan], code: Code, at: Int) -> Bool {
 
   (op, plan) = (code.ops[at], plans[at])
   plan.scope == scope_at(code, at)
+    and plan.is_leave == (op.action is :leave)
     and plan.station <= at
     and plans[plan.station].station == plan.station
     and (plan.trail == 0 or (plan.station != at and not op.lets_line_end()))
@@ -248,14 +250,19 @@ pub spec fn Plan.is_placed(self, at: Int, scale: Scale) -> Bool {
 
 pub spec fn Plan.row_start(self, index: Int) -> Int { (@rows.start + index * @rows.blocks) * block }
 
+pub spec fn Plan.curve_start(self, index: Int) -> Int {
+  (@curve.start + index * (@curve.blocks + 2)) * block
+}
+
 pub spec fn Plan.end(self, at: Int) -> Int {
-  if @station == at { (@curve.start + @curve.blocks + 1) * block } else { @row_start(@scope.count) }
+  if @station == at { @curve_start(@curve_count) - block } else { @row_start(@scope.count) }
 }
 
 pub spec fn are_the_same_but_for_places(plans: [Plan], others: [Plan]) -> Bool {
   plans.size == others.size and every at in 0..plans.size {
     plans[at].station == others[at].station
       and plans[at].scope == others[at].scope
+      and plans[at].is_leave == others[at].is_leave
       and plans[at].rows.most == others[at].rows.most
       and plans[at].curve.most == others[at].curve.most
       and plans[at].lead == others[at].lead

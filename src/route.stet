@@ -2,6 +2,7 @@
 // sets each word in turn, with none of the machine's shortcuts.
 import ./bytecode { Code, Edge, Op, Scope, Setting }
 import ./layout { Grid, Pen, has_as_much_room, no_word }
+import ./nesting { a_digit_comes_off_again, context_of, nest_at }
 import ./words { Word }
 
 // How far a branch has got on the page. Its last word is open if the next run could add to it.
@@ -192,6 +193,56 @@ pub spec fn Route.returns_to(
       and @setting_after(code, at, setting) == outer[outer.size - 1]
       and @returns_to(code, to, outer[outer.size - 1], outer[..outer.size - 1])
     else => @returns_to(code, to, setting, outer)
+  }
+}
+
+pub spec fn Route.context_after(self, code: Code, at: Int, setting: Int, context: Int) -> Int {
+  match op_at(code, at).action {
+    :enter => nest_at(code.nests, setting).extends(context)
+    :leave => context / nest_at(code.nests, @setting_after(code, at, setting)).base
+    else => context
+  }
+}
+
+// Whether each `leave` goes back to a setting that the branch's context allows.
+pub spec fn Route.keeps_to(self, code: Code, at: Int, setting: Int, context: Int) -> Bool {
+  decreases max(at, 0)
+
+  (op, to, next_setting) = (op_at(code, at), @edge(code, at).to, @setting_after(code, at, setting))
+  if context < 0 { return false }
+  if to >= at or op.action is :accept { return true }
+
+  nest = nest_at(code.nests, next_setting)
+  (op.action is not :leave or context % nest.base == nest.digit)
+    and @keeps_to(code, to, next_setting, @context_after(code, at, setting, context))
+}
+
+// So a forecast for those routes allows for all that a branch can really take.
+pub proof fn a_route_that_returns_keeps_to_its_context(
+  route: Route,
+  code: Code,
+  at: Int,
+  setting: Setting,
+  outer: [Setting],
+) {
+  decreases max(at, 0)
+
+  claim if route.returns_to(code, at, setting, outer) {
+    route.keeps_to(code, at, setting, context_of(code.nests, outer))
+  }
+
+  (op, to) = (op_at(code, at), route.edge(code, at).to)
+  if to < at {
+    if op.action is :enter {
+      prove (outer + [setting])[..outer.size] == outer
+      a_route_that_returns_keeps_to_its_context(route, code, to, op.operand, outer + [setting])
+    } else if op.action is :leave and outer.size > 0 {
+      (last, rest) = (outer[outer.size - 1], outer[..outer.size - 1])
+      a_digit_comes_off_again(nest_at(code.nests, last), context_of(code.nests, rest))
+      a_route_that_returns_keeps_to_its_context(route, code, to, last, rest)
+    } else {
+      a_route_that_returns_keeps_to_its_context(route, code, to, setting, outer)
+    }
   }
 }
 

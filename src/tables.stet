@@ -12,7 +12,7 @@ import ./cells {
   set_before, store, too_much, width_bits, with_word,
 }
 import ./layout { Grid, Length, Pen, PositiveLength }
-import ./nesting { Context, Nest, context_of, nest_at }
+import ./nesting { Context, Nest, a_digit_comes_off_again, nest_at }
 import ./plan { Plan, Plans, Scale, Span, allows_for, are_placed, are_plans_for, is_planned }
 import ./route { Progress, Route, are_alike, may_run, op_at, words_at }
 
@@ -25,6 +25,7 @@ pub type Tables {
   code: ProofOnly<Code>,
 }
   claim @sheet().is_planned() and are_placed(@plans.list, @scale, @cells.size)
+  claim @nests == @code.nests
   claim every at in 0..@plans.list.size { @sheet().is_filled(@cells, at) }
 
 pub spec fn Tables.sheet(self) -> Sheet {
@@ -84,8 +85,14 @@ simd fn fill_cells(edit cells: [Cell], code: Code, plans: [Plan], gauge: Gauge, 
     if plan.station == at {
       proof filling_keeps_the_earlier_tables(sheet, before, cells, at)
       spec partial = cells
-      for context in 0..plan.curve_count {
-        fill_curve(edit cells, at, op, context, code, plans, gauge, scale)
+      for curve in 0..plan.curve_count {
+        invariant agree_below(cells, partial, plan.curve_start(0) - block)
+        invariant every done in 0..Int(curve) { sheet.has_low_curve(cells, at, done) }
+
+        proof filling_keeps_the_earlier_tables(sheet, partial, cells, at)
+        spec earlier = cells
+        fill_curve(edit cells, at, op, curve, code, plans, gauge, scale)
+        proof filling_keeps_the_earlier_curves(sheet, earlier, cells, at, curve)
       }
 
       proof filling_keeps_the_earlier_rows(sheet, partial, cells, at, plan.scope.count)
@@ -289,7 +296,8 @@ inline fn fill_curve(
   spec sheet = Sheet { code, plans, gauge, scale }
 
   proved require sheet.is_ready_for(cells, at) and op == code.ops[at] and plans[at].station == at
-  claim sheet.has_low_curve(cells, at)
+  claim agree_below(cells, old cells, plans[at].curve_start(index))
+  claim sheet.has_low_curve(cells, at, index)
 
   curve = plans[at].curve_span(index)
   if op.action is :accept {
@@ -301,7 +309,7 @@ inline fn fill_curve(
         every setting in sheet.settings_by(at, edges[earlier]).first
             ..sheet.settings_by(at, edges[earlier]).first
               + sheet.settings_by(at, edges[earlier]).count {
-          sheet.allows_way(cells, at, edges[earlier], setting)
+          sheet.allows_way(cells, at, index, edges[earlier], setting)
         }
       }
 
@@ -309,14 +317,14 @@ inline fn fill_curve(
       lower_by_edge(edit cells, at, op, edge, index, curve, code, plans, gauge, scale)
     }
 
-    proof every_way_is_allowed_for(sheet, cells, at)
+    proof every_way_is_allowed_for(sheet, cells, at, index)
   }
 
   // The block before the curve is still too much, and the one after it repeats its last lane.
   spec unpadded = cells
   end = curve.start + curve.size
   store(edit cells, end, [cells[end - 1]; block])
-  proof padding_stays_low(sheet, unpadded, cells, at)
+  proof padding_stays_low(sheet, unpadded, cells, at, index)
 }
 
 // Lowers a station's curve to allow for one of its edges, in each setting that can follow.
@@ -335,10 +343,10 @@ inline fn lower_by_edge(
   spec sheet = Sheet { code, plans, gauge, scale }
 
   proved require sheet.is_ready_for(cells, at) and op == code.ops[at] and plans[at].station == at
-  proved require curve.start == plans[at].curve.start * block
+  proved require curve.start == plans[at].curve_start(index)
     and curve.size == plans[at].curve.blocks * block
   claim agree_below(cells, old cells, curve.start) and is_no_higher(cells, old cells)
-  claim sheet.allows_edge(cells, at, edge)
+  claim sheet.allows_edge(cells, at, index, edge)
 
   after = plans[edge.to]
   station = plans[after.station]
@@ -346,11 +354,14 @@ inline fn lower_by_edge(
   for setting in scope.first..scope.first + scope.count {
     invariant agree_below(cells, old cells, curve.start) and is_no_higher(cells, old cells)
     invariant every done in Int(scope.first)..Int(setting) {
-      sheet.allows_way(cells, at, edge, done)
+      sheet.allows_way(cells, at, index, edge, done)
     }
 
     nest = code.nests[setting]
-    if op.action is not :enter and not nest.is_around(index) { continue }
+    if op.action is not :enter and not nest.is_around(index) {
+      proof a_way_is_closed(sheet, cells, at, index, edge, setting)
+      continue
+    }
 
     context = if op.action is :enter { index } else { nest.outside(index) }
     rest = station.curve_span(station.curve_index(nest, context))
@@ -366,7 +377,9 @@ inline fn lower_by_edge(
       line_height,
       gauge.height,
     )
-    proof a_lowered_curve_allows_its_way(sheet, before, cells, at, edge, setting, curve, row, rest)
+    proof a_lowered_curve_allows_its_way(
+      sheet, before, cells, at, index, edge, setting, curve, row, rest,
+    )
   }
 }
 
@@ -455,9 +468,10 @@ pub spec fn Tables.row_of(self, at: Int, setting: Int) -> [Cell] {
   @table(plan.row_start(setting - plan.scope.first), plan.rows.blocks * block)
 }
 
-pub spec fn Tables.curve_of(self, station: Int) -> [Cell] {
-  curve = @sheet().plan(station).curve
-  @table(curve.start * block, curve.blocks * block)
+pub spec fn Tables.curve_of(self, station: Int, setting: Int, context: Int) -> [Cell]? {
+  (plan, index) = (@sheet().plan(station), @sheet().curve_index(station, setting, context))
+  if index >= plan.curve_count { return none }
+  @table(plan.curve_start(index), plan.curve.blocks * block)
 }
 
 spec fn Tables.table(self, start: Int, size: Int) -> [Cell] {
@@ -472,7 +486,7 @@ pub inline fn Tables.row(self, at: Address, setting: Setting) -> [Cell] {
 }
 
 pub inline fn Tables.curve(self, station: Address, setting: Setting, context: Context) -> [Cell] {
-  claim result == @curve_of(station)
+  claim @curve_of(station, setting, context) is some(curve) and result == curve
 
   plan = @plans.list[station]
   Span { start, size } = plan.curve_span(plan.curve_index(@nests[setting], context))

@@ -11,7 +11,10 @@ spec fn Forecast.admits(self, ending: Ending, at: Int, place: Place, paid: Int) 
     ending.lane,
     ((lines + 2) << width_bits) - sheet.offset(place.setting, place.pen),
   )
-    and is_below_from(@tables.curve_of(sheet.plan(at).station), ending.rest, room + 1)
+    and ending.rest >= 0
+    and (if @tables.curve_of(sheet.plan(at).station, place.setting, place.context) is some(curve) {
+      is_below_from(curve, ending.rest, room + 1)
+    })
     and paid + ((ending.lane + ending.rest) << sheet.scale.shift) <= ending.cost
     and (sheet.plan(at).station != at or ending.lane == 0)
 }
@@ -57,9 +60,18 @@ spec fn Forecast.ending(
 spec fn Forecast.station_of(self, at: Int) -> Int { @tables.sheet().plan(at).station }
 
 // Whether what `aim` kept allows for every route that fits from here.
-spec fn Forecast.foresees(self, at: Int, setting: Int, here: Progress, paid: Int) -> Bool {
+spec fn Forecast.foresees(
+  self,
+  at: Int,
+  setting: Int,
+  context: Int,
+  here: Progress,
+  paid: Int,
+) -> Bool {
   every route: Route {
-    if @fits_after(route, at, setting, here) { @covers(@ending(route, at, setting, here, paid)) }
+    if @fits_after(route, at, setting, context, here) {
+      @covers(@ending(route, at, setting, here, paid))
+    }
   }
 }
 
@@ -74,16 +86,18 @@ proof fn the_tables_admit_a_route(
   require place.is_of(here)
 
   claim if forecast.after_op(at, place.setting, here) is some(after)
-      and forecast.fits_after(route, at, place.setting, after) {
+      and forecast.fits_after(route, at, place.setting, place.context, after) {
     forecast.admits(forecast.ending(route, at, place.setting, after, paid), at, place, paid)
       or forecast.past_the_lanes(paid) <= paid + route.penalty(forecast.code(), at)
   }
 
   sheet = forecast.tables.sheet()
   if forecast.after_op(at, place.setting, here) is some(after)
-      and forecast.fits_after(route, at, place.setting, after) {
+      and forecast.fits_after(route, at, place.setting, place.context, after) {
     if sheet.has_lanes_for(route, at) {
-      a_route_is_within_the_tables(forecast.tables, route, at, place.setting, here, after)
+      a_route_is_within_the_tables(
+        forecast.tables, route, at, place.setting, place.context, here, after,
+      )
     }
 
     lanes_round_down(route, sheet.code, at, sheet.scale.shift)
@@ -106,24 +120,26 @@ pub proof fn a_step_keeps_the_aim(
   is_other: Bool,
   setting: Int,
   next_setting: Int,
+  context: Int,
+  next_context: Int,
   here: Progress,
   paid: Int,
 ) {
   spec op = op_at(forecast.code(), at)
   spec edge = if is_other { op.other } else { op.next }
 
-  require forecast.is_aimed(at, setting, here, paid) and forecast.code().is_well_formed()
+  require forecast.is_aimed(at, setting, context, here, paid) and forecast.code().is_well_formed()
   require if is_other { op.action is :fork } else { op.action is not :accept | :call }
-  require next_setting == setting or op.action is :enter | :leave
+  require (next_setting == setting and next_context == context) or op.action is :enter | :leave
 
-  claim forecast.is_ready(edge.to, next_setting, here, paid + edge.penalty)
+  claim forecast.is_ready(edge.to, next_setting, next_context, here, paid + edge.penalty)
 
   sheet = forecast.tables.sheet()
   prove is_planned(sheet.plans, sheet.code, at) and allows_for(sheet.plans, at, edge)
   prove is_planned(sheet.plans, sheet.code, edge.to)
   if forecast.station_of(at) != at and forecast.after_op(edge.to, setting, here) is some(after) {
     prove every route: Route {
-      if forecast.fits_after(route, edge.to, setting, after) {
+      if forecast.fits_after(route, edge.to, setting, context, after) {
         forecast.covers(forecast.ending(route, edge.to, setting, after, paid + edge.penalty))
       }
     } by {
@@ -140,7 +156,8 @@ pub proof fn a_step_keeps_the_aim(
         forecast.station_of(at),
         sheet.scale.shift,
       )
-      prove forecast.fits_after(longer, at, setting, here)
+      a_context_ignores_earlier_choices(longer, route, sheet.code, at, edge.to, setting, context)
+      prove forecast.fits_after(longer, at, setting, context, here)
       a_step_fits(sheet, longer, at, setting, here)
       prove forecast.covers(forecast.ending(longer, at, setting, here, paid))
     }
@@ -205,6 +222,27 @@ proof fn a_penalty_ignores_earlier_choices(
   }
 }
 
+proof fn a_context_ignores_earlier_choices(
+  route: Route,
+  other: Route,
+  code: Code,
+  end: Int,
+  at: Int,
+  setting: Int,
+  context: Int,
+) {
+  require route.agrees_below(other, end) and 0 <= at < end
+  decreases at
+
+  claim route.keeps_to(code, at, setting, context) == other.keeps_to(code, at, setting, context)
+
+  (to, next_setting) = (route.edge(code, at).to, route.setting_after(code, at, setting))
+  if to < at {
+    next_context = route.context_after(code, at, setting, context)
+    a_context_ignores_earlier_choices(route, other, code, end, to, next_setting, next_context)
+  }
+}
+
 proof fn an_edge_admits_a_route(
   forecast: Forecast,
   route: Route,
@@ -216,7 +254,7 @@ proof fn an_edge_admits_a_route(
   spec edge = route.edge(forecast.code(), at)
 
   require place.is_of(here) and op_at(forecast.code(), at).action is :fork
-  require forecast.fits_after(route, at, place.setting, here)
+  require forecast.fits_after(route, at, place.setting, place.context, here)
 
   claim forecast.after_op(edge.to, place.setting, here) is some(after)
     and (forecast.admits(
@@ -227,9 +265,12 @@ proof fn an_edge_admits_a_route(
     ) or forecast.past_the_lanes(paid + edge.penalty) <= paid + route.penalty(forecast.code(), at))
     and forecast.ending(route, edge.to, place.setting, after, paid + edge.penalty).cost
       == paid + route.penalty(forecast.code(), at)
-    and if forecast.station_of(at) != at and forecast.foresees(at, place.setting, here, paid) {
-      forecast.covers(forecast.ending(route, edge.to, place.setting, after, paid + edge.penalty))
-    }
+    and if forecast.station_of(at) != at
+        and forecast.foresees(at, place.setting, place.context, here, paid) {
+          forecast.covers(
+            forecast.ending(route, edge.to, place.setting, after, paid + edge.penalty)
+          )
+        }
 
   a_step_fits(forecast.tables.sheet(), route, at, place.setting, here)
   the_tables_admit_a_route(forecast, route, edge.to, place, here, paid + edge.penalty)

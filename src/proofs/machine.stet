@@ -37,6 +37,7 @@ spec fn is_on_the_page(here: Progress, setting: Int, grids: [Grid]) -> Bool {
 spec fn Machine.is_valid(self, branch: Branch) -> Bool {
   is_on_the_page(branch.progress(), branch.setting, @grids)
     and @frames.holds(branch.stack, branch.outer)
+    and branch.context == context_of(@code.nests, branch.outer)
 }
 
 // What holds between any two steps.
@@ -138,14 +139,14 @@ spec fn Machine.has_the_branches_of(self, before: Machine) -> Bool {
 // Whether the forecast's targets will do for the branch's routes, if it doesn't aim again.
 spec fn Machine.is_ready_for(self, branch: Branch) -> Bool {
   if @forecast is some(forecast) {
-    forecast.is_ready(branch.at, branch.setting, branch.progress(), branch.paid)
+    forecast.is_ready(branch.at, branch.setting, branch.context, branch.progress(), branch.paid)
   }
 }
 
 // Whether it has been aimed for the routes of a branch that has got this far.
 spec fn Machine.foresees(self, branch: Branch, here: Progress) -> Bool {
   if @forecast is some(forecast) {
-    forecast.is_aimed(branch.at, branch.setting, here, branch.paid)
+    forecast.is_aimed(branch.at, branch.setting, branch.context, here, branch.paid)
   }
 }
 
@@ -189,6 +190,22 @@ spec fn Branch.is_moved_from(self, before: Branch) -> Bool {
     and @setting == before.setting
     and @stack == before.stack
     and @outer == before.outer
+    and @context == before.context
+}
+
+// The forecast allows for the routes that keep to a branch's context, and its goals' routes do.
+proof fn goals_keep_to_the_context(machine: Machine, branch: Branch) {
+  require machine.is_valid(branch)
+
+  claim every route: Route {
+    if route.returns_to(machine.code, branch.at, branch.setting, branch.outer) {
+      route.keeps_to(machine.code, branch.at, branch.setting, branch.context)
+    }
+  } by {
+    a_route_that_returns_keeps_to_its_context(
+      route, machine.code, branch.at, branch.setting, branch.outer,
+    )
+  }
 }
 
 // One that arrived earlier and leads a branch can reach that branch's goals, for no more.

@@ -128,6 +128,7 @@ pub fn Forecast.new(
   for shift in finest..min(coarse, max_shift + 1) {
     invariant are_plans_for(plans.list, code)
 
+    // Each try lays the same plans out afresh.
     spec unplaced = plans.list
     scale = plans.scale(shift, code.start.to)
     cell_count = plans.place(scale)

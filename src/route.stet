@@ -234,11 +234,9 @@ pub proof fn a_route_that_returns_keeps_to_its_context(
   (op, to) = (op_at(code, at), route.edge(code, at).to)
   if to < at {
     if op.action is :enter {
-      prove (outer + [setting])[..outer.size] == outer
       a_route_that_returns_keeps_to_its_context(route, code, to, op.operand, outer + [setting])
     } else if op.action is :leave and outer.size > 0 {
       (last, rest) = (outer[outer.size - 1], outer[..outer.size - 1])
-      a_digit_comes_off_again(nest_at(code.nests, last), context_of(code.nests, rest))
       a_route_that_returns_keeps_to_its_context(route, code, to, last, rest)
     } else {
       a_route_that_returns_keeps_to_its_context(route, code, to, setting, outer)

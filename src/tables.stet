@@ -86,13 +86,10 @@ simd fn fill_cells(edit cells: [Cell], code: Code, plans: [Plan], gauge: Gauge, 
       proof filling_keeps_the_earlier_tables(sheet, before, cells, at)
       spec partial = cells
       for curve in 0..plan.curve_count {
-        invariant agree_below(cells, partial, plan.curve_start(0) - block)
         invariant every done in 0..Int(curve) { sheet.has_low_curve(cells, at, done) }
 
         proof filling_keeps_the_earlier_tables(sheet, partial, cells, at)
-        spec earlier = cells
         fill_curve(edit cells, at, op, curve, code, plans, gauge, scale)
-        proof filling_keeps_the_earlier_curves(sheet, earlier, cells, at, curve)
       }
 
       proof filling_keeps_the_earlier_rows(sheet, partial, cells, at, plan.scope.count)
@@ -358,10 +355,7 @@ inline fn lower_by_edge(
     }
 
     nest = code.nests[setting]
-    if op.action is not :enter and not nest.is_around(index) {
-      proof a_way_is_closed(sheet, cells, at, index, edge, setting)
-      continue
-    }
+    if op.action is not :enter and not nest.is_around(index) { continue }
 
     context = if op.action is :enter { index } else { nest.outside(index) }
     rest = station.curve_span(station.curve_index(nest, context))

@@ -91,9 +91,7 @@ proof fn filling_keeps_the_earlier_curves(
   require count >= 0 and agree_below(cells, before, sheet.plan(at).curve_start(count) - block)
   require every index in 0..count { sheet.has_low_curve(before, at, index) }
 
-  claim every index in 0..count { sheet.has_low_curve(cells, at, index) } by {
-    curves_are_in_order(sheet.plan(at), index, count)
-  }
+  claim every index in 0..count { sheet.has_low_curve(cells, at, index) }
 
   claim agree_below(cells, before, sheet.plan(at).curve_start(0) - block)
 }
@@ -168,7 +166,6 @@ proof fn the_tables_bound_a_route(
   a_passage_ends_at_its_station(sheet, route, at, setting, after)
   a_curve_has_a_lane_for_a_route(sheet, route, plan.station, setting, end)
   prove room == sheet.room(setting, end)
-  a_digit_comes_off_again(nest_at(sheet.code.nests, setting), context)
   prove index >= 0 and sheet.answers_for(route, plan.station, setting, index)
   a_row_bounds_a_route(sheet, cells, route, at, setting, here, after, 0)
   prove every lane in sheet.lanes_within(route, at)..plan.rows.blocks * block {
@@ -182,7 +179,6 @@ proof fn the_tables_bound_a_route(
     index >= station.curve_count or cell(cells, station.curve_start(index) + lane) <= room
   } by {
     if index < station.curve_count {
-      prove sheet.has_low_curve(cells, plan.station, index)
       prove sheet.is_low_height(
         plan.station,
         index,
@@ -505,34 +501,6 @@ proof fn a_lowered_curve_allows_a_route(
     prove every i in rest.start + way.rest_lane..rest.start + rest.size + block {
       cell(before, i) <= way.room
     }
-  }
-}
-
-// No branch that reads a curve goes on in a setting that has another digit.
-proof fn a_way_is_closed(
-  sheet: Sheet,
-  cells: [Cell],
-  at: Int,
-  index: Int,
-  edge: Edge,
-  next_setting: Int,
-) {
-  spec nest = nest_at(sheet.code.nests, next_setting)
-
-  require sheet.is_planned() and op_at(sheet.code, at).action is not :enter
-  require index >= 0 and index % nest.base != nest.digit
-
-  claim sheet.allows_way(cells, at, index, edge, next_setting)
-
-  prove every route: Route {
-    every here: Progress {
-      every setting in 0..sheet.gauge.grids.size {
-        not sheet.leaves_by(route, at, index, setting, here, edge, next_setting)
-      }
-    }
-  } by {
-    if sheet.fits(route, at, setting, here) { prove is_planned(sheet.plans, sheet.code, at) }
-    a_digit_comes_off_again(nest, index / nest.base)
   }
 }
 

@@ -217,11 +217,6 @@ proof fn a_passage_ends_at_its_station(
     if here.after_op(sheet.code, edge.to, sheet.grid(setting)) is some(next) {
       a_passage_ends_at_its_station(sheet, route, edge.to, setting, next)
       shifts_round_down(edge.penalty, sheet.plan(edge.to).rows.most, sheet.scale.shift)
-      shifts_round_down(
-        edge.penalty + sheet.plan(edge.to).rows.most,
-        plan.rows.most,
-        sheet.scale.shift,
-      )
     }
   }
 }

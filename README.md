@@ -144,7 +144,7 @@ A required detail that's been cleaned counts as unchanged, and the font needn't 
 | `:nothing_fits` | No version fits. |
 | `:out_of_budget(versions)` | The search wasn't finished. Any versions that it had found are still the best. |
 
-Versions are in order of total penalty. A tie is settled at the first choice where two versions differ, in favor of the alternative that's listed first. `fit` fails if a detail is missing, is required and blank, or has a character that the font lacks.
+Versions are in order of total penalty. A tie is settled at the first choice where two versions differ, in favor of the alternative that's listed first. `fit` fails if a detail is missing, or if, once it's been cleaned, it's required and blank or has a character that the font lacks.
 
 **The copy and the details have no limits, and `fit` panics on a version of over 4 GB.** Marked wording is held more than once, so it gets there sooner. The budget doesn't prevent that, so limit the length of any details that you take from strangers.
 
@@ -158,14 +158,15 @@ The budget counts the machine's steps, up to 4,000,000,000. In trials, searches 
 | The same, with its name, towns and phone numbers marked | About 30% longer than unmarked |
 | 200 choices | 1 to 2 ms, or 9 ms if their penalties run to a million |
 | 1,000 choices | 30 to 60 ms |
+| A menu of 50 dishes and 350 choices, even with nested sizes or a huge penalty | 2 ms |
 | 100 choices, with 20 optional `sized` parts in the middle of the text | 30 ms |
 | Five times as many of both | 1.6 s |
-| 200 choices like those, and one at a penalty of a billion | 3.5 s |
+| 200 choices, 40 of them such parts, in a tight box, with or without a penalty of a billion | 3.5 s |
 
 Some copy is hard to search, and a long advertisement of that kind can use up the budget with no version:
 
 - **A huge penalty that has to be paid.** Those that none of the versions you ask for pays cost little time, however many there are and wherever they are. But if one of them has to pay a penalty that's thousands of times the usual ones, the choices before it are searched blindly. With penalties of 1 to 9 and such a one at its end, a menu of 50 dishes takes 15 ms if that's 5,000, and runs out of budget if it's 30,000. One of 10 dishes takes 30 ms even at 1,000,000.
-- **`sized` parts that are nested deeply, in many sizes.** Take the parts around a `sized` part whose own wording goes on after it, and multiply their numbers of sizes. Up to 64, nesting costs little time. That's four levels of three or four sizes each, or three levels of eight. Past that, the outer parts are forecast loosely: a menu of 20 dishes takes 20 ms in six levels of three sizes, and runs out of budget in eight.
+- **`sized` parts that are nested deeply, in many sizes.** Take the parts around a `sized` part whose own wording goes on after it, and multiply their numbers of sizes. Up to 64, the forecast follows them all, and long copy takes a few times as long as it would without nesting. That's four levels of three or four sizes each, or three levels of eight. Past that, the outer parts are forecast loosely: a menu of 20 dishes takes 20 ms in six levels of three sizes, and runs out of budget in eight.
 - **Many `sized` parts that may be left out from the middle of a paragraph.** Ten dishes with such a heading take 0.4 s, and 20 run out of budget. It helps to put a `line_break()` before each.
 
 ## How it works
@@ -192,7 +193,7 @@ About refusals:
 - **Copy is refused for leaving out required wording just when one of its drafts does,** unless it has another fault too. The same words as plain `text` don't count.
 - **Copy is refused for running into required wording just when one of its drafts does,** unless it has another fault too. The wording that the refusal names is run into.
 - **Copy is refused with `BreakInKeptPart` just when a kept part has a line break or a `sized` part anywhere inside it.**
-- **A detail is called missing only if it's absent, or is required and blank.**
+- **A detail is called missing only if it's absent, or is required and blank** once it's been cleaned.
 
 About how the search works:
 - **The forecast is never too high** for any route that fits, however coarse its tables are.
@@ -219,14 +220,16 @@ The first three checks read the finished lines, and don't see the marks. They're
 
 ### Only tested
 - That the compiled copy, with its details and abbreviations, has just head office's wording, penalties and type sizes, that it shares just the right full stops, and that a version's text is what its branch wrote.
-- That just the text and fields inside `capitals` are put in capitals, and that abbreviations match a detail as it was typed.
+- That cleaning changes just the listed characters, in just the details and the abbreviations' full wording. The proofs and the checks above take a cleaned detail as given.
+- That just the text and fields inside `capitals` are put in capitals, that the micro sign isn't, and that abbreviations match a detail as it was typed.
 - That no line ends inside a kept part or at a hyphen that isn't breakable, that a line can end wherever the marks allow, and that joining the lines as they say gives the approved wording.
 - Which characters count as letters, digits or blank, and looking up one character's advance. The proofs and the checks above take these as given.
 - That no version after the first is skipped, ties go to the earlier choice, and none is repeated. These rest on the proofs above, and also on comparing wordings, and on where a fork is put in the queue.
 - That words that don't fit are charged to the budget. The search's other memory is measured by hand.
+- That nested sizes, a huge penalty and a size that nothing is set in don't cost a long menu its versions, or much time (test/menus.sh).
 - That vast copy compiles quickly, whatever its shape (test/vast.sh).
 
-tests/model.tests compares the package with a plain version that tries every draft. It draws required wording, fields, every closing mark, full stops that meet, hyphens, breakable and kept parts, capitals, odd fonts, lines of any height and copy of thousands of lines, at many budgets. On larger copy the machine is compared with itself with no forecast, and each forecast with what's really left to pay. test/campaign.sh compares a whole campaign with what the first machine found, and test/marks.sh checks that marks don't double its time.
+tests/model.tests compares the package with a plain version that tries every draft. It draws required wording, fields, every closing mark, full stops that meet, hyphens, breakable and kept parts, capitals, pasted details, deeply nested sizes, odd fonts, lines of any height and copy of thousands of lines, at many budgets. On larger copy the machine is compared with itself with no forecast, and each forecast with what's really left to pay. test/campaign.sh compares a whole campaign with what the first machine found, and test/marks.sh checks that marks don't double its time.
 
 ### Where it could panic
-`stet add` reports 183 guards that aren't proved. Most are indexes into the code, the tables and the output, which only a bug should make fail, and the rest are sums and conversions that need gigabytes of copy, output or tables. Copy that's nested more than 200,000 deep may overflow the stack.
+`stet add` reports 212 guards that aren't proved. Most are indexes into the code, the tables and the output, which only a bug should make fail, and the rest are sums and conversions that need gigabytes of copy, output or tables. Copy that's nested more than 200,000 deep may overflow the stack.

@@ -59,7 +59,7 @@ demo/ has a fuller advertisement, in a proportional font and several sizes. Buil
 | `kept_together(part)` | The part, in which no line ends. |
 | `capitals(part)` | The part, with its text and fields in capitals, except those that are required. |
 
-`Advert.new(part, font, size)` compiles it. The size is for wording outside any `sized` part, and makes no difference if there's none. It fails if some choices would leave out required wording or run into it, a choice is empty, an abbreviation is blank, the font lacks a character or a kept part holds a line break or a `sized` part.
+`Advert.new(part, font, size)` compiles it. The size is for wording outside any `sized` part, and makes no difference if there's none. The call fails if some choices would leave out required wording or run into it, a choice is empty, an abbreviation is blank, the font lacks a character or a kept part holds a line break or a `sized` part.
 
 Required wording is *run into* where its first or last character is a letter or a digit, and so is the character that touches it there, as when "2 pizzas" follows "Only £5". The failure is `RunInto`, and names the wording or the field. That goes by what's printed, but any field counts as beginning and ending with a letter. A space, a line break or the edge of a `sized` part keeps wording apart, and an empty or omitted part doesn't. **Punctuation and letters without case aren't noticed,** so Chinese and Japanese need no spaces, but "£5" followed by ".99" is accepted too.
 
@@ -165,8 +165,8 @@ The budget counts the machine's steps, up to 4,000,000,000. In trials, searches 
 
 Some copy is hard to search, and a long advertisement of that kind can use up the budget with no version:
 
-- **A huge penalty that has to be paid.** Those that none of the versions you ask for pays cost little time, however many there are and wherever they are. But if one of them has to pay a penalty that's thousands of times the usual ones, the choices before it are searched blindly. With penalties of 1 to 9 and such a one at its end, a menu of 50 dishes takes 15 ms if that's 5,000, and runs out of budget if it's 30,000. One of 10 dishes takes 30 ms even at 1,000,000.
-- **`sized` parts that are nested deeply, in many sizes.** Take the parts around a `sized` part whose own wording goes on after it, and multiply their numbers of sizes. Up to 64, the forecast follows them all, and long copy takes a few times as long as it would without nesting. That's four levels of three or four sizes each, or three levels of eight. Past that, the outer parts are forecast loosely: a menu of 20 dishes takes 20 ms in six levels of three sizes, and runs out of budget in eight.
+- **A huge penalty that has to be paid.** Huge penalties cost little time if none of the versions that you ask for pays them, however many there are and wherever they are. But if a version has to pay a penalty that's thousands of times the usual ones, the choices before it are searched blindly. With penalties of 1 to 9 and such a one at its end, a menu of 50 dishes takes 15 ms if that's 5,000, and runs out of budget if it's 30,000. One of 10 dishes takes 30 ms even at 1,000,000.
+- **`sized` parts that are nested deeply, in many sizes.** Of the `sized` parts around an inner one, take those that have more wording of their own after it, and multiply their numbers of sizes. Up to 64, the forecast follows them all, and long copy takes a few times as long as it would without nesting. That's four levels of three or four sizes each, or three levels of eight. Past that, the outer parts are forecast loosely: a menu of 20 dishes takes 20 ms in six levels of three sizes, and runs out of budget in eight.
 - **Many `sized` parts that may be left out from the middle of a paragraph.** Ten dishes with such a heading take 0.4 s, and 20 run out of budget. It helps to put a `line_break()` before each.
 
 ## How it works

@@ -10,7 +10,7 @@ type Trial { versions: List<Version>, time: Duration }
 // The best of several rounds counts, so a busy machine matters little.
 fn best_five(name: Str, ad: Advert, space: Space, penalty: Int) -> Trial {
   var trial = Trial { versions: [], time: 1h }
-  for _ in 0..10 {
+  for _ in 0..30 {
     start = Clock.monotonic()
     :found(versions) = ad.fit(space, count: 5) else panic("{name}: the search wasn't finished")
     trial = Trial { versions, time: min(trial.time, Clock.monotonic() - start) }

@@ -166,6 +166,9 @@ proof fn the_tables_bound_a_route(
   a_passage_ends_at_its_station(sheet, route, at, setting, after)
   a_curve_has_a_lane_for_a_route(sheet, route, plan.station, setting, end)
   prove room == sheet.room(setting, end)
+
+  // The curve that the branch reads gives its context back, so it was filled for this route.
+  a_digit_comes_off_again(nest_at(sheet.code.nests, setting), context)
   prove index >= 0 and sheet.answers_for(route, plan.station, setting, index)
   a_row_bounds_a_route(sheet, cells, route, at, setting, here, after, 0)
   prove every lane in sheet.lanes_within(route, at)..plan.rows.blocks * block {

@@ -16,22 +16,22 @@ fn addresses(value: Str, width: Int = 99) -> List<Text> {
 
 test "an address is shortened only as far as it has to be" {
   expect addresses("1 Saint Ann Road", 15)
-    == ["1: 1 St Ann Road!", "2: 1 Saint Ann Rd!", "3: 1 St Ann Rd!"]
+    == ["1 St Ann Road! (1)", "1 Saint Ann Rd! (2)", "1 St Ann Rd! (3)"]
 }
 
 test "an abbreviation matches whole words, and keeps their punctuation" {
   expect addresses("Roadside Road, Saint's Toll-Road road")
-    == ["0: Roadside Road, Saint's Toll-Road road!", "2: Roadside Rd, Saint's Toll-Road road!"]
+    == ["Roadside Road, Saint's Toll-Road road!", "Roadside Rd, Saint's Toll-Road road! (2)"]
 }
 
 test "abbreviations may overlap, and a tie goes to the one that keeps the earlier word" {
   expect addresses("Newcastle upon Tyne")
-    == ["0: Newcastle upon Tyne!", "4: Newcastle on Tyne!", "4: Newcastle!"]
+    == ["Newcastle upon Tyne!", "Newcastle on Tyne! (4)", "Newcastle! (4)"]
 }
 
 test "a detail is left whole where it's required, even if it's shortened elsewhere" {
   part = sequence([required_field("town"), text(" - "), field("town", approved)])
-  expect best(part, 20, 1, [("town", "Saint Ives")]) == ["1: Saint Ives - St Ives"]
+  expect best(part, 20, 1, [("town", "Saint Ives")]) == ["Saint Ives - St Ives (1)"]
 }
 
 test "an abbreviation that can't be used is refused when the copy is compiled" {

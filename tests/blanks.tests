@@ -42,6 +42,6 @@ test "one character that can be seen is enough, and the others are kept" (seed: 
   wording = unseen_text(edit rng) + each("Y", "Å", "津", "7", "-") + unseen_text(edit rng)
   printable =
     wording.chars.filter(char => not char.is_unsafe_to_print()).map(char => "{char}").join("")
-  expect as_town(printable) == ["0: {printable.replace("\u{ad}", "").words().list().join(" ")}"]
+  expect as_town(printable) == ["{printable.replace("\u{ad}", "").words().list().join(" ")}"]
   expect abbreviate(printable, printable) succeeds
 }

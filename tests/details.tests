@@ -11,14 +11,14 @@ fn in_town(town: Str) -> Details { Map.of_pairs([("town", copy town)]) }
 test "one advertisement is fitted around each town's name" {
   ad = advert(sequence([optional(text("Now open in "), 2), required_field("town"), text("!")]))
   space = Space { width: 20, height: 1 }
-  expect shown(ad.fit(space, in_town("Ely"), 1)) == ["0: Now open in Ely!"]
-  expect shown(ad.fit(space, in_town("Newcastle upon Tyne"), 1)) == ["2: Newcastle upon Tyne!"]
+  expect shown(ad.fit(space, in_town("Ely"), 1)) == ["Now open in Ely!"]
+  expect shown(ad.fit(space, in_town("Newcastle upon Tyne"), 1)) == ["Newcastle upon Tyne! (2)"]
   expect ad.fit(space, in_town("Saltburn-by-the-Sea North")) == :nothing_fits
 }
 
 test "a field can be used twice, and its stray spaces are dropped" {
   part = sequence([text("("), field("town"), text(") "), field("town"), text(".")])
-  expect best(part, 30, 1, [("town", " St\n Ives "), ("unused", "x")]) == ["0: (St Ives) St Ives."]
+  expect best(part, 30, 1, [("town", " St\n Ives "), ("unused", "x")]) == ["(St Ives) St Ives."]
 }
 
 test "every field needs a value, even one that the best version leaves out" {

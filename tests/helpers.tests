@@ -5,18 +5,24 @@ pub const plain = TypeSize { em: 1, line_height: 1 }
 
 pub fn advert(part: Part) -> Advert { Advert.new(part, Font.monospaced(), plain) }
 
-// Shows each version that was found as its penalty and its lines, as in "2: Open/Mon".
+// Shows the versions of a search that finished, or none if nothing fits. A line ends in " ~ " if
+// its last word carries on, and any penalty comes last, as in "Open / Mon- ~ Sat (2)".
 pub fn shown(outcome: Outcome) -> List<Text> {
-  :found(versions) = outcome else panic("expected versions, but got {outcome}")
-  versions.map(version => "{version.penalty}: {version.lines.map(line => line.text).join("/")}")
+  expect outcome is :found([_, ..]) | :nothing_fits
+
+  outcome.versions().map(version => {
+    lines = version.lines.map(line => line.text + if line.carries_on { " ~ " } else { " / " })
+    wording = copy lines.join("").trim_suffix(" / ")
+    if version.penalty == 0 { wording } else { "{wording} ({version.penalty})" }
+  })
 }
 
+// Shows the best ten versions in any box.
 pub fn best(part: Part, width: Int, height: Int, details: List<(Text, Text)> = []) -> List<Text> {
   shown(advert(part).fit(Space { width, height }, Map.of_pairs(details), count: 10))
 }
 
-// Lists the best five versions in a box three lines high, or none if nothing fits. A line ends in
-// " ~ " if its last word carries on, and any penalty comes last, as in "Open / Mon- ~ Sat (2)".
+// Shows the best five in a box three lines high, for copy whose only field is called "detail".
 pub fn listed(
   part: Part,
   width: Int,
@@ -24,12 +30,5 @@ pub fn listed(
   font: Font = Font.monospaced(),
 ) -> List<Text> {
   details = Map.of_pairs([(copy "detail", copy detail)])
-  outcome = Advert.new(part, font, plain).fit(Space { width, height: 3 }, details, count: 5)
-  expect outcome is not :out_of_budget(_)
-
-  outcome.versions().map(version => {
-    lines = version.lines.map(line => line.text + if line.carries_on { " ~ " } else { " / " })
-    wording = copy lines.join("").trim_suffix(" / ")
-    if version.penalty == 0 { wording } else { "{wording} ({version.penalty})" }
-  })
+  shown(Advert.new(part, font, plain).fit(Space { width, height: 3 }, details, count: 5))
 }

@@ -10,30 +10,30 @@ const largest = 1_000_000_000
 test "the largest lengths and font units are exact" {
   font = Font.proportional(65_535, Map.of_pairs([(' ', u16(1)), ('M', u16(65_535))]))
   ad = Advert.new(text("M"), font, TypeSize { em: largest, line_height: largest })
-  expect shown(ad.fit(Space { width: largest, height: largest }, budget: 4_000_000_000)) == ["0: M"]
+  expect shown(ad.fit(Space { width: largest, height: largest }, budget: 4_000_000_000)) == ["M"]
   expect ad.fit(Space { width: largest - 1, height: largest }) == :nothing_fits
   expect ad.fit(Space { width: largest, height: largest - 1 }) == :nothing_fits
 }
 
 test "the largest penalties add up" {
   part = sequence(List.filled(10, abbreviated("ab", "c", largest)))
-  expect best(part, 10, 1) == ["10000000000: cccccccccc"]
+  expect best(part, 10, 1) == ["cccccccccc (10000000000)"]
 }
 
 test "copy that can all be left out fits an empty space, with no lines" {
-  expect best(optional(text("Sale"), 3), 0, 0) == ["3: "]
+  expect best(optional(text("Sale"), 3), 0, 0) == [" (3)"]
 }
 
 test "copy can be built up a part at a time, a thousand deep" {
   var part = required("Menu:")
   for _ in 0..1000 { part = sequence([part, optional(text(" pizza"), 1)]) }
-  expect best(part, 11, 1) == ["999: Menu: pizza", "1000: Menu:"]
+  expect best(part, 11, 1) == ["Menu: pizza (999)", "Menu: (1000)"]
 }
 
 test "a word of forty choices is settled, but listing all of its spellings ends at the budget" {
   ad = advert(sequence(List.filled(40, abbreviated("ab", "c", 1))))
   expect ad.fit(Space { width: 39, height: 1 }, budget: 100_000) == :nothing_fits
-  expect shown(ad.fit(Space { width: 40, height: 1 }, budget: 100_000)) == ["40: {"c".repeat(40)}"]
+  expect shown(ad.fit(Space { width: 40, height: 1 }, budget: 100_000)) == ["{"c".repeat(40)} (40)"]
 
   outcome = ad.fit(Space { width: 80, height: 1 }, count: 1 << 40, budget: 100_000)
   expect outcome is :out_of_budget([first, ..]) and first.lines[0].text == "ab".repeat(40)
@@ -100,5 +100,5 @@ test "the budget limits the time that's spent checking a long price list's versi
 test "a long detail that repeats itself is checked in good time" {
   (note, offer) = ("ab ".repeat(2_000_000), "ab ".repeat(1_000_000) + "a")
   part = sequence([field("note"), text(" - "), required_field("offer")])
-  expect best(part, largest, 1, [("note", note), ("offer", offer)]) == ["0: {note}- {offer}"]
+  expect best(part, largest, 1, [("note", note), ("offer", offer)]) == ["{note}- {offer}"]
 }

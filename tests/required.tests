@@ -3,7 +3,7 @@ import ./helpers { advert, best, plain }
 
 test "required wording wraps, but is never shortened to fit" {
   part = sequence([optional(text("Sale! "), 1), required("Terms apply.")])
-  expect best(part, 6, 2) == ["1: Terms/apply."]
+  expect best(part, 6, 2) == ["Terms / apply. (1)"]
   expect advert(part).fit(Space { width: 11, height: 1 }) == :nothing_fits
 }
 
@@ -23,11 +23,11 @@ test "copy that could leave out or change required wording is refused" {
 test "alternatives may put required wording in different places" {
   first = sequence([required("Rosa's "), text("is open. "), required("Terms apply.")])
   second = sequence([required("Terms  apply. "), required("Rosa's")])
-  expect best(choose([(first, 0), (second, 4)]), 12, 2) == ["4: Terms apply./Rosa's"]
+  expect best(choose([(first, 0), (second, 4)]), 12, 2) == ["Terms apply. / Rosa's (4)"]
 }
 
 test "a repeat of required wording may be left out" {
   name = required("Rosa's")
   expect best(sequence([name, optional(sequence([text(", only "), name]), 1)]), 9, 1)
-    == ["1: Rosa's"]
+    == ["Rosa's (1)"]
 }

@@ -9,8 +9,8 @@ const medium = TypeSize { em: 2, line_height: 3 }
 
 test "the type gets smaller if that costs less than changing the wording" {
   headline = sized([(large, 0), (medium, 2)], abbreviated("Big sale", "Sale", 3))
-  expect best(headline, 16, 4) == ["2: Big sale", "3: Sale", "5: Sale"]
-  expect best(headline, 16, 8) == ["0: Big/sale", "2: Big sale", "3: Sale", "5: Sale"]
+  expect best(headline, 16, 4) == ["Big sale (2)", "Sale (3)", "Sale (5)"]
+  expect best(headline, 16, 8) == ["Big / sale", "Big sale (2)", "Sale (3)", "Sale (5)"]
 }
 
 test "a sized part has its own lines, and the size around it comes back afterward" {

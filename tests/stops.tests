@@ -15,51 +15,48 @@ fn versions(take parts: List<Part>, detail: Str = "") -> List<Text> {
 test "an abbreviation shares its stop with the end of the sentence, and is measured that way" {
   part = sequence([address(), text(". Open")])
   details: List<(Text, Text)> = [("address", "High Street")]
-  expect best(part, 17, 1, details) == ["0: High Street. Open", "1: High St. Open"]
-  expect best(part, 13, 1, details) == ["1: High St. Open"]
+  expect best(part, 17, 1, details) == ["High Street. Open", "High St. Open (1)"]
+  expect best(part, 13, 1, details) == ["High St. Open (1)"]
   expect advert(part).fit(Space { width: 12, height: 1 }, Map.of_pairs(details)) == :nothing_fits
 }
 
 test "it does inside a detail too, where the other stops stay as typed" {
-  expect versions([address()], "High Street. Ely..")
-    == ["0: High Street. Ely..", "1: High St. Ely.."]
+  expect versions([address()], "High Street. Ely..") == ["High Street. Ely..", "High St. Ely.. (1)"]
 }
 
 test "a stop is shared across parts that are omitted or empty" {
   expect versions([abbreviated("Saturday", "Sat.", 1), optional(text(", noon"), 2), text(".")])
-    == ["0: Saturday, noon.", "1: Sat., noon.", "2: Saturday.", "3: Sat."]
-  expect versions([text("Est."), address(), text("."), text(".")]) == ["0: Est."]
+    == ["Saturday, noon.", "Sat., noon. (1)", "Saturday. (2)", "Sat. (3)"]
+  expect versions([text("Est."), address(), text("."), text(".")]) == ["Est."]
 }
 
 test "choices that are printed alike are one version" {
-  expect versions([choose([(text("Sat."), 1), (text("Sat"), 2)]), text(".")]) == ["1: Sat."]
+  expect versions([choose([(text("Sat."), 1), (text("Sat"), 2)]), text(".")]) == ["Sat. (1)"]
 }
 
 test "required wording may share its stop" {
-  expect versions([required("Rosa Ltd."), required(". Terms apply")])
-    == ["0: Rosa Ltd. Terms apply"]
-  expect versions([text("www."), required_field("address"), text(".")], ".rosa.")
-    == ["0: www.rosa."]
+  expect versions([required("Rosa Ltd."), required(". Terms apply")]) == ["Rosa Ltd. Terms apply"]
+  expect versions([text("www."), required_field("address"), text(".")], ".rosa.") == ["www.rosa."]
 }
 
 test "only one stop is shared, and no other mark is" {
-  expect versions([text("Est."), text("...")]) == ["0: Est..."]
+  expect versions([text("Est."), text("...")]) == ["Est..."]
 
   mark = each(",", "!", "…", "。")
-  expect versions([text("Est{mark}"), text(mark)]) == ["0: Est{mark}{mark}"]
+  expect versions([text("Est{mark}"), text(mark)]) == ["Est{mark}{mark}"]
 }
 
 test "a space, a line break or the edge of a sized part keeps stops apart" {
-  expect versions([text("Est."), text(" .")]) == ["0: Est. ."]
-  expect versions([text("Est."), line_break(), text(".")]) == ["0: Est./."]
+  expect versions([text("Est."), text(" .")]) == ["Est. ."]
+  expect versions([text("Est."), line_break(), text(".")]) == ["Est. / ."]
   expect best(sequence([text("Est."), sized([(plain, 0)], text(".")), text(".")]), 30, 3)
-    == ["0: Est././."]
+    == ["Est. / . / ."]
 }
 
 test "a stop that's shared takes no room, even in a space that's otherwise full" {
-  expect best(sequence([text("Est."), text(".")]), 4, 1) == ["0: Est."]
+  expect best(sequence([text("Est."), text(".")]), 4, 1) == ["Est."]
 }
 
 test "there may be a trillion ways to share one stop" {
-  expect versions([text("Est.")] + List.filled(40, optional(text("."), 1))) == ["0: Est."]
+  expect versions([text("Est.")] + List.filled(40, optional(text("."), 1))) == ["Est."]
 }

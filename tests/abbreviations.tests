@@ -1,7 +1,7 @@
 import copyfit {
   Abbreviation, BlankAbbreviation, MissingGlyph, field, required_field, sequence, text,
 }
-import ./helpers { advert, best }
+import ./helpers { advert, best, listed }
 
 const approved: List<Abbreviation> = [
   Abbreviation { full: "Saint", short: "St", penalty: 1 },
@@ -41,4 +41,11 @@ test "an abbreviation that can't be used is refused when the copy is compiled" {
 
   unprintable = Abbreviation { full: "Road", short: "\u{7}", penalty: 1 }
   expect advert(field("address", [unprintable])) fails MissingGlyph { .. }
+}
+
+test "abbreviations go by spelling alone" {
+  address = field("detail", [Abbreviation { full: "Street", short: "St", penalty: 1 }])
+  missed = each("HIGH STREET", "High Street,Leeds", "High\u{a0}Street")
+  expect listed(address, 30, missed) == [missed]
+  expect listed(address, 30, "Street, Somerset") == ["Street, Somerset", "St, Somerset (1)"]
 }

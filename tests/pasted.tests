@@ -1,7 +1,7 @@
 // Details are pasted from other programs, which leave characters in them that nobody can see.
 import copyfit {
-  Abbreviation, MissingDetail, MissingGlyph, breakable, field, required, required_field, sequence,
-  text,
+  Abbreviation, MissingDetail, MissingGlyph, Part, breakable, capitals, field, line_break, required,
+  required_field, sequence, text,
 }
 import ./helpers { listed }
 
@@ -58,4 +58,23 @@ test "head office's own wording isn't cleaned" {
   expect listed(town, 30, "Town") == ["Town", "{wording} (1)"]
   expect listed(text("a\u{b}b"), 30) fails MissingGlyph { char: '\u{b}' }
   expect listed(required("\u{202a}a"), 30) fails MissingGlyph { char: '\u{202a}' }
+}
+
+fn road() -> Part {
+  field("detail", [Abbreviation { full: "Road", short: "Rd.", penalty: 1 }])
+}
+
+test "a pasted detail in capitals is shortened and broken, and shares its full stop" {
+  part = sequence([each(breakable(capitals(road())), capitals(breakable(road()))), text(". Leeds")])
+  expect listed(part, 10, "\u{202a}Ross\u{2010}on\u{2010}Wye\u{b}Ro\u{ad}ad\u{202c}")
+    == ["ROSS-ON- ~ WYE ROAD. / Leeds", "ROSS-ON- ~ WYE RD. / Leeds (1)"]
+}
+
+test "a pasted detail is shortened both in and out of capitals" {
+  expect listed(sequence([capitals(road()), line_break(), road()]), 30, "Mill Ro\u{ad}ad") == [
+    "MILL ROAD / Mill Road",
+    "MILL ROAD / Mill Rd. (1)",
+    "MILL RD. / Mill Road (1)",
+    "MILL RD. / Mill Rd. (2)",
+  ]
 }

@@ -2,7 +2,7 @@
 import ./part { Penalty }
 import ./pasted { cleaned }
 import ./stops { join_onto }
-import ./words { looks_blank, single_spaced }
+import ./words { cut_word, looks_blank, single_spaced, white_space }
 
 // `full` is one or more whole words, and its case has to match.
 pub data Abbreviation { full: Text, short: Text, penalty: Penalty }
@@ -17,8 +17,8 @@ BlankAbbreviation is Shown {
   }
 }
 
-// Returns the abbreviation with its spaces as they are in a field's value. The full wording has to
-// match one, so it's cleaned too.
+// Returns the abbreviation with one space between its words. The full wording has to match a
+// detail, so it's cleaned too.
 pub fn tidied(abbreviation: Abbreviation) -> Abbreviation fails BlankAbbreviation {
   full = single_spaced(cleaned(abbreviation.full))
   short = single_spaced(abbreviation.short)
@@ -35,10 +35,27 @@ const closing_marks = ascii_set(",.;:!?)")
 // word.
 pub fn shorten(text: Str, abbreviation: Abbreviation) -> Shortening? {
   Abbreviation { full, short, penalty } = abbreviation
-  (marks, _) = (try text.strip_prefix(full)).cut(' ')
+  (marks, _) = cut_word(try after_wording(text, full))
   if not marks.bytes.all(byte => closing_marks.has(byte)) { return none }
 
   var shortened = copy short
   join_onto(edit shortened, marks)
   Shortening { word_count: full.words().count(), text: shortened, penalty }
+}
+
+// Returns the rest of a text that starts with this wording, in which a space matches any gap.
+inline fn after_wording(text: Str, wording: Str) -> Str? {
+  var at = 0
+  for byte in wording.bytes {
+    end = if byte == ' ' {
+      text.bytes.skip(at, white_space)
+    } else {
+      at + Int(text.get(at) == byte)
+    }
+
+    if end == at { return none }
+    at = end
+  }
+
+  text[at..]
 }

@@ -1,15 +1,15 @@
 // Fills in an advertisement's fields with one coordinator's details. Just before a search, the code
 // is copied, with each call replaced by the instructions that set its field. Only then is it known
 // where lines may end, and which full stops can meet.
-import ./abbreviation { Abbreviation, shorten }
+import ./abbreviation { Abbreviation, Shortening, shorten }
 import ./breaks { apply_marks }
-import ./bytecode { Address, Code, Edge, Op, Program }
+import ./bytecode { Address, Code, Edge, Field, Op, Program }
 import ./font { Font, MissingGlyph }
-import ./letters { capitals_of }
+import ./letters { as_printed }
 import ./part { Penalty }
 import ./pasted { cleaned }
 import ./stops { share_stops }
-import ./words { Run, single_spaced }
+import ./words { Run, Words, cut_word }
 
 // Each field's value, by its name.
 pub type Details = Map<Text, Text>
@@ -23,7 +23,7 @@ MissingDetail is Shown {
 }
 
 // Every use of a detail starts here, so that none sees it before it's been cleaned.
-pub fn value_of(details: Details, name: Str) -> Text fails MissingDetail {
+pub fn detail_for(details: Details, name: Str) -> Text fails MissingDetail {
   cleaned(details.get(name) else fail MissingDetail { name })
 }
 
@@ -33,19 +33,12 @@ pub fn filled_in(program: Program, details: Details) -> Code fails MissingDetail
 
   var code = Code { words: program.code.words, nests: program.code.nests }
   code.ops.reserve(program.code.ops.size + 16)
-  var values = List<Run>()
+  var values = List<Value>()
   values.reserve(program.fields.size)
   for field in program.fields {
-    invariant code.ops.is_empty() and every run in values { code.words.has(run) }
+    invariant code.ops.is_empty() and every value in values { code.words.has(value.run) }
 
-    typed = value_of(details, field.name)
-    values.push(
-      if field.in_capitals {
-        code.words.add(capitals_of(typed), program.font)
-      } else {
-        code.words.add(typed, program.font)
-      }
-    )
+    values.push(Value.new(field, detail_for(details, field.name), edit code.words, program.font))
   }
 
   // Where each of the program's instructions has gone.
@@ -55,16 +48,9 @@ pub fn filled_in(program: Program, details: Details) -> Code fails MissingDetail
 
     next = moved[op.next.to]
     if op.action is :call {
-      value = Run { ..values[op.operand], is_joined: op.run.is_joined, ends_word: false }
-      field = program.fields.key_at(op.operand)
-      typed: Text? = if field.in_capitals {
-        single_spaced(value_of(details, field.name))
-      } else {
-        none
-      }
-
       first = code.ops.size
-      moved[address] = add_value(edit code, value, typed, field.abbreviations, program.font, next)
+      moved[address] =
+        add_value(edit code, values[op.operand], op.run.is_joined, program.font, next)
       for added in first..code.ops.size { code.ops[added].marks = op.marks }
     } else {
       moved[address] = u32(code.ops.size)
@@ -80,21 +66,50 @@ pub fn filled_in(program: Program, details: Details) -> Code fails MissingDetail
   code
 }
 
-// A shorter way to write a value's words from `first` up to `end`.
-type Detour { first: Size, end: Size, run: Run, penalty: Penalty }
+// A detail as one field prints it, and each way in which that field may shorten it.
+type Value { run: Run, detours: List<Detour> }
+
+// What may be printed for a value's words from `first` up to `end`, counting from its first.
+type Detour { first: Size, end: Size, text: Text, penalty: Penalty }
+
+// Abbreviations match the detail as it was typed. Capitals never add or remove a gap, so its words
+// have the same numbers once they're printed.
+fn Value.new(field: Field, take detail: Text, edit words: Words, font: Font) -> Value
+    fails MissingGlyph {
+  detours = find_detours(detail, field.abbreviations)
+  Value { run: words.add(as_printed(detail, field.in_capitals), font), detours }
+}
+
+// Returns each way to shorten a detail, in the order of its words and then of the abbreviations.
+fn find_detours(detail: Str, abbreviations: [Abbreviation]) -> List<Detour> {
+  if abbreviations.is_empty() { return [] }
+
+  var detours = List<Detour>(), first = 0, rest = detail.trim_start()
+  while not rest.is_empty() {
+    decreases rest.size
+
+    for abbreviation in abbreviations {
+      Shortening { word_count, text, penalty } = shorten(rest, abbreviation) else continue
+      detours.push(Detour { first, end: first + word_count, text, penalty })
+    }
+
+    (first, rest) = (first + 1, cut_word(rest).1)
+  }
+
+  detours
+}
 
 // Adds the instructions that set a value and then go to `after`, and returns where they start.
-// There's a choice at each word where abbreviations start. Each of those goes on to the first word
-// that it doesn't replace, so they may overlap.
+// There's a choice at each word where detours start. Each of those goes on to the first word that
+// it doesn't replace, so they may overlap.
 fn add_value(
   edit code: Code,
-  value: Run,
-  typed: Str?,
-  abbreviations: [Abbreviation],
+  value: Value,
+  starts_joined: Bool,
   font: Font,
   after: Address,
 ) -> Address fails MissingGlyph {
-  proved require code.is_well_formed() and code.words.has(value)
+  proved require code.is_well_formed() and code.words.has(value.run)
   claim if succeeds { code.is_well_formed() }
   claim if succeeds {
     every run: Run {
@@ -102,75 +117,40 @@ fn add_value(
     }
   }
 
-  detours = find_detours(edit code, value, typed, abbreviations, font)
-  if detours.is_empty() { return code.add(Op { ..Op.jump_to(after), run: value }) }
+  whole = Run { ..value.run, is_joined: starts_joined, ends_word: false }
+  detours = value.detours
+  if detours.is_empty() { return code.add(Op { ..Op.jump_to(after), run: whole }) }
 
-  // An instruction starts at each word that a detour goes on to. These count from the value's
-  // first.
-  start = Int(value.first)
-  var entries = List<Address?>.filled(Int(value.end) - start + 1, none)
-  for detour in detours { entries[detour.end - start] = after }
+  // An instruction starts at each word that a detour goes on to.
+  (start, word_count) = (Int(whole.first), Int(whole.end - whole.first))
+  var entries = List<Address?>.filled(word_count + 1, none)
+  for detour in detours { entries[detour.end] = after }
 
   // `op` is to set the words up to `end`, and then act.
-  var op = Op.jump_to(after), end = Int(value.end), detours_left = detours.size
-  for word in reverse start..Int(value.end) {
-    is_joined = word == start and value.is_joined
+  var op = Op.jump_to(after), end = word_count, detours_left = detours.size
+  for word in reverse 0..word_count {
+    is_joined = word == 0 and whole.is_joined
     first_detour = detours[..detours_left].partition_point(detour => detour.first < word)
     if first_detour < detours_left {
-      full = code.add(Op { ..op, run: Run { ..code.words.run(word, end), is_joined } })
-      var alternatives: List<Edge> = [Edge { to: full }]
+      run = Run { ..code.words.run(start + word, start + end), is_joined }
+      var alternatives: List<Edge> = [Edge { to: code.add(Op { ..op, run }) }]
       for detour in detours[first_detour..detours_left] {
-        next = entries[detour.end - start] else panic("the word was marked as an entry")
-        short = code.add(Op { ..Op.jump_to(next), run: Run { ..detour.run, is_joined } })
-        alternatives.push(Edge { to: short, penalty: detour.penalty })
+        next = entries[detour.end] else panic("the word was marked as an entry")
+        short = Run { ..code.words.add(detour.text, font), is_joined }
+        to = code.add(Op { ..Op.jump_to(next), run: short })
+        alternatives.push(Edge { to, penalty: detour.penalty })
       }
 
       (op, end, detours_left) = (code.choice(alternatives).0, word, first_detour)
     }
 
-    if word == start or entries[word - start] is not none {
-      entry = code.add(Op { ..op, run: Run { ..code.words.run(word, end), is_joined } })
-      entries[word - start] = entry
+    if word == 0 or entries[word] is not none {
+      run = Run { ..code.words.run(start + word, start + end), is_joined }
+      entry = code.add(Op { ..op, run })
+      entries[word] = entry
       (op, end) = (Op.jump_to(entry), word)
     }
   }
 
   op.next.to
-}
-
-// Returns each way to shorten the value, in the order of its words and then of the abbreviations.
-// If the value has been put in capitals, they match `typed`, which has its words as they were.
-fn find_detours(
-  edit code: Code,
-  value: Run,
-  typed: Str?,
-  abbreviations: [Abbreviation],
-  font: Font,
-) -> List<Detour> fails MissingGlyph {
-  claim code.ops == old code.ops and every run: Run {
-    if (old code).words.has(run) { code.words.has(run) }
-  }
-
-  claim if succeeds {
-    every detour in result { code.words.has(detour.run) }
-  }
-
-  var detours = List<Detour>(), typed_rest = typed
-  for first in Int(value.first)..Int(value.end) {
-    for abbreviation in abbreviations {
-      rest = typed_rest else code.words.spelling(first, value.end)
-      shortening = shorten(rest, abbreviation) else continue
-      run = code.words.add(shortening.text, font)
-      detours.push(Detour {
-        first,
-        end: first + shortening.word_count,
-        run,
-        penalty: shortening.penalty,
-      })
-    }
-
-    if typed_rest is some(rest) { typed_rest = rest.cut(' ').1 }
-  }
-
-  detours
 }

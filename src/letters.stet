@@ -47,6 +47,11 @@ pub fn capitals_of(text: Str) -> Text {
   text.split_text(micro_sign).map(piece => unicode.upper(piece)).join(micro_sign)
 }
 
+// Returns text, a detail or a short form as it's printed inside a `capitals` mark, or outside any.
+pub fn as_printed(take text: Text, in_capitals: Bool) -> Text {
+  if in_capitals { capitals_of(text) } else { text }
+}
+
 // The first and last characters of a text, once it's been put in capitals.
 pub fn first_in_capitals(text: Str) -> Char? { (try capitals_of(text).decode_char(0)).0 }
 pub fn last_in_capitals(text: Str) -> Char? { last_char(capitals_of(text)) }

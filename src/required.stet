@@ -1,5 +1,5 @@
 // Makes sure, before any search, that no way of making the choices leaves out required wording.
-import ./details { Details, MissingDetail, value_of }
+import ./details { Details, MissingDetail, detail_for }
 import ./draft { Picks, Piece, draft, draft_of_first }
 import ./layout { TypeSize }
 import ./part { Part }
@@ -89,7 +89,7 @@ pub fn spelled_out(required: [Wording], details: Details) -> List<Text> fails Mi
   required.map(wording => match wording {
     :text(text) => text
     :field(name) => {
-      value = value_of(details, name)
+      value = detail_for(details, name)
       if looks_blank(value) { fail MissingDetail { name } }
       single_spaced(value)
     }

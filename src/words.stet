@@ -58,6 +58,7 @@ pub fn Words.add(edit self, text: Str, font: Font) -> Run fails MissingGlyph {
   claim @gap_width == old @gap_width
 
   first = @list.size
+  @text.reserve(text.size + 1)
   for spelling in text.words() { @push(spelling, font) }
 
   Run {
@@ -109,6 +110,14 @@ pub fn Words.spelling(self, first: Int, end: Int) -> Str {
 
 // Returns the text as it would be set on one line: its words, with one space between them.
 pub fn single_spaced(text: Str) -> Text { text.words().list().join(" ") }
+
+pub const white_space = ascii_set_where(byte => byte.is_space())
+
+// Returns the text up to its first gap, and from the word after that.
+pub inline fn cut_word(text: Str) -> (Str, Str) {
+  end = text.find_in(white_space) else text.size
+  (text[..end], text[end..].trim_start())
+}
 
 // Whether a reader would see nothing of a text.
 pub fn looks_blank(text: Str) -> Bool {

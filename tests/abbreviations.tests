@@ -24,6 +24,13 @@ test "an abbreviation matches whole words, and keeps their punctuation" {
     == ["Roadside Road, Saint's Toll-Road road!", "Roadside Rd, Saint's Toll-Road road! (2)"]
 }
 
+test "its words may have any white space between them, but they need some" {
+  gap = each("  ", "\t", "\r\n", "\u{b}", "\u{c}", " \u{ad} ")
+  expect addresses("{gap}Newcastle{gap}upon{gap}Tyne,{gap}NE1{gap}")
+    == ["Newcastle upon Tyne, NE1!", "Newcastle on Tyne, NE1! (4)", "Newcastle, NE1! (4)"]
+  expect addresses("Newcastleupon Tyne Newcastle") == ["Newcastleupon Tyne Newcastle!"]
+}
+
 test "abbreviations may overlap, and a tie goes to the one that keeps the earlier word" {
   expect addresses("Newcastle upon Tyne")
     == ["Newcastle upon Tyne!", "Newcastle on Tyne! (4)", "Newcastle! (4)"]

@@ -1,4 +1,5 @@
 // The ways in which head office lets a coordinator's details be shortened.
+import ./letters { as_printed }
 import ./part { Penalty }
 import ./pasted { cleaned }
 import ./stops { join_onto }
@@ -18,12 +19,13 @@ BlankAbbreviation is Shown {
 }
 
 // Returns the abbreviation with one space between its words. The full wording has to match a
-// detail, so it's cleaned too.
-pub fn tidied(abbreviation: Abbreviation) -> Abbreviation fails BlankAbbreviation {
+// detail, so it's cleaned too, and the short form is as it's printed.
+pub fn tidied(abbreviation: Abbreviation, in_capitals: Bool) -> Abbreviation
+    fails BlankAbbreviation {
   full = single_spaced(cleaned(abbreviation.full))
   short = single_spaced(abbreviation.short)
   if looks_blank(full) or looks_blank(short) { fail BlankAbbreviation { abbreviation } }
-  Abbreviation { full, short, penalty: abbreviation.penalty }
+  Abbreviation { full, short: as_printed(short, in_capitals), penalty: abbreviation.penalty }
 }
 
 // Another way to write the next few words of a value.

@@ -4,7 +4,6 @@ import ./check { fits_across, fits_in }
 import ./draft { Picks, Piece, draft, draft_of_first }
 import ./font { Font, MissingGlyph }
 import ./layout { Space, TypeSize }
-import ./letters { capitals_of }
 import ./part { Part, Penalty }
 import ./version { Line }
 
@@ -58,8 +57,7 @@ fn covered(part: Part, font: Font, unit: Area, in_capitals: Bool = false) -> Are
   }
 
   match part {
-    :text(text) if in_capitals => covered_by_text(capitals_of(text), font, unit)
-    :text(text) | :required(text) => covered_by_text(text, font, unit)
+    :text(_) | :required(_) => covered_by_text(part.printed(in_capitals), font, unit)
     :field(_, _) | :required_field(_) | :line_break => Area {}
     :sequence(parts) => {
       var total = Area {}
@@ -115,7 +113,9 @@ fn covered_by_text(text: Str, font: Font, unit: Area) -> Area fails MissingGlyph
 fn measure_words(text: Str, font: Font) -> Int fails MissingGlyph {
   claim if succeeds { result == words_width(text, font) }
 
-  text.words().list().sum(word => font.measure(word))
+  var width = 0
+  for word in text.words() { width += font.measure(word) }
+  width
 }
 
 fn among(alternatives: [(Area, Penalty)]) -> Area {

@@ -4,7 +4,6 @@ import ./area { Area, is_least }
 import ./bytecode { Address, Code, Edge, Field, Marks, Op, Program, Scope, Setting }
 import ./font { Font, MissingGlyph }
 import ./layout { TypeSize }
-import ./letters { capitals_of }
 import ./nesting { Nesting }
 import ./part { Part, Penalty }
 import ./stops { join_onto }
@@ -49,8 +48,7 @@ pub fn compile(part: Part, font: Font, size: TypeSize) -> Program {
 fn validate(part: Part, font: Font, in_capitals: Bool, edit fields: Set<Field>)
     fails BlankAbbreviation | EmptyChoice | MissingGlyph {
   match part {
-    :text(text) if in_capitals => check_glyphs(capitals_of(text), font)
-    :text(text) | :required(text) => check_glyphs(text, font)
+    :text(_) | :required(_) => check_glyphs(part.printed(in_capitals), font)
     :required_field(name) => fields.add(Field { name })
     :field(name, approved) => {
       field = tidy_field(name, approved, in_capitals)
@@ -80,11 +78,7 @@ fn check_glyphs(text: Str, font: Font) fails MissingGlyph {
 
 fn tidy_field(name: Str, approved: [Abbreviation], in_capitals: Bool) -> Field
     fails BlankAbbreviation {
-  var abbreviations = approved.map(abbreviation => tidied(abbreviation))
-  if in_capitals {
-    for edit abbreviation in abbreviations { abbreviation.short = capitals_of(abbreviation.short) }
-  }
-
+  abbreviations = approved.map(abbreviation => tidied(abbreviation, in_capitals))
   Field { name, abbreviations, in_capitals }
 }
 
@@ -105,8 +99,7 @@ type Compiler {
 // which the edge that leads to it has to charge.
 fn Compiler.emit(edit self, part: Part) -> Size fails BlankAbbreviation | MissingGlyph {
   match part {
-    :text(text) if @in_capitals => @texts.push(capitals_of(text))
-    :text(text) | :required(text) => @texts.push(text)
+    :text(_) | :required(_) => @texts.push(part.printed(@in_capitals))
     :required_field(name) => @call(Field { name })
     :field(name, approved) => @call(tidy_field(name, approved, @in_capitals))
     :line_break => @end_line()
@@ -172,7 +165,7 @@ fn Compiler.emit(edit self, part: Part) -> Size fails BlankAbbreviation | Missin
 
 // Adds the instruction that's in hand, and returns its address. What comes before it jumps there.
 fn Compiler.seal(edit self) -> Address fails MissingGlyph {
-  var wording = ""
+  var wording = @texts.pop() else ""
   for text in reverse @texts { join_onto(edit wording, text) }
   @op.run = @program.code.words.add(wording, @program.font)
   if not @op.run.is_empty() { @nesting.note_wording() }

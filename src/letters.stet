@@ -6,7 +6,7 @@ fn is_letter(char: Char) -> Bool {
   unicode.category(char) is :uppercase_letter | :lowercase_letter | :titlecase_letter
 }
 
-pub fn is_letter_or_digit(char: Char) -> Bool {
+fn is_letter_or_digit(char: Char) -> Bool {
   is_letter(char) or unicode.category(char) is :decimal_number
 }
 
@@ -51,10 +51,6 @@ pub fn capitals_of(text: Str) -> Text {
 pub fn as_printed(take text: Text, in_capitals: Bool) -> Text {
   if in_capitals { capitals_of(text) } else { text }
 }
-
-// The first and last characters of a text, once it's been put in capitals.
-pub fn first_in_capitals(text: Str) -> Char? { (try capitals_of(text).decode_char(0)).0 }
-pub fn last_in_capitals(text: Str) -> Char? { last_char(capitals_of(text)) }
 
 // Whether there's a letter or a digit on each side of this place in a text.
 pub fn is_mid_word(text: [u8], at: Int) -> Bool {

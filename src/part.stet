@@ -1,6 +1,7 @@
 // An advertisement's copy as head office describes it, before it's compiled.
 import ./abbreviation { Abbreviation }
 import ./layout { TypeSize }
+import ./letters { as_printed }
 
 // The limit keeps a branch's total within an Int, whatever the budget.
 pub type Penalty = Int where 0 <= it <= 1_000_000_000
@@ -17,3 +18,13 @@ pub type Part =
   | breakable(Part)
   | kept_together(Part)
   | capitals(Part)
+
+// Returns the part's own wording as it's printed, which leaves out any detail or inner part.
+// Required wording has to be unchanged, so capitals don't reach it.
+pub fn Part.printed(self, in_capitals: Bool) -> Text {
+  match self {
+    :text(text) => as_printed(text, in_capitals)
+    :required(text) => text
+    else => ""
+  }
+}

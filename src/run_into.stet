@@ -4,10 +4,7 @@ part proofs/run_into
 
 import ./draft { Picks, Piece, draft, draft_of_first }
 import ./layout { TypeSize }
-import ./letters {
-  begins_with_letter_or_digit, ends_with_letter_or_digit, first_in_capitals, is_letter_or_digit,
-  last_in_capitals,
-}
+import ./letters { begins_with_letter_or_digit, ends_with_letter_or_digit }
 import ./part { Part, Penalty }
 import ./required { Wording, is_marked_as }
 import ./words { single_spaced }
@@ -38,19 +35,22 @@ pub fn check(part: Part) fails RunInto {
 
   prove every wording: Wording {
     every pieces: List<Piece> {
-      has_clash(wording, :line_break, pieces) == is_run_into(wording, pieces)
+      has_clash(wording, :clear, pieces) == is_run_into(wording, pieces)
     }
   } by {
     a_clash_is_a_run_into(wording, pieces)
   }
 
-  _ = riskiest_end(part, :line_break, in_capitals: false)
+  _ = riskiest_end(part, :clear, in_capitals: false)
 }
 
-// Checks a part that follows the piece `before`. Of the pieces that may then be the last to have
-// printed anything, it returns one with the greatest risk. What can follow that can follow them
-// all.
-fn riskiest_end(part: Part, before: Part, in_capitals: Bool) -> read Part fails RunInto {
+// How the wording so far ends. It's `in_word` if its last character is a letter or a digit, and
+// then this has the piece that printed it.
+type End = clear | in_word(read Part)
+
+// Checks a part that follows the end `before`. Of the ways in which the wording may then end, it
+// returns one with the greatest risk. What can follow that can follow them all.
+fn riskiest_end(part: Part, before: End, in_capitals: Bool) -> End fails RunInto {
   claim if succeeds {
     every size: TypeSize {
       every picks: Picks {
@@ -69,7 +69,7 @@ fn riskiest_end(part: Part, before: Part, in_capitals: Bool) -> read Part fails 
 
   match part {
     :sequence(parts) => {
-      var last: read Part = before
+      var last = before
       for done, inner in parts {
         invariant every size: TypeSize {
           every picks: Picks {
@@ -88,7 +88,7 @@ fn riskiest_end(part: Part, before: Part, in_capitals: Bool) -> read Part fails 
       last
     }
     :choice(alternatives) => {
-      var riskiest: read Part = before
+      var riskiest = before
       for i, (inner, _) in alternatives {
         invariant every size: TypeSize {
           every picks: Picks {
@@ -113,44 +113,30 @@ fn riskiest_end(part: Part, before: Part, in_capitals: Bool) -> read Part fails 
     }
     :sized(sizes, inner) => {
       proof a_sized_part_stands_apart(part, sizes, inner, before, in_capitals)
-      _ = riskiest_end(inner, edge, in_capitals)
-      edge
+      _ = riskiest_end(inner, :clear, in_capitals)
+      :clear
     }
     :breakable(inner) | :kept_together(inner) => riskiest_end(inner, before, in_capitals)
     :capitals(inner) => riskiest_end(inner, before, in_capitals: true)
     :text(text) | :required(text) if text.is_empty() => before
     :text(_) | :required(_) | :field(_, _) | :required_field(_) | :line_break => {
-      if ends_in_word(before, in_capitals: false) and begins_in_word(part, in_capitals) {
-        if (as_required(before) else as_required(part)) is some(wording) {
+      printed = part.printed(in_capitals)
+      if before is :in_word(neighbor) and begins_in_word(part, printed) {
+        if (as_required(neighbor) else as_required(part)) is some(wording) {
           fail RunInto { wording }
         }
       }
 
-      as_neighbor(part, in_capitals)
+      if ends_in_word(part, printed) { :in_word(part) } else { :clear }
     }
   }
 }
 
-const edge: Part = :line_break
-const letter: Part = :text("A")
-
-// What follows a text in capitals may be outside the mark, so it's given a piece that needs no mark
-// to end the same way.
-fn as_neighbor(part: Part, in_capitals: Bool) -> read Part {
-  if not (in_capitals and part is :text(_)) { return part }
-  if ends_in_word(part, in_capitals) { letter } else { edge }
-}
-
-// Anything may follow a piece with a risk of 0. A letter may follow one with 1, unless that letter
+// Anything may follow an end with a risk of 0. A letter may follow one with 1, unless that letter
 // is required, and no letter may follow one with 2.
-fn risk(piece: Part) -> Int {
-  if not ends_in_word(piece, in_capitals: false) {
-    0
-  } else if piece is :required(_) | :required_field(_) {
-    2
-  } else {
-    1
-  }
+fn risk(end: End) -> Int {
+  :in_word(piece) = end else return 0
+  if piece is :required(_) | :required_field(_) { 2 } else { 1 }
 }
 
 fn as_required(piece: Part) -> Wording? {
@@ -164,20 +150,12 @@ fn as_required(piece: Part) -> Wording? {
 }
 
 // Details aren't known yet, so a field counts as beginning and ending with a letter.
-fn begins_in_word(part: Part, in_capitals: Bool) -> Bool {
-  match part {
-    :text(text) if in_capitals => first_in_capitals(text) is some(char) and is_letter_or_digit(char)
-    :text(text) | :required(text) => begins_with_letter_or_digit(text)
-    else => part is :field(_, _) | :required_field(_)
-  }
+fn begins_in_word(piece: Part, printed: Str) -> Bool {
+  piece is :field(_, _) | :required_field(_) or begins_with_letter_or_digit(printed)
 }
 
-fn ends_in_word(part: Part, in_capitals: Bool) -> Bool {
-  match part {
-    :text(text) if in_capitals => last_in_capitals(text) is some(char) and is_letter_or_digit(char)
-    :text(text) | :required(text) => ends_with_letter_or_digit(text)
-    else => part is :field(_, _) | :required_field(_)
-  }
+fn ends_in_word(piece: Part, printed: Str) -> Bool {
+  piece is :field(_, _) | :required_field(_) or ends_with_letter_or_digit(printed)
 }
 
 spec fn is_empty(part: Part) -> Bool { (part is :text(text) | :required(text)) and text.size == 0 }
@@ -185,8 +163,8 @@ spec fn is_empty(part: Part) -> Bool { (part is :text(text) | :required(text)) a
 // Whether two of a draft's pieces meet in letters or digits, with only empty ones between them.
 spec fn run_together(pieces: [Piece], first: Int, second: Int) -> Bool {
   0 <= first < second < pieces.size
-    and ends_in_word(pieces[first].part, pieces[first].in_capitals)
-    and begins_in_word(pieces[second].part, pieces[second].in_capitals)
+    and ends_in_word(pieces[first].part, pieces[first].printed())
+    and begins_in_word(pieces[second].part, pieces[second].printed())
     and every between in first + 1..second { is_empty(pieces[between].part) }
 }
 

@@ -1,32 +1,29 @@
 // Why one pass over the copy finds required wording that's run into, just if some draft has any.
 part of run_into
 
-// What `as_neighbor` returns. That builds a text, so a proof can't suppose that it does return.
-spec fn stand_in(piece: Piece) -> Part {
-  if not (piece.in_capitals and piece.part is :text(_)) { return piece.part }
-  if ends_in_word(piece.part, in_capitals: true) { letter } else { edge }
+spec fn end_of(piece: Piece) -> End {
+  if ends_in_word(piece.part, piece.printed()) { :in_word(piece.part) } else { :clear }
 }
 
-// The last piece that isn't empty, if these follow `before`.
-spec fn last_of(before: Part, pieces: [Piece]) -> Part {
+// The end of the last piece that isn't empty, if these follow `before`.
+spec fn last_of(before: End, pieces: [Piece]) -> End {
   last = pieces.last() else return before
-  if is_empty(last.part) { last_of(before, pieces[..pieces.size - 1]) } else { stand_in(last) }
+  if is_empty(last.part) { last_of(before, pieces[..pieces.size - 1]) } else { end_of(last) }
 }
 
 // Whether the wording is run into, if these follow `before`.
-spec fn has_clash(wording: Wording, before: Part, pieces: [Piece]) -> Bool {
+spec fn has_clash(wording: Wording, before: End, pieces: [Piece]) -> Bool {
   last = pieces.last() else return false
   earlier = pieces[..pieces.size - 1]
-  neighbor = last_of(before, earlier)
   has_clash(wording, before, earlier)
-    or (ends_in_word(neighbor, in_capitals: false)
-      and begins_in_word(last.part, last.in_capitals)
+    or (last_of(before, earlier) is :in_word(neighbor)
+      and begins_in_word(last.part, last.printed())
       and (is_marked_as(neighbor, wording) or is_marked_as(last.part, wording)))
 }
 
 // Whether the pieces may follow any that's no riskier than `before`, and end no riskier than `end`.
-spec fn is_covered(pieces: [Piece], before: Part, end: Part) -> Bool {
-  every other: Part {
+spec fn is_covered(pieces: [Piece], before: End, end: End) -> Bool {
+  every other: End {
     if risk(other) <= risk(before) {
       risk(last_of(other, pieces)) <= risk(end)
         and every wording: Wording { not has_clash(wording, other, pieces) }
@@ -37,16 +34,14 @@ spec fn is_covered(pieces: [Piece], before: Part, end: Part) -> Bool {
 proof fn a_clash_is_a_run_into(wording: Wording, pieces: [Piece]) {
   decreases pieces.size
 
-  claim has_clash(wording, :line_break, pieces) == is_run_into(wording, pieces)
+  claim has_clash(wording, :clear, pieces) == is_run_into(wording, pieces)
 
   if pieces.size > 0 {
     earlier = pieces[..pieces.size - 1]
     a_clash_is_a_run_into(wording, earlier)
     only_empty_pieces_follow_the_last(earlier)
-    prove ends_in_word(letter, in_capitals: false)
     spec last = pieces[earlier.size]
-    prove (ends_in_word(last_of(:line_break, earlier), in_capitals: false)
-        and begins_in_word(last.part, last.in_capitals))
+    prove (last_of(:clear, earlier) is :in_word(_) and begins_in_word(last.part, last.printed()))
       == run_together(pieces, last_at(earlier), earlier.size)
   }
 }
@@ -64,15 +59,15 @@ proof fn only_empty_pieces_follow_the_last(pieces: [Piece]) {
   claim -1 <= at < pieces.size
     and every later in at + 1..pieces.size { is_empty(pieces[later].part) }
   claim if at < 0 {
-    last_of(:line_break, pieces) is :line_break
+    last_of(:clear, pieces) is :clear
   } else {
-    last_of(:line_break, pieces) == stand_in(pieces[at]) and not is_empty(pieces[at].part)
+    last_of(:clear, pieces) == end_of(pieces[at]) and not is_empty(pieces[at].part)
   }
 
   if pieces.size > 0 { only_empty_pieces_follow_the_last(pieces[..pieces.size - 1]) }
 }
 
-spec fn may_end(part: Part, size: TypeSize, before: Part, end: Part, in_capitals: Bool) -> Bool {
+spec fn may_end(part: Part, size: TypeSize, before: End, end: End, in_capitals: Bool) -> Bool {
   any picks: Picks {
     last_of(before, draft(part, picks, size, in_capitals)) == end
   }
@@ -82,8 +77,8 @@ spec fn may_end_first(
   parts: [Part],
   count: Int,
   size: TypeSize,
-  before: Part,
-  end: Part,
+  before: End,
+  end: End,
   in_capitals: Bool,
 ) -> Bool {
   any picks: Picks {
@@ -94,7 +89,7 @@ spec fn may_end_first(
 spec fn may_clash(
   part: Part,
   size: TypeSize,
-  before: Part,
+  before: End,
   wording: Wording,
   in_capitals: Bool,
 ) -> Bool {
@@ -103,7 +98,7 @@ spec fn may_clash(
   }
 }
 
-proof fn pieces_join(before: Part, first: [Piece], second: [Piece]) {
+proof fn pieces_join(before: End, first: [Piece], second: [Piece]) {
   spec middle = last_of(before, first)
 
   decreases second.size
@@ -122,15 +117,15 @@ proof fn a_part_carries_on(
   part: Part,
   parts: [Part],
   done: Int,
-  before: Part,
-  last: Part,
+  before: End,
+  last: End,
   in_capitals: Bool,
 ) {
   require part is :sequence(own) and own == parts and 0 <= done < parts.size
 
   claim every size: TypeSize {
     every picks: Picks {
-      every end: Part {
+      every end: End {
         if is_covered(draft_of_first(parts, done, picks, size, in_capitals), before, last)
             and is_covered(draft(parts[done], picks.at(done), size, in_capitals), last, end) {
           is_covered(draft_of_first(parts, done + 1, picks, size, in_capitals), before, end)
@@ -182,12 +177,12 @@ proof fn a_part_carries_on(
   }
 }
 
-proof fn covers_join(first: [Piece], second: [Piece], before: Part, middle: Part, end: Part) {
+proof fn covers_join(first: [Piece], second: [Piece], before: End, middle: End, end: End) {
   require is_covered(first, before, middle) and is_covered(second, middle, end)
 
   claim is_covered(first + second, before, end)
 
-  prove every other: Part {
+  prove every other: End {
     if risk(other) <= risk(before) {
       risk(last_of(other, first + second)) <= risk(end)
         and every wording: Wording { not has_clash(wording, other, first + second) }
@@ -220,7 +215,7 @@ proof fn a_clash_lasts(
   count: Int,
   picks: Picks,
   size: TypeSize,
-  before: Part,
+  before: End,
   in_capitals: Bool,
 ) {
   require 0 <= count <= parts.size
@@ -246,7 +241,7 @@ proof fn an_alternative_may_be_taken(
   part: Part,
   alternatives: [(Part, Penalty)],
   number: Int,
-  before: Part,
+  before: End,
   in_capitals: Bool,
 ) {
   require part is :choice(own) and own == alternatives and 0 <= number < alternatives.size
@@ -276,22 +271,21 @@ proof fn a_sized_part_stands_apart(
   part: Part,
   sizes: [(TypeSize, Penalty)],
   inner: Part,
-  before: Part,
+  before: End,
   in_capitals: Bool,
 ) {
   require part is :sized(own_sizes, own) and own_sizes == sizes and own == inner
 
   claim every size: TypeSize {
     every picks: Picks {
-      every other: Part {
-        last_of(other, draft(part, picks, size, in_capitals)) is :line_break
-          and every wording: Wording {
-            has_clash(wording, other, draft(part, picks, size, in_capitals)) == has_clash(
-              wording,
-              :line_break,
-              draft(inner, picks.at(0), picks.size_among(sizes) else size, in_capitals),
-            )
-          }
+      every other: End {
+        last_of(other, draft(part, picks, size, in_capitals)) is :clear and every wording: Wording {
+          has_clash(wording, other, draft(part, picks, size, in_capitals)) == has_clash(
+            wording,
+            :clear,
+            draft(inner, picks.at(0), picks.size_among(sizes) else size, in_capitals),
+          )
+        }
       }
     }
   } by {
@@ -307,7 +301,7 @@ proof fn a_sized_part_stands_apart(
       every wording: Wording {
         if has_clash(
           wording,
-          :line_break,
+          :clear,
           draft(inner, picks, Picks {}.size_among(sizes) else size, in_capitals),
         ) {
           may_clash(part, size, before, wording, in_capitals)
@@ -319,13 +313,13 @@ proof fn a_sized_part_stands_apart(
   }
 }
 
-proof fn line_breaks_keep_apart(before: Part, pieces: [Piece], size: TypeSize) {
+proof fn line_breaks_keep_apart(before: End, pieces: [Piece], size: TypeSize) {
   spec line_break = Piece { part: :line_break, size }
   spec all = [line_break] + pieces + [line_break]
 
-  claim last_of(before, all) is :line_break
+  claim last_of(before, all) is :clear
   claim every wording: Wording {
-    has_clash(wording, before, all) == has_clash(wording, :line_break, pieces)
+    has_clash(wording, before, all) == has_clash(wording, :clear, pieces)
   }
 
   pieces_join(before, [line_break], pieces)

@@ -139,10 +139,7 @@ inline fn Context.twin_of(self, op: Op, words: Words, moved: [Entries]) -> Twin 
 
 inline fn add_twin(edit code: Code, op: Op, twin: Twin, font: Font) -> Address fails MissingGlyph {
   proved require code.is_well_formed() and code.can_hold(op)
-  claim if succeeds { code.is_well_formed() }
-  claim every run: Run {
-    if (old code).words.has(run) { code.words.has(run) }
-  }
+  claim code.builds_on(old code)
 
   var changed = op
   (changed.next.to, changed.other.to) = (twin.next, twin.other)
@@ -160,10 +157,7 @@ inline fn add_twin(edit code: Code, op: Op, twin: Twin, font: Font) -> Address f
 fn add_as_one_word(edit code: Code, op: Op, begins_with_space: Bool, font: Font) -> Address
     fails MissingGlyph {
   proved require code.is_well_formed() and code.can_hold(op)
-  claim if succeeds { code.is_well_formed() }
-  claim every run: Run {
-    if (old code).words.has(run) { code.words.has(run) }
-  }
+  claim code.builds_on(old code)
 
   wording =
     (if begins_with_space { " " } else { "" }) + code.words.spelling(op.run.first, op.run.end)
@@ -177,10 +171,7 @@ fn add_as_one_word(edit code: Code, op: Op, begins_with_space: Bool, font: Font)
 fn add_in_pieces(edit code: Code, op: Op, follows_letter: Bool, font: Font) -> Address
     fails MissingGlyph {
   proved require code.is_well_formed() and code.can_hold(op)
-  claim if succeeds { code.is_well_formed() }
-  claim every run: Run {
-    if (old code).words.has(run) { code.words.has(run) }
-  }
+  claim code.builds_on(old code)
 
   if not code.words.spelling(op.run.first, op.run.end).has('-') { return code.add(op) }
 

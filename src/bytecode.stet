@@ -60,6 +60,11 @@ pub spec fn Code.is_well_formed(self) -> Bool {
   every op in @ops { @can_hold(op) }
 }
 
+// Whether code is still well formed after more has been added, and can hold whatever it could.
+pub spec fn Code.builds_on(self, earlier: Code) -> Bool {
+  @is_well_formed() and @words.keeps_the_runs_of(earlier.words)
+}
+
 // If a field is `in_capitals`, the short forms of its abbreviations already are.
 pub data Field { name: Text, abbreviations: List<Abbreviation> = [], in_capitals: Bool = false }
 

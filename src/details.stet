@@ -110,12 +110,7 @@ fn add_value(
   after: Address,
 ) -> Address fails MissingGlyph {
   proved require code.is_well_formed() and code.words.has(value.run)
-  claim if succeeds { code.is_well_formed() }
-  claim if succeeds {
-    every run: Run {
-      if (old code).words.has(run) { code.words.has(run) }
-    }
-  }
+  claim code.builds_on(old code)
 
   whole = Run { ..value.run, is_joined: starts_joined, ends_word: false }
   detours = value.detours

@@ -82,10 +82,7 @@ inline fn redirected(op: Op, moved: [Entries], is_at_stop: Bool) -> Op {
 // machine wouldn't see that a version was repeated.
 fn add_with_and_without_stop(edit code: Code, op: Op, font: Font) -> Entries fails MissingGlyph {
   proved require code.is_well_formed() and code.can_hold(op)
-  claim if succeeds { code.is_well_formed() }
-  claim every run: Run {
-    if (old code).words.has(run) { code.words.has(run) }
-  }
+  claim code.builds_on(old code)
 
   wording = copy code.words.spelling(op.run.first, op.run.end).trim_prefix(".")
   rest = if op.marks.is_kept {

@@ -42,6 +42,13 @@ pub spec fn Words.has(self, run: Run) -> Bool {
       or run.width == @of(run).sum(word => word.width) + (run.end - run.first - 1) * @gap_width)
 }
 
+// Adding words spoils no run of the earlier ones.
+pub spec fn Words.keeps_the_runs_of(self, earlier: Words) -> Bool {
+  every run: Run {
+    if earlier.has(run) { @has(run) }
+  }
+}
+
 pub fn Words.new(font: Font) -> Words fails MissingGlyph {
   claim if succeeds { result.gap_width == font.width(" ") }
 
@@ -51,10 +58,7 @@ pub fn Words.new(font: Font) -> Words fails MissingGlyph {
 // Returns a text as a run. Any run of ASCII white space is one gap between words.
 pub fn Words.add(edit self, text: Str, font: Font) -> Run fails MissingGlyph {
   claim if succeeds { @has(result) }
-  claim every run: Run {
-    if (old self).has(run) { @has(run) }
-  }
-
+  claim @keeps_the_runs_of(old self)
   claim @gap_width == old @gap_width
 
   first = @list.size
@@ -71,9 +75,7 @@ pub fn Words.add(edit self, text: Str, font: Font) -> Run fails MissingGlyph {
 // Returns a text as a run of one word, spaces and all, which is joined to the word before it.
 pub fn Words.add_unbroken(edit self, text: Str, font: Font) -> Run fails MissingGlyph {
   claim if succeeds { @has(result) }
-  claim every run: Run {
-    if (old self).has(run) { @has(run) }
-  }
+  claim @keeps_the_runs_of(old self)
 
   if text.is_empty() { return Run {} }
 

@@ -89,6 +89,11 @@ pub fn Code.add(edit self, op: Op) -> Address {
     return op.next.to
   }
 
+  @push(op)
+}
+
+// Adds an instruction as it is, and returns its address.
+pub inline fn Code.push(edit self, op: Op) -> Address {
   @ops.push(op)
   u32(@ops.size - 1)
 }

@@ -8,6 +8,7 @@ import ./font { Font, MissingGlyph }
 import ./letters { as_printed }
 import ./part { Penalty }
 import ./pasted { cleaned }
+import ./rewrite { redirect, rewrite }
 import ./stops { share_stops }
 import ./words { Run, Words, cut_word }
 
@@ -31,8 +32,12 @@ pub fn filled_in(program: Program, details: Details) -> Code fails MissingDetail
   proved require program.code.is_well_formed()
   claim if succeeds { result.is_well_formed() }
 
-  var code = Code { words: program.code.words, nests: program.code.nests }
-  code.ops.reserve(program.code.ops.size + 16)
+  var code = Code {
+    words: program.code.words,
+    start: program.code.start,
+    nests: program.code.nests,
+  }
+
   var values = List<Value>()
   values.reserve(program.fields.size)
   for field in program.fields {
@@ -41,26 +46,18 @@ pub fn filled_in(program: Program, details: Details) -> Code fails MissingDetail
     values.push(Value.new(field, detail_for(details, field.name), edit code.words, program.font))
   }
 
-  // Where each of the program's instructions has gone.
-  var moved = List.filled(program.code.ops.size, Address(0))
-  for address, op in program.code.ops {
-    invariant every each in program.code.ops { code.can_hold(each) }
-
-    next = moved[op.next.to]
+  rewrite<1>(edit code, program.code.ops, (edit filled, _, op, moved) => {
     if op.action is :call {
-      first = code.ops.size
-      moved[address] =
-        add_value(edit code, values[op.operand], op.run.is_joined, program.font, next)
-      for added in first..code.ops.size { code.ops[added].marks = op.marks }
-    } else {
-      moved[address] = u32(code.ops.size)
-      code.ops.push(op)
-      edit added = code.ops[code.ops.size - 1]
-      (added.next.to, added.other.to) = (next, moved[op.other.to])
+      var call = op
+      redirect(edit call, moved, 0)
+      return [add_value(edit filled, call, values[op.operand], program.font)]
     }
-  }
 
-  code.start = Edge { ..program.code.start, to: moved[program.code.start.to] }
+    entry = filled.push(op)
+    redirect(edit filled.ops[entry], moved, 0)
+    [entry]
+  })
+
   apply_marks(edit code, program.font)
   share_stops(edit code, program.font)
   code
@@ -99,22 +96,18 @@ fn find_detours(detail: Str, abbreviations: [Abbreviation]) -> List<Detour> {
   detours
 }
 
-// Adds the instructions that set a value and then go to `after`, and returns where they start.
-// There's a choice at each word where detours start. Each of those goes on to the first word that
-// it doesn't replace, so they may overlap.
-fn add_value(
-  edit code: Code,
-  value: Value,
-  starts_joined: Bool,
-  font: Font,
-  after: Address,
-) -> Address fails MissingGlyph {
+// Adds the instructions that set a value in place of a call, and returns where they start. There's
+// a choice at each word where detours start. Each of those goes on to the first word that it
+// doesn't replace, so they may overlap.
+fn add_value(edit code: Code, call: Op, value: Value, font: Font) -> Address fails MissingGlyph {
   proved require code.is_well_formed() and code.words.has(value.run)
   claim code.builds_on(old code)
 
-  whole = Run { ..value.run, is_joined: starts_joined, ends_word: false }
-  detours = value.detours
-  if detours.is_empty() { return code.add(Op { ..Op.jump_to(after), run: whole }) }
+  whole = Run { ..value.run, is_joined: call.run.is_joined, ends_word: false }
+  (detours, marks, after) = (value.detours[..], call.marks, call.next.to)
+  if detours.is_empty() {
+    return code.add(Op { ..Op.jump_to(after), run: whole, marks })
+  }
 
   // An instruction starts at each word that a detour goes on to.
   (start, word_count) = (Int(whole.first), Int(whole.end - whole.first))
@@ -128,11 +121,11 @@ fn add_value(
     first_detour = detours[..detours_left].partition_point(detour => detour.first < word)
     if first_detour < detours_left {
       run = Run { ..code.words.run(start + word, start + end), is_joined }
-      var alternatives: List<Edge> = [Edge { to: code.add(Op { ..op, run }) }]
+      var alternatives: List<Edge> = [Edge { to: code.add(Op { ..op, run, marks }) }]
       for detour in detours[first_detour..detours_left] {
         next = entries[detour.end] else panic("the word was marked as an entry")
         short = Run { ..code.words.add(detour.text, font), is_joined }
-        to = code.add(Op { ..Op.jump_to(next), run: short })
+        to = code.add(Op { ..Op.jump_to(next), run: short, marks })
         alternatives.push(Edge { to, penalty: detour.penalty })
       }
 
@@ -141,7 +134,7 @@ fn add_value(
 
     if word == 0 or entries[word] is not none {
       run = Run { ..code.words.run(start + word, start + end), is_joined }
-      entry = code.add(Op { ..op, run })
+      entry = code.add(Op { ..op, run, marks })
       entries[word] = entry
       (op, end) = (Op.jump_to(entry), word)
     }

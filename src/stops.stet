@@ -2,18 +2,17 @@
 // That's settled in the code, so the search and its forecast see just the words that are printed.
 import ./bytecode { Address, Code, Op }
 import ./font { Font, MissingGlyph }
+import ./rewrite { Entries, approaches_by_address, redirect, rewrite }
 import ./words { Run, Words }
 
 pub fn join_onto(edit wording: Text, more: Str) {
   wording.add(if wording.ends_with(".") { more.trim_prefix(".") } else { more })
 }
 
-// Where an instruction has gone, for a branch whose open word ends in a stop and for any other.
-type Entries { usual: Address, after_stop: Address }
-
-fn Entries.for_branch(self, is_at_stop: Bool) -> Address {
-  if is_at_stop { @after_stop } else { @usual }
-}
+// A branch approaches an instruction `after_stop` if its open word ends in one.
+const usual = 0
+const after_stop = 1
+const approach_count = 2
 
 // Rewrites code whose fields have been filled in, so that stops are shared between its instructions
 // too. One that begins with a stop gets a twin without it, and so do the wordless ones that lead
@@ -22,65 +21,59 @@ pub fn share_stops(edit code: Code, font: Font) fails MissingGlyph {
   proved require code.is_well_formed()
   claim if succeeds { code.is_well_formed() }
 
-  may_follow_stop = ops_after_stops(code) else return
+  approaches = approaches_by_address<approach_count>(
+    code,
+    (op, approach) => approach_after(op, approach, code.words),
+  )
+  can_meet = any address in 0..code.ops.size {
+    approaches[address][after_stop] and begins_with_stop(code.ops[address].run, code.words)
+  }
+
+  if not can_meet { return }
+
   original = replace(edit code.ops, [])
-  code.ops.reserve(original.size + 16)
-  var moved = List<Entries>()
-  moved.reserve(original.size)
-  for address, op in original {
-    usual = redirected(op, moved, ends_at_stop(op, code.words, false))
-    if may_follow_stop[address] and begins_with_stop(op.run, code.words) {
-      moved.push(add_with_and_without_stop(edit code, usual, font))
-    } else {
-      first = Address(code.ops.size)
-      code.ops.push(usual)
-      if may_follow_stop[address] {
-        twin = redirected(op, moved, ends_at_stop(op, code.words, true))
-        if twin != usual { code.ops.push(twin) }
-      }
-
-      moved.push(Entries { usual: first, after_stop: Address(code.ops.size - 1) })
-    }
-  }
-
-  code.start.to = moved[code.start.to].usual
-}
-
-// Returns whether each instruction can be reached just after a stop, or none if no stops can meet.
-fn ops_after_stops(code: Code) -> List<Bool>? {
-  var may_follow_stop = List.filled(code.ops.size, false), can_meet = false
-  for address, op in reverse code.ops {
-    if may_follow_stop[address] and begins_with_stop(op.run, code.words) { can_meet = true }
-    if ends_at_stop(op, code.words, may_follow_stop[address]) {
-      may_follow_stop[op.next.to] = true
-      if op.action is :fork { may_follow_stop[op.other.to] = true }
-    }
-  }
-
-  if can_meet { may_follow_stop } else { none }
+  rewrite<approach_count>(edit code, original, (edit shared, address, op, moved) => {
+    add_twins(edit shared, op, approaches[address][after_stop], moved, font)
+  })
 }
 
 fn begins_with_stop(run: Run, words: Words) -> Bool {
-  run.is_joined and not run.is_empty() and words.spelling(run.first, run.end).starts_with(".")
+  run.is_joined and not run.is_empty() and words.first_byte(run) == '.'
 }
 
-// Whether an instruction leaves an open word that ends in a stop.
-inline fn ends_at_stop(op: Op, words: Words, starts_at_stop: Bool) -> Bool {
-  if op.ends_line or op.run.ends_word { return false }
-  if op.run.is_empty() { return starts_at_stop }
-  words.spelling(op.run.first, op.run.end).ends_with(".")
+inline fn approach_after(op: Op, approach: Int, words: Words) -> Int {
+  if op.ends_line or op.run.ends_word { return usual }
+  if op.run.is_empty() { return approach }
+  if words.last_byte(op.run) == '.' { after_stop } else { usual }
 }
 
-inline fn redirected(op: Op, moved: [Entries], is_at_stop: Bool) -> Op {
-  var changed = op
-  if op.action is not :accept { changed.next.to = moved[op.next.to].for_branch(is_at_stop) }
-  if op.action is :fork { changed.other.to = moved[op.other.to].for_branch(is_at_stop) }
-  changed
+inline fn add_twins(
+  edit code: Code,
+  op: Op,
+  may_follow_stop: Bool,
+  moved: [Entries<approach_count>],
+  font: Font,
+) -> Entries<approach_count> fails MissingGlyph {
+  proved require code.is_well_formed() and code.can_hold(op)
+  claim code.builds_on(old code)
+
+  var onward = op
+  redirect(edit onward, moved, approach_after(op, usual, code.words))
+  if not may_follow_stop { return [code.push(onward); approach_count] }
+  if begins_with_stop(op.run, code.words) {
+    return add_with_and_without_stop(edit code, onward, font)
+  }
+
+  var twin = op
+  redirect(edit twin, moved, approach_after(op, after_stop, code.words))
+  entry = code.push(onward)
+  [entry, if twin == onward { entry } else { code.push(twin) }]
 }
 
 // The twins only set words, and then go to one instruction that acts. With a second `accept`, the
 // machine wouldn't see that a version was repeated.
-fn add_with_and_without_stop(edit code: Code, op: Op, font: Font) -> Entries fails MissingGlyph {
+fn add_with_and_without_stop(edit code: Code, op: Op, font: Font) -> Entries<approach_count>
+    fails MissingGlyph {
   proved require code.is_well_formed() and code.can_hold(op)
   claim code.builds_on(old code)
 
@@ -92,8 +85,7 @@ fn add_with_and_without_stop(edit code: Code, op: Op, font: Font) -> Entries fai
   }
 
   jump = Op.jump_to(code.add(Op { ..op, run: Run {} }))
-  Entries {
-    usual: code.add(Op { ..jump, run: op.run }),
-    after_stop: code.add(Op { ..jump, run: Run { ..rest, ends_word: op.run.ends_word } }),
-  }
+  with_stop = code.add(Op { ..jump, run: op.run })
+  without_stop = code.add(Op { ..jump, run: Run { ..rest, ends_word: op.run.ends_word } })
+  [with_stop, without_stop]
 }

@@ -110,6 +110,10 @@ pub fn Words.spelling(self, first: Int, end: Int) -> Str {
   @text[Int(@list[first].start) + 1..Int(@list[end - 1].end)]
 }
 
+// The ends of a run that isn't empty.
+pub inline fn Words.first_byte(self, run: Run) -> u8 { @text[Int(@list[run.first].start) + 1] }
+pub inline fn Words.last_byte(self, run: Run) -> u8 { @text[Int(@list[Int(run.end) - 1].end) - 1] }
+
 // Returns the text as it would be set on one line: its words, with one space between them.
 pub fn single_spaced(text: Str) -> Text { text.words().list().join(" ") }
 

@@ -9,9 +9,7 @@ import ./cells {
 }
 import ./layout { Grid, Pen }
 import ./nesting { Context }
-import ./plan {
-  Plans, Scale, allows_for, are_plans_for, is_planned, no_ceiling, placing_keeps_the_plans,
-}
+import ./plan { Plans, Scale, allows_for, are_plans_for, is_planned, placing_keeps_the_plans }
 import ./queue { Cost }
 import ./route { Progress, Route, are_alike, op_at }
 import ./tables { Sheet, Tables, a_route_is_within_the_tables, a_step_fits }
@@ -115,7 +113,7 @@ pub fn Forecast.new(
   work: Int,
   max_bytes: Int,
   coarse: Int,
-  ceiling: Size = no_ceiling,
+  ceiling: Size? = none,
 ) -> Forecast? {
   proved require are_alike(grids)
   claim if result is some(forecast) { forecast.bytes() <= max_bytes }
@@ -130,7 +128,7 @@ pub fn Forecast.new(
 
     // Each try lays the same plans out afresh.
     spec unplaced = plans.list
-    scale = plans.scale(shift, code.start.to)
+    scale = plans.scale(shift, ceiling, code.start.to)
     cell_count = plans.place(scale)
     proof placing_keeps_the_plans(plans.list, unplaced, code)
     bytes = cell_count * cell_bytes
@@ -157,10 +155,7 @@ fn is_blind(code: Code, shift: Shift) -> Bool {
 // The memory that the tables' cells take.
 pub fn Forecast.bytes(self) -> Int { @tables.cell_count() * cell_bytes }
 
-pub fn Forecast.shift(self) -> Shift { @tables.scale.shift }
-
-// The most that a branch is ever forecast to have left to pay.
-pub fn Forecast.ceiling(self) -> Int { plus_lanes(0, hopeless, @tables.scale) }
+pub fn Forecast.scale(self) -> Scale { @tables.scale }
 
 // Whether a branch has come to a new passage, and has to `aim` before it forks.
 pub inline fn Forecast.is_new_passage(self, at: Address) -> Bool {
@@ -296,13 +291,13 @@ inline fn limit(lines: Int, offset: Int) -> Int { ((lines + 2) << width_bits) - 
 
 // Wherever the tables are cut short, paying one lane more than they have might be enough.
 inline fn plus_lanes(paid: Int, lanes: Int, scale: Scale) -> Int {
-  claim every more in min(lanes, scale.max_lanes)..hopeless {
+  claim every more in min(lanes, scale.end_lane() else lanes)..hopeless {
     result <= paid + (more << scale.shift)
   }
 
-  claim if paid >= 0 { result <= paid + (scale.max_lanes << scale.shift) }
+  claim if scale.end_lane() is some(end) { result <= paid + (end << scale.shift) }
 
-  least = min(lanes, scale.max_lanes)
+  least = min(lanes, scale.end_lane() else lanes)
   if least == hopeless { hopeless } else { paid + (least << scale.shift) }
 }
 

@@ -83,7 +83,7 @@ test "no forecast is too high, at any point that a branch reaches" (seed: u64) {
   var truth = Truth { sample }, coarse = Int.max_value()
   for work in [100, 200, 400, 1000, 3000] {
     var forecast = Forecast.new(sample.code, sample.grids, work, 1 << 30, coarse) else continue
-    coarse = forecast.shift()
+    coarse = forecast.scale().shift
     for _ in 0..12 { check_a_branch(edit forecast, edit truth, sample, edit rng) }
   }
 

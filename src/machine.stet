@@ -9,7 +9,6 @@ import ./frames { Frame, Frames, Stack, empty_stack }
 import ./layout { Grid, Pen, Space, no_word, order_within_a_phase_is_by_room }
 import ./nesting { Context, a_digit_comes_off_again, context_of, nest_at }
 import ./output { Output, Outputs }
-import ./plan { no_ceiling }
 import ./queue { Cost, Queue }
 import ./route {
   Progress, Route, a_lead_lasts, a_route_that_returns_keeps_to_its_context, are_alike, op_at,
@@ -249,7 +248,7 @@ inline fn Machine.is_due_for_review(self) -> Bool {
 inline fn Machine.cost_of_choices(self) -> Int { @queue.penalty - @code.start.penalty }
 
 inline fn Machine.is_past_ceiling(self) -> Bool {
-  @forecast is some(forecast) and @cost_of_choices() >= forecast.ceiling()
+  @forecast is some(forecast) and forecast.scale().stops_short_of(@cost_of_choices())
 }
 
 // The first forecast takes time in proportion to the copy, which is enough to make it exact unless
@@ -266,9 +265,9 @@ fn Machine.review_forecast(edit self) {
   effort = max(@steps, 2 * size)
   work = min(16 * effort, @budget / 4)
   max_bytes = min(max(ample_bytes, modest_bytes(@code)), 16 * @budget)
-  var coarse = Int.max_value(), ceiling = no_ceiling
+  var coarse = Int.max_value(), ceiling: Size? = none
   if @forecast is some(forecast) {
-    if not @is_past_ceiling() { coarse = forecast.shift() }
+    if not @is_past_ceiling() { coarse = forecast.scale().shift }
     ceiling = max(2 * @cost_of_choices(), lowest_ceiling)
   }
 

@@ -143,7 +143,8 @@ test "a forecast whose ceiling is too low is replaced, and changes nothing that'
   seed: u64,
 ) {
   Sample { program, code, space, grids } = Sample.new(seed, choices: 8)
-  outcomes = [no_ceiling, 0, 15, 40].map(ceiling => {
+  ceilings: List<Size?> = [none, 0, 15, 40]
+  outcomes = ceilings.map(ceiling => {
     var machine = Machine.new(program, code, space, 5, 10_000_000)
     machine.forecast = Forecast.new(code, grids, 3000, 1 << 30, Int.max_value(), ceiling)
     machine.next_review = Int.max_value()
@@ -164,7 +165,7 @@ test "a search that drags on gets a sharper forecast" {
   expect machine.run() == with_forecast(program, space, 0)
   expect brief.forecast is some(first)
     and machine.forecast is some(last)
-    and last.shift() < first.shift()
+    and last.scale().shift < first.scale().shift
 }
 
 test "a forecast allows for passages that vary by hundreds of lines, or have thousands" {

@@ -10,9 +10,16 @@ import ./cells { Shift, block, max_shift }
 import ./nesting { Context, Nest }
 import ./route { scope_at }
 
-// A table has no more than `max_lanes`, each for `1 << shift` of the penalty. It says nothing of
-// what paying more would gain.
-pub data Scale { shift: Shift, max_lanes: Int = Int.max_value() } where max_lanes >= 1
+// Each lane of a table is for `1 << shift` of the penalty. If there's a ceiling, the lanes stop
+// with the one that has that penalty, and say nothing of what paying more would gain.
+pub data Scale { shift: Shift, ceiling: Size? = none }
+
+// The first lane that's past the ceiling.
+pub inline fn Scale.end_lane(self) -> Int? { ((try @ceiling) >> @shift) + 1 }
+
+pub inline fn Scale.stops_short_of(self, penalty: Int) -> Bool {
+  @end_lane() is some(end) and penalty >> @shift >= end
+}
 
 // Where some tables are, in blocks, and the greatest penalty that could be paid in them.
 pub data Shelf { start: u32 = 0, blocks: u32 = 0, most: Size = 0 }
@@ -30,27 +37,24 @@ pub data Plan {
 }
 
 // There's a plan for each instruction. The work is in operations on blocks: so many at any shift,
-// and so many more for the penalties up to `ceiling` at shift 0.
+// and so many more for the penalties up to any ceiling at shift 0.
 pub type Plans {
   pub readonly list: List<Plan> = [],
-  ceiling: Size,
   fixed_work: F64 = 0.0,
   penalty_work: F64 = 0.0,
 }
 
-pub const no_ceiling: Size = 1 << 56
-
-pub fn Plans.new(code: Code, ceiling: Size = no_ceiling) -> Plans {
+pub fn Plans.new(code: Code, ceiling: Size? = none) -> Plans {
   claim are_plans_for(result.list, code)
 
-  var plans = Plans { ceiling }
+  var plans = Plans {}
   plans.list.reserve(code.ops.size)
-  for at, op in code.ops { plans.add(Address(at), op, code) }
+  for at, op in code.ops { plans.add(Address(at), op, code, ceiling) }
 
   plans
 }
 
-inline fn Plans.add(edit self, at: Address, op: Op, code: Code) {
+inline fn Plans.add(edit self, at: Address, op: Op, code: Code, ceiling: Size?) {
   proved require at == @list.size and at < code.ops.size and op == code.ops[at]
   proved require every done in 0..Int(at) { is_planned(@list, code, done) }
   claim @list.size == at + 1 and @list[..at] == old @list and is_planned(@list, code, at)
@@ -77,7 +81,7 @@ inline fn Plans.add(edit self, at: Address, op: Op, code: Code) {
       // A passage is reckoned to vary by eight lines at most.
       settings = first.scope.count / code.nests[first.scope.first].base
       ways = Int(plan.curve_count) * if op.action is :enter { 1 } else { Int(settings) * 2 }
-      @add_work(ways * min(max(first.rows.most, second.rows.most) + 1, 8), plan.curve.most)
+      @add_work(ways * min(max(first.rows.most, second.rows.most) + 1, 8), plan.curve.most, ceiling)
     } else {
       plan.station = first.station
       plan.rows.most = max(op.next.penalty + first.rows.most, other.penalty + second.rows.most)
@@ -92,7 +96,7 @@ inline fn Plans.add(edit self, at: Address, op: Op, code: Code) {
     if op.run.end - op.run.first == 1 { plan.lead += plan.trail }
   }
 
-  @add_work(Int(plan.scope.count) * (Int(op.run.end - op.run.first) + 1), plan.rows.most)
+  @add_work(Int(plan.scope.count) * (Int(op.run.end - op.run.first) + 1), plan.rows.most, ceiling)
   @list.push(plan)
 }
 
@@ -101,10 +105,12 @@ inline fn Plans.most_after(self, edge: Edge) -> Int {
   edge.penalty + @list[edge.to].rows.most + @list[@list[edge.to].station].curve.most
 }
 
-inline fn Plans.add_work(edit self, passes: Int, most: Int) {
+inline fn Plans.add_work(edit self, passes: Int, most: Size, ceiling: Size?) {
   @fixed_work += F64(passes)
-  @penalty_work += F64(passes) * F64(min(most, @ceiling) / block)
+  @penalty_work += F64(passes) * F64(capped(most, ceiling) / block)
 }
+
+inline fn capped(penalty: Size, ceiling: Size?) -> Size { min(penalty, ceiling else penalty) }
 
 // Returns the least shift at which filling the tables takes about this many operations on blocks.
 pub fn Plans.shift_within(self, work: Int) -> Shift? {
@@ -116,9 +122,9 @@ pub fn Plans.shift_within(self, work: Int) -> Shift? {
 }
 
 // Tables that the ceiling doesn't cut short can also tell when nothing fits.
-pub fn Plans.scale(self, shift: Shift, start: Address) -> Scale {
-  if @most_after(Edge { to: start }) <= @ceiling { return Scale { shift } }
-  Scale { shift, max_lanes: (@ceiling >> shift) + 1 }
+pub fn Plans.scale(self, shift: Shift, ceiling: Size?, start: Address) -> Scale {
+  is_cut_short = ceiling is some(penalty) and penalty < @most_after(Edge { to: start })
+  if is_cut_short { Scale { shift, ceiling } } else { Scale { shift } }
 }
 
 // Gives each table its place, and returns how many cells there are. A table may be read from a
@@ -146,7 +152,7 @@ inline fn Shelf.place(edit self, start: u32, scale: Scale) -> u32 {
   @blocks
 }
 
-inline fn Scale.last_lane(self, most: Size) -> Int { min(most >> @shift, @max_lanes - 1) }
+inline fn Scale.last_lane(self, most: Size) -> Int { capped(most, @ceiling) >> @shift }
 
 // Where one table is among the cells.
 pub data Span { start: Index, size: Index }
@@ -177,7 +183,9 @@ pub inline fn Plan.curve_index(self, nest: Nest, context: Context) -> u32 {
 // The rest is only for claims.
 
 // Whether the longest tables have this lane, once they've been rounded up to whole blocks.
-pub spec fn Scale.has_lane(self, lane: Int) -> Bool { lane / block <= (@max_lanes - 1) / block }
+pub spec fn Scale.has_lane(self, lane: Int) -> Bool {
+  if @end_lane() is some(end) { lane / block <= (end - 1) / block }
+}
 
 pub spec fn are_plans_for(plans: [Plan], code: Code) -> Bool {
   plans.size == code.ops.size and every at in 0..plans.size { is_planned(plans, code, at) }

@@ -21,7 +21,8 @@ spec fn Forecast.admits(self, ending: Ending, at: Int, place: Place, paid: Int) 
 
 // The least that a route costs if the tables have no lane for it.
 spec fn Forecast.past_the_lanes(self, paid: Int) -> Int {
-  paid + (@tables.scale.max_lanes << @tables.scale.shift)
+  end = @tables.scale.end_lane() else return hopeless
+  paid + (end << @tables.scale.shift)
 }
 
 // Whether one of the targets is no worse than an ending.

@@ -5,13 +5,13 @@ part proofs/forecast
 
 import ./bytecode { Address, Code, Edge, Op, Setting }
 import ./cells {
-  Cell, Shift, block, cell_bytes, count_from, first_below, is_below_from, max_shift, width_bits,
+  Cell, Shift, block, cell_bytes, count_from, first_below, is_below_from, width_bits,
 }
 import ./layout { Grid, Pen }
 import ./nesting { Context }
-import ./plan { Plans, Scale, allows_for, are_plans_for, is_planned, placing_keeps_the_plans }
+import ./plan { Scale, allows_for, is_planned }
 import ./queue { Cost }
-import ./route { Progress, Route, are_alike, op_at }
+import ./route { Progress, Route, op_at }
 import ./tables { Sheet, Tables, a_route_is_within_the_tables, a_step_fits }
 
 // The cost of a branch that can't fit.
@@ -104,52 +104,11 @@ pub spec fn Forecast.needs_aim(self, at: Int) -> Bool {
   @station_of(at) != @station and @station_of(at) != at
 }
 
-// Returns the sharpest forecast that takes about this many operations on blocks, and no more than
-// `max_bytes`, unless there's none that has a shift below `coarse`. There's a grid for each
-// setting. A branch that has over `ceiling` still to pay may be forecast to pay only about that.
-pub fn Forecast.new(
-  code: Code,
-  grids: [Grid],
-  work: Int,
-  max_bytes: Int,
-  coarse: Int,
-  ceiling: Size? = none,
-) -> Forecast? {
-  proved require are_alike(grids)
-  claim if result is some(forecast) { forecast.bytes() <= max_bytes }
-  claim if result is some(forecast) {
-    identical(forecast.code(), code) and forecast.grids() == grids
-  }
-
-  var plans = Plans.new(code, ceiling)
-  finest = try plans.shift_within(work)
-  for shift in finest..min(coarse, max_shift + 1) {
-    invariant are_plans_for(plans.list, code)
-
-    // Each try lays the same plans out afresh.
-    spec unplaced = plans.list
-    scale = plans.scale(shift, ceiling, code.start.to)
-    cell_count = plans.place(scale)
-    proof placing_keeps_the_plans(plans.list, unplaced, code)
-    bytes = cell_count * cell_bytes
-    if bytes > max_bytes or (bytes > modest_bytes(code) and is_blind(code, shift)) { continue }
-
-    var forecast = Forecast { tables: Tables.new(code, grids, plans, scale, cell_count) }
-    forecast.targets.reserve(8)
-    return forecast
-  }
-
-  none
-}
-
-// Tables of up to this size are always worth a try.
-pub fn modest_bytes(code: Code) -> Int { 16 * 1024 * (code.ops.size + code.words.list.size) }
-
-// Whether most of the penalties round down to nothing. The tables are then large only for the sake
-// of a few huge ones, and would say little about the rest.
-fn is_blind(code: Code, shift: Shift) -> Bool {
-  penalties = code.ops.map(op => max(op.next.penalty, op.other.penalty))
-  penalties.count(penalty => penalty >> shift > 0) * 2 < penalties.count(penalty => penalty > 0)
+// src/sharpness.stet chooses the tables.
+pub fn Forecast.new(take tables: Tables) -> Forecast {
+  var forecast = Forecast { tables }
+  forecast.targets.reserve(8)
+  forecast
 }
 
 // The memory that the tables' cells take.

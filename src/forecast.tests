@@ -80,16 +80,15 @@ fn check_a_branch(
 test "no forecast is too high, at any point that a branch reaches" (seed: u64) {
   var rng = random.new(seed)
   sample = Sample.new(seed, choices: 3 + rng.below(18))
-  var truth = Truth { sample }, coarse = Int.max_value()
+  var truth = Truth { sample }, sharper_than: Shift? = none
   for work in [100, 200, 400, 1000, 3000] {
-    var forecast = Forecast.new(sample.code, sample.grids, work, 1 << 30, coarse) else continue
-    coarse = forecast.scale().shift
+    var forecast = sample.forecast(work, sharper_than) else continue
+    sharper_than = forecast.scale().shift
     for _ in 0..12 { check_a_branch(edit forecast, edit truth, sample, edit rng) }
   }
 
   for ceiling in [0, 15, 16, 40, 300, 100_000_000] {
-    var forecast =
-      Forecast.new(sample.code, sample.grids, 3000, 1 << 30, Int.max_value(), ceiling) else continue
+    var forecast = sample.forecast(3000, ceiling: ceiling) else continue
     for _ in 0..6 { check_a_branch(edit forecast, edit truth, sample, edit rng) }
   }
 }
@@ -117,7 +116,7 @@ test "with whole words, the forecast is exact however sized parts are nested" (s
   space = Space { width: 10 + rng.below(20), height: rng.below(25) }
   (code, grids) = (program.code, grids_for(program, space, 1))
   var truth = Truth { sample: Sample { program, code, space, grids } }
-  var forecast = Forecast.new(code, grids, 1 << 30, 1 << 30, 1) else panic("there's work enough")
+  var forecast = truth.sample.forecast(1 << 30, sharper_than: 1) else panic("there's work enough")
 
   // Every branch knows just what it will cost, whichever choices it has made.
   for _ in 0..4 {

@@ -4,7 +4,7 @@ part proofs/machine
 
 import ./area { Room }
 import ./bytecode { Address, Code, Edge, Op, Program, Setting }
-import ./forecast { Forecast, Place, a_step_keeps_the_aim, hopeless, modest_bytes }
+import ./forecast { Forecast, Place, a_step_keeps_the_aim, hopeless }
 import ./frames { Frame, Frames, Stack, empty_stack }
 import ./layout { Grid, Pen, Space, no_word, order_within_a_phase_is_by_room }
 import ./nesting { Context, a_digit_comes_off_again, context_of, nest_at }
@@ -15,6 +15,7 @@ import ./route {
   words_that_fit_stay_on_the_line,
 }
 import ./seen { Arrival, Seen, State }
+import ./sharpness { Limits, next_review, sharpest_forecast }
 import ./version { Line, Outcome, Version, all_but_last, are_paid_for }
 import ./words { Run }
 
@@ -27,13 +28,6 @@ pub type Count = Int where it >= 1
 // Branches that go straight to their versions have no duplicates to drop. So states are recorded
 // only once this many turns have ended without one.
 const patience = 12
-
-// What the default budget allows a forecast's tables. A larger one buys more steps, and larger
-// tables only if the copy is very long.
-const ample_bytes = 160_000_000
-
-// Tables with a lower ceiling than this would save little work.
-const lowest_ceiling = 256
 
 // All that a fork has to copy. The queue keeps its cost.
 type Branch {
@@ -251,31 +245,14 @@ inline fn Machine.is_past_ceiling(self) -> Bool {
   @forecast is some(forecast) and forecast.scale().stops_short_of(@cost_of_choices())
 }
 
-// The first forecast takes time in proportion to the copy, which is enough to make it exact unless
-// the penalties add up to thousands. If the search drags on, sharper ones take about as long as it
-// has. They aren't counted as steps, but the budget limits them too.
-//
-// Those have lanes only up to twice what the search has come to, so a huge penalty that it hasn't
-// paid costs them nothing. If it gets that far, they're replaced, even by a coarser one.
+// Replaces the forecast, if a better one is worth making by now.
 fn Machine.review_forecast(edit self) {
   proved require @is_consistent()
   claim @is_consistent() and @has_the_branches_of(old self)
 
-  size = @code.ops.size + @code.words.list.size
-  effort = max(@steps, 2 * size)
-  work = min(16 * effort, @budget / 4)
-  max_bytes = min(max(ample_bytes, modest_bytes(@code)), 16 * @budget)
-  var coarse = Int.max_value(), ceiling: Size? = none
-  if @forecast is some(forecast) {
-    if not @is_past_ceiling() { coarse = forecast.scale().shift }
-    ceiling = max(2 * @cost_of_choices(), lowest_ceiling)
-  }
-
-  if Forecast.new(@code, @grids, work, max_bytes, coarse, ceiling) is some(sharper) {
-    @forecast = take sharper
-  }
-
-  @next_review = 4 * effort
+  limits = Limits.of_search(@code, @budget, @steps, @cost_of_choices(), @forecast?.scale())
+  if sharpest_forecast(@code, @grids, limits) is some(better) { @forecast = take better }
+  @next_review = next_review(@code, @steps)
 }
 
 // Runs the cheapest branch for as long as it stays the cheapest.

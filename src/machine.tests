@@ -4,6 +4,7 @@ import ./font { Font }
 import ./layout { TypeSize }
 import ./part { Part, Penalty }
 import ./samples { Sample }
+import ./sharpness { modest_bytes }
 import ./version { Line }
 
 const one = TypeSize { em: 1, line_height: 1 }
@@ -84,7 +85,8 @@ test "duplicate states are dropped, when there are a trillion ways to write a fe
 // Runs the machine with one forecast throughout, or none if that much work isn't enough for one.
 fn with_forecast(program: Program, space: Space, work: Int) -> Outcome {
   var machine = Machine.new(program, program.code, space, 5, 10_000_000)
-  machine.forecast = Forecast.new(program.code, machine.grids, work, 1 << 30, Int.max_value())
+  machine.forecast =
+    sharpest_forecast(program.code, machine.grids, Limits { work, max_bytes: 1 << 30 })
   machine.next_review = Int.max_value()
   machine.run()
 }
@@ -129,7 +131,7 @@ test "dropping states from the first turn on changes nothing that's found" (seed
   outcomes = [(Int.min_value(), 0), (patience, 0), (patience, 150), (patience, 3000)].map(
     ((turns, work)) => {
       var machine = Machine.new(program, code, space, count, 10_000_000)
-      machine.forecast = Forecast.new(code, grids, work, 1 << 30, Int.max_value())
+      machine.forecast = sharpest_forecast(code, grids, Limits { work, max_bytes: 1 << 30 })
       (machine.next_review, machine.fruitless_turns) = (Int.max_value(), turns)
       machine.run()
     }
@@ -146,7 +148,8 @@ test "a forecast whose ceiling is too low is replaced, and changes nothing that'
   ceilings: List<Size?> = [none, 0, 15, 40]
   outcomes = ceilings.map(ceiling => {
     var machine = Machine.new(program, code, space, 5, 10_000_000)
-    machine.forecast = Forecast.new(code, grids, 3000, 1 << 30, Int.max_value(), ceiling)
+    machine.forecast =
+      sharpest_forecast(code, grids, Limits { work: 3000, max_bytes: 1 << 30, ceiling })
     machine.next_review = Int.max_value()
     machine.run()
   })

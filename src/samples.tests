@@ -3,14 +3,27 @@
 import random
 import ./abbreviation { Abbreviation }
 import ./bytecode { Address, Code, Edge, Op, Program, Setting }
+import ./cells { Shift }
 import ./compiler { compile }
 import ./details { filled_in }
 import ./font { Font }
+import ./forecast { Forecast }
 import ./layout { Grid, Pen, Space, TypeSize }
 import ./nesting { Context }
 import ./part { Part, Penalty }
+import ./sharpness { Limits, sharpest_forecast }
 
 pub data Sample { program: Program, code: Code, space: Space, grids: List<Grid> }
+
+// Returns none if that much work isn't enough.
+pub fn Sample.forecast(
+  self,
+  work: Int,
+  sharper_than: Shift? = none,
+  ceiling: Size? = none,
+) -> Forecast? {
+  sharpest_forecast(@code, @grids, Limits { work, max_bytes: 1 << 30, sharper_than, ceiling })
+}
 
 // The units make the penalties and the heights small or vast.
 type Writer {

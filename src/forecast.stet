@@ -3,16 +3,15 @@
 // exact if the tables have a lane for every penalty, and then the machine takes no wrong turning.
 part proofs/forecast
 
-import ./bytecode { Address, Code, Edge, Op, Setting }
+import ./bytecode { Address, Code, Edge, Op }
 import ./cells {
   Cell, Shift, block, cell_bytes, count_from, first_below, is_below_from, width_bits,
 }
-import ./layout { Grid, Pen }
-import ./nesting { Context }
+import ./layout { Grid }
 import ./plan { Scale, allows_for, is_planned }
 import ./queue { Cost }
-import ./route { Progress, Route, op_at }
-import ./tables { Sheet, Tables, a_route_is_within_the_tables, a_step_fits }
+import ./route { Progress, Route, Standing, op_at }
+import ./tables { Place, Sheet, Tables, a_route_is_within_the_tables, a_step_fits }
 
 // The cost of a branch that can't fit.
 pub const hopeless = Int.max_value()
@@ -28,9 +27,6 @@ const no_station = Address.max_value()
 type Target { lines: LineCount, rest: Size, total: Int }
 type LineCount = Int where -1 <= it < 1 << 33
 
-// How far a branch has got.
-pub data Place { setting: Setting, context: Context, pen: Pen, line_count: u32 }
-
 pub type Forecast {
   tables: Tables,
   // The rest is about the passage that the running branch is in, and is set by `aim`.
@@ -40,63 +36,37 @@ pub type Forecast {
   beyond: Int = hopeless,   // No way that was left out costs less than this in all.
 }
 
-pub spec fn Place.is_of(self, here: Progress) -> Bool {
-  @pen == here.pen and @line_count == here.line_count
-}
-
 // What the forecast was made for.
 pub spec fn Forecast.code(self) -> Code { @tables.sheet().code }
 pub spec fn Forecast.grids(self) -> List<Grid> { @tables.sheet().gauge.grids }
 
-pub spec fn Forecast.after_op(self, at: Int, setting: Int, here: Progress) -> Progress? {
-  if 0 <= setting < @grids().size and here.is_on(@grids()[setting]) {
-    here.after_op(@code(), at, @grids()[setting])
-  } else {
-    none
-  }
+// The branch once it has set its instruction's words, if they fit.
+pub spec fn Forecast.after_op(self, branch: Standing) -> Standing? {
+  Standing { at, setting, here, .. } = branch
+  if not (0 <= setting < @grids().size and here.is_on(@grids()[setting])) { return none }
+  Standing { ..branch, here: try here.after_op(@code(), at, @grids()[setting]) }
 }
 
-pub spec fn Forecast.fits_after(
-  self,
-  route: Route,
-  at: Int,
-  setting: Int,
-  context: Int,
-  here: Progress,
-) -> Bool {
+pub spec fn Forecast.fits_after(self, route: Route, branch: Standing) -> Bool {
+  Standing { at, setting, context, here, .. } = branch
   0 <= setting < @grids().size
     and route.keeps_to(@code(), at, setting, context)
     and here.is_on(@grids()[setting])
     and route.fits_after(@code(), @grids(), at, setting, here)
 }
 
-// Whether the forecast has been aimed for a branch that has just set the words at `at`.
-pub spec fn Forecast.is_aimed(
-  self,
-  at: Int,
-  setting: Int,
-  context: Int,
-  here: Progress,
-  paid: Int,
-) -> Bool {
-  station = @station_of(at)
-  @station >= station
-    and (station == at or (@station == station and @foresees(at, setting, context, here, paid)))
+// Whether the forecast has been aimed for a branch that has just set its instruction's words.
+pub spec fn Forecast.is_aimed(self, branch: Standing) -> Bool {
+  station = @station_of(branch.at)
+  @station >= station and (station == branch.at or (@station == station and @foresees(branch)))
 }
 
 // Whether it will be, for one that's about to set them, unless `is_new_passage` says to aim again.
-pub spec fn Forecast.is_ready(
-  self,
-  at: Int,
-  setting: Int,
-  context: Int,
-  here: Progress,
-  paid: Int,
-) -> Bool {
-  station = @station_of(at)
+pub spec fn Forecast.is_ready(self, branch: Standing) -> Bool {
+  station = @station_of(branch.at)
   @station >= station
-    and if station != at and @station == station and @after_op(at, setting, here) is some(after) {
-      @foresees(at, setting, context, after, paid)
+    and if station != branch.at and @station == station and @after_op(branch) is some(after) {
+      @foresees(after)
     }
 }
 
@@ -130,10 +100,9 @@ pub simd fn Forecast.aim(edit self, at: Address, place: Place, paid: Size, edit 
   claim every route: Route {
     every here: Progress {
       if place.is_of(here)
-          and @after_op(at, place.setting, here) is some(after)
-          and @fits_after(route, at, place.setting, place.context, after) {
-        result <= paid + route.penalty(@code(), at)
-          and @covers(@ending(route, at, place.setting, after, paid))
+          and @after_op(place.standing(at, here, paid)) is some(after)
+          and @fits_after(route, after) {
+        result <= paid + route.penalty(@code(), at) and @covers(@ending(route, after))
       }
     }
   } by {
@@ -148,9 +117,9 @@ pub simd fn Forecast.aim(edit self, at: Address, place: Place, paid: Size, edit 
   claim steps >= old steps
   claim identical(@tables, old @tables) and @station == @station_of(at)
 
-  Place { setting, context, pen, line_count } = place
+  Place { setting, pen, line_count, .. } = place
   (@station, @overrun, @beyond) = (@tables.station(at), hopeless, hopeless)
-  (row, curve) = (@tables.row(at, setting), @tables.curve(@station, setting, context))
+  (row, curve) = (@tables.row(at, setting), @tables.curve(@station, place))
   (offset, line_height) = (@tables.offset(setting, pen), @tables.line_height(setting))
   room = @tables.height() - pen.bottom
   @targets.clear()
@@ -280,8 +249,8 @@ pub inline fn Forecast.weigh(
       if op == op_at(@code(), at)
           and op.action is :fork
           and place.is_of(here)
-          and @fits_after(route, at, place.setting, place.context, here)
-          and before.is_aimed(at, place.setting, place.context, here, paid) {
+          and @fits_after(route, place.standing(at, here, paid))
+          and before.is_aimed(place.standing(at, here, paid)) {
         (if route.is_other(@code(), at) { result.1 } else { result.0 })
           <= max(cost, paid + route.penalty(@code(), at))
       }
@@ -330,7 +299,7 @@ inline fn Forecast.out_of_station(
   lines =
     lines_for(@tables.row(edge.to, place.setting)[0], @tables.offset(place.setting, place.pen))
   room = @tables.height() - place.pen.bottom - lines * @tables.line_height(place.setting)
-  curve = @tables.curve(edge.to, place.setting, place.context)
+  curve = @tables.curve(edge.to, place)
   rest = first_below_near(curve, room + 1, (cost - paid) >> @tables.scale.shift)
   prove every ending: Ending {
     if @admits(ending, edge.to, place, paid) {

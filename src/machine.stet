@@ -4,18 +4,19 @@ part proofs/machine
 
 import ./area { Room }
 import ./bytecode { Address, Code, Edge, Op, Program, Setting }
-import ./forecast { Forecast, Place, a_step_keeps_the_aim, hopeless }
+import ./forecast { Forecast, a_step_keeps_the_aim, hopeless }
 import ./frames { Frame, Frames, Stack, empty_stack }
 import ./layout { Grid, Pen, Space, no_word, order_within_a_phase_is_by_room }
 import ./nesting { Context, a_digit_comes_off_again, context_of, nest_at }
 import ./output { Output, Outputs }
 import ./queue { Cost, Queue }
 import ./route {
-  Progress, Route, a_lead_lasts, a_route_that_returns_keeps_to_its_context, are_alike, op_at,
-  words_that_fit_stay_on_the_line,
+  Progress, Route, Standing, a_lead_lasts, a_route_that_returns_keeps_to_its_context, are_alike,
+  op_at, words_that_fit_stay_on_the_line,
 }
 import ./seen { Arrival, Seen, State }
 import ./sharpness { Limits, next_review, sharpest_forecast }
+import ./tables { Place }
 import ./version { Line, Outcome, Version, all_but_last, are_paid_for }
 import ./words { Run }
 
@@ -341,9 +342,7 @@ inline fn Machine.write(edit self, edit branch: Branch, op: Op) -> Bool {
   claim @steps >= old @steps
   claim @is_consistent() and @has_the_branches_of(old self) and branch.at == old branch.at
   claim if result {
-    @is_valid(branch)
-      and @foresees(branch, branch.progress())
-      and (branch.pen.is_ended() or not op.ends_line)
+    @is_valid(branch) and @foresees(branch) and (branch.pen.is_ended() or not op.ends_line)
   }
 
   claim every goal: Goal {
@@ -363,7 +362,7 @@ inline fn Machine.write(edit self, edit branch: Branch, op: Op) -> Bool {
 
 // Carries on from an instruction that has only one edge.
 inline fn Machine.pass(edit self, edit branch: Branch, op: Op) {
-  proved require @is_consistent() and @is_valid(branch) and @foresees(branch, branch.progress())
+  proved require @is_consistent() and @is_valid(branch) and @foresees(branch)
   proved require op == op_at(@code, branch.at)
     and (op.action is :jump or (op.action is :enter | :leave and branch.pen.is_ended()))
   claim @goes_on_from(old self)
@@ -395,17 +394,7 @@ inline fn Machine.pass(edit self, edit branch: Branch, op: Op) {
   }
 
   proof if @forecast is some(forecast) {
-    a_step_keeps_the_aim(
-      forecast,
-      branch.at,
-      false,
-      (old branch).setting,
-      branch.setting,
-      (old branch).context,
-      branch.context,
-      branch.progress(),
-      branch.paid,
-    )
+    a_step_keeps_the_aim(forecast, (old branch).standing(), false, branch.standing().by(op.next))
   }
 
   branch = branch.by(op.next)
@@ -414,7 +403,7 @@ inline fn Machine.pass(edit self, edit branch: Branch, op: Op) {
 // Carries on by an edge of a fork that costs no more, and returns false if there's none. A branch
 // is left waiting on each edge that isn't taken.
 inline fn Machine.fork(edit self, edit branch: Branch, op: Op) -> Bool {
-  proved require @is_consistent() and @is_valid(branch) and @foresees(branch, branch.progress())
+  proved require @is_consistent() and @is_valid(branch) and @foresees(branch)
   proved require op == op_at(@code, branch.at) and op.action is :fork
   claim @steps >= old @steps
   claim @goes_on_from(old self) and @has_version == old @has_version
@@ -441,28 +430,8 @@ inline fn Machine.fork(edit self, edit branch: Branch, op: Op) -> Bool {
   }
 
   proof if @forecast is some(forecast) {
-    a_step_keeps_the_aim(
-      forecast,
-      branch.at,
-      false,
-      branch.setting,
-      branch.setting,
-      branch.context,
-      branch.context,
-      branch.progress(),
-      branch.paid,
-    )
-    a_step_keeps_the_aim(
-      forecast,
-      branch.at,
-      true,
-      branch.setting,
-      branch.setting,
-      branch.context,
-      branch.context,
-      branch.progress(),
-      branch.paid,
-    )
+    a_step_keeps_the_aim(forecast, branch.standing(), false, branch.standing().by(op.next))
+    a_step_keeps_the_aim(forecast, branch.standing(), true, branch.standing().by(op.other))
   }
 
   if next_cost > cost and other_cost == cost {
@@ -497,10 +466,10 @@ inline fn Machine.aim(edit self, branch: Branch) -> Int {
 
 // Returns what a branch costs by each edge of its fork, which is no less than it does now.
 inline fn Machine.weigh(edit self, branch: Branch, op: Op, cost: Cost) -> (Int, Int) {
-  proved require @is_consistent() and @is_valid(branch) and @foresees(branch, branch.progress())
+  proved require @is_consistent() and @is_valid(branch) and @foresees(branch)
   proved require op == op_at(@code, branch.at) and op.action is :fork and cost == @queue.penalty
   claim @steps >= old @steps
-  claim @is_consistent() and @has_the_branches_of(old self) and @foresees(branch, branch.progress())
+  claim @is_consistent() and @has_the_branches_of(old self) and @foresees(branch)
   claim result.0 >= cost and result.1 >= cost
   claim every goal: Goal {
     if @carries_on(branch, goal) {

@@ -244,6 +244,13 @@ pub proof fn a_route_that_returns_keeps_to_its_context(
   }
 }
 
+// A branch, as far as a forecast of it is concerned.
+pub spec data Standing { at: Int, setting: Int, context: Int, here: Progress, paid: Int = 0 }
+
+pub spec fn Standing.by(self, edge: Edge) -> Standing {
+  Standing { ..self, at: edge.to, paid: @paid + edge.penalty }
+}
+
 // Whether a route is a version that fits, and has no more than this penalty.
 pub spec fn Route.is_version(self, code: Code, grids: [Grid], penalty: Int) -> Bool {
   @fits(code, grids, code.start.to, 0, Progress { pen: Pen {} })

@@ -14,7 +14,7 @@ import ./cells {
 import ./layout { Grid, Length, Pen, PositiveLength }
 import ./nesting { Context, Nest, a_digit_comes_off_again, nest_at }
 import ./plan { Plan, Plans, Scale, Span, allows_for, are_placed, are_plans_for, is_planned }
-import ./route { Progress, Route, are_alike, may_run, op_at, words_at }
+import ./route { Progress, Route, Standing, are_alike, may_run, op_at, words_at }
 
 pub type Tables {
   plans: Plans,
@@ -455,6 +455,22 @@ inline fn lower_lanes(edit cells: [Cell], curve: Span, paid: Int, rest: Span, pa
   }
 }
 
+// How far a branch has got, and the sizes that it's in and will go back to.
+pub data Place {
+  setting: Setting = 0,
+  context: Context = 0,
+  pen: Pen = Pen {},
+  line_count: u32 = 0,
+}
+
+pub spec fn Place.is_of(self, here: Progress) -> Bool {
+  @pen == here.pen and @line_count == here.line_count
+}
+
+pub spec fn Place.standing(self, at: Int, here: Progress, paid: Int) -> Standing {
+  Standing { at, setting: @setting, context: @context, here, paid }
+}
+
 pub inline fn Tables.station(self, at: Address) -> Address { @plans.list[at].station }
 
 pub spec fn Tables.row_of(self, at: Int, setting: Int) -> [Cell] {
@@ -479,11 +495,11 @@ pub inline fn Tables.row(self, at: Address, setting: Setting) -> [Cell] {
   @cells[start..start + size]
 }
 
-pub inline fn Tables.curve(self, station: Address, setting: Setting, context: Context) -> [Cell] {
-  claim @curve_of(station, setting, context) is some(curve) and result == curve
+pub inline fn Tables.curve(self, station: Address, place: Place) -> [Cell] {
+  claim @curve_of(station, place.setting, place.context) is some(curve) and result == curve
 
   plan = @plans.list[station]
-  Span { start, size } = plan.curve_span(plan.curve_index(@nests[setting], context))
+  Span { start, size } = plan.curve_span(plan.curve_index(@nests[place.setting], place.context))
   @cells[start..start + size]
 }
 

@@ -51,7 +51,7 @@ test "a curve has the least height for each penalty, in any size" {
   inner: Part = :sequence([:text("Pizza"), optional(" pasta", 1)])
   (tables, start) = filled(:sequence([:sized([(large, 0), (one, 2)], inner), :text("today")]))
   expect tables.station(start) == start
-  expect tables.curve(start, 0, 0)[..5] == [7, 4, 3, 2, 2]
+  expect tables.curve(start, Place {})[..5] == [7, 4, 3, 2, 2]
 }
 
 test "the less work is allowed, the greater the shift" {

@@ -131,12 +131,10 @@ proof fn the_tables_bound_a_route(
   sheet: Sheet,
   cells: [Cell],
   route: Route,
-  at: Int,
-  setting: Int,
-  context: Int,
-  here: Progress,
+  branch: Standing,
   after: Progress,
 ) {
+  spec (at, setting, context, here) = (branch.at, branch.setting, branch.context, branch.here)
   spec plan = sheet.plan(at)
   spec station = sheet.plan(plan.station)
   spec index = sheet.curve_index(plan.station, setting, context)
@@ -168,6 +166,7 @@ proof fn the_tables_bound_a_route(
   prove room == sheet.room(setting, end)
 
   // The curve that the branch reads gives its context back, so it was filled for this route.
+  a_passage_keeps_its_context(sheet, route, Standing { ..branch, here: after })
   a_digit_comes_off_again(nest_at(sheet.code.nests, setting), context)
   prove index >= 0 and sheet.answers_for(route, plan.station, setting, index)
   a_row_bounds_a_route(sheet, cells, route, at, setting, here, after, 0)
@@ -192,16 +191,32 @@ proof fn the_tables_bound_a_route(
   }
 }
 
+proof fn a_passage_keeps_its_context(sheet: Sheet, route: Route, branch: Standing) {
+  spec (at, setting, context) = (branch.at, branch.setting, branch.context)
+
+  require sheet.is_planned() and sheet.fits(route, at, setting, branch.here)
+  require route.keeps_to(sheet.code, at, setting, context)
+  decreases max(branch.at, 0)
+
+  claim route.keeps_to(sheet.code, sheet.plan(at).station, setting, context)
+
+  if sheet.plan(at).station != at {
+    edge = route.edge(sheet.code, at)
+    a_step_fits(sheet, route, at, setting, branch.here)
+    if branch.here.after_op(sheet.code, edge.to, sheet.grid(setting)) is some(here) {
+      a_passage_keeps_its_context(sheet, route, Standing { ..branch.by(edge), here })
+    }
+  }
+}
+
 // The same, for whoever reads the finished tables.
 pub proof fn a_route_is_within_the_tables(
   tables: Tables,
   route: Route,
-  at: Int,
-  setting: Int,
-  context: Int,
-  here: Progress,
+  branch: Standing,
   after: Progress,
 ) {
+  spec (at, setting, context, here) = (branch.at, branch.setting, branch.context, branch.here)
   spec sheet = tables.sheet()
   spec lines = sheet.finished_lines(route, at, setting, after) - here.line_count
   spec room = sheet.gauge.height - here.pen.bottom - lines * sheet.grid(setting).line_height
@@ -221,7 +236,7 @@ pub proof fn a_route_is_within_the_tables(
   }
 
   plan = sheet.plan(at)
-  the_tables_bound_a_route(sheet, tables.cells, route, at, setting, context, here, after)
+  the_tables_bound_a_route(sheet, tables.cells, route, branch, after)
   station = sheet.plan(plan.station)
   index = sheet.curve_index(plan.station, setting, context)
   curves_are_in_order(station, index, station.curve_count)
@@ -484,7 +499,8 @@ proof fn a_lowered_curve_allows_a_route(
     prove rest.start == station.curve_start(rest_index) and rest_index < station.curve_count
     curves_are_in_order(station, rest_index, station.curve_count)
     curves_are_in_order(sheet.plan(at), 0, index)
-    the_tables_bound_a_route(sheet, before, route, edge.to, next_setting, context, here, after)
+    branch = Standing { at: edge.to, setting: next_setting, context, here }
+    the_tables_bound_a_route(sheet, before, route, branch, after)
     an_offset_is_within_its_line(sheet, next_setting, here)
     lines = sheet.finished_lines(route, edge.to, next_setting, after)
       - here.line_count

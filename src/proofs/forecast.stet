@@ -41,14 +41,8 @@ spec fn Forecast.covers(self, ending: Ending) -> Bool {
 // leaves `rest` to pay. `cost` is its whole penalty, and isn't in lanes.
 spec data Ending { lines: Int, lane: Int, rest: Int, cost: Int }
 
-spec fn Forecast.ending(
-  self,
-  route: Route,
-  at: Int,
-  setting: Int,
-  here: Progress,
-  paid: Int,
-) -> Ending {
+spec fn Forecast.ending(self, route: Route, branch: Standing) -> Ending {
+  Standing { at, setting, here, paid, .. } = branch
   sheet = @tables.sheet()
   Ending {
     lines: sheet.finished_lines(route, at, setting, here),
@@ -61,18 +55,9 @@ spec fn Forecast.ending(
 spec fn Forecast.station_of(self, at: Int) -> Int { @tables.sheet().plan(at).station }
 
 // Whether what `aim` kept allows for every route that fits from here.
-spec fn Forecast.foresees(
-  self,
-  at: Int,
-  setting: Int,
-  context: Int,
-  here: Progress,
-  paid: Int,
-) -> Bool {
+spec fn Forecast.foresees(self, branch: Standing) -> Bool {
   every route: Route {
-    if @fits_after(route, at, setting, context, here) {
-      @covers(@ending(route, at, setting, here, paid))
-    }
+    if @fits_after(route, branch) { @covers(@ending(route, branch)) }
   }
 }
 
@@ -84,21 +69,19 @@ proof fn the_tables_admit_a_route(
   here: Progress,
   paid: Int,
 ) {
+  spec branch = place.standing(at, here, paid)
+
   require place.is_of(here)
 
-  claim if forecast.after_op(at, place.setting, here) is some(after)
-      and forecast.fits_after(route, at, place.setting, place.context, after) {
-    forecast.admits(forecast.ending(route, at, place.setting, after, paid), at, place, paid)
+  claim if forecast.after_op(branch) is some(after) and forecast.fits_after(route, after) {
+    forecast.admits(forecast.ending(route, after), at, place, paid)
       or forecast.past_the_lanes(paid) <= paid + route.penalty(forecast.code(), at)
   }
 
   sheet = forecast.tables.sheet()
-  if forecast.after_op(at, place.setting, here) is some(after)
-      and forecast.fits_after(route, at, place.setting, place.context, after) {
+  if forecast.after_op(branch) is some(after) and forecast.fits_after(route, after) {
     if sheet.has_lanes_for(route, at) {
-      a_route_is_within_the_tables(
-        forecast.tables, route, at, place.setting, place.context, here, after,
-      )
+      a_route_is_within_the_tables(forecast.tables, route, branch, after.here)
     }
 
     lanes_round_down(route, sheet.code, at, sheet.scale.shift)
@@ -117,50 +100,37 @@ proof fn lanes_round_down(route: Route, code: Code, at: Int, shift: Shift) {
 // A branch that has been aimed stays so for the rest of its passage.
 pub proof fn a_step_keeps_the_aim(
   forecast: Forecast,
-  at: Int,
+  branch: Standing,
   is_other: Bool,
-  setting: Int,
-  next_setting: Int,
-  context: Int,
-  next_context: Int,
-  here: Progress,
-  paid: Int,
+  next: Standing,
 ) {
-  spec op = op_at(forecast.code(), at)
+  spec op = op_at(forecast.code(), branch.at)
   spec edge = if is_other { op.other } else { op.next }
 
-  require forecast.is_aimed(at, setting, context, here, paid) and forecast.code().is_well_formed()
+  require forecast.is_aimed(branch) and forecast.code().is_well_formed()
   require if is_other { op.action is :fork } else { op.action is not :accept | :call }
-  require (next_setting == setting and next_context == context) or op.action is :enter | :leave
+  require next == branch.by(edge) or (next.at == edge.to and op.action is :enter | :leave)
 
-  claim forecast.is_ready(edge.to, next_setting, next_context, here, paid + edge.penalty)
+  claim forecast.is_ready(next)
 
-  sheet = forecast.tables.sheet()
+  Standing { at, setting, context, here, .. } = branch
+  (sheet, station) = (forecast.tables.sheet(), forecast.station_of(at))
   prove is_planned(sheet.plans, sheet.code, at) and allows_for(sheet.plans, at, edge)
   prove is_planned(sheet.plans, sheet.code, edge.to)
-  if forecast.station_of(at) != at and forecast.after_op(edge.to, setting, here) is some(after) {
+  if station != at and forecast.after_op(next) is some(after) {
     prove every route: Route {
-      if forecast.fits_after(route, edge.to, setting, context, after) {
-        forecast.covers(forecast.ending(route, edge.to, setting, after, paid + edge.penalty))
-      }
+      if forecast.fits_after(route, after) { forecast.covers(forecast.ending(route, after)) }
     } by {
       // The same route, but with this edge as its step from `at`.
       longer = route.by_way_of(at, is_other)
       prove longer.agrees_below(route, at) and longer.edge(sheet.code, at) == edge
-      earlier_choices_do_not_matter(sheet, longer, route, at, edge.to, setting, after)
+      earlier_choices_do_not_matter(sheet, longer, route, at, edge.to, setting, after.here)
       a_penalty_ignores_earlier_choices(longer, route, sheet.code, at, edge.to, 0)
-      a_penalty_ignores_earlier_choices(
-        longer,
-        route,
-        sheet.code,
-        at,
-        forecast.station_of(at),
-        sheet.scale.shift,
-      )
+      a_penalty_ignores_earlier_choices(longer, route, sheet.code, at, station, sheet.scale.shift)
       a_context_ignores_earlier_choices(longer, route, sheet.code, at, edge.to, setting, context)
-      prove forecast.fits_after(longer, at, setting, context, here)
+      prove forecast.fits_after(longer, branch)
       a_step_fits(sheet, longer, at, setting, here)
-      prove forecast.covers(forecast.ending(longer, at, setting, here, paid))
+      prove forecast.covers(forecast.ending(longer, branch))
     }
   }
 }
@@ -253,25 +223,19 @@ proof fn an_edge_admits_a_route(
   paid: Int,
 ) {
   spec edge = route.edge(forecast.code(), at)
+  spec branch = place.standing(at, here, paid)
+  spec cost = paid + route.penalty(forecast.code(), at)
 
   require place.is_of(here) and op_at(forecast.code(), at).action is :fork
-  require forecast.fits_after(route, at, place.setting, place.context, here)
+  require forecast.fits_after(route, branch)
 
-  claim forecast.after_op(edge.to, place.setting, here) is some(after)
-    and (forecast.admits(
-      forecast.ending(route, edge.to, place.setting, after, paid + edge.penalty),
-      edge.to,
-      place,
-      paid + edge.penalty,
-    ) or forecast.past_the_lanes(paid + edge.penalty) <= paid + route.penalty(forecast.code(), at))
-    and forecast.ending(route, edge.to, place.setting, after, paid + edge.penalty).cost
-      == paid + route.penalty(forecast.code(), at)
-    and if forecast.station_of(at) != at
-        and forecast.foresees(at, place.setting, place.context, here, paid) {
-          forecast.covers(
-            forecast.ending(route, edge.to, place.setting, after, paid + edge.penalty)
-          )
-        }
+  claim forecast.after_op(branch.by(edge)) is some(after)
+    and (forecast.admits(forecast.ending(route, after), edge.to, place, paid + edge.penalty)
+      or forecast.past_the_lanes(paid + edge.penalty) <= cost)
+    and forecast.ending(route, after).cost == cost
+    and if forecast.station_of(at) != at and forecast.foresees(branch) {
+      forecast.covers(forecast.ending(route, after))
+    }
 
   a_step_fits(forecast.tables.sheet(), route, at, place.setting, here)
   the_tables_admit_a_route(forecast, route, edge.to, place, here, paid + edge.penalty)

@@ -11,6 +11,8 @@ spec fn Branch.progress(self) -> Progress {
   Progress { pen: @pen, open_width: @open_width, line_count: @output.line_count }
 }
 
+spec fn Branch.standing(self) -> Standing { @place().standing(@at, @progress(), @paid) }
+
 // Whether the goal's route fits, for a branch that has just set its instruction's words.
 spec fn Branch.finishes(self, goal: Goal, code: Code, grids: [Grid]) -> Bool {
   goal.route.fits_after(code, grids, @at, @setting, @progress())
@@ -138,16 +140,12 @@ spec fn Machine.has_the_branches_of(self, before: Machine) -> Bool {
 
 // Whether the forecast's targets will do for the branch's routes, if it doesn't aim again.
 spec fn Machine.is_ready_for(self, branch: Branch) -> Bool {
-  if @forecast is some(forecast) {
-    forecast.is_ready(branch.at, branch.setting, branch.context, branch.progress(), branch.paid)
-  }
+  if @forecast is some(forecast) { forecast.is_ready(branch.standing()) }
 }
 
-// Whether it has been aimed for the routes of a branch that has got this far.
-spec fn Machine.foresees(self, branch: Branch, here: Progress) -> Bool {
-  if @forecast is some(forecast) {
-    forecast.is_aimed(branch.at, branch.setting, branch.context, here, branch.paid)
-  }
+// Whether it has been aimed for the routes of a branch that has just set its instruction's words.
+spec fn Machine.foresees(self, branch: Branch) -> Bool {
+  if @forecast is some(forecast) { forecast.is_aimed(branch.standing()) }
 }
 
 spec fn Machine.after_op(self, branch: Branch) -> Progress? {

@@ -205,11 +205,6 @@ proof fn a_passage_ends_at_its_station(
 
   claim end.follows(here, sheet.grid(setting)) and sheet.fits(route, plan.station, setting, end)
   claim 0 <= sheet.lanes_within(route, at) <= plan.rows.most >> sheet.scale.shift
-  claim every context: Int {
-    if route.keeps_to(sheet.code, at, setting, context) {
-      route.keeps_to(sheet.code, plan.station, setting, context)
-    }
-  }
 
   if plan.station != at {
     edge = route.edge(sheet.code, at)

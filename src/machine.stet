@@ -193,7 +193,7 @@ pub fn Machine.run(edit self, required_count: Size = 0) -> Outcome {
       :accepted(output) => {
         lines = @outputs.lines(output, @program.sizes)
         @steps += steps_for(lines, required_count)
-        versions.push(Version { penalty: @queue.penalty, lines })
+        versions.push(Version { penalty: @queue.cost, lines })
       }
       :out_of_budget => {
         proof if versions.size > 0 { no_route_is_missed(self, versions) }
@@ -225,7 +225,7 @@ inline fn Machine.next_branch(edit self) -> Branch? {
     if (old self).is_safe(goal) {
       @has_version
         or (result is some(branch)
-          and @queue.penalty <= goal.penalty
+          and @queue.cost <= goal.penalty
           and (@is_safe(goal) or @carries(branch, goal)))
     }
   }
@@ -240,7 +240,7 @@ inline fn Machine.is_due_for_review(self) -> Bool {
 }
 
 // What the choices of the cheapest branch cost, leaving out what every version pays.
-inline fn Machine.cost_of_choices(self) -> Int { @queue.penalty - @code.start.penalty }
+inline fn Machine.cost_of_choices(self) -> Int { @queue.cost - @code.start.penalty }
 
 inline fn Machine.is_past_ceiling(self) -> Bool {
   @forecast is some(forecast) and forecast.scale().stops_short_of(@cost_of_choices())
@@ -276,7 +276,7 @@ simd fn Machine.advance(edit self, start: Branch) -> Stop {
     if @owes(goal) or before.is_safe(goal) or before.carries(start, goal) { @is_safe(goal) }
   }
 
-  cost = @queue.penalty
+  cost = @queue.cost
   var branch = start, is_first = true
   while @steps < @budget {
     invariant @goes_on_from(before) and @has_version == before.has_version
@@ -418,7 +418,7 @@ inline fn Machine.fork(edit self, edit branch: Branch, op: Op) -> Bool {
     }
   }
 
-  cost = @queue.penalty
+  cost = @queue.cost
   (next_cost, other_cost) = @weigh(branch, op, cost)
 
   // Each goal passes to one of the two edges, whose forecast is no more than the goal's penalty.
@@ -467,7 +467,7 @@ inline fn Machine.aim(edit self, branch: Branch) -> Int {
 // Returns what a branch costs by each edge of its fork, which is no less than it does now.
 inline fn Machine.weigh(edit self, branch: Branch, op: Op, cost: Cost) -> (Int, Int) {
   proved require @is_consistent() and @is_valid(branch) and @foresees(branch)
-  proved require op == op_at(@code, branch.at) and op.action is :fork and cost == @queue.penalty
+  proved require op == op_at(@code, branch.at) and op.action is :fork and cost == @queue.cost
   claim @steps >= old @steps
   claim @is_consistent() and @has_the_branches_of(old self) and @foresees(branch)
   claim result.0 >= cost and result.1 >= cost
@@ -495,7 +495,7 @@ inline fn Branch.by(self, edge: Edge) -> Branch {
 
 // Leaves a branch to wait for its turn, unless it can't fit.
 inline fn Machine.suspend(edit self, branch: Branch, cost: Int, is_ahead: Bool = false) {
-  proved require @is_consistent() and @is_valid(branch) and cost >= @queue.penalty + Int(is_ahead)
+  proved require @is_consistent() and @is_valid(branch) and cost >= @queue.cost + Int(is_ahead)
   claim @steps >= old @steps
   claim @goes_on_from(old self) and @has_version == old @has_version
   claim identical(@seen, old @seen)
@@ -582,7 +582,7 @@ fn Machine.admit(edit self, branch: Branch) -> Bool {
 
 inline fn Machine.state_of(self, branch: Branch) -> State {
   Branch { at, setting, stack, pen, open_width, .. } = branch
-  (phase, unpaid) = (pen.phase(@grids[setting]), @queue.penalty - branch.paid)
+  (phase, unpaid) = (pen.phase(@grids[setting]), @queue.cost - branch.paid)
   State { at, setting, stack, phase, open_width, unpaid }
 }
 

@@ -1,17 +1,17 @@
 import random
 
 // The same queue as a plain list, which is searched from the start.
-type PlainQueue { entries: List<(Int, Int)> = [], cursor: Int = 0, penalty: Int = 0 }
+type PlainQueue { entries: List<(Int, Int)> = [], cursor: Int = 0, cost: Int = 0 }
 
 fn PlainQueue.push(edit self, extra: Int, item: Int, is_ahead: Bool) {
-  @entries.insert(@cursor, (@penalty + extra, item))
+  @entries.insert(@cursor, (@cost + extra, item))
   @cursor += Int(is_ahead)
 }
 
 fn PlainQueue.pop(edit self) -> Int? {
   @cursor = try @entries.find_min_by(entry => entry.0)
-  (penalty, item) = @entries.remove(@cursor)
-  @penalty = penalty
+  (cost, item) = @entries.remove(@cursor)
+  @cost = cost
   item
 }
 
@@ -20,7 +20,7 @@ test "the cheapest comes first, and a fork takes its parent's place among equals
   queue.push(2, 'c')
   queue.push(1, 'b')
   queue.push(2, 'a')
-  expect queue.pop() == 'b' and queue.penalty == 1
+  expect queue.pop() == 'b' and queue.cost == 1
 
   queue.push(2, 'B')
   expect [queue.pop(), queue.pop(), queue.pop()] == ['a', 'B', 'c']
@@ -45,13 +45,13 @@ test "it agrees with a plain list as it grows and shrinks" (seed: u64, spread: u
       for _ in 0..rng.below(most) {
         extra = rng.below(Int(spread) + 1)
         is_ahead = extra > 0 and rng.below(3) == 0
-        queue.push(queue.penalty + extra, next, is_ahead)
+        queue.push(queue.cost + extra, next, is_ahead)
         plain.push(extra, next, is_ahead)
         next += 1
       }
 
       expect queue.pop() == plain.pop()
-      expect queue.penalty == plain.penalty
+      expect queue.cost == plain.cost
     }
   }
 }
@@ -61,7 +61,7 @@ test "a steady turnover needs no more memory" {
   for item in 0..100 { queue.push(item, item) }
   for item in 0..10_000 {
     _ = queue.pop()
-    queue.push(queue.penalty + item % 7, item)
+    queue.push(queue.cost + item % 7, item)
   }
 
   expect queue.slots.items.size < 100 + plain_pops

@@ -1,8 +1,8 @@
-// A long queue of penalties, each with a link to its branch, kept in the order of the choices.
+// A long queue of costs, each with its branch's slot, kept in the order of the choices.
 //
-// It's a B-tree, in which each entry of an inner page has the least penalty below it. Penalties
-// never fall, so its cursor sweeps from left to right once for each total penalty, and skips the
-// pages that have nothing so cheap.
+// It's a B-tree, in which each entry of an inner page has the least cost below it. Costs never
+// fall, so its cursor sweeps from left to right once for each cost, and skips the pages that have
+// nothing so cheap.
 
 must only panic explicitly
 
@@ -13,30 +13,28 @@ import ./pool { Pool }
 const page_capacity = 16
 const unreachable = Int.max_value()
 
-pub data Entry { penalty: Int, slot: u32 }
+pub data Entry { cost: Int, slot: u32 }
 
-// An entry's link is a branch's in a leaf, and another page in an inner page.
+// A slot is a place in a Pool. In a leaf it's a branch's, and in an inner page it's another page's.
 type Page {
   size: Int = 0,
-  penalties: [Int; page_capacity] = [0; page_capacity],
-  links: [u32; page_capacity] = [0; page_capacity],
+  costs: [Int; page_capacity] = [0; page_capacity],
+  slots: [u32; page_capacity] = [0; page_capacity],
   limbs: ProofOnly<List<Limb>> = proof_only([]),
   height: ProofOnly<Int> = proof_only(0),
 } where 0 <= size <= page_capacity
   claim @limbs.size == @size
-  claim every i in 0..@size {
-    @limbs[i].penalty == @penalties[i] and @limbs[i].link == @links[i]
-  }
+  claim every i in 0..@size { @limbs[i].cost == @costs[i] and @limbs[i].slot == @slots[i] }
 
 type Position { page: u32, at: Int, outside: ProofOnly<Sides> = proof_only(Sides {}) }
 
 pub type Sweep {
   pages: Pool<Page>,
-  // The cursor, from its leaf up to the root. The entries that lead to it may have stale penalties,
+  // The cursor, from its leaf up to the root. The entries that lead to it may have stale costs,
   // which are brought up to date as it leaves them.
   path: List<Position>,
-  // The penalty of the last entry that was popped. Everything before the cursor costs more.
-  pub readonly penalty: Int,
+  // The cost of the last entry that was popped. Everything before the cursor costs more.
+  pub readonly cost: Int,
   parents: ProofOnly<List<Int>>,
 }
 
@@ -53,30 +51,29 @@ pub spec fn Sides.with_entry(self, entry: Entry, is_ahead: Bool) -> Sides {
   }
 }
 
-// Whether an entry at the cursor with this penalty would be the first of the cheapest.
-pub spec fn Sides.come_after(self, penalty: Int) -> Bool {
-  (every entry in @ahead { entry.penalty > penalty })
-    and every entry in @behind { entry.penalty >= penalty }
+// Whether an entry at the cursor with this cost would be the first of the cheapest.
+pub spec fn Sides.come_after(self, cost: Int) -> Bool {
+  (every entry in @ahead { entry.cost > cost }) and every entry in @behind { entry.cost >= cost }
 }
 
 pub spec fn Sweep.sides(self) -> Sides { @sides_at(0) }
 
-pub spec fn Sweep.is_valid(self) -> Bool { @is_tree(0) and @sides().come_after(@penalty) }
+pub spec fn Sweep.is_valid(self) -> Bool { @is_tree(0) and @sides().come_after(@cost) }
 
-pub fn Sweep.new(penalty: Int) -> Sweep {
-  claim result.is_valid() and result.penalty == penalty and result.sides() == Sides {}
+pub fn Sweep.new(cost: Int) -> Sweep {
+  claim result.is_valid() and result.cost == cost and result.sides() == Sides {}
 
   var pages = Pool<Page> {}
   path: List<Position> = [Position { page: pages.add(Page {}), at: 0 }]
-  Sweep { pages, path, penalty, parents: proof_only([no_parent]) }
+  Sweep { pages, path, cost, parents: proof_only([no_parent]) }
 }
 
 // Adds an entry just ahead of the cursor, or just behind it.
-pub fn Sweep.push(edit self, penalty: Int, link: u32, is_ahead: Bool) {
-  require penalty - Int(is_ahead) >= @penalty
+pub fn Sweep.push(edit self, cost: Int, slot: u32, is_ahead: Bool) {
+  require cost - Int(is_ahead) >= @cost
   proved require @is_valid()
-  claim @is_valid() and @penalty == old @penalty
-  claim @sides() == (old self).sides().with_entry(Entry { penalty, slot: link }, is_ahead)
+  claim @is_valid() and @cost == old @cost
+  claim @sides() == (old self).sides().with_entry(Entry { cost, slot }, is_ahead)
 
   var full = 0
   while full < @path.size and @pages.items[@path[full].page].size == page_capacity { full += 1 }
@@ -88,21 +85,16 @@ pub fn Sweep.push(edit self, penalty: Int, link: u32, is_ahead: Bool) {
     @split(level)
   }
 
-  @insert(penalty, link, is_ahead)
+  @insert(cost, slot, is_ahead)
 }
 
-inline fn Sweep.insert(edit self, penalty: Int, link: u32, is_ahead: Bool) {
-  proved require @is_tree(0) and penalty >= @penalty and @limbs_at(0).size < page_capacity
-  claim @is_tree(0) and @penalty == old @penalty
-  claim @sides() == (old self).sides().with_entry(Entry { penalty, slot: link }, is_ahead)
+inline fn Sweep.insert(edit self, cost: Int, slot: u32, is_ahead: Bool) {
+  proved require @is_tree(0) and cost >= @cost and @limbs_at(0).size < page_capacity
+  claim @is_tree(0) and @cost == old @cost
+  claim @sides() == (old self).sides().with_entry(Entry { cost, slot }, is_ahead)
 
   cursor = @path[0]
-  @pages.items[cursor.page].insert(
-    cursor.at,
-    penalty,
-    link,
-    proof_only([Entry { penalty, slot: link }]),
-  )
+  @pages.items[cursor.page].insert(cursor.at, cost, slot, proof_only([Entry { cost, slot }]))
   @path[0].at += Int(is_ahead)
 }
 
@@ -112,15 +104,15 @@ pub fn Sweep.pop(edit self) -> (Int, u32)? {
 
   proved require @is_valid()
   claim @is_valid()
-  claim if result is some((penalty, slot)) {
-    penalty == @penalty and all == @sides().ahead + [Entry { penalty, slot }] + @sides().behind
+  claim if result is some((cost, slot)) {
+    cost == @cost and all == @sides().ahead + [Entry { cost, slot }] + @sides().behind
   } else {
-    all == [] and @sides() == Sides {} and @penalty == old @penalty
+    all == [] and @sides() == Sides {} and @cost == old @cost
   }
 
   var level = 0
   while not @seek(level) {
-    invariant @sides_at(level).all() == all and @sides_at(level).come_after(@penalty)
+    invariant @sides_at(level).all() == all and @sides_at(level).come_after(@cost)
     decreases @path.size - level
 
     if level + 1 < @path.size {
@@ -131,25 +123,25 @@ pub fn Sweep.pop(edit self) -> (Int, u32)? {
       return none
     } else {
       @rewind()
-      if not @seek(level) { panic("an entry has the least penalty of the root") }
+      if not @seek(level) { panic("an entry has the least cost of the root") }
       break
     }
   }
 
   for below in reverse 0..level {
-    invariant @sides_at(below).all() == all and @sides_at(below).come_after(@penalty)
+    invariant @sides_at(below).all() == all and @sides_at(below).come_after(@cost)
 
     @descend(below)
-    if not @seek(below) { panic("an entry has the least penalty of its page") }
+    if not @seek(below) { panic("an entry has the least cost of its page") }
   }
 
-  (@penalty, @remove())
+  (@cost, @remove())
 }
 
 inline fn Sweep.remove(edit self) -> u32 {
   proved require @is_tree(0) and @is_found(0)
-  claim @is_tree(0) and @penalty == old @penalty
-  claim (old self).sides() == @sides().with_entry(Entry { penalty: @penalty, slot: result }, false)
+  claim @is_tree(0) and @cost == old @cost
+  claim (old self).sides() == @sides().with_entry(Entry { cost: @cost, slot: result }, false)
 
   cursor = @path[0]
   @pages.items[cursor.page].remove(cursor.at)
@@ -165,30 +157,30 @@ fn Sweep.reset(edit self) {
   @path = [Position { page: root, at: 0 }]
 }
 
-// Goes back to the start of the root, for the next penalty.
+// Goes back to the start of the root, for the next cost.
 inline fn Sweep.rewind(edit self) {
   spec top = old @path.size - 1
 
   proved require @is_tree(top)
   claim @is_tree(top) and @path.size == old @path.size
   claim @sides_at(top) == Sides { behind: (old self).sides_at(top).all() }
-  claim @sides_at(top).come_after(@penalty)
+  claim @sides_at(top).come_after(@cost)
 
   edit root = @path[@path.size - 1]
-  @penalty = @pages.items[root.page].least()
+  @cost = @pages.items[root.page].least()
   root.at = 0
 }
 
 // Moves the cursor down to the start of the page that it's at.
 inline fn Sweep.descend(edit self, level: Int) {
   proved require level >= 0 and @is_tree(level + 1) and @is_found(level + 1)
-  claim @is_tree(level) and @penalty == old @penalty
+  claim @is_tree(level) and @cost == old @cost
   claim @sides_at(level) == (old self).sides_at(level + 1)
 
   above = @path[level + 1]
   spec limb = @limbs_at(level + 1)[above.at]
-  @pages.items[above.page].update(above.at, @penalty, proof_only([]))
-  page = @pages.items[above.page].links[above.at]
+  @pages.items[above.page].update(above.at, @cost, proof_only([]))
+  page = @pages.items[above.page].slots[above.at]
   @path[level] = Position { page, at: 0, outside: proof_only(@sides_at(level + 1)) }
 
   proof entries_around((old self).limbs_at(level + 1), above.at)
@@ -197,19 +189,19 @@ inline fn Sweep.descend(edit self, level: Int) {
   prove limb.entries == entries_of(@limbs_at(level))
 }
 
-// Moves the cursor on to its page's next entry that has the current penalty, if there is one.
+// Moves the cursor on to its page's next entry that has the current cost, if there is one.
 fn Sweep.seek(edit self, level: Int) -> Bool {
-  proved require @is_tree(level) and @sides_at(level).come_after(@penalty)
-  claim @is_tree(level) and @sides_at(level).come_after(@penalty) and @penalty == old @penalty
+  proved require @is_tree(level) and @sides_at(level).come_after(@cost)
+  claim @is_tree(level) and @sides_at(level).come_after(@cost) and @cost == old @cost
   claim @sides_at(level).all() == (old self).sides_at(level).all() and @path.size == old @path.size
   claim if result { @is_found(level) } else { identical(self, old self) and @is_spent(level) }
 
   cursor = @path[level]
   page = @pages.items[cursor.page]
   for at in cursor.at..page.size {
-    invariant every passed in cursor.at..at { page.limbs[passed].penalty > @penalty }
+    invariant every passed in cursor.at..at { page.limbs[passed].cost > @cost }
 
-    if page.penalties[at] == @penalty {
+    if page.costs[at] == @cost {
       @path[level].at = at
       return true
     }
@@ -222,13 +214,13 @@ fn Sweep.seek(edit self, level: Int) -> Bool {
 // fits in its left neighbor with room to spare, is freed.
 fn Sweep.leave(edit self, level: Int) {
   proved require @is_tree(level) and level + 1 < @path.size
-  claim @is_tree(level + 1) and @penalty == old @penalty and @path.size == old @path.size
+  claim @is_tree(level + 1) and @cost == old @cost and @path.size == old @path.size
   claim @sides_at(level + 1) == (old self).sides_past(level)
 
   id = @path[level].page
   Position { page: parent, at, .. } = @path[level + 1]
   size = @pages.items[id].size
-  left = @pages.items[parent].links[max(at - 1, 0)]
+  left = @pages.items[parent].slots[max(at - 1, 0)]
   if size == 0 {
     @free(level)
   } else if at == 0 or @pages.items[left].size + size > page_capacity * 3 / 4 {
@@ -241,7 +233,7 @@ fn Sweep.leave(edit self, level: Int) {
 
 inline fn Sweep.close(edit self, level: Int) {
   proved require @is_tree(level) and level + 1 < @path.size
-  claim @is_tree(level + 1) and @penalty == old @penalty and @path.size == old @path.size
+  claim @is_tree(level + 1) and @cost == old @cost and @path.size == old @path.size
   claim @sides_at(level + 1) == (old self).sides_past(level)
 
   Position { page: parent, at, .. } = @path[level + 1]
@@ -255,13 +247,13 @@ inline fn Sweep.close(edit self, level: Int) {
 // Moves all the entries of the cursor's page to the end of its left neighbor.
 inline fn Sweep.merge(edit self, level: Int) {
   proved require @is_tree(level) and level + 1 < @path.size and @path[level + 1].at > 0
-  claim @is_tree(level) and @penalty == old @penalty and @path.size == old @path.size
+  claim @is_tree(level) and @cost == old @cost and @path.size == old @path.size
   claim @limbs_at(level).size == 0 and @sides_past(level) == (old self).sides_past(level)
 
   id = @path[level].page
   Position { page: parent, at, .. } = @path[level + 1]
-  left = @pages.items[parent].links[at - 1]
-  least = min(@pages.items[parent].penalties[at - 1], @pages.items[id].least())
+  left = @pages.items[parent].slots[at - 1]
+  least = min(@pages.items[parent].costs[at - 1], @pages.items[id].least())
   @parents = proof_only(adopted(@parents, @pages.items[id], left))
   @pages.items.edit_two(left, id, (to, from) => from.move_tail(0, edit to))
   @pages.items[parent].update(at - 1, least, proof_only(entries_of(@limbs(left))))
@@ -274,7 +266,7 @@ inline fn Sweep.merge(edit self, level: Int) {
 
 inline fn Sweep.free(edit self, level: Int) {
   proved require @is_tree(level) and level + 1 < @path.size and @limbs_at(level).size == 0
-  claim @is_tree(level + 1) and @penalty == old @penalty and @path.size == old @path.size
+  claim @is_tree(level + 1) and @cost == old @cost and @path.size == old @path.size
   claim @sides_at(level + 1) == (old self).sides_past(level)
 
   Position { page: parent, at, .. } = @path[level + 1]
@@ -285,7 +277,7 @@ inline fn Sweep.free(edit self, level: Int) {
 
 fn Sweep.add_root(edit self) {
   proved require @is_tree(0)
-  claim @is_tree(0) and @sides() == (old self).sides() and @penalty == old @penalty
+  claim @is_tree(0) and @sides() == (old self).sides() and @cost == old @cost
   claim @path.size == old @path.size + 1 and @limbs_at(old @path.size).size == 1
   claim every level in 0..old @path.size {
     @limbs_at(level).size == (old self).limbs_at(level).size
@@ -293,7 +285,7 @@ fn Sweep.add_root(edit self) {
 
   below = @path[@path.size - 1].page
   var root = Page { height: proof_only(@path.size) }
-  root.insert(0, @penalty, below, proof_only([]))
+  root.insert(0, @cost, below, proof_only([]))
   id = @pages.add(root)
   @path.push(Position { page: id, at: 0 })
   @parents = proof_only(with_parent(@parents, id, no_parent).with_item_at(below, id))
@@ -304,7 +296,7 @@ fn Sweep.split(edit self, level: Int) {
   proved require @is_tree(0) and 0 <= level and level + 1 < @path.size
   proved require @limbs_at(level).size == page_capacity
     and @limbs_at(level + 1).size < page_capacity
-  claim @is_tree(0) and @sides() == (old self).sides() and @penalty == old @penalty
+  claim @is_tree(0) and @sides() == (old self).sides() and @cost == old @cost
   claim @path.size == old @path.size and @limbs_at(level).size < page_capacity
   claim every lower in 0..level { @limbs_at(lower).size == (old self).limbs_at(lower).size }
 
@@ -337,69 +329,68 @@ fn Sweep.split(edit self, level: Int) {
 }
 
 fn Page.least(self) -> Int {
-  claim every limb in @limbs { result <= limb.penalty }
-  claim every entry in entries_of(@limbs) { result <= entry.penalty }
-  claim result == unreachable or any limb in @limbs { result == limb.penalty }
+  claim every limb in @limbs { result <= limb.cost }
+  claim every entry in entries_of(@limbs) { result <= entry.cost }
+  claim result == unreachable or any limb in @limbs { result == limb.cost }
 
   var least = unreachable
-  for penalty in @penalties[..@size] { least = min(least, penalty) }
+  for cost in @costs[..@size] { least = min(least, cost) }
   least
 }
 
-inline fn Page.update(edit self, at: Int, penalty: Int, entries: ProofOnly<List<Entry>>) {
+inline fn Page.update(edit self, at: Int, cost: Int, entries: ProofOnly<List<Entry>>) {
   require 0 <= at < @size
-  proved require every entry in entries { entry.penalty >= penalty }
+  proved require every entry in entries { entry.cost >= cost }
   claim @limbs
     == (old @limbs)[..at]
-      + [Limb { penalty, link: (old @links)[at], entries }]
+      + [Limb { cost, slot: (old @slots)[at], entries }]
       + (old @limbs)[at + 1..]
   claim @height == old @height
 
-  @penalties[at] = penalty
-  @limbs =
-    proof_only(@limbs[..at] + [Limb { penalty, link: @links[at], entries }] + @limbs[at + 1..])
+  @costs[at] = cost
+  @limbs = proof_only(@limbs[..at] + [Limb { cost, slot: @slots[at], entries }] + @limbs[at + 1..])
 }
 
-fn Page.insert(edit self, at: Int, penalty: Int, link: u32, entries: ProofOnly<List<Entry>>) {
+fn Page.insert(edit self, at: Int, cost: Int, slot: u32, entries: ProofOnly<List<Entry>>) {
   require 0 <= at <= @size < page_capacity
-  proved require every entry in entries { entry.penalty >= penalty }
-  claim @limbs == (old @limbs)[..at] + [Limb { penalty, link, entries }] + (old @limbs)[at..]
+  proved require every entry in entries { entry.cost >= cost }
+  claim @limbs == (old @limbs)[..at] + [Limb { cost, slot, entries }] + (old @limbs)[at..]
   claim @height == old @height
 
   for i in reverse at..@size {
-    @penalties[i + 1] = @penalties[i]
-    @links[i + 1] = @links[i]
+    @costs[i + 1] = @costs[i]
+    @slots[i + 1] = @slots[i]
   }
 
-  @penalties[at] = penalty
-  @links[at] = link
+  @costs[at] = cost
+  @slots[at] = slot
   @size += 1
-  @limbs = proof_only(@limbs[..at] + [Limb { penalty, link, entries }] + @limbs[at..])
+  @limbs = proof_only(@limbs[..at] + [Limb { cost, slot, entries }] + @limbs[at..])
 }
 
-// Removes an entry, and returns its link.
+// Removes an entry, and returns its slot.
 fn Page.remove(edit self, at: Int) -> u32 {
   require 0 <= at < @size
-  claim @limbs == (old @limbs).without(at) and result == (old @limbs)[at].link
+  claim @limbs == (old @limbs).without(at) and result == (old @limbs)[at].slot
   claim @height == old @height
 
-  link = @links[at]
+  slot = @slots[at]
   for i in at + 1..@size {
     invariant every k in 0..@size {
       if at <= k < i - 1 {
-        @penalties[k] == (old @penalties)[k + 1] and @links[k] == (old @links)[k + 1]
+        @costs[k] == (old @costs)[k + 1] and @slots[k] == (old @slots)[k + 1]
       } else {
-        @penalties[k] == (old @penalties)[k] and @links[k] == (old @links)[k]
+        @costs[k] == (old @costs)[k] and @slots[k] == (old @slots)[k]
       }
     }
 
-    @penalties[i - 1] = @penalties[i]
-    @links[i - 1] = @links[i]
+    @costs[i - 1] = @costs[i]
+    @slots[i - 1] = @slots[i]
   }
 
   @size -= 1
   @limbs = proof_only(@limbs.without(at))
-  link
+  slot
 }
 
 // Moves the entries from `start` on to the end of another page.
@@ -409,7 +400,7 @@ fn Page.move_tail(edit self, start: Int, edit to: Page) {
   claim @height == old @height and to.height == old to.height
 
   for at in start..@size {
-    to.insert(to.size, @penalties[at], @links[at], proof_only(@limbs[at].entries))
+    to.insert(to.size, @costs[at], @slots[at], proof_only(@limbs[at].entries))
   }
 
   @size = start

@@ -82,21 +82,19 @@ spec fn Machine.is_safe(self, goal: Goal) -> Bool {
 
 // Whether the running branch is on its way to a goal.
 spec fn Machine.carries(self, branch: Branch, goal: Goal) -> Bool {
-  @queue.penalty <= goal.penalty and branch.leads_to(goal, @code, @grids)
+  @queue.cost <= goal.penalty and branch.leads_to(goal, @code, @grids)
 }
 
 // The same, once it has set its instruction's words.
 spec fn Machine.carries_on(self, branch: Branch, goal: Goal) -> Bool {
-  @queue.penalty <= goal.penalty
-    and branch.at <= goal.below
-    and branch.finishes(goal, @code, @grids)
+  @queue.cost <= goal.penalty and branch.at <= goal.below and branch.finishes(goal, @code, @grids)
 }
 
 // Whether a goal is one that a recorded branch could reach, so that others may be dropped for it.
 spec fn Machine.owes(self, goal: Goal) -> Bool {
   any state: State {
     any arrival in @seen.at(state) {
-      is_owed(goal, state, arrival, @queue.penalty, @frames.lists, @code, @grids)
+      is_owed(goal, state, arrival, @queue.cost, @frames.lists, @code, @grids)
     }
   }
 }
@@ -118,12 +116,12 @@ spec fn is_owed(
     and cost - state.unpaid + goal.route.penalty(code, state.at) <= goal.penalty
 }
 
-// Whether the search is of the same code as before, and at the same penalty.
+// Whether the search is of the same code as before, and at the same cost.
 spec fn Machine.goes_on_from(self, before: Machine) -> Bool {
   @is_consistent()
     and identical(@code, before.code)
     and @grids == before.grids
-    and @queue.penalty == before.queue.penalty
+    and @queue.cost == before.queue.cost
     and @steps >= before.steps
 }
 
@@ -217,8 +215,7 @@ proof fn a_leader_takes_over(
   require machine.is_valid(branch) and machine.carries_on(branch, goal)
   require machine.seen.at(state).has(arrival) and machine.is_ahead(arrival, branch)
   require state.at == branch.at and state.setting == branch.setting and state.stack == branch.stack
-  require state.open_width == branch.open_width
-    and state.unpaid == machine.queue.penalty - branch.paid
+  require state.open_width == branch.open_width and state.unpaid == machine.queue.cost - branch.paid
 
   claim machine.owes(Goal { ..goal, below: branch.at })
 

@@ -3,8 +3,8 @@ part of sweep
 
 // An entry of a page, with all the waiting entries that are below it. One that leads to the cursor
 // has none, since they're counted at the lower levels of the path.
-spec type Limb { penalty: Int, link: u32, entries: List<Entry> }
-  claim every entry in @entries { entry.penalty >= @penalty }
+spec type Limb { cost: Int, slot: u32, entries: List<Entry> }
+  claim every entry in @entries { entry.cost >= @cost }
 
 // What `parents` has for the root, and for a vacant page.
 const no_parent = -1
@@ -41,15 +41,15 @@ spec fn Sweep.sides_past(self, level: Int) -> Sides {
   Sides { ahead: outside.ahead + entries_of(@limbs_at(level)), behind: outside.behind }
 }
 
-// Whether the cursor is at an entry that has the current penalty.
+// Whether the cursor is at an entry that has the current cost.
 spec fn Sweep.is_found(self, level: Int) -> Bool {
   0 <= level < @path.size
     and 0 <= @path[level].at < @limbs_at(level).size
-    and @limbs_at(level)[@path[level].at].penalty == @penalty
+    and @limbs_at(level)[@path[level].at].cost == @cost
 }
 
 // Whether the rest of its page costs more.
-spec fn Sweep.is_spent(self, level: Int) -> Bool { @sides_past(level).come_after(@penalty) }
+spec fn Sweep.is_spent(self, level: Int) -> Bool { @sides_past(level).come_after(@cost) }
 
 spec fn Sweep.is_live(self, id: Int) -> Bool {
   0 <= id < @pages.items.size and id < @parents.size and @parents[id] != freed
@@ -86,25 +86,25 @@ spec fn Sweep.vacancies_are_free(self) -> Bool {
 spec fn Sweep.is_linked(self, id: Int) -> Bool {
   limbs = @limbs(id)
   @height(id) <= 0 or every j in 0..limbs.size {
-    @is_live(limbs[j].link)
-      and @parents[limbs[j].link] == id
-      and @height(limbs[j].link) == @height(id) - 1
-      and every i in 0..j { limbs[i].link != limbs[j].link }
+    @is_live(limbs[j].slot)
+      and @parents[limbs[j].slot] == id
+      and @height(limbs[j].slot) == @height(id) - 1
+      and every i in 0..j { limbs[i].slot != limbs[j].slot }
   }
 }
 
 spec fn Sweep.is_summed(self, id: Int, low: Int) -> Bool {
   every limb in @limbs(id) {
     if @height(id) <= 0 {
-      limb.entries == [Entry { penalty: limb.penalty, slot: limb.link }]
+      limb.entries == [Entry { cost: limb.cost, slot: limb.slot }]
     } else {
-      @is_on_path(limb.link, low) or sums_up(limb, @limbs(limb.link))
+      @is_on_path(limb.slot, low) or sums_up(limb, @limbs(limb.slot))
     }
   }
 }
 
 spec fn sums_up(limb: Limb, below: [Limb]) -> Bool {
-  limb.entries == entries_of(below) and every lower in below { limb.penalty <= lower.penalty }
+  limb.entries == entries_of(below) and every lower in below { limb.cost <= lower.cost }
 }
 
 // Whether this level of the path leads to the one below it.
@@ -115,11 +115,11 @@ spec fn Sweep.leads_down(self, level: Int, low: Int) -> Bool {
   @is_live(cursor.page)
     and @height(cursor.page) == level
     and 0 <= cursor.at <= limbs.size
-    and (every limb in limbs { limb.penalty >= @penalty })
+    and (every limb in limbs { limb.cost >= @cost })
     and (level + 1 < @path.size or @parents[cursor.page] == no_parent)
     and if level > low {
       cursor.at < limbs.size
-        and limbs[cursor.at].link == @path[level - 1].page
+        and limbs[cursor.at].slot == @path[level - 1].page
         and limbs[cursor.at].entries == []
     }
 }
@@ -135,7 +135,7 @@ spec fn with_parent(parents: [Int], id: Int, parent: Int) -> List<Int> {
 // The parents, once the entries of this page have been moved to another.
 spec fn adopted(parents: [Int], page: Page, to: Int) -> List<Int> {
   range_list(0, parents.size).map(id => {
-    if page.height > 0 and page.limbs.any(limb => limb.link == id) { to } else { parents[id] }
+    if page.height > 0 and page.limbs.any(limb => limb.slot == id) { to } else { parents[id] }
   })
 }
 
@@ -169,12 +169,12 @@ spec fn has_split_pages(before: Sweep, after: Sweep, level: Int, right: Int) -> 
     and after.limbs(cursor.page) == whole[..8]
     and after.limbs(right) == whole[8..]
     and wider == upper[..above.at] + [wider[above.at], wider[above.at + 1]] + upper[above.at + 1..]
-    and wider[above.at].link == cursor.page
-    and wider[above.at + 1].link == right
-    and (every limb in whole[..8] { wider[above.at].penalty <= limb.penalty })
-    and (every limb in whole[8..] { wider[above.at + 1].penalty <= limb.penalty })
-    and wider[above.at].penalty >= before.penalty
-    and wider[above.at + 1].penalty >= before.penalty
+    and wider[above.at].slot == cursor.page
+    and wider[above.at + 1].slot == right
+    and (every limb in whole[..8] { wider[above.at].cost <= limb.cost })
+    and (every limb in whole[8..] { wider[above.at + 1].cost <= limb.cost })
+    and wider[above.at].cost >= before.cost
+    and wider[above.at + 1].cost >= before.cost
     and wider[above.at].entries == (if cursor.at >= 8 { entries_of(whole[..8]) } else { [] })
     and wider[above.at + 1].entries == (if cursor.at >= 8 { [] } else { entries_of(whole[8..]) })
     and not before.is_live(right)
@@ -190,7 +190,7 @@ spec fn has_split_pages(before: Sweep, after: Sweep, level: Int, right: Int) -> 
           and after.height(id) == before.height(id)
           and (id == cursor.page or id == above.page or after.limbs(id) == before.limbs(id))
           and after.parents[id]
-            == if level > 0 and (any i in 8..16 { whole[i].link == id }) {
+            == if level > 0 and (any i in 8..16 { whole[i].slot == id }) {
               right
             } else {
               before.parents[id]
@@ -216,7 +216,7 @@ spec fn has_split_path(before: Sweep, after: Sweep, level: Int, right: Int) -> B
 
 spec fn is_split(before: Sweep, after: Sweep, level: Int, right: Int) -> Bool {
   before.is_tree(0)
-    and after.penalty == before.penalty
+    and after.cost == before.cost
     and has_split_pages(before, after, level, right)
     and has_split_path(before, after, level, right)
 }

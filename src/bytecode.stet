@@ -68,10 +68,13 @@ pub spec fn Code.builds_on(self, earlier: Code) -> Bool {
 // If a field is `in_capitals`, the short forms of its abbreviations already are.
 pub data Field { name: Text, abbreviations: List<Abbreviation> = [], in_capitals: Bool = false }
 
+// A position in a program's `sizes`.
+pub type TypeSizeId = u32
+
 pub data Program {
   code: Code,
   sizes: Set<TypeSize>,
-  settings: List<u32>,  // Each is a position in `sizes`.
+  settings: List<TypeSizeId>,
   font: Font,
   fields: Set<Field>,
   area: Area,

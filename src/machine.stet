@@ -3,7 +3,7 @@
 part proofs/machine
 
 import ./area { Room }
-import ./bytecode { Address, Code, Edge, Op, Program, Setting }
+import ./bytecode { Address, Code, Edge, Op, Program, Setting, TypeSizeId }
 import ./forecast { Forecast, a_step_keeps_the_aim, hopeless }
 import ./frames { Frame, Frames, Stack, empty_stack }
 import ./layout { Grid, Pen, Space, no_word, order_within_a_phase_is_by_room }
@@ -110,8 +110,8 @@ pub fn grids_for(program: Program, space: Space, gap_width: Size) -> List<Grid> 
     }
   }
 
-  program.settings.map(size => {
-    Grid.new(space, program.sizes.key_at(size), program.font.units_per_em, gap_width)
+  program.settings.map(type_size => {
+    Grid.new(space, program.sizes.key_at(type_size), program.font.units_per_em, gap_width)
   })
 }
 
@@ -598,7 +598,7 @@ inline fn Machine.set(edit self, edit branch: Branch, run: Run) -> Bool {
 
   claim branch.is_moved_from(old branch) and branch.setting < @grids.size
 
-  (grid, size) = (@grids[branch.setting], @program.settings[branch.setting])
+  (grid, type_size) = (@grids[branch.setting], @program.settings[branch.setting])
   (first, last) = (@code.words.list[run.first], @code.words.list[run.end - 1])
   is_joined = run.is_joined and branch.open_width != no_word
 
@@ -611,7 +611,7 @@ inline fn Machine.set(edit self, edit branch: Branch, run: Run) -> Bool {
   var word = Int(run.first)
   if is_joined {
     pen = branch.pen.after_piece(branch.open_width, first.width, grid) else return false
-    branch.move(pen, edit @outputs, branch.open_start, size)
+    branch.move(pen, edit @outputs, branch.open_start, type_size)
     branch.open_width += first.width
     word += 1
   }
@@ -642,19 +642,25 @@ inline fn Machine.set(edit self, edit branch: Branch, run: Run) -> Bool {
           )
 
         pen = branch.pen.after(next.width, grid) else return false
-        branch.move(pen, edit @outputs, u32(next.start + shift), size)
+        branch.move(pen, edit @outputs, u32(next.start + shift), type_size)
       }
     }
 
     (branch.open_width, branch.open_start) = (last.width, u32(last.start + shift))
   }
 
-  @outputs.write(edit branch.output, @code.words, run, is_joined, size)
+  @outputs.write(edit branch.output, @code.words, run, is_joined, type_size)
   true
 }
 
 // Moves the pen past the word that starts at this byte of the output.
-inline fn Branch.move(edit self, pen: Pen, edit outputs: Outputs, start: u32, size: u32) {
-  if pen.bottom != @pen.bottom { outputs.start_line(edit @output, start, size) }
+inline fn Branch.move(
+  edit self,
+  pen: Pen,
+  edit outputs: Outputs,
+  start: u32,
+  type_size: TypeSizeId,
+) {
+  if pen.bottom != @pen.bottom { outputs.start_line(edit @output, start, type_size) }
   @pen = pen
 }

@@ -2,6 +2,7 @@
 // a segment points to the one that it carries on from. So a fork shares all of its parent's output
 // by copying a few numbers. Every word has a space before it, even at the start of a line. So a
 // line that starts with no space has the rest of a word that was broken.
+import ./bytecode { TypeSizeId }
 import ./layout { TypeSize }
 import ./version { Line }
 import ./words { Run, Words, hash_base }
@@ -20,8 +21,8 @@ pub data Output {
 // An output's bytes from `start` on are at `at` on the tape, and those before are in `before`.
 type Segment { before: u32, start: u32, at: Size }
 
-// A line that begins at this byte of an output. `size` is a position in the program's type sizes.
-type LineStart { before: u32, start: u32, size: u32 }
+// A line that begins at this byte of an output.
+type LineStart { before: u32, start: u32, type_size: TypeSizeId }
 
 // The tape begins with the words' text, which is copied from there a whole chunk at a time. It's
 // been written up to `end`. The first segment and the first line start stand for nothing.
@@ -44,7 +45,7 @@ pub fn Outputs.new(words: Words) -> Outputs {
   tape.extend(words.text.bytes)
   tape.grow_by(3 * words.text.size + chunk, 0)
   segments.push(Segment { before: 0, start: 0, at: 0 })
-  starts.push(LineStart { before: 0, start: 0, size: 0 })
+  starts.push(LineStart { before: 0, start: 0, type_size: 0 })
   Outputs { tape, end: words.text.size, segments, starts }
 }
 
@@ -63,7 +64,7 @@ pub inline fn Outputs.write(
   words: Words,
   run: Run,
   is_joined: Bool,
-  size: u32,
+  type_size: TypeSizeId,
 ) {
   start = words.list[run.first].start + u32(is_joined)
   end = words.list[run.end - 1].end
@@ -75,14 +76,19 @@ pub inline fn Outputs.write(
   output.size += end - start
 
   scale = if is_joined { run.hash.scale } else { run.hash.scale *% hash_base }
-  output.hash = output.hash *% scale +% run.hash.sum *% (size *% 2 +% 1)
+  output.hash = output.hash *% scale +% run.hash.sum *% (type_size *% 2 +% 1)
 }
 
 // Begins a line at this byte of the output, which is a word's space or else follows a hyphen.
-pub inline fn Outputs.start_line(edit self, edit output: Output, start: u32, size: u32) {
+pub inline fn Outputs.start_line(
+  edit self,
+  edit output: Output,
+  start: u32,
+  type_size: TypeSizeId,
+) {
   require output.line < @starts.size
 
-  @starts.push(LineStart { before: output.line, start, size })
+  @starts.push(LineStart { before: output.line, start, type_size })
   output.line = u32(@starts.size - 1)
   output.line_count += 1
 }
@@ -100,7 +106,7 @@ pub fn Outputs.compare(self, first: Output, second: Output) -> Comparison {
   text = @compare_text(first, second)
   if not text.is_same { return text }
 
-  sizes = @compare_sizes(first, second)
+  sizes = @compare_type_sizes(first, second)
   Comparison { is_same: sizes.is_same, steps: text.steps + sizes.steps }
 }
 
@@ -125,7 +131,7 @@ fn Outputs.compare_text(self, first: Output, second: Output) -> Comparison {
 }
 
 // The two outputs have the same text, so each line is compared with those that it overlaps.
-fn Outputs.compare_sizes(self, first: Output, second: Output) -> Comparison {
+fn Outputs.compare_type_sizes(self, first: Output, second: Output) -> Comparison {
   claim result.steps >= 0
 
   var a = first.line, b = second.line, steps = 0
@@ -134,7 +140,7 @@ fn Outputs.compare_sizes(self, first: Output, second: Output) -> Comparison {
 
     steps += 1
     (line_a, line_b) = (@starts[a], @starts[b])
-    if line_a.size != line_b.size { return Comparison { is_same: false, steps } }
+    if line_a.type_size != line_b.type_size { return Comparison { is_same: false, steps } }
 
     if line_a.start >= line_b.start { a = line_a.before }
     if line_b.start >= line_a.start { b = line_b.before }
@@ -149,16 +155,16 @@ fn Outputs.bytes(self, segment: u32, start: u32, end: u32) -> [u8] {
   @tape[at..at + Int(end - start)]
 }
 
-pub fn Outputs.lines(self, output: Output, sizes: Set<TypeSize>) -> List<Line> {
+pub fn Outputs.lines(self, output: Output, type_sizes: Set<TypeSize>) -> List<Line> {
   text = @text(output)
   var lines = List<Line>(), line = output.line, end = Int(output.size), carries_on = false
   lines.reserve(output.line_count)
   while line != 0 {
-    LineStart { before, start, size } = @starts[line]
+    LineStart { before, start, type_size } = @starts[line]
     starts_word = text[start] == ' '
     lines.push(Line {
       text: text[Int(start) + Int(starts_word)..end],
-      size: sizes.key_at(size),
+      size: type_sizes.key_at(type_size),
       carries_on,
     })
 

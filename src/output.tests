@@ -30,12 +30,12 @@ fn from_vocabulary(text: Str) -> (Words, Run) {
 
 // Gives a branch a turn, in which it writes a text. A "/" first stands for a space that starts a
 // line.
-fn Outputs.turn(edit self, start: Output, text: Str, size: u32 = 0) -> Output {
+fn Outputs.turn(edit self, start: Output, text: Str, type_size: TypeSizeId = 0) -> Output {
   var output = start
   (words, run) = from_vocabulary(text.replace("/", " "))
   @resume(edit output)
-  if text.starts_with("/") { @start_line(edit output, output.size, size) }
-  if not run.is_empty() { @write(edit output, words, run, run.is_joined, size) }
+  if text.starts_with("/") { @start_line(edit output, output.size, type_size) }
+  if not run.is_empty() { @write(edit output, words, run, run.is_joined, type_size) }
   output
 }
 
@@ -47,7 +47,7 @@ test "forks share what was written before them" {
   var outputs = Outputs.new(from_vocabulary("").0)
   shared = outputs.turn(Output {}, "/Open Mon")
   left = outputs.turn(outputs.turn(shared, ""), "day")
-  right = outputs.turn(shared, "/only", size: 1)
+  right = outputs.turn(shared, "/only", type_size: 1)
   expect outputs.shown(left) == "1 Open Monday"
   expect outputs.shown(right) == "1 Open Mon/2 only"
   expect outputs.tape[..outputs.end].ends_with(" Open Monday only".bytes)
@@ -73,8 +73,8 @@ test "wording is the same if the words and their sizes are, however it was put t
   other = match each(0..5) {
     0 => outputs.turn(Output {}, "/Shut Monday")
     1 => outputs.turn(Output {}, "/Monday")
-    2 => outputs.turn(Output {}, "/Open Monday", size: 1)
-    3 => outputs.turn(start, "/Monday", size: 1)
+    2 => outputs.turn(Output {}, "/Open Monday", type_size: 1)
+    3 => outputs.turn(start, "/Monday", type_size: 1)
     else => Output {}
   }
 

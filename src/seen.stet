@@ -76,8 +76,7 @@ pub fn Seen.admit(
   // The budget has to limit the time even if very many versions are wanted.
   steps += arrivals.size / 16
 
-  twin = find_twin(arrivals, output, outputs, edit steps)
-  if twin is some(at) {
+  if find_same_wording(arrivals, output, outputs, edit steps) is some(at) {
     if arrivals[at].pen.is_no_further_than(pen) { return false }
     _ = arrivals.remove(at)
   } else if is_full {
@@ -89,7 +88,7 @@ pub fn Seen.admit(
   true
 }
 
-inline fn find_twin(
+inline fn find_same_wording(
   arrivals: [Arrival],
   output: Output,
   outputs: Outputs,

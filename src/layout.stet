@@ -100,23 +100,9 @@ pub fn Pen.is_no_further_than(self, other: Pen) -> Bool {
   @bottom < other.bottom or (@bottom == other.bottom and @width <= other.width)
 }
 
-// The rest is only for proofs. It shows that words may be set in runs and in pieces, and why a pen
-// that's no further on can stand in for another.
-
-// If two words have room on the line together, that's where they'd be set one at a time.
-pub proof fn a_run_is_set_as_its_words_are(
-  pen: Pen,
-  first: Size,
-  second: Size,
-  both: Size,
-  grid: Grid,
-) {
-  require both == first + grid.gap_width + second
-
-  claim if pen.on_same_line(both, grid) is some(end) {
-    pen.after(first, grid) is some(middle) and middle.after(second, grid) == end
-  }
-}
+// The rest is only for proofs. src/route.stet has the argument that words may be set in runs
+// (`words_that_fit_stay_on_the_line`), and that a branch with as much room can stand in for another
+// (`a_lead_lasts`).
 
 // A word ends up in the same place whether it's set whole or a piece at a time.
 pub proof fn pieces_are_set_as_their_word_is(
@@ -143,39 +129,4 @@ pub proof fn order_within_a_phase_is_by_room(a: Pen, b: Pen, grid: Grid) {
   require a.phase(grid) == b.phase(grid), a.is_no_further_than(b)
 
   claim has_as_much_room(a, b, grid) and a.is_ended() == b.is_ended()
-}
-
-// A word that fits after `b` also fits after `a`, which then still has as much room.
-pub proof fn a_word_keeps_the_lead(a: Pen, b: Pen, word_width: Size, grid: Grid) {
-  require has_as_much_room(a, b, grid), b.bottom <= grid.height
-
-  claim if b.after(word_width, grid) is some(next_b) {
-    a.after(word_width, grid) is some(next_a) and has_as_much_room(next_a, next_b, grid)
-  }
-}
-
-// So does a piece that's added to their last words, if those are equally wide.
-pub proof fn a_piece_keeps_the_lead(
-  a: Pen,
-  b: Pen,
-  word_width: Size,
-  piece_width: Size,
-  grid: Grid,
-) {
-  require has_as_much_room(a, b, grid), b.bottom <= grid.height
-  require word_width <= b.width <= grid.line_width,
-    a.width <= grid.line_width,
-    word_width + piece_width < 1 << 56
-
-  claim if b.after_piece(word_width, piece_width, grid) is some(next_b) {
-    a.after_piece(word_width, piece_width, grid) is some(next_a)
-      and has_as_much_room(next_a, next_b, grid)
-  }
-}
-
-// So does the end of a line, even if the type size then changes.
-pub proof fn a_line_break_keeps_the_lead(a: Pen, b: Pen, grid: Grid, next_grid: Grid) {
-  require has_as_much_room(a, b, grid)
-
-  claim has_as_much_room(a.end_line(), b.end_line(), next_grid)
 }

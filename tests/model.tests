@@ -1,16 +1,13 @@
-// Compares the machine with a plain version, which writes out every way to make the choices, sets
-// each one, and sorts those that fit. It uses the package's types, but none of its code.
-import copyfit {
-  Abbreviation, Advert, CanBeLeftOut, Details, Font, Line, Outcome, Part, Penalty, RunInto, Space,
-  TypeSize, Version, Wording,
-}
-import random
+// A plain version of the package, which writes out every way to make the choices, sets each one,
+// and sorts those that fit. It uses the package's types, but none of its code. against_model.tests
+// compares the two.
+import copyfit { Abbreviation, Details, Line, Part, Space, TypeSize, Version, Wording }
 
-const largest = 1_000_000_000
-const base_size = TypeSize { em: 3, line_height: 4 }
+pub const largest = 1_000_000_000
+pub const base_size = TypeSize { em: 3, line_height: 4 }
 
 // What a font is made from.
-data Face { units_per_em: Int, advances: List<(Char, u16)> }
+pub data Face { units_per_em: Int, advances: List<(Char, u16)> }
 
 const letters: List<(Char, u16)> = [(' ', 1), ('a', 1), ('b', 2), ('c', 3), ('é', 2)]
 
@@ -29,17 +26,17 @@ const capitals: List<(Text, Text)> = [
 
 const all_letters = "abcéßǰABCÉSJΙ\u{b5}\u{3bc}\u{39c}"
 
-const usual = Face {
+pub const usual = Face {
   units_per_em: 3,
   advances: letters
     + "ABCÉSJΙßǰ\u{b5}\u{3bc}\u{39c}".chars.map(letter => (letter, u16(1 + Int(letter) % 3)))
-    + ",.;:!?)(-'1\u{30c}\u{345}".chars.map(mark => (mark, u16(Int(mark) % 2))),
+    + ",.;:!?)(-'1\u{30c}\u{345}".chars.map(char => (char, u16(Int(char) % 2))),
 }
 
 // One way to make the choices. Each paragraph starts on a new line.
-data Draft { penalty: Int = 0, paragraphs: List<Paragraph>, required: List<Marked> = [] }
+pub data Draft { penalty: Int = 0, paragraphs: List<Paragraph>, required: List<Requirement> = [] }
 
-data Paragraph {
+pub data Paragraph {
   text: Text,
   size: TypeSize,
   breakable: List<Stretch> = [],
@@ -47,19 +44,19 @@ data Paragraph {
 }
 
 // The bytes of a paragraph that a marked part printed.
-data Stretch { start: Int = 0, end: Int }
+pub data Stretch { start: Int = 0, end: Int }
 
 fn moved(stretches: [Stretch], offset: Int) -> List<Stretch> {
   stretches.map(stretch => Stretch { start: stretch.start + offset, end: stretch.end + offset })
 }
 
 // Required wording, and the bytes of a paragraph that it's printed in.
-data Marked { wording: Wording, paragraph: Int = 0, start: Int = 0, size: Int }
+pub data Requirement { wording: Wording, paragraph: Int = 0, start: Int = 0, size: Int }
 
 fn draft(text: Str, size: TypeSize) -> Draft { Draft { paragraphs: [Paragraph { text, size }] } }
 
 fn required_draft(text: Str, size: TypeSize, wording: Wording) -> Draft {
-  Draft { ..draft(text, size), required: [Marked { wording, size: text.size }] }
+  Draft { ..draft(text, size), required: [Requirement { wording, size: text.size }] }
 }
 
 // Two full stops that meet are printed as one.
@@ -76,10 +73,10 @@ fn followed_by(first: Draft, second: Draft) -> Draft {
   paragraphs[last].breakable.extend(moved(second.paragraphs[0].breakable, join))
   paragraphs[last].kept.extend(moved(second.paragraphs[0].kept, join))
   paragraphs.extend(second.paragraphs[1..])
-  required = first.required + second.required.map(marked => Marked {
-    ..marked,
-    paragraph: last + marked.paragraph,
-    start: marked.start + if marked.paragraph == 0 { join } else { 0 },
+  required = first.required + second.required.map(own => Requirement {
+    ..own,
+    paragraph: last + own.paragraph,
+    start: own.start + if own.paragraph == 0 { join } else { 0 },
   })
 
   Draft { penalty: first.penalty + second.penalty, paragraphs, required }
@@ -96,9 +93,9 @@ fn spellings(words: [Str], abbreviations: [Abbreviation]) -> List<(List<Text>, I
   var starts: List<(Text, Int, Int)> = [(words[0], 1, 0)]
   for Abbreviation { full, short, penalty } in abbreviations {
     for count in 1..=words.size {
-      marks = copy words[..count].join(" ").strip_prefix(full) else continue
-      if marks.chars.all(mark => mark is ',' | '.' | ';' | ':' | '!' | '?' | ')') {
-        starts.push((joined(short, marks), count, penalty))
+      ending = copy words[..count].join(" ").strip_prefix(full) else continue
+      if ending.chars.all(char => char is ',' | '.' | ';' | ':' | '!' | '?' | ')') {
+        starts.push((joined(short, ending), count, penalty))
       }
     }
   }
@@ -118,7 +115,12 @@ fn printed(text: Str, in_capitals: Bool) -> Text {
 }
 
 // Returns every draft, in the order of the choices.
-fn drafts(part: Part, size: TypeSize, details: Details, in_capitals: Bool = false) -> List<Draft> {
+pub fn drafts(
+  part: Part,
+  size: TypeSize,
+  details: Details,
+  in_capitals: Bool = false,
+) -> List<Draft> {
   blank = Paragraph { text: "", size }
   match part {
     :text(text) => [draft(printed(text, in_capitals), size)]
@@ -135,7 +137,7 @@ fn drafts(part: Part, size: TypeSize, details: Details, in_capitals: Bool = fals
     )
     :sized(sizes, inner) => sizes.flat_map(((inner_size, cost)) => {
       at_penalty(drafts(inner, inner_size, details, in_capitals), cost).map(one => {
-        required = one.required.map(marked => Marked { ..marked, paragraph: marked.paragraph + 1 })
+        required = one.required.map(own => Requirement { ..own, paragraph: own.paragraph + 1 })
         Draft { ..one, paragraphs: [blank] + one.paragraphs + [blank], required }
       })
     })
@@ -171,18 +173,18 @@ fn drafts(part: Part, size: TypeSize, details: Details, in_capitals: Bool = fals
 }
 
 // Returns the required wording that some drafts have and others lack.
-fn uncertain(all: [Draft]) -> List<Wording> {
-  wordings = all.map(one => one.required.map(marked => marked.wording))
+pub fn uncertain(all: [Draft]) -> List<Wording> {
+  wordings = all.map(one => one.required.map(own => own.wording))
   Set.of(wordings.join([])).filter(wording => wordings.any(own => not own.has(wording))).keys()
 }
 
 // Returns the required wording that begins or ends inside a word of some draft, if every detail is
 // a letter.
-fn run_into(part: Part) -> Set<Wording> {
+pub fn run_into(part: Part) -> Set<Wording> {
   details: Details = Map.of_pairs([("shop", "b"), ("town", "b"), ("offer", "b")])
   var found = Set<Wording>()
   for one in drafts(part, base_size, details) {
-    for Marked { wording, paragraph, start, size } in one.required {
+    for Requirement { wording, paragraph, start, size } in one.required {
       text = one.paragraphs[paragraph].text
       if size > 0 and (is_inside_word(text, start) or is_inside_word(text, start + size)) {
         found.add(wording)
@@ -232,7 +234,7 @@ fn Paragraph.pieces(self) -> List<(Text, Bool)> {
   pieces
 }
 
-fn typeset(one: Draft, space: Space, face: Face) -> Version? {
+pub fn typeset(one: Draft, space: Space, face: Face) -> Version? {
   var lines = List<Line>()
   for paragraph in one.paragraphs {
     size = paragraph.size
@@ -253,7 +255,7 @@ fn typeset(one: Draft, space: Space, face: Face) -> Version? {
   Version { penalty: one.penalty, lines }
 }
 
-fn wording(version: Version) -> List<Line> {
+pub fn wording(version: Version) -> List<Line> {
   var words = List<Line>(), unbroken = ""
   for line in version.lines {
     unbroken.add(line.text)
@@ -267,7 +269,7 @@ fn wording(version: Version) -> List<Line> {
 }
 
 // Returns every version that fits, best first.
-fn plain_fit(all: [Draft], space: Space, face: Face = usual) -> List<Version> {
+pub fn plain_fit(all: [Draft], space: Space, face: Face = usual) -> List<Version> {
   var versions = List<Version>(), wordings = Set<List<Line>>()
   for version in all
       .filter_map(one => typeset(one, space, face))
@@ -276,527 +278,4 @@ fn plain_fit(all: [Draft], space: Space, face: Face = usual) -> List<Version> {
   }
 
   versions
-}
-
-// Makes random copy. Few letters and small penalties make duplicates and ties common.
-// Those of some copy are far apart instead, so that the forecast can't have a lane for each.
-type Writer {
-  rng: random.Rng,
-  scale: Int,
-  stops_in_ten: Int,
-  marked_in_ten: Int,
-  capitals_in_ten: Int,
-  choices_left: Int = 6,
-  tallest: Int? = none,
-  details: Details = Map(),
-  may_run_into: Bool = false,
-  is_kept: Bool = false,
-}
-
-fn Writer.new(seed: u64) -> Writer {
-  var rng = random.new(seed)
-  scale = [1, 1, 1, 9, 1000, 199_999_999][rng.below(6)]
-  stops_in_ten = [0, 0, 1, 4, 8][rng.below(5)]
-  marked_in_ten = [0, 0, 1, 3, 5][rng.below(5)]
-  capitals_in_ten = [0, 0, 1, 3][rng.below(4)]
-  Writer { rng, scale, stops_in_ten, marked_in_ten, capitals_in_ten }
-}
-
-// Some copy has no full stops at the ends of its wording, and some has them nearly everywhere.
-fn Writer.with_stops(edit self, text: Str) -> Text {
-  ends = List.filled_by(2, _ => {
-    ".".repeat(if @rng.below(10) < @stops_in_ten { [1, 1, 2][@rng.below(3)] } else { 0 })
-  })
-
-  ends.join(text)
-}
-
-fn Writer.hyphenated(edit self) -> Text {
-  ["-", "a-", "-b", "é-é", "a-b-c", "1-a-1"][@rng.below(6)]
-}
-
-fn Writer.of_odd_case(edit self) -> Text {
-  ["A", "CC", "ß", "ǰ", "\u{345}", "\u{b5}", "\u{3bc}"][@rng.below(7)]
-}
-
-fn Writer.text(edit self) -> Text {
-  if @rng.below(10) < @marked_in_ten { return @hyphenated() }
-
-  var text = ""
-  for _ in 0..@rng.below(5) {
-    text.add(["a", "b", "c", "é", ",", " ", " ", " a ", "\t\r\n"][@rng.below(9)])
-    if @rng.below(10) < @marked_in_ten { text.add(@hyphenated()) }
-    if @rng.below(10) < @capitals_in_ten { text.add(@of_odd_case()) }
-  }
-
-  @with_stops(text)
-}
-
-fn Writer.penalty(edit self) -> Penalty {
-  [0, 0, 1, 1, 2, 5][@rng.below(6)] * @scale + @rng.below(min(@scale, 2))
-}
-
-fn Writer.type_size(edit self) -> TypeSize {
-  line_height = if @tallest is some(most) { 1 + @rng.below(most) } else { 3 + @rng.below(2) }
-  TypeSize { em: 2 + @rng.below(3), line_height }
-}
-
-// Returns how many alternatives the next choice may have, so that all the drafts can be listed.
-fn Writer.alternatives(edit self) -> Int {
-  if @choices_left == 0 { return 1 }
-  @choices_left -= 1
-  2 + @rng.below(2)
-}
-
-fn Writer.abbreviations(edit self) -> List<Abbreviation> {
-  List.filled_by(@alternatives() - 1, _ => {
-    full = ["a", "cc", "a cc", "cc a", "cc."][@rng.below(5)]
-    Abbreviation {
-      full,
-      short: @with_stops(["a", "b", "a a", "a-a", "\u{b5}a"][@rng.below(5)]),
-      penalty: @penalty(),
-    }
-  })
-}
-
-// The last three marks aren't closing ones, so they stop an abbreviation from matching.
-fn Writer.marks(edit self) -> Text {
-  marks = [",", ".", ";", ":", "!", "?", ")", "(", "-", "'"]
-  List.filled_by([0, 0, 1, 1, 2][@rng.below(5)], _ => marks[@rng.below(marks.size)]).join("")
-}
-
-fn Writer.value(edit self) -> Text {
-  words = List.filled_by(@rng.below(4), _ => {
-    if @rng.below(10) < @capitals_in_ten { return @of_odd_case() }
-    ["a", "cc", "cc", "\nacc", "a-cc"][@rng.below(5)] + @marks()
-  })
-
-  words.join(" ")
-}
-
-fn Writer.required(edit self) -> Part {
-  match @rng.below(7) {
-    0 => @set_apart(:required_field("shop"))
-    1 => @set_apart(:required_field("town"))
-    2 => :required(" b\n a ")
-    3 => :required(@with_stops(["", "(a)", ","][@rng.below(3)]))
-    else => @set_apart(:required(["b a", "c", "é"][@rng.below(3)]))
-  }
-}
-
-fn Writer.set_apart(edit self, take part: Part) -> Part {
-  :sequence([@separator(), part, @separator()])
-}
-
-// What keeps required wording apart from its neighbor, unless it may be run into.
-fn Writer.separator(edit self) -> Part {
-  if @may_run_into and @rng.below(2) == 0 { return :sequence([]) }
-
-  match @rng.below(8) {
-    0 if not @is_kept => :line_break
-    1 if not @is_kept => :sized([(@type_size(), 0)], :text(@text()))
-    else => :text([" ", " ", ",", "-", "."][@rng.below(5)])
-  }
-}
-
-fn Writer.marked(edit self, depth: Int) -> Part {
-  if @rng.below(2) == 0 { return :breakable(@part(depth)) }
-
-  was_kept = replace(edit @is_kept, true)
-  count = if depth == 0 { 1 } else { 1 + @rng.below(3) }
-  parts = List.filled_by(count, _ => @part(max(depth - 1, 0)))
-  @is_kept = was_kept
-  :kept_together(:sequence(parts))
-}
-
-fn Writer.part(edit self, depth: Int) -> Part {
-  if @rng.below(10) < @marked_in_ten { return @marked(depth) }
-  if @rng.below(10) < @capitals_in_ten { return :capitals(@part(depth)) }
-  if @rng.below(12) == 0 { return @required() }
-
-  match if depth == 0 { @rng.below(3) } else { @rng.below(14) } {
-    0..=1 => :text(@text())
-    2 => :field(["town", "offer"][@rng.below(2)], @abbreviations())
-    3 if not @is_kept => :line_break
-    4..=5 => :sequence(List.filled_by(@rng.below(4), _ => @part(depth - 1)))
-    6..=7 if not @is_kept =>
-      :sized(List.filled_by(@alternatives(), _ => (@type_size(), @penalty())), @part(depth - 1))
-    else => :choice(List.filled_by(@alternatives(), _ => (@part(@rng.below(depth)), @penalty())))
-  }
-}
-
-// This copy may be such as to leave out required wording.
-fn Writer.careless(edit self) -> Part {
-  @details["shop"] = " {@with_stops("{@value()} b")} "
-  @details["town"] = @with_stops("cc{@marks()} {@value()}")
-  @details["offer"] = @with_stops(@value())
-  :sequence(List.filled_by(7, _ => @part(3)))
-}
-
-// Adds any required wording that could be left out, where it can't be.
-fn Writer.whole(edit self) -> Part {
-  var parts: List<Part> = [@careless()]
-  for wording in uncertain(drafts(parts[0], base_size, @details)) {
-    parts.insert(
-      @rng.below(parts.size + 1),
-      @set_apart(match wording {
-        :text(text) => :required(text)
-        :field(name) => :required_field(name)
-      }),
-    )
-  }
-
-  :sequence(parts)
-}
-
-fn Writer.space(edit self) -> Space { Space { width: @rng.below(20), height: @rng.below(30) } }
-
-fn compiled(part: Part) -> Advert {
-  Advert.new(part, Font.proportional(usual.units_per_em, Map.of_pairs(usual.advances)), base_size)
-}
-
-fn finished(versions: [Version]) -> Outcome {
-  if versions.is_empty() { :nothing_fits } else { :found(copy versions) }
-}
-
-test "the machine finds what trying every draft finds" (seed: u64) {
-  var writer = Writer.new(seed)
-  part = writer.whole()
-  ad = compiled(part)
-  all = drafts(part, base_size, writer.details)
-  for _ in 0..6 {
-    space = writer.space()
-    versions = plain_fit(all, space)
-    for count in [1, 2, 3, 7, 1000] {
-      expect ad.fit(space, writer.details, count) == finished(versions.first_items(count))
-    }
-  }
-}
-
-test "copy is refused just when one of its drafts lacks required wording" (seed: u64) {
-  var writer = Writer.new(seed)
-  for _ in 0..10 {
-    writer.choices_left = 4
-    part = writer.careless()
-    left_out = uncertain(drafts(part, base_size, writer.details))
-    _ = compiled(part) catch CanBeLeftOut { wording } {
-      expect left_out.has(wording)
-      continue
-    }
-
-    expect left_out.is_empty()
-  }
-}
-
-test "copy is refused just when one of its drafts runs into required wording" (seed: u64) {
-  var writer = Writer.new(seed)
-  writer.may_run_into = true
-  for _ in 0..10 {
-    writer.choices_left = 4
-    part = writer.whole()
-    spoiled = run_into(part)
-    ad = compiled(part) catch RunInto { wording } {
-      expect spoiled.has(wording)
-      continue
-    }
-
-    expect spoiled.is_empty()
-
-    space = writer.space()
-    versions = plain_fit(drafts(part, base_size, writer.details), space)
-    expect ad.fit(space, writer.details, 7) == finished(versions.first_items(7))
-  }
-}
-
-// Each alternative has the same required wording, so none is needed outside the choice.
-test "it finds the same when the required wording is all inside a choice" (seed: u64) {
-  var writer = Writer.new(seed)
-  terms = [writer.required(), writer.required()]
-  _ = writer.careless()
-  writer.choices_left = 4
-  part: Part = :choice(List.filled_by(3, _ => {
-    var parts: List<Part> = [:text(writer.text()), :field("offer", writer.abbreviations())]
-    parts.extend(terms)
-    writer.rng.shuffle(edit parts)
-    (Part.sequence(parts), writer.penalty())
-  }))
-
-  space = writer.space()
-  versions = plain_fit(drafts(part, base_size, writer.details), space)
-  expect compiled(part).fit(space, writer.details, 7) == finished(versions.first_items(7))
-}
-
-test "with any budget, it has the best versions so far, and doesn't guess at the rest" (seed: u64) {
-  var writer = Writer.new(seed)
-  part = writer.whole()
-  ad = compiled(part)
-  space = writer.space()
-  versions = plain_fit(drafts(part, base_size, writer.details), space)
-
-  var budget = 0
-  while ad.fit(space, writer.details, 3, budget) is :out_of_budget(so_far) {
-    expect so_far.size < 3 and so_far == versions.first_items(so_far.size)
-    budget += 1 + budget / 8
-  }
-
-  expect ad.fit(space, writer.details, 3, budget) == finished(versions.first_items(3))
-}
-
-// The forecast rounds widths if a line has more than 131,071 of the font's units.
-test "it finds the same with a font whose units are far finer" (seed: u64) {
-  var writer = Writer.new(seed)
-  part = writer.whole()
-  fine = Map.of_pairs(usual.advances.map(((char, advance)) => (char, advance * 21_845)))
-  ad = Advert.new(part, Font.proportional(usual.units_per_em * 21_845, fine), base_size)
-  all = drafts(part, base_size, writer.details)
-  for _ in 0..6 {
-    space = writer.space()
-    expect ad.fit(space, writer.details, 7) == finished(plain_fit(all, space).first_items(7))
-  }
-}
-
-// Returns a space that's just tall enough for one of the drafts, or just too short. A forecast
-// that's too high by any amount shows up there.
-fn Writer.tight_space(edit self, all: [Draft], width: Int, face: Face) -> Space {
-  one = all[@rng.below(all.size)]
-  lines = typeset(one, Space { width, height: largest }, face)?.lines else []
-  Space { width, height: max(lines.sum(line => line.size.line_height) - @rng.below(2), 0) }
-}
-
-// Gives a font odd advances, which the forecast has to round. Any may be 0, even that of a space.
-fn Writer.face(edit self) -> Face {
-  most = [2, 4, 700, 65_536][@rng.below(4)]
-  advances = usual.advances.map(((char, _)) => {
-    (char, if @rng.below(6) == 0 { u16(0) } else { u16(@rng.below(most)) })
-  })
-
-  Face { units_per_em: 1 + @rng.below(most - 1), advances }
-}
-
-test "it finds the same in any font, with lines of any height, in a space that's tight" (
-  seed: u64,
-) {
-  var writer = Writer.new(seed)
-  face = writer.face()
-  writer.tallest = [1, 7, 1000, 300_000_000, largest][writer.rng.below(5)]
-  (size, part) = (writer.type_size(), writer.whole())
-  ad = Advert.new(part, Font.proportional(face.units_per_em, Map.of_pairs(face.advances)), size)
-  all = drafts(part, size, writer.details)
-  for _ in 0..6 {
-    space = writer.tight_space(all, writer.rng.below(40), face)
-    versions = plain_fit(all, space, face)
-    for count in [1, 7] {
-      expect ad.fit(space, writer.details, count) == finished(versions.first_items(count))
-    }
-  }
-}
-
-// The forecast rounds a passage's lines if they vary by 64 or more, and stops counting at 8,192.
-test "it finds the same when the copy takes thousands of lines" (seed: u64) {
-  var writer = Writer.new(seed)
-  writer.choices_left = 2
-  longest = [150, 150, 150, 600, 9000][writer.rng.below(5)]
-  long: Part = :choice(List.filled_by(3, _ => {
-    (Part.text(" ccc".repeat(longest - writer.rng.below(150))), writer.penalty())
-  }))
-
-  parts: List<Part> = [
-    writer.whole(),
-    :sized([(writer.type_size(), 0)], long),
-    :text(writer.text()),
-  ]
-  part: Part = :sequence(parts)
-  all = drafts(part, base_size, writer.details)
-  space = writer.tight_space(all, 18 + writer.rng.below(9), usual)
-  expect compiled(part).fit(space, writer.details) == finished(plain_fit(all, space).first_items(3))
-}
-
-// The forecast tells at most 64 ways apart to choose the sizes around a part.
-test "it finds the same when sized parts are nested deeply" (seed: u64) {
-  var writer = Writer.new(seed), part: Part = :text("a")
-  for _ in 0..3 + writer.rng.below(6) {
-    sizes = List.filled_by(2, _ => (writer.type_size(), writer.penalty()))
-    part = :sized(sizes, :sequence([:text(writer.text()), part, :text("{writer.text()} b")]))
-  }
-
-  all = drafts(part, base_size, Map())
-  space = writer.tight_space(all, 6 + writer.rng.below(14), usual)
-  expect compiled(part).fit(space, count: 7) == finished(plain_fit(all, space).first_items(7))
-}
-
-// A space is called far too small by the area of the words. If that counted anything that isn't
-// printed, it would show when a draft has few gaps, and fills one line.
-test "it finds the same when short copy fills its space exactly" (seed: u64) {
-  var writer = Writer.new(seed)
-  _ = writer.careless()
-  writer.choices_left = 2
-  var part: Part = :sequence(List.filled_by(3, _ => match writer.rng.below(4) {
-    0 => Part.field("offer", writer.abbreviations())
-    1 => Part.required(writer.with_stops("-"))
-    else => Part.choice(
-      List.filled_by(writer.alternatives(), _ => (Part.text(writer.text()), writer.penalty()))
-    )
-  }))
-
-  if writer.capitals_in_ten > 0 { part = :capitals(part) }
-
-  face = Face { ..usual, advances: usual.advances.map(((char, _)) => (char, u16(char != ' '))) }
-  ad = Advert.new(
-    part,
-    Font.proportional(face.units_per_em, Map.of_pairs(face.advances)),
-    base_size,
-  )
-  all = drafts(part, base_size, writer.details)
-  for width in 0..30 {
-    space = Space { width, height: base_size.line_height }
-    expect ad.fit(space, writer.details, 7) == finished(plain_fit(all, space, face).first_items(7))
-  }
-}
-
-// Short copy in a narrow box ends a line nearly everywhere that it may.
-test "it finds the same when marked copy is set at every width" (seed: u64) {
-  var writer = Writer.new(seed)
-  _ = writer.careless()
-  writer.marked_in_ten = 4
-  for _ in 0..6 {
-    writer.choices_left = 3
-    part: Part = :sequence(List.filled_by(4, _ => writer.part(writer.rng.below(3))))
-    all = drafts(part, base_size, writer.details)
-    if not uncertain(all).is_empty() { continue }
-
-    ad = compiled(part)
-    for width in 1..24 {
-      space = writer.tight_space(all, width, usual)
-      expect ad.fit(space, writer.details, 7) == finished(plain_fit(all, space).first_items(7))
-    }
-  }
-}
-
-// Copy in parts of a character or two, so that most hyphens, spaces and stops are at an edge.
-fn Writer.scraps(edit self, depth: Int, is_kept: Bool = false) -> Part {
-  match if depth == 0 { @rng.below(4) } else { @rng.below(14) } {
-    0 if not is_kept and @alternatives() > 1 => :choice([(:line_break, 0), (:text(""), 1)])
-    0..=3 => :text(["a", "a", "b-", "-b", "-", " ", ".", ""][@rng.below(8)])
-    4..=5 => :breakable(@scraps(depth, is_kept))
-    6..=7 => :kept_together(@scraps(depth, is_kept: true))
-    8..=9 =>
-      :choice(List.filled_by(@alternatives(), _ => (@scraps(depth - 1, is_kept), @penalty())))
-    else => :sequence(List.filled_by(3, _ => @scraps(depth - 1, is_kept)))
-  }
-}
-
-test "it finds the same when marked copy is in scraps" (seed: u64) {
-  var writer = Writer.new(seed)
-  for round in 0..10 {
-    writer.choices_left = 3
-    var part: Part = :sequence(List.filled_by(3, _ => writer.scraps(2)))
-    if round % 2 == 0 { part = :breakable(part) }
-
-    (ad, all) = (compiled(part), drafts(part, base_size, Map()))
-    for width in 1..12 {
-      space = writer.tight_space(all, width, usual)
-      expect ad.fit(space, count: 7) == finished(plain_fit(all, space).first_items(7))
-    }
-  }
-}
-
-// Takes out the marks that say where lines may break.
-fn unmarked(part: Part) -> Part {
-  match part {
-    :breakable(inner) | :kept_together(inner) => unmarked(inner)
-    :sequence(parts) => :sequence(parts.map(unmarked))
-    :choice(options) => :choice(options.map(((inner, cost)) => (unmarked(inner), cost)))
-    :sized(sizes, inner) => :sized(sizes, unmarked(inner))
-    :capitals(inner) => :capitals(unmarked(inner))
-    else => part
-  }
-}
-
-// This doesn't rest on the model's idea of where a line may end.
-test "marks never change the wording, or make it cheaper, however its lines are broken" (
-  seed: u64,
-) {
-  var writer = Writer.new(seed)
-  (writer.marked_in_ten, writer.choices_left) = (4, 4)
-  part = writer.whole()
-  (marked, ample) = (compiled(part), Space { width: largest, height: largest })
-  approved = compiled(unmarked(part)).fit(ample, writer.details, 1 << 40)
-  expect marked.fit(ample, writer.details, 1 << 40) == approved
-
-  prices = Map.of(approved.versions(), version => (wording(version), version.penalty))
-  for width in [6, 12, 18, 30, 50] {
-    for version in marked.fit(Space { width, height: largest }, writer.details, 7).versions() {
-      expect prices.get(wording(version)) is some(price) and price <= version.penalty
-    }
-  }
-}
-
-// The odd characters meet required wording on each side, with the mark around any stretch of them.
-test "scraps in capitals are refused just when they're printed against required wording" {
-  scraps: List<Text> = ["", "a", "-", "ß", "ǰ", "\u{345}"]
-  (first, second) = (scraps[each(0..scraps.size)], scraps[each(0..scraps.size)])
-  var parts: List<Part> = [:text(first), :text(second)]
-  parts.insert(each(0..3), :required(each("b", "ǰ", "\u{345}")))
-  start = each(0..3)
-  end = each(start + 1..4)
-  part: Part =
-    :sequence(parts[..start] + [Part.capitals(:sequence(parts[start..end]))] + parts[end..])
-
-  ad = compiled(part) catch RunInto { wording } {
-    expect run_into(part).has(wording)
-    return
-  }
-
-  expect run_into(part).is_empty()
-
-  space = Space { width: 30, height: 30 }
-  expect ad.fit(space) == finished(plain_fit(drafts(part, base_size, Map()), space))
-}
-
-// Returns a text as it might be pasted. The model's font has none of the characters that this adds.
-fn Writer.pasted(edit self, text: Str) -> Text {
-  var pasted = @unseen()
-  for char in text.chars {
-    pasted.add(match char {
-      '-' if @rng.below(2) == 0 => "\u{2010}"
-      ' ' if @rng.below(2) == 0 => "\u{b}"
-      else => "{char}"
-    })
-
-    pasted.add(@unseen())
-  }
-
-  pasted
-}
-
-fn Writer.unseen(edit self) -> Text {
-  dropped = ["\u{ad}", "\u{200e}", "\u{202a}", "\u{202c}", "\u{202d}", "\u{2066}", "\u{2069}"]
-  List.filled_by([0, 0, 1, 2][@rng.below(4)], _ => dropped[@rng.below(dropped.size)]).join("")
-}
-
-fn Writer.with_pasted_abbreviations(edit self, part: Part) -> Part {
-  match part {
-    :field(name, approved) =>
-      :field(name, approved.map(one => Abbreviation { ..one, full: @pasted(one.full) }))
-    :sequence(parts) => :sequence(parts.map(inner => @with_pasted_abbreviations(inner)))
-    :choice(options) =>
-      :choice(options.map(((inner, cost)) => (@with_pasted_abbreviations(inner), cost)))
-    :sized(sizes, inner) => :sized(sizes, @with_pasted_abbreviations(inner))
-    :breakable(inner) => :breakable(@with_pasted_abbreviations(inner))
-    :kept_together(inner) => :kept_together(@with_pasted_abbreviations(inner))
-    :capitals(inner) => :capitals(@with_pasted_abbreviations(inner))
-    else => part
-  }
-}
-
-test "pasted details and abbreviations give what typed ones do" (seed: u64) {
-  var writer = Writer.new(seed)
-  part = writer.whole()
-  typed = copy writer.details
-  pasted: Details = Map.of_pairs(typed.map((name, value) => (name, writer.pasted(value))))
-  (ad, all) = (compiled(writer.with_pasted_abbreviations(part)), drafts(part, base_size, typed))
-  for _ in 0..6 {
-    space = writer.tight_space(all, writer.rng.below(40), usual)
-    expect ad.fit(space, pasted, 7) == finished(plain_fit(all, space).first_items(7))
-  }
 }

@@ -1,10 +1,12 @@
-const one = TypeSize { em: 1, line_height: 1 }
+import ./samples { plain }
+
 const large = TypeSize { em: 2, line_height: 3 }
 
 test "the least area takes the smallest of everything, and the other takes the cheapest" {
   day: Part = :choice([(:text(" Mon"), 2), (:text(" Monday"), 1), (:text(" each Monday"), 1)])
-  part: Part = :sequence([:text("Open "), :field("town", []), :sized([(large, 0), (one, 4)], day)])
-  expect Area.new(part, Font.monospaced(), one) == Area { least: 4 + 3, cheapest: 4 + 6 * 6 }
+  part: Part =
+    :sequence([:text("Open "), :field("town", []), :sized([(large, 0), (plain, 4)], day)])
+  expect Area.new(part, Font.monospaced(), plain) == Area { least: 4 + 3, cheapest: 4 + 6 * 6 }
 }
 
 test "a space that the words would fill exactly isn't too small" {

@@ -2,10 +2,7 @@
 // on. A search shows a forecast that's too high only if it happens to hide one of the best
 // versions.
 import random
-import ./compiler { compile }
-import ./font { Font }
-import ./layout { Space, TypeSize }
-import ./machine { grids_for }
+import ./layout { TypeSize }
 import ./part { Part, Penalty }
 import ./samples { Point, Sample }
 
@@ -79,7 +76,7 @@ fn check_a_branch(
 
 test "no forecast is too high, at any point that a branch reaches" (seed: u64) {
   var rng = random.new(seed)
-  sample = Sample.new(seed, choices: 3 + rng.below(18))
+  sample = Sample.random(seed, choices: 3 + rng.below(18))
   var truth = Truth { sample }, sharper_than: Shift? = none
   for work in [100, 200, 400, 1000, 3000] {
     var forecast = sample.forecast(work, sharper_than) else continue
@@ -112,11 +109,10 @@ fn nested_part(edit rng: random.Rng, depth: Int) -> Part {
 test "with whole words, the forecast is exact however sized parts are nested" (seed: u64) {
   var rng = random.new(seed)
   part: Part = :sequence(List.filled_by(2, _ => nested_part(edit rng, 3)))
-  program = compile(part, Font.monospaced(), TypeSize { em: 1, line_height: 1 })
-  space = Space { width: 10 + rng.below(20), height: rng.below(25) }
-  (code, grids) = (program.code, grids_for(program, space, 1))
-  var truth = Truth { sample: Sample { program, code, space, grids } }
-  var forecast = truth.sample.forecast(1 << 30, sharper_than: 1) else panic("there's work enough")
+  sample = Sample.new(part, 10 + rng.below(20), rng.below(25))
+  code = sample.code
+  var truth = Truth { sample }
+  var forecast = sample.forecast(1 << 30, sharper_than: 1) else panic("there's work enough")
 
   // Every branch knows just what it will cost, whichever choices it has made.
   for _ in 0..4 {
@@ -126,7 +122,7 @@ test "with whole words, the forecast is exact however sized parts are nested" (s
       expect forecast.aim(point.at, place, 0, edit steps) == truth.cost(point, 0)
 
       op = code.ops[point.at]
-      after = point.after_words(truth.sample, edit line_count) else break
+      after = point.after_words(sample, edit line_count) else break
       if op.action is :accept { break }
       point = after.by_edge(op, edges(op)[rng.below(edges(op).size)])
     }

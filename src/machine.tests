@@ -1,28 +1,51 @@
 import random
-import ./compiler { compile }
 import ./font { Font }
 import ./layout { TypeSize }
 import ./part { Part, Penalty }
-import ./samples { Sample }
+import ./samples { Sample, plain }
 import ./sharpness { modest_bytes }
 import ./version { Line }
 
-const one = TypeSize { em: 1, line_height: 1 }
+const ample_budget = 10_000_000
 
-fn compiled(part: Part) -> Program { compile(part, Font.monospaced(), one) }
-
-// Writes "Open Monday", or "Open Mon" for a penalty of 2, and then "!".
-fn opening_day() -> Program {
-  compiled(:sequence([:text("Open Mon"), :choice([(:text("day"), 0), (:text(""), 2)]), :text("!")]))
+fn machine_for(sample: Sample, count: Count = 5, budget: Budget = ample_budget) -> Machine {
+  Machine.new(sample.program, sample.code, sample.space, count, budget)
 }
 
-fn run(program: Program, width: Int, height: Int, budget: Budget = 100) -> Outcome {
-  var machine = Machine.new(program, program.code, Space { width, height }, 5, budget)
+// What a machine found, and how it ended up.
+data Search { outcome: Outcome, steps: Int, forecast: Forecast? }
+
+fn search(sample: Sample, budget: Budget = ample_budget) -> Search {
+  var machine = machine_for(sample, budget: budget)
+  Search { outcome: machine.run(), steps: machine.steps, forecast: machine.forecast.take() }
+}
+
+fn run(part: Part, width: Int, height: Int, budget: Budget = 100) -> Outcome {
+  search(Sample.new(part, width, height), budget).outcome
+}
+
+// Runs the machine with one forecast until it passes any ceiling, or with none if that much work
+// isn't enough for one.
+fn with_forecast(
+  sample: Sample,
+  work: Int,
+  ceiling: Size? = none,
+  count: Count = 5,
+  fruitless_turns: Int = 0,
+) -> Outcome {
+  var machine = machine_for(sample, count)
+  machine.forecast = sample.forecast(work, ceiling: ceiling)
+  (machine.next_review, machine.fruitless_turns) = (Int.max_value(), fruitless_turns)
   machine.run()
 }
 
+// Writes "Open Monday", or "Open Mon" for a penalty of 2, and then "!".
+fn opening_day() -> Part {
+  :sequence([:text("Open Mon"), :choice([(:text("day"), 0), (:text(""), 2)]), :text("!")])
+}
+
 fn version(penalty: Int, texts: [Str]) -> Version {
-  Version { penalty, lines: texts.map(text => Line { text, size: one }) }
+  Version { penalty, lines: texts.map(text => Line { text, size: plain }) }
 }
 
 test "each branch that fits is a version, cheapest first" {
@@ -32,63 +55,56 @@ test "each branch that fits is a version, cheapest first" {
   expect run(opening_day(), 8, 1) == :nothing_fits
 }
 
-test "where an instruction allows a break, only the rest of the word goes down to the next line" {
-  var program = compiled(:sequence([:text("In Ross-"), :choice([(:text("on-Wye"), 0)])]))
-  expect run(program, 10, 2) == :nothing_fits
+fn ross_on_wye() -> Part {
+  :sequence([:text("In Ross-"), :choice([(:text("on-Wye"), 0)])])
+}
 
-  program.code.ops[program.code.start.to].allows_break = true
+fn with_break_after_ross(width: Int, height: Int) -> Outcome {
+  var sample = Sample.new(ross_on_wye(), width, height)
+  sample.code.ops[sample.code.start.to].allows_break = true
+  search(sample, budget: 100).outcome
+}
+
+test "where an instruction allows a break, only the rest of the word goes down to the next line" {
+  expect run(ross_on_wye(), 10, 2) == :nothing_fits
+
   var broken = version(0, ["In Ross-", "on-Wye"])
   broken.lines[0].carries_on = true
-  expect run(program, each(8, 13), 2) == :found([broken])
-  expect run(program, 14, 1) == :found([version(0, ["In Ross-on-Wye"])])
-  expect run(program, 5, 9) == :nothing_fits
+  expect with_break_after_ross(each(8, 13), 2) == :found([broken])
+  expect with_break_after_ross(14, 1) == :found([version(0, ["In Ross-on-Wye"])])
+  expect with_break_after_ross(5, 9) == :nothing_fits
 }
 
 test "a branch that pays waits for the cheaper ones" {
-  program = compiled(:choice([(:text("dear"), 3), (:text("cheap"), 1)]))
-  expect run(program, 9, 1) == :found([version(1, ["cheap"]), version(3, ["dear"])])
+  part: Part = :choice([(:text("dear"), 3), (:text("cheap"), 1)])
+  expect run(part, 9, 1) == :found([version(1, ["cheap"]), version(3, ["dear"])])
 }
 
 test "a program that's longer than the budget runs out of it, even with no choices" {
-  program = compiled(:sequence(List.filled(200, Part.sequence([:text("a"), :line_break]))))
-  expect run(program, 9, 200) == :out_of_budget([])
+  part: Part = :sequence(List.filled(200, Part.sequence([:text("a"), :line_break])))
+  expect run(part, 9, 200) == :out_of_budget([])
 }
 
 // Sixty words, any of which may be left out.
-fn long_list(penalty: fn(Int) -> Int) -> Program {
-  compiled(:sequence(List.filled_by(60, i => {
+fn long_list(penalty: fn(Int) -> Int) -> Part {
+  :sequence(List.filled_by(60, i => {
     Part.choice([(:text(" {"x".repeat(i % 7)}{i}"), 0), (:text(""), penalty(i))])
-  })))
-}
-
-fn steps_taken(program: Program, width: Int, height: Int) -> Int {
-  var machine = Machine.new(program, program.code, Space { width, height }, 5, 10_000_000)
-  _ = machine.run()
-  machine.steps
+  }))
 }
 
 test "with an exact forecast, each version takes one pass through the code" {
-  program = long_list(i => 1 + i * 5 % 9)
-  expect steps_taken(program, 30, each(2, 5, 8, 20)) < 5 * 2 * program.code.ops.size
+  sample = Sample.new(long_list(i => 1 + i * 5 % 9), 30, each(2, 5, 8, 20))
+  expect search(sample).steps < 5 * 2 * sample.code.ops.size
 }
 
 test "if the forecast shows that nothing fits, there's no search" {
-  expect steps_taken(compiled(:sequence([:text("Wolverhampton"), :text(" x")])), 9, 2) <= 2
+  expect search(Sample.new(:sequence([:text("Wolverhampton"), :text(" x")]), 9, 2)).steps <= 2
 }
 
 test "duplicate states are dropped, when there are a trillion ways to write a few wordings" {
-  program = compiled(:sequence(List.filled(40, Part.choice([(:text(" x"), 0), (:text(""), 0)]))))
-  expect run(program, 79, 1, budget: 10_000) is :found(versions)
+  part: Part = :sequence(List.filled(40, Part.choice([(:text(" x"), 0), (:text(""), 0)])))
+  expect run(part, 79, 1, budget: 10_000) is :found(versions)
     and versions.map(version => version.lines[0].text.size) == [79, 77, 75, 73, 71]
-}
-
-// Runs the machine with one forecast throughout, or none if that much work isn't enough for one.
-fn with_forecast(program: Program, space: Space, work: Int) -> Outcome {
-  var machine = Machine.new(program, program.code, space, 5, 10_000_000)
-  machine.forecast =
-    sharpest_forecast(program.code, machine.grids, Limits { work, max_bytes: 1 << 30 })
-  machine.next_review = Int.max_value()
-  machine.run()
 }
 
 fn random_sizes(edit rng: random.Rng) -> List<(TypeSize, Penalty)> {
@@ -110,64 +126,45 @@ fn random_part(edit rng: random.Rng, depth: Int) -> Part {
 // This copy has far too many choices for tests/model.tests, and its tables have many blocks.
 test "no forecast, however sharp or coarse, changes what's found" (seed: u64) {
   var rng = random.new(seed)
-  program = compiled(:sequence(List.filled_by(3, _ => {
+  part: Part = :sequence(List.filled_by(3, _ => {
     parts = List.filled_by(rng.below(14), _ => random_part(edit rng, 2))
     Part.sized(random_sizes(edit rng), :sequence(parts))
-  })))
+  }))
 
-  space = Space { width: 8 + rng.below(40), height: rng.below(70) }
-  expected = with_forecast(program, space, 0)
-  for work in [700, 1500, 3000, 1_000_000] {
-    expect with_forecast(program, space, work) == expected
-  }
-
-  expect run(program, space.width, space.height, 10_000_000) == expected
+  sample = Sample.new(part, 8 + rng.below(40), rng.below(70))
+  expected = with_forecast(sample, 0)
+  for work in [700, 1500, 3000, 1_000_000] { expect with_forecast(sample, work) == expected }
+  expect search(sample).outcome == expected
 }
 
 // Most small searches end before the machine starts to record its states.
 test "dropping states from the first turn on changes nothing that's found" (seed: u64) {
-  Sample { program, code, space, grids } = Sample.new(seed, choices: 8)
-  count = each(1, 2, 5)
-  outcomes = [(Int.min_value(), 0), (patience, 0), (patience, 150), (patience, 3000)].map(
-    ((turns, work)) => {
-      var machine = Machine.new(program, code, space, count, 10_000_000)
-      machine.forecast = sharpest_forecast(code, grids, Limits { work, max_bytes: 1 << 30 })
-      (machine.next_review, machine.fruitless_turns) = (Int.max_value(), turns)
-      machine.run()
-    }
-  )
-
-  expect outcomes[0] is not :out_of_budget(_)
-  expect outcomes.all(outcome => outcome == outcomes[0])
+  (sample, count) = (Sample.random(seed, choices: 8), each(1, 2, 5))
+  expected = with_forecast(sample, 0, count: count, fruitless_turns: Int.min_value())
+  expect expected is not :out_of_budget(_)
+  for work in [0, 150, 3000] {
+    expect with_forecast(sample, work, count: count, fruitless_turns: patience) == expected
+  }
 }
 
 test "a forecast whose ceiling is too low is replaced, and changes nothing that's found" (
   seed: u64,
 ) {
-  Sample { program, code, space, grids } = Sample.new(seed, choices: 8)
-  ceilings: List<Size?> = [none, 0, 15, 40]
-  outcomes = ceilings.map(ceiling => {
-    var machine = Machine.new(program, code, space, 5, 10_000_000)
-    machine.forecast =
-      sharpest_forecast(code, grids, Limits { work: 3000, max_bytes: 1 << 30, ceiling })
-    machine.next_review = Int.max_value()
-    machine.run()
-  })
-
-  expect outcomes[0] is not :out_of_budget(_)
-  expect outcomes.all(outcome => outcome == outcomes[0])
+  sample = Sample.random(seed, choices: 8)
+  expected = with_forecast(sample, 3000)
+  expect expected is not :out_of_budget(_)
+  for ceiling in [0, 15, 40] { expect with_forecast(sample, 3000, ceiling) == expected }
 }
 
 test "a search that drags on gets a sharper forecast" {
-  program = long_list(i => 1_000_000 + i * i * 7919 % 100_003)
-  space = Space { width: 30, height: 5 }
-  var brief = Machine.new(program, program.code, space, 5, 10_000_000)
+  sample = Sample.new(long_list(i => 1_000_000 + i * i * 7919 % 100_003), 30, 5)
+  var brief = machine_for(sample)
   brief.review_forecast()
 
-  var machine = Machine.new(program, program.code, space, 5, 10_000_000)
-  expect machine.run() == with_forecast(program, space, 0)
+  Search { outcome, forecast, .. } = search(sample)
+  expect outcome == with_forecast(sample, 0)
   expect brief.forecast is some(first)
-    and machine.forecast is some(last)
+    and forecast is some(last)
     and last.scale().shift < first.scale().shift
 }
 
@@ -175,16 +172,15 @@ test "a forecast allows for passages that vary by hundreds of lines, or have tho
   lines = each(300, 9000)
   long: Part =
     :choice(List.filled_by(4, i => (Part.text(" word".repeat(lines - i * 99)), Penalty(i))))
-  program =
-    compiled(:sequence([:choice([(:text("a"), 0), (:text(""), 1)]), :sized([(one, 0)], long)]))
+  part: Part = :sequence([:choice([(:text("a"), 0), (:text(""), 1)]), :sized([(plain, 0)], long)])
   for height in [lines - 298, lines - 297, lines - 99, lines, lines + 1] {
-    space = Space { width: 5, height }
-    expect with_forecast(program, space, 1_000_000) == with_forecast(program, space, 0)
+    sample = Sample.new(part, 5, height)
+    expect with_forecast(sample, 1_000_000) == with_forecast(sample, 0)
   }
 }
 
 // One phrase is to be kept at almost any price, and the forecast is too low for the rest.
-fn with_one_huge_penalty(groups: Int) -> Program {
+fn with_one_huge_penalty(groups: Int) -> Part {
   var parts: List<Part> = [:choice([(:text("Keep this"), 0), (:text(""), 1_000_000_000)])]
   for group in 0..groups {
     for i in 0..4 {
@@ -196,34 +192,33 @@ fn with_one_huge_penalty(groups: Int) -> Program {
     parts.push(:choice([(heading, 0), (:text(""), 1 + group % 9)]))
   }
 
-  compiled(:sequence(parts))
+  :sequence(parts)
 }
 
 test "one huge penalty doesn't make the forecast's tables large, whatever the budget" {
-  program = with_one_huge_penalty(12)
+  sample = Sample.new(with_one_huge_penalty(12), 30, 12)
   budget = each(20_000, 100_000_000, 4_000_000_000)
-  var machine = Machine.new(program, program.code, Space { width: 30, height: 12 }, 5, budget)
-  _ = machine.run()
+  Search { steps, forecast, .. } = search(sample, budget)
 
   // The search was long enough to ask for sharper forecasts several times.
-  expect machine.steps >= 20_000
-  size = program.code.ops.size + program.code.words.list.size
-  expect machine.forecast is some(forecast) and forecast.bytes() <= min(16_384 * size, 16 * budget)
+  expect steps >= 20_000
+  size = sample.code.ops.size + sample.code.words.list.size
+  expect forecast is some(last) and last.bytes() <= min(16_384 * size, 16 * budget)
 }
 
 // Each word's penalty is nearly in proportion to its width, so very many versions are almost best.
 test "the tables may be large if that helps" {
-  program = long_list(i => 100_000 * (i % 7 + 3) + i * i * 7919 % 10_007)
-  var machine = Machine.new(program, program.code, Space { width: 30, height: 7 }, 5, 10_000_000)
-  expect machine.run() is :found(_)
-  expect machine.forecast is some(forecast) and forecast.bytes() > modest_bytes(program.code)
+  sample = Sample.new(long_list(i => 100_000 * (i % 7 + 3) + i * i * 7919 % 10_007), 30, 7)
+  Search { outcome, forecast, .. } = search(sample)
+  expect outcome is :found(_)
+  expect forecast is some(last) and last.bytes() > modest_bytes(sample.code)
 }
 
 test "words cost steps even if the last of them doesn't fit" {
-  program = compiled(:text(" a".repeat(1000) + " Wolverhampton"))
-  var machine = Machine.new(program, program.code, Space { width: 9, height: 9000 }, 5, 10_000)
-  expect machine.run() == :nothing_fits and machine.forecast is none
-  expect machine.steps >= 1000
+  sample = Sample.new(:text(" a".repeat(1000) + " Wolverhampton"), 9, 9000)
+  Search { outcome, steps, forecast } = search(sample, budget: 10_000)
+  expect outcome == :nothing_fits and forecast is none
+  expect steps >= 1000
 }
 
 // The budget is small enough to cut some of these searches short.
@@ -236,16 +231,15 @@ test "a size that nothing is set in changes neither the outcome nor the steps" (
 
   // To an em of 1, a line is far more of this font's units than to those that are used.
   font = Font.monospaced(units_per_em: 4000, column_width: 3999)
-  space = Space { width: 8 + rng.below(20), height: rng.below(70) }
-  searches = [1, 1000, 1_000_000_000].map(length => {
+  (width, height) = (1000 * (8 + rng.below(20)), 1000 * rng.below(70))
+  results = [1, 1000, 1_000_000_000].map(length => {
     size = TypeSize { em: length, line_height: [1, length][rng.below(2)] }
-    program = compile(in_thousandths(part), font, size)
-    fine = Space { width: 1000 * space.width, height: 1000 * space.height }
-    var machine = Machine.new(program, program.code, fine, 5, 2000)
-    (machine.run(), machine.steps)
+    Search { outcome, steps, .. } =
+      search(Sample.new(in_thousandths(part), width, height, font, size), 2000)
+    (outcome, steps)
   })
 
-  expect searches.all(search => search == searches[0])
+  expect results.all(other => other == results[0])
 }
 
 fn in_thousandths(part: Part) -> Part {

@@ -1,7 +1,6 @@
-import ./compiler { compile }
-import ./font { Font }
 import ./layout { TypeSize }
 import ./part { Part, Penalty }
+import ./samples { compiled }
 
 fn in_sizes(count: Int, take parts: List<Part>) -> Part {
   sizes = List.filled_by(count, i => (TypeSize { em: i + 1, line_height: 1 }, Penalty(i)))
@@ -9,10 +8,7 @@ fn in_sizes(count: Int, take parts: List<Part>) -> Part {
 }
 
 // Returns how many contexts each setting can be in.
-fn contexts(part: Part) -> List<Int> {
-  program = compile(part, Font.monospaced(), TypeSize { em: 1, line_height: 1 })
-  program.code.nests.map(nest => Int(nest.contexts))
-}
+fn contexts(part: Part) -> List<Int> { compiled(part).code.nests.map(nest => Int(nest.contexts)) }
 
 test "a part's sizes are told apart only if its wording goes on after another part" {
   (heading, words) = (in_sizes(1, [:text("Pizza")]), each(Part.text("Ham"), Part.field("dish", [])))

@@ -22,7 +22,7 @@ fn random_trial(seed: u64) -> Trial {
   tested claim succeeds and not result.is_version(result.penalty - 1)
 
   var rng = random.new(seed)
-  sample = Sample.new(seed, choices: 1 + rng.below(6))
+  sample = Sample.random(seed, choices: 1 + rng.below(6))
   size = sample.code.ops.size
   takes_other = List.filled_by(size, _ => rng.below(2) == 0)
   var trial = Trial {

@@ -1,5 +1,4 @@
-// Random copy for the tests of the search, compiled and filled in, and a plain way to step through
-// it.
+// Copy for the tests of the search, either given or random, and a plain way to step through it.
 import random
 import ./abbreviation { Abbreviation }
 import ./bytecode { Address, Code, Edge, Op, Program, Setting }
@@ -9,11 +8,30 @@ import ./details { filled_in }
 import ./font { Font }
 import ./forecast { Forecast }
 import ./layout { Grid, Pen, Space, TypeSize }
+import ./machine { grids_for }
 import ./nesting { Context }
 import ./part { Part, Penalty }
 import ./sharpness { Limits, sharpest_forecast }
 
+// In a monospaced font, this makes a space's width its columns and its height its lines.
+pub const plain = TypeSize { em: 1, line_height: 1 }
+
+pub fn compiled(part: Part) -> Program { compile(part, Font.monospaced(), plain) }
+
+// Copy that has been compiled and filled in, and the space that it's for.
 pub data Sample { program: Program, code: Code, space: Space, grids: List<Grid> }
+
+pub fn Sample.new(
+  part: Part,
+  width: Int,
+  height: Int,
+  font: Font = Font.monospaced(),
+  size: TypeSize = plain,
+) -> Sample {
+  (program, space) = (compile(part, font, size), Space { width, height })
+  code = filled_in(program, Map.of_pairs([("town", "a bb, a cc b-a")]))
+  Sample { program, code, space, grids: grids_for(program, space, code.words.gap_width) }
+}
 
 // Returns none if that much work isn't enough.
 pub fn Sample.forecast(
@@ -34,7 +52,7 @@ type Writer {
   is_kept: Bool = false,
 }
 
-pub fn Sample.new(seed: u64, choices: Int) -> Sample {
+pub fn Sample.random(seed: u64, choices: Int) -> Sample {
   var rng = random.new(seed)
   penalty_unit = [1, 1, 1, 8, 50_000_000][rng.below(5)]
   height_unit = [1, 1, 5, 10_000_000][rng.below(4)]
@@ -42,18 +60,14 @@ pub fn Sample.new(seed: u64, choices: Int) -> Sample {
 
   font = writer.font()
   part: Part = :sequence(List.filled_by(choices, _ => writer.part(3)))
-  program = compile(part, font, writer.type_size())
-  code = filled_in(program, Map.of_pairs([("town", "a bb, a cc b-a")]))
-  space = Space {
-    width: 4 + writer.rng.below(40),
-    height: writer.rng.below(3 * choices * height_unit),
-  }
-
-  grids = program.settings.map(size => {
-    Grid.new(space, program.sizes.key_at(size), font.units_per_em, code.words.gap_width)
-  })
-
-  Sample { program, code, space, grids }
+  size = writer.type_size()
+  Sample.new(
+    part,
+    4 + writer.rng.below(40),
+    writer.rng.below(3 * choices * height_unit),
+    font,
+    size,
+  )
 }
 
 // The forecast has to round the widths of the finer font. A space or a comma may have no width.

@@ -1,19 +1,13 @@
-import ./compiler { compile }
-import ./font { Font }
-import ./layout { TypeSize }
+import ./samples { compiled }
 
-// This has one instruction and nine words.
-fn code() -> Code {
-  compile(:text(" a".repeat(9)), Font.monospaced(), TypeSize { em: 1, line_height: 1 }).code
-}
-
+// Returns the limits for copy of one instruction and nine words.
 fn limits(
   steps: Int = 0,
   cost: Int = 0,
   current: Scale? = none,
   budget: Int = 10_000_000,
 ) -> Limits {
-  Limits.of_search(code(), budget, steps, cost, current)
+  Limits.of_search(compiled(:text(" a".repeat(9))).code, budget, steps, cost, current)
 }
 
 test "a forecast's work goes by the copy at first, and then by the search, within the budget" {

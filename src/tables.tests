@@ -1,18 +1,13 @@
-import ./compiler { compile }
-import ./font { Font }
-import ./layout { Space, TypeSize }
+import ./layout { TypeSize }
 import ./part { Part }
-
-const one = TypeSize { em: 1, line_height: 1 }
+import ./samples { Sample, compiled, plain }
 
 // Returns the tables for a space ten columns wide, and where the code starts.
 fn filled(part: Part, shift: Shift = 0) -> (Tables, Address) {
-  program = compile(part, Font.monospaced(), one)
-  space = Space { width: 10, height: 20 }
-  grids = program.settings.map(size => Grid.new(space, program.sizes.key_at(size), 1, 1))
-  var plans = Plans.new(program.code)
+  Sample { code, grids, .. } = Sample.new(part, 10, 20)
+  var plans = Plans.new(code)
   cell_count = plans.place(Scale { shift })
-  (Tables.new(program.code, grids, plans, Scale { shift }, cell_count), program.code.start.to)
+  (Tables.new(code, grids, plans, Scale { shift }, cell_count), code.start.to)
 }
 
 fn lines_by_lane(part: Part, shift: Shift = 0) -> List<Int> {
@@ -49,14 +44,13 @@ test "a word that's too wide needs too much, however many pieces it's in" {
 test "a curve has the least height for each penalty, in any size" {
   large = TypeSize { em: 2, line_height: 3 }
   inner: Part = :sequence([:text("Pizza"), optional(" pasta", 1)])
-  (tables, start) = filled(:sequence([:sized([(large, 0), (one, 2)], inner), :text("today")]))
+  (tables, start) = filled(:sequence([:sized([(large, 0), (plain, 2)], inner), :text("today")]))
   expect tables.station(start) == start
   expect tables.curve(start, Place {})[..5] == [7, 4, 3, 2, 2]
 }
 
 test "the less work is allowed, the greater the shift" {
-  plans =
-    Plans.new(compile(:sequence(List.filled(4, optional("a", 1000))), Font.monospaced(), one).code)
+  plans = Plans.new(compiled(:sequence(List.filled(4, optional("a", 1000)))).code)
   shifts = [10, 30, 300, 3000].map(work => plans.shift_within(work))
   expect shifts[0] is none and shifts[3] == 0
   expect shifts[1] is some(coarse) and shifts[2] is some(fine) and coarse > fine > 0

@@ -2,7 +2,7 @@ import random
 import ./font { Font }
 import ./layout { TypeSize }
 import ./part { Part, Penalty }
-import ./samples { Sample, plain }
+import ./samples { Sample, plain, sized_blocks }
 import ./sharpness { modest_bytes }
 import ./version { Line }
 
@@ -107,31 +107,10 @@ test "duplicate states are dropped, when there are a trillion ways to write a fe
     and versions.map(version => version.lines[0].text.size) == [79, 77, 75, 73, 71]
 }
 
-fn random_sizes(edit rng: random.Rng) -> List<(TypeSize, Penalty)> {
-  List.filled_by(1 + rng.below(5), _ => {
-    (TypeSize { em: 1 + rng.below(3), line_height: 2 + rng.below(3) }, rng.below(20))
-  })
-}
-
-fn random_part(edit rng: random.Rng, depth: Int) -> Part {
-  match if depth == 0 { 0 } else { rng.below(20) } {
-    0..=3 => :text([" a", " bb cc", " dddd ", "e", " ff g hhhhhhh", ""][rng.below(6)])
-    4 => :line_break
-    5 => :sized(random_sizes(edit rng), random_part(edit rng, depth - 1))
-    6..=8 => :sequence(List.filled_by(3, _ => random_part(edit rng, depth - 1)))
-    else => :choice(List.filled_by(2, _ => (random_part(edit rng, depth - 1), rng.below(40))))
-  }
-}
-
-// This copy has far too many choices for tests/model.tests, and its tables have many blocks.
+// This copy has far too many choices for the model in tests/, and its tables have many blocks.
 test "no forecast, however sharp or coarse, changes what's found" (seed: u64) {
   var rng = random.new(seed)
-  part: Part = :sequence(List.filled_by(3, _ => {
-    parts = List.filled_by(rng.below(14), _ => random_part(edit rng, 2))
-    Part.sized(random_sizes(edit rng), :sequence(parts))
-  }))
-
-  sample = Sample.new(part, 8 + rng.below(40), rng.below(70))
+  sample = Sample.new(sized_blocks(rng.next()), 8 + rng.below(40), rng.below(70))
   expected = with_forecast(sample, 0)
   for work in [700, 1500, 3000, 1_000_000] { expect with_forecast(sample, work) == expected }
   expect search(sample).outcome == expected
@@ -224,34 +203,16 @@ test "words cost steps even if the last of them doesn't fit" {
 // The budget is small enough to cut some of these searches short.
 test "a size that nothing is set in changes neither the outcome nor the steps" (seed: u64) {
   var rng = random.new(seed)
-  part: Part = :sequence(List.filled_by(3, _ => {
-    parts = List.filled_by(rng.below(14), _ => random_part(edit rng, 2))
-    Part.sized(random_sizes(edit rng), :sequence(parts))
-  }))
+  part = sized_blocks(rng.next(), magnification: 1000)
 
   // To an em of 1, a line is far more of this font's units than to those that are used.
   font = Font.monospaced(units_per_em: 4000, column_width: 3999)
   (width, height) = (1000 * (8 + rng.below(20)), 1000 * rng.below(70))
   results = [1, 1000, 1_000_000_000].map(length => {
     size = TypeSize { em: length, line_height: [1, length][rng.below(2)] }
-    Search { outcome, steps, .. } =
-      search(Sample.new(in_thousandths(part), width, height, font, size), 2000)
+    Search { outcome, steps, .. } = search(Sample.new(part, width, height, font, size), 2000)
     (outcome, steps)
   })
 
   expect results.all(other => other == results[0])
-}
-
-fn in_thousandths(part: Part) -> Part {
-  match part {
-    :sequence(parts) => :sequence(parts.map(in_thousandths))
-    :choice(options) => :choice(options.map(((inner, cost)) => (in_thousandths(inner), cost)))
-    :sized(sizes, inner) => :sized(
-      sizes.map(((size, cost)) => {
-        (TypeSize { em: 1000 * size.em, line_height: 1000 * size.line_height }, cost)
-      }),
-      in_thousandths(inner),
-    )
-    else => part
-  }
 }

@@ -49,6 +49,8 @@ type Writer {
   penalty_unit: Int,
   height_unit: Int,
   choices_left: Int,
+  largest_em: Int = 2,
+  magnification: Int = 1,  // Every type size is multiplied by this.
   is_kept: Bool = false,
 }
 
@@ -70,6 +72,23 @@ pub fn Sample.random(seed: u64, choices: Int) -> Sample {
   )
 }
 
+// Copy with dozens of choices, which is all inside three `sized` parts of up to five sizes.
+pub fn sized_blocks(seed: u64, magnification: Int = 1) -> Part {
+  var writer = Writer {
+    rng: random.new(seed),
+    penalty_unit: 4,
+    height_unit: 1,
+    choices_left: Int.max_value(),
+    largest_em: 3,
+    magnification,
+  }
+
+  :sequence(List.filled_by(3, _ => {
+    sizes = List.filled_by(1 + writer.rng.below(5), _ => (writer.type_size(), writer.penalty()))
+    Part.sized(sizes, :sequence(List.filled_by(writer.rng.below(16), _ => writer.part(2))))
+  }))
+}
+
 // The forecast has to round the widths of the finer font. A space or a comma may have no width.
 fn Writer.font(edit self) -> Font {
   em = [1, 1, 21_000][@rng.below(3)]
@@ -82,7 +101,8 @@ fn Writer.font(edit self) -> Font {
 fn Writer.penalty(edit self) -> Penalty { @rng.below([3, 20][@rng.below(2)] * @penalty_unit) }
 
 fn Writer.type_size(edit self) -> TypeSize {
-  TypeSize { em: 1 + @rng.below(2), line_height: 1 + @rng.below(4 * @height_unit) }
+  (em, line_height) = (1 + @rng.below(@largest_em), 1 + @rng.below(4 * @height_unit))
+  TypeSize { em: em * @magnification, line_height: line_height * @magnification }
 }
 
 fn Writer.alternatives(edit self, most: Int) -> Int {

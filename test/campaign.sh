@@ -6,6 +6,6 @@ set -e
 folder=$(mktemp -d)
 trap 'rm -rf "$folder"' EXIT
 
-stet build bench/campaign.stet -o "$folder/campaign"
+stet build bench/check_campaign.stet -o "$folder/campaign"
 "$folder/campaign" print > "$folder/versions"
 echo "652ffc9b209e69034f38fd5d4a7aa01e40d24ce413290ec6ff9dd21f0c4459d8  $folder/versions" | sha256sum -c

@@ -4,5 +4,5 @@ set -e
 folder=$(mktemp -d)
 trap 'rm -rf "$folder"' EXIT
 
-stet build bench/marks.stet -o "$folder/marks"
+stet build bench/check_marks.stet -o "$folder/marks"
 "$folder/marks"

@@ -4,5 +4,5 @@ set -e
 folder=$(mktemp -d)
 trap 'rm -rf "$folder"' EXIT
 
-stet build bench/menus.stet -o "$folder/menus"
+stet build bench/check_menus.stet -o "$folder/menus"
 "$folder/menus"

@@ -4,7 +4,7 @@ set -e
 folder=$(mktemp -d)
 trap 'rm -rf "$folder"' EXIT
 
-stet build bench/vast.stet -o "$folder/vast"
+stet build bench/check_vast.stet -o "$folder/vast"
 shapes=$("$folder/vast")
 status=0
 for shape in $shapes; do

@@ -1,7 +1,7 @@
 // Times the campaign with its name, towns and phone numbers marked, and without. It fails if the
 // marks more than double the time.
 import copyfit { Details, Part, breakable, kept_together, required, required_field, sequence, text }
-import ./franchise { Booking }
+import ./adverts/franchise { Booking }
 
 fn bookings(name: Part, town: Part, phone: Part) -> List<Booking> {
   franchise.bookings(sequence([name, text(" in "), town, text(", on "), phone]))

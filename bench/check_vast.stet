@@ -1,5 +1,5 @@
 // Compiles vast copy, which takes minutes if any of the work grows as the square of its size.
-// `vast` lists the shapes, and `vast SHAPE` compiles one.
+// `check_vast` lists the shapes, and `check_vast SHAPE` compiles one, which test/vast.sh times.
 import copyfit {
   Abbreviation, Advert, Font, Part, TypeSize, breakable, capitals, choose, field, kept_together,
   line_break, optional, required, required_field, sequence, sized, text,

@@ -1,14 +1,28 @@
 // A franchise's whole campaign: its copy, its shops and the boxes that they've booked. Lengths are
 // in tenths of a point.
 import copyfit {
-  Abbreviation, Advert, Details, Part, Penalty, Space, TypeSize, abbreviated, field, line_break,
-  optional, required, required_field, sequence, sized, text,
+  Abbreviation, Advert, Details, Outcome, Part, Penalty, Space, TypeSize, abbreviated, field,
+  line_break, optional, required, required_field, sequence, sized, text,
 }
 import random
-import ../demo/pizza
+import ../../demo/pizza
 
 // An advertisement, the boxes that it's fitted to, and how many shops run it.
 pub data Booking { advert: Advert, boxes: List<Space>, shop_count: Int }
+
+// The largest allowed, so that every search finishes.
+const budget = 4_000_000_000
+
+// Fits each advertisement to each of its boxes, for every shop that runs it.
+pub fn fit_campaign(on_outcome: fn(Outcome)) {
+  all_shops = shops()
+  headline = sequence([required("Rosa's Pizza"), text(" in "), required_field("town")])
+  for booking in bookings(headline) {
+    for shop in all_shops[..booking.shop_count] {
+      for box in booking.boxes { on_outcome(booking.advert.fit(box, shop, count: 5, budget)) }
+    }
+  }
+}
 
 // Compiles the six advertisements and the leaflet, which all begin with this headline.
 pub fn bookings(headline: Part) -> List<Booking> {

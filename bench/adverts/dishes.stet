@@ -1,7 +1,7 @@
 // Long menus in the demo's font, whose every dish has its own sizes and optional wording. Lengths
 // are in points, or in so many `units` to the point.
 import copyfit { Advert, Part, Penalty, TypeSize, optional, sequence, sized, text }
-import ../demo/pizza
+import ../../demo/pizza
 
 const toppings: List<(Text, Text)> = [
   (" Fresh basil", " and olive oil"),

@@ -1,7 +1,7 @@
 // Fits menus that are too long to search without a sharp forecast, at the default budget. It panics
 // if one lacks its versions, or takes far longer than another that has the same ones.
 import copyfit { Advert, Space, TypeSize, Version, optional, sequence, text }
-import ./menu {
+import ./adverts/dishes {
   advert, chefs_choices, dishes_with_headings_inside, plain_dishes, points, split_dishes,
 }
 

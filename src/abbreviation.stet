@@ -3,7 +3,7 @@ import ./letters { as_printed }
 import ./part { Penalty }
 import ./pasted { cleaned }
 import ./stops { join_onto }
-import ./words { cut_word, looks_blank, single_spaced, white_space }
+import ./words { looks_blank, single_spaced }
 
 // `full` is one or more whole words, and its case has to match.
 pub data Abbreviation { full: Text, short: Text, penalty: Penalty }
@@ -33,31 +33,14 @@ pub data Shortening { word_count: Size, text: Text, penalty: Penalty }
 
 const closing_marks = ascii_set(",.;:!?)")
 
-// Applies the abbreviation to the start of a text, and keeps any punctuation that closes its last
-// word.
+// Applies the abbreviation to the start of a text that has one space between its words, and keeps
+// any punctuation that closes its last word.
 pub fn shorten(text: Str, abbreviation: Abbreviation) -> Shortening? {
   Abbreviation { full, short, penalty } = abbreviation
-  (marks, _) = cut_word(try after_wording(text, full))
+  (marks, _) = (try text.strip_prefix(full)).cut(' ')
   if not marks.bytes.all(byte => closing_marks.has(byte)) { return none }
 
   var shortened = copy short
   join_onto(edit shortened, marks)
   Shortening { word_count: full.words().count(), text: shortened, penalty }
-}
-
-// Returns the rest of a text that starts with this wording, in which a space matches any gap.
-inline fn after_wording(text: Str, wording: Str) -> Str? {
-  var at = 0
-  for byte in wording.bytes {
-    end = if byte == ' ' {
-      text.bytes.skip(at, white_space)
-    } else {
-      at + Int(text.get(at) == byte)
-    }
-
-    if end == at { return none }
-    at = end
-  }
-
-  text[at..]
 }

@@ -10,7 +10,7 @@ import ./part { Penalty }
 import ./pasted { cleaned }
 import ./rewrite { redirect, rewrite }
 import ./stops { share_stops }
-import ./words { Run, Words, cut_word }
+import ./words { Run, Words, has_plain_gaps, single_spaced }
 
 // Each field's value, by its name.
 pub type Details = Map<Text, Text>
@@ -48,9 +48,7 @@ pub fn filled_in(program: Program, details: Details) -> Code fails MissingDetail
 
   rewrite<1>(edit code, program.code.ops, (edit filled, _, op, moved) => {
     if op.action is :call {
-      var call = op
-      redirect(edit call, moved, 0)
-      return [add_value(edit filled, call, values[op.operand], program.font)]
+      return [add_value(edit filled, op, values[op.operand], moved[op.next.to][0], program.font)]
     }
 
     entry = filled.push(op)
@@ -73,38 +71,40 @@ type Detour { first: Size, end: Size, text: Text, penalty: Penalty }
 // have the same numbers once they're printed.
 fn Value.new(field: Field, take detail: Text, edit words: Words, font: Font) -> Value
     fails MissingGlyph {
-  detours = find_detours(detail, field.abbreviations)
-  Value { run: words.add(as_printed(detail, field.in_capitals), font), detours }
+  typed = if has_plain_gaps(detail) { take detail } else { single_spaced(detail) }
+  detours = find_detours(typed.trim(), field.abbreviations)
+  Value { run: words.add(as_printed(typed, field.in_capitals), font), detours }
 }
 
-// Returns each way to shorten a detail, in the order of its words and then of the abbreviations.
-fn find_detours(detail: Str, abbreviations: [Abbreviation]) -> List<Detour> {
+// Returns each way to shorten wording that has one space between its words, in the order of those
+// and then of the abbreviations.
+fn find_detours(wording: Str, abbreviations: [Abbreviation]) -> List<Detour> {
   if abbreviations.is_empty() { return [] }
 
-  var detours = List<Detour>(), first = 0, rest = detail.trim_start()
-  while not rest.is_empty() {
-    decreases rest.size
-
+  var detours = List<Detour>(), first = 0, at = 0
+  for word in wording.bytes.split(' ') {
+    rest = wording[at..]
     for abbreviation in abbreviations {
       Shortening { word_count, text, penalty } = shorten(rest, abbreviation) else continue
       detours.push(Detour { first, end: first + word_count, text, penalty })
     }
 
-    (first, rest) = (first + 1, cut_word(rest).1)
+    (first, at) = (first + 1, at + word.size + 1)
   }
 
   detours
 }
 
-// Adds the instructions that set a value in place of a call, and returns where they start. There's
-// a choice at each word where detours start. Each of those goes on to the first word that it
-// doesn't replace, so they may overlap.
-fn add_value(edit code: Code, call: Op, value: Value, font: Font) -> Address fails MissingGlyph {
+// Adds the instructions that set a value in place of a call and then go to `after`, and returns
+// where they start. There's a choice at each word where detours start. Each of those goes on to the
+// first word that it doesn't replace, so they may overlap.
+fn add_value(edit code: Code, call: Op, value: Value, after: Address, font: Font) -> Address
+    fails MissingGlyph {
   proved require code.is_well_formed() and code.words.has(value.run)
   claim code.builds_on(old code)
 
   whole = Run { ..value.run, is_joined: call.run.is_joined, ends_word: false }
-  (detours, marks, after) = (value.detours[..], call.marks, call.next.to)
+  (detours, marks) = (value.detours[..], call.marks)
   if detours.is_empty() {
     return code.add(Op { ..Op.jump_to(after), run: whole, marks })
   }

@@ -13,19 +13,17 @@ const spare_ops = 16
 // Where an instruction has gone, for each approach.
 pub type Entries<n> = [Address; n]
 
-// Returns whether each instruction can be reached by each approach. `after` gives the approach that
-// a branch leaves an instruction with.
+// Returns whether each instruction can be reached by each approach. `after` is called for each such
+// pair, and gives the approach that the branch leaves with.
 pub inline fn approaches_by_address<n>(code: Code, after: fn(Op, Int) -> Int) -> List<[Bool; n]> {
   var approaches = List.filled(code.ops.size, [false; n])
   approaches[code.start.to][0] = true
   for address, op in reverse code.ops {
-    if op.action is :accept { continue }
-
     for approach in 0..n {
       if not approaches[address][approach] { continue }
 
       next = after(op, approach)
-      approaches[op.next.to][next] = true
+      if op.action is not :accept { approaches[op.next.to][next] = true }
       if op.action is :fork { approaches[op.other.to][next] = true }
     }
   }

@@ -21,13 +21,13 @@ pub fn share_stops(edit code: Code, font: Font) fails MissingGlyph {
   proved require code.is_well_formed()
   claim if succeeds { code.is_well_formed() }
 
-  approaches = approaches_by_address<approach_count>(
-    code,
-    (op, approach) => approach_after(op, approach, code.words),
-  )
-  can_meet = any address in 0..code.ops.size {
-    approaches[address][after_stop] and begins_with_stop(code.ops[address].run, code.words)
-  }
+  if not code.ops.any(op => begins_with_stop(op.run, code.words)) { return }
+
+  var can_meet = false
+  approaches = approaches_by_address<approach_count>(code, (op, approach) => {
+    if approach == after_stop and begins_with_stop(op.run, code.words) { can_meet = true }
+    approach_after(op, approach, code.words)
+  })
 
   if not can_meet { return }
 

@@ -117,12 +117,11 @@ pub inline fn Words.last_byte(self, run: Run) -> u8 { @text[Int(@list[Int(run.en
 // Returns the text as it would be set on one line: its words, with one space between them.
 pub fn single_spaced(text: Str) -> Text { text.words().list().join(" ") }
 
-pub const white_space = ascii_set_where(byte => byte.is_space())
+const other_white_space = ascii_set_where(byte => byte.is_space() and byte != ' ')
 
-// Returns the text up to its first gap, and from the word after that.
-pub inline fn cut_word(text: Str) -> (Str, Str) {
-  end = text.find_in(white_space) else text.size
-  (text[..end], text[end..].trim_start())
+// Whether all of a text's white space is in single spaces.
+pub fn has_plain_gaps(text: Str) -> Bool {
+  text.find_in(other_white_space) is none and not text.contains("  ")
 }
 
 // Whether a reader would see nothing of a text.

@@ -28,7 +28,11 @@ pub fn begins_with_letter(text: [u8]) -> Bool {
   text.decode_char(0) is some((char, _)) and is_letter(char)
 }
 
-pub fn ends_with_letter(text: [u8]) -> Bool { last_char(text) is some(char) and is_letter(char) }
+// Applying the marks asks this of nearly every instruction, so ASCII isn't decoded.
+pub inline fn ends_with_letter(text: [u8]) -> Bool {
+  if text.last() is some(byte) and byte < 128 { return byte.is_letter() }
+  last_char(text) is some(char) and is_letter(char)
+}
 
 fn last_char(text: [u8]) -> Char? {
   for size in 1..=max_char_size {

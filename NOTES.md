@@ -17,7 +17,7 @@
 These are the ones that neither SPEC.md nor README.md gives.
 
 ### Wording
-- Only ASCII white space parts words. Any run of it is set as one space, in required wording too, and a newline is never a line break, even in a kept part. It's dropped from the ends of a detail, and left aside at the ends of a kept part. Any other space is part of a word, so it's kept, and may have a line to itself.
+- Any run of ASCII white space is set as one space, in required wording too, and a newline is never a line break, even in a kept part. It's dropped from the ends of a detail, and left aside at the ends of a kept part. Any other space is part of a word, so it's kept, and may have a line to itself.
 - A required field or a side of an abbreviation is blank if it has only white space of any kind and characters that Unicode calls invisible, such as a zero-width space or a byte order mark.
 - The letters are Unicode's categories Lu, Ll and Lt, and the digits are Nd. So "ǅ" counts, and "º", "²", "Ⅷ", a combining accent and a zero-width character don't. They're judged as they're printed, so in capitals "ǰ" doesn't end in a letter, since it becomes "J" and a combining accent.
 - Required wording may be wrapped wherever other wording may, and set in any size that head office allows.

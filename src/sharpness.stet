@@ -87,10 +87,11 @@ pub fn sharpest_forecast(code: Code, grids: [Grid], limits: Limits) -> Forecast?
 
     if sharper_than is some(coarse) and shift >= coarse { break }
 
-    // Each try lays the same plans out afresh.
     spec unplaced = plans.list
     scale = plans.scale(shift, ceiling, code.start.to)
     cell_count = plans.place(scale)
+
+    // Each try lays the same plans out afresh.
     proof placing_keeps_the_plans(plans.list, unplaced, code)
     bytes = cell_count * cell_bytes
     if bytes > max_bytes or (bytes > modest_bytes(code) and is_blind(code, shift)) { continue }

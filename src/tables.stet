@@ -83,7 +83,6 @@ simd fn fill_cells(edit cells: [Cell], code: Code, plans: [Plan], gauge: Gauge, 
     }
 
     if plan.station == at {
-      proof filling_keeps_the_earlier_tables(sheet, before, cells, at)
       spec partial = cells
       for curve in 0..plan.curve_count {
         invariant every done in 0..Int(curve) { sheet.has_low_curve(cells, at, done) }

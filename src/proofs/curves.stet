@@ -164,9 +164,9 @@ proof fn the_tables_bound_a_route(
   a_passage_ends_at_its_station(sheet, route, at, setting, after)
   a_curve_has_a_lane_for_a_route(sheet, route, plan.station, setting, end)
   prove room == sheet.room(setting, end)
+  a_passage_keeps_its_context(sheet, route, Standing { ..branch, here: after })
 
   // The curve that the branch reads gives its context back, so it was filled for this route.
-  a_passage_keeps_its_context(sheet, route, Standing { ..branch, here: after })
   a_digit_comes_off_again(nest_at(sheet.code.nests, setting), context)
   prove index >= 0 and sheet.answers_for(route, plan.station, setting, index)
   a_row_bounds_a_route(sheet, cells, route, at, setting, here, after, 0)
@@ -202,7 +202,6 @@ proof fn a_passage_keeps_its_context(sheet: Sheet, route: Route, branch: Standin
 
   if sheet.plan(at).station != at {
     edge = route.edge(sheet.code, at)
-    a_step_fits(sheet, route, at, setting, branch.here)
     if branch.here.after_op(sheet.code, edge.to, sheet.grid(setting)) is some(here) {
       a_passage_keeps_its_context(sheet, route, Standing { ..branch.by(edge), here })
     }

@@ -237,6 +237,5 @@ proof fn an_edge_admits_a_route(
       forecast.covers(forecast.ending(route, after))
     }
 
-  a_step_fits(forecast.tables.sheet(), route, at, place.setting, here)
   the_tables_admit_a_route(forecast, route, edge.to, place, here, paid + edge.penalty)
 }

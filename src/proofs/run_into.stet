@@ -40,9 +40,6 @@ proof fn a_clash_is_a_run_into(wording: Wording, pieces: [Piece]) {
     earlier = pieces[..pieces.size - 1]
     a_clash_is_a_run_into(wording, earlier)
     only_empty_pieces_follow_the_last(earlier)
-    spec last = pieces[earlier.size]
-    prove (last_of(:clear, earlier) is :in_word(_) and begins_in_word(last.part, last.printed()))
-      == run_together(pieces, last_at(earlier), earlier.size)
   }
 }
 
